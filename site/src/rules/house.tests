@@ -1,0 +1,26 @@
+test "the house has six floors of two flats, with three rooms to each" {
+  expect flats.map(flat => flat.name()).join(" ") == "1W 1E 2W 2E 3W 3E 4W 4E 5W 5E 6W 6E"
+  expect rooms.size == 36 and Set.of(indoors).size == 42
+  expect indoors.all(place => place.is_indoors())
+}
+
+test "every opening is listed once, but for the ladders that were never built" (opening: Opening) {
+  is_missing = opening is :ladder(Flat { floor: 4..=6, side: :east })
+  expect openings.count(listed => listed == opening) == if is_missing { 0 } else { 1 }
+}
+
+test "a kitchen opens on its hall, its bedroom, and the kitchens above and below" {
+  flat = Flat { floor: 2, side: :east }
+  expect steps_from(:kitchen(flat)).map(step => step.to) == [
+    Place.kitchen(Flat { floor: 1, side: :east }),
+    Place.hall(flat),
+    Place.bedroom(flat),
+    Place.kitchen(Flat { floor: 3, side: :east }),
+  ]
+}
+
+test "the east fire escape stops at the third floor" {
+  expect Opening.window(Flat { floor: 3, side: :east }).is_walkable()
+  expect not Opening.window(Flat { floor: 4, side: :east }).is_walkable()
+  expect Opening.window(Flat { floor: 6, side: :west }).is_walkable()
+}
