@@ -1,0 +1,66 @@
+// What someone knows of the house, and so what each step would cost them.
+import ./house { Flat, Opening, Place, Step, place_count }
+
+pub type Percent = Int where 0 <= it <= 100
+
+// How a place looked when it was last seen.
+pub type Sight = smoke(Percent) | flames
+
+pub type Way = stairs | escape
+
+pub data Outlook {
+  // Until they see otherwise, people take a place to be clear.
+  sights: [Sight; place_count] = [Sight.smoke(0); place_count],
+  ways: List<Way>,
+  // The one flat that they can let themselves into. The crew, who can force any door, have none.
+  home: Flat? = none,
+}
+
+pub fn Outlook.sight(self, place: Place) -> Sight { @sights[place.index()] }
+
+pub fn Outlook.see(edit self, place: Place, sight: Sight) { @sights[place.index()] = sight }
+
+// The way down that an opening is a part of.
+pub fn way_of(opening: Opening) -> Way? {
+  match opening {
+    :street_door | :flight(_) => :stairs
+    :window(_) | :ladder(_) => :escape
+    else => none
+  }
+}
+
+fn Outlook.is_locked_out(self, step: Step) -> Bool {
+  home = @home else return false
+  entered = step.to.flat() else return false
+  entered != home and step.from.flat() != entered
+}
+
+pub fn Outlook.allows(self, step: Step) -> Bool {
+  if way_of(step.through) is some(way) and not @ways.has(way) { return false }
+  step.through.is_walkable() and @sight(step.to) is not :flames and not @is_locked_out(step)
+}
+
+pub type Seconds = Int where 1 <= it <= 5
+
+// How long it takes to pass through, at an ordinary pace.
+pub table seconds_through(opening: Opening) -> Seconds {
+  :ladder(_)                 => 5
+  :window(_)                 => 4
+  :flight(_) or :street_door => 3
+  else                       => 2
+}
+
+// A step's risk is the smoke that would be breathed on it. Each second counts for a little even in
+// clear air, so that the quicker of two clear routes is the safer.
+pub fn Outlook.risk(self, step: Step) -> Int {
+  claim 1 <= result <= 505
+
+  thickness = match @sight(step.to) {
+    :smoke(percent) => percent
+    :flames => 100
+  }
+
+  seconds_through(step.through) * (1 + thickness)
+}
+
+pub fn Outlook.total_risk(self, steps: [Step]) -> Int { steps.sum(step => @risk(step)) }

@@ -1,0 +1,37 @@
+// A way through the house. It serves for a planned route, a person's tracks and the hose.
+import ./house { Place, Step }
+
+pub type Path { pub readonly start: Place, pub readonly steps: List<Step> }
+  // Each step begins where the last one ended, and goes through something that a person fits.
+  claim every i, step in @steps {
+    step.through.is_walkable() and step.from == if i == 0 { @start } else { @steps[i - 1].to }
+  }
+
+pub fn Path.new(start: Place) -> Path { Path { start, steps: [] } }
+
+pub fn Path.end(self) -> Place { @steps.last()?.to else @start }
+
+pub fn Path.places(self) -> List<Place> { [@start].list() + @steps.map(step => step.to) }
+
+pub fn Path.can_take(self, step: Step) -> Bool {
+  step.from == @end() and step.through.is_walkable()
+}
+
+pub fn Path.extend(edit self, step: Step) {
+  proved require @can_take(step)
+  claim @start == old @start and @steps == old @steps + [step]
+
+  @steps.push(step)
+}
+
+pub fn Path.retract(edit self) -> Step? {
+  claim @start == old @start and result == old @steps.last()
+  claim @steps == (old @steps)[..max(old @steps.size - 1, 0)]
+
+  @steps.pop()
+}
+
+// Whether this goes the way that `other` does, for as far as it goes.
+pub fn Path.is_start_of(self, other: Path) -> Bool {
+  @start == other.start and @steps.size <= other.steps.size and @steps == other.steps[..@steps.size]
+}

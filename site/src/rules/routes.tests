@@ -1,0 +1,56 @@
+import ./house { Flat }
+
+const west_3 = Flat { floor: 3, side: :west }
+const east_5 = Flat { floor: 5, side: :east }
+
+fn way_out(outlook: Outlook, flat: Flat) -> List<Place>? {
+  (try safest(outlook, :bedroom(flat), :street)).places()
+}
+
+const by_stairs: List<Place> = [
+  :bedroom(west_3),
+  :kitchen(west_3),
+  :hall(west_3),
+  :stair(3),
+  :stair(2),
+  :stair(1),
+  :street,
+]
+
+test "in clear air the stairs are the safest way, since they're the quickest" {
+  expect way_out(Outlook { ways: [:stairs, :escape] }, west_3) == by_stairs
+}
+
+test "smoke on the stairs sends someone to the fire escape, but only if they know of it" {
+  var outlook = Outlook { ways: [:stairs] }
+  outlook.see(:stair(2), :smoke(30))
+  expect way_out(outlook, west_3) == by_stairs
+
+  outlook.ways.push(:escape)
+  expect way_out(outlook, west_3) is some([_, :balcony(_), :balcony(_), :balcony(_), :street])
+}
+
+test "there's no route through flames" {
+  var outlook = Outlook { ways: [:stairs] }
+  outlook.see(:kitchen(west_3), :flames)
+  expect way_out(outlook, west_3) is none
+}
+
+test "only the crew can cross a neighbor's flat to reach a fire escape" {
+  expect way_out(Outlook { ways: [:escape], home: east_5 }, east_5) is none
+  places = way_out(Outlook { ways: [:escape] }, east_5) else panic("the crew found no route")
+  expect places.has(:bedroom(Flat { floor: 5, side: :west }))
+}
+
+// The proof is about the listed steps, so this checks that none was left off the list.
+test "every step that a person could take is listed" (opening: house.Opening) {
+  if not opening.is_walkable() { return }
+  expect house.steps.has(opening.onward()) and house.steps.has(opening.onward().reversed())
+}
+
+// That the search ends isn't proved.
+test "the search ends, whatever has been seen" (outlook: Outlook, start: Place, goal: Place) {
+  if safest(outlook, start, goal) is some(route) {
+    expect Set.of(route.places()).size == route.steps.size + 1
+  }
+}
