@@ -166,6 +166,8 @@ pub type Step { pub readonly through: Opening, pub readonly from: Place, pub rea
 
 pub fn Opening.onward(self) -> Step { Step { through: self, from: @ends().0, to: @ends().1 } }
 
+pub fn Step.is_onward(self) -> Bool { @from == @through.ends().0 }
+
 pub fn Step.reversed(self) -> Step { Step { through: @through, from: @to, to: @from } }
 
 pub const steps: List<Step> =
