@@ -38,7 +38,7 @@ pub fn Air.wind(self, opening: Opening) -> F64 { @winds[opening.index()] }
 // Heats a burning room for a tick, and uses up some of its oxygen.
 pub fn Air.burn(edit self, room: Place, flame: F64) {
   @heats[room.index()] += (1.0 - @heat(room)) * 0.3 * flame * tick_seconds
-  @oxygens[room.index()] *= 1.0 - 0.11 * flame * tick_seconds
+  @oxygens[room.index()] *= 1.0 - 0.14 * flame * tick_seconds
 }
 
 // Moves the air on by a tick, and returns the drafts that did it.
@@ -104,7 +104,7 @@ fn Air.balance_pressures(edit self, widths: [F64], lifts: [F64]) {
 // These are those two flows, onward and back. Up a flight, far more rises than sinks.
 fn Air.eddies(self, opening: Opening) -> (F64, F64) {
   (first, second) = opening.ends()
-  stir = 0.035 + 0.3 * (@heat(first) - @heat(second)).abs()
+  stir = 0.05 + 0.6 * (@heat(first) - @heat(second)).abs()
   match opening {
     :flight(_) | :hatch => (0.07 + 0.9 * @heat(first), 0.03)
     :shaft(_) => (0.0, 0.0)

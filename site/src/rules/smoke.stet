@@ -46,11 +46,13 @@ spec fn gain(place: Place, puff: Puff) -> Int {
     - (if puff.step.from == place { puff.amount } else { 0 })
 }
 
+pub spec fn net_gain(place: Place, puffs: [Puff]) -> Int { puffs.sum(puff => gain(place, puff)) }
+
 // Lets the drafts carry smoke, and returns all that moved.
 pub fn Smoke.drift(edit self, doors: Doors, drafts: [Draft]) -> List<Puff> {
   claim every puff in result { doors.is_open(puff.step.through) and puff.amount > 0 }
   claim every place: Place {
-    @amount(place) == (old self).amount(place) + result.sum(puff => gain(place, puff))
+    @amount(place) == (old self).amount(place) + net_gain(place, result)
   }
 
   claim @made == old @made

@@ -1,0 +1,75 @@
+// The house as it burns, without the people.
+import ./air { Air }
+import ./clock { tick_seconds }
+import ./doors { Doors }
+import ./fire { Fire }
+import ./house { Opening, Place, place_count }
+import ./outlook { Sight }
+import ./smoke { Puff, Smoke, roomful }
+
+// The roomfuls of smoke that a room gives off in a second when it's all alight.
+const smokiness = 0.7
+
+// Smoke that gets this thick ruins what's in a room.
+const staining_thickness = 50
+
+pub type Condition = clean | smoke_stained | burnt
+
+pub type Building {
+  pub doors: Doors = Doors(),
+  pub fire: Fire,
+  pub readonly air: Air = Air(),
+  pub readonly smoke: Smoke = Smoke(),
+  // The smoke that moved in the last tick.
+  pub readonly puffs: List<Puff> = [],
+  stains: [Bool; place_count] = [false; place_count],
+}
+
+pub fn Building.new(origin: Place) -> Building { Building { fire: Fire(origin) } }
+
+pub fn Building.tick(edit self) {
+  // A room that isn't burning gains or loses smoke only by what passes its openings.
+  claim every puff in @puffs { (old @doors).is_open(puff.step.through) }
+  claim every place: Place {
+    if not (old @fire).is_alight(place) {
+      @smoke.amount(place) == (old @smoke).amount(place) + smoke.net_gain(place, @puffs)
+    }
+  }
+
+  give_off_smoke(edit @smoke, @fire)
+  @puffs = @smoke.drift(@doors, @air.circulate(@doors))
+  @fire.tick(edit @air, edit @doors)
+  @doors.tick()
+  for room in house.rooms {
+    if @smoke.thickness(room) >= staining_thickness { @stains[room.index()] = true }
+  }
+}
+
+fn give_off_smoke(edit smoke: Smoke, fire: Fire) {
+  claim every place: Place {
+    fire.is_alight(place) or smoke.amount(place) == (old smoke).amount(place)
+  }
+
+  for room in fire.rooms_alight() {
+    space = max(roomful - smoke.amount(room), 0)
+    made = fire.flame(room) * smokiness * tick_seconds * F64(roomful)
+    smoke.add(room, made.to_int_clamped(0, space))
+  }
+}
+
+// What someone would see if they looked in there now.
+pub fn Building.sight(self, place: Place) -> Sight {
+  is_in_flames = match place {
+    :balcony(flat) => @fire.flame(:bedroom(flat)) > 0.3 and @doors.is_open(:window(flat))
+    else => @fire.is_alight(place)
+  }
+
+  if is_in_flames { :flames } else { :smoke(@smoke.thickness(place)) }
+}
+
+pub fn Building.condition(self, room: Place) -> Condition {
+  if @fire.has_reached(room) { return :burnt }
+  if @stains[room.index()] { :smoke_stained } else { :clean }
+}
+
+pub fn Building.rooms_saved(self) -> Int { house.rooms.count(room => @condition(room) != :burnt) }

@@ -1,0 +1,63 @@
+import ./clock
+import ./house { Flat }
+
+const flat = Flat { floor: 2, side: :east }
+const above = Flat { floor: 3, side: :east }
+
+// The doors that a hose would hold open on its way up the stairs to the fire.
+const hose_doors: List<Opening> = [:street_door, :stair_door(flat), :flat_door(flat)]
+
+fn after(seconds: Int, open: [Opening]) -> Building {
+  var building = Building(:kitchen(flat))
+  for opening in open { building.doors.open(opening) }
+  for _ in 0..clock.seconds(seconds) { building.tick() }
+  building
+}
+
+test "behind shut doors, smoke gets out only by the air shaft" {
+  building = after(40, [])
+  expect building.smoke.thickness(:kitchen(flat)) > 90
+  expect building.smoke.thickness(:kitchen(above)) > 10
+  expect house.indoors.all(place => place is :kitchen(_) or building.smoke.amount(place) == 0)
+}
+
+test "doors that are propped for a hose spoil the stair above, and not below" {
+  smoke = after(60, hose_doors).smoke
+  expect smoke.thickness(:stair(6)) > 80 and smoke.thickness(:stair(4)) > 40
+  expect smoke.thickness(:stair(1)) < 10
+}
+
+test "the roof hatch clears most of it" {
+  smoke = after(60, hose_doors + [Opening.hatch]).smoke
+  expect smoke.thickness(:stair(6)) < 35 and smoke.thickness(:stair(4)) < 35
+  expect smoke.amount(:sky) > 3 * roomful
+}
+
+test "a fire that's given air burns harder" {
+  expect after(45, hose_doors).fire.flame(:kitchen(flat))
+    > 1.5 * after(45, []).fire.flame(:kitchen(flat))
+}
+
+test "a shut door holds the fire back until it burns through" {
+  expect after(55, [:bedroom_door(flat)]).fire.is_alight(:bedroom(flat))
+  expect not after(55, []).fire.has_reached(:bedroom(flat))
+  late = after(200, [])
+  expect late.doors.leaf(:bedroom_door(flat)) == :burnt and late.fire.is_alight(:bedroom(flat))
+}
+
+test "fire climbs the air shaft, and doesn't go down it" {
+  fire = after(200, []).fire
+  expect fire.is_alight(:kitchen(above))
+    and not fire.has_reached(:kitchen(Flat { floor: 1, side: :east }))
+}
+
+test "a room that's put out stays out, and isn't counted as saved" {
+  var building = after(10, [])
+  for _ in 0..clock.seconds(40) {
+    building.fire.douse(:kitchen(flat))
+    building.tick()
+  }
+
+  expect building.fire.is_out() and building.condition(:kitchen(flat)) == :burnt
+  expect building.rooms_saved() == 35
+}
