@@ -18,6 +18,10 @@ pub data Outlook {
 
 pub fn Outlook.sight(self, place: Place) -> Sight { @sights[place.index()] }
 
+pub fn Outlook.thickness(self, place: Place) -> Percent {
+  if @sight(place) is :smoke(percent) { percent } else { 100 }
+}
+
 pub fn Outlook.see(edit self, place: Place, sight: Sight) { @sights[place.index()] = sight }
 
 // The way down that an opening is a part of.
@@ -55,12 +59,7 @@ pub table seconds_through(opening: Opening) -> Seconds {
 pub fn Outlook.risk(self, step: Step) -> Int {
   claim 1 <= result <= 505
 
-  thickness = match @sight(step.to) {
-    :smoke(percent) => percent
-    :flames => 100
-  }
-
-  seconds_through(step.through) * (1 + thickness)
+  seconds_through(step.through) * (1 + @thickness(step.to))
 }
 
 pub fn Outlook.total_risk(self, steps: [Step]) -> Int { steps.sum(step => @risk(step)) }
