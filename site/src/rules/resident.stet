@@ -1,0 +1,151 @@
+// One resident: how they wake, what they see and breathe, and what they do about it.
+import ./building { Building }
+import ./choice
+import ./clock
+import ./house { Place, Step }
+import ./outlook { Outlook, Way, seconds_through }
+import ./people { Person }
+import ./walker { Walker }
+
+// A dose is smoke's thickness times the ticks for which it's breathed. A haze does no harm.
+const harmless_thickness = 6
+const flame_dose = 160
+pub const hurt_dose = 3_500
+pub const overcoming_dose = 12_000
+
+pub type Activity = asleep | leaving | retreating | sheltering | waiting | following(guide: Int)
+
+pub type Resident {
+  pub readonly person: Person,
+  pub readonly walker: Walker,
+  pub readonly activity: Activity = :asleep,
+  pub readonly dose: Int = 0,
+  pub readonly was_guided: Bool = false,
+  // The tick at which they reached the street.
+  pub readonly out_at: Int? = none,
+  outlook: Outlook,
+}
+  // Their tracks lead all the way from their own bed.
+  claim @walker.tracks.start == :bedroom(@person.flat())
+
+pub fn Resident.new(person: Person) -> Resident {
+  ways: List<Way> = match person.habit {
+    :frail => []
+    :prepared => [:stairs, :escape]
+    else => [:stairs]
+  }
+
+  home = person.flat()
+  Resident { person, walker: Walker(:bedroom(home)), outlook: Outlook { ways, home } }
+}
+
+pub fn Resident.place(self) -> Place { @walker.place() }
+
+pub fn Resident.is_out(self) -> Bool { @place() == :street }
+
+pub fn Resident.is_hurt(self) -> Bool { @dose >= hurt_dose }
+
+pub fn Resident.is_overcome(self) -> Bool { @dose >= overcoming_dose }
+
+pub fn Resident.wake(edit self) {
+  if @activity == :asleep { @activity = :waiting }
+}
+
+// A firefighter at the door says how things stand all through the house, and points out the fire
+// escape.
+pub fn Resident.hear_knock(edit self, building: Building) {
+  @wake()
+  for step in house.steps { @outlook.see(step.to, building.sight(step.to)) }
+  if @person.habit != :frail { @outlook.ways = [:stairs, :escape] }
+}
+
+pub fn Resident.join(edit self, guide: Int) {
+  @activity = :following(guide)
+  @was_guided = true
+}
+
+pub fn Resident.follow(edit self, step: Step, duration: Size) { @walker.set_off(step, duration) }
+
+pub fn Resident.let_go(edit self) { @activity = :waiting }
+
+// The part of a tick that isn't up to them: a step goes on, and they breathe.
+pub fn Resident.tick(edit self, building: Building, now: Int) {
+  claim @person == old @person
+
+  if @is_out() { return }
+  @walker.tick()
+  if @is_out() { @out_at = now }
+  @dose += @breath(building)
+  if @is_woken(building, now) { @wake() }
+}
+
+fn Resident.breath(self, building: Building) -> Int {
+  :smoke(thickness) = building.sight(@place()) else return flame_dose
+  harm = max(thickness - harmless_thickness, 0)
+  is_at_open_window = @activity == :sheltering and building.doors.is_open(:window(@person.flat()))
+
+  // A guide keeps people low, where the air is better.
+  if is_at_open_window or @activity is :following(_) { harm / 2 } else { harm }
+}
+
+fn Resident.is_woken(self, building: Building, now: Int) -> Bool {
+  :smoke(thickness) = building.sight(@place()) else return true
+  if @person.habit == :deep_sleeper { return thickness >= 60 }
+  thickness >= 10 or now >= clock.seconds(@person.wakes)
+}
+
+// Looks around, and takes the first step of whatever seems best.
+pub fn Resident.act(edit self, edit building: Building) {
+  claim @person == old @person and @walker.tracks == old @walker.tracks
+
+  if @is_out() or @is_overcome() or not @walker.is_standing() { return }
+  if @activity is :asleep | :following(_) { return }
+
+  @look_around(building)
+  match choice.choose(@outlook, @place(), @person.flat()) {
+    :leave(route) => @walk(route.steps[0], :leaving, edit building)
+    :shelter(route) if route.steps.is_empty() => @shelter(edit building)
+    :shelter(route) => @walk(route.steps[0], :retreating, edit building)
+    :stay_put => @activity = if @is_at_home_window() { :sheltering } else { :waiting }
+  }
+}
+
+fn Resident.is_at_home_window(self) -> Bool { @place() == :bedroom(@person.flat()) }
+
+// They see through whatever's open, and feel the heat of a fire behind a door. From the stair they
+// can see up and down the whole well.
+fn Resident.look_around(edit self, building: Building) {
+  here = @place()
+  @outlook.see(here, building.sight(here))
+  for step in house.steps_from(here) {
+    sight = building.sight(step.to)
+    has_cooled = @outlook.sight(step.to) is :flames
+    if building.doors.is_open(step.through) or sight is :flames or has_cooled {
+      @outlook.see(step.to, sight)
+    }
+  }
+
+  if here is not :stair(_) { return }
+  for floor in 1..=house.top_floor { @outlook.see(:stair(floor), building.sight(:stair(floor))) }
+}
+
+fn Resident.walk(edit self, step: Step, activity: Activity, edit building: Building) {
+  duration = clock.seconds(seconds_through(step.through))
+  @walker.set_off(step, duration)
+  @activity = activity
+  building.doors.hold(step.through, duration)
+
+  // A stair door has a spring, but the hasty leave their own doors wide.
+  is_own_door = step.through is :flat_door(_) | :bedroom_door(_)
+  if step.through is :window(_) or (is_own_door and @person.habit == :hasty) {
+    building.doors.open(step.through)
+  }
+}
+
+// They shut the door and open the window just once, so the crew can overrule them.
+fn Resident.shelter(edit self, edit building: Building) {
+  if @activity == :sheltering { return }
+  @activity = :sheltering
+  _ = building.doors.shut(:bedroom_door(@person.flat()))
+  building.doors.open(:window(@person.flat()))
+}

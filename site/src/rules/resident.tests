@@ -1,0 +1,78 @@
+import ./house { Flat, Opening }
+
+const east_2 = Flat { floor: 2, side: :east }
+
+fn live_through(edit resident: Resident, edit building: Building, seconds: Int) {
+  for now in 0..clock.seconds(seconds) {
+    building.tick()
+    resident.tick(building, now)
+    resident.act(edit building)
+  }
+}
+
+// The fire's doors are open, so the stair is thick with smoke from the second floor up.
+fn smoke_logged() -> Building {
+  var building = Building(:kitchen(east_2))
+  building.doors.open(:flat_door(east_2))
+  building.doors.open(:stair_door(east_2))
+  for _ in 0..clock.seconds(50) { building.tick() }
+  building
+}
+
+fn used(resident: Resident, opening: Opening) -> Bool {
+  resident.walker.tracks.steps.any(step => step.through == opening)
+}
+
+test "someone wakes in their own time, and walks down clear stairs unharmed" {
+  var lena = Resident(:lena), building = Building(:kitchen(east_2))
+  live_through(edit lena, edit building, 75)
+
+  // She wakes at 52 s, and has three doors of 2 s, four flights of 3 s and the street door to pass.
+  expect lena.out_at == clock.seconds(52 + 6 + 12 + 3) and lena.dose == 0
+  expect not building.doors.is_open(:flat_door(Person.lena.flat()))
+}
+
+test "someone who meets thick smoke goes back, shuts the door and opens the window" {
+  var lena = Resident(:lena), building = smoke_logged()
+  lena.wake()
+  live_through(edit lena, edit building, 20)
+  home = Person.lena.flat()
+  expect lena.activity == :sheltering and lena.place() == :bedroom(home)
+  expect lena.walker.tracks.places().has(:stair(5))
+  expect building.doors.is_open(:window(home)) and not building.doors.is_open(:bedroom_door(home))
+}
+
+test "a knock wakes a deep sleeper, and sends him round the smoke by the fire escape" {
+  var yusuf = Resident(:yusuf), building = smoke_logged()
+  live_through(edit yusuf, edit building, 5)
+  expect yusuf.activity == :asleep
+  yusuf.hear_knock(building)
+  live_through(edit yusuf, edit building, 40)
+  expect yusuf.is_out() and used(yusuf, :window(Person.yusuf.flat())) and yusuf.dose == 0
+}
+
+test "someone whose kitchen is alight leaves by the window without opening the door" {
+  var dev = Resident(:dev), building = Building(:kitchen(east_2))
+  live_through(edit dev, edit building, 20)
+  expect dev.is_out() and not used(dev, :bedroom_door(east_2))
+}
+
+test "the frail wait at the window even after a knock" {
+  var okafor = Resident(:okafor), building = Building(:kitchen(east_2))
+  okafor.hear_knock(building)
+  live_through(edit okafor, edit building, 20)
+  expect okafor.activity == :sheltering and okafor.walker.tracks.steps.is_empty()
+}
+
+test "the hasty leave their own doors open, but not the stair's" {
+  var hana = Resident(:hana), building = Building(:kitchen(east_2))
+  live_through(edit hana, edit building, 45)
+  home = Person.hana.flat()
+  expect building.doors.is_open(:flat_door(home)) and not building.doors.is_open(:stair_door(home))
+}
+
+test "someone who can't get away from the smoke is hurt, and then overcome" {
+  var okafor = Resident(:okafor), building = Building(:bedroom(Person.okafor.flat()))
+  live_through(edit okafor, edit building, 60)
+  expect okafor.is_hurt() and okafor.is_overcome() and not okafor.is_out()
+}

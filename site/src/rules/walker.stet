@@ -1,0 +1,39 @@
+// Someone on foot. They're always in just one place, and their tracks say how they got there.
+import ./house { Place, Step }
+import ./path { Path }
+
+// A step that's under way, in ticks.
+pub data Stride { step: Step, duration: Size, elapsed: Size = 0 }
+
+pub type Walker { pub readonly tracks: Path, pub readonly stride: Stride? = none }
+  claim if @stride is some(stride) { @tracks.can_take(stride.step) }
+
+pub fn Walker.new(start: Place) -> Walker { Walker { tracks: Path(start) } }
+
+// Until a step is finished, they count as being where it began.
+pub fn Walker.place(self) -> Place { @tracks.end() }
+
+pub fn Walker.destination(self) -> Place { @stride?.step.to else @place() }
+
+pub fn Walker.is_standing(self) -> Bool { @stride is none }
+
+pub fn Walker.set_off(edit self, step: Step, duration: Size) {
+  require @is_standing() and @tracks.can_take(step)
+  claim @tracks == old @tracks
+
+  @stride = Stride { step, duration }
+}
+
+pub fn Walker.tick(edit self) {
+  claim @tracks.start == old @tracks.start
+  claim @tracks == old @tracks
+    or old @stride is some(stride) and @tracks.steps == old @tracks.steps + [stride.step]
+
+  stride = @stride else return
+  if stride.elapsed + 1 < stride.duration {
+    @stride = Stride { ..stride, elapsed: stride.elapsed + 1 }
+  } else {
+    @tracks.extend(stride.step)
+    @stride = none
+  }
+}
