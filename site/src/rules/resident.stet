@@ -47,6 +47,8 @@ pub fn Resident.is_hurt(self) -> Bool { @dose >= hurt_dose }
 
 pub fn Resident.is_overcome(self) -> Bool { @dose >= overcoming_dose }
 
+pub fn Resident.is_following(self, guide: Int) -> Bool { @activity == :following(guide) }
+
 pub fn Resident.wake(edit self) {
   if @activity == :asleep { @activity = :waiting }
 }

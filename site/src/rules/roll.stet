@@ -1,0 +1,111 @@
+// The roll of residents. Nobody is ever added to it or dropped from it.
+import ./building { Building }
+import ./clock
+import ./house { Flat, Place, Step }
+import ./people { Person }
+import ./resident { Resident }
+
+pub table Status | label: Str {
+  asleep         | "Asleep"
+  moving         | "On the move"
+  waiting        | "Waiting for help"
+  guided         | "With the crew"
+  overcome       | "Overcome"
+  out            | "Out"
+}
+
+pub fn status_of(resident: Resident) -> Status {
+  claim (result == :out) == (resident.walker.tracks.end() == :street)
+
+  if resident.is_out() { return :out }
+  match resident.activity {
+    :following(_) => :guided
+    _ if resident.is_overcome() => :overcome
+    :asleep => :asleep
+    :leaving | :retreating => :moving
+    :sheltering | :waiting => :waiting
+  }
+}
+
+pub type Roll { pub readonly residents: List<Resident> }
+  claim @residents.size == Person.all.size
+  claim every i, resident in @residents { resident.person == Person.all[i] }
+
+pub fn Roll.new() -> Roll {
+  Roll { residents: Person.all.map(person => Resident(person)) }
+}
+
+pub fn Roll.of(self, person: Person) -> read Resident {
+  claim result.person == person
+
+  @residents[Int(person)]
+}
+
+pub fn Roll.count(self, status: Status) -> Int {
+  @residents.count(resident => status_of(resident) == status)
+}
+
+// The counts that the page shows always add up to everyone who lives here.
+pub proof fn everyone_is_counted_once(roll: Roll) {
+  claim roll.count(:asleep)
+      + roll.count(:moving)
+      + roll.count(:waiting)
+      + roll.count(:guided)
+      + roll.count(:overcome)
+      + roll.count(:out)
+    == Person.all.size
+}
+
+pub fn Roll.is_everyone_out(self) -> Bool { @residents.all(resident => resident.is_out()) }
+
+pub fn Roll.hurt_count(self) -> Int { @residents.count(resident => resident.is_hurt()) }
+
+pub fn Roll.tick(edit self, building: Building, now: Int) {
+  for edit resident in @residents { resident.tick(building, now) }
+}
+
+// Those who are waiting think again once a second.
+pub fn Roll.act(edit self, edit building: Building, now: Int) {
+  for edit resident in @residents {
+    if status_of(resident) != :waiting or now % clock.ticks_a_second == 0 {
+      resident.act(edit building)
+    }
+  }
+}
+
+// Returns how many were inside to hear it.
+pub fn Roll.knock(edit self, flat: Flat, building: Building) -> Int {
+  var heard = 0
+  for edit resident in @residents {
+    if resident.place().flat() == flat and not resident.is_overcome() {
+      resident.hear_knock(building)
+      heard += 1
+    }
+  }
+
+  heard
+}
+
+pub fn Roll.party(self, guide: Int) -> List<Resident> {
+  @residents.filter(resident => resident.is_following(guide))
+}
+
+// Everyone who's standing there without a guide goes with this one.
+pub fn Roll.gather(edit self, guide: Int, place: Place) {
+  for edit resident in @residents {
+    is_free = resident.walker.is_standing() and resident.activity is not :following(_)
+    if is_free and resident.place() == place { resident.join(guide) }
+  }
+}
+
+pub fn Roll.lead(edit self, guide: Int, step: Step, duration: Size) {
+  for edit resident in @residents {
+    if resident.is_following(guide) { resident.follow(step, duration) }
+  }
+}
+
+pub fn Roll.let_go(edit self, guide: Int) {
+  for edit resident in @residents {
+    if resident.is_following(guide) { resident.let_go() }
+  }
+}

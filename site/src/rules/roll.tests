@@ -1,0 +1,25 @@
+const east_5 = Flat { floor: 5, side: :east }
+const calm = Building(:kitchen(Flat { floor: 1, side: :west }))
+
+test "everyone begins asleep" {
+  expect Roll().count(:asleep) == 16 and not Roll().is_everyone_out()
+}
+
+test "a knock wakes one flat and no other" {
+  var roll = Roll()
+  expect roll.knock(east_5, calm) == 3
+  expect roll.count(:asleep) == 13 and status_of(roll.of(:pia)) == :waiting
+}
+
+test "a guide takes everyone in the room, and a second guide can't take them away" {
+  var roll = Roll()
+  roll.gather(0, :bedroom(east_5))
+  roll.gather(1, :bedroom(east_5))
+  expect roll.party(0).map(resident => resident.person) == [Person.tomas, Person.ines, Person.pia]
+  expect roll.party(1).is_empty()
+
+  roll.lead(0, house.Opening.bedroom_door(east_5).onward().reversed(), 1)
+  roll.tick(calm, 0)
+  roll.let_go(0)
+  expect roll.of(:pia).place() == :kitchen(east_5) and roll.count(:guided) == 0
+}
