@@ -1,0 +1,161 @@
+// One firefighter, who works through a list of orders.
+import ./building { Building }
+import ./house { Flat, Opening, Place, Step }
+import ./names
+import ./orders { Order }
+import ./outlook { Way, seconds_through }
+import ./people { Person }
+import ./roll { Roll }
+import ./walker { Walker }
+
+// `ticks` is how long this pace takes over what a resident would walk in a second.
+pub table Pace | ticks: Int {
+  running      | 4
+  guiding      | 6
+  carrying     | 9
+}
+
+const knocking_ticks = 12
+
+// How an order stands after a tick's work. One that's over has a report for the radio.
+type Progress = going | over(report: Text)
+
+pub type Firefighter {
+  pub readonly number: Int,
+  pub readonly walker: Walker = Walker(:street),
+  pub readonly orders: List<Order> = [],
+  pub readonly pace: Pace = :running,
+  // The ticks that have been spent on the spot, at the first order.
+  pub readonly effort: Int = 0,
+}
+
+pub fn Firefighter.new(number: Int) -> Firefighter { Firefighter { number } }
+
+pub fn Firefighter.place(self) -> Place { @walker.place() }
+
+pub fn Firefighter.give(edit self, order: Order) { @orders.push(order) }
+
+// Takes back an order. Anyone who was being guided under it is left to themselves.
+pub fn Firefighter.drop(edit self, index: Int, edit roll: Roll) {
+  _ = @orders.remove(index)
+  if index > 0 { return }
+  @effort = 0
+  roll.let_go(@number)
+}
+
+// Returns a report if an order has just ended.
+pub fn Firefighter.tick(edit self, edit building: Building, edit roll: Roll) -> Text? {
+  @walker.tick()
+  if not @walker.is_standing() { return none }
+
+  progress = match try @orders.first() {
+    :open(opening) => @work_door(opening, true, edit building)
+    :shut(opening) => @work_door(opening, false, edit building)
+    :knock(flat) => @knock(flat, edit building, edit roll)
+    :guide(person, way) => @guide(person, way, edit building, edit roll)
+  }
+
+  :over(report) = progress else return none
+  @drop(0, edit roll)
+  report
+}
+
+// Returns how many ticks the step will take.
+fn Firefighter.walk(edit self, step: Step, pace: Pace, edit building: Building) -> Size {
+  duration = seconds_through(step.through) * pace.ticks
+  @walker.set_off(step, duration)
+  @pace = pace
+  building.doors.hold(step.through, duration)
+  duration
+}
+
+// Takes a step toward the nearest of some places, none of which is here.
+fn Firefighter.head_for(edit self, goals: [Place], edit building: Building) -> Progress {
+  found = goals.filter_map(goal => orders.quickest_route(building, @place(), goal))
+  route = found.min_by(route => route.steps.size)
+    else return :over("Flames are in the way. I can't reach the {names.of_place(goals[0])}.")
+  _ = @walk(route.steps[0], :running, edit building)
+  :going
+}
+
+// Spends a tick on the spot, and returns whether that's been enough.
+fn Firefighter.work_for(edit self, ticks: Int) -> Bool {
+  @effort += 1
+  @effort >= ticks
+}
+
+fn Firefighter.work_door(
+  edit self,
+  opening: Opening,
+  is_opening: Bool,
+  edit building: Building,
+) -> Progress {
+  (first, second) = opening.ends()
+  if @place() != first and @place() != second { return @head_for([first, second], edit building) }
+  if not @work_for(if opening == :hatch { 20 } else { 5 }) { return :going }
+
+  name = names.of_opening(opening)
+  if is_opening {
+    building.doors.open(opening)
+    return :over("The {name} is open.")
+  }
+
+  if building.doors.shut(opening) { return :over("The {name} is shut.") }
+  reason = if building.doors.leaf(opening) == :burnt {
+    "It's burnt through"
+  } else {
+    "The hose is in it"
+  }
+
+  :over("The {name} won't shut. {reason}.")
+}
+
+fn Firefighter.knock(edit self, flat: Flat, edit building: Building, edit roll: Roll) -> Progress {
+  if @place() != :hall(flat) { return @head_for([:hall(flat)], edit building) }
+  if not @work_for(knocking_ticks) { return :going }
+
+  heard = roll.knock(flat, building)
+  :over(
+    if heard == 0 {
+      "No answer at {flat.name()}."
+    } else {
+      "{flat.name()} is awake, and knows how things stand."
+    }
+  )
+}
+
+fn Firefighter.guide(
+  edit self,
+  person: Person,
+  way: Way,
+  edit building: Building,
+  edit roll: Roll,
+) -> Progress {
+  resident = copy roll.of(person)
+  if resident.is_following(@number) { return @lead(way, edit building, edit roll) }
+  if resident.is_out() { return :over("{person.title} is already out.") }
+  if resident.activity is :following(_) { return :over("{person.title} already has a guide.") }
+
+  meeting = resident.walker.destination()
+  if meeting != @place() { return @head_for([meeting], edit building) }
+  if resident.walker.is_standing() { roll.gather(@number, meeting) }
+  :going
+}
+
+// Takes the party a step nearer the street, with anyone else who's met on the way.
+fn Firefighter.lead(edit self, way: Way, edit building: Building, edit roll: Roll) -> Progress {
+  here = @place()
+  if here != :street { roll.gather(@number, here) }
+  party = roll.party(@number)
+  who = names.listed(party.map(resident => Text(resident.person.title)))
+  if here == :street { return :over("I'm out with {who}.") }
+
+  other_way = if way == :stairs { Way.escape } else { Way.stairs }
+  route = (orders.guided_route(building, here, way)
+      else orders.guided_route(building, here, other_way))
+    else return :over("I'm cut off in the {names.of_place(here)} with {who}.")
+  is_carrying = party.any(resident => resident.is_overcome() or resident.person.habit == :frail)
+  duration = @walk(route.steps[0], if is_carrying { :carrying } else { :guiding }, edit building)
+  roll.lead(@number, route.steps[0], duration)
+  :going
+}

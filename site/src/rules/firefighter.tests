@@ -1,0 +1,67 @@
+import ./clock
+
+const east_2 = Flat { floor: 2, side: :east }
+const east_4 = Flat { floor: 4, side: :east }
+
+// One firefighter at a fire that stands still, among residents who do only as they're led.
+data Drill {
+  firefighter: Firefighter = Firefighter(0),
+  building: Building = Building(:kitchen(east_2)),
+  roll: Roll = Roll(),
+  ticks: Int = 0,
+}
+
+fn Drill.carry_out(edit self, order: Order) -> Text {
+  @firefighter.give(order)
+  for _ in 0..clock.seconds(200) {
+    @ticks += 1
+    @building.doors.tick()
+    @roll.tick(@building, 0)
+    if @firefighter.tick(edit @building, edit @roll) is some(report) { return report }
+  }
+
+  panic("the order never ended")
+}
+
+test "opening the hatch takes a climb of the whole stair" {
+  var drill = Drill {}
+  expect drill.carry_out(:open(:hatch)) == "The roof hatch is open."
+  expect drill.building.doors.is_open(:hatch) and not drill.building.doors.is_open(:street_door)
+
+  // Six steps of 3 s at a run, and then 4 s of work.
+  expect drill.ticks == 6 * 3 * 4 + 20
+}
+
+test "the door of a burning room is shut from outside it" {
+  var drill = Drill {}
+  drill.building.doors.open(:flat_door(east_2))
+  expect drill.carry_out(:shut(:flat_door(east_2))) == "The 2E front door is shut."
+  expect drill.firefighter.place() == :hall(east_2)
+}
+
+test "a knock is answered only if someone's at home" {
+  var drill = Drill {}
+  expect drill.carry_out(:knock(east_4)) == "4E is awake, and knows how things stand."
+  expect drill.carry_out(:guide(:okafor, :stairs)) == "I'm out with Mr. Okafor."
+  expect drill.carry_out(:knock(east_4)) == "No answer at 4E."
+  expect drill.carry_out(:guide(:okafor, :stairs)) == "Mr. Okafor is already out."
+}
+
+test "a guide leads a family across the landing to the other side's fire escape" {
+  var drill = Drill {}
+  expect drill.carry_out(:guide(:pia, :escape)) == "I'm out with Tomas, Inês, Pia and Lena."
+  expect drill.roll.of(:tomas).walker.tracks.places().has(:balcony(Flat { floor: 5, side: :west }))
+  expect drill.roll.count(:out) == 4
+}
+
+test "a guide takes the other way if the one that was ordered is in flames" {
+  var drill = Drill {}
+  expect drill.carry_out(:guide(:dev, :stairs)) == "I'm out with Dev."
+  expect not drill.roll.of(:dev).walker.tracks.places().has(:kitchen(east_2))
+}
+
+test "nobody can be reached behind a fire where there's no fire escape" {
+  var drill = Drill { building: Building(:kitchen(east_4)) }
+  expect drill.carry_out(:guide(:okafor, :stairs))
+    == "Flames are in the way. I can't reach the 4E bedroom."
+}

@@ -1,0 +1,45 @@
+// What a firefighter can be told to do, and the routes that the crew plan.
+import ./building { Building }
+import ./house { Flat, Opening, Place }
+import ./names
+import ./outlook { Outlook, Way }
+import ./path { Path }
+import ./people { Person }
+import ./routes
+
+pub type Order = open(Opening) | shut(Opening) | knock(Flat) | guide(Person, Way)
+
+pub fn Order.text(self) -> Text {
+  match self {
+    :open(opening) => "Open the {names.of_opening(opening)}"
+    :shut(opening) => "Shut the {names.of_opening(opening)}"
+    :knock(flat) => "Knock at {flat.name()}"
+    :guide(person, way) => "Guide {person.title} by the {names.of_way(way)}"
+  }
+}
+
+// Whether the two are about the same thing, so that the newer should take the older one's place.
+pub fn Order.replaces(self, older: Order) -> Bool {
+  match (self, older) {
+    (:open(a) | :shut(a), :open(b) | :shut(b)) => a == b
+    (:guide(a, _), :guide(b, _)) => a == b
+    else => self == older
+  }
+}
+
+// The crew have air on their backs, so only flames turn them aside.
+pub fn quickest_route(building: Building, start: Place, goal: Place) -> Path? {
+  var outlook = Outlook { ways: Way.all }
+  for step in house.steps {
+    if building.sight(step.to) is :flames { outlook.see(step.to, :flames) }
+  }
+
+  routes.safest(outlook, start, goal)
+}
+
+// A guide minds the smoke, for the sake of those who follow.
+pub fn guided_route(building: Building, start: Place, way: Way) -> Path? {
+  var outlook = Outlook { ways: [way] }
+  for step in house.steps { outlook.see(step.to, building.sight(step.to)) }
+  routes.safest(outlook, start, :street)
+}
