@@ -4,6 +4,7 @@ import ./house { Flat, Opening, Place, Step }
 import ./names
 import ./orders { Order }
 import ./outlook { Way, seconds_through }
+import ./path { Path }
 import ./people { Person }
 import ./roll { Roll }
 import ./walker { Walker }
@@ -13,6 +14,8 @@ pub table Pace | ticks: Int {
   running      | 4
   guiding      | 6
   carrying     | 9
+  laying_hose  | 12
+  taking_up    | 5
 }
 
 const knocking_ticks = 12
@@ -27,6 +30,8 @@ pub type Firefighter {
   pub readonly pace: Pace = :running,
   // The ticks that have been spent on the spot, at the first order.
   pub readonly effort: Int = 0,
+  // The room that they're putting water on.
+  pub readonly aim: Place? = none,
 }
 
 pub fn Firefighter.new(number: Int) -> Firefighter { Firefighter { number } }
@@ -40,6 +45,7 @@ pub fn Firefighter.drop(edit self, index: Int, edit roll: Roll) {
   _ = @orders.remove(index)
   if index > 0 { return }
   @effort = 0
+  @aim = none
   roll.let_go(@number)
 }
 
@@ -53,6 +59,8 @@ pub fn Firefighter.tick(edit self, edit building: Building, edit roll: Roll) -> 
     :shut(opening) => @work_door(opening, false, edit building)
     :knock(flat) => @knock(flat, edit building, edit roll)
     :guide(person, way) => @guide(person, way, edit building, edit roll)
+    :lay_hose(goal, way) => @lay_hose(goal, way, edit building)
+    :take_up_hose => @work_hose(Path(:street), edit building)
   }
 
   :over(report) = progress else return none
@@ -158,4 +166,56 @@ fn Firefighter.lead(edit self, way: Way, edit building: Building, edit roll: Rol
   duration = @walk(route.steps[0], if is_carrying { :carrying } else { :guiding }, edit building)
   roll.lead(@number, route.steps[0], duration)
   :going
+}
+
+fn Firefighter.lay_hose(edit self, goal: Place, way: Way, edit building: Building) -> Progress {
+  route = orders.hose_route(goal, way) else return :over("No hose can go that way.")
+  @work_hose(route, edit building)
+}
+
+// Takes the hose back to where it leaves `route`, and then along that, putting out what it meets.
+fn Firefighter.work_hose(edit self, route: Path, edit building: Building) -> Progress {
+  @aim = none
+  nozzle = building.doors.hose.nozzle()
+  if @place() != nozzle { return @head_for([nozzle], edit building) }
+
+  if not building.doors.hose.line.is_start_of(route) {
+    laid = building.doors.hose.take_up() else panic("an empty line is the start of every route")
+    _ = @walk(laid.reversed(), :taking_up, edit building)
+    return :going
+  }
+
+  if building.fire.is_alight(nozzle) { return @spray(nozzle, edit building) }
+  if route.steps.get(building.doors.hose.line.steps.size) is some(step)
+      and building.doors.hose.lay(step) {
+    _ = @walk(step, :laying_hose, edit building)
+    return :going
+  }
+
+  doorway = doorway_to_fire(building, nozzle) else return :over(hose_report(building, route))
+  building.doors.hold(doorway.through, 2)
+  @spray(doorway.to, edit building)
+}
+
+fn Firefighter.spray(edit self, room: Place, edit building: Building) -> Progress {
+  @aim = room
+  building.fire.douse(room)
+  :going
+}
+
+// The jet reaches one room beyond the nozzle, through a door.
+fn doorway_to_fire(building: Building, nozzle: Place) -> Step? {
+  house.steps_from(nozzle)
+    .first_where(step => step.through.is_door() and building.fire.is_alight(step.to))
+}
+
+fn hose_report(building: Building, route: Path) -> Text {
+  nozzle = building.doors.hose.nozzle()
+  if route.steps.is_empty() { return "The hose is back on the engine." }
+  if building.fire.is_out() { return "The fire's out." }
+  if nozzle != route.end() {
+    return "The hose ends in the {names.of_place(nozzle)}. That's every length."
+  }
+
+  "Nothing's alight within reach of the {names.of_place(nozzle)}."
 }

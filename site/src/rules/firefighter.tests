@@ -65,3 +65,39 @@ test "nobody can be reached behind a fire where there's no fire escape" {
   expect drill.carry_out(:guide(:okafor, :stairs))
     == "Flames are in the way. I can't reach the 4E bedroom."
 }
+
+test "a hose up the stairs puts the fire out, and holds three doors open" {
+  var drill = Drill {}
+  expect drill.carry_out(:lay_hose(:kitchen(east_2), :stairs)) == "The fire's out."
+  expect drill.building.doors.hose.spare == 3
+  expect drill.carry_out(:shut(:stair_door(east_2)))
+    == "The 2E stair door won't shut. The hose is in it."
+  expect open_doors(drill) == [Opening.street_door, :stair_door(east_2), :flat_door(east_2)]
+
+  expect drill.carry_out(:take_up_hose) == "The hose is back on the engine."
+  expect drill.building.doors.hose.spare == 7 and open_doors(drill).is_empty()
+}
+
+fn open_doors(drill: Drill) -> List<Opening> {
+  house.openings.filter(opening => opening.is_door() and drill.building.doors.is_open(opening))
+}
+
+test "a hose that's sent another way is first taken back, and then leaves the stair shut" {
+  var drill = Drill {}
+  expect drill.carry_out(:lay_hose(:stair(4), :stairs))
+    == "Nothing's alight within reach of the floor 4 landing."
+  expect drill.carry_out(:lay_hose(:kitchen(east_2), :escape)) == "The fire's out."
+  expect open_doors(drill) == [Opening.bedroom_door(east_2), :window(east_2)]
+}
+
+test "the jet reaches one room past the last length, and no further" {
+  east_6 = Flat { floor: 6, side: :east }
+  var drill = Drill { building: Building(:kitchen(east_6)) }
+  expect drill.carry_out(:lay_hose(:kitchen(east_6), :stairs)) == "The fire's out."
+  expect drill.building.doors.hose.nozzle() == :hall(east_6)
+
+  drill = Drill { building: Building(:bedroom(east_6)) }
+  expect drill.carry_out(:lay_hose(:bedroom(east_6), :stairs))
+    == "The hose ends in the 6E hall. That's every length."
+  expect drill.building.fire.is_alight(:bedroom(east_6))
+}

@@ -7,7 +7,13 @@ import ./path { Path }
 import ./people { Person }
 import ./routes
 
-pub type Order = open(Opening) | shut(Opening) | knock(Flat) | guide(Person, Way)
+pub type Order =
+  | open(Opening)
+  | shut(Opening)
+  | knock(Flat)
+  | guide(Person, Way)
+  | lay_hose(Place, Way)
+  | take_up_hose
 
 pub fn Order.text(self) -> Text {
   match self {
@@ -15,6 +21,8 @@ pub fn Order.text(self) -> Text {
     :shut(opening) => "Shut the {names.of_opening(opening)}"
     :knock(flat) => "Knock at {flat.name()}"
     :guide(person, way) => "Guide {person.title} by the {names.of_way(way)}"
+    :lay_hose(place, way) => "Hose to the {names.of_place(place)} by the {names.of_way(way)}"
+    :take_up_hose => "Take up the hose"
   }
 }
 
@@ -23,16 +31,20 @@ pub fn Order.replaces(self, older: Order) -> Bool {
   match (self, older) {
     (:open(a) | :shut(a), :open(b) | :shut(b)) => a == b
     (:guide(a, _), :guide(b, _)) => a == b
+    (:lay_hose(_, _) | :take_up_hose, :lay_hose(_, _) | :take_up_hose) => true
     else => self == older
   }
 }
 
-// The crew have air on their backs, so only flames turn them aside.
+// The crew have air on their backs, so only flames turn them aside, and not even those if they can
+// follow the hose.
 pub fn quickest_route(building: Building, start: Place, goal: Place) -> Path? {
   var outlook = Outlook { ways: Way.all }
   for step in house.steps {
     if building.sight(step.to) is :flames { outlook.see(step.to, :flames) }
   }
+
+  for step in building.doors.hose.line.steps { outlook.see(step.to, :smoke(0)) }
 
   routes.safest(outlook, start, goal)
 }
@@ -42,4 +54,9 @@ pub fn guided_route(building: Building, start: Place, way: Way) -> Path? {
   var outlook = Outlook { ways: [way] }
   for step in house.steps { outlook.see(step.to, building.sight(step.to)) }
   routes.safest(outlook, start, :street)
+}
+
+// The line that a hose would take from the street, however many lengths that needs.
+pub fn hose_route(goal: Place, way: Way) -> Path? {
+  routes.safest(Outlook { ways: [way] }, :street, goal)
 }
