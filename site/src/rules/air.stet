@@ -104,7 +104,7 @@ fn Air.balance_pressures(edit self, widths: [F64], lifts: [F64]) {
 // These are those two flows, onward and back. Up a flight, far more rises than sinks.
 fn Air.eddies(self, opening: Opening) -> (F64, F64) {
   (first, second) = opening.ends()
-  stir = 0.05 + 0.6 * (@heat(first) - @heat(second)).abs()
+  stir = 0.12 + 0.7 * (@heat(first) - @heat(second)).abs()
   match opening {
     :flight(_) | :hatch => (0.07 + 0.9 * @heat(first), 0.03)
     :shaft(_) => (0.0, 0.0)

@@ -7,8 +7,9 @@ import ./house { Opening, Place, place_count }
 import ./outlook { Sight }
 import ./smoke { Puff, Smoke, roomful }
 
-// The roomfuls of smoke that a room gives off in a second when it's all alight.
-const smokiness = 0.7
+// The roomfuls of smoke that a room gives off in a second when it's all alight. The smallest
+// flame gives half as much.
+const smokiness = 0.8
 
 // Smoke that gets this thick ruins what's in a room.
 const staining_thickness = 50
@@ -52,7 +53,7 @@ fn give_off_smoke(edit smoke: Smoke, fire: Fire) {
 
   for room in fire.rooms_alight() {
     space = max(roomful - smoke.amount(room), 0)
-    made = fire.flame(room) * smokiness * tick_seconds * F64(roomful)
+    made = (0.5 + fire.flame(room) / 2.0) * smokiness * tick_seconds * F64(roomful)
     smoke.add(room, made.to_int_clamped(0, space))
   }
 }

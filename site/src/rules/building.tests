@@ -29,7 +29,7 @@ test "doors that are propped for a hose spoil the stair above, and not below" {
 
 test "the roof hatch clears most of it" {
   smoke = after(60, hose_doors + [Opening.hatch]).smoke
-  expect smoke.thickness(:stair(6)) < 35 and smoke.thickness(:stair(4)) < 35
+  expect smoke.thickness(:stair(6)) < 40 and smoke.thickness(:stair(4)) < 40
   expect smoke.amount(:sky) > 3 * roomful
 }
 

@@ -6,7 +6,7 @@ import ./house { Opening, Place, Step, opening_count, place_count }
 
 const first_flame = 0.12
 const growth = 0.05
-const seconds_to_douse = 16.0
+const seconds_to_douse = 28.0
 
 // A fire that's starved of air dies down to this, and waits for a door to open.
 const smolder = 0.22

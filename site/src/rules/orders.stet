@@ -60,3 +60,7 @@ pub fn guided_route(building: Building, start: Place, way: Way) -> Path? {
 pub fn hose_route(goal: Place, way: Way) -> Path? {
   routes.safest(Outlook { ways: [way] }, :street, goal)
 }
+
+pub fn steps_between(start: Place, goal: Place) -> Int {
+  routes.safest(Outlook { ways: Way.all }, start, goal)?.steps.size else Int.max_value()
+}

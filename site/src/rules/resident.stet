@@ -96,14 +96,18 @@ fn Resident.is_woken(self, building: Building, now: Int) -> Bool {
   thickness >= 10 or now >= clock.seconds(@person.wakes)
 }
 
-// Looks around, and takes the first step of whatever seems best.
+pub fn Resident.is_free_to_act(self) -> Bool {
+  @walker.is_standing()
+    and not @is_out()
+    and not @is_overcome()
+    and @activity is not (:asleep | :following(_))
+}
+
+// Takes the first step of whatever seems best.
 pub fn Resident.act(edit self, edit building: Building) {
   claim @person == old @person and @walker.tracks == old @walker.tracks
 
-  if @is_out() or @is_overcome() or not @walker.is_standing() { return }
-  if @activity is :asleep | :following(_) { return }
-
-  @look_around(building)
+  if not @is_free_to_act() { return }
   match choice.choose(@outlook, @place(), @person.flat()) {
     :leave(route) => @walk(route.steps[0], :leaving, edit building)
     :shelter(route) if route.steps.is_empty() => @shelter(edit building)
@@ -116,7 +120,8 @@ fn Resident.is_at_home_window(self) -> Bool { @place() == :bedroom(@person.flat(
 
 // They see through whatever's open, and feel the heat of a fire behind a door. From the stair they
 // can see up and down the whole well.
-fn Resident.look_around(edit self, building: Building) {
+pub fn Resident.look_around(edit self, building: Building) {
+  if not @is_free_to_act() { return }
   here = @place()
   @outlook.see(here, building.sight(here))
   for step in house.steps_from(here) {

@@ -6,6 +6,7 @@ fn live_through(edit resident: Resident, edit building: Building, seconds: Int) 
   for now in 0..clock.seconds(seconds) {
     building.tick()
     resident.tick(building, now)
+    resident.look_around(building)
     resident.act(edit building)
   }
 }

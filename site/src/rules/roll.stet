@@ -64,8 +64,10 @@ pub fn Roll.tick(edit self, building: Building, now: Int) {
   for edit resident in @residents { resident.tick(building, now) }
 }
 
-// Those who are waiting think again once a second.
+// Those who are waiting think again once a second. Everyone looks before anyone opens a door, so
+// that a family sees the same things and stays together.
 pub fn Roll.act(edit self, edit building: Building, now: Int) {
+  for edit resident in @residents { resident.look_around(building) }
   for edit resident in @residents {
     if status_of(resident) != :waiting or now % clock.ticks_a_second == 0 {
       resident.act(edit building)

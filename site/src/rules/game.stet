@@ -1,0 +1,54 @@
+// One call, from the engine's arrival to the end.
+import ./building { Building }
+import ./calls { Call }
+import ./clock
+import ./crew { Crew, Number }
+import ./orders { Order }
+import ./roll { Roll }
+
+// The next engine arrives after this long, and takes over.
+pub const time_limit = clock.seconds(180)
+
+pub data Message { at: Int, number: Number, text: Text }
+
+pub type Game {
+  pub readonly call: Call,
+  pub readonly building: Building,
+  pub readonly roll: Roll = Roll(),
+  pub readonly crew: Crew = Crew(),
+  pub readonly radio: List<Message> = [],
+  pub readonly ticks: Int = 0,
+}
+
+pub fn Game.new(call: Call) -> Game {
+  var building = Building(:kitchen(call.origin))
+  for opening in calls.left_open(call) { building.doors.open(opening) }
+  for _ in 0..clock.seconds(call.head_start) { building.tick() }
+  Game { call, building }
+}
+
+pub fn Game.is_over(self) -> Bool {
+  @ticks >= time_limit or (@roll.is_everyone_out() and @building.fire.is_out())
+}
+
+// Returns who got the order.
+pub fn Game.give(edit self, order: Order, number: Number? = none) -> Number {
+  @crew.give(order, number, @building, edit @roll)
+}
+
+pub fn Game.cancel(edit self, order: Order) { @crew.cancel(order, edit @roll) }
+
+// The residents finish their steps before the crew act, and choose new ones afterward. So a guide
+// can catch someone who's on the move.
+pub fn Game.tick(edit self) {
+  if @is_over() { return }
+
+  @ticks += 1
+  @building.tick()
+  @roll.tick(@building, @ticks)
+  for report in @crew.tick(edit @building, edit @roll) {
+    @radio.push(Message { at: @ticks, number: report.number, text: report.text })
+  }
+
+  @roll.act(edit @building, @ticks)
+}
