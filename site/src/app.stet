@@ -1,6 +1,6 @@
 import ./picture/scene { Scene }
-import ./rules/game { Game }
+import ./session
 
 view Page() {
-  <main class="dark"><Scene game={Game(:chip_pan)}/></main>
+  <main class="dark"><Scene game={session.game}/></main>
 }

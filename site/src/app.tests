@@ -1,6 +1,32 @@
-import test_tabs { css, open_tab }
+import test_tabs { BrowserTab, css, open_tab, wait }
+import ./rules/clock
+import ./rules/game { Game }
+import ./rules/house { Flat, Opening, Place }
 
-test "the house is drawn with twelve flats, and nine ladders" with test_tabs {
+with test_tabs
+
+test "the house is drawn with twelve flats, and nine ladders" {
   tab = open_tab("/")
   expect tab.count(css(".flat-name")) == 12 and tab.count(css(".ladder")) == 9
+}
+
+fn drawn_thickness(tab: BrowserTab, place: Place) -> Int {
+  layer = css("#smoke-{place.index()}")
+  if tab.count(layer) == 0 { return 0 }
+  tab.attribute(layer, "data-thickness")?.to_int() else panic("a layer has no thickness")
+}
+
+test "the smoke, the flames and the open doors are drawn where the rules have them" {
+  tab = open_tab("/")
+  wait(10100ms)
+  var game = Game(:wedged_door)
+  for _ in 0..clock.seconds(10) { game.tick() }
+  for place in house.indoors {
+    expect drawn_thickness(tab, place) == game.building.smoke.thickness(place)
+    expect (tab.count(css("#blaze-{place.index()}")) == 1) == game.building.fire.is_alight(place)
+  }
+
+  west_1 = Flat { floor: 1, side: :west }
+  expect tab.count(css("#door-{Opening.stair_door(west_1).index()}.open")) == 1
+  expect tab.count(css("#door-{Opening.bedroom_door(west_1).index()}.shut")) == 1
 }
