@@ -4,6 +4,7 @@
 
 :root {
   --font-heading: "Rockwell", "Roboto Slab", Georgia, serif;
+  --tick: 0.2s;
   --background: #10152a;
 }
 

@@ -30,3 +30,17 @@ test "the smoke, the flames and the open doors are drawn where the rules have th
   expect tab.count(css("#door-{Opening.stair_door(west_1).index()}.open")) == 1
   expect tab.count(css("#door-{Opening.bedroom_door(west_1).index()}.shut")) == 1
 }
+
+fn is_posed(tab: BrowserTab, name: Str, pose: Str) -> Bool {
+  tab.count(css("#resident-{name}.{pose}")) == 1
+}
+
+test "residents are drawn asleep, then walking, waving from a window or out in the street" {
+  tab = open_tab("/")
+  expect tab.count(css(".resident.sleeping")) == 16
+  wait(10s)
+  expect is_posed(tab, "priya", "walking")
+  wait(10s)
+  expect is_posed(tab, "priya", "out") and is_posed(tab, "okafor", "waving")
+  expect tab.count(css(".resident")) == 16 and is_posed(tab, "yusuf", "sleeping")
+}

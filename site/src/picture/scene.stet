@@ -4,6 +4,8 @@ import ./doorways { Doorways }
 import ./flames
 import ./haze
 import ./layout
+import ./brigade
+import ./residents { Residents }
 import ./scenery
 
 pub view Scene(game: Game) {
@@ -16,5 +18,9 @@ pub view Scene(game: Game) {
     <scenery.Structure/>
     <Doorways building={game.building}/>
     <haze.Streams building={game.building}/>
+    <brigade.HoseLine hose={game.building.doors.hose} crew={game.crew}/>
+    <brigade.Engine spare={game.building.doors.hose.spare}/>
+    <Residents roll={game.roll}/>
+    <brigade.Firefighters crew={game.crew}/>
   </svg>
 }
