@@ -4,8 +4,40 @@
 
 :root {
   --font-heading: "Rockwell", "Roboto Slab", Georgia, serif;
-  --tick: 0.2s;
-  --background: #10152a;
+  --font-size: 14px;
 }
 
-.scene { display: block; width: 100%; height: 100vh; overflow: visible; user-select: none }
+:root, .dark {
+  --background: #11162b;
+  --card: #1b2240;
+  --popover: #1b2240;
+  --border: #303a63;
+  --muted-foreground: #a7b0d0;
+}
+
+.game { display: grid; grid-template-columns: minmax(0, 1fr) 372px; height: 100dvh }
+.stage { position: relative; min-height: 0; overflow: hidden; background: #16213f }
+.scene { display: block; width: 100%; height: 100%; overflow: visible; user-select: none }
+
+.game > aside {
+  display: flex;
+  flex-direction: column;
+  gap: 14px;
+  padding: 14px 18px;
+  overflow-y: auto;
+  border-left: 1px solid var(--border);
+}
+
+.game > aside > * { flex-shrink: 0 }
+.game > aside > header { display: flex; align-items: center; justify-content: space-between }
+h1 { font-size: 1.4rem; color: #ffd9a0 }
+
+@media (max-width: 820px) {
+  .game { grid-template: auto minmax(0, 1fr) / minmax(0, 1fr) }
+  .stage { aspect-ratio: 1140 / 850; width: 100%; max-height: 60dvh }
+  .game > aside { border-left: 0 }
+}
+
+@media (prefers-reduced-motion: reduce) {
+  .scene * { animation-play-state: paused !important }
+}

@@ -1,4 +1,5 @@
 import test_tabs { BrowserTab, css, open_tab, wait }
+import ./helpers { begin, time_shown }
 import ./rules/clock
 import ./rules/game { Game }
 import ./rules/house { Flat, Opening, Place }
@@ -17,7 +18,7 @@ fn drawn_thickness(tab: BrowserTab, place: Place) -> Int {
 }
 
 test "the smoke, the flames and the open doors are drawn where the rules have them" {
-  tab = open_tab("/")
+  tab = begin("The wedged door")
   wait(10100ms)
   var game = Game(:wedged_door)
   for _ in 0..clock.seconds(10) { game.tick() }
@@ -36,11 +37,49 @@ fn is_posed(tab: BrowserTab, name: Str, pose: Str) -> Bool {
 }
 
 test "residents are drawn asleep, then walking, waving from a window or out in the street" {
-  tab = open_tab("/")
+  tab = begin("The wedged door")
   expect tab.count(css(".resident.sleeping")) == 16
   wait(10s)
   expect is_posed(tab, "priya", "walking")
   wait(10s)
   expect is_posed(tab, "priya", "out") and is_posed(tab, "okafor", "waving")
   expect tab.count(css(".resident")) == 16 and is_posed(tab, "yusuf", "sleeping")
+}
+
+test "the clock waits for the call to be taken, and can be paused and hurried" {
+  tab = open_tab("/")
+  wait(5s)
+  tab.click("Take the call")
+  wait(3100ms)
+  expect time_shown(tab) == "0:03"
+  tab.click("Pause")
+  wait(5s)
+  expect time_shown(tab) == "0:03"
+  tab.click("Fast forward")
+  tab.click("Resume")
+  wait(2020ms)
+  expect time_shown(tab) == "0:11"
+}
+
+test "going to another tab pauses the call" {
+  tab = begin("The chip pan")
+  tab.hide()
+  wait(10s)
+  tab.show()
+  expect time_shown(tab) == "0:00" and tab.is_visible("Resume")
+}
+
+test "starting over asks first, and the fire waits for the answer" {
+  tab = begin("The wedged door")
+  wait(4100ms)
+  tab.click("Start over")
+  wait(5s)
+  tab.click("Cancel")
+  expect time_shown(tab) == "0:04"
+  tab.click("Start over")
+  tab.click("Give up")
+  expect tab.attribute("The wedged door", "aria-pressed") == "true"
+  tab.click("Take the call")
+  wait(1100ms)
+  expect time_shown(tab) == "0:01"
 }

@@ -1,14 +1,56 @@
 // The call that's being played, and its clock.
+import ./rules/calls { Call }
 import ./rules/clock
 import ./rules/game { Game }
 
-pub var game = Game(:wedged_door)
+pub type Phase = briefing | playing | over
+
+pub var game = Game(:chip_pan)
+pub var is_paused = false
+pub var is_fast = false
+var has_begun = false
+
+pub live phase: Phase = if @game.is_over() {
+  :over
+} else if @has_begun {
+  :playing
+} else {
+  :briefing
+}
+
+live is_running = @phase == :playing and not @is_paused
+
+// The real time that a tick takes.
+pub live tick_time = 1s / clock.ticks_a_second / (if @is_fast { 4 } else { 1 })
+
+pub fn brief(call: Call) {
+  @game = Game(call)
+  @has_begun = false
+  @is_paused = false
+  @is_fast = false
+}
+
+pub fn begin() { @has_begun = true }
+
+pub fn toggle_pause() { @is_paused = not @is_paused }
+
+pub fn toggle_speed() { @is_fast = not @is_fast }
 
 task run_clock {
-  run while not @game.is_over()
+  run while @is_running
 
   loop {
-    await sleep(1s / clock.ticks_a_second)
+    await sleep(@tick_time)
     @game.tick()
+  }
+}
+
+// The fire waits for someone who has gone to another tab.
+task pause_when_hidden {
+  run while @is_running
+
+  loop {
+    await Window.wait_for(["visibilitychange"])
+    if not Window.is_visible() { @is_paused = true }
   }
 }

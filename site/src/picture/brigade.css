@@ -16,7 +16,7 @@
 .firefighter { transition: translate var(--tick) linear }
 .coat { fill: #232a45; stroke: #ffe36e; stroke-width: 1.6 }
 .band { stroke: #ffe36e; stroke-width: 3 }
-.leg, .arm { stroke: #39436b; stroke-width: 6; stroke-linecap: round }
+.leg, .arm { stroke: #66739f; stroke-width: 6; stroke-linecap: round }
 .cylinder { fill: #cfd6e4 }
 .mask { fill: #9fd8f5; stroke: #232a45; stroke-width: 2 }
 .helmet { fill: #ffcf33; stroke: #5c3d00 }

@@ -8,10 +8,10 @@
 
 /* A pale edge keeps people visible in the smoke. */
 .pyjamas, .head { stroke: #fffaf0; stroke-width: 2.4; paint-order: stroke }
-.pyjamas { fill: hsl(var(--hue) 72% 50%) }
+.pyjamas { fill: oklch(64% 0.17 var(--hue)) }
 .head { fill: var(--skin) }
 .hair { fill: var(--hair) }
-.leg, .arm { stroke: hsl(var(--hue) 55% 42%); stroke-width: 4.5; stroke-linecap: round }
+.leg, .arm { stroke: oklch(56% 0.13 var(--hue)); stroke-width: 4.5; stroke-linecap: round }
 .cloth { fill: #fff; stroke: #e5484d; stroke-width: 2 }
 
 .walking .leg { transform-origin: 0 -16px; animation: stride 0.28s ease-in-out infinite alternate }

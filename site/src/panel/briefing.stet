@@ -1,0 +1,28 @@
+// What's shown before a call begins.
+import icons { Icon }
+import ../rules/calls { Call }
+import ../session
+
+pub view Briefing() {
+  live chosen = session.game.call
+
+  <p class="lead">
+    "Sixteen people are asleep on six floors. You have three firefighters, one hose and three minutes."
+  </p>
+  <div class="calls" role="group" aria-label="Calls">
+    for call in Call.all {
+      <button
+        class="plain call"
+        aria-pressed={call == @chosen}
+        aria-label={call.title}
+        on.click={session.brief(call)}
+      >
+        <strong>{call.title}</strong>
+        if call == @chosen { <span>{calls.briefing(call)}</span> }
+      </button>
+    }
+  </div>
+  <button class="primary" autofocus on.click={session.begin()}>
+    <Icon name={icons.siren}/>"Take the call"
+  </button>
+}
