@@ -32,6 +32,9 @@
 .game > aside > header { display: flex; align-items: center; justify-content: space-between }
 h1 { font-size: 1.4rem; color: #ffd9a0 }
 
+.order-menu { min-width: 220px; max-width: min(340px, 94vw) }
+.order-menu svg { color: var(--primary-text) }
+
 @media (max-width: 820px) {
   .game { grid-template: auto minmax(0, 1fr) / minmax(0, 1fr) }
   .stage { aspect-ratio: 1140 / 850; width: 100%; max-height: 60dvh }

@@ -5,11 +5,18 @@ import ./panel/briefing { Briefing }
 import ./panel/controls { Controls }
 import ./picture/scene { Scene }
 import ./session
+import ./command
+import ./picture/targets { Targets }
+import ./panel/order_menu { OrderMenu }
 
 view Page() {
   <main class="dark game" style.--tick="{session.tick_time.ms()}ms">
     <div class="stage">
-      <Zoomable label="The house" fills={true} most={3.0}><Scene game={session.game}/></Zoomable>
+      <Zoomable label="The house" fills={true} most={3.0}>
+        <Scene game={session.game}>
+          <Targets chosen={command.target} on.choose={command.point_at(value)}/>
+        </Scene>
+      </Zoomable>
     </div>
     <aside>
       <header><h1>"Doors, Stairs and Smoke"</h1></header>
@@ -18,6 +25,7 @@ view Page() {
         :playing | :over => <Controls/>
       }
     </aside>
+    if command.target is some(target) { <OrderMenu target={target}/> }
     <dialog.ConfirmDialog/>
     <tooltips.Tooltips/>
   </main>

@@ -1,4 +1,7 @@
 // The call that's being played, and its clock.
+import ./command
+import ./rules/crew { Number }
+import ./rules/orders { Order }
 import ./rules/calls { Call }
 import ./rules/clock
 import ./rules/game { Game }
@@ -18,7 +21,8 @@ pub live phase: Phase = if @game.is_over() {
   :briefing
 }
 
-live is_running = @phase == :playing and not @is_paused
+// The clock also waits while the player chooses an order.
+pub live is_running = @phase == :playing and not @is_paused and command.target is none
 
 // The real time that a tick takes.
 pub live tick_time = 1s / clock.ticks_a_second / (if @is_fast { 4 } else { 1 })
@@ -31,6 +35,12 @@ pub fn brief(call: Call) {
 }
 
 pub fn begin() { @has_begun = true }
+
+// Giving an order during the briefing takes the call.
+pub fn give(order: Order, number: Number?) {
+  begin()
+  _ = @game.give(order, number: number)
+}
 
 pub fn toggle_pause() { @is_paused = not @is_paused }
 

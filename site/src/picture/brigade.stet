@@ -51,19 +51,18 @@ pub view HoseLine(hose: Hose, crew: Crew) {
   </g>
 }
 
-// They stand a little apart, and at the near side of a room that they're hosing.
+// They stand a little apart, so that all three can be seen in one place.
 fn position_of(member: Firefighter) -> Point {
-  at = footing.position(member.walker)
-  if member.aim == member.place() {
-    return at.moved(if faces_west(member) { 30.0 } else { -30.0 }, 0.0)
-  }
-
   is_at_engine = member.walker.tracks.steps.is_empty() and member.walker.is_standing()
-  at.moved(
-    F64(member.number) * (if is_at_engine { 26.0 } else { 9.0 })
-      - (if is_at_engine { 46.0 } else { 16.0 }),
-    0.0,
-  )
+  place_in_line = F64(member.number - 1)
+  shift = if is_at_engine { place_in_line * 28.0 - 14.0 } else { place_in_line * 9.0 - 5.0 }
+  footing.position(member.walker).moved(shift, 0.0)
+}
+
+// How far the water flies, or 0 if it's off.
+fn jet_length(member: Firefighter) -> Int {
+  room = member.aim else return 0
+  if room == member.place() { 54 } else { 120 }
 }
 
 fn faces_west(member: Firefighter) -> Bool {
@@ -82,7 +81,7 @@ pub view Firefighters(crew: Crew) {
       faces_west={faces_west(member)}
       is_walking={not member.walker.is_standing()}
       is_working={member.effort > 0}
-      is_spraying={member.aim is not none}
+      jet_length={jet_length(member)}
     />
   }
 }
@@ -93,7 +92,7 @@ view Figure(
   faces_west: Bool,
   is_walking: Bool,
   is_working: Bool,
-  is_spraying: Bool,
+  jet_length: Int,
 ) {
   <g
     id="firefighter-{number}"
@@ -103,8 +102,8 @@ view Figure(
     style.translate="{at.x.round_to(1)}px {at.y.round_to(1)}px"
   >
     <g transform="scale({if faces_west { -1 } else { 1 }} 1)">
-      if is_spraying {
-        for rise in [-38, -16, 8] { <path class="jet" d="M 16 -27 q 40 {rise - 14} 82 {rise}"/> }
+      if jet_length > 0 {
+        for rise in [-38, -16, 8] { <path class="jet" d="M 16 -27 q {jet_length / 2} {rise - 14} {jet_length} {rise}"/> }
       }
       <path class="leg" d="M -3 -16 V -3"/>
       <path class="leg other" d="M 3 -16 V -3"/>

@@ -1,4 +1,4 @@
-// The cutaway, from the back to the front.
+// The cutaway, from the back to the front. Its children are drawn over it all.
 import ../rules/game { Game }
 import ./doorways { Doorways }
 import ./flames
@@ -8,7 +8,7 @@ import ./brigade
 import ./residents { Residents }
 import ./scenery
 
-pub view Scene(game: Game) {
+pub view Scene(game: Game, children: view()) {
   <svg class="scene" viewBox={layout.view_box} role="group" aria-label="The house, cut away">
     <scenery.Night/>
     <scenery.Interior/>
@@ -22,5 +22,6 @@ pub view Scene(game: Game) {
     <brigade.Engine spare={game.building.doors.hose.spare}/>
     <Residents roll={game.roll}/>
     <brigade.Firefighters crew={game.crew}/>
+    children()
   </svg>
 }

@@ -1,0 +1,45 @@
+import test_tabs { css, open_tab, role, wait }
+import ./helpers { begin, order, time_shown }
+import ./rules/house { Opening }
+
+with test_tabs
+
+test "an order during the briefing takes the call, and the hatch is open once they've climbed to it" {
+  tab = open_tab("/")
+  order(tab, "Roof hatch", "Open it")
+  hatch_open = css("#door-{Opening.hatch.index()}.open")
+  wait(18s)
+  expect tab.count(hatch_open) == 0
+  wait(1s)
+  expect tab.count(hatch_open) == 1
+}
+
+test "the clock waits while the menu is open, and Escape gives no order" {
+  tab = begin("The chip pan")
+  tab.click(role(:button, "2E kitchen"))
+  expect tab.texts(css(".heading span")) == ["Alight"]
+  wait(5s)
+  expect time_shown(tab) == "0:00"
+  tab.press("escape")
+  wait(2100ms)
+  expect time_shown(tab) == "0:02" and tab.count(css(".firefighter.walking")) == 0
+}
+
+test "the hose leaves the engine a length at a time, and its doors can't be ordered shut" {
+  tab = begin("The chip pan")
+  expect tab.count(css(".coil")) == 7
+  order(tab, "2E kitchen", "Lay hose by the stairs")
+  wait(26s)
+  expect tab.count(css(".coil")) == 3 and tab.count(css(".jet")) == 3
+  expect tab.attribute(css("#hose"), "d") is some(line) and line.ends_with("L 216.0 616.0")
+
+  tab.click(role(:button, "2E stair door"))
+  expect tab.is_visible("Held open by the hose")
+  expect tab.count(css("[role=menuitem]")) == 1 and tab.is_visible("Take up the hose")
+}
+
+test "a hose that's too short can't be ordered" {
+  tab = begin("The chip pan")
+  tab.click(role(:button, "6E bedroom"))
+  expect tab.is_disabled("Lay hose by the stairs") and not tab.is_disabled("Knock at 6E")
+}

@@ -1,0 +1,118 @@
+// The orders that make sense for something that the player has pointed at.
+import ./game { Game }
+import ./hose
+import ./house { Opening, Place }
+import ./names
+import ./orders { Order }
+import ./outlook { Way }
+import ./resident { Resident }
+
+pub type Target = place(Place) | opening(Opening)
+
+pub data Offer { order: Order, label: Text, note: Text, is_possible: Bool = true }
+
+pub fn Target.name(self) -> Text {
+  match self {
+    :place(:street) => "Engine"
+    :place(place) => names.capitalized(names.of_place(place))
+    :opening(opening) => names.capitalized(names.of_opening(opening))
+  }
+}
+
+// How it stands now, in a few words.
+pub fn state_of(game: Game, target: Target) -> Text {
+  doors = game.building.doors
+  match target {
+    :opening(opening) if doors.leaf(opening) == :burnt => "Burnt through"
+    :opening(opening) if doors.hose.passes(opening) => "Held open by the hose"
+    :opening(opening) => if doors.leaf(opening) == :open { "Open" } else { "Shut" }
+    :place(:street) => "{doors.hose.spare} of {hose.lengths} lengths spare"
+    :place(place) => match game.building.sight(place) {
+      :flames => "Alight"
+      :smoke(0) => "Clear"
+      :smoke(percent) => "{percent}% smoke"
+    }
+  }
+}
+
+pub fn for_target(game: Game, target: Target) -> List<Offer> {
+  match target {
+    :opening(opening) => door_offers(game, opening)
+    :place(:street) => if game.building.doors.hose.spare < hose.lengths { [take_up()] } else { [] }
+    :place(place) => knock_offers(game, place) + guide_offers(game, place) + hose_offers(place)
+  }
+}
+
+fn take_up() -> Offer {
+  Offer { order: :take_up_hose, label: "Take up the hose", note: "Frees every door that it's in" }
+}
+
+fn door_offers(game: Game, opening: Opening) -> List<Offer> {
+  if game.building.doors.hose.passes(opening) { return [take_up()] }
+  match game.building.doors.leaf(opening) {
+    :shut => [Offer { order: :open(opening), label: "Open it", note: "" }]
+    :open => [Offer { order: :shut(opening), label: "Shut it", note: "" }]
+    :burnt => []
+  }
+}
+
+// Pointing at any room of a flat, or at its hall, finds whoever is inside it.
+fn residents_near(game: Game, place: Place) -> List<Resident> {
+  flat = if place is :hall(outside) { some(outside) } else { place.flat() }
+  game.roll.residents.filter(resident => {
+    is_near = resident.place() == place or (flat is not none and resident.place().flat() == flat)
+    is_near and resident.activity is not :following(_)
+  })
+}
+
+fn knock_offers(game: Game, place: Place) -> List<Offer> {
+  can_act = residents_near(game, place)
+    .filter(resident => resident.person.habit != :frail and not resident.is_overcome())
+  flat = can_act.filter_map(resident => resident.place().flat()).first() else return []
+  [
+    Offer {
+      order: :knock(flat),
+      label: "Knock at {flat.name()}",
+      note: "Wakes them, and tells them the safest way",
+    },
+  ]
+}
+
+// Whoever is in the very place that was pointed at comes first.
+fn guide_offers(game: Game, place: Place) -> List<Offer> {
+  near = residents_near(game, place).sorted_by(resident => resident.place() != place)
+  first = near.first() else return []
+  party = near.filter(resident => resident.place() == first.place())
+  who = names.listed(party.map(resident => Text(resident.person.title)))
+  Way.all.map(way => Offer {
+    order: :guide(first.person, way),
+    label: "Guide {who} by the {names.of_way(way)}",
+    note: route_note(game, first.place(), way),
+  })
+}
+
+fn route_note(game: Game, start: Place, way: Way) -> Text {
+  route = orders.guided_route(game.building, start, way) else return "Cut off by flames for now"
+  worst = route.steps.map(step => game.building.smoke.thickness(step.to)).max() else 0
+  if worst == 0 { "Clear all the way" } else { "Up to {worst}% smoke on the way" }
+}
+
+fn hose_offers(place: Place) -> List<Offer> {
+  if not place.is_indoors() { return [] }
+  Way.all.filter_map(way => {
+    needed = (try orders.hose_route(place, way)).steps.size
+    is_in_jet_range = needed == hose.lengths + 1 and place is not :stair(_)
+    Offer {
+      order: :lay_hose(place, way),
+      label: "Lay hose by the {names.of_way(way)}",
+      note: if needed <= hose.lengths {
+        "Takes {needed} of {hose.lengths} lengths"
+      } else if is_in_jet_range {
+        "Takes all {hose.lengths}, and reaches from the doorway"
+      } else {
+        "Too far: needs {needed} lengths of {hose.lengths}"
+      },
+      is_possible: needed <= hose.lengths or is_in_jet_range,
+    }
+  })
+}
