@@ -7,17 +7,20 @@
   --font-size: 14px;
 }
 
-:root, .dark {
+.game {
   --background: #11162b;
   --card: #1b2240;
   --popover: #1b2240;
+  --secondary: #262f57;
+  --accent: #303a69;
+  --muted: #262f57;
+  --input: #56629a;
   --border: #303a63;
   --muted-foreground: #a7b0d0;
 }
 
-.game { display: grid; grid-template-columns: minmax(0, 1fr) 372px; height: 100dvh }
-.stage { position: relative; min-height: 0; overflow: hidden; background: #16213f }
-.scene { display: block; width: 100%; height: 100%; overflow: visible; user-select: none }
+.game { display: grid; grid-template-columns: minmax(0, 1fr) 372px; height: 100dvh; background: var(--background) }
+.stage { position: relative; container-type: size; overflow: hidden; background: #16213f }
 
 .game > aside {
   display: flex;

@@ -103,7 +103,9 @@ view Figure(
   >
     <g transform="scale({if faces_west { -1 } else { 1 }} 1)">
       if jet_length > 0 {
-        for rise in [-38, -16, 8] { <path class="jet" d="M 16 -27 q {jet_length / 2} {rise - 14} {jet_length} {rise}"/> }
+        for rise in [-38, -16, 8] {
+          <path class="jet" d="M 16 -27 q {jet_length / 2} {rise - 14} {jet_length} {rise}"/>
+        }
       }
       <path class="leg" d="M -3 -16 V -3"/>
       <path class="leg other" d="M 3 -16 V -3"/>

@@ -30,13 +30,13 @@ view Layer(place: Place, thickness: Int) {
       style.--depth="{(min(@part.sqrt() * 1.2, 1.05) * @box.height).round()}px"
       style.opacity={0.2 + 0.72 * @part.sqrt()}
     >
-      <path class="billows behind" d={billows}/>
+      <path class="behind" d={billows} transform="translate(12 7)"/>
       <path class="billows" d={billows}/>
     </g>
   </svg>
 }
 
-const chevron = "M -7 -9 h 6 l 8 9 l -8 9 h -6 l 8 -9 Z"
+const chevrons = "M -14 -9 h 6 l 8 9 l -8 9 h -6 l 8 -9 Z m 13 0 h 6 l 8 9 l -8 9 h -6 l 8 -9 Z"
 
 // Less than this, in a tick, isn't worth drawing.
 const faintest_stream = 450
@@ -77,7 +77,7 @@ pub view Streams(building: Building) {
       }
     } else if wind.abs() >= faintest_wind {
       <g class="fresh" transform={aim(opening, wind > 0.0)}>
-        for i in 0..3 { <path style.--turn={i} d={chevron}/> }
+        <path d={chevrons}/>
       </g>
     }
   }
@@ -90,7 +90,7 @@ view Stream(opening: Opening, is_onward: Bool, strength: Int) {
     transform="{aim(opening, is_onward)} scale({if opening is :shaft(_) { 0.7 } else { 1.0 }})"
     opacity={F64(strength) / 10.0}
   >
-    for i in 0..3 { <path style.--turn={i} d={chevron}/> }
+    <path d={chevrons}/>
   </g>
 }
 

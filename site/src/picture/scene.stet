@@ -9,19 +9,23 @@ import ./residents { Residents }
 import ./scenery
 
 pub view Scene(game: Game, children: view()) {
-  <svg class="scene" viewBox={layout.view_box} role="group" aria-label="The house, cut away">
-    <scenery.Night/>
-    <scenery.Interior/>
-    <flames.Damage building={game.building}/>
-    <haze.Layers building={game.building}/>
-    <flames.Flames building={game.building}/>
-    <scenery.Structure/>
-    <Doorways building={game.building}/>
-    <haze.Streams building={game.building}/>
-    <brigade.HoseLine hose={game.building.doors.hose} crew={game.crew}/>
-    <brigade.Engine spare={game.building.doors.hose.spare}/>
-    <Residents roll={game.roll}/>
-    <brigade.Firefighters crew={game.crew}/>
-    children()
-  </svg>
+  <div class="scene">
+    <svg viewBox={layout.view_box} aria-hidden="true">
+      <scenery.Night/>
+      <scenery.Interior/>
+    </svg>
+    <svg class="moving" viewBox={layout.view_box} role="group" aria-label="The house, cut away">
+      <flames.Damage building={game.building}/>
+      <haze.Layers building={game.building}/>
+      <flames.Flames building={game.building}/>
+      <scenery.Structure/>
+      <Doorways building={game.building}/>
+      <haze.Streams building={game.building}/>
+      <brigade.HoseLine hose={game.building.doors.hose} crew={game.crew}/>
+      <brigade.Engine spare={game.building.doors.hose.spare}/>
+      <Residents roll={game.roll}/>
+      <brigade.Firefighters crew={game.crew}/>
+      children()
+    </svg>
+  </div>
 }
