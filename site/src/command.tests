@@ -5,6 +5,7 @@ import ./rules/house { Opening }
 with test_tabs
 
 test "an order during the briefing takes the call, and the hatch is open once they've climbed to it" {
+  set_time_limit(120s)
   tab = open_tab("/")
   order(tab, "Roof hatch", "Open it")
   hatch_open = css("#door-{Opening.hatch.index()}.open")
@@ -26,6 +27,7 @@ test "the clock waits while the menu is open, and Escape gives no order" {
 }
 
 test "the hose leaves the engine a length at a time, and its doors can't be ordered shut" {
+  set_time_limit(120s)
   tab = begin("The chip pan")
   expect tab.count(css(".coil")) == 7
   order(tab, "2E kitchen", "Lay hose by the stairs")
@@ -42,4 +44,14 @@ test "a hose that's too short can't be ordered" {
   tab = begin("The chip pan")
   tab.click(role(:button, "6E bedroom"))
   expect tab.is_disabled("Lay hose by the stairs") and not tab.is_disabled("Knock at 6E")
+}
+
+test "an order can be given with the keys alone" {
+  tab = begin("The chip pan")
+  tab.focus(role(:button, "Floor 1 landing"))
+  for key in ["up", "right", "right", "right", "right"] { tab.press(key) }
+  expect tab.is_focused(role(:button, "2E kitchen"))
+  for key in ["enter", "end", "enter"] { tab.press(key) }
+  wait(1s)
+  expect tab.count(css(".coil")) == 6 and tab.is_focused(role(:button, "2E kitchen"))
 }

@@ -35,6 +35,8 @@ pub fn Box.around(middle: Point, width: F64, height: F64) -> Box {
 
 pub fn Box.middle(self) -> Point { Point(@left + @width / 2.0, @top + @height / 2.0) }
 
+pub fn Box.foot(self) -> Point { Point(@left + @width / 2.0, @top + @height) }
+
 pub fn floor_y(floor: Int) -> F64 { first_floor_y - storey * F64(floor - 1) }
 
 pub fn sign(side: Side) -> F64 {

@@ -1,7 +1,7 @@
 // What can be pointed at. Each is an unseen button over its part of the picture.
 import ../rules/house { Opening }
 import ../rules/offers { Target }
-import ./layout { Box }
+import ./layout { Box, Point }
 
 // Doors come after rooms, so that they lie on top.
 const all: List<Target> = house.indoors.map(place => Target.place(place))
@@ -15,6 +15,8 @@ pub fn box_of(target: Target) -> Box {
     :place(place) => layout.box_of(place)
     :opening(:hatch) => Box.around(layout.middle_of(:hatch).moved(0.0, -10.0), 80.0, 52.0)
     :opening(:street_door) => Box.around(layout.middle_of(:street_door), 52.0, 66.0)
+    :opening(:window(flat)) =>
+      Box.around(layout.on_floor(flat, layout.outer_wall).moved(0.0, -42.0), 28.0, 84.0)
     :opening(opening) => Box.around(layout.middle_of(opening), 28.0, 74.0)
   }
 }
@@ -26,7 +28,46 @@ pub fn number_of(target: Target) -> Int {
   }
 }
 
+table direction_of(key: Str) -> Point? {
+  "ArrowLeft"  => Point(-1.0, 0.0)
+  "ArrowRight" => Point(1.0, 0.0)
+  "ArrowUp"    => Point(0.0, -1.0)
+  "ArrowDown"  => Point(0.0, 1.0)
+  else         => none
+}
+
+// The nearest target in a direction. Straying to one side counts for more than going further.
+fn neighbor(from: Target, direction: Point) -> Target? {
+  origin = box_of(from).foot()
+  var best: (F64, Target)? = none
+  for target in all {
+    offset = box_of(target).foot().moved(-origin.x, -origin.y)
+    ahead = offset.x * direction.x + offset.y * direction.y
+    aside = (offset.x * direction.y - offset.y * direction.x).abs()
+    distance = ahead + 4.0 * aside
+    if ahead > 20.0 and distance < (best?.0 else 10_000.0) { best = (distance, target) }
+  }
+
+  best?.1
+}
+
+// They're one stop for the Tab key, and the arrows move among them.
 pub view Targets(chosen: Target?, on.choose: Target) {
+  var current = Target.place(:stair(1))
+
+  fn press(event: KeyEvent) {
+    if direction_of(event.key) is some(direction) {
+      if neighbor(@current, direction) is some(next) { Window.focus("target-{number_of(next)}") }
+    } else if event.key is "Enter" | " " {
+      on.choose(@current)
+    } else {
+      return
+    }
+
+    event.prevent_default()
+    event.stop_propagation()
+  }
+
   for target in all key number_of(target) {
     box = box_of(target)
     <rect
@@ -37,12 +78,14 @@ pub view Targets(chosen: Target?, on.choose: Target) {
       aria-haspopup="menu"
       aria-label={target.name()}
       data-tip={target.name()}
-      tabindex="-1"
+      tabindex={if target == @current { 0 } else { -1 }}
       x={box.left}
       y={box.top}
       width={box.width}
       height={box.height}
       rx="5"
+      on.focus={@current = target}
+      on.keydown={press(event)}
       on.click={on.choose(target)}
     />
   }
