@@ -5,6 +5,10 @@ import ./panel/briefing { Briefing }
 import ./panel/controls { Controls }
 import ./picture/scene { Scene }
 import ./session
+import ./panel/radio { Radio }
+import ./panel/roll_call { RollCall }
+import ./picture/pins { Pins }
+import ./panel/crew_board { CrewBoard }
 import ./command
 import ./picture/targets { Targets }
 import ./panel/order_menu { OrderMenu }
@@ -14,6 +18,7 @@ view Page() {
     <div class="stage">
       <Zoomable label="The house" fills={true} most={3.0}>
         <Scene game={session.game}>
+          <Pins game={session.game}/>
           <Targets chosen={command.target} on.choose={command.point_at(value)}/>
         </Scene>
       </Zoomable>
@@ -22,7 +27,12 @@ view Page() {
       <header><h1>"Doors, Stairs and Smoke"</h1></header>
       match session.phase {
         :briefing => <Briefing/>
-        :playing | :over => <Controls/>
+        :playing | :over => {
+          <Controls/>
+          <CrewBoard/>
+          <RollCall/>
+          <Radio/>
+        }
       }
     </aside>
     if command.target is some(target) { <OrderMenu target={target}/> }

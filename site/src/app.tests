@@ -83,3 +83,21 @@ test "starting over asks first, and the fire waits for the answer" {
   wait(1100ms)
   expect time_shown(tab) == "0:01"
 }
+
+test "the roll call and the radio say how everyone stands" {
+  tab = begin("The chip pan")
+  expect tab.texts(css(".tally li")) == ["16 asleep"]
+
+  // Dev and Priya are out by 17 s, the two who can't walk have woken, and Hana and Kenji set off at
+  // 26 s.
+  wait(30100ms)
+  expect tab.texts(css(".tally li"))
+    == ["10 asleep", "2 on the move", "2 waiting for help", "2 out"]
+  expect tab.texts(css("#headcount")) == ["2 of 16 out, 0 hurt"]
+  expect tab.texts(css(".person.is-out")) == ["Dev", "Priya"]
+  expect tab.is_visible("Mr. Okafor: waiting for help, 4E bedroom")
+  expect tab.texts(css("[role=log] span")) == [
+    "Driver: Mrs. Alvarez is signaling from a window.",
+    "Driver: Mr. Okafor is signaling from a window.",
+  ]
+}

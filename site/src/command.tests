@@ -1,4 +1,4 @@
-import test_tabs { css, open_tab, role, wait }
+import test_tabs { BrowserTab, css, open_tab, role, wait }
 import ./helpers { begin, order, time_shown }
 import ./rules/house { Opening }
 
@@ -54,4 +54,43 @@ test "an order can be given with the keys alone" {
   for key in ["enter", "end", "enter"] { tab.press(key) }
   wait(1s)
   expect tab.count(css(".coil")) == 6 and tab.is_focused(role(:button, "2E kitchen"))
+}
+
+fn orders_of(tab: BrowserTab, number: Int) -> List<Text> {
+  tab.texts(css("#member-{number} li span"))
+}
+
+test "orders are shared out until a firefighter is picked, and can be canceled" {
+  tab = begin("The chip pan")
+  tab.click("Pause")
+  order(tab, "Roof hatch", "Open it")
+  order(tab, "6W hall", "Knock at 6W")
+  tab.click("Ruiz")
+  expect tab.is_visible("Orders go to Ruiz")
+  order(tab, "3E bedroom", "Guide Walter by the fire escape")
+  expect orders_of(tab, 0) == ["Open the roof hatch", "Guide Walter by the fire escape"]
+  expect orders_of(tab, 1) == ["Knock at 6W"] and orders_of(tab, 2) == ["Standing by: street"]
+  expect tab.texts(css(".pin")) == ["1", "1", "2"]
+
+  tab.click("Cancel: Open the roof hatch")
+  expect orders_of(tab, 0) == ["Guide Walter by the fire escape"]
+}
+
+test "an order that's given twice is only on one list" {
+  tab = begin("The chip pan")
+  tab.click("Pause")
+  order(tab, "Roof hatch", "Open it")
+  tab.click("Chen")
+  wait(1s)  // Two clicks on one spot with no time between them are a double click, which zooms.
+  order(tab, "Roof hatch", "Open it")
+  expect orders_of(tab, 0) == ["Standing by: street"]
+    and orders_of(tab, 2) == ["Open the roof hatch"]
+}
+
+test "a name on the roll opens the orders for wherever they are" {
+  tab = begin("The chip pan")
+  tab.click("Pause")
+  tab.click("Otto: asleep, 1W bedroom")
+  tab.click("Knock at 1W")
+  expect orders_of(tab, 0) == ["Knock at 1W"]
 }

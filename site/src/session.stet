@@ -32,6 +32,7 @@ pub fn brief(call: Call) {
   @has_begun = false
   @is_paused = false
   @is_fast = false
+  command.clear()
 }
 
 pub fn begin() { @has_begun = true }
@@ -41,6 +42,8 @@ pub fn give(order: Order, number: Number?) {
   begin()
   _ = @game.give(order, number: number)
 }
+
+pub fn cancel(order: Order) { @game.cancel(order) }
 
 pub fn toggle_pause() { @is_paused = not @is_paused }
 

@@ -73,7 +73,9 @@ view Figure(person: Person, at: Point, pose: Pose, faces_west: Bool, is_hurt: Bo
       if pose == :sleeping {
         <Sleeper/>
       } else {
-        <g transform="scale({@size})"><Body pose={pose}/></g>
+        <g transform="scale({@size})">
+          <Body is_signaling={pose == :waving and rank(person) == 0.0}/>
+        </g>
       }
     </g>
     if pose == :sleeping and rank(person) == 0.0 { <text class="snore" y="-40">"z z"</text> }
@@ -95,14 +97,14 @@ view Sleeper() {
   <path class="pyjamas" d="M 6 -17 v -8 q 6 -7 18 -4 q 6 3 0 12 Z"/>
 }
 
-view Body(pose: Pose) {
+view Body(is_signaling: Bool) {
   <g class="body">
     <path class="leg" d="M -2 -16 V -2"/>
     <path class="leg other" d="M 2 -16 V -2"/>
     <rect class="pyjamas" x="-7" y="-36" width="14" height="23" rx="5.5"/>
     <circle class="head" cx="0.5" cy="-43" r="7"/>
     <path class="hair" d="M -6.5 -39 q -4 -13 7 -12 q 6 0 7 6 q -9 -2 -10 6 Z"/>
-    if pose == :waving {
+    if is_signaling {
       <g class="signal">
         <path class="arm" d="M 3 -32 l 20 -6"/>
         <path class="cloth" d="M 22 -40 q 10 -7 21 -2 l -3 20 q -8 -5 -17 -1 Z"/>

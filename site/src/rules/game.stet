@@ -3,13 +3,14 @@ import ./building { Building }
 import ./calls { Call }
 import ./clock
 import ./crew { Crew, Number }
+import ./lookout
 import ./orders { Order }
 import ./roll { Roll }
 
 // The next engine arrives after this long, and takes over.
 pub const time_limit = clock.seconds(180)
 
-pub data Message { at: Int, number: Number, text: Text }
+pub data Message { at: Int, speaker: Text, text: Text, is_alarm: Bool = false }
 
 pub type Game {
   pub readonly call: Call,
@@ -43,12 +44,17 @@ pub fn Game.cancel(edit self, order: Order) { @crew.cancel(order, edit @roll) }
 pub fn Game.tick(edit self) {
   if @is_over() { return }
 
+  before = lookout.glance(@building, @roll)
   @ticks += 1
   @building.tick()
   @roll.tick(@building, @ticks)
   for report in @crew.tick(edit @building, edit @roll) {
-    @radio.push(Message { at: @ticks, number: report.number, text: report.text })
+    @radio.push(Message { at: @ticks, speaker: crew.surnames[report.number], text: report.text })
   }
 
   @roll.act(edit @building, @ticks)
+
+  for text in lookout.news(before, lookout.glance(@building, @roll)) {
+    @radio.push(Message { at: @ticks, speaker: "Driver", text, is_alarm: true })
+  }
 }

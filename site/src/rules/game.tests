@@ -122,3 +122,10 @@ test "any orders at all, from three firefighters at once, leave everyone in step
     }
   }
 }
+
+test "the driver calls in each spread of the fire and each collapse, once" {
+  said = played(:high_up, []).radio.map(message => message.text)
+  expect said.count(text => text == "The fire has reached the 4E bedroom.") == 1
+  expect said.count(text => text == "Mr. Okafor is overcome, and must be carried.") == 1
+  expect not said.has("The fire has reached the 4E kitchen.")
+}

@@ -6,12 +6,12 @@ import ./people { Person }
 import ./resident { Resident }
 
 pub table Status | label: Str {
-  asleep         | "Asleep"
-  moving         | "On the move"
-  waiting        | "Waiting for help"
-  guided         | "With the crew"
-  overcome       | "Overcome"
-  out            | "Out"
+  asleep         | "asleep"
+  moving         | "on the move"
+  waiting        | "waiting for help"
+  guided         | "with the crew"
+  overcome       | "overcome"
+  out            | "out"
 }
 
 pub fn status_of(resident: Resident) -> Status {

@@ -1,0 +1,30 @@
+// What the driver, who watches from the street, calls in as it happens.
+import ./building { Building }
+import ./house { Place }
+import ./names
+import ./people { Person }
+import ./roll { Roll }
+
+pub data Glance { alight: List<Place>, signaling: List<Person>, overcome: List<Person> }
+
+pub fn glance(building: Building, roll: Roll) -> Glance {
+  Glance {
+    alight: building.fire.rooms_alight(),
+    signaling: Person.all.filter(person => roll.of(person).activity == :sheltering),
+    overcome: Person.all.filter(person => roll.of(person).is_overcome()),
+  }
+}
+
+// What's new between two glances.
+pub fn news(before: Glance, after: Glance) -> List<Text> {
+  spread = after.alight.filter(room => not before.alight.has(room))
+  spread.map(room => "The fire has reached the {names.of_place(room)}.")
+    + about(after.signaling, before.signaling, "signaling from a window")
+    + about(after.overcome, before.overcome, "overcome, and must be carried")
+}
+
+fn about(now: [Person], before: [Person], state: Str) -> List<Text> {
+  fresh = now.filter(person => not before.has(person)).map(person => Text(person.title))
+  if fresh.is_empty() { return [] }
+  ["{names.listed(fresh)} {if fresh.size == 1 { "is" } else { "are" }} {state}."]
+}
