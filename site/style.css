@@ -39,7 +39,7 @@ h2 { font-size: 1.1rem; margin: 0 }
 .title { display: flex; align-items: baseline; justify-content: space-between; gap: 8px }
 .title p { margin: 0; color: var(--muted-foreground); font-size: 13px }
 
-.order-menu { min-width: 220px; max-width: min(340px, 94vw) }
+.order-menu { width: min(290px, 94vw) }
 .order-menu svg { color: var(--primary-text) }
 
 @media (max-width: 820px) {

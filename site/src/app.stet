@@ -5,6 +5,7 @@ import ./panel/briefing { Briefing }
 import ./panel/controls { Controls }
 import ./picture/scene { Scene }
 import ./session
+import ./picture/preview { Preview }
 import ./panel/radio { Radio }
 import ./panel/roll_call { RollCall }
 import ./picture/pins { Pins }
@@ -18,6 +19,7 @@ view Page() {
     <div class="stage">
       <Zoomable label="The house" fills={true} most={3.0}>
         <Scene game={session.game}>
+          <Preview changes={command.changes} route={command.route}/>
           <Pins game={session.game}/>
           <Targets chosen={command.target} on.choose={command.point_at(value)}/>
         </Scene>

@@ -1,5 +1,6 @@
 // What the player is in the middle of ordering.
 import ./rules/crew { Number }
+import ./rules/forecast
 import ./rules/offers { Target }
 import ./rules/orders { Order }
 import ./session
@@ -16,11 +17,34 @@ pub live offered = if @target is some(target) {
   []
 }
 
+// The order that's previewed in the picture. Until the player moves to another, it's the first.
+var highlighted: Order? = none
+live previewed = @highlighted else @offered.first_where(offer => offer.is_possible)?.order
+
+pub live is_about_doors = @previewed is some(order) and order is not (:knock(_) | :guide(_, _))
+
+pub live changes = if @previewed is some(order) {
+  forecast.changes(session.game.building, order)
+} else {
+  []
+}
+
+pub live route = if @previewed is some(order) {
+  forecast.route_of(session.game, order)
+} else {
+  none
+}
+
+pub fn highlight(order: Order) { @highlighted = order }
+
 pub fn point_at(target: Target) {
   if session.phase != :over { @target = target }
 }
 
-pub fn close_menu() { @target = none }
+pub fn close_menu() {
+  @target = none
+  @highlighted = none
+}
 
 pub fn toggle_pick(number: Number) {
   @picked = if @picked == number { none } else { number }
@@ -29,6 +53,6 @@ pub fn toggle_pick(number: Number) {
 pub fn give(order: Order) { session.give(order, @picked) }
 
 pub fn clear() {
-  @target = none
+  close_menu()
   @picked = none
 }

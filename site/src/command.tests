@@ -1,5 +1,8 @@
 import test_tabs { BrowserTab, css, open_tab, role, wait }
 import ./helpers { begin, order, time_shown }
+import ./rules/calls { Call }
+import ./rules/forecast
+import ./rules/game { Game }
 import ./rules/house { Opening }
 
 with test_tabs
@@ -51,7 +54,7 @@ test "an order can be given with the keys alone" {
   tab.focus(role(:button, "Floor 1 landing"))
   for key in ["up", "right", "right", "right", "right"] { tab.press(key) }
   expect tab.is_focused(role(:button, "2E kitchen"))
-  for key in ["enter", "end", "enter"] { tab.press(key) }
+  for key in ["enter", "home", "enter"] { tab.press(key) }
   wait(1s)
   expect tab.count(css(".coil")) == 6 and tab.is_focused(role(:button, "2E kitchen"))
 }
@@ -93,4 +96,31 @@ test "a name on the roll opens the orders for wherever they are" {
   tab.click("Otto: asleep, 1W bedroom")
   tab.click("Knock at 1W")
   expect orders_of(tab, 0) == ["Knock at 1W"]
+}
+
+test "the order under the pointer is previewed in the picture, until the menu closes" {
+  tab = open_tab("/")
+  tab.click(role(:button, "2E kitchen"))
+  tab.hover("Lay hose by the stairs")
+  expected =
+    forecast.changes(Game(:chip_pan).building, :lay_hose(:kitchen(Call.chip_pan.origin), :stairs))
+  expect tab.count(css(".change")) == expected.size and tab.count(css(".route")) == 1
+  for change in expected.filter(change => change.points > 0) {
+    expect tab.texts(css("#change-{change.place.index()}.worse")) == ["+{change.points}%"]
+  }
+
+  tab.hover("Knock at 2E")
+  expect tab.count(css(".change")) == 0 and tab.count(css(".route")) == 0
+  tab.hover("Lay hose by the fire escape")
+  tab.press("escape")
+  expect tab.count(css(".change")) == 0 and tab.count(css(".route")) == 0
+}
+
+test "a door's menu says what shutting it would do" {
+  tab = begin("The wedged door")
+  tab.click(role(:button, "1W stair door"))
+
+  // The hall would fill, and every landing from the first up would clear.
+  expect tab.texts(css(".outlook"))
+    == ["After 20 seconds like that: more smoke in 1 place, and less in 6."]
 }

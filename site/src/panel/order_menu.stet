@@ -4,16 +4,24 @@ import widgets/floating
 import widgets/menus
 import ../command
 import ../picture/targets
+import ../rules/forecast
 import ../rules/offers { Target }
 import ../rules/orders { Order }
 import ../session
+
+// The menu keeps off the stair, where most of a forecast is.
+fn placement_for(target: Target) -> floating.Placement {
+  x = targets.box_of(target).middle().x
+  if x.abs() < 50.0 { return floating.Placement { side: :right, gap: 40 } }
+  floating.Placement { side: :bottom, align: if x < 0.0 { :end } else { :start } }
+}
 
 pub view OrderMenu(target: Target) {
   <menus.ContextMenu
     anchor={:element("#target-{targets.number_of(target)}")}
     popup_label="Orders"
     popup_class="order-menu"
-    placement={floating.Placement { side: :bottom, align: :center }}
+    placement={placement_for(target)}
     on.close={command.close_menu()}
   >
     <p class="heading">
@@ -23,14 +31,38 @@ pub view OrderMenu(target: Target) {
       <menus.MenuItem
         aria-label={offer.label}
         disabled={not offer.is_possible}
+        on.focus={command.highlight(offer.order)}
         on.click={command.give(offer.order)}
       >
         <OrderIcon order={offer.order}/>
         <span class="words">{offer.label}<small>{offer.note}</small></span>
       </menus.MenuItem>
     }
-    if command.offered.is_empty() { <p class="nothing">"There's nothing to be done here."</p> }
+    <p class="outlook" aria-live="polite">{outlook()}</p>
   </menus.ContextMenu>
+}
+
+// The picture's preview, in words.
+fn outlook() -> Text {
+  if command.offered.is_empty() { return "There's nothing to be done here." }
+  if not command.is_about_doors {
+    return if command.route is none {
+      ""
+    } else {
+      "The dotted line is the way they'd go from here."
+    }
+  }
+
+  worse = command.changes.count(change => change.points > 0)
+  better = command.changes.size - worse
+  effect = match (worse, better) {
+    (0, 0) => "little change in the smoke"
+    (_, 0) => "more smoke in {worse.with_noun("place", "places")}"
+    (0, _) => "less smoke in {better.with_noun("place", "places")}"
+    else => "more smoke in {worse.with_noun("place", "places")}, and less in {better}"
+  }
+
+  "After {forecast.seconds_ahead} seconds like that: {effect}."
 }
 
 pub view OrderIcon(order: Order) {

@@ -39,7 +39,11 @@ pub fn for_target(game: Game, target: Target) -> List<Offer> {
   match target {
     :opening(opening) => door_offers(game, opening)
     :place(:street) => if game.building.doors.hose.spare < hose.lengths { [take_up()] } else { [] }
-    :place(place) => knock_offers(game, place) + guide_offers(game, place) + hose_offers(place)
+    :place(place) => {
+      for_people = knock_offers(game, place) + guide_offers(game, place)
+      is_alight = game.building.fire.is_alight(place)
+      if is_alight { hose_offers(place) + for_people } else { for_people + hose_offers(place) }
+    }
   }
 }
 

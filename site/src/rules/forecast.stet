@@ -1,0 +1,59 @@
+// What an order would do to the smoke, found by running the fire on with and without it.
+import ./building { Building }
+import ./clock
+import ./game { Game }
+import ./hose
+import ./house { Place }
+import ./orders { Order }
+import ./path { Path }
+
+pub const seconds_ahead = 20
+
+// A smaller difference in thickness isn't worth showing.
+const least_change = 4
+
+// `points` is how much thicker the smoke would be, so it's negative where the air would clear.
+pub data Change { place: Place, points: Int }
+
+// The doors are set as the order would leave them, at once. Nobody moves, and there's no water.
+pub fn changes(building: Building, order: Order) -> List<Change> {
+  var ordered = copy building
+  set_doors(edit ordered, order)
+  if ordered.doors == building.doors { return [] }
+
+  (with_order, without) = (run_on(ordered), run_on(building))
+  house.indoors
+    .map(place => Change {
+      place,
+      points: with_order.smoke.thickness(place) - without.smoke.thickness(place),
+    })
+    .filter(change => change.points.abs() >= least_change)
+}
+
+fn run_on(take building: Building) -> Building {
+  for _ in 0..clock.seconds(seconds_ahead) { building.tick() }
+  building
+}
+
+fn set_doors(edit building: Building, order: Order) {
+  match order {
+    :open(opening) => building.doors.open(opening)
+    :shut(opening) => _ = building.doors.shut(opening)
+    :knock(_) | :guide(_, _) => return
+    :take_up_hose => building.doors.hose = hose.Hose()
+    :lay_hose(goal, way) => {
+      building.doors.hose = hose.Hose()
+      route = orders.hose_route(goal, way) else return
+      for step in route.steps { _ = building.doors.hose.lay(step) }
+    }
+  }
+}
+
+// The way that the hose, or a guide's party, would go.
+pub fn route_of(game: Game, order: Order) -> Path? {
+  match order {
+    :lay_hose(goal, way) => orders.hose_route(goal, way)
+    :guide(person, way) => orders.guided_route(game.building, game.roll.of(person).place(), way)
+    else => none
+  }
+}

@@ -1,0 +1,18 @@
+import ./house { Flat }
+
+fn points_at(found: [Change], place: Place) -> Int {
+  found.first_where(change => change.place == place)?.points else 0
+}
+
+test "a hose on the stairs is forecast to smoke the landings above, and one on the fire escape isn't" {
+  (building, kitchen) = (Game(:chip_pan).building, Place.kitchen(Flat { floor: 2, side: :east }))
+  by_stairs = changes(building, :lay_hose(kitchen, :stairs))
+  expect points_at(by_stairs, :stair(3)) > 20 and points_at(by_stairs, :stair(1)) < 10
+  expect changes(building, :lay_hose(kitchen, :escape)).all(change => change.place is not :stair(_))
+}
+
+test "the hatch is forecast to clear the top of a smoky stair, and to do nothing for a clear one" {
+  expect points_at(changes(Game(:wedged_door).building, :open(:hatch)), :stair(6)) < -30
+  expect changes(Game(:chip_pan).building, :open(:hatch))
+    .all(change => change.place is not :stair(_))
+}
