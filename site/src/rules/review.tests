@@ -1,0 +1,28 @@
+import ./calls { Call }
+import ./game { good_plan, played }
+
+test "a good plan earns three stars, and doing nothing earns none" (call: Call) {
+  expect stars(played(call, good_plan(call))) == 3 and stars(played(call, [])) == 0
+}
+
+test "rooms don't count as a goal met while the fire still burns" {
+  game = Game(:chip_pan)
+  expect tally(game, :house_saved) == "35 of 36 saved, still alight"
+    and not is_met(game, :house_saved)
+}
+
+fn story(game: Game, person: Person) -> Text {
+  "{ending(game.roll.of(person))}: {remarks(game.roll.of(person)).join(", ")}"
+}
+
+test "each story tells what happened" {
+  game = played(:chip_pan, [
+    [:lay_hose(:kitchen(Call.chip_pan.origin), :stairs)],
+    [:guide(:alvarez, :escape)],
+  ])
+  expect story(game, :priya) == "Stairs: " and story(game, :dev) == "East fire escape: "
+  expect story(game, :alvarez) == "West fire escape: guided"
+  expect story(game, :bea) == "West fire escape: turned back"
+  expect story(game, :pia) == "Still in the 5E bedroom: at the window, turned back"
+  expect story(game, :walter) == "Still in the 3E bedroom: never woke, hurt"
+}
