@@ -5,21 +5,19 @@
 :root {
   --font-heading: "Rockwell", "Roboto Slab", Georgia, serif;
   --font-size: 14px;
+
+  /* It's always night, so only the second of each pair is ever seen. */
+  --background: light-dark(#fff, #11162b);
+  --card: light-dark(#fff, #1b2240);
+  --popover: light-dark(#fff, #1b2240);
+  --secondary: light-dark(#fff, #262f57);
+  --muted: light-dark(#fff, #262f57);
+  --accent: light-dark(#fff, #303a69);
+  --border: light-dark(#ccc, #303a63);
+  --muted-foreground: light-dark(#555, #b0b8d6);
 }
 
-.game {
-  --background: #11162b;
-  --card: #1b2240;
-  --popover: #1b2240;
-  --secondary: #262f57;
-  --accent: #303a69;
-  --muted: #262f57;
-  --input: #56629a;
-  --border: #303a63;
-  --muted-foreground: #a7b0d0;
-}
-
-.game { display: grid; grid-template-columns: minmax(0, 1fr) 372px; height: 100dvh; background: var(--background) }
+.game { display: grid; grid-template-columns: minmax(0, 1fr) 372px; height: 100dvh }
 .stage { position: relative; container-type: size; overflow: hidden; background: #16213f }
 
 .game > aside {
@@ -38,6 +36,8 @@ h1 { font-size: 1.4rem; color: #ffd9a0 }
 h2 { font-size: 1.1rem; margin: 0 }
 .title { display: flex; align-items: baseline; justify-content: space-between; gap: 8px }
 .title p { margin: 0; color: var(--muted-foreground); font-size: 13px }
+
+.stories :is(td, th) { padding: 2px 6px; height: 30px; font-size: 13px }
 
 .order-menu { width: min(290px, 94vw) }
 .order-menu svg { color: var(--primary-text) }

@@ -37,9 +37,7 @@ pub live route = if @previewed is some(order) {
 
 pub fn highlight(order: Order) { @highlighted = order }
 
-pub fn point_at(target: Target) {
-  if session.phase != :over { @target = target }
-}
+pub fn point_at(target: Target) { @target = target }
 
 pub fn close_menu() {
   @target = none

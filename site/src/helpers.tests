@@ -14,3 +14,27 @@ pub fn order(tab: BrowserTab, target: Str, label: Str) {
   tab.click(role(:button, target))
   tab.click(label)
 }
+
+pub fn skip_to_end(tab: BrowserTab) {
+  tab.click("Skip to the end")
+  tab.click("Skip")
+}
+
+// Gives the orders that win the first call, and skips to its end.
+pub fn win_the_chip_pan() -> BrowserTab {
+  tab = begin("The chip pan")
+  tab.click("Pause")
+  tab.click("Ruiz")
+  order(tab, "2E kitchen", "Lay hose by the stairs")
+  order(tab, "4E bedroom", "Guide Mr. Okafor by the stairs")
+  tab.click("Novak")
+  order(tab, "Roof hatch", "Open it")
+  order(tab, "6W hall", "Knock at 6W")
+  order(tab, "6E bedroom", "Guide Greta by the stairs")
+  tab.click("Chen")
+  order(tab, "3E bedroom", "Guide Walter by the fire escape")
+  order(tab, "2W bedroom", "Guide Mrs. Alvarez by the fire escape")
+  order(tab, "1W bedroom", "Guide Otto by the fire escape")
+  skip_to_end(tab)
+  tab
+}

@@ -45,9 +45,16 @@ pub fn give(order: Order, number: Number?) {
 
 pub fn cancel(order: Order) { @game.cancel(order) }
 
+pub fn pause() { @is_paused = true }
+
 pub fn toggle_pause() { @is_paused = not @is_paused }
 
 pub fn toggle_speed() { @is_fast = not @is_fast }
+
+// The crew finish the orders that they have, and get no more.
+pub fn play_out() {
+  while not @game.is_over() { @game.tick() }
+}
 
 task run_clock {
   run while @is_running
@@ -64,6 +71,6 @@ task pause_when_hidden {
 
   loop {
     await Window.wait_for(["visibilitychange"])
-    if not Window.is_visible() { @is_paused = true }
+    if not Window.is_visible() { pause() }
   }
 }

@@ -1,5 +1,6 @@
 // What's shown before a call begins.
 import icons { Icon }
+import ./goals { Goals }
 import ../rules/calls { Call }
 import ../session
 
@@ -22,6 +23,7 @@ pub view Briefing() {
       </button>
     }
   </div>
+  <Goals game={session.game}/>
   <button class="primary" autofocus on.click={session.begin()}>
     <Icon name={icons.siren}/>"Take the call"
   </button>

@@ -26,6 +26,14 @@ pub view Controls() {
     </button>
     <button
       class="icon"
+      aria-label="Skip to the end"
+      data-tip="Skip to the end"
+      on.click={await skip_to_end()}
+    >
+      <Icon name={icons.skip_forward}/>
+    </button>
+    <button
+      class="icon"
       aria-label="Start over"
       data-tip="Start over"
       on.click={await start_over()}
@@ -41,8 +49,14 @@ pub view Controls() {
 }
 
 fn start_over() {
-  if not session.is_paused { session.toggle_pause() }
+  session.pause()
   if await dialog.confirm("Give up this call and start over?", accept: "Give up") {
     session.brief(session.game.call)
   }
+}
+
+fn skip_to_end() {
+  session.pause()
+  detail = "The crew will finish the orders that they have, and get no more."
+  if await dialog.confirm("Skip to the end?", detail: detail, accept: "Skip") { session.play_out() }
 }

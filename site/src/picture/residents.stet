@@ -26,7 +26,7 @@ fn pose_of(resident: Resident) -> Pose {
 
 // Those who are out line up on the pavement, to be counted.
 pub fn muster_point(person: Person) -> Point {
-  Point(-424.0 + 23.0 * F64(Int(person)), layout.street_y + 30.0)
+  Point(-424.0 + 23.0 * F64(Int(person)), layout.street_y + 50.0)
 }
 
 fn position_of(resident: Resident) -> Point {

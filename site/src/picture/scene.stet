@@ -8,7 +8,7 @@ import ./brigade
 import ./residents { Residents }
 import ./scenery
 
-pub view Scene(game: Game, children: view()) {
+pub view Scene(game: Game, behind_people: view(), children: view()) {
   <div class="scene">
     <svg viewBox={layout.view_box} aria-hidden="true">
       <scenery.Night/>
@@ -23,6 +23,7 @@ pub view Scene(game: Game, children: view()) {
       <haze.Streams building={game.building}/>
       <brigade.HoseLine hose={game.building.doors.hose} crew={game.crew}/>
       <brigade.Engine spare={game.building.doors.hose.spare}/>
+      behind_people()
       <Residents roll={game.roll}/>
       <brigade.Firefighters crew={game.crew}/>
       children()

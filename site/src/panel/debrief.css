@@ -1,0 +1,7 @@
+.again { display: flex; gap: 8px }
+.again button { flex: 1 }
+.who { display: flex; align-items: center; gap: 7px }
+.swatch { width: 10px; height: 10px; border-radius: 50%; background: oklch(62% 0.19 var(--hue)) }
+.ending { display: grid; line-height: 1.2 }
+.inside { color: #ffb0a0 }
+small { color: var(--muted-foreground) }

@@ -1,0 +1,47 @@
+import test_tabs { css }
+import ../helpers { begin, skip_to_end, win_the_chip_pan }
+import ../rules/house { Place }
+
+with test_tabs
+
+test "a call that's won shows three stars, everyone out, and the one room that was lost" {
+  set_time_limit(120s)
+  tab = win_the_chip_pan()
+  expect tab.is_visible("A textbook job") and tab.count(css(".goals .earned")) == 3
+  expect tab.texts(css(".goals b")) == ["16 of 16 out", "0 hurt", "35 of 36 saved"]
+  expect tab.count(css(".mark.saved")) == 35 and tab.count(css(".resident.out")) == 16
+  expect tab.count(css("#mark-{Place.kitchen(Call.chip_pan.origin).index()}.lost")) == 1
+
+  tab.click("Next call")
+  expect tab.attribute("The wedged door", "aria-pressed") == "true"
+    and tab.count(css(".trail")) == 0
+}
+
+test "a call that's left to burn accounts for those who are still inside" {
+  tab = begin("The chip pan")
+  skip_to_end(tab)
+  expect tab.count(css(".goals .earned")) == 0 and tab.is_visible("The chip pan, 3:00")
+  expect tab.texts(css(".goals b")) == ["11 of 16 out", "1 hurt", "31 of 36 saved, still alight"]
+  expect tab.count(css(".mark.lost")) == 5 and tab.count(css(".ending.inside")) == 5
+
+  // Greta wakes at 44 s, and takes 6 s to reach the stair, 15 s on it and 3 s at the street door.
+  cells = tab.texts(css("tbody td"))
+  expect cells.size == 16 * 3
+  expect cells[..6]
+    == ["Greta", "Stairs", "1:08", "Yusuf", "Still in the 6W bedroom never woke", "–"]
+}
+
+test "each path runs from a bed to the pavement, and a name picks its path out" {
+  tab = begin("The chip pan")
+  skip_to_end(tab)
+  expect tab.count(css(".trail")) == 16 and tab.count(css(".trail.dim")) == 0
+
+  // Dev starts in the 2E bedroom, climbs down the east ladders, and is 13th in the line.
+  line = tab.attribute(css("#path-dev .line"), "d") else panic("Dev has no path")
+  expect line.starts_with("M 366.0 599.6")
+    and line.contains("L 480.0 775.6")
+    and line.ends_with("L -148.0 812.0")
+
+  tab.focus("Show the path of Dev")
+  expect tab.count(css("#path-dev.lit")) == 1 and tab.count(css(".trail.dim")) == 15
+}
