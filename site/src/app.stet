@@ -5,6 +5,7 @@ import ./panel/briefing { Briefing }
 import ./panel/controls { Controls }
 import ./picture/scene { Scene }
 import ./session
+import ./replay
 import ./panel/debrief { Debrief }
 import ./picture/aftermath
 import ./picture/preview { Preview }
@@ -41,11 +42,11 @@ view Page() {
 view Stage() {
   <div class="stage">
     <Zoomable label="The house" fills={true} most={3.0}>
-      <Scene game={session.game}>
+      <Scene game={replay.shown}>
         view behind_people() {
           if session.phase == :over {
-            <aftermath.RoomMarks building={session.game.building}/>
-            <aftermath.Paths roll={session.game.roll} highlighted={debrief.highlighted}/>
+            <aftermath.RoomMarks building={replay.shown.building}/>
+            <aftermath.Paths roll={replay.shown.roll} highlighted={debrief.highlighted}/>
           }
         }
         if session.phase != :over {

@@ -1,5 +1,6 @@
 // The call that's being played, and its clock.
 import ./command
+import ./replay
 import ./rules/crew { Number }
 import ./rules/orders { Order }
 import ./rules/calls { Call }
@@ -25,7 +26,7 @@ pub live phase: Phase = if @game.is_over() {
 pub live is_running = @phase == :playing and not @is_paused and command.target is none
 
 // The real time that a tick takes.
-pub live tick_time = 1s / clock.ticks_a_second / (if @is_fast { 4 } else { 1 })
+pub live tick_time = 1s / clock.ticks_a_second / (if @is_fast and @phase == :playing { 4 } else { 1 })
 
 pub fn brief(call: Call) {
   @game = Game(call)
@@ -33,6 +34,7 @@ pub fn brief(call: Call) {
   @is_paused = false
   @is_fast = false
   command.clear()
+  replay.forget()
 }
 
 pub fn begin() { @has_begun = true }
@@ -53,7 +55,12 @@ pub fn toggle_speed() { @is_fast = not @is_fast }
 
 // The crew finish the orders that they have, and get no more.
 pub fn play_out() {
-  while not @game.is_over() { @game.tick() }
+  while not @game.is_over() { tick() }
+}
+
+fn tick() {
+  replay.record(@game)
+  @game.tick()
 }
 
 task run_clock {
@@ -61,7 +68,7 @@ task run_clock {
 
   loop {
     await sleep(@tick_time)
-    @game.tick()
+    tick()
   }
 }
 

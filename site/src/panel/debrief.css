@@ -5,3 +5,5 @@
 .ending { display: grid; line-height: 1.2 }
 .inside { color: #ffb0a0 }
 small { color: var(--muted-foreground) }
+.scrubber { display: grid; grid-template-columns: 88px 1fr auto; gap: 10px; align-items: center }
+time { font-variant-numeric: tabular-nums }

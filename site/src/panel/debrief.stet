@@ -9,6 +9,7 @@ import ../rules/game { Game }
 import ../rules/people { Person }
 import ../rules/review
 import ../session
+import ../replay
 import ./goals { Goals }
 
 // Whose path stands out in the picture.
@@ -38,7 +39,32 @@ pub view Debrief() {
       </button>
     }
   </div>
+  <Scrubber/>
   <Stories game={@game}/>
+}
+
+view Scrubber() {
+  live time = clock.shown(replay.shown.ticks)
+
+  <div class="scrubber">
+    <button class="small" on.click={replay.toggle_playing()}>
+      if replay.is_playing {
+        <Icon name={icons.pause}/>"Stop"
+      } else {
+        <Icon name={icons.play}/>"Replay"
+      }
+    </button>
+    <input
+      type="range"
+      aria-label="Moment of the call"
+      aria-valuetext={@time}
+      min="0"
+      max={replay.last_frame}
+      value={replay.frame}
+      on.input={replay.seek(value)}
+    />
+    <time>{@time}</time>
+  </div>
 }
 
 fn leave_for(call: Call) {

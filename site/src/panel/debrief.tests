@@ -1,4 +1,4 @@
-import test_tabs { css }
+import test_tabs { css, wait }
 import ../helpers { begin, skip_to_end, win_the_chip_pan }
 import ../rules/house { Place }
 
@@ -44,4 +44,33 @@ test "each path runs from a bed to the pavement, and a name picks its path out" 
 
   tab.focus("Show the path of Dev")
   expect tab.count(css("#path-dev.lit")) == 1 and tab.count(css(".trail.dim")) == 15
+}
+
+test "the replay shows earlier moments without changing the result" {
+  tab = begin("The chip pan")
+  skip_to_end(tab)
+  tab.type("Moment of the call", "30")
+  expect tab.texts(css(".scrubber time")) == ["0:30"] and tab.count(css(".resident.out")) == 2
+  expect tab.count(css(".mark.lost")) == 1 and tab.texts(css(".goals b"))[0] == "11 of 16 out"
+
+  tab.type("Moment of the call", "175")
+  tab.click("Replay")
+  wait(2s)
+  expect tab.texts(css(".scrubber time")) == ["3:00"]
+  tab.click("Replay")
+  wait(1100ms)
+  expect tab.texts(css(".scrubber time")) == ["0:05"]
+}
+
+test "leaving in the middle of a replay starts the next try afresh" {
+  tab = begin("The chip pan")
+  skip_to_end(tab)
+  tab.type("Moment of the call", "60")
+  tab.click("Replay")
+  tab.click("Try again")
+  wait(1s)
+  expect tab.count(css(".resident.sleeping")) == 16
+  tab.click("Take the call")
+  skip_to_end(tab)
+  expect tab.value("Moment of the call") == "180"
 }
