@@ -14,7 +14,11 @@ pub live last_frame = @frames.size
 pub live frame = @position else @last_frame
 
 // The game that the picture shows.
-pub live shown: Game = if @frames.get(@frame) is some(earlier) { earlier.value } else { session.game }
+pub live shown: Game = if @frames.get(@frame) is some(earlier) {
+  earlier.value
+} else {
+  session.game
+}
 
 // Call this before each tick.
 pub fn record(game: Game) {
@@ -45,5 +49,6 @@ task play {
     await sleep(1s / clock.ticks_a_second)
     @position = @frame + 1
   }
+
   @is_playing = false
 }

@@ -1,5 +1,7 @@
 // The call that's being played, and its clock.
 import ./command
+import ./records
+import ./rules/review
 import ./replay
 import ./rules/crew { Number }
 import ./rules/orders { Order }
@@ -26,7 +28,8 @@ pub live phase: Phase = if @game.is_over() {
 pub live is_running = @phase == :playing and not @is_paused and command.target is none
 
 // The real time that a tick takes.
-pub live tick_time = 1s / clock.ticks_a_second / (if @is_fast and @phase == :playing { 4 } else { 1 })
+pub live tick_time =
+  1s / clock.ticks_a_second / (if @is_fast and @phase == :playing { 4 } else { 1 })
 
 pub fn brief(call: Call) {
   @game = Game(call)
@@ -61,6 +64,7 @@ pub fn play_out() {
 fn tick() {
   replay.record(@game)
   @game.tick()
+  if @game.is_over() { records.note(@game.call, review.stars(@game)) }
 }
 
 task run_clock {

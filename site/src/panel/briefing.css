@@ -14,4 +14,5 @@
 .call:hover { background: var(--card) }
 .call[aria-pressed="true"] { border-color: var(--primary); background: var(--card) }
 .call strong { font-family: var(--font-heading); font-size: 1.05rem }
-.call > span:last-child:not(.stars) { grid-column: 1 / -1; color: var(--muted-foreground) }
+.stars { display: flex; gap: 2px }
+.story { grid-column: 1 / -1; color: var(--muted-foreground) }

@@ -1,6 +1,7 @@
 // What's shown before a call begins.
 import icons { Icon }
-import ./goals { Goals }
+import ./goals { Goals, Star }
+import ../records
 import ../rules/calls { Call }
 import ../session
 
@@ -16,10 +17,14 @@ pub view Briefing() {
         class="plain call"
         aria-pressed={call == @chosen}
         aria-label={call.title}
+        aria-description="Best so far: {records.best(call)} of 3 stars"
         on.click={session.brief(call)}
       >
         <strong>{call.title}</strong>
-        if call == @chosen { <span>{calls.briefing(call)}</span> }
+        <span class="stars" id="stars-{call.name}">
+          for place in 0..3 { <Star is_earned={place < records.best(call)}/> }
+        </span>
+        if call == @chosen { <span class="story">{calls.briefing(call)}</span> }
       </button>
     }
   </div>

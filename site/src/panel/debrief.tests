@@ -13,6 +13,7 @@ test "a call that's won shows three stars, everyone out, and the one room that w
   expect tab.count(css("#mark-{Place.kitchen(Call.chip_pan.origin).index()}.lost")) == 1
 
   tab.click("Next call")
+  expect tab.count(css("#stars-chip_pan .earned")) == 3 and tab.count(css(".calls .earned")) == 3
   expect tab.attribute("The wedged door", "aria-pressed") == "true"
     and tab.count(css(".trail")) == 0
 }
@@ -73,4 +74,12 @@ test "leaving in the middle of a replay starts the next try afresh" {
   tab.click("Take the call")
   skip_to_end(tab)
   expect tab.value("Moment of the call") == "180"
+}
+
+test "the best stars outlast a worse try and a reload" {
+  tab = begin("The chip pan")
+  tab.store(:local, "records", `{"stars":{"chip_pan":2}}`)
+  skip_to_end(tab)
+  tab.reload()
+  expect tab.count(css("#stars-chip_pan .earned")) == 2
 }
