@@ -10,9 +10,9 @@
   --background: light-dark(#fff, #11162b);
   --card: light-dark(#fff, #1b2240);
   --popover: light-dark(#fff, #1b2240);
-  --secondary: light-dark(#fff, #262f57);
-  --muted: light-dark(#fff, #262f57);
-  --accent: light-dark(#fff, #303a69);
+  --secondary: light-dark(#fff, #232b50);
+  --muted: light-dark(#fff, #232b50);
+  --accent: light-dark(#fff, #2b3460);
   --border: light-dark(#ccc, #303a63);
   --muted-foreground: light-dark(#555, #b0b8d6);
 }
@@ -20,24 +20,39 @@
 .game { display: grid; grid-template-columns: minmax(0, 1fr) 372px; height: 100dvh }
 .stage { position: relative; container-type: size; overflow: hidden; background: #16213f }
 
+.paused {
+  position: absolute;
+  top: 8px;
+  left: 8px;
+  margin: 0;
+  padding: 4px 12px;
+  border-radius: 14px;
+  background: var(--primary);
+  color: var(--primary-foreground);
+  pointer-events: none;
+}
+
 .game > aside {
   display: flex;
   flex-direction: column;
-  gap: 14px;
-  padding: 14px 18px;
+  gap: 12px;
+  padding: 10px 18px 14px;
   overflow-y: auto;
   border-left: 1px solid var(--border);
 }
 
 .game > aside > * { flex-shrink: 0 }
+.game > aside > p { margin: 0 }
 .game > aside > header { display: flex; align-items: center; justify-content: space-between }
-h1 { font-size: 1.4rem; color: #ffd9a0 }
+h1 { margin: 0; font-size: 1.4rem; color: #ffd9a0 }
 
 h2 { font-size: 1.1rem; margin: 0 }
 .title { display: flex; align-items: baseline; justify-content: space-between; gap: 8px }
 .title p { margin: 0; color: var(--muted-foreground); font-size: 13px }
 
 .stories :is(td, th) { padding: 2px 6px; height: 30px; font-size: 13px }
+
+dialog:has(.help) { width: min(640px, 94vw); max-width: none }
 
 .order-menu { width: min(290px, 94vw) }
 .order-menu svg { color: var(--primary-text) }

@@ -1,3 +1,4 @@
+import icons { Icon }
 import extra/zoomable { Zoomable }
 import widgets/dialog
 import widgets/tooltips
@@ -5,6 +6,8 @@ import ./panel/briefing { Briefing }
 import ./panel/controls { Controls }
 import ./picture/scene { Scene }
 import ./session
+import ./keys
+import ./panel/help { Help }
 import ./replay
 import ./panel/debrief { Debrief }
 import ./picture/aftermath
@@ -18,10 +21,10 @@ import ./picture/targets { Targets }
 import ./panel/order_menu { OrderMenu }
 
 view Page() {
-  <main class="dark game" style.--tick="{session.tick_time.ms()}ms">
+  <main on.keydown={keys.press(event)} class="dark game" style.--tick="{session.tick_time.ms()}ms">
     <Stage/>
     <aside>
-      <header><h1>"Doors, Stairs and Smoke"</h1></header>
+      <Masthead/>
       match session.phase {
         :briefing => <Briefing/>
         :playing => {
@@ -37,6 +40,28 @@ view Page() {
     <dialog.ConfirmDialog/>
     <tooltips.Tooltips/>
   </main>
+}
+
+view Masthead() {
+  var shows_help = false
+
+  fn open_help() {
+    if session.phase == :playing { session.pause() }
+    @shows_help = true
+  }
+
+  <header>
+    <h1>"Doors, Stairs and Smoke"</h1>
+    <button
+      class="icon ghost"
+      aria-label="How to play"
+      data-tip="How to play"
+      on.click={open_help()}
+    >
+      <Icon name={icons.circle_question_mark}/>
+    </button>
+  </header>
+  if @shows_help { <Help on.close={@shows_help = false}/> }
 }
 
 view Stage() {
@@ -56,5 +81,8 @@ view Stage() {
         }
       </Scene>
     </Zoomable>
+    if session.phase == :playing and session.is_paused {
+      <p class="paused">"Paused. You can still give orders."</p>
+    }
   </div>
 }

@@ -101,3 +101,30 @@ test "the roll call and the radio say how everyone stands" {
     "Driver: Mr. Okafor is signaling from a window.",
   ]
 }
+
+test "the keys pause, hurry and pick a firefighter, but only during a call" {
+  tab = open_tab("/")
+  tab.press("p")
+  tab.click("Take the call")
+  tab.press("f")
+  wait(1020ms)
+  tab.press("p")
+  wait(1s)
+  expect time_shown(tab) == "0:04" and tab.is_visible("Paused. You can still give orders.")
+  tab.press("2")
+  expect tab.is_visible("Orders go to Novak")
+  tab.press("2")
+  expect tab.is_visible("Orders go to whoever is freest")
+}
+
+test "reading the help pauses a call, but doesn't leave a new one paused" {
+  tab = open_tab("/")
+  tab.click("How to play")
+  tab.click("Close")
+  tab.click("Take the call")
+  wait(1100ms)
+  tab.click("How to play")
+  wait(5s)
+  tab.click("Close")
+  expect time_shown(tab) == "0:01" and tab.is_visible("Resume")
+}

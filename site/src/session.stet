@@ -69,6 +69,7 @@ fn tick() {
 
 task run_clock {
   run while @is_running
+  restart on @tick_time
 
   loop {
     await sleep(@tick_time)

@@ -1,4 +1,5 @@
 // What's shown before a call begins.
+import ./help { Basics }
 import icons { Icon }
 import ./goals { Goals, Star }
 import ../records
@@ -32,4 +33,5 @@ pub view Briefing() {
   <button class="primary" autofocus on.click={session.begin()}>
     <Icon name={icons.siren}/>"Take the call"
   </button>
+  <Basics/>
 }
