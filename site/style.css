@@ -14,6 +14,7 @@
   --muted: light-dark(#fff, #232b50);
   --accent: light-dark(#fff, #2b3460);
   --border: light-dark(#ccc, #303a63);
+  --input: light-dark(#777, #7d89bd);
   --muted-foreground: light-dark(#555, #b0b8d6);
 }
 
@@ -59,7 +60,7 @@ dialog:has(.help) { width: min(640px, 94vw); max-width: none }
 
 @media (max-width: 820px) {
   .game { grid-template: auto minmax(0, 1fr) / minmax(0, 1fr) }
-  .stage { aspect-ratio: 1140 / 850; width: 100%; max-height: 60dvh }
+  .stage { aspect-ratio: 1 / 0.92; width: 100%; max-height: 60dvh }
   .game > aside { border-left: 0 }
 }
 

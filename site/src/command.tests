@@ -1,5 +1,5 @@
 import test_tabs { BrowserTab, css, open_tab, role, wait }
-import ./helpers { begin, order, time_shown }
+import ./helpers { begin, order, skip_to_end, time_shown }
 import ./rules/calls { Call }
 import ./rules/forecast
 import ./rules/game { Game }
@@ -123,4 +123,17 @@ test "a door's menu says what shutting it would do" {
   // The hall would fill, and every landing from the first up would clear.
   expect tab.texts(css(".outlook"))
     == ["After 20 seconds like that: more smoke in 1 place, and less in 6."]
+}
+
+test "on a phone nothing runs off the side, and the menu opens below the house" {
+  tab = begin("The chip pan")
+  tab.resize(360, 780)
+  tab.click(role(:button, "2E kitchen"))
+  (stage, menu) = (tab.bounding_box(css(".stage")), tab.bounding_box(css(".order-menu")))
+  expect menu.y >= stage.y + stage.height
+  tab.press("escape")
+  expect not tab.overflows_horizontally(css("html"))
+    and not tab.overflows_horizontally(css("aside"))
+  skip_to_end(tab)
+  expect not tab.overflows_horizontally(css("aside"))
 }

@@ -1,17 +1,18 @@
 // The keyboard's shortcuts.
+import widgets/shortcuts { Command }
 import ./command
 import ./rules/crew { Number }
 import ./session
-import widgets/shortcuts { Command }
 
 pub type Action = pause | hurry | pick(Number)
 
 pub const during_a_call: List<Command<Action>> = [
   Command { id: :pause, label: "Pause or resume", keys: "p" },
   Command { id: :hurry, label: "Fast forward", keys: "f" },
-] + List.filled_by(crew.surnames.size, number => {
-  Command { id: Action.pick(number), label: "Pick {crew.surnames[number]}", keys: "{number + 1}" }
-})
+]
+  + List.filled_by(crew.surnames.size, number => {
+    Command { id: Action.pick(number), label: "Pick {crew.surnames[number]}", keys: "{number + 1}" }
+  })
 
 var listener = shortcuts.Listener()
 

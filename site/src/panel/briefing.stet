@@ -1,6 +1,6 @@
 // What's shown before a call begins.
-import ./help { Basics }
 import icons { Icon }
+import ./help { Basics }
 import ./goals { Goals, Star }
 import ../records
 import ../rules/calls { Call }

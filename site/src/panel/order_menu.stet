@@ -17,11 +17,16 @@ fn placement_for(target: Target) -> floating.Placement {
 }
 
 pub view OrderMenu(target: Target) {
+  // On a phone it would cover most of the house, so there it opens below.
+  var is_narrow = Window.matches_media("(max-width: 820px)")
+
   <menus.ContextMenu
-    anchor={:element("#target-{targets.number_of(target)}")}
+    anchor={:element(if @is_narrow { ".stage" } else { "#target-{targets.number_of(target)}" })}
     popup_label="Orders"
     popup_class="order-menu"
-    placement={placement_for(target)}
+    placement={
+      if @is_narrow { floating.Placement { align: :center } } else { placement_for(target) }
+    }
     on.close={command.close_menu()}
   >
     <p class="heading">

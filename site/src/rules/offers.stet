@@ -37,14 +37,20 @@ pub fn state_of(game: Game, target: Target) -> Text {
 
 pub fn for_target(game: Game, target: Target) -> List<Offer> {
   match target {
+    :opening(:window(flat)) =>
+      door_offers(game, :window(flat)) + people_offers(game, :bedroom(flat))
     :opening(opening) => door_offers(game, opening)
     :place(:street) => if game.building.doors.hose.spare < hose.lengths { [take_up()] } else { [] }
     :place(place) => {
-      for_people = knock_offers(game, place) + guide_offers(game, place)
+      for_people = people_offers(game, place)
       is_alight = game.building.fire.is_alight(place)
       if is_alight { hose_offers(place) + for_people } else { for_people + hose_offers(place) }
     }
   }
+}
+
+fn people_offers(game: Game, place: Place) -> List<Offer> {
+  knock_offers(game, place) + guide_offers(game, place)
 }
 
 fn take_up() -> Offer {
@@ -60,11 +66,13 @@ fn door_offers(game: Game, opening: Opening) -> List<Offer> {
   }
 }
 
-// Pointing at any room of a flat, or at its hall, finds whoever is inside it.
+// Pointing at any room of a flat, or just outside it, finds whoever is inside. Someone who's
+// between two places is found in both.
 fn residents_near(game: Game, place: Place) -> List<Resident> {
-  flat = if place is :hall(outside) { some(outside) } else { place.flat() }
+  flat = if place is :hall(outside) | :balcony(outside) { some(outside) } else { place.flat() }
   game.roll.residents.filter(resident => {
-    is_near = resident.place() == place or (flat is not none and resident.place().flat() == flat)
+    is_here = resident.place() == place or resident.walker.destination() == place
+    is_near = is_here or (flat is not none and resident.place().flat() == flat)
     is_near and resident.activity is not :following(_)
   })
 }

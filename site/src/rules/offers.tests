@@ -1,3 +1,4 @@
+import ./clock
 import ./house { Flat }
 
 fn described(game: Game, target: Target) -> List<Text> {
@@ -27,4 +28,14 @@ test "a hose is offered for just the rooms that it can put out" {
   })
 
   expect out_of_reach == [Place.bedroom(Flat { floor: 6, side: :east })]
+}
+
+test "someone who signals can be reached by pointing at their window, or at the cloth outside it" {
+  var game = Game(:chip_pan)
+  for _ in 0..clock.seconds(25) { game.tick() }
+  flat = Flat { floor: 2, side: :west }
+  guide = "Guide Mrs. Alvarez by the fire escape: Clear all the way"
+  expect described(game, :opening(:window(flat))).has(guide)
+    and described(game, :place(:balcony(flat))).has(guide)
+  expect described(game, :opening(:window(flat)))[0] == "Shut it: "
 }
