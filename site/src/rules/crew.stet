@@ -1,6 +1,6 @@
 // The crew, and how orders are shared among them.
 import ./building { Building }
-import ./firefighter { Firefighter }
+import ./firefighter { Firefighter, Report }
 import ./house { Place }
 import ./orders { Order }
 import ./roll { Roll }
@@ -8,8 +8,6 @@ import ./roll { Roll }
 pub const surnames: List<Text> = ["Ruiz", "Novak", "Chen"]
 
 pub type Number = Int where 0 <= it < 3
-
-pub data Report { number: Number, text: Text }
 
 pub type Crew { pub readonly members: List<Firefighter> }
 
@@ -65,9 +63,7 @@ pub fn Crew.cancel(edit self, order: Order, edit roll: Roll) {
 pub fn Crew.tick(edit self, edit building: Building, edit roll: Roll) -> List<Report> {
   var reports = List<Report>()
   for edit member in @members {
-    if member.tick(edit building, edit roll) is some(text) {
-      reports.push(Report { number: member.number, text })
-    }
+    if member.tick(edit building, edit roll) is some(report) { reports.push(report) }
   }
 
   reports

@@ -20,8 +20,10 @@ pub table Pace | ticks: Int {
 
 const knocking_ticks = 12
 
-// How an order stands after a tick's work. One that's over has a report for the radio.
-type Progress = going | over(report: Text)
+// How an order stands after a tick's work. One that's ended has something to say on the radio.
+type Progress = going | done(Text) | failed(Text)
+
+pub data Report { number: Int, text: Text, is_trouble: Bool }
 
 pub type Firefighter {
   pub readonly number: Int,
@@ -50,9 +52,10 @@ pub fn Firefighter.drop(edit self, index: Int, edit roll: Roll) {
 }
 
 // Returns a report if an order has just ended.
-pub fn Firefighter.tick(edit self, edit building: Building, edit roll: Roll) -> Text? {
+pub fn Firefighter.tick(edit self, edit building: Building, edit roll: Roll) -> Report? {
   @walker.tick()
   if not @walker.is_standing() { return none }
+  roll.rouse(@place())
 
   progress = match try @orders.first() {
     :open(opening) => @work_door(opening, true, edit building)
@@ -63,9 +66,9 @@ pub fn Firefighter.tick(edit self, edit building: Building, edit roll: Roll) -> 
     :take_up_hose => @work_hose(Path(:street), edit building)
   }
 
-  :over(report) = progress else return none
+  :done(text) | :failed(text) = progress else return none
   @drop(0, edit roll)
-  report
+  Report { number: @number, text, is_trouble: progress is :failed(_) }
 }
 
 // Returns how many ticks the step will take.
@@ -81,7 +84,7 @@ fn Firefighter.walk(edit self, step: Step, pace: Pace, edit building: Building) 
 fn Firefighter.head_for(edit self, goals: [Place], edit building: Building) -> Progress {
   found = goals.filter_map(goal => orders.quickest_route(building, @place(), goal))
   route = found.min_by(route => route.steps.size)
-    else return :over("Flames are in the way. I can't reach the {names.of_place(goals[0])}.")
+    else return :failed("Flames are in the way. I can't reach the {names.of_place(goals[0])}.")
   _ = @walk(route.steps[0], :running, edit building)
   :going
 }
@@ -105,17 +108,17 @@ fn Firefighter.work_door(
   name = names.of_opening(opening)
   if is_opening {
     building.doors.open(opening)
-    return :over("The {name} is open.")
+    return :done("The {name} is open.")
   }
 
-  if building.doors.shut(opening) { return :over("The {name} is shut.") }
+  if building.doors.shut(opening) { return :done("The {name} is shut.") }
   reason = if building.doors.leaf(opening) == :burnt {
     "It's burnt through"
   } else {
     "The hose is in it"
   }
 
-  :over("The {name} won't shut. {reason}.")
+  :failed("The {name} won't shut. {reason}.")
 }
 
 fn Firefighter.knock(edit self, flat: Flat, edit building: Building, edit roll: Roll) -> Progress {
@@ -123,7 +126,7 @@ fn Firefighter.knock(edit self, flat: Flat, edit building: Building, edit roll: 
   if not @work_for(knocking_ticks) { return :going }
 
   heard = roll.knock(flat, building)
-  :over(
+  :done(
     if heard == 0 {
       "No answer at {flat.name()}."
     } else {
@@ -141,8 +144,8 @@ fn Firefighter.guide(
 ) -> Progress {
   resident = copy roll.of(person)
   if resident.is_following(@number) { return @lead(way, edit building, edit roll) }
-  if resident.is_out() { return :over("{person.title} is already out.") }
-  if resident.activity is :following(_) { return :over("{person.title} already has a guide.") }
+  if resident.is_out() { return :done("{person.title} is already out.") }
+  if resident.activity is :following(_) { return :done("{person.title} already has a guide.") }
 
   meeting = resident.walker.destination()
   if meeting != @place() { return @head_for([meeting], edit building) }
@@ -156,12 +159,12 @@ fn Firefighter.lead(edit self, way: Way, edit building: Building, edit roll: Rol
   if here != :street { roll.gather(@number, here) }
   party = roll.party(@number)
   who = names.listed(party.map(resident => Text(resident.person.title)))
-  if here == :street { return :over("I'm out with {who}.") }
+  if here == :street { return :done("I'm out with {who}.") }
 
   other_way = if way == :stairs { Way.escape } else { Way.stairs }
   route = (orders.guided_route(building, here, way)
       else orders.guided_route(building, here, other_way))
-    else return :over("I'm cut off in the {names.of_place(here)} with {who}.")
+    else return :failed("I'm cut off in the {names.of_place(here)} with {who}.")
   is_carrying = party.any(resident => resident.is_overcome() or resident.person.habit == :frail)
   duration = @walk(route.steps[0], if is_carrying { :carrying } else { :guiding }, edit building)
   roll.lead(@number, route.steps[0], duration)
@@ -169,7 +172,7 @@ fn Firefighter.lead(edit self, way: Way, edit building: Building, edit roll: Rol
 }
 
 fn Firefighter.lay_hose(edit self, goal: Place, way: Way, edit building: Building) -> Progress {
-  route = orders.hose_route(goal, way) else return :over("No hose can go that way.")
+  route = orders.hose_route(goal, way) else return :failed("No hose can go that way.")
   @work_hose(route, edit building)
 }
 
@@ -192,7 +195,7 @@ fn Firefighter.work_hose(edit self, route: Path, edit building: Building) -> Pro
     return :going
   }
 
-  doorway = doorway_to_fire(building, nozzle) else return :over(hose_report(building, route))
+  doorway = doorway_to_fire(building, nozzle) else return hose_outcome(building, route)
   building.doors.hold(doorway.through, 2)
   @spray(doorway.to, edit building)
 }
@@ -209,13 +212,13 @@ fn doorway_to_fire(building: Building, nozzle: Place) -> Step? {
     .first_where(step => step.through.is_door() and building.fire.is_alight(step.to))
 }
 
-fn hose_report(building: Building, route: Path) -> Text {
+fn hose_outcome(building: Building, route: Path) -> Progress {
   nozzle = building.doors.hose.nozzle()
-  if route.steps.is_empty() { return "The hose is back on the engine." }
-  if building.fire.is_out() { return "The fire's out." }
+  if route.steps.is_empty() { return :done("The hose is back on the engine.") }
+  if building.fire.is_out() { return :done("The fire's out.") }
   if nozzle != route.end() {
-    return "The hose ends in the {names.of_place(nozzle)}. That's every length."
+    return :failed("The hose ends in the {names.of_place(nozzle)}. That's every length.")
   }
 
-  "Nothing's alight within reach of the {names.of_place(nozzle)}."
+  :failed("Nothing's alight within reach of the {names.of_place(nozzle)}, but the fire isn't out.")
 }

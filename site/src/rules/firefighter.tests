@@ -17,7 +17,7 @@ fn Drill.carry_out(edit self, order: Order) -> Text {
     @ticks += 1
     @building.doors.tick()
     @roll.tick(@building, 0)
-    if @firefighter.tick(edit @building, edit @roll) is some(report) { return report }
+    if @firefighter.tick(edit @building, edit @roll) is some(report) { return report.text }
   }
 
   panic("the order never ended")
@@ -85,7 +85,7 @@ fn open_doors(drill: Drill) -> List<Opening> {
 test "a hose that's sent another way is first taken back, and then leaves the stair shut" {
   var drill = Drill {}
   expect drill.carry_out(:lay_hose(:stair(4), :stairs))
-    == "Nothing's alight within reach of the floor 4 landing."
+    == "Nothing's alight within reach of the floor 4 landing, but the fire isn't out."
   expect drill.carry_out(:lay_hose(:kitchen(east_2), :escape)) == "The fire's out."
   expect open_doors(drill) == [Opening.bedroom_door(east_2), :window(east_2)]
 }
@@ -100,4 +100,10 @@ test "the jet reaches one room past the last length, and no further" {
   expect drill.carry_out(:lay_hose(:bedroom(east_6), :stairs))
     == "The hose ends in the 6E hall. That's every length."
   expect drill.building.fire.is_alight(:bedroom(east_6))
+}
+
+test "a hose that's dragged through a bedroom wakes whoever is in it" {
+  var drill = Drill { building: Building(:kitchen(Person.otto.flat())) }
+  expect drill.carry_out(:lay_hose(:kitchen(Person.otto.flat()), :escape)) == "The fire's out."
+  expect drill.roll.of(:otto).activity != :asleep
 }

@@ -49,7 +49,8 @@ pub fn Game.tick(edit self) {
   @building.tick()
   @roll.tick(@building, @ticks)
   for report in @crew.tick(edit @building, edit @roll) {
-    @radio.push(Message { at: @ticks, speaker: crew.surnames[report.number], text: report.text })
+    speaker = crew.surnames[report.number]
+    @radio.push(Message { at: @ticks, speaker, text: report.text, is_alarm: report.is_trouble })
   }
 
   @roll.act(edit @building, @ticks)

@@ -129,3 +129,10 @@ test "the driver calls in each spread of the fire and each collapse, once" {
   expect said.count(text => text == "Mr. Okafor is overcome, and must be carried.") == 1
   expect not said.has("The fire has reached the 4E kitchen.")
 }
+
+test "an order that can't be carried out is called in as trouble, and the next one is begun" {
+  game = played(:high_up, [[:guide(:okafor, :stairs), :open(:hatch)]])
+  from_ruiz = game.radio.filter(message => message.speaker == "Ruiz")
+  expect from_ruiz.map(message => message.is_alarm) == [true, false]
+  expect game.building.doors.is_open(:hatch)
+}

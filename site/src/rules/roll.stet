@@ -88,6 +88,13 @@ pub fn Roll.knock(edit self, flat: Flat, building: Building) -> Int {
   heard
 }
 
+// Nobody sleeps on with a firefighter in the room.
+pub fn Roll.rouse(edit self, place: Place) {
+  for edit resident in @residents {
+    if resident.place() == place { resident.wake() }
+  }
+}
+
 pub fn Roll.party(self, guide: Int) -> List<Resident> {
   @residents.filter(resident => resident.is_following(guide))
 }
