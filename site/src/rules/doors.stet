@@ -28,6 +28,14 @@ pub proof fn the_hose_holds_doors_open(doors: Doors) {
   claim every step in doors.hose.line.steps { doors.is_open(step.through) }
 }
 
+// Nothing else keeps a door open, so one that's shut and left alone stops all smoke.
+pub proof fn a_shut_door_is_shut(doors: Doors, door: Opening) {
+  require door.is_door() and doors.leaf(door) == :shut and doors.holds[door.index()] == 0
+  require every step in doors.hose.line.steps { step.through != door }
+
+  claim not doors.is_open(door)
+}
+
 pub fn Doors.open(edit self, opening: Opening) {
   claim @is_open(opening)
   claim every other: Opening {

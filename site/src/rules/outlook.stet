@@ -62,4 +62,10 @@ pub fn Outlook.risk(self, step: Step) -> Int {
   seconds_through(step.through) * (1 + @thickness(step.to))
 }
 
+pub proof fn thicker_smoke_is_riskier(clearer: Outlook, smokier: Outlook, step: Step) {
+  require clearer.thickness(step.to) < smokier.thickness(step.to)
+
+  claim clearer.risk(step) < smokier.risk(step)
+}
+
 pub fn Outlook.total_risk(self, steps: [Step]) -> Int { steps.sum(step => @risk(step)) }

@@ -73,6 +73,7 @@ pub fn Resident.let_go(edit self) { @activity = :waiting }
 // The part of a tick that isn't up to them: a step goes on, and they breathe.
 pub fn Resident.tick(edit self, building: Building, now: Int) {
   claim @person == old @person
+  claim if (old self).is_out() { @is_out() }
 
   if @is_out() { return }
   @walker.tick()
@@ -107,16 +108,26 @@ pub fn Resident.is_free_to_act(self) -> Bool {
 pub fn Resident.act(edit self, edit building: Building) {
   claim @person == old @person and @walker.tracks == old @walker.tracks
 
+  // They do as they've chosen, and they signal only from their own bedroom.
+  claim if (old self).is_free_to_act() {
+    match choice.choose(old @outlook, @place(), @person.flat()) {
+      :leave(route) => @walker.stride?.step == route.steps[0]
+      :shelter(route) if route.steps.is_empty() => {
+        @activity == :sheltering and @place() == :bedroom(@person.flat())
+      }
+      :shelter(route) => @walker.stride?.step == route.steps[0]
+      :stay_put => @walker.is_standing()
+    }
+  }
+
   if not @is_free_to_act() { return }
   match choice.choose(@outlook, @place(), @person.flat()) {
     :leave(route) => @walk(route.steps[0], :leaving, edit building)
     :shelter(route) if route.steps.is_empty() => @shelter(edit building)
     :shelter(route) => @walk(route.steps[0], :retreating, edit building)
-    :stay_put => @activity = if @is_at_home_window() { :sheltering } else { :waiting }
+    :stay_put => @activity = :waiting
   }
 }
-
-fn Resident.is_at_home_window(self) -> Bool { @place() == :bedroom(@person.flat()) }
 
 // They see through whatever's open, and feel the heat of a fire behind a door. From the stair they
 // can see up and down the whole well.
