@@ -12,7 +12,7 @@
   --popover: light-dark(#fff, #1b2240);
   --secondary: light-dark(#fff, #232b50);
   --muted: light-dark(#fff, #232b50);
-  --accent: light-dark(#fff, #2b3460);
+  --accent: light-dark(#fff, #232b50);
   --border: light-dark(#ccc, #303a63);
   --input: light-dark(#777, #7d89bd);
   --muted-foreground: light-dark(#555, #b0b8d6);
@@ -56,6 +56,7 @@ h2 { font-size: 1.1rem; margin: 0 }
 dialog:has(.help) { width: min(640px, 94vw); max-width: none }
 
 .order-menu { width: min(290px, 94vw) }
+.order-menu [role="menuitem"]:focus { background: #35407a }
 .order-menu svg { color: var(--primary-text) }
 
 @media (max-width: 820px) {

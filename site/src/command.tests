@@ -7,6 +7,8 @@ import ./rules/house { Opening }
 
 with test_tabs
 
+// A menu needs real layout, so these run in Chromium, which is slow to paint without a GPU.
+
 test "an order during the briefing takes the call, and the hatch is open once they've climbed to it" {
   set_time_limit(120s)
   tab = open_tab("/")
@@ -19,6 +21,7 @@ test "an order during the briefing takes the call, and the hatch is open once th
 }
 
 test "the clock waits while the menu is open, and Escape gives no order" {
+  set_time_limit(120s)
   tab = begin("The chip pan")
   tab.click(role(:button, "2E kitchen"))
   expect tab.texts(css(".heading span")) == ["Alight"]
@@ -44,12 +47,14 @@ test "the hose leaves the engine a length at a time, and its doors can't be orde
 }
 
 test "a hose that's too short can't be ordered" {
+  set_time_limit(120s)
   tab = begin("The chip pan")
   tab.click(role(:button, "6E bedroom"))
   expect tab.is_disabled("Lay hose by the stairs") and not tab.is_disabled("Knock at 6E")
 }
 
 test "an order can be given with the keys alone" {
+  set_time_limit(120s)
   tab = begin("The chip pan")
   tab.focus(role(:button, "Floor 1 landing"))
   for key in ["up", "right", "right", "right", "right"] { tab.press(key) }
@@ -64,6 +69,7 @@ fn orders_of(tab: BrowserTab, number: Int) -> List<Text> {
 }
 
 test "orders are shared out until a firefighter is picked, and can be canceled" {
+  set_time_limit(120s)
   tab = begin("The chip pan")
   tab.click("Pause")
   order(tab, "Roof hatch", "Open it")
@@ -80,6 +86,7 @@ test "orders are shared out until a firefighter is picked, and can be canceled" 
 }
 
 test "an order that's given twice is only on one list" {
+  set_time_limit(120s)
   tab = begin("The chip pan")
   tab.click("Pause")
   order(tab, "Roof hatch", "Open it")
@@ -91,6 +98,7 @@ test "an order that's given twice is only on one list" {
 }
 
 test "a name on the roll opens the orders for wherever they are" {
+  set_time_limit(120s)
   tab = begin("The chip pan")
   tab.click("Pause")
   tab.click("Otto: asleep, 1W bedroom")
@@ -99,6 +107,7 @@ test "a name on the roll opens the orders for wherever they are" {
 }
 
 test "the order under the pointer is previewed in the picture, until the menu closes" {
+  set_time_limit(120s)
   tab = open_tab("/")
   tab.click(role(:button, "2E kitchen"))
   tab.hover("Lay hose by the stairs")
@@ -117,6 +126,7 @@ test "the order under the pointer is previewed in the picture, until the menu cl
 }
 
 test "a door's menu says what shutting it would do" {
+  set_time_limit(120s)
   tab = begin("The wedged door")
   tab.click(role(:button, "1W stair door"))
 
@@ -126,6 +136,7 @@ test "a door's menu says what shutting it would do" {
 }
 
 test "on a phone nothing runs off the side, and the menu opens below the house" {
+  set_time_limit(120s)
   tab = begin("The chip pan")
   tab.resize(360, 780)
   tab.click(role(:button, "2E kitchen"))
@@ -136,4 +147,12 @@ test "on a phone nothing runs off the side, and the menu opens below the house" 
     and not tab.overflows_horizontally(css("aside"))
   skip_to_end(tab)
   expect not tab.overflows_horizontally(css("aside"))
+}
+
+test "clicking at random in the middle of a call breaks nothing" {
+  set_time_limit(120s)
+  tab = begin("The wedged door")
+  order(tab, "1W kitchen", "Lay hose by the stairs")
+  tab.run_random_steps(40)
+  expect tab.count(css(".resident")) == 16
 }
