@@ -26,8 +26,8 @@ The proofs are about calls that return. They don't show that the code never pani
 - Only tested: that a firefighter lays it where you said, and that the jet reaches one room past its end.
 
 **Residents take the safest route they know, or shelter and signal from a window.**
-- Proved: when a resident decides to leave, no route that they know is less risky, and they set off along the one that they chose. One who shelters heads for their own bedroom, and knows of no way out that's as safe. Only someone who knows no way to either place stays put. Nobody chooses a route through a place that they last saw in flames. Risk is smoke times seconds, and waiting has a risk too.
-- Only tested: what they know, which ways they can use, when they wake and think again, and the signaling itself. A guide's route comes from the same proved search, but following a guide is only tested.
+- Proved: when a resident decides to leave, no route that they know is less risky, and they set off along the one that they chose. One who shelters heads for their own bedroom, and knows of no way out that's as safe. Only someone who knows no way to either place stays put. Nobody chooses a route through a place that they last saw in flames. Thicker smoke always makes a step riskier.
+- Only tested: how smoke is weighed against time and against waiting, that the search is given every step in the house, what they know, which ways they can use, when they wake and think again, and the signaling itself. A guide's route comes from the same proved search, but following a guide is only tested.
 
 **Every resident is always accounted for.**
 - Proved: the roll always has the same sixteen people, each with unbroken tracks from their own bed to where they are. The roll call's counts add up to sixteen. Someone counts as out just when their tracks end in the street, and the star for getting everyone out is given just when they all do.
@@ -39,7 +39,7 @@ Tests also win each call with three stars, and check that doing nothing wins non
 
 - A shut door stops all smoke, until it burns through. The air shafts between the kitchens can't be shut, and fire climbs them too.
 - A door that someone walks through is open while they pass, and then goes back to how it stood. The hasty leave their own doors open, and a resident who climbs out of a window leaves that open.
-- Residents know only what they've seen or been told. A knock wakes a flat, tells it how the whole house stands, and points out the fire escape. Only the crew can enter someone else's flat.
+- Residents know only what they've seen or been told. A knock wakes a flat, tells it how the whole house stands, and points out the fire escape. They can't enter someone else's flat without a guide.
 - The west fire escape serves every floor, and the east one stops at the third.
 - Nobody dies. Smoke hurts people and then overcomes them, and after that they have to be carried.
 - A room is saved if the flames never reached it, even if smoke has stained it. The stair is stone, and isn't one of the 36 rooms.

@@ -71,6 +71,7 @@ test "going to another tab pauses the call" {
 
 test "starting over asks first, and the fire waits for the answer" {
   tab = begin("The wedged door")
+  tab.click("Chen")
   wait(4100ms)
   tab.click("Start over")
   wait(5s)
@@ -81,7 +82,7 @@ test "starting over asks first, and the fire waits for the answer" {
   expect tab.attribute("The wedged door", "aria-pressed") == "true"
   tab.click("Take the call")
   wait(1100ms)
-  expect time_shown(tab) == "0:01"
+  expect time_shown(tab) == "0:01" and tab.is_visible("Orders go to whoever is freest")
 }
 
 test "the roll call and the radio say how everyone stands" {
@@ -127,4 +128,29 @@ test "reading the help pauses a call, but doesn't leave a new one paused" {
   wait(5s)
   tab.click("Close")
   expect time_shown(tab) == "0:01" and tab.is_visible("Resume")
+}
+
+fn darkness(tab: BrowserTab, place: Place) -> F64 {
+  style = tab.attribute(css("#smoke-{place.index()} .layer"), "style") else panic("it has no layer")
+  after = style.cut_text("opacity:").1 else panic("the layer has no opacity")
+  after.cut(';').0.trim().to_float() else panic("its opacity isn't a number")
+}
+
+test "thicker smoke is darker, and the arrows point the way that it's going" {
+  tab = open_tab("/")
+  tab.click("The wedged door")
+  expect darkness(tab, :kitchen(Flat { floor: 1, side: :west })) > darkness(tab, :stair(2))
+  expect darkness(tab, :stair(2)) > darkness(tab, :stair(4))
+
+  // It goes east through the 1W stair door, and then up the first flight.
+  expect tab.count(css(`.stream[transform^="translate(-76.0 684.0) rotate(360)"]`)) == 1
+  expect tab.count(css(`.stream[transform^="translate(0.0 616.0) rotate(-90)"]`)) == 1
+}
+
+test "someone who has breathed too much is counted as hurt" {
+  set_time_limit(120s)
+  tab = begin("The wedged door")
+  wait(60s)
+  expect tab.texts(css(".person.hurt")) == ["Otto"]
+  expect tab.texts(css("#headcount")) == ["2 of 16 out, 1 hurt"]
 }

@@ -23,6 +23,8 @@ test "a call that's left to burn accounts for those who are still inside" {
   skip_to_end(tab)
   expect tab.count(css(".goals .earned")) == 0 and tab.is_visible("The chip pan, 3:00")
   expect tab.texts(css(".goals b")) == ["11 of 16 out", "1 hurt", "31 of 36 saved, still alight"]
+  expect tab.is_visible("The next engine takes over")
+  expect tab.count(css(".resident .hurt")) == 1 and tab.count(css("#resident-walter .hurt")) == 1
   expect tab.count(css(".mark.lost")) == 5 and tab.count(css(".ending.inside")) == 5
 
   // Greta wakes at 44 s, and takes 6 s to reach the stair, 15 s on it and 3 s at the street door.

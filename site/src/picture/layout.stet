@@ -2,7 +2,7 @@
 // house is the east side in a mirror.
 import ../rules/house { Flat, Opening, Place, Side }
 
-pub const view_box = "-570 0 1140 850"
+pub const view_box = "-570 0 1140 860"
 
 pub const storey = 104.0
 pub const room_height = 96.0

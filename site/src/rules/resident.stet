@@ -108,7 +108,7 @@ pub fn Resident.is_free_to_act(self) -> Bool {
 pub fn Resident.act(edit self, edit building: Building) {
   claim @person == old @person and @walker.tracks == old @walker.tracks
 
-  // They do as they've chosen, and they signal only from their own bedroom.
+  // They do as they've chosen, and one who has chosen to shelter signals once they're home.
   claim if (old self).is_free_to_act() {
     match choice.choose(old @outlook, @place(), @person.flat()) {
       :leave(route) => @walker.stride?.step == route.steps[0]
