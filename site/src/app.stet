@@ -2,23 +2,23 @@ import icons { Icon }
 import extra/zoomable { Zoomable }
 import widgets/dialog
 import widgets/tooltips
+import ./command
+import ./keys
 import ./panel/briefing { Briefing }
 import ./panel/controls { Controls }
-import ./picture/scene { Scene }
-import ./session
-import ./keys
-import ./panel/help { Help }
-import ./replay
+import ./panel/crew_board { CrewBoard }
 import ./panel/debrief { Debrief }
-import ./picture/aftermath
-import ./picture/preview { Preview }
+import ./panel/help { Help }
+import ./panel/order_menu { OrderMenu }
 import ./panel/radio { Radio }
 import ./panel/roll_call { RollCall }
+import ./picture/aftermath
 import ./picture/pins { Pins }
-import ./panel/crew_board { CrewBoard }
-import ./command
+import ./picture/preview { Preview }
+import ./picture/scene { Scene }
 import ./picture/targets { Targets }
-import ./panel/order_menu { OrderMenu }
+import ./replay
+import ./session
 
 view Page() {
   <main on.keydown={keys.press(event)} class="dark game" style.--tick="{session.tick_time.ms()}ms">

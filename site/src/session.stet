@@ -1,13 +1,13 @@
 // The call that's being played, and its clock.
 import ./command
 import ./records
-import ./rules/review
 import ./replay
-import ./rules/crew { Number }
-import ./rules/orders { Order }
 import ./rules/calls { Call }
 import ./rules/clock
+import ./rules/crew { Number }
 import ./rules/game { Game }
+import ./rules/orders { Order }
+import ./rules/review
 
 pub type Phase = briefing | playing | over
 
@@ -25,7 +25,7 @@ pub live phase: Phase = if @game.is_over() {
 }
 
 // The clock also waits while the player chooses an order.
-pub live is_running = @phase == :playing and not @is_paused and command.target is none
+live is_running = @phase == :playing and not @is_paused and command.target is none
 
 // The real time that a tick takes.
 pub live tick_time =

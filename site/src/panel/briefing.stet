@@ -1,10 +1,10 @@
 // What's shown before a call begins.
 import icons { Icon }
-import ./help { Basics }
-import ./goals { Goals, Star }
 import ../records
 import ../rules/calls { Call }
 import ../session
+import ./goals { Goals, Star }
+import ./help { Basics }
 
 pub view Briefing() {
   live chosen = session.game.call

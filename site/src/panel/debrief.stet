@@ -3,13 +3,13 @@ import fields
 import icons { Icon }
 import extra/data_table
 import ../picture/residents
+import ../replay
 import ../rules/calls { Call }
 import ../rules/clock
 import ../rules/game { Game }
 import ../rules/people { Person }
 import ../rules/review
 import ../session
-import ../replay
 import ./goals { Goals }
 
 // Whose path stands out in the picture.

@@ -1,10 +1,10 @@
 // The cutaway, from the back to the front. Its children are drawn over it all.
 import ../rules/game { Game }
+import ./brigade
 import ./doorways { Doorways }
 import ./flames
 import ./haze
 import ./layout
-import ./brigade
 import ./residents { Residents }
 import ./scenery
 
