@@ -107,3 +107,22 @@ test "a hose that's dragged through a bedroom wakes whoever is in it" {
   expect drill.carry_out(:lay_hose(:kitchen(Person.otto.flat()), :escape)) == "The fire's out."
   expect drill.roll.of(:otto).activity != :asleep
 }
+
+// The ticks that it takes to fetch someone down the stairs.
+fn ticks_to_fetch(take drill: Drill, person: Person) -> Int {
+  _ = drill.carry_out(:guide(person, :stairs))
+  expect drill.roll.of(person).is_out()
+  drill.ticks
+}
+
+test "the overcome and the frail are carried, which is slower than guiding" {
+  // From the street to a first-floor bedroom is 9 s at a walk. It takes a tick to gather them, and
+  // one to report.
+  expect ticks_to_fetch(Drill {}, :otto) == 9 * 4 + 9 * 6 + 2
+
+  var drill = Drill {}
+  for _ in 0..75 { drill.roll.tick(Building(:bedroom(Person.otto.flat())), 0) }
+  expect drill.roll.of(:otto).is_overcome()
+  expect ticks_to_fetch(drill, :otto) == 9 * 4 + 9 * 9 + 2
+  expect ticks_to_fetch(Drill {}, :alvarez) == 12 * 4 + 12 * 9 + 2
+}

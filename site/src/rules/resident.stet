@@ -108,6 +108,13 @@ pub fn Resident.is_free_to_act(self) -> Bool {
 pub fn Resident.act(edit self, edit building: Building) {
   claim @person == old @person and @walker.tracks == old @walker.tracks
 
+  // Someone who's overcome does nothing at all, and nor does anyone who's asleep, out or being led.
+  claim if old @dose >= overcoming_dose
+      or old @activity is :asleep | :following(_)
+      or old @place() == :street {
+    identical(self, old self) and identical(building, old building)
+  }
+
   // They do as they've chosen, and one who has chosen to shelter signals once they're home.
   claim if (old self).is_free_to_act() {
     match choice.choose(old @outlook, @place(), @person.flat()) {

@@ -77,3 +77,19 @@ test "someone who can't get away from the smoke is hurt, and then overcome" {
   live_through(edit okafor, edit building, 60)
   expect okafor.is_hurt() and okafor.is_overcome() and not okafor.is_out()
 }
+
+// Lena, after some ticks in a burning room, and then 30 s in a house whose stair is clear.
+fn lena_after_flames(ticks: Int) -> Resident {
+  var lena = Resident(:lena), building = Building(:kitchen(east_2))
+  for _ in 0..ticks { lena.tick(Building(:bedroom(Person.lena.flat())), 0) }
+  live_through(edit lena, edit building, 30)
+  lena
+}
+
+test "someone who's hurt can still walk out, but someone who's overcome can't" {
+  // Flames hurt in 22 ticks, and overcome in 75.
+  expect not lena_after_flames(21).is_hurt() and lena_after_flames(22).is_hurt()
+  expect lena_after_flames(74).is_out() and not lena_after_flames(74).is_overcome()
+  fallen = lena_after_flames(75)
+  expect fallen.is_overcome() and fallen.walker == Resident(:lena).walker
+}
