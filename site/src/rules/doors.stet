@@ -16,6 +16,8 @@ pub fn Doors.new() -> Doors { Doors {} }
 
 pub fn Doors.leaf(self, opening: Opening) -> Leaf { @leaves[opening.index()] }
 
+pub spec fn Doors.held_for(self, opening: Opening) -> Int { @holds[opening.index()] }
+
 pub fn Doors.is_open(self, opening: Opening) -> Bool {
   not opening.is_door()
     or @leaf(opening) != :shut

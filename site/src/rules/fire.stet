@@ -25,6 +25,8 @@ pub fn Fire.new(origin: Place) -> Fire {
   fire
 }
 
+pub spec fn Fire.burn(self, place: Place) -> Burn { @burns[place.index()] }
+
 pub fn Fire.is_alight(self, place: Place) -> Bool { @burns[place.index()] is :alight(_) }
 
 pub fn Fire.has_reached(self, place: Place) -> Bool { @burns[place.index()] is not :unlit(_) }

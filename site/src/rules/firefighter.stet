@@ -1,5 +1,6 @@
 // One firefighter, who works through a list of orders.
 import ./building { Building }
+import ./doors { Doors }
 import ./house { Flat, Opening, Place, Step }
 import ./names
 import ./orders { Order }
@@ -51,8 +52,27 @@ pub fn Firefighter.drop(edit self, index: Int, edit roll: Roll) {
   roll.let_go(@number)
 }
 
+// The nozzle is in that room, or next to it with the door between them held open.
+pub spec fn can_spray(doors: Doors, room: Place) -> Bool {
+  room == doors.hose.nozzle() or any step: Step {
+    step.from == doors.hose.nozzle()
+      and step.to == room
+      and step.through.is_door()
+      and doors.held_for(step.through) > 0
+      and doors.is_open(step.through)
+  }
+}
+
 // Returns a report if an order has just ended.
 pub fn Firefighter.tick(edit self, edit building: Building, edit roll: Roll) -> Report? {
+  // Water comes only from the nozzle, and never goes through a wall or a shut door.
+  claim every room: Place {
+    identical(building.fire.burn(room), (old building).fire.burn(room))
+      or (@aim == room
+        and @place() == building.doors.hose.nozzle()
+        and can_spray(building.doors, room))
+  }
+
   @walker.tick()
   if not @walker.is_standing() { return none }
   roll.rouse(@place())

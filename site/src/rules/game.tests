@@ -1,4 +1,4 @@
-import ./house { Flat, Place, Side }
+import ./house { Flat, Opening, Place, Side }
 import ./outlook
 
 fn flat(floor: house.Floor, side: Side) -> Flat { Flat { floor, side } }
@@ -135,4 +135,25 @@ test "an order that can't be carried out is called in as trouble, and the next o
   from_ruiz = game.radio.filter(message => message.speaker == "Ruiz")
   expect from_ruiz.map(message => message.is_alarm) == [true, false]
   expect game.building.doors.is_open(:hatch)
+}
+
+test "a jet from the hall holds the flat's door open, which lets smoke by until the fire's out" {
+  home = Call.chip_pan.origin
+  var game = Game(:chip_pan)
+  _ = game.give(:lay_hose(:hall(home), :stairs))
+  while game.crew.members[0].aim is none {
+    expect not game.building.doors.is_open(:flat_door(home))
+    expect game.building.smoke.amount(:hall(home)) == 0 and not game.is_over()
+    game.tick()
+  }
+
+  while not game.building.fire.is_out() {
+    expect game.crew.members[0].aim == Place.kitchen(home) and not game.is_over()
+    game.tick()
+    expect game.building.puffs.any(puff => puff.step == Opening.flat_door(home).onward().reversed())
+  }
+
+  for _ in 0..2 { game.tick() }
+  expect game.building.doors.hose.nozzle() == :hall(home) and game.crew.members[0].aim is none
+  expect not game.building.doors.is_open(:flat_door(home))
 }
