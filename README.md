@@ -44,7 +44,7 @@ Tests also win each call with three stars, and check that doing nothing wins non
 - Nobody dies. Smoke hurts people and then overcomes them, and after that they have to be carried.
 - A room is saved if the flames never reached it, even if smoke has stained it. The stair is stone, and isn't one of the 36 rooms.
 - A new order about a door, a person or the hose replaces any older one about the same thing.
-- A forecast sets the doors as the order would leave them, and runs the fire on for 20 seconds with nobody moving and no water.
+- A forecast sets the doors as the order would leave them, with any door that the jet needs held open, and runs the fire on for 20 seconds with nobody moving and no water.
 
 ## The code
 

@@ -227,7 +227,7 @@ fn Firefighter.spray(edit self, room: Place, edit building: Building) -> Progres
 }
 
 // The jet reaches one room beyond the nozzle, through a door.
-fn doorway_to_fire(building: Building, nozzle: Place) -> Step? {
+pub fn doorway_to_fire(building: Building, nozzle: Place) -> Step? {
   house.steps_from(nozzle)
     .first_where(step => step.through.is_door() and building.fire.is_alight(step.to))
 }

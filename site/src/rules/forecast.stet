@@ -1,6 +1,7 @@
 // What an order would do to the smoke, found by running the fire on with and without it.
 import ./building { Building }
 import ./clock
+import ./firefighter
 import ./game { Game }
 import ./hose
 import ./house { Place }
@@ -15,7 +16,8 @@ const least_change = 4
 // `points` is how much thicker the smoke would be, so it's negative where the air would clear.
 pub data Change { place: Place, points: Int }
 
-// The doors are set as the order would leave them, at once. Nobody moves, and there's no water.
+// The doors are set as the order would leave them, at once, and that includes the one that a jet
+// would need. Nobody moves, and there's no water.
 pub fn changes(building: Building, order: Order) -> List<Change> {
   var ordered = copy building
   set_doors(edit ordered, order)
@@ -45,6 +47,10 @@ fn set_doors(edit building: Building, order: Order) {
       building.doors.hose = hose.Hose()
       route = orders.hose_route(goal, way) else return
       for step in route.steps { _ = building.doors.hose.lay(step) }
+      nozzle = building.doors.hose.nozzle()
+      if building.fire.is_alight(nozzle) { return }
+      doorway = firefighter.doorway_to_fire(building, nozzle) else return
+      building.doors.hold(doorway.through, clock.seconds(seconds_ahead))
     }
   }
 }

@@ -1,3 +1,4 @@
+import ./calls { Call }
 import ./house { Flat }
 
 fn points_at(found: [Change], place: Place) -> Int {
@@ -15,4 +16,18 @@ test "the hatch is forecast to clear the top of a smoky stair, and to do nothing
   expect points_at(changes(Game(:wedged_door).building, :open(:hatch)), :stair(6)) < -30
   expect changes(Game(:chip_pan).building, :open(:hatch))
     .all(change => change.place is not :stair(_))
+}
+
+test "a hose that stops outside the fire is forecast to let smoke by the door that its jet needs" {
+  hall = Place.hall(Call.chip_pan.origin)
+  var game = Game(:chip_pan)
+  found = changes(game.building, :lay_hose(hall, :stairs))
+  expect points_at(found, hall) > 20 and points_at(found, :stair(3)) > 20
+
+  // That's what happens, and a hose that stops a room short of there does no such thing.
+  expect changes(game.building, :lay_hose(:stair(2), :stairs)).is_empty()
+  _ = game.give(:lay_hose(hall, :stairs))
+  while game.crew.members[0].aim is none and not game.is_over() { game.tick() }
+  for _ in 0..clock.seconds(seconds_ahead) { game.tick() }
+  expect game.building.smoke.thickness(:stair(3)) > 20
 }
