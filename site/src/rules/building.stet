@@ -60,6 +60,15 @@ fn give_off_smoke(edit smoke: Smoke, fire: Fire) {
 
 // What someone would see if they looked in there now.
 pub fn Building.sight(self, place: Place) -> Sight {
+  // A burning room never looks like mere smoke, and smoke looks as thick as it is.
+  claim if place is not :balcony(_) { (result is :flames) == @fire.is_alight(place) }
+  claim if result is :smoke(thickness) { thickness == @smoke.thickness(place) }
+
+  // Flames that have taken hold of a bedroom bar the fire escape, just while its window is open.
+  claim if place is :balcony(flat) {
+    (result is :flames) == (@doors.is_open(:window(flat)) and @fire.flame(:bedroom(flat)) > 0.3)
+  }
+
   is_in_flames = match place {
     :balcony(flat) => @fire.flame(:bedroom(flat)) > 0.3 and @doors.is_open(:window(flat))
     else => @fire.is_alight(place)

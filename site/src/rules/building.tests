@@ -61,3 +61,12 @@ test "a room that's put out stays out, and isn't counted as saved" {
   expect building.fire.is_out() and building.condition(:kitchen(flat)) == :burnt
   expect building.rooms_saved() == 35
 }
+
+test "flames bar the fire escape outside a window that's open, once they've taken hold" {
+  var building = Building(:bedroom(flat))
+  building.doors.open(:window(flat))
+  expect building.sight(:balcony(flat)) == :smoke(0)
+  building.tick()
+  expect building.sight(:balcony(flat)) == :flames and building.sight(:balcony(above)) == :smoke(0)
+  expect building.doors.shut(:window(flat)) and building.sight(:balcony(flat)) == :smoke(0)
+}

@@ -93,3 +93,20 @@ test "someone who's hurt can still walk out, but someone who's overcome can't" {
   fallen = lena_after_flames(75)
   expect fallen.is_overcome() and fallen.walker == Resident(:lena).walker
 }
+
+// Whether Bea, who thinks that her hall is alight, takes the fire escape past a burning bedroom.
+fn climbs_past_fire(is_window_open: Bool) -> Bool {
+  below = Flat { floor: 2, side: :west }
+  var bea = Resident(:bea), building = Building(:bedroom(below))
+  if is_window_open { building.doors.open(:window(below)) }
+  building.tick()
+  bea.hear_knock(building)
+  bea.outlook.see(:hall(Person.bea.flat()), :flames)
+  live_through(edit bea, edit building, 25)
+  expect bea.is_out() or bea.activity == :sheltering
+  bea.walker.tracks.places().has(:balcony(below))
+}
+
+test "nobody climbs down past an open window that flames are coming from" {
+  expect climbs_past_fire(false) and not climbs_past_fire(true)
+}
