@@ -56,6 +56,10 @@ pub fn Resident.wake(edit self) {
 // A firefighter at the door says how things stand all through the house, and points out the fire
 // escape.
 pub fn Resident.hear_knock(edit self, building: Building) {
+  claim @activity != :asleep
+  claim every step in house.steps { @outlook.sight(step.to) == building.sight(step.to) }
+  claim if @person.habit != :frail { @outlook.ways.has(:stairs) and @outlook.ways.has(:escape) }
+
   @wake()
   for step in house.steps { @outlook.see(step.to, building.sight(step.to)) }
   if @person.habit != :frail { @outlook.ways = [:stairs, :escape] }
@@ -136,13 +140,52 @@ pub fn Resident.act(edit self, edit building: Building) {
   }
 }
 
-// They see through whatever's open, and feel the heat of a fire behind a door. From the stair they
-// can see up and down the whole well.
+// Whether they can tell from where they stand how a place is now.
+spec fn Resident.notices(self, building: Building, place: Place) -> Bool {
+  is_or_was_in_flames = building.sight(place) is :flames or @outlook.sight(place) is :flames
+  place == @place() or (@place() is :stair(_) and place is :stair(_)) or any step in house.steps {
+    step.from == @place()
+      and step.to == place
+      and (building.doors.is_open(step.through) or is_or_was_in_flames)
+  }
+}
+
+spec fn Resident.has_learned_only_truth(self, before: Resident, building: Building) -> Bool {
+  every place: Place {
+    @outlook.sight(place) == before.outlook.sight(place)
+      or (before.notices(building, place) and @outlook.sight(place) == building.sight(place))
+  }
+}
+
+// They see through whatever's open, and feel the heat of a fire behind a door, or that it has gone.
+// From the stair they can see up and down the whole well.
 pub fn Resident.look_around(edit self, building: Building) {
+  claim identical(self, Resident { ..old self, outlook: @outlook })
+  claim @outlook.ways == old @outlook.ways and @outlook.home == old @outlook.home
+
+  // They learn the truth about all that they can notice, and nothing about anywhere else.
+  claim @has_learned_only_truth(old self, building)
+  claim every place: Place {
+    if (old self).is_free_to_act() and (old self).notices(building, place) {
+      @outlook.sight(place) == building.sight(place)
+    }
+  }
+
   if not @is_free_to_act() { return }
   here = @place()
   @outlook.see(here, building.sight(here))
-  for step in house.steps_from(here) {
+  exits = house.steps_from(here)
+  for done, step in exits {
+    invariant @has_learned_only_truth(old self, building)
+    invariant @outlook.sight(here) == building.sight(here)
+    invariant every tried in exits[..done] {
+      if building.doors.is_open(tried.through)
+          or building.sight(tried.to) is :flames
+          or (old @outlook).sight(tried.to) is :flames {
+        @outlook.sight(tried.to) == building.sight(tried.to)
+      }
+    }
+
     sight = building.sight(step.to)
     has_cooled = @outlook.sight(step.to) is :flames
     if building.doors.is_open(step.through) or sight is :flames or has_cooled {

@@ -110,3 +110,31 @@ fn climbs_past_fire(is_window_open: Bool) -> Bool {
 test "nobody climbs down past an open window that flames are coming from" {
   expect climbs_past_fire(false) and not climbs_past_fire(true)
 }
+
+test "someone who's cut off learns that the fire behind their shut door is out, and leaves" {
+  home = Person.greta.flat()
+  var greta = Resident(:greta), building = Building(:kitchen(home))
+  greta.wake()
+  live_through(edit greta, edit building, 2)
+  expect greta.activity == :sheltering and greta.outlook.sight(:kitchen(home)) == :flames
+
+  while not building.fire.is_out() { building.fire.douse(:kitchen(home)) }
+  greta.look_around(building)
+  expect not building.doors.is_open(:bedroom_door(home))
+  expect greta.outlook.sight(:kitchen(home)) is :smoke(_)
+  live_through(edit greta, edit building, 30)
+  expect greta.is_out()
+}
+
+test "smoke behind a shut door isn't seen, but all of the stair is seen from any landing" {
+  home = Person.lena.flat()
+  var lena = Resident(:lena), building = smoke_logged()
+  lena.wake()
+  live_through(edit lena, edit building, 5)
+  expect lena.place() == :hall(home) and lena.outlook.sight(:stair(5)) == :smoke(0)
+
+  while not lena.walker.is_standing() { lena.tick(building, 0) }
+  lena.look_around(building)
+  expect lena.outlook.sight(:stair(2)) == building.sight(:stair(2))
+  expect lena.outlook.thickness(:stair(2)) > 20 and lena.outlook.sight(:hall(east_2)) == :smoke(0)
+}
