@@ -28,14 +28,21 @@ pub type Building {
 
 pub fn Building.new(origin: Place) -> Building { Building { fire: Fire(origin) } }
 
-pub fn Building.tick(edit self) {
-  // A room that isn't burning gains or loses smoke only by what passes its openings.
-  claim every puff in @puffs { (old @doors).is_open(puff.step.through) }
-  claim every place: Place {
-    if not (old @fire).is_alight(place) {
-      @smoke.amount(place) == (old @smoke).amount(place) + smoke.net_gain(place, @puffs)
+// A room that isn't burning gains or loses smoke only by what passes its openings, which were open.
+pub spec fn Building.has_smoke_drifted_from(self, before: Building) -> Bool {
+  (every puff in @puffs { before.doors.is_open(puff.step.through) }) and every place: Place {
+    if not before.fire.is_alight(place) {
+      @smoke.amount(place) == before.smoke.amount(place) + smoke.net_gain(place, @puffs)
     }
   }
+}
+
+pub spec fn Building.has_same_smoke(self, before: Building) -> Bool {
+  @smoke == before.smoke and @puffs == before.puffs
+}
+
+pub fn Building.tick(edit self) {
+  claim @has_smoke_drifted_from(old self)
 
   give_off_smoke(edit @smoke, @fire)
   @puffs = @smoke.drift(@doors, @air.circulate(@doors))

@@ -24,6 +24,8 @@ pub fn Crew.give(
   building: Building,
   edit roll: Roll,
 ) -> Number {
+  claim roll.has_same_past(old roll)
+
   for edit member in @members {
     if member.orders.find_where(older => order.replaces(older)) is some(index) {
       member.drop(index, edit roll)
@@ -55,12 +57,16 @@ fn site_of(order: Order, building: Building, roll: Roll) -> Place {
 
 // Takes back an order, if it's still on someone's list.
 pub fn Crew.cancel(edit self, order: Order, edit roll: Roll) {
+  claim roll.has_same_past(old roll)
+
   for edit member in @members {
     if member.orders.find(order) is some(index) { member.drop(index, edit roll) }
   }
 }
 
 pub fn Crew.tick(edit self, edit building: Building, edit roll: Roll) -> List<Report> {
+  claim roll.has_same_past(old roll) and building.has_same_smoke(old building)
+
   var reports = List<Report>()
   for edit member in @members {
     if member.tick(edit building, edit roll) is some(report) { reports.push(report) }

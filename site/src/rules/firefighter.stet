@@ -65,6 +65,8 @@ pub spec fn can_spray(doors: Doors, room: Place) -> Bool {
 
 // Returns a report if an order has just ended.
 pub fn Firefighter.tick(edit self, edit building: Building, edit roll: Roll) -> Report? {
+  claim roll.has_same_past(old roll) and building.has_same_smoke(old building)
+
   // Water comes only from the nozzle, and never goes through a wall or a shut door.
   claim every room: Place {
     identical(building.fire.burn(room), (old building).fire.burn(room))

@@ -20,6 +20,12 @@ pub type Game {
   pub readonly radio: List<Message> = [],
   pub readonly ticks: Int = 0,
 }
+  // Whatever the page does, tracks only grow, and whoever is out stays out.
+  claim every method { @roll.goes_on_from(old @roll) }
+  // Giving an order or taking one back moves nobody, and changes nothing in the house.
+  claim every method except [tick] {
+    @roll.has_same_past(old @roll) and identical(@building, old @building) and @ticks == old @ticks
+  }
 
 pub fn Game.new(call: Call) -> Game {
   var building = Building(:kitchen(call.origin))
@@ -42,6 +48,11 @@ pub fn Game.cancel(edit self, order: Order) { @crew.cancel(order, edit @roll) }
 // The residents finish their steps before the crew act, and choose new ones afterward. So a guide
 // can catch someone who's on the move.
 pub fn Game.tick(edit self) {
+  claim if (old self).is_over() { identical(self, old self) } else { @ticks == old @ticks + 1 }
+
+  // The rule about smoke holds for the whole tick, whatever anyone does in it.
+  claim if not (old self).is_over() { @building.has_smoke_drifted_from(old @building) }
+
   if @is_over() { return }
 
   before = lookout.glance(@building, @roll)

@@ -27,6 +27,7 @@ pub type Resident {
 }
   // Their tracks lead all the way from their own bed.
   claim @walker.tracks.start == :bedroom(@person.flat())
+  claim (@out_at is not none) == (@walker.tracks.end() == :street)
 
 pub fn Resident.new(person: Person) -> Resident {
   ways: List<Way> = match person.habit {
@@ -49,6 +50,24 @@ pub fn Resident.is_overcome(self) -> Bool { @dose >= overcoming_dose }
 
 pub fn Resident.is_following(self, guide: Int) -> Bool { @activity == :following(guide) }
 
+// Nothing has happened to them yet, whatever they've been told or have set out to do.
+pub spec fn Resident.has_same_past(self, before: Resident) -> Bool {
+  @person == before.person
+    and @walker.tracks == before.walker.tracks
+    and @dose == before.dose
+    and @out_at == before.out_at
+}
+
+// Their tracks only grow, by the step that they were taking, and harm is never undone. Whoever is
+// out stays out, and comes to no more harm.
+pub spec fn Resident.goes_on_from(self, before: Resident) -> Bool {
+  if before.place() == :street { return @has_same_past(before) }
+  (tracks, earlier) = (@walker.tracks, before.walker.tracks)
+  has_stepped =
+    before.walker.stride is some(stride) and tracks.steps == earlier.steps + [stride.step]
+  @person == before.person and @dose >= before.dose and (tracks == earlier or has_stepped)
+}
+
 pub fn Resident.wake(edit self) {
   if @activity == :asleep { @activity = :waiting }
 }
@@ -56,6 +75,7 @@ pub fn Resident.wake(edit self) {
 // A firefighter at the door says how things stand all through the house, and points out the fire
 // escape.
 pub fn Resident.hear_knock(edit self, building: Building) {
+  claim @has_same_past(old self) and @walker == old @walker
   claim @activity != :asleep
   claim every step in house.steps { @outlook.sight(step.to) == building.sight(step.to) }
   claim if @person.habit != :frail { @outlook.ways.has(:stairs) and @outlook.ways.has(:escape) }
@@ -77,11 +97,17 @@ pub fn Resident.let_go(edit self) { @activity = :waiting }
 // The part of a tick that isn't up to them: a step goes on, and they breathe.
 pub fn Resident.tick(edit self, building: Building, now: Int) {
   claim @person == old @person
-  claim if (old self).is_out() { @is_out() }
+  claim if (old self).is_out() {
+    identical(self, old self)
+  } else {
+    @walker.is_a_tick_after(old @walker)
+  }
+
+  claim @goes_on_from(old self)
 
   if @is_out() { return }
   @walker.tick()
-  if @is_out() { @out_at = now }
+  if @walker.place() == :street { @out_at = now }
   @dose += @breath(building)
   if @is_woken(building, now) { @wake() }
 }
@@ -110,7 +136,7 @@ pub fn Resident.is_free_to_act(self) -> Bool {
 
 // Takes the first step of whatever seems best.
 pub fn Resident.act(edit self, edit building: Building) {
-  claim @person == old @person and @walker.tracks == old @walker.tracks
+  claim @has_same_past(old self) and building.has_same_smoke(old building)
 
   // Someone who's overcome does nothing at all, and nor does anyone who's asleep, out or being led.
   claim if old @dose >= overcoming_dose

@@ -30,6 +30,16 @@ pub fn status_of(resident: Resident) -> Status {
 pub type Roll { pub readonly residents: List<Resident> }
   claim @residents.size == Person.all.size
   claim every i, resident in @residents { resident.person == Person.all[i] }
+  // Only the passing of time moves anyone or harms them.
+  claim every method except [tick] { @has_same_past(old self) }
+
+pub spec fn Roll.has_same_past(self, before: Roll) -> Bool {
+  every i, resident in @residents { resident.has_same_past(before.residents[i]) }
+}
+
+pub spec fn Roll.goes_on_from(self, before: Roll) -> Bool {
+  every i, resident in @residents { resident.goes_on_from(before.residents[i]) }
+}
 
 pub fn Roll.new() -> Roll {
   Roll { residents: Person.all.map(person => Resident(person)) }
@@ -61,12 +71,16 @@ pub fn Roll.is_everyone_out(self) -> Bool { @residents.all(resident => resident.
 pub fn Roll.hurt_count(self) -> Int { @residents.count(resident => resident.is_hurt()) }
 
 pub fn Roll.tick(edit self, building: Building, now: Int) {
+  claim @goes_on_from(old self)
+
   for edit resident in @residents { resident.tick(building, now) }
 }
 
 // Those who are waiting think again once a second. Everyone looks before anyone opens a door, so
 // that a family sees the same things and stays together.
 pub fn Roll.act(edit self, edit building: Building, now: Int) {
+  claim building.has_same_smoke(old building)
+
   for edit resident in @residents { resident.look_around(building) }
   for edit resident in @residents {
     if status_of(resident) != :waiting or now % clock.ticks_a_second == 0 {

@@ -24,7 +24,26 @@ pub fn Walker.set_off(edit self, step: Step, duration: Size) {
   @stride = Stride { step, duration }
 }
 
+// A step that's under way goes on for a tick, and joins the tracks when its time is up.
+pub spec fn Walker.is_a_tick_after(self, before: Walker) -> Bool {
+  match before.stride {
+    none => self == before
+    some(stride) if stride.elapsed + 1 < stride.duration => {
+      @tracks == before.tracks
+        and @stride is some(later)
+        and (later.step, later.duration) == (stride.step, stride.duration)
+        and later.elapsed == stride.elapsed + 1
+    }
+    some(stride) => {
+      @stride is none
+        and @tracks.start == before.tracks.start
+        and @tracks.steps == before.tracks.steps + [stride.step]
+    }
+  }
+}
+
 pub fn Walker.tick(edit self) {
+  claim @is_a_tick_after(old self)
   claim @tracks.start == old @tracks.start
   claim @tracks == old @tracks
     or old @stride is some(stride) and @tracks.steps == old @tracks.steps + [stride.step]
