@@ -53,6 +53,17 @@ pub fn Game.tick(edit self) {
   // The rule about smoke holds for the whole tick, whatever anyone does in it.
   claim if not (old self).is_over() { @building.has_smoke_drifted_from(old @building) }
 
+  // Everyone who's free to act does as they choose. Only those who are waiting may put that off,
+  // and then only until the next whole second.
+  claim if not (old self).is_over() {
+    every resident in @roll.residents {
+      if resident.is_on_their_own() and resident.walker.is_standing() {
+        resident.activity is :sheltering | :waiting
+          and (@ticks % clock.ticks_a_second != 0 or resident.does_as_chosen())
+      }
+    }
+  }
+
   if @is_over() { return }
 
   before = lookout.glance(@building, @roll)

@@ -68,6 +68,8 @@ pub spec fn Resident.goes_on_from(self, before: Resident) -> Bool {
   @person == before.person and @dose >= before.dose and (tracks == earlier or has_stepped)
 }
 
+pub spec fn Resident.knows_the_same(self, before: Resident) -> Bool { @outlook == before.outlook }
+
 pub fn Resident.wake(edit self) {
   if @activity == :asleep { @activity = :waiting }
 }
@@ -127,16 +129,50 @@ fn Resident.is_woken(self, building: Building, now: Int) -> Bool {
   thickness >= 10 or now >= clock.seconds(@person.wakes)
 }
 
+// They're awake, on their feet and still inside, and have no guide.
+pub spec fn Resident.is_on_their_own(self) -> Bool {
+  @activity is :leaving | :retreating | :sheltering | :waiting
+    and @dose < overcoming_dose
+    and @walker.tracks.end() != :street
+}
+
 pub fn Resident.is_free_to_act(self) -> Bool {
+  claim result == (@is_on_their_own() and @walker.stride is none)
+
   @walker.is_standing()
     and not @is_out()
     and not @is_overcome()
     and @activity is not (:asleep | :following(_))
 }
 
+// They've just set off along the route that they'd choose, or are signaling if that's home.
+pub spec fn Resident.does_as_chosen(self) -> Bool {
+  match choice.choose(@outlook, @place(), @person.flat()) {
+    :leave(route) => @activity == :leaving and @walker.has_just_begun(route)
+    :shelter(route) if route.steps.is_empty() => {
+      @activity == :sheltering and @walker.is_standing() and @place() == :bedroom(@person.flat())
+    }
+    :shelter(route) => @activity == :retreating and @walker.has_just_begun(route)
+    :stay_put => @activity == :waiting and @walker.is_standing()
+  }
+}
+
+// Whoever is free looks about and chooses, though one who's waiting only chooses on the second.
+pub spec fn Resident.has_had_turn(self, before: Resident, building: Building, now: Int) -> Bool {
+  if not before.is_free_to_act() { return identical(self, before) }
+  is_due = before.activity is :leaving | :retreating or now % clock.ticks_a_second == 0
+  @has_looked(before, building)
+    and if is_due {
+      @does_as_chosen()
+    } else {
+      @walker == before.walker and @activity == before.activity
+    }
+}
+
 // Takes the first step of whatever seems best.
 pub fn Resident.act(edit self, edit building: Building) {
-  claim @has_same_past(old self) and building.has_same_smoke(old building)
+  claim @has_same_past(old self) and @knows_the_same(old self)
+  claim building.has_same_smoke(old building) and identical(building.fire, old building.fire)
 
   // Someone who's overcome does nothing at all, and nor does anyone who's asleep, out or being led.
   claim if old @dose >= overcoming_dose
@@ -145,17 +181,7 @@ pub fn Resident.act(edit self, edit building: Building) {
     identical(self, old self) and identical(building, old building)
   }
 
-  // They do as they've chosen, and one who has chosen to shelter signals once they're home.
-  claim if (old self).is_free_to_act() {
-    match choice.choose(old @outlook, @place(), @person.flat()) {
-      :leave(route) => @walker.stride?.step == route.steps[0]
-      :shelter(route) if route.steps.is_empty() => {
-        @activity == :sheltering and @place() == :bedroom(@person.flat())
-      }
-      :shelter(route) => @walker.stride?.step == route.steps[0]
-      :stay_put => @walker.is_standing()
-    }
-  }
+  claim if (old self).is_free_to_act() { @does_as_chosen() } else { identical(self, old self) }
 
   if not @is_free_to_act() { return }
   match choice.choose(@outlook, @place(), @person.flat()) {
@@ -176,6 +202,13 @@ spec fn Resident.notices(self, building: Building, place: Place) -> Bool {
   }
 }
 
+// They've learned the truth about all that they could notice, and nothing about anywhere else.
+pub spec fn Resident.has_looked(self, before: Resident, building: Building) -> Bool {
+  @has_learned_only_truth(before, building) and every place: Place {
+    if before.notices(building, place) { @outlook.sight(place) == building.sight(place) }
+  }
+}
+
 spec fn Resident.has_learned_only_truth(self, before: Resident, building: Building) -> Bool {
   every place: Place {
     @outlook.sight(place) == before.outlook.sight(place)
@@ -183,19 +216,17 @@ spec fn Resident.has_learned_only_truth(self, before: Resident, building: Buildi
   }
 }
 
+pub spec fn Resident.has_only_looked(self, before: Resident, building: Building) -> Bool {
+  if not before.is_free_to_act() { return identical(self, before) }
+  identical(self, Resident { ..before, outlook: @outlook })
+    and (@outlook.ways, @outlook.home) == (before.outlook.ways, before.outlook.home)
+    and @has_looked(before, building)
+}
+
 // They see through whatever's open, and feel the heat of a fire behind a door, or that it has gone.
 // From the stair they can see up and down the whole well.
 pub fn Resident.look_around(edit self, building: Building) {
-  claim identical(self, Resident { ..old self, outlook: @outlook })
-  claim @outlook.ways == old @outlook.ways and @outlook.home == old @outlook.home
-
-  // They learn the truth about all that they can notice, and nothing about anywhere else.
-  claim @has_learned_only_truth(old self, building)
-  claim every place: Place {
-    if (old self).is_free_to_act() and (old self).notices(building, place) {
-      @outlook.sight(place) == building.sight(place)
-    }
-  }
+  claim @has_only_looked(old self, building)
 
   if not @is_free_to_act() { return }
   here = @place()

@@ -79,10 +79,20 @@ pub fn Roll.tick(edit self, building: Building, now: Int) {
 // Those who are waiting think again once a second. Everyone looks before anyone opens a door, so
 // that a family sees the same things and stays together.
 pub fn Roll.act(edit self, edit building: Building, now: Int) {
-  claim building.has_same_smoke(old building)
+  claim building.has_same_smoke(old building) and identical(building.fire, old building.fire)
+  claim every i, resident in @residents {
+    resident.has_had_turn((old @residents)[i], old building, now)
+  }
 
   for edit resident in @residents { resident.look_around(building) }
-  for edit resident in @residents {
+  spec looked = @residents
+  prove every i, resident in looked { resident.has_only_looked((old @residents)[i], old building) }
+  for done, edit resident in @residents {
+    invariant every i in done..looked.size { identical(@residents[i], looked[i]) }
+    invariant every i in 0..done {
+      @residents[i].has_had_turn((old @residents)[i], old building, now)
+    }
+
     if status_of(resident) != :waiting or now % clock.ticks_a_second == 0 {
       resident.act(edit building)
     }

@@ -17,6 +17,10 @@ pub fn Walker.destination(self) -> Place { @stride?.step.to else @place() }
 
 pub fn Walker.is_standing(self) -> Bool { @stride is none }
 
+pub spec fn Walker.has_just_begun(self, route: Path) -> Bool {
+  @stride is some(stride) and stride.elapsed == 0 and route.steps.first() == stride.step
+}
+
 pub fn Walker.set_off(edit self, step: Step, duration: Size) {
   require @is_standing() and @tracks.can_take(step)
   claim @tracks == old @tracks
