@@ -10,6 +10,40 @@ pub const surnames: List<Text> = ["Ruiz", "Novak", "Chen"]
 pub type Number = Int where 0 <= it < 3
 
 pub type Crew { pub readonly members: List<Firefighter> }
+  claim @members.size == 3 and every i, member in @members { member.number == i }
+  // No two orders are about the same door, the same knock, the same person or the hose.
+  claim every i, first in @members {
+    every j, second in @members {
+      every a, one in first.orders {
+        every b, other in second.orders { one.subject() != other.subject() or (i == j and a == b) }
+      }
+    }
+  }
+
+// The order goes at the end of one list. Every other stays where it was, unless it's replaced.
+pub spec fn Crew.was_given(self, before: Crew, order: Order, chosen: Int) -> Bool {
+  every i, member in @members {
+    kept = before.members[i].orders.filter(older => older.subject() != order.subject())
+    member.orders == if i == chosen { kept + [order] } else { kept }
+  }
+}
+
+// Nobody else had fewer orders than this one did before their latest.
+pub spec fn Crew.was_freest(self, chosen: Int) -> Bool {
+  0 <= chosen < @members.size
+    and every member in @members { member.orders.size >= @members[chosen].orders.size - 1 }
+}
+
+pub spec fn Crew.was_spared(self, before: Crew, order: Order) -> Bool {
+  every i, member in @members {
+    member.orders == before.members[i].orders.filter(other => other != order)
+  }
+}
+
+// Each has the orders that they had, but for a first one that has ended.
+pub spec fn Crew.has_kept_orders(self, before: Crew) -> Bool {
+  every i, member in @members { member.has_kept_orders(before.members[i]) }
+}
 
 pub fn Crew.new() -> Crew {
   Crew { members: List.filled_by(surnames.size, i => Firefighter(i)) }
@@ -25,16 +59,26 @@ pub fn Crew.give(
   edit roll: Roll,
 ) -> Number {
   claim roll.has_same_past(old roll)
+  claim @was_given(old self, order, result)
+  claim if number is some(picked) { result == picked } else { @was_freest(result) }
+
+  @make_way_for(order, edit roll)
+  chosen = number else @readiest(site_of(order, building, roll))
+  @members[chosen].give(order)
+  chosen
+}
+
+fn Crew.make_way_for(edit self, order: Order, edit roll: Roll) {
+  claim roll.has_same_past(old roll)
+  claim every i, member in @members {
+    member.orders == (old @members)[i].orders.filter(older => older.subject() != order.subject())
+  }
 
   for edit member in @members {
     if member.orders.find_where(older => order.replaces(older)) is some(index) {
       member.drop(index, edit roll)
     }
   }
-
-  chosen = number else @readiest(site_of(order, building, roll))
-  @members[chosen].give(order)
-  chosen
 }
 
 fn Crew.readiest(self, site: Place) -> Number {
@@ -58,6 +102,7 @@ fn site_of(order: Order, building: Building, roll: Roll) -> Place {
 // Takes back an order, if it's still on someone's list.
 pub fn Crew.cancel(edit self, order: Order, edit roll: Roll) {
   claim roll.has_same_past(old roll)
+  claim @was_spared(old self, order)
 
   for edit member in @members {
     if member.orders.find(order) is some(index) { member.drop(index, edit roll) }
@@ -66,6 +111,7 @@ pub fn Crew.cancel(edit self, order: Order, edit roll: Roll) {
 
 pub fn Crew.tick(edit self, edit building: Building, edit roll: Roll) -> List<Report> {
   claim roll.has_same_past(old roll) and building.has_same_smoke(old building)
+  claim @has_kept_orders(old self)
 
   var reports = List<Report>()
   for edit member in @members {

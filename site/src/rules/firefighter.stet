@@ -52,6 +52,10 @@ pub fn Firefighter.drop(edit self, index: Int, edit roll: Roll) {
   roll.let_go(@number)
 }
 
+pub spec fn Firefighter.has_kept_orders(self, before: Firefighter) -> Bool {
+  @orders == before.orders or (before.orders.size > 0 and @orders == before.orders[1..])
+}
+
 // The nozzle is in that room, or next to it with the door between them held open.
 pub spec fn can_spray(doors: Doors, room: Place) -> Bool {
   room == doors.hose.nozzle() or any step: Step {
@@ -66,6 +70,8 @@ pub spec fn can_spray(doors: Doors, room: Place) -> Bool {
 // Returns a report if an order has just ended.
 pub fn Firefighter.tick(edit self, edit building: Building, edit roll: Roll) -> Report? {
   claim roll.has_same_past(old roll) and building.has_same_smoke(old building)
+  claim @number == old @number and @has_kept_orders(old self)
+  claim (result is none) == (@orders.size == old @orders.size)
 
   // Water comes only from the nozzle, and never goes through a wall or a shut door.
   claim every room: Place {

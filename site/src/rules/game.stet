@@ -40,15 +40,23 @@ pub fn Game.is_over(self) -> Bool {
 
 // Returns who got the order.
 pub fn Game.give(edit self, order: Order, number: Number? = none) -> Number {
+  claim @crew.was_given(old @crew, order, result)
+  claim if number is some(picked) { result == picked } else { @crew.was_freest(result) }
+
   @crew.give(order, number, @building, edit @roll)
 }
 
-pub fn Game.cancel(edit self, order: Order) { @crew.cancel(order, edit @roll) }
+pub fn Game.cancel(edit self, order: Order) {
+  claim @crew.was_spared(old @crew, order)
+
+  @crew.cancel(order, edit @roll)
+}
 
 // The residents finish their steps before the crew act, and choose new ones afterward. So a guide
 // can catch someone who's on the move.
 pub fn Game.tick(edit self) {
   claim if (old self).is_over() { identical(self, old self) } else { @ticks == old @ticks + 1 }
+  claim @crew.has_kept_orders(old @crew)
 
   // The rule about smoke holds for the whole tick, whatever anyone does in it.
   claim if not (old self).is_over() { @building.has_smoke_drifted_from(old @building) }

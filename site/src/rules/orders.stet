@@ -26,8 +26,21 @@ pub fn Order.text(self) -> Text {
   }
 }
 
+pub type Subject = door(Opening) | flat(Flat) | person(Person) | hose
+
+pub spec fn Order.subject(self) -> Subject {
+  match self {
+    :open(opening) | :shut(opening) => :door(opening)
+    :knock(flat) => :flat(flat)
+    :guide(person, _) => :person(person)
+    :lay_hose(_, _) | :take_up_hose => :hose
+  }
+}
+
 // Whether the two are about the same thing, so that the newer should take the older one's place.
 pub fn Order.replaces(self, older: Order) -> Bool {
+  claim result == (@subject() == older.subject())
+
   match (self, older) {
     (:open(a) | :shut(a), :open(b) | :shut(b)) => a == b
     (:guide(a, _), :guide(b, _)) => a == b
