@@ -37,12 +37,20 @@ pub spec fn Building.has_smoke_drifted_from(self, before: Building) -> Bool {
   }
 }
 
-pub spec fn Building.has_same_smoke(self, before: Building) -> Bool {
-  @smoke == before.smoke and @puffs == before.puffs
+// No time has passed, so no smoke has moved, and no door has been let go.
+pub spec fn Building.is_at_same_moment(self, before: Building) -> Bool {
+  @smoke == before.smoke
+    and @puffs == before.puffs
+    and every opening: Opening { @doors.held_for(opening) >= before.doors.held_for(opening) }
+}
+
+pub spec fn Building.has_same_hose_and_fire(self, before: Building) -> Bool {
+  @doors.hose == before.doors.hose and identical(@fire, before.fire)
 }
 
 pub fn Building.tick(edit self) {
   claim @has_smoke_drifted_from(old self)
+  claim @doors.hose == old @doors.hose and @fire.has_only_spread_from(old @fire)
 
   give_off_smoke(edit @smoke, @fire)
   @puffs = @smoke.drift(@doors, @air.circulate(@doors))

@@ -1,6 +1,9 @@
 // The crew, and how orders are shared among them.
 import ./building { Building }
+import ./doors { Doors }
+import ./fire { Fire }
 import ./firefighter { Firefighter, Report }
+import ./hose { Hose }
 import ./house { Place }
 import ./orders { Order }
 import ./roll { Roll }
@@ -43,6 +46,22 @@ pub spec fn Crew.was_spared(self, before: Crew, order: Order) -> Bool {
 // Each has the orders that they had, but for a first one that has ended.
 pub spec fn Crew.has_kept_orders(self, before: Crew) -> Bool {
   every i, member in @members { member.has_kept_orders(before.members[i]) }
+}
+
+// The hose has changed by one length at most, at its nozzle, where a firefighter is.
+pub spec fn Crew.accounts_for_hose(self, before: Hose, after: Hose) -> Bool {
+  after == before or any member in @members { member.has_moved_hose(before, after) }
+}
+
+// The fire has only changed where one of them is spraying.
+spec fn Crew.accounts_for_water(self, before: Fire, building: Building) -> Bool {
+  every room: Place {
+    identical(building.fire.burn(room), before.burn(room)) or @is_spraying(room, building.doors)
+  }
+}
+
+pub spec fn Crew.is_spraying(self, room: Place, doors: Doors) -> Bool {
+  any member in @members { member.is_spraying(room, doors) }
 }
 
 pub fn Crew.new() -> Crew {
@@ -110,11 +129,26 @@ pub fn Crew.cancel(edit self, order: Order, edit roll: Roll) {
 }
 
 pub fn Crew.tick(edit self, edit building: Building, edit roll: Roll) -> List<Report> {
-  claim roll.has_same_past(old roll) and building.has_same_smoke(old building)
+  claim roll.has_same_past(old roll) and building.is_at_same_moment(old building)
   claim @has_kept_orders(old self)
+  claim @accounts_for_hose((old building).doors.hose, building.doors.hose)
+  claim @accounts_for_water((old building).fire, building)
 
   var reports = List<Report>()
-  for edit member in @members {
+
+  // Only one of them can have an order for the hose. This is who, once their turn has come.
+  spec var holder = -1
+  for turn, edit member in @members {
+    invariant every i in turn..@members.size { identical(@members[i], (old @members)[i]) }
+    invariant if holder == -1 {
+      building.has_same_hose_and_fire(old building)
+    } else {
+      0 <= holder < turn
+        and (old @members)[holder].is_on_hose_duty()
+        and @members[holder].accounts_for_hose_and_water(old building, building)
+    }
+
+    spec holder = if member.is_on_hose_duty() { turn } else { holder }
     if member.tick(edit building, edit roll) is some(report) { reports.push(report) }
   }
 

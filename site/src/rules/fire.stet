@@ -53,7 +53,20 @@ pub fn Fire.douse(edit self, room: Place) {
   @burns[room.index()] = if left > 0.0 { :alight(left) } else { :doused }
 }
 
+// No fire goes out by itself, and none that's been put out catches again.
+pub spec fn Fire.has_only_spread_from(self, before: Fire) -> Bool {
+  every place: Place {
+    match before.burn(place) {
+      :unlit(_) => @burn(place) is not :doused
+      :alight(_) => @burn(place) is :alight(_)
+      :doused => @burn(place) is :doused
+    }
+  }
+}
+
 pub fn Fire.tick(edit self, edit air: Air, edit doors: Doors) {
+  claim @has_only_spread_from(old self) and doors.hose == (old doors).hose
+
   for room in @rooms_alight() {
     flame = @flame(room)
     limit = max(air.oxygen(room) * 1.6, smolder).clamp(0.0, 1.0)

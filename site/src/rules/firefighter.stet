@@ -1,6 +1,7 @@
 // One firefighter, who works through a list of orders.
 import ./building { Building }
 import ./doors { Doors }
+import ./hose { Hose }
 import ./house { Flat, Opening, Place, Step }
 import ./names
 import ./orders { Order }
@@ -56,30 +57,54 @@ pub spec fn Firefighter.has_kept_orders(self, before: Firefighter) -> Bool {
   @orders == before.orders or (before.orders.size > 0 and @orders == before.orders[1..])
 }
 
-// The nozzle is in that room, or next to it with the door between them held open.
-pub spec fn can_spray(doors: Doors, room: Place) -> Bool {
-  room == doors.hose.nozzle() or any step: Step {
-    step.from == doors.hose.nozzle()
-      and step.to == room
-      and step.through.is_door()
-      and doors.held_for(step.through) > 0
-      and doors.is_open(step.through)
-  }
+// They stand where the nozzle was, and have just set off with it: on by one length, or back by one.
+pub spec fn Firefighter.has_moved_hose(self, before: Hose, after: Hose) -> Bool {
+  stride = @walker.stride else return false
+  @place() == before.nozzle()
+    and stride.elapsed == 0
+    and (after.line.steps == before.line.steps + [stride.step]
+      or before.line.steps == after.line.steps + [stride.step.reversed()])
+}
+
+// They hold the nozzle, in that room or next to it with the door between them held open.
+pub spec fn Firefighter.is_spraying(self, room: Place, doors: Doors) -> Bool {
+  here = @place()
+  @aim == room
+    and @walker.is_standing()
+    and here == doors.hose.nozzle()
+    and (room == here or any step: Step {
+      step.from == here
+        and step.to == room
+        and step.through.is_door()
+        and doors.held_for(step.through) > 0
+        and doors.is_open(step.through)
+    })
+}
+
+pub spec fn Firefighter.is_on_hose_duty(self) -> Bool {
+  @orders.size > 0 and @orders[0].subject() == :hose
+}
+
+// The hose only moves with them, and water never goes through a wall or a shut door.
+pub spec fn Firefighter.accounts_for_hose_and_water(
+  self,
+  before: Building,
+  after: Building,
+) -> Bool {
+  (after.doors.hose == before.doors.hose or @has_moved_hose(before.doors.hose, after.doors.hose))
+    and every room: Place {
+      identical(after.fire.burn(room), before.fire.burn(room)) or @is_spraying(room, after.doors)
+    }
 }
 
 // Returns a report if an order has just ended.
 pub fn Firefighter.tick(edit self, edit building: Building, edit roll: Roll) -> Report? {
-  claim roll.has_same_past(old roll) and building.has_same_smoke(old building)
+  claim roll.has_same_past(old roll) and building.is_at_same_moment(old building)
   claim @number == old @number and @has_kept_orders(old self)
   claim (result is none) == (@orders.size == old @orders.size)
 
-  // Water comes only from the nozzle, and never goes through a wall or a shut door.
-  claim every room: Place {
-    identical(building.fire.burn(room), (old building).fire.burn(room))
-      or (@aim == room
-        and @place() == building.doors.hose.nozzle()
-        and can_spray(building.doors, room))
-  }
+  claim (old self).is_on_hose_duty() or building.has_same_hose_and_fire(old building)
+  claim @accounts_for_hose_and_water(old building, building)
 
   @walker.tick()
   if not @walker.is_standing() { return none }

@@ -3,6 +3,7 @@ import ./building { Building }
 import ./calls { Call }
 import ./clock
 import ./crew { Crew, Number }
+import ./house { Place }
 import ./lookout
 import ./orders { Order }
 import ./roll { Roll }
@@ -57,6 +58,14 @@ pub fn Game.cancel(edit self, order: Order) {
 pub fn Game.tick(edit self) {
   claim if (old self).is_over() { identical(self, old self) } else { @ticks == old @ticks + 1 }
   claim @crew.has_kept_orders(old @crew)
+  claim @crew.accounts_for_hose(old @building.doors.hose, @building.doors.hose)
+
+  // Only the hose puts a room out.
+  claim every room: Place {
+    if (old @building).fire.is_alight(room) {
+      @building.fire.is_alight(room) or @crew.is_spraying(room, @building.doors)
+    }
+  }
 
   // The rule about smoke holds for the whole tick, whatever anyone does in it.
   claim if not (old self).is_over() { @building.has_smoke_drifted_from(old @building) }

@@ -1,4 +1,4 @@
-import ./house { Flat, Opening, Place, Side }
+import ./house { Flat, Opening, Side }
 import ./outlook
 
 fn flat(floor: house.Floor, side: Side) -> Flat { Flat { floor, side } }

@@ -172,7 +172,7 @@ pub spec fn Resident.has_had_turn(self, before: Resident, building: Building, no
 // Takes the first step of whatever seems best.
 pub fn Resident.act(edit self, edit building: Building) {
   claim @has_same_past(old self) and @knows_the_same(old self)
-  claim building.has_same_smoke(old building) and identical(building.fire, old building.fire)
+  claim building.is_at_same_moment(old building) and building.has_same_hose_and_fire(old building)
 
   // Someone who's overcome does nothing at all, and nor does anyone who's asleep, out or being led.
   claim if old @dose >= overcoming_dose

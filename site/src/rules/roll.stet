@@ -79,7 +79,7 @@ pub fn Roll.tick(edit self, building: Building, now: Int) {
 // Those who are waiting think again once a second. Everyone looks before anyone opens a door, so
 // that a family sees the same things and stays together.
 pub fn Roll.act(edit self, edit building: Building, now: Int) {
-  claim building.has_same_smoke(old building) and identical(building.fire, old building.fire)
+  claim building.is_at_same_moment(old building) and building.has_same_hose_and_fire(old building)
   claim every i, resident in @residents {
     resident.has_had_turn((old @residents)[i], old building, now)
   }
