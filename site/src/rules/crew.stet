@@ -64,6 +64,17 @@ pub spec fn Crew.is_spraying(self, room: Place, doors: Doors) -> Bool {
   any member in @members { member.is_spraying(room, doors) }
 }
 
+// Everyone who follows a guide is beside one of the crew.
+pub spec fn Crew.is_with_parties(self, roll: Roll) -> Bool {
+  @are_the_only_guides(roll) and every member in @members { member.is_with_party(roll) }
+}
+
+spec fn Crew.are_the_only_guides(self, roll: Roll) -> Bool {
+  every resident in roll.residents {
+    if resident.activity is :following(guide) { 0 <= guide < @members.size }
+  }
+}
+
 pub fn Crew.new() -> Crew {
   Crew { members: List.filled_by(surnames.size, i => Firefighter(i)) }
 }
@@ -77,7 +88,8 @@ pub fn Crew.give(
   building: Building,
   edit roll: Roll,
 ) -> Number {
-  claim roll.has_same_past(old roll)
+  proved require @is_with_parties(roll)
+  claim @is_with_parties(roll) and roll.has_same_past(old roll)
   claim @was_given(old self, order, result)
   claim if number is some(picked) { result == picked } else { @was_freest(result) }
 
@@ -88,7 +100,8 @@ pub fn Crew.give(
 }
 
 fn Crew.make_way_for(edit self, order: Order, edit roll: Roll) {
-  claim roll.has_same_past(old roll)
+  proved require @is_with_parties(roll)
+  claim @is_with_parties(roll) and roll.has_same_past(old roll)
   claim every i, member in @members {
     member.orders == (old @members)[i].orders.filter(older => older.subject() != order.subject())
   }
@@ -120,15 +133,25 @@ fn site_of(order: Order, building: Building, roll: Roll) -> Place {
 
 // Takes back an order, if it's still on someone's list.
 pub fn Crew.cancel(edit self, order: Order, edit roll: Roll) {
-  claim roll.has_same_past(old roll)
+  proved require @is_with_parties(roll)
+  claim @is_with_parties(roll) and roll.has_same_past(old roll)
   claim @was_spared(old self, order)
 
   for edit member in @members {
+    invariant @is_with_parties(roll)
+
     if member.orders.find(order) is some(index) { member.drop(index, edit roll) }
   }
 }
 
 pub fn Crew.tick(edit self, edit building: Building, edit roll: Roll) -> List<Report> {
+  proved require @are_the_only_guides(roll)
+  proved require every member in @members { member.is_a_tick_behind_party(roll) }
+  claim @is_with_parties(roll)
+  claim every i, resident in roll.residents {
+    resident.walker == (old roll).residents[i].walker or resident.activity is :following(_)
+  }
+
   claim roll.has_same_past(old roll) and building.is_at_same_moment(old building)
   claim @has_kept_orders(old self)
   claim @accounts_for_hose((old building).doors.hose, building.doors.hose)
@@ -140,6 +163,14 @@ pub fn Crew.tick(edit self, edit building: Building, edit roll: Roll) -> List<Re
   spec var holder = -1
   for turn, edit member in @members {
     invariant every i in turn..@members.size { identical(@members[i], (old @members)[i]) }
+    invariant @are_the_only_guides(roll)
+    invariant every i in 0..turn { @members[i].is_with_party(roll) }
+    invariant every i in turn..@members.size { @members[i].is_a_tick_behind_party(roll) }
+    invariant every i, resident in roll.residents {
+      resident.walker == (old roll).residents[i].walker
+        or (resident.activity is :following(guide) and guide < turn)
+    }
+
     invariant if holder == -1 {
       building.has_same_hose_and_fire(old building)
     } else {

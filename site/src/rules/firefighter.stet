@@ -8,6 +8,7 @@ import ./orders { Order }
 import ./outlook { Way, seconds_through }
 import ./path { Path }
 import ./people { Person }
+import ./resident { overcoming_dose }
 import ./roll { Roll }
 import ./walker { Walker }
 
@@ -46,6 +47,12 @@ pub fn Firefighter.give(edit self, order: Order) { @orders.push(order) }
 
 // Takes back an order. Anyone who was being guided under it is left to themselves.
 pub fn Firefighter.drop(edit self, index: Int, edit roll: Roll) {
+  claim @number == old @number and @walker == old @walker
+  claim @orders == (old @orders)[..index] + (old @orders)[index + 1..]
+  claim roll.has_same_past(old roll) and roll.has_same_walkers(old roll)
+  claim roll.was_left_or_led_by(old roll, @number)
+  claim if index == 0 or (old self).is_with_party(old roll) { @is_with_party(roll) }
+
   _ = @orders.remove(index)
   if index > 0 { return }
   @effort = 0
@@ -59,11 +66,10 @@ pub spec fn Firefighter.has_kept_orders(self, before: Firefighter) -> Bool {
 
 // They stand where the nozzle was, and have just set off with it: on by one length, or back by one.
 pub spec fn Firefighter.has_moved_hose(self, before: Hose, after: Hose) -> Bool {
-  stride = @walker.stride else return false
+  step = @walker.new_step() else return false
   @place() == before.nozzle()
-    and stride.elapsed == 0
-    and (after.line.steps == before.line.steps + [stride.step]
-      or before.line.steps == after.line.steps + [stride.step.reversed()])
+    and (after.line.steps == before.line.steps + [step]
+      or before.line.steps == after.line.steps + [step.reversed()])
 }
 
 // They hold the nozzle, in that room or next to it with the door between them held open.
@@ -79,6 +85,32 @@ pub spec fn Firefighter.is_spraying(self, room: Place, doors: Doors) -> Bool {
         and doors.held_for(step.through) > 0
         and doors.is_open(step.through)
     })
+}
+
+// Their first order is to guide someone who's following them.
+spec fn Firefighter.is_guiding(self, roll: Roll) -> Bool {
+  @orders.first() is some(:guide(person, _)) and roll.residents[Int(person)].is_following(@number)
+}
+
+// Their party goes with them step for step, and they carry whoever can't walk it.
+pub spec fn Firefighter.is_with_party(self, roll: Roll) -> Bool {
+  every resident in roll.residents {
+    if resident.is_following(@number) {
+      must_be_carried = resident.dose >= overcoming_dose or resident.person.habit == :frail
+      @is_guiding(roll)
+        and resident.walker.is_beside(@walker)
+        and (@pace == :carrying or not must_be_carried or @walker.new_step() is none)
+    }
+  }
+}
+
+// Their party has had this tick, and they haven't yet.
+pub spec fn Firefighter.is_a_tick_behind_party(self, roll: Roll) -> Bool {
+  every resident in roll.residents {
+    if resident.is_following(@number) {
+      @is_guiding(roll) and resident.walker.is_a_tick_ahead_of(@walker)
+    }
+  }
 }
 
 pub spec fn Firefighter.is_on_hose_duty(self) -> Bool {
@@ -99,6 +131,8 @@ pub spec fn Firefighter.accounts_for_hose_and_water(
 
 // Returns a report if an order has just ended.
 pub fn Firefighter.tick(edit self, edit building: Building, edit roll: Roll) -> Report? {
+  proved require @is_a_tick_behind_party(roll)
+  claim @is_with_party(roll) and roll.was_left_or_led_by(old roll, @number)
   claim roll.has_same_past(old roll) and building.is_at_same_moment(old building)
   claim @number == old @number and @has_kept_orders(old self)
   claim (result is none) == (@orders.size == old @orders.size)
@@ -188,6 +222,21 @@ fn Firefighter.knock(edit self, flat: Flat, edit building: Building, edit roll: 
   )
 }
 
+// A guide who's still going has their party with them, and one who has finished has moved nobody.
+spec fn Firefighter.has_guided(
+  self,
+  before: Firefighter,
+  roll: Roll,
+  earlier: Roll,
+  progress: Progress,
+) -> Bool {
+  @number == before.number
+    and @orders == before.orders
+    and roll.has_same_past(earlier)
+    and roll.was_left_or_led_by(earlier, @number)
+    and if progress == :going { @is_with_party(roll) } else { roll.has_same_walkers(earlier) }
+}
+
 fn Firefighter.guide(
   edit self,
   person: Person,
@@ -195,6 +244,11 @@ fn Firefighter.guide(
   edit building: Building,
   edit roll: Roll,
 ) -> Progress {
+  proved require @walker.is_standing() and @is_with_party(roll)
+  proved require @orders.first() == Order.guide(person, way)
+  claim @has_guided(old self, roll, old roll, result)
+  claim building.is_at_same_moment(old building) and building.has_same_hose_and_fire(old building)
+
   resident = copy roll.of(person)
   if resident.is_following(@number) { return @lead(way, edit building, edit roll) }
   if resident.is_out() { return :done("{person.title} is already out.") }
@@ -208,6 +262,10 @@ fn Firefighter.guide(
 
 // Takes the party a step nearer the street, with anyone else who's met on the way.
 fn Firefighter.lead(edit self, way: Way, edit building: Building, edit roll: Roll) -> Progress {
+  proved require @walker.is_standing() and @is_with_party(roll) and @is_guiding(roll)
+  claim @has_guided(old self, roll, old roll, result)
+  claim building.is_at_same_moment(old building) and building.has_same_hose_and_fire(old building)
+
   here = @place()
   if here != :street { roll.gather(@number, here) }
   party = roll.party(@number)
@@ -225,12 +283,23 @@ fn Firefighter.lead(edit self, way: Way, edit building: Building, edit roll: Rol
 }
 
 fn Firefighter.lay_hose(edit self, goal: Place, way: Way, edit building: Building) -> Progress {
+  proved require @walker.is_standing()
+
   route = orders.hose_route(goal, way) else return :failed("No hose can go that way.")
   @work_hose(route, edit building)
 }
 
 // Takes the hose back to where it leaves `route`, and then along that, putting out what it meets.
 fn Firefighter.work_hose(edit self, route: Path, edit building: Building) -> Progress {
+  proved require @walker.is_standing()
+  claim @number == old @number and @orders == old @orders
+  claim building.is_at_same_moment(old building)
+  claim if result == :going {
+    @accounts_for_hose_and_water(old building, building)
+  } else {
+    identical(building, old building)
+  }
+
   @aim = none
   nozzle = building.doors.hose.nozzle()
   if @place() != nozzle { return @head_for([nozzle], edit building) }

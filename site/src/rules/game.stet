@@ -21,6 +21,7 @@ pub type Game {
   pub readonly radio: List<Message> = [],
   pub readonly ticks: Int = 0,
 }
+  claim @crew.is_with_parties(@roll)
   // Whatever the page does, tracks only grow, and whoever is out stays out.
   claim every method { @roll.goes_on_from(old @roll) }
   // Giving an order or taking one back moves nobody, and changes nothing in the house.

@@ -157,3 +157,17 @@ test "a jet from the hall holds the flat's door open, which lets smoke by until 
   expect game.building.doors.hose.nozzle() == :hall(home) and game.crew.members[0].aim is none
   expect not game.building.doors.is_open(:flat_door(home))
 }
+
+test "of three who race to fetch one family, the first takes them all and the others say so" {
+  game = played(:chip_pan, [
+    [:guide(:pia, :stairs)],
+    [:guide(:ines, :escape)],
+    [:guide(:tomas, :stairs)],
+  ])
+  said = game.radio.filter(message => message.speaker != "Driver")
+  expect said.map(message => "{message.speaker}: {message.text}") == [
+    "Novak: Inês already has a guide.",
+    "Chen: Tomas already has a guide.",
+    "Ruiz: I'm out with Tomas, Inês and Pia.",
+  ]
+}

@@ -28,6 +28,7 @@ pub type Resident {
   // Their tracks lead all the way from their own bed.
   claim @walker.tracks.start == :bedroom(@person.flat())
   claim (@out_at is not none) == (@walker.tracks.end() == :street)
+  claim @walker.tracks.end() != :street or @walker.stride is none
 
 pub fn Resident.new(person: Person) -> Resident {
   ways: List<Way> = match person.habit {
@@ -68,6 +69,18 @@ pub spec fn Resident.goes_on_from(self, before: Resident) -> Bool {
   @person == before.person and @dose >= before.dose and (tracks == earlier or has_stepped)
 }
 
+// A firefighter leaves another's party alone, and nobody sets off but in their own.
+pub spec fn Resident.was_left_or_led_by(self, before: Resident, guide: Int) -> Bool {
+  has_other_guide = (before.activity is :following(was) and was != guide)
+    or (@activity is :following(now) and now != guide)
+  (@walker == before.walker or @activity == :following(guide))
+    and (not has_other_guide or @activity == before.activity)
+}
+
+pub spec fn Resident.is_at_most_woken(self, before: Resident) -> Bool {
+  @activity == before.activity or (before.activity == :asleep and @activity == :waiting)
+}
+
 pub spec fn Resident.knows_the_same(self, before: Resident) -> Bool { @outlook == before.outlook }
 
 pub fn Resident.wake(edit self) {
@@ -78,7 +91,7 @@ pub fn Resident.wake(edit self) {
 // escape.
 pub fn Resident.hear_knock(edit self, building: Building) {
   claim @has_same_past(old self) and @walker == old @walker
-  claim @activity != :asleep
+  claim @activity == if old @activity == :asleep { :waiting } else { old @activity }
   claim every step in house.steps { @outlook.sight(step.to) == building.sight(step.to) }
   claim if @person.habit != :frail { @outlook.ways.has(:stairs) and @outlook.ways.has(:escape) }
 
@@ -92,7 +105,11 @@ pub fn Resident.join(edit self, guide: Int) {
   @was_guided = true
 }
 
-pub fn Resident.follow(edit self, step: Step, duration: Size) { @walker.set_off(step, duration) }
+pub fn Resident.follow(edit self, step: Step, duration: Size) {
+  proved require step.from != :street
+
+  @walker.set_off(step, duration)
+}
 
 pub fn Resident.let_go(edit self) { @activity = :waiting }
 
@@ -106,6 +123,7 @@ pub fn Resident.tick(edit self, building: Building, now: Int) {
   }
 
   claim @goes_on_from(old self)
+  claim @is_at_most_woken(old self)
 
   if @is_out() { return }
   @walker.tick()
@@ -255,6 +273,8 @@ pub fn Resident.look_around(edit self, building: Building) {
 }
 
 fn Resident.walk(edit self, step: Step, activity: Activity, edit building: Building) {
+  proved require not @is_out()
+
   duration = clock.seconds(seconds_through(step.through))
   @walker.set_off(step, duration)
   @activity = activity

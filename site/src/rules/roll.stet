@@ -4,6 +4,7 @@ import ./clock
 import ./house { Flat, Place, Step }
 import ./people { Person }
 import ./resident { Resident }
+import ./walker { Stride }
 
 pub table Status | label: Str {
   asleep         | "asleep"
@@ -41,6 +42,19 @@ pub spec fn Roll.goes_on_from(self, before: Roll) -> Bool {
   every i, resident in @residents { resident.goes_on_from(before.residents[i]) }
 }
 
+pub spec fn Roll.was_left_or_led_by(self, before: Roll, guide: Int) -> Bool {
+  every i, resident in @residents { resident.was_left_or_led_by(before.residents[i], guide) }
+}
+
+pub spec fn Roll.has_same_walkers(self, before: Roll) -> Bool {
+  every i, resident in @residents { resident.walker == before.residents[i].walker }
+}
+
+pub spec fn Roll.is_at_most_woken(self, before: Roll) -> Bool {
+  @has_same_walkers(before)
+    and every i, resident in @residents { resident.is_at_most_woken(before.residents[i]) }
+}
+
 pub fn Roll.new() -> Roll {
   Roll { residents: Person.all.map(person => Resident(person)) }
 }
@@ -72,6 +86,10 @@ pub fn Roll.hurt_count(self) -> Int { @residents.count(resident => resident.is_h
 
 pub fn Roll.tick(edit self, building: Building, now: Int) {
   claim @goes_on_from(old self)
+  claim every i, resident in @residents {
+    before = (old @residents)[i]
+    resident.walker.is_a_tick_after(before.walker) and resident.is_at_most_woken(before)
+  }
 
   for edit resident in @residents { resident.tick(building, now) }
 }
@@ -101,6 +119,8 @@ pub fn Roll.act(edit self, edit building: Building, now: Int) {
 
 // Returns how many were inside to hear it.
 pub fn Roll.knock(edit self, flat: Flat, building: Building) -> Int {
+  claim @is_at_most_woken(old self)
+
   var heard = 0
   for edit resident in @residents {
     if resident.place().flat() == flat and not resident.is_overcome() {
@@ -114,6 +134,8 @@ pub fn Roll.knock(edit self, flat: Flat, building: Building) -> Int {
 
 // Nobody sleeps on with a firefighter in the room.
 pub fn Roll.rouse(edit self, place: Place) {
+  claim @is_at_most_woken(old self)
+
   for edit resident in @residents {
     if resident.place() == place { resident.wake() }
   }
@@ -125,6 +147,14 @@ pub fn Roll.party(self, guide: Int) -> List<Resident> {
 
 // Everyone who's standing there without a guide goes with this one.
 pub fn Roll.gather(edit self, guide: Int, place: Place) {
+  claim @has_same_walkers(old self)
+  claim every i, before in old @residents {
+    does_join = before.walker.is_standing()
+      and before.place() == place
+      and before.activity is not :following(_)
+    @residents[i].activity == if does_join { :following(guide) } else { before.activity }
+  }
+
   for edit resident in @residents {
     is_free = resident.walker.is_standing() and resident.activity is not :following(_)
     if is_free and resident.place() == place { resident.join(guide) }
@@ -132,12 +162,28 @@ pub fn Roll.gather(edit self, guide: Int, place: Place) {
 }
 
 pub fn Roll.lead(edit self, guide: Int, step: Step, duration: Size) {
+  proved require step.from != :street
+  claim every i, before in old @residents {
+    resident = @residents[i]
+    resident.activity == before.activity
+      and if before.is_following(guide) {
+        resident.walker.stride == Stride { step, duration }
+      } else {
+        resident.walker == before.walker
+      }
+  }
+
   for edit resident in @residents {
     if resident.is_following(guide) { resident.follow(step, duration) }
   }
 }
 
 pub fn Roll.let_go(edit self, guide: Int) {
+  claim @has_same_walkers(old self)
+  claim every i, before in old @residents {
+    @residents[i].activity == if before.is_following(guide) { :waiting } else { before.activity }
+  }
+
   for edit resident in @residents {
     if resident.is_following(guide) { resident.let_go() }
   }

@@ -17,8 +17,13 @@ pub fn Walker.destination(self) -> Place { @stride?.step.to else @place() }
 
 pub fn Walker.is_standing(self) -> Bool { @stride is none }
 
+// The step that they've set off on in this very tick, if any.
+pub spec fn Walker.new_step(self) -> Step? {
+  if @stride is some(stride) and stride.elapsed == 0 { stride.step } else { none }
+}
+
 pub spec fn Walker.has_just_begun(self, route: Path) -> Bool {
-  @stride is some(stride) and stride.elapsed == 0 and route.steps.first() == stride.step
+  @new_step() is some(step) and route.steps.first() == step
 }
 
 pub fn Walker.set_off(edit self, step: Step, duration: Size) {
@@ -43,6 +48,24 @@ pub spec fn Walker.is_a_tick_after(self, before: Walker) -> Bool {
         and @tracks.start == before.tracks.start
         and @tracks.steps == before.tracks.steps + [stride.step]
     }
+  }
+}
+
+pub spec fn Walker.is_beside(self, other: Walker) -> Bool {
+  @place() == other.place() and @stride == other.stride
+}
+
+// The other will be beside them once they've had a tick too.
+pub spec fn Walker.is_a_tick_ahead_of(self, other: Walker) -> Bool {
+  match other.stride {
+    none => @is_beside(other)
+    some(stride) if stride.elapsed + 1 < stride.duration => {
+      @place() == other.place()
+        and @stride is some(later)
+        and (later.step, later.duration) == (stride.step, stride.duration)
+        and later.elapsed == stride.elapsed + 1
+    }
+    some(stride) => @stride is none and @place() == stride.step.to
   }
 }
 
