@@ -18,6 +18,9 @@ fn risk_of_waiting(outlook: Outlook, home: Flat) -> Int {
 }
 
 pub fn choose(outlook: Outlook, here: Place, home: Flat) -> Choice {
+  claim terminates
+  claim never panics
+
   // Whoever leaves takes the safest route that they know.
   claim if result is :leave(route) {
     is_route(outlook, route, here, :street) and every rival: Path {

@@ -21,6 +21,8 @@ pub spec fn risk_along(outlook: Outlook, steps: [Step]) -> Int {
 
 // Returns none only if the outlook allows no route at all.
 pub fn safest(outlook: Outlook, start: Place, goal: Place) -> Path? {
+  claim terminates
+  claim never panics
   claim if result is some(route) { is_route(outlook, route, start, goal) }
   claim every rival: Path {
     if is_route(outlook, rival, start, goal) {
@@ -40,6 +42,8 @@ pub fn safest(outlook: Outlook, start: Place, goal: Place) -> Path? {
   spec best = leads[start.index()]?.risk else 0
   var route = Path(start)
   loop {
+    decreases leads[route.end().index()]?.risk else 0
+    invariant route.steps.size <= risk_along(outlook, route.steps) <= best
     invariant is_route(outlook, route, start, route.end())
     invariant if route.steps.size > 0 {
       leads[route.end().index()] is not none and leads[start.index()] is not none
@@ -80,18 +84,34 @@ spec fn is_settled(leads: Leads, outlook: Outlook, step: Step) -> Bool {
   }
 }
 
+// No step is riskier than 505, so a lead is within that much for each place that has one.
+spec fn are_bounded(leads: Leads) -> Bool {
+  every found in leads {
+    if found is some(lead) { 0 <= lead.risk <= 505 * leads.count(it => it is not none) }
+  }
+}
+
+// Each improvement makes this smaller, which is why the search ends.
+spec fn slack(leads: Leads) -> Int { leads.sum(lead => lead?.risk else (505 * (place_count + 1))) }
+
 fn find_leads(outlook: Outlook, goal: Place) -> Leads {
+  claim terminates
+  claim never panics
+  claim are_bounded(result)
   claim are_honest(result, outlook, goal)
   claim every step in house.steps { is_settled(result, outlook, step) }
 
   var leads: Leads = [none; place_count]
   leads[goal.index()] = Lead { risk: 0, first: none }
   loop {
-    invariant are_honest(leads, outlook, goal)
+    decreases slack(leads)
+    invariant are_honest(leads, outlook, goal) and are_bounded(leads)
 
+    spec earlier = slack(leads)
     var has_improved = false
     for done, step in house.steps {
-      invariant are_honest(leads, outlook, goal)
+      invariant are_honest(leads, outlook, goal) and are_bounded(leads)
+      invariant if has_improved { slack(leads) < earlier } else { slack(leads) == earlier }
       invariant has_improved
         or every tried in house.steps[..done] { is_settled(leads, outlook, tried) }
 
@@ -104,6 +124,11 @@ fn find_leads(outlook: Outlook, goal: Place) -> Leads {
 
 // Makes `step` the lead from its place if that's safer, and returns whether it did.
 fn improve(edit leads: Leads, outlook: Outlook, step: Step) -> Bool {
+  proved require are_bounded(leads)
+  claim are_bounded(leads)
+  claim if result { slack(leads) < slack(old leads) } else { leads == old leads }
+
+  prove leads.count(it => it is not none) <= place_count
   next = leads[step.to.index()] else return false
   risk = outlook.risk(step) + next.risk
   if leads[step.from.index()] is some(lead) and lead.risk <= risk { return false }

@@ -48,8 +48,11 @@ test "every step that a person could take is listed" (opening: house.Opening) {
   expect house.steps.has(opening.onward()) and house.steps.has(opening.onward().reversed())
 }
 
-// That the search ends isn't proved.
-test "the search ends, whatever has been seen" (outlook: Outlook, start: Place, goal: Place) {
+test "a route never comes back to a place, whatever has been seen" (
+  outlook: Outlook,
+  start: Place,
+  goal: Place,
+) {
   if safest(outlook, start, goal) is some(route) {
     expect Set.of(route.places()).size == route.steps.size + 1
   }
