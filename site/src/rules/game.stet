@@ -82,6 +82,17 @@ pub fn Game.tick(edit self) {
     }
   }
 
+  // Without a guide, people only set off if they're fit to, and on the route that they choose.
+  claim if not (old self).is_over() {
+    every resident in @roll.residents {
+      if resident.activity is not :following(_) and resident.walker.new_step() is some(step) {
+        resident.is_on_their_own()
+          and resident.does_as_chosen()
+          and resident.may_take_alone(step, @building.fire)
+      }
+    }
+  }
+
   if @is_over() { return }
 
   before = lookout.glance(@building, @roll)

@@ -2,6 +2,7 @@
 import ./building { Building }
 import ./choice
 import ./clock
+import ./fire { Fire }
 import ./house { Place, Step }
 import ./outlook { Outlook, Way, seconds_through }
 import ./people { Person }
@@ -29,6 +30,8 @@ pub type Resident {
   claim @walker.tracks.start == :bedroom(@person.flat())
   claim (@out_at is not none) == (@walker.tracks.end() == :street)
   claim @walker.tracks.end() != :street or @walker.stride is none
+  claim @outlook.home == @person.flat()
+  claim @person.habit != :frail or @outlook.ways.is_empty()
 
 pub fn Resident.new(person: Person) -> Resident {
   ways: List<Way> = match person.habit {
@@ -165,7 +168,13 @@ pub fn Resident.is_free_to_act(self) -> Bool {
 
 // They've just set off along the route that they'd choose, or are signaling if that's home.
 pub spec fn Resident.does_as_chosen(self) -> Bool {
-  match choice.choose(@outlook, @place(), @person.flat()) {
+  is_allowed = if @walker.new_step() is some(step) {
+    house.steps.has(step) and @outlook.allows(step)
+  } else {
+    true
+  }
+
+  is_allowed and match choice.choose(@outlook, @place(), @person.flat()) {
     :leave(route) => @activity == :leaving and @walker.has_just_begun(route)
     :shelter(route) if route.steps.is_empty() => {
       @activity == :sheltering and @walker.is_standing() and @place() == :bedroom(@person.flat())
@@ -175,16 +184,46 @@ pub spec fn Resident.does_as_chosen(self) -> Bool {
   }
 }
 
+// Nobody walks into a burning room or lets themselves into a neighbor's flat, and the frail keep to
+// their own floor.
+pub spec fn Resident.may_take_alone(self, step: Step, fire: Fire) -> Bool {
+  is_on_the_level = step.through is :stair_door(_) | :flat_door(_) | :bedroom_door(_)
+  entered = step.to.flat()
+  not (step.to.is_indoors() and fire.is_alight(step.to))
+    and (entered is none or entered == @person.flat() or entered == step.from.flat())
+    and (is_on_the_level or @person.habit != :frail)
+}
+
 // Whoever is free looks about and chooses, though one who's waiting only chooses on the second.
 pub spec fn Resident.has_had_turn(self, before: Resident, building: Building, now: Int) -> Bool {
   if not before.is_free_to_act() { return identical(self, before) }
   is_due = before.activity is :leaving | :retreating or now % clock.ticks_a_second == 0
+  is_step_safe = if @walker.new_step() is some(step) {
+    @may_take_alone(step, building.fire)
+  } else {
+    true
+  }
+
   @has_looked(before, building)
+    and is_step_safe
     and if is_due {
       @does_as_chosen()
     } else {
       @walker == before.walker and @activity == before.activity
     }
+}
+
+// Whoever has just looked about knows enough to choose a safe first step.
+pub proof fn looking_first_is_safe(before: Resident, after: Resident, building: Building) {
+  require before.is_free_to_act() and after.has_same_past(before)
+  require after.has_looked(before, building) and after.does_as_chosen()
+
+  claim if after.walker.new_step() is some(step) { after.may_take_alone(step, building.fire) }
+
+  if after.walker.new_step() is some(step) {
+    prove house.steps.has(step) and after.outlook.allows(step) and step.from == before.place()
+    prove if building.sight(step.to) is :flames { before.notices(building, step.to) }
+  }
 }
 
 // Takes the first step of whatever seems best.

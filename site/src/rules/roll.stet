@@ -3,7 +3,7 @@ import ./building { Building }
 import ./clock
 import ./house { Flat, Place, Step }
 import ./people { Person }
-import ./resident { Resident }
+import ./resident { Resident, looking_first_is_safe }
 import ./walker { Stride }
 
 pub table Status | label: Str {
@@ -113,6 +113,9 @@ pub fn Roll.act(edit self, edit building: Building, now: Int) {
 
     if status_of(resident) != :waiting or now % clock.ticks_a_second == 0 {
       resident.act(edit building)
+      proof if looked[done].is_free_to_act() {
+        looking_first_is_safe((old @residents)[done], resident, old building)
+      }
     }
   }
 }
