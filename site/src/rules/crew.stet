@@ -75,6 +75,12 @@ spec fn Crew.are_the_only_guides(self, roll: Roll) -> Bool {
   }
 }
 
+pub spec fn Crew.has_moved_nobody(self, before: Crew, roll: Roll, earlier: Roll) -> Bool {
+  roll.has_same_past(earlier)
+    and roll.has_same_walkers(earlier)
+    and every i, member in @members { member.walker == before.members[i].walker }
+}
+
 pub fn Crew.new() -> Crew {
   Crew { members: List.filled_by(surnames.size, i => Firefighter(i)) }
 }
@@ -89,7 +95,7 @@ pub fn Crew.give(
   edit roll: Roll,
 ) -> Number {
   proved require @is_with_parties(roll)
-  claim @is_with_parties(roll) and roll.has_same_past(old roll)
+  claim @is_with_parties(roll) and @has_moved_nobody(old self, roll, old roll)
   claim @was_given(old self, order, result)
   claim if number is some(picked) { result == picked } else { @was_freest(result) }
 
@@ -101,7 +107,7 @@ pub fn Crew.give(
 
 fn Crew.make_way_for(edit self, order: Order, edit roll: Roll) {
   proved require @is_with_parties(roll)
-  claim @is_with_parties(roll) and roll.has_same_past(old roll)
+  claim @is_with_parties(roll) and @has_moved_nobody(old self, roll, old roll)
   claim every i, member in @members {
     member.orders == (old @members)[i].orders.filter(older => older.subject() != order.subject())
   }
@@ -134,7 +140,7 @@ fn site_of(order: Order, building: Building, roll: Roll) -> Place {
 // Takes back an order, if it's still on someone's list.
 pub fn Crew.cancel(edit self, order: Order, edit roll: Roll) {
   proved require @is_with_parties(roll)
-  claim @is_with_parties(roll) and roll.has_same_past(old roll)
+  claim @is_with_parties(roll) and @has_moved_nobody(old self, roll, old roll)
   claim @was_spared(old self, order)
 
   for edit member in @members {
@@ -145,6 +151,7 @@ pub fn Crew.cancel(edit self, order: Order, edit roll: Roll) {
 }
 
 pub fn Crew.tick(edit self, edit building: Building, edit roll: Roll) -> List<Report> {
+  proved require every member in @members { member.walker.will_have_way_open(building.doors) }
   proved require @are_the_only_guides(roll)
   proved require every member in @members { member.is_a_tick_behind_party(roll) }
   claim @is_with_parties(roll)
@@ -154,6 +161,7 @@ pub fn Crew.tick(edit self, edit building: Building, edit roll: Roll) -> List<Re
 
   claim roll.has_same_past(old roll) and building.is_at_same_moment(old building)
   claim @has_kept_orders(old self)
+  claim every member in @members { member.walker.has_way_open(building.doors) }
   claim @accounts_for_hose((old building).doors.hose, building.doors.hose)
   claim @accounts_for_water((old building).fire, building)
 
@@ -163,6 +171,7 @@ pub fn Crew.tick(edit self, edit building: Building, edit roll: Roll) -> List<Re
   spec var holder = -1
   for turn, edit member in @members {
     invariant every i in turn..@members.size { identical(@members[i], (old @members)[i]) }
+    invariant every i in 0..turn { @members[i].walker.has_way_open(building.doors) }
     invariant @are_the_only_guides(roll)
     invariant every i in 0..turn { @members[i].is_with_party(roll) }
     invariant every i in turn..@members.size { @members[i].is_a_tick_behind_party(roll) }

@@ -30,6 +30,10 @@ pub proof fn the_hose_holds_doors_open(doors: Doors) {
   claim every step in doors.hose.line.steps { doors.is_open(step.through) }
 }
 
+pub proof fn a_held_door_is_open(doors: Doors, door: Opening) {
+  claim if doors.held_for(door) > 0 { doors.is_open(door) }
+}
+
 // Nothing else keeps a door open, so one that's shut and left alone stops all smoke.
 pub proof fn a_shut_door_is_shut(doors: Doors, door: Opening) {
   require door.is_door() and doors.leaf(door) == :shut and doors.holds[door.index()] == 0

@@ -66,6 +66,7 @@ pub spec fn Fire.has_only_spread_from(self, before: Fire) -> Bool {
 
 pub fn Fire.tick(edit self, edit air: Air, edit doors: Doors) {
   claim @has_only_spread_from(old self) and doors.hose == (old doors).hose
+  claim every opening: Opening { doors.held_for(opening) == (old doors).held_for(opening) }
 
   for room in @rooms_alight() {
     flame = @flame(room)

@@ -137,6 +137,10 @@ pub fn Firefighter.tick(edit self, edit building: Building, edit roll: Roll) -> 
   claim @number == old @number and @has_kept_orders(old self)
   claim (result is none) == (@orders.size == old @orders.size)
 
+  claim if (old @walker).will_have_way_open((old building).doors) {
+    @walker.has_way_open(building.doors)
+  }
+
   claim (old self).is_on_hose_duty() or building.has_same_hose_and_fire(old building)
   claim @accounts_for_hose_and_water(old building, building)
 
@@ -248,6 +252,7 @@ fn Firefighter.guide(
   proved require @orders.first() == Order.guide(person, way)
   claim @has_guided(old self, roll, old roll, result)
   claim building.is_at_same_moment(old building) and building.has_same_hose_and_fire(old building)
+  claim @walker.has_way_open(building.doors)
 
   resident = copy roll.of(person)
   if resident.is_following(@number) { return @lead(way, edit building, edit roll) }
@@ -265,6 +270,7 @@ fn Firefighter.lead(edit self, way: Way, edit building: Building, edit roll: Rol
   proved require @walker.is_standing() and @is_with_party(roll) and @is_guiding(roll)
   claim @has_guided(old self, roll, old roll, result)
   claim building.is_at_same_moment(old building) and building.has_same_hose_and_fire(old building)
+  claim @walker.has_way_open(building.doors)
 
   here = @place()
   if here != :street { roll.gather(@number, here) }
@@ -293,7 +299,7 @@ fn Firefighter.lay_hose(edit self, goal: Place, way: Way, edit building: Buildin
 fn Firefighter.work_hose(edit self, route: Path, edit building: Building) -> Progress {
   proved require @walker.is_standing()
   claim @number == old @number and @orders == old @orders
-  claim building.is_at_same_moment(old building)
+  claim building.is_at_same_moment(old building) and @walker.has_way_open(building.doors)
   claim if result == :going {
     @accounts_for_hose_and_water(old building, building)
   } else {

@@ -22,11 +22,16 @@ pub type Game {
   pub readonly ticks: Int = 0,
 }
   claim @crew.is_with_parties(@roll)
+  // Nobody passes through a shut door.
+  claim @roll.has_ways_open(@building.doors)
+  claim every member in @crew.members { member.walker.has_way_open(@building.doors) }
   // Whatever the page does, tracks only grow, and whoever is out stays out.
   claim every method { @roll.goes_on_from(old @roll) }
   // Giving an order or taking one back moves nobody, and changes nothing in the house.
   claim every method except [tick] {
-    @roll.has_same_past(old @roll) and identical(@building, old @building) and @ticks == old @ticks
+    @crew.has_moved_nobody(old @crew, @roll, old @roll)
+      and identical(@building, old @building)
+      and @ticks == old @ticks
   }
 
 pub fn Game.new(call: Call) -> Game {
@@ -99,11 +104,19 @@ pub fn Game.tick(edit self) {
   @ticks += 1
   @building.tick()
   @roll.tick(@building, @ticks)
+  prove @roll.has_ways_open(@building.doors)
   for report in @crew.tick(edit @building, edit @roll) {
     speaker = crew.surnames[report.number]
     @radio.push(Message { at: @ticks, speaker, text: report.text, is_alarm: report.is_trouble })
   }
 
+  prove every resident in @roll.residents {
+    if resident.activity is :following(guide) {
+      resident.walker.is_beside(@crew.members[guide].walker)
+    }
+  }
+
+  prove @roll.has_ways_open(@building.doors)
   @roll.act(edit @building, @ticks)
 
   for text in lookout.news(before, lookout.glance(@building, @roll)) {

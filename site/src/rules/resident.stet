@@ -229,6 +229,7 @@ pub proof fn looking_first_is_safe(before: Resident, after: Resident, building: 
 // Takes the first step of whatever seems best.
 pub fn Resident.act(edit self, edit building: Building) {
   claim @has_same_past(old self) and @knows_the_same(old self)
+  claim @walker == old @walker or @walker.has_way_open(building.doors)
   claim building.is_at_same_moment(old building) and building.has_same_hose_and_fire(old building)
 
   // Someone who's overcome does nothing at all, and nor does anyone who's asleep, out or being led.

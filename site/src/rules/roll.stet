@@ -1,6 +1,7 @@
 // The roll of residents. Nobody is ever added to it or dropped from it.
 import ./building { Building }
 import ./clock
+import ./doors { Doors }
 import ./house { Flat, Place, Step }
 import ./people { Person }
 import ./resident { Resident, looking_first_is_safe }
@@ -55,6 +56,10 @@ pub spec fn Roll.is_at_most_woken(self, before: Roll) -> Bool {
     and every i, resident in @residents { resident.is_at_most_woken(before.residents[i]) }
 }
 
+pub spec fn Roll.has_ways_open(self, doors: Doors) -> Bool {
+  every resident in @residents { resident.walker.has_way_open(doors) }
+}
+
 pub fn Roll.new() -> Roll {
   Roll { residents: Person.all.map(person => Resident(person)) }
 }
@@ -102,10 +107,16 @@ pub fn Roll.act(edit self, edit building: Building, now: Int) {
     resident.has_had_turn((old @residents)[i], old building, now)
   }
 
+  claim if (old self).has_ways_open((old building).doors) { @has_ways_open(building.doors) }
+
   for edit resident in @residents { resident.look_around(building) }
   spec looked = @residents
   prove every i, resident in looked { resident.has_only_looked((old @residents)[i], old building) }
   for done, edit resident in @residents {
+    invariant every i in 0..done {
+      @residents[i].walker == looked[i].walker or @residents[i].walker.has_way_open(building.doors)
+    }
+
     invariant every i in done..looked.size { identical(@residents[i], looked[i]) }
     invariant every i in 0..done {
       @residents[i].has_had_turn((old @residents)[i], old building, now)

@@ -1,4 +1,5 @@
 // Someone on foot. They're always in just one place, and their tracks say how they got there.
+import ./doors { Doors }
 import ./house { Place, Step }
 import ./path { Path }
 
@@ -24,6 +25,18 @@ pub spec fn Walker.new_step(self) -> Step? {
 
 pub spec fn Walker.has_just_begun(self, route: Path) -> Bool {
   @new_step() is some(step) and route.steps.first() == step
+}
+
+// The door that they're in is held open until they're through it.
+pub spec fn Walker.has_way_open(self, doors: Doors) -> Bool {
+  stride = @stride else return true
+  doors.held_for(stride.step.through) >= max(stride.duration - stride.elapsed, 1)
+}
+
+// The same will be true once they've had the tick that the doors have just had.
+pub spec fn Walker.will_have_way_open(self, doors: Doors) -> Bool {
+  stride = @stride else return true
+  doors.held_for(stride.step.through) >= stride.duration - stride.elapsed - 1
 }
 
 pub fn Walker.set_off(edit self, step: Step, duration: Size) {
