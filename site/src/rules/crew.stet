@@ -56,7 +56,8 @@ pub spec fn Crew.accounts_for_hose(self, before: Hose, after: Hose) -> Bool {
 // The fire has only changed where one of them is spraying.
 spec fn Crew.accounts_for_water(self, before: Fire, building: Building) -> Bool {
   every room: Place {
-    identical(building.fire.burn(room), before.burn(room)) or @is_spraying(room, building.doors)
+    identical(building.fire.burn(room), before.burn(room))
+      or (@is_spraying(room, building.doors) and building.fire.has_reached(room))
   }
 }
 

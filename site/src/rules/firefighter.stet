@@ -125,7 +125,8 @@ pub spec fn Firefighter.accounts_for_hose_and_water(
 ) -> Bool {
   (after.doors.hose == before.doors.hose or @has_moved_hose(before.doors.hose, after.doors.hose))
     and every room: Place {
-      identical(after.fire.burn(room), before.fire.burn(room)) or @is_spraying(room, after.doors)
+      identical(after.fire.burn(room), before.fire.burn(room))
+        or (@is_spraying(room, after.doors) and after.fire.has_reached(room))
     }
 }
 

@@ -42,6 +42,12 @@ pub fn Game.new(call: Call) -> Game {
 }
 
 pub fn Game.is_over(self) -> Bool {
+  // A call never ends early while someone's inside or a room is alight, and never runs late.
+  claim result
+    == (@ticks >= 3 * 60 * clock.ticks_a_second
+      or ((every resident in @roll.residents { resident.walker.tracks.end() == :street })
+        and every room in house.rooms { not @building.fire.is_alight(room) }))
+
   @ticks >= time_limit or (@roll.is_everyone_out() and @building.fire.is_out())
 }
 
@@ -66,7 +72,12 @@ pub fn Game.tick(edit self) {
   claim @crew.has_kept_orders(old @crew)
   claim @crew.accounts_for_hose(old @building.doors.hose, @building.doors.hose)
 
-  // Only the hose puts a room out.
+  // Only the hose puts a room out, and one that the flames have reached never counts as saved
+  // again.
+  claim every room: Place {
+    @building.fire.has_reached(room) or not (old @building).fire.has_reached(room)
+  }
+
   claim every room: Place {
     if (old @building).fire.is_alight(room) {
       @building.fire.is_alight(room) or @crew.is_spraying(room, @building.doors)

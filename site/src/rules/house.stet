@@ -173,4 +173,46 @@ pub fn Step.reversed(self) -> Step { Step { through: @through, from: @to, to: @f
 pub const steps: List<Step> =
   openings.flat_map(opening => { [opening.onward(), opening.onward().reversed()] })
 
+fn is_listed(opening: Opening) -> Bool {
+  not opening.is_walkable()
+    or (steps.has(opening.onward()) and steps.has(opening.onward().reversed()))
+}
+
+fn are_all_listed() -> Bool {
+  claim if result {
+    every opening: Opening { is_listed(opening) }
+  }
+
+  for floor in 1..=top_floor {
+    if floor < top_floor and not is_listed(:flight(floor)) { return false }
+    if not is_flat_listed(Flat { floor, side: :west })
+        or not is_flat_listed(Flat { floor, side: :east }) {
+      return false
+    }
+  }
+
+  is_listed(:street_door)
+}
+
+fn is_flat_listed(flat: Flat) -> Bool {
+  is_listed(:stair_door(flat))
+    and is_listed(:flat_door(flat))
+    and is_listed(:bedroom_door(flat))
+    and is_listed(:window(flat))
+    and is_listed(:ladder(flat))
+}
+
+// The build works this out, since a proof can't run so long a loop.
+const are_steps_complete: Bool = are_all_listed()
+
+// So a search among `steps` leaves out no way that a person could go.
+pub proof fn every_walkable_step_is_listed(step: Step) {
+  require step.through.is_walkable()
+
+  claim are_steps_complete and steps.has(step)
+
+  prove are_all_listed() == are_steps_complete
+  prove is_listed(step.through)
+}
+
 pub fn steps_from(place: Place) -> List<Step> { steps.filter(step => step.from == place) }

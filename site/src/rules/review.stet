@@ -13,6 +13,17 @@ pub fn is_met(game: Game, goal: Goal) -> Bool {
     result == every person: Person { game.roll.of(person).walker.tracks.end() == :street }
   }
 
+  claim if goal == :nobody_hurt {
+    result == every person: Person { game.roll.of(person).dose < resident.hurt_dose }
+  }
+
+  claim if goal == :house_saved {
+    untouched = house.rooms.count(room => game.building.fire.burn(room) is :unlit(_))
+    result
+      == (untouched >= game.call.par
+        and every room in house.rooms { game.building.fire.burn(room) is not :alight(_) })
+  }
+
   match goal {
     :everyone_out => game.roll.is_everyone_out()
     :nobody_hurt => game.roll.hurt_count() == 0
