@@ -70,3 +70,28 @@ test "flames bar the fire escape outside a window that's open, once they've take
   expect building.sight(:balcony(flat)) == :flames and building.sight(:balcony(above)) == :smoke(0)
   expect building.doors.shut(:window(flat)) and building.sight(:balcony(flat)) == :smoke(0)
 }
+
+test "the stair is stone, and never catches" {
+  fire = after(200, hose_doors).fire
+  expect fire.is_alight(:hall(flat)) and not fire.has_reached(:stair(2))
+}
+
+test "water on a room that isn't burning doesn't lose it" {
+  var building = after(0, [])
+  building.fire.douse(:hall(flat))
+  expect building.condition(:hall(flat)) == :clean
+}
+
+test "a room that's been half full of smoke stays stained, but is saved" {
+  var building = after(0, [:flat_door(flat)])
+  while building.smoke.thickness(:hall(flat)) < 50 {
+    expect building.condition(:hall(flat)) == :clean
+    building.tick()
+  }
+
+  while not building.fire.is_out() { building.fire.douse(:kitchen(flat)) }
+  for opening in hose_doors + [Opening.hatch] { building.doors.open(opening) }
+  for _ in 0..clock.seconds(60) { building.tick() }
+  expect building.smoke.thickness(:hall(flat)) < 10
+  expect building.condition(:hall(flat)) == :smoke_stained and building.rooms_saved() == 35
+}

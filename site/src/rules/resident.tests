@@ -138,3 +138,71 @@ test "smoke behind a shut door isn't seen, but all of the stair is seen from any
   expect lena.outlook.sight(:stair(2)) == building.sight(:stair(2))
   expect lena.outlook.thickness(:stair(2)) > 20 and lena.outlook.sight(:hall(east_2)) == :smoke(0)
 }
+
+// The 3E kitchen fills by its air shaft, and its bedroom fills from there.
+fn walters_room_at(thickness: Int) -> Building {
+  home = Person.walter.flat()
+  var building = Building(:kitchen(east_2))
+  building.doors.open(:bedroom_door(home))
+  while building.smoke.thickness(:bedroom(home)) < thickness { building.tick() }
+  expect building.smoke.thickness(:bedroom(home)) == thickness
+  building
+}
+
+fn a_tick_later(take resident: Resident, building: Building) -> Resident {
+  resident.tick(building, 0)
+  resident
+}
+
+test "a haze does no harm, and a guide or an open window halves what smoke does" {
+  walter = Resident(:walter)
+  expect a_tick_later(walter, walters_room_at(6)).dose == 0
+
+  var building = walters_room_at(26)
+  sheltering = Resident { ..walter, activity: :sheltering }
+  expect a_tick_later(walter, building).dose == 20 and a_tick_later(sheltering, building).dose == 20
+  expect a_tick_later(Resident { ..walter, activity: :following(0) }, building).dose == 10
+  building.doors.open(:window(Person.walter.flat()))
+  expect a_tick_later(walter, building).dose == 20 and a_tick_later(sheltering, building).dose == 10
+}
+
+// Checks that they sleep on as smoke fills their room, until it's this thick.
+fn expect_woken_at(person: Person, thickness: Int) {
+  (sleeper, home) = (Resident(person), person.flat())
+  var building = Building(:kitchen(home))
+  building.doors.open(:bedroom_door(home))
+  while building.smoke.thickness(:bedroom(home)) < thickness {
+    expect a_tick_later(sleeper, building).activity == :asleep
+    building.tick()
+  }
+
+  expect a_tick_later(sleeper, building).activity == :waiting
+}
+
+test "a little smoke wakes most people, but a deep sleeper needs thick smoke or flames" {
+  expect_woken_at(:hana, 10)
+  expect_woken_at(:walter, 60)
+  expect a_tick_later(Resident(:walter), Building(:bedroom(Person.walter.flat()))).activity
+    == :waiting
+}
+
+test "someone who shelters shuts their door and opens their window once, and can be overruled" {
+  (door, window) =
+    (Opening.bedroom_door(Person.okafor.flat()), Opening.window(Person.okafor.flat()))
+  var okafor = Resident(:okafor), building = Building(:kitchen(east_2))
+  building.doors.open(door)
+  okafor.wake()
+  live_through(edit okafor, edit building, 1)
+  expect not building.doors.is_open(door) and building.doors.is_open(window)
+
+  building.doors.open(door)
+  expect building.doors.shut(window)
+  live_through(edit okafor, edit building, 2)
+  expect building.doors.is_open(door) and not building.doors.is_open(window)
+}
+
+test "a window that someone climbs out of is left open" {
+  var dev = Resident(:dev), building = Building(:kitchen(east_2))
+  live_through(edit dev, edit building, 20)
+  expect dev.is_out() and building.doors.leaf(:window(east_2)) == :open
+}

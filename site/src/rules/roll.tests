@@ -23,3 +23,23 @@ test "a guide takes everyone in the room, and a second guide can't take them awa
   roll.let_go(0)
   expect roll.of(:pia).place() == :kitchen(east_5) and roll.count(:guided) == 0
 }
+
+test "someone who's overcome doesn't answer a knock" {
+  var roll = Roll()
+  for _ in 0..75 { roll.tick(Building(:bedroom(east_5)), 0) }
+  expect roll.count(:overcome) == 3 and roll.knock(east_5, calm) == 0
+}
+
+test "those who are waiting set off on the second, and then don't stop between steps" {
+  var roll = Roll(), building = copy calm
+  _ = roll.knock(east_5, building)
+  for now in 1..5 { roll.act(edit building, now) }
+  expect roll.count(:waiting) == 3 and roll.count(:moving) == 0
+  roll.act(edit building, 5)
+  expect roll.count(:moving) == 3
+
+  for _ in 0..10 { roll.tick(building, 0) }
+  expect roll.of(:pia).place() == :kitchen(east_5) and roll.of(:pia).walker.is_standing()
+  roll.act(edit building, 16)
+  expect roll.of(:pia).walker.destination() == :hall(east_5)
+}

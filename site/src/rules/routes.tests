@@ -57,3 +57,7 @@ test "a route never comes back to a place, whatever has been seen" (
     expect Set.of(route.places()).size == route.steps.size + 1
   }
 }
+
+test "someone who's been left in a neighbor's flat can find their own way out of it" {
+  expect way_out(Outlook { ways: [:stairs], home: east_5 }, west_3) == by_stairs
+}
