@@ -126,3 +126,35 @@ test "the overcome and the frail are carried, which is slower than guiding" {
   expect ticks_to_fetch(drill, :otto) == 9 * 4 + 9 * 9 + 2
   expect ticks_to_fetch(Drill {}, :alvarez) == 12 * 4 + 12 * 9 + 2
 }
+
+test "a knock is made from the flat's own hall, and each job on the spot takes its full time" {
+  var drill = Drill {}
+  _ = drill.carry_out(:knock(east_2))
+
+  // It's 8 s to the hall at a walk, and the knock takes 12 ticks.
+  expect drill.firefighter.place() == :hall(east_2) and drill.ticks == 8 * 4 + 12
+  _ = drill.carry_out(:open(:stair_door(east_2)))
+  expect drill.ticks == 8 * 4 + 12 + 5
+}
+
+test "the hose is walked back to the engine as it's taken up" {
+  var drill = Drill {}
+  _ = drill.carry_out(:lay_hose(:stair(3), :stairs))
+  expect drill.ticks == 9 * 12 + 1
+  _ = drill.carry_out(:take_up_hose)
+  expect drill.firefighter.place() == :street and drill.ticks == 9 * 12 + 1 + 9 * 5 + 1
+}
+
+test "a firefighter follows the hose into flames, to take over the nozzle" {
+  var drill = Drill { building: Building(:kitchen(east_4)) }
+  route = orders.hose_route(:kitchen(east_4), :stairs) else panic("the stairs go there")
+  for step in route.steps { expect drill.building.doors.hose.lay(step) }
+  expect drill.carry_out(:lay_hose(:kitchen(east_4), :stairs)) == "The fire's out."
+}
+
+test "a door that has burnt through won't shut" {
+  var drill = Drill {}
+  drill.building.doors.burn_through(:stair_door(east_2))
+  expect drill.carry_out(:shut(:stair_door(east_2)))
+    == "The 2E stair door won't shut. It's burnt through."
+}

@@ -31,3 +31,14 @@ test "a hose that stops outside the fire is forecast to let smoke by the door th
   for _ in 0..clock.seconds(seconds_ahead) { game.tick() }
   expect game.building.smoke.thickness(:stair(3)) > 20
 }
+
+test "a hose that ends in a burning room is forecast to leave the door beyond it shut" {
+  home = Call.chip_pan.origin
+  var building = Building(:kitchen(home))
+  building.doors.open(:bedroom_door(home))
+  while not building.fire.is_alight(:bedroom(home)) { building.tick() }
+  expect building.doors.shut(:bedroom_door(home))
+  set_doors(edit building, :lay_hose(:kitchen(home), :stairs))
+  expect building.doors.is_open(:flat_door(home))
+    and not building.doors.is_open(:bedroom_door(home))
+}

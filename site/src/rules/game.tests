@@ -171,3 +171,69 @@ test "of three who race to fetch one family, the first takes them all and the ot
     "Ruiz: I'm out with Tomas, Inês and Pia.",
   ]
 }
+
+fn play_for(edit game: Game, seconds: Int) {
+  for _ in 0..clock.seconds(seconds) { game.tick() }
+}
+
+test "taking back a guide's next order leaves their party with them" {
+  var game = Game(:chip_pan)
+  _ = game.give(:guide(:otto, :stairs), number: 0)
+  _ = game.give(:open(:hatch), number: 0)
+  play_for(edit game, 10)
+  game.cancel(:open(:hatch))
+  expect game.roll.of(:otto).is_following(0)
+}
+
+test "the water stops when its order is taken back, and the hose stays where it lies" {
+  var game = Game(:chip_pan)
+  _ = game.give(attack(:chip_pan, :stairs))
+  play_for(edit game, 26)
+  expect game.crew.members[0].aim is not none
+  game.cancel(attack(:chip_pan, :stairs))
+  expect game.crew.members[0].aim is none
+  play_for(edit game, 30)
+  expect not game.building.fire.is_out() and game.building.doors.hose.spare == 3
+}
+
+test "a hose puts out a burning hall on its way, and the water's off while it moves on" {
+  home = Call.wedged_door.origin
+  var game = Game(:wedged_door), aims = List<Place>()
+  play_for(edit game, 30)
+  _ = game.give(attack(:wedged_door, :stairs))
+  play_for(edit game, 1)
+  while not game.crew.members[0].orders.is_empty() and not game.is_over() {
+    game.tick()
+    room = game.crew.members[0].aim else continue
+    expect game.crew.members[0].walker.is_standing()
+    if not aims.has(room) { aims.push(room) }
+  }
+
+  expect aims[..2] == [Place.hall(home), Place.kitchen(home)]
+}
+
+test "the driver says who has begun to signal, and nothing while nothing is new" {
+  var game = Game(:chip_pan)
+  play_for(edit game, 25)
+  expect game.radio.map(message => "{clock.shown(message.at)} {message.text}") == [
+    "0:14 Mr. Okafor is signaling from a window.",
+    "0:20 Mrs. Alvarez is signaling from a window.",
+  ]
+}
+
+// The same game, with every room put out at once.
+pub fn doused(take game: Game) -> Game {
+  for room in house.rooms {
+    while game.building.fire.is_alight(room) { game.building.fire.douse(room) }
+  }
+
+  game
+}
+
+test "a call goes on while anyone is inside, and nothing moves once it's over" {
+  expect not doused(Game(:chip_pan)).is_over()
+  ended = played(:chip_pan, [])
+  var later = copy ended
+  later.tick()
+  expect later.ticks == ended.ticks and later.building.smoke == ended.building.smoke
+}

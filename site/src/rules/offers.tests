@@ -1,5 +1,6 @@
 import ./clock
 import ./house { Flat }
+import ./people { Person }
 
 fn described(game: Game, target: Target) -> List<Text> {
   for_target(game, target).map(offer => "{offer.label}: {offer.note}")
@@ -38,4 +39,44 @@ test "someone who signals can be reached by pointing at their window, or at the 
   expect described(game, :opening(:window(flat))).has(guide)
     and described(game, :place(:balcony(flat))).has(guide)
   expect described(game, :opening(:window(flat)))[0] == "Shut it: "
+}
+
+test "a door says how it stands, and offers only what can be done to it" {
+  home = Flat { floor: 1, side: :west }
+  (wedged, shut) = (Target.opening(:flat_door(home)), Target.opening(:bedroom_door(home)))
+  var game = Game(:wedged_door)
+  expect state_of(game, wedged) == "Open" and described(game, wedged) == ["Shut it: "]
+  expect state_of(game, shut) == "Shut" and described(game, shut) == ["Open it: "]
+
+  for _ in 0..clock.seconds(60) { game.tick() }
+  expect state_of(game, shut) == "Burnt through" and described(game, shut).is_empty()
+}
+
+test "the engine, and a door that the hose is in, offer to take it up" {
+  var game = Game(:chip_pan)
+  expect described(game, :place(:street)).is_empty()
+  _ = game.give(:lay_hose(:stair(1), :stairs))
+  game.tick()
+  take_it_up: List<Text> = ["Take up the hose: Frees every door that it's in"]
+  expect state_of(game, :place(:street)) == "6 of 7 lengths spare"
+  expect described(game, :place(:street)) == take_it_up
+  expect described(game, :opening(:street_door)) == take_it_up
+}
+
+fn is_guide_offered(game: Game, place: Place, person: Person) -> Bool {
+  for_target(game, :place(place)).any(offer => offer.order == :guide(person, :stairs))
+}
+
+test "someone who's between two landings is found on both" {
+  var game = Game(:chip_pan)
+  while game.roll.of(:hana).place() != :stair(3) and not game.is_over() { game.tick() }
+  expect is_guide_offered(game, :stair(3), :hana) and is_guide_offered(game, :stair(2), :hana)
+  expect not is_guide_offered(game, :stair(1), :hana)
+}
+
+test "someone who's overcome is offered a guide and no knock, and a fire escape no hose" {
+  var game = Game(:wedged_door)
+  while not game.roll.of(:otto).is_overcome() and not game.is_over() { game.tick() }
+  offered = for_target(game, :place(:balcony(Person.otto.flat()))).map(offer => offer.order)
+  expect offered == [Order.guide(:otto, :stairs), Order.guide(:otto, :escape)]
 }

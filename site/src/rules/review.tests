@@ -1,5 +1,5 @@
 import ./calls { Call }
-import ./game { good_plan, played }
+import ./game { doused, good_plan, played }
 
 test "a good plan earns three stars, and doing nothing earns none" (call: Call) {
   expect stars(played(call, good_plan(call))) == 3 and stars(played(call, [])) == 0
@@ -25,4 +25,12 @@ test "each story tells what happened" {
   expect story(game, :bea) == "West fire escape: turned back"
   expect story(game, :pia) == "Still in the 5E bedroom: at the window, turned back"
   expect story(game, :walter) == "Still in the 3E bedroom: never woke, hurt"
+}
+
+test "a fire that's put out one room too late earns no star for the house" {
+  var game = Game(:chip_pan)
+  expect is_met(doused(game), :house_saved)
+  while game.building.rooms_saved() == 35 and not game.is_over() { game.tick() }
+  expect tally(doused(game), :house_saved) == "34 of 36 saved"
+    and not is_met(doused(game), :house_saved)
 }
