@@ -95,3 +95,22 @@ test "a room that's been half full of smoke stays stained, but is saved" {
   expect building.smoke.thickness(:hall(flat)) < 10
   expect building.condition(:hall(flat)) == :smoke_stained and building.rooms_saved() == 35
 }
+
+// How long a door lasts beside a fire that's left to burn.
+fn seconds_to_burn_through(door: Opening, room: Place) -> Int {
+  var building = Building(room)
+  for ticks in 0..clock.seconds(400) {
+    if building.doors.leaf(door) == :burnt { return ticks / clock.ticks_a_second }
+    building.tick()
+  }
+
+  panic("the door never burnt through")
+}
+
+test "every kind of door burns through in the end, the window first and the stair's last" {
+  window = seconds_to_burn_through(:window(flat), :bedroom(flat))
+  bedroom_door = seconds_to_burn_through(:bedroom_door(flat), :kitchen(flat))
+  flat_door = seconds_to_burn_through(:flat_door(flat), :kitchen(flat))
+  stair_door = seconds_to_burn_through(:stair_door(flat), :hall(flat))
+  expect 15 <= window < bedroom_door < flat_door < stair_door < 240
+}

@@ -80,3 +80,11 @@ test "someone who's overcome is offered a guide and no knock, and a fire escape 
   offered = for_target(game, :place(:balcony(Person.otto.flat()))).map(offer => offer.order)
   expect offered == [Order.guide(:otto, :stairs), Order.guide(:otto, :escape)]
 }
+
+test "a room says whether it's alight, smoky or clear" {
+  game = Game(:chip_pan)
+  above = Place.kitchen(Flat { floor: 3, side: :east })
+  expect state_of(game, :place(:kitchen(game.call.origin))) == "Alight"
+  expect state_of(game, :place(above)) == "{game.building.smoke.thickness(above)}% smoke"
+  expect state_of(game, :place(:stair(3))) == "Clear"
+}
