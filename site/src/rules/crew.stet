@@ -37,6 +37,7 @@ pub spec fn Crew.was_freest(self, chosen: Int) -> Bool {
     and every member in @members { member.orders.size >= @members[chosen].orders.size - 1 }
 }
 
+// That order is off every list, and the rest are as they were.
 pub spec fn Crew.was_spared(self, before: Crew, order: Order) -> Bool {
   every i, member in @members {
     member.orders == before.members[i].orders.filter(other => other != order)
@@ -106,6 +107,7 @@ pub fn Crew.give(
   chosen
 }
 
+// Takes back any older order about the same thing.
 fn Crew.make_way_for(edit self, order: Order, edit roll: Roll) {
   proved require @is_with_parties(roll)
   claim @is_with_parties(roll) and @has_moved_nobody(old self, roll, old roll)

@@ -21,6 +21,7 @@ pub type Game {
   pub readonly radio: List<Message> = [],
   pub readonly ticks: Int = 0,
 }
+  // A party is always beside its guide.
   claim @crew.is_with_parties(@roll)
   // Nobody passes through a shut door.
   claim @roll.has_ways_open(@building.doors)
@@ -70,14 +71,16 @@ pub fn Game.cancel(edit self, order: Order) {
 pub fn Game.tick(edit self) {
   claim if (old self).is_over() { identical(self, old self) } else { @ticks == old @ticks + 1 }
   claim @crew.has_kept_orders(old @crew)
+
+  // The hose changes only at its nozzle, where a firefighter is.
   claim @crew.accounts_for_hose(old @building.doors.hose, @building.doors.hose)
 
-  // Only the hose puts a room out, and one that the flames have reached never counts as saved
-  // again.
+  // A room that the flames have reached never counts as saved again.
   claim every room: Place {
     @building.fire.has_reached(room) or not (old @building).fire.has_reached(room)
   }
 
+  // Only the hose puts a room out.
   claim every room: Place {
     if (old @building).fire.is_alight(room) {
       @building.fire.is_alight(room) or @crew.is_spraying(room, @building.doors)

@@ -26,6 +26,7 @@ pub fn Order.text(self) -> Text {
   }
 }
 
+// What an order is about. Only claims use this.
 pub type Subject = door(Opening) | flat(Flat) | person(Person) | hose
 
 pub spec fn Order.subject(self) -> Subject {

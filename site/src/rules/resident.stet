@@ -29,7 +29,9 @@ pub type Resident {
   // Their tracks lead all the way from their own bed.
   claim @walker.tracks.start == :bedroom(@person.flat())
   claim (@out_at is not none) == (@walker.tracks.end() == :street)
+  // Nobody who's out sets off again.
   claim @walker.tracks.end() != :street or @walker.stride is none
+  // They can only let themselves into their own flat, and the frail have no way down of their own.
   claim @outlook.home == @person.flat()
   claim @person.habit != :frail or @outlook.ways.is_empty()
 
@@ -213,7 +215,8 @@ pub spec fn Resident.has_had_turn(self, before: Resident, building: Building, no
     }
 }
 
-// Whoever has just looked about knows enough to choose a safe first step.
+// Whoever has just looked about knows enough to choose a safe first step, since flames are felt
+// even through a shut door.
 pub proof fn looking_first_is_safe(before: Resident, after: Resident, building: Building) {
   require before.is_free_to_act() and after.has_same_past(before)
   require after.has_looked(before, building) and after.does_as_chosen()
@@ -222,7 +225,6 @@ pub proof fn looking_first_is_safe(before: Resident, after: Resident, building: 
 
   if after.walker.new_step() is some(step) {
     prove house.steps.has(step) and after.outlook.allows(step) and step.from == before.place()
-    prove if building.sight(step.to) is :flames { before.notices(building, step.to) }
   }
 }
 

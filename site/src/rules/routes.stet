@@ -43,7 +43,6 @@ pub fn safest(outlook: Outlook, start: Place, goal: Place) -> Path? {
   var route = Path(start)
   loop {
     decreases leads[route.end().index()]?.risk else 0
-    invariant route.steps.size <= risk_along(outlook, route.steps) <= best
     invariant is_route(outlook, route, start, route.end())
     invariant if route.steps.size > 0 {
       leads[route.end().index()] is not none and leads[start.index()] is not none
@@ -128,7 +127,6 @@ fn improve(edit leads: Leads, outlook: Outlook, step: Step) -> Bool {
   claim are_bounded(leads)
   claim if result { slack(leads) < slack(old leads) } else { leads == old leads }
 
-  prove leads.count(it => it is not none) <= place_count
   next = leads[step.to.index()] else return false
   risk = outlook.risk(step) + next.risk
   if leads[step.from.index()] is some(lead) and lead.risk <= risk { return false }
