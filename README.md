@@ -15,25 +15,33 @@ It's written in Stet, whose pages are experimental. It has only been tried in Ch
 
 ## The rules, and how they're checked
 
-The proofs are about calls that return. They don't show that the code never panics, or that the search for a route ends. Both are only tested.
+The page can only start a game, tick it, give an order and take one back. Those are `Game.new`, `Game.tick`, `Game.give` and `Game.cancel`, and the claims in game.stet are about them, for any orders in any sequence.
+
+The proofs are about calls that return. A resident's choice, and the search for a route, are also proved to end and never to panic. Elsewhere an index or a sum that isn't proved safe is checked at run time, as is that someone who sets off is standing at the start of their step. That those checks never fail is only tested. No proof covers the page's clock, menus, forecasts, radio or drawing, which are tested.
 
 **Smoke moves only through openings.**
-- Proved: in each tick, a room that isn't burning gains or loses just the smoke that passed through its openings, and each of those was open. A room whose openings are all shut has no smoke drift in or out. All that the fire has made is somewhere, indoors or out.
-- Only tested: which way it goes and how fast. That includes hot air rising, a propped door spoiling the stair above, and the hatch clearing it.
+- Proved: in each tick of a game, whatever anyone does in it, a room that isn't burning gains or loses just the smoke that passed through its openings, and each of those was open. A room whose openings are all shut has no smoke drift in or out. All that the fire has made is somewhere, indoors or out. Whoever is in a doorway has that door held open.
+- Only tested: that smoke does move, which way it goes and how fast, and how much a fire makes. That includes hot air rising, a propped door spoiling the stair above, and the hatch clearing it. So is that a door goes back to how it stood.
 
 **A hose has a fixed number of lengths, and holds open every door that it passes through.**
-- Proved: the hose is one unbroken line from the street, and its laid and spare lengths always come to seven. Every door on that line is open, and shutting one is refused.
-- Only tested: that a firefighter lays it where you said, and that the jet reaches one room past its end.
+- Proved: the hose is one unbroken line from the street, and its laid and spare lengths always come to seven. Every door on that line is open, and shutting one is refused. In a tick it changes by one length at most, at its nozzle, and a firefighter who stands there sets off along that length. A room is only put out by a firefighter at the nozzle, who's in that room, or next to it with the door between them held open.
+- Only tested: that a firefighter lays it where you said, that they do spray what's in reach, and that smoke comes by the jet's door.
 
 **Residents take the safest route they know, or shelter and signal from a window.**
-- Proved: when a resident decides to leave, no route that they know is less risky, and they set off along the one that they chose. One who shelters heads for their own bedroom, and knows of no way out that's as safe. Only someone who knows no way to either place stays put. Nobody chooses a route through a place that they last saw in flames. Thicker smoke always makes a step riskier.
-- Only tested: how smoke is weighed against time and against waiting, that the search is given every step in the house, what they know, which ways they can use, when they wake and think again, and the signaling itself. A guide's route comes from the same proved search, but following a guide is only tested.
+- Proved, of the choice: when a resident decides to leave, no route that they know is less risky, and the search is given every step that a person could take. One who shelters heads for their own bedroom, and knows of no way out that's as safe. Only someone who knows no way to either place stays put. Nobody chooses a route through a place that they last saw in flames. Thicker smoke always makes a step riskier.
+- Proved, of a whole tick: everyone who's awake, inside, not overcome, between steps and without a guide does as they choose, though one who's waiting may put that off until the next whole second. Nobody sets off in any other way without a guide. Nor do they set off alone into a room that's alight or into a neighbor's flat, and the frail take no stairs, ladder or window alone.
+- Proved, of what they know: looking about tells them the truth about where they stand, what's through each opening that's open, a fire next door or that it has gone out, and from a landing the whole stair. It tells them nothing else. One who hears a knock learns how every room stands. A fire escape is in flames just when the window is open and the bedroom's flame is past 0.3.
+- Only tested: that the plan lists the openings that nobody can walk through, how smoke is weighed against time and against waiting, which ways each knows at first, when they wake, who hears a knock, what they do to their doors and windows, and the signaling itself.
 
 **Every resident is always accounted for.**
-- Proved: the roll always has the same sixteen people, each with unbroken tracks from their own bed to where they are. The roll call's counts add up to sixteen. Someone counts as out just when their tracks end in the street, and the star for getting everyone out is given just when they all do.
-- Only tested: that the picture, the roll call and the final table show this, and that three firefighters with any orders at all keep their parties beside them.
+- Proved: the roll always has the same sixteen people, each with unbroken tracks from their own bed to where they are. Tracks only grow, by the step that was under way. Whoever is out stays out, and comes to no more harm. Harm is never undone. The roll call's counts add up to sixteen, and someone counts as out just when their tracks end in the street.
+- Proved: whoever follows a guide is beside one of the three firefighters, step for step. Someone who's overcome finishes the step that they're on, and after that only moves when a guide carries them. A guide carries the frail too.
+- Only tested: how fast smoke does harm, that a guide finds people and gets them out, and that the picture, the roll call and the final table show all this.
 
-Tests also win each call with three stars, and check that doing nothing wins none.
+**Orders and stars.**
+- Proved: an order goes at the end of the list that you picked, or else of one that's shortest. It replaces any older order about the same thing, and no other. Taking one back removes just that one. Neither moves anyone or changes the house.
+- Proved: a call is over just when three minutes are up, or everyone's out and no room is alight, and then a tick changes nothing. Each star's goal is met just when it should be: everyone's tracks end in the street; nobody's dose has reached what hurts; or no room is alight, and the flames have left as many rooms as the call asks. A room that they've reached never counts as saved again.
+- Only tested: that orders are carried out and how long they take, that the nearer of two free firefighters is sent, how the fire spreads, and counting and saving the stars. Tests also win each call with three stars, and check that doing nothing wins none.
 
 ## Where the brief was silent
 
@@ -42,6 +50,7 @@ Tests also win each call with three stars, and check that doing nothing wins non
 - Residents know only what they've seen or been told. A knock wakes a flat, tells it how the whole house stands, and points out the fire escape. They can't enter someone else's flat without a guide.
 - The west fire escape serves every floor, and the east one stops at the third.
 - Nobody dies. Smoke hurts people and then overcomes them, and after that they have to be carried.
+- Being guided teaches nobody a new way down. Someone who knows only the stairs, and whose guide is called away on a fire escape, waits there to be fetched.
 - A room is saved if the flames never reached it, even if smoke has stained it. The stair is stone, and isn't one of the 36 rooms.
 - A new order about a door, a person or the hose replaces any older one about the same thing.
 - A forecast sets the doors as the order would leave them, with any door that the jet needs held open, and runs the fire on for 20 seconds with nobody moving and no water.
@@ -52,7 +61,7 @@ It's all in site/src.
 
 | Where | What |
 |-|-|
-| rules/ | The game, with no vars or views. Start at house.stet and game.stet. air.stet proposes drafts in floating point, and smoke.stet, which is proved, moves the smoke |
+| rules/ | The game, with no vars or views. Start at house.stet and game.stet. A `spec fn` only words a claim, and never runs. air.stet proposes drafts in floating point, and smoke.stet, which is proved, moves the smoke |
 | session, command, replay, records, keys | The page's state |
 | picture/ | The cutaway |
 | panel/ | What's beside it, and the menu of orders |

@@ -187,7 +187,7 @@ pub spec fn Resident.does_as_chosen(self) -> Bool {
 }
 
 // Nobody walks into a burning room or lets themselves into a neighbor's flat, and the frail keep to
-// their own floor.
+// the floor that they're on.
 pub spec fn Resident.may_take_alone(self, step: Step, fire: Fire) -> Bool {
   is_on_the_level = step.through is :stair_door(_) | :flat_door(_) | :bedroom_door(_)
   entered = step.to.flat()
