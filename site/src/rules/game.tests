@@ -238,16 +238,13 @@ test "a call goes on while anyone is inside, and nothing moves once it's over" {
   expect later.ticks == ended.ticks and later.building.smoke == ended.building.smoke
 }
 
-test "someone who knows only the stairs, and is left on a fire escape, waits there to be fetched" {
+test "someone who knew only the stairs, and is left on a fire escape, climbs on down it" {
   var game = Game(:chip_pan)
   _ = game.give(:guide(:lena, :escape))
   while game.roll.of(:lena).place() is not :balcony(_) and not game.is_over() { game.tick() }
   game.cancel(:guide(:lena, :escape))
-  play_for(edit game, 20)
-  expect game.roll.of(:lena).place() == :balcony(flat(4, :west))
-  expect game.roll.of(:lena).activity == :waiting
 
-  _ = game.give(:guide(:lena, :escape))
-  play_for(edit game, 40)
-  expect game.roll.of(:lena).is_out()
+  // She's on the first of five ladders. That takes 6 s at her guide's pace, and the rest 5 s each.
+  play_for(edit game, 27)
+  expect game.roll.of(:lena).place() == :street
 }
