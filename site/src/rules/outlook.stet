@@ -33,6 +33,10 @@ pub fn way_of(opening: Opening) -> Way? {
   }
 }
 
+pub spec fn Outlook.knows_way_of(self, step: Step) -> Bool {
+  if way_of(step.through) is some(way) { @ways.has(way) }
+}
+
 fn Outlook.is_locked_out(self, step: Step) -> Bool {
   home = @home else return false
   entered = step.to.flat() else return false

@@ -34,6 +34,13 @@ pub type Resident {
   // They can only let themselves into their own flat, and the frail have no way down of their own.
   claim @outlook.home == @person.flat()
   claim @person.habit != :frail or @outlook.ways.is_empty()
+  // Everyone else knows the stairs, and any way that they've gone by, alone or with a guide. So
+  // nobody who can climb is stranded for not knowing the ladder that they're on.
+  claim if @person.habit != :frail {
+    @outlook.ways.has(:stairs)
+      and (every step in @walker.tracks.steps { @outlook.knows_way_of(step) })
+      and if @walker.stride is some(stride) { @outlook.knows_way_of(stride.step) }
+  }
 
 pub fn Resident.new(person: Person) -> Resident {
   ways: List<Way> = match person.habit {
