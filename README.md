@@ -30,8 +30,8 @@ The proofs are about calls that return. A resident's choice, and the search for 
 **Residents take the safest route they know, or shelter and signal from a window.**
 - Proved, of the choice: when a resident decides to leave, no route that they know is less risky, and the search is given every step that a person could take. One who shelters heads for their own bedroom, and knows of no way out that's as safe. Only someone who knows no way to either place stays put. Nobody chooses a route through a place that they last saw in flames. Thicker smoke always makes a step riskier.
 - Proved, of a whole tick: everyone who's awake, inside, not overcome, between steps and without a guide does as they choose, though one who's waiting may put that off until the next whole second. Nobody sets off in any other way without a guide. Nor do they set off alone into a room that's alight or into a neighbor's flat, and the frail take no stairs, ladder or window alone.
-- Proved, of what they know: looking about tells them the truth about where they stand, what's through each opening that's open, a fire next door or that it has gone out, and from a landing the whole stair. It tells them nothing else. One who hears a knock learns how every room stands. A fire escape is in flames just when the window is open and the bedroom's flame is past 0.3.
-- Only tested: that the plan lists the openings that nobody can walk through, how smoke is weighed against time and against waiting, which ways each knows at first, when they wake, who hears a knock, what they do to their doors and windows, and the signaling itself.
+- Proved, of what they know: looking about tells them the truth about where they stand, what's through each opening that's open, a fire next door or that it has gone out, and from a landing the whole stair. It tells them nothing else. One who hears a knock learns how every room stands. Everyone but the frail always knows the stairs, and any fire escape that they've set foot on. A fire escape is in flames just when the window is open and the bedroom's flame is past 0.3.
+- Only tested: that the plan lists the openings that nobody can walk through, how smoke is weighed against time and against waiting, who knows the fire escape at first, when they wake, who hears a knock, what they do to their doors and windows, and the signaling itself.
 
 **Every resident is always accounted for.**
 - Proved: the roll always has the same sixteen people, each with unbroken tracks from their own bed to where they are. Tracks only grow, by the step that was under way. Whoever is out stays out, and comes to no more harm. Harm is never undone. The roll call's counts add up to sixteen, and someone counts as out just when their tracks end in the street.
@@ -50,7 +50,7 @@ The proofs are about calls that return. A resident's choice, and the search for 
 - Residents know only what they've seen or been told. A knock wakes a flat, tells it how the whole house stands, and points out the fire escape. They can't enter someone else's flat without a guide.
 - The west fire escape serves every floor, and the east one stops at the third.
 - Nobody dies. Smoke hurts people and then overcomes them, and after that they have to be carried.
-- Being guided teaches nobody a new way down. Someone who knows only the stairs, and whose guide is called away on a fire escape, waits there to be fetched.
+- Someone who's led onto a fire escape knows it from then on, and goes on alone if their guide is called away. The frail never do.
 - A room is saved if the flames never reached it, even if smoke has stained it. The stair is stone, and isn't one of the 36 rooms.
 - A new order about a door, a person or the hose replaces any older one about the same thing.
 - A forecast sets the doors as the order would leave them, with any door that the jet needs held open, and runs the fire on for 20 seconds with nobody moving and no water.

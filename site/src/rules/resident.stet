@@ -4,7 +4,7 @@ import ./choice
 import ./clock
 import ./fire { Fire }
 import ./house { Place, Step }
-import ./outlook { Outlook, Way, seconds_through }
+import ./outlook { Outlook, Way, seconds_through, way_of }
 import ./people { Person }
 import ./walker { Walker }
 
@@ -109,6 +109,10 @@ pub fn Resident.hear_knock(edit self, building: Building) {
 
   @wake()
   for step in house.steps { @outlook.see(step.to, building.sight(step.to)) }
+  @learn_of_escape()
+}
+
+fn Resident.learn_of_escape(edit self) {
   if @person.habit != :frail { @outlook.ways = [:stairs, :escape] }
 }
 
@@ -117,9 +121,11 @@ pub fn Resident.join(edit self, guide: Int) {
   @was_guided = true
 }
 
+// Whoever is led onto a fire escape knows it from then on.
 pub fn Resident.follow(edit self, step: Step, duration: Size) {
   proved require step.from != :street
 
+  if way_of(step.through) == :escape { @learn_of_escape() }
   @walker.set_off(step, duration)
 }
 
@@ -322,7 +328,7 @@ pub fn Resident.look_around(edit self, building: Building) {
 }
 
 fn Resident.walk(edit self, step: Step, activity: Activity, edit building: Building) {
-  proved require not @is_out()
+  proved require not @is_out() and @outlook.knows_way_of(step)
 
   duration = clock.seconds(seconds_through(step.through))
   @walker.set_off(step, duration)
