@@ -13,11 +13,19 @@ data Drill {
 
 fn Drill.carry_out(edit self, order: Order) -> Text {
   @firefighter.give(order)
+  @finish()
+}
+
+fn Drill.tick(edit self) -> Report? {
+  @ticks += 1
+  @building.doors.tick()
+  @roll.tick(@building, 0)
+  @firefighter.tick(edit @building, edit @roll)
+}
+
+fn Drill.finish(edit self) -> Text {
   for _ in 0..clock.seconds(200) {
-    @ticks += 1
-    @building.doors.tick()
-    @roll.tick(@building, 0)
-    if @firefighter.tick(edit @building, edit @roll) is some(report) { return report.text }
+    if @tick() is some(report) { return report.text }
   }
 
   panic("the order never ended")
@@ -58,6 +66,20 @@ test "a guide takes the other way if the one that was ordered is in flames" {
   var drill = Drill {}
   expect drill.carry_out(:guide(:dev, :stairs)) == "I'm out with Dev."
   expect not drill.roll.of(:dev).walker.tracks.places().has(:kitchen(east_2))
+}
+
+test "a guide who finds the fire escape barred below goes back in, and takes the stairs" {
+  below = Flat { floor: 4, side: :west }
+  var drill = Drill { building: Building(:bedroom(below)) }
+  drill.building.tick()
+  drill.firefighter.give(:guide(:yusuf, :escape))
+  while drill.roll.of(:yusuf).walker.destination() is not :balcony(_) {
+    expect drill.tick() is none
+  }
+
+  drill.building.doors.open(:window(below))
+  expect drill.finish() == "I'm out with Yusuf."
+  expect drill.roll.of(:yusuf).walker.tracks.steps.last()?.through == Opening.street_door
 }
 
 test "nobody can be reached behind a fire where there's no fire escape" {
