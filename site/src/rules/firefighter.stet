@@ -142,6 +142,11 @@ pub fn Firefighter.tick(edit self, edit building: Building, edit roll: Roll) -> 
     @walker.has_way_open(building.doors)
   }
 
+  // A guide leaves their party only in the street, or where every way out is through flames.
+  claim if (old self).is_guiding(old roll) and result is not none {
+    @place() == :street or orders.is_cut_off(building, @place())
+  }
+
   claim (old self).is_on_hose_duty() or building.has_same_hose_and_fire(old building)
   claim @accounts_for_hose_and_water(old building, building)
 
@@ -254,6 +259,9 @@ fn Firefighter.guide(
   claim @has_guided(old self, roll, old roll, result)
   claim building.is_at_same_moment(old building) and building.has_same_hose_and_fire(old building)
   claim @walker.has_way_open(building.doors)
+  claim if (old self).is_guiding(old roll) and result != :going {
+    @place() == :street or orders.is_cut_off(building, @place())
+  }
 
   resident = copy roll.of(person)
   if resident.is_following(@number) { return @lead(way, edit building, edit roll) }
@@ -272,6 +280,7 @@ fn Firefighter.lead(edit self, way: Way, edit building: Building, edit roll: Rol
   claim @has_guided(old self, roll, old roll, result)
   claim building.is_at_same_moment(old building) and building.has_same_hose_and_fire(old building)
   claim @walker.has_way_open(building.doors)
+  claim result == :going or @place() == :street or orders.is_cut_off(building, @place())
 
   here = @place()
   if here != :street { roll.gather(@number, here) }

@@ -63,6 +63,15 @@ pub fn quickest_route(building: Building, start: Place, goal: Place) -> Path? {
   routes.safest(outlook, start, goal)
 }
 
+// Every way from there to the street, by any stairs, ladders and windows, leads into flames.
+pub spec fn is_cut_off(building: Building, start: Place) -> Bool {
+  every way_out: Path {
+    if way_out.start == start and way_out.end() == :street {
+      any step in way_out.steps { building.sight(step.to) is :flames }
+    }
+  }
+}
+
 // A guide minds the smoke, for the sake of those who follow.
 pub fn guided_route(building: Building, start: Place, way: Way) -> Path? {
   var outlook = Outlook { ways: [way] }
