@@ -35,7 +35,7 @@ The proofs are about calls that return. A resident's choice, and the search for 
 
 **Every resident is always accounted for.**
 - Proved: the roll always has the same sixteen people, each with unbroken tracks from their own bed to where they are. Tracks only grow, by the step that was under way. Whoever is out stays out, and comes to no more harm. Harm is never undone. The roll call's counts add up to sixteen, and someone counts as out just when their tracks end in the street.
-- Proved: whoever follows a guide is beside one of the three firefighters, step for step. Someone who's overcome finishes the step that they're on, and after that only moves when a guide carries them. A guide carries the frail too.
+- Proved: whoever follows a guide is beside one of the three firefighters, step for step. Someone who's overcome finishes the step that they're on, and after that only moves when a guide carries them. A guide carries the frail too. Unless their order is taken back, they leave their party only in the street, or where every way out leads into flames.
 - Only tested: how fast smoke does harm, that a guide finds people and gets them out, and that the picture, the roll call and the final table show all this.
 
 **Orders and stars.**
@@ -51,6 +51,7 @@ The proofs are about calls that return. A resident's choice, and the search for 
 - The west fire escape serves every floor, and the east one stops at the third.
 - Nobody dies. Smoke hurts people and then overcomes them, and after that they have to be carried.
 - Someone who's led onto a fire escape knows it from then on, and goes on alone if their guide is called away. The frail never do.
+- A guide takes the way that was ordered wherever they can. While flames bar it, they take the safest that's left, which may go back in at a window.
 - A room is saved if the flames never reached it, even if smoke has stained it. The stair is stone, and isn't one of the 36 rooms.
 - A new order about a door, a person or the hose replaces any older one about the same thing.
 - A forecast sets the doors as the order would leave them, with any door that the jet needs held open, and runs the fire on for 20 seconds with nobody moving and no water.

@@ -274,7 +274,8 @@ fn Firefighter.guide(
   :going
 }
 
-// Takes the party a step nearer the street, with anyone else who's met on the way.
+// Takes the party a step nearer the street, with anyone else who's met on the way. If the way that
+// was ordered is barred, any other will do.
 fn Firefighter.lead(edit self, way: Way, edit building: Building, edit roll: Roll) -> Progress {
   proved require @walker.is_standing() and @is_with_party(roll) and @is_guiding(roll)
   claim @has_guided(old self, roll, old roll, result)
@@ -288,9 +289,8 @@ fn Firefighter.lead(edit self, way: Way, edit building: Building, edit roll: Rol
   who = names.listed(party.map(resident => Text(resident.person.title)))
   if here == :street { return :done("I'm out with {who}.") }
 
-  other_way = if way == :stairs { Way.escape } else { Way.stairs }
-  route = (orders.guided_route(building, here, way)
-      else orders.guided_route(building, here, other_way))
+  route = (orders.guided_route(building, here, [way])
+      else orders.guided_route(building, here, Way.all))
     else return :failed("I'm cut off in the {names.of_place(here)} with {who}.")
   is_carrying = party.any(resident => resident.is_overcome() or resident.person.habit == :frail)
   duration = @walk(route.steps[0], if is_carrying { :carrying } else { :guiding }, edit building)

@@ -68,7 +68,7 @@ test "a guide takes the other way if the one that was ordered is in flames" {
   expect not drill.roll.of(:dev).walker.tracks.places().has(:kitchen(east_2))
 }
 
-test "a guide who finds the fire escape barred below goes back in, and takes the stairs" {
+test "a guide who finds the fire escape barred below goes back in, and round it by the stairs" {
   below = Flat { floor: 4, side: :west }
   var drill = Drill { building: Building(:bedroom(below)) }
   drill.building.tick()
@@ -78,8 +78,11 @@ test "a guide who finds the fire escape barred below goes back in, and takes the
   }
 
   drill.building.doors.open(:window(below))
-  expect drill.finish() == "I'm out with Yusuf."
-  expect drill.roll.of(:yusuf).walker.tracks.steps.last()?.through == Opening.street_door
+
+  // Below the flames they take to the fire escape again, through Hana's flat.
+  expect drill.finish() == "I'm out with Yusuf, Hana and Kenji."
+  places = drill.roll.of(:yusuf).walker.tracks.places()
+  expect places.has(:stair(4)) and not places.has(:balcony(below))
 }
 
 test "nobody can be reached behind a fire where there's no fire escape" {

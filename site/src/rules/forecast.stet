@@ -59,7 +59,7 @@ fn set_doors(edit building: Building, order: Order) {
 pub fn route_of(game: Game, order: Order) -> Path? {
   match order {
     :lay_hose(goal, way) => orders.hose_route(goal, way)
-    :guide(person, way) => orders.guided_route(game.building, game.roll.of(person).place(), way)
+    :guide(person, way) => orders.guided_route(game.building, game.roll.of(person).place(), [way])
     else => none
   }
 }

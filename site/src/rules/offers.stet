@@ -104,7 +104,7 @@ fn guide_offers(game: Game, place: Place) -> List<Offer> {
 }
 
 fn route_note(game: Game, start: Place, way: Way) -> Text {
-  route = orders.guided_route(game.building, start, way) else return "Cut off by flames for now"
+  route = orders.guided_route(game.building, start, [way]) else return "Cut off by flames for now"
   worst = route.steps.map(step => game.building.smoke.thickness(step.to)).max() else 0
   if worst == 0 { "Clear all the way" } else { "Up to {worst}% smoke on the way" }
 }

@@ -73,9 +73,19 @@ pub spec fn is_cut_off(building: Building, start: Place) -> Bool {
 }
 
 // A guide minds the smoke, for the sake of those who follow.
-pub fn guided_route(building: Building, start: Place, way: Way) -> Path? {
-  var outlook = Outlook { ways: [way] }
+pub fn guided_route(building: Building, start: Place, ways: [Way]) -> Path? {
+  claim if result is none and ways.has(:stairs) and ways.has(:escape) {
+    is_cut_off(building, start)
+  }
+
+  var outlook = Outlook { ways: ways.list() }
   for step in house.steps { outlook.see(step.to, building.sight(step.to)) }
+  prove every way_out: Path {
+    every step in way_out.steps { house.steps.has(step) }
+  } by {
+    house.every_walkable_step_is_listed(step)
+  }
+
   routes.safest(outlook, start, :street)
 }
 
