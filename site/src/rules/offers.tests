@@ -74,6 +74,20 @@ test "someone who's between two landings is found on both" {
   expect not is_guide_offered(game, :stair(1), :hana)
 }
 
+test "someone who's been left on a landing can be sent for while others are passing it" {
+  var game = Game(:chip_pan)
+  _ = game.give(:guide(:okafor, :stairs))
+  while game.roll.of(:okafor).place() != :stair(3) { game.tick() }
+  game.cancel(:guide(:okafor, :stairs))
+  while game.roll.of(:pia).place() != :stair(2) and not game.is_over() { game.tick() }
+
+  offer = for_target(game, :place(:stair(2))).first_where(offer => offer.label.contains("Okafor"))
+    else panic("he's on that landing")
+  _ = game.give(offer.order, number: 1)
+  for _ in 0..clock.seconds(30) { game.tick() }
+  expect game.roll.of(:okafor).place() == :street
+}
+
 test "someone who's overcome is offered a guide and no knock, and a fire escape no hose" {
   var game = Game(:wedged_door)
   while not game.roll.of(:otto).is_overcome() and not game.is_over() { game.tick() }
