@@ -1,4 +1,6 @@
+import ./calls { Call }
 import ./clock
+import ./game { doused, time_limit }
 import ./house { Flat }
 import ./people { Person }
 
@@ -101,4 +103,51 @@ test "a room says whether it's alight, smoky or clear" {
   expect state_of(game, :place(:kitchen(game.call.origin))) == "Alight"
   expect state_of(game, :place(above)) == "{game.building.smoke.thickness(above)}% smoke"
   expect state_of(game, :place(:stair(3))) == "Clear"
+}
+
+// A call in which a guide has taken someone a few steps, and then been called away.
+data Stranding { call: Call, person: Person, way: Way, steps: Int }
+  where person.habit == :frail and 0 <= steps <= 8
+
+// Each different offer of a guide that pointing at a resident would bring up in the rest of that
+// call, with the game as it stood then.
+fn guide_offers_after(stranding: Stranding) -> List<(Game, Offer)> {
+  var game = Game(stranding.call), found = Map<(Place, Text, Bool), (Game, Offer)>()
+  order = Order.guide(stranding.person, stranding.way)
+  _ = game.give(order)
+  while not game.is_over() {
+    if game.roll.of(stranding.person).walker.tracks.steps.size >= stranding.steps {
+      game.cancel(order)
+    }
+
+    for _ in 0..clock.seconds(2) { game.tick() }
+    for resident in game.roll.residents {
+      place = resident.place()
+      if resident.is_out() or resident.activity is :following(_) { continue }
+      guides = for_target(game, :place(place)).filter(offer => offer.order is :guide(_, _))
+      expect guides.any(offer => offer.label.contains(resident.person.title))
+      for offer in guides {
+        key = (place, offer.label, game.building.sight(place) is :flames)
+        if not found.has(key) { found[key] = (game, offer) }
+      }
+    }
+  }
+
+  found.values()
+}
+
+test "with no fire in the way, an offer of a guide gets out everyone that it names" (
+  stranding: Stranding,
+) {
+  set_time_limit(120s)
+  for (then, offer) in guide_offers_after(stranding) {
+    var game = doused(then)
+    number = game.give(offer.order)
+    while not game.crew.members[number].orders.is_empty() and not game.is_over() { game.tick() }
+    left =
+      game.roll.residents.filter(it => offer.label.contains(it.person.title) and not it.is_out())
+    if game.ticks < time_limit {
+      expect left.map(it => "{offer.label}: {it.person.title}") == []
+    }
+  }
 }
