@@ -51,6 +51,7 @@ The proofs are about calls that return. A resident's choice, and the search for 
 - The west fire escape serves every floor, and the east one stops at the third.
 - Nobody dies. Smoke hurts people and then overcomes them, and after that they have to be carried.
 - Someone who's led onto a fire escape knows it from then on, and goes on alone if their guide is called away. The frail never do.
+- A guide is sent for one household, and takes along anyone else who's met on the way. A household that's left to itself stays together.
 - A guide takes the way that was ordered wherever they can. While flames bar it, they take the safest that's left, which may go back in at a window.
 - A room is saved if the flames never reached it, even if smoke has stained it. The stair is stone, and isn't one of the 36 rooms.
 - A new order about a door, a person or the hose replaces any older one about the same thing.

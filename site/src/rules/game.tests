@@ -1,5 +1,6 @@
 import ./house { Flat, Opening, Side }
 import ./outlook
+import ./people
 
 fn flat(floor: house.Floor, side: Side) -> Flat { Flat { floor, side } }
 
@@ -87,7 +88,8 @@ test "someone whose guide is called away waits where they were left, and can be 
 
 type Move = give(Order, Number?) | cancel_first(Number) | wait(u8)
 
-// Whoever is in a doorway has it open, and whoever follows a guide is right beside them.
+// Whoever is in a doorway has it open, whoever follows a guide is right beside them, and no
+// household is split up.
 fn expect_everyone_in_step(game: Game) {
   walkers = game.roll.residents.map(it => it.walker) + game.crew.members.map(it => it.walker)
   for walker in walkers {
@@ -95,6 +97,7 @@ fn expect_everyone_in_step(game: Game) {
   }
 
   for resident in game.roll.residents {
+    expect resident.walker == game.roll.of(people.living_in(resident.person.flat())[0]).walker
     :following(guide) = resident.activity else continue
     walker = game.crew.members[guide].walker
     expect resident.place() == walker.place() and resident.walker.stride == walker.stride

@@ -90,12 +90,19 @@ fn knock_offers(game: Game, place: Place) -> List<Offer> {
   ]
 }
 
-// Whoever is in the very place that was pointed at comes first.
+// A guide is sent for one person, and only their own household is sure to stay with them, so each
+// has its own offers. Whoever is in the very place that was pointed at comes first.
 fn guide_offers(game: Game, place: Place) -> List<Offer> {
   near = residents_near(game, place).sorted_by(resident => resident.place() != place)
-  first = near.first() else return []
-  party = near.filter(resident => resident.place() == first.place())
-  who = names.listed(party.map(resident => Text(resident.person.title)))
+  near.flat_map(resident => {
+    household = near.filter(other => other.person.flat() == resident.person.flat())
+    if household[0].person == resident.person { household_offers(game, household) } else { [] }
+  })
+}
+
+fn household_offers(game: Game, household: [Resident]) -> List<Offer> {
+  first = household[0]
+  who = names.listed(household.map(resident => Text(resident.person.title)))
   Way.all.map(way => Offer {
     order: :guide(first.person, way),
     label: "Guide {who} by the {names.of_way(way)}",

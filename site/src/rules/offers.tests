@@ -90,6 +90,21 @@ test "someone who's been left on a landing can be sent for while others are pass
   expect game.roll.of(:okafor).place() == :street
 }
 
+fn sent_for(game: Game, place: Place) -> List<Person> {
+  for_target(game, :place(place))
+    .filter_map(offer => if offer.order is :guide(person, _) { person } else { none })
+}
+
+test "of two households in one flat, the one in the room that's pointed at comes first" {
+  home = Person.bea.flat()
+  var game = Game(:chip_pan)
+  _ = game.give(:guide(:okafor, :escape))
+  while game.roll.of(:okafor).place() != :kitchen(home) and not game.is_over() { game.tick() }
+  game.cancel(:guide(:okafor, :escape))
+  expect sent_for(game, :kitchen(home)) == [Person.okafor, :okafor, :bea, :bea]
+  expect sent_for(game, :bedroom(home)) == [Person.bea, :bea, :okafor, :okafor]
+}
+
 test "someone who's overcome is offered a guide and no knock, and a fire escape no hose" {
   var game = Game(:wedged_door)
   while not game.roll.of(:otto).is_overcome() and not game.is_over() { game.tick() }
@@ -105,9 +120,9 @@ test "a room says whether it's alight, smoky or clear" {
   expect state_of(game, :place(:stair(3))) == "Clear"
 }
 
-// A call in which a guide has taken someone a few steps, and then been called away.
-data Stranding { call: Call, person: Person, way: Way, steps: Int }
-  where person.habit == :frail and 0 <= steps <= 8
+// A call in which a guide takes one of the frail as far as a landing or a fire escape, and is then
+// called away.
+data Stranding { call: Call, person: Person, way: Way } where person.habit == :frail
 
 // Each different offer of a guide that pointing at a resident would bring up in the rest of that
 // call, with the game as it stood then.
@@ -116,10 +131,7 @@ fn guide_offers_after(stranding: Stranding) -> List<(Game, Offer)> {
   order = Order.guide(stranding.person, stranding.way)
   _ = game.give(order)
   while not game.is_over() {
-    if game.roll.of(stranding.person).walker.tracks.steps.size >= stranding.steps {
-      game.cancel(order)
-    }
-
+    if game.roll.of(stranding.person).place() is :stair(1 | 2) | :balcony(_) { game.cancel(order) }
     for _ in 0..clock.seconds(2) { game.tick() }
     for resident in game.roll.residents {
       place = resident.place()
