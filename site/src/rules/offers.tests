@@ -23,6 +23,27 @@ test "there's no knocking for someone who couldn't leave alone" {
   expect offers[0] == "Guide Mr. Okafor by the stairs: Cut off by flames for now"
 }
 
+test "someone in a burning room is said to be cut off, however clear the way from there" {
+  bedroom = Place.bedroom(Person.otto.flat())
+  var game = Game(:wedged_door)
+  while not game.building.fire.is_alight(bedroom) and not game.is_over() { game.tick() }
+  expect described(game, :place(bedroom)).filter(text => text.starts_with("Guide")) == [
+    "Guide Otto by the stairs: Cut off by flames for now",
+    "Guide Otto by the fire escape: Cut off by flames for now",
+  ]
+}
+
+test "someone on a fire escape isn't said to be cut off by flames that aren't there" {
+  var game = Game(:chip_pan)
+  _ = game.give(:guide(:alvarez, :escape))
+  while game.roll.of(:alvarez).place() is not :balcony(_) and not game.is_over() { game.tick() }
+  game.cancel(:guide(:alvarez, :escape))
+  expect described(doused(game), :place(game.roll.of(:alvarez).place())) == [
+    "Guide Mrs. Alvarez by the stairs: No such way from there, so they'd take another",
+    "Guide Mrs. Alvarez by the fire escape: Clear all the way",
+  ]
+}
+
 test "a hose is offered for just the rooms that it can put out" {
   game = Game(:chip_pan)
   out_of_reach = house.rooms.filter(room => {
