@@ -1,5 +1,6 @@
 import ./calls { Call }
 import ./clock
+import ./firefighter { Firefighter }
 import ./game { doused, time_limit }
 import ./house { Flat }
 import ./people { Person }
@@ -182,5 +183,28 @@ test "with no fire in the way, an offer of a guide gets out everyone that it nam
     if game.ticks < time_limit {
       expect left.map(it => "{offer.label}: {it.person.title}") == []
     }
+  }
+}
+
+// Whether a guide would get them out if the fire stood still, and nobody set off alone.
+fn is_rescued(game: Game, person: Person, way: Way) -> Bool {
+  var guide = Firefighter(0), building = copy game.building, roll = copy game.roll
+  guide.give(:guide(person, way))
+  while not guide.orders.is_empty() {
+    building.doors.tick()
+    roll.tick(building, 0)
+    _ = guide.tick(edit building, edit roll)
+  }
+
+  roll.of(person).is_out()
+}
+
+test "an offer says that they're cut off just when a guide couldn't get them out" (
+  stranding: Stranding,
+) {
+  set_time_limit(120s)
+  for (game, offer) in guide_offers_after(stranding) {
+    :guide(person, way) = offer.order else panic("they're all offers of a guide")
+    expect offer.note.starts_with("Cut off") == not is_rescued(game, person, way)
   }
 }
