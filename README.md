@@ -53,6 +53,7 @@ The proofs are about calls that return. A resident's choice, and the search for 
 - Someone who's led onto a fire escape knows it from then on, and goes on alone if their guide is called away. The frail never do.
 - A guide is sent for one household, and takes along anyone else who's met on the way. A household that's left to itself stays together.
 - A guide takes the way that was ordered wherever they can. While flames bar it, they take the safest that's left, which may go back in at a window.
+- A menu says that someone is cut off when none of the crew could get to them, or no way leads out from there but through flames.
 - A room is saved if the flames never reached it, even if smoke has stained it. The stair is stone, and isn't one of the 36 rooms.
 - A new order about a door, a person or the hose replaces any older one about the same thing.
 - A forecast sets the doors as the order would leave them, with any door that the jet needs held open, and runs the fire on for 20 seconds with nobody moving and no water.

@@ -55,11 +55,12 @@ fn set_doors(edit building: Building, order: Order) {
   }
 }
 
-// The way that the hose, or a guide's party, would go.
+// The way that the hose, or a guide's party, would go. A guide meets someone where their step ends.
 pub fn route_of(game: Game, order: Order) -> Path? {
   match order {
     :lay_hose(goal, way) => orders.hose_route(goal, way)
-    :guide(person, way) => orders.guided_route(game.building, game.roll.of(person).place(), [way])
+    :guide(person, way) =>
+      orders.guided_route(game.building, game.roll.of(person).walker.destination(), [way])
     else => none
   }
 }

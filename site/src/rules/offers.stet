@@ -106,12 +106,20 @@ fn household_offers(game: Game, household: [Resident]) -> List<Offer> {
   Way.all.map(way => Offer {
     order: :guide(first.person, way),
     label: "Guide {who} by the {names.of_way(way)}",
-    note: route_note(game, first.place(), way),
+    note: route_note(game, first.walker.destination(), way),
   })
 }
 
 fn route_note(game: Game, start: Place, way: Way) -> Text {
-  route = orders.guided_route(game.building, start, [way]) else return "Cut off by flames for now"
+  can_get_in = game.crew.members.any(member => {
+    orders.quickest_route(game.building, member.walker.destination(), start) is not none
+  })
+
+  can_get_out = orders.guided_route(game.building, start, Way.all) is not none
+  if not (can_get_in and can_get_out) { return "Cut off by flames for now" }
+
+  route = orders.guided_route(game.building, start, [way])
+    else return "No such way from there, so they'd take another"
   worst = route.steps.map(step => game.building.smoke.thickness(step.to)).max() else 0
   if worst == 0 { "Clear all the way" } else { "Up to {worst}% smoke on the way" }
 }

@@ -1,6 +1,5 @@
 import ./calls { Call }
 import ./clock
-import ./firefighter { Firefighter }
 import ./game { doused, time_limit }
 import ./house { Flat }
 import ./people { Person }
@@ -188,12 +187,12 @@ test "with no fire in the way, an offer of a guide gets out everyone that it nam
 
 // Whether a guide would get them out if the fire stood still, and nobody set off alone.
 fn is_rescued(game: Game, person: Person, way: Way) -> Bool {
-  var guide = Firefighter(0), building = copy game.building, roll = copy game.roll
-  guide.give(:guide(person, way))
-  while not guide.orders.is_empty() {
+  var crew = copy game.crew, building = copy game.building, roll = copy game.roll
+  _ = crew.give(:guide(person, way), none, building, edit roll)
+  while crew.members.any(member => not member.orders.is_empty()) {
     building.doors.tick()
     roll.tick(building, 0)
-    _ = guide.tick(edit building, edit roll)
+    _ = crew.tick(edit building, edit roll)
   }
 
   roll.of(person).is_out()
