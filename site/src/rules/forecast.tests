@@ -32,6 +32,21 @@ test "a hose that stops outside the fire is forecast to let smoke by the door th
   expect game.building.smoke.thickness(:stair(3)) > 20
 }
 
+// A call at the moment when the hose has stopped in the hall, and its jet holds the flat's door.
+pub fn spraying_from_hall(call: Call) -> Game {
+  var game = Game(call)
+  _ = game.give(:lay_hose(:hall(call.origin), :stairs))
+  while game.crew.members[0].aim is none and not game.is_over() { game.tick() }
+  expect game.crew.members[0].aim == Place.kitchen(call.origin)
+  game
+}
+
+test "while the jet holds a door, opening that changes nothing, and taking up the hose shuts it" {
+  (game, home) = (spraying_from_hall(:chip_pan), Call.chip_pan.origin)
+  expect changes(game.building, :open(:flat_door(home))) == []
+  expect points_at(changes(game.building, :take_up_hose), :stair(3)) < -20
+}
+
 test "a hose that ends in a burning room is forecast to leave the door beyond it shut" {
   home = Call.chip_pan.origin
   var building = Building(:kitchen(home))
