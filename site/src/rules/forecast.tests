@@ -1,5 +1,6 @@
 import ./calls { Call }
-import ./house { Flat }
+import ./game { wedged }
+import ./house { Flat, Opening }
 
 fn points_at(found: [Change], place: Place) -> Int {
   found.first_where(change => change.place == place)?.points else 0
@@ -45,6 +46,19 @@ test "while the jet holds a door, opening that changes nothing, and taking up th
   (game, home) = (spraying_from_hall(:chip_pan), Call.chip_pan.origin)
   expect changes(game.building, :open(:flat_door(home))) == []
   expect points_at(changes(game.building, :take_up_hose), :stair(3)) < -20
+}
+
+type Door = Opening where it.is_door()
+
+test "the forecast for any door is the same whether the jet or a wedge keeps the fire's door open" (
+  call: Call,
+  door: Door,
+) {
+  game = spraying_from_hall(call)
+  jet_door = Opening.flat_door(call.origin)
+  order = if game.building.doors.leaf(door) == :shut { Order.open(door) } else { Order.shut(door) }
+  expected = if door == jet_door { [] } else { changes(wedged(game, jet_door).building, order) }
+  expect changes(game.building, order) == expected
 }
 
 test "a hose that ends in a burning room is forecast to leave the door beyond it shut" {

@@ -233,6 +233,12 @@ pub fn doused(take game: Game) -> Game {
   game
 }
 
+// The same game, with a door wedged open at once.
+pub fn wedged(take game: Game, door: Opening) -> Game {
+  game.building.doors.open(door)
+  game
+}
+
 test "a call goes on while anyone is inside, and nothing moves once it's over" {
   expect not doused(Game(:chip_pan)).is_over()
   ended = played(:chip_pan, [])
