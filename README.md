@@ -56,7 +56,7 @@ The proofs are about calls that return. A resident's choice, and the search for 
 - A menu says that someone is cut off when none of the crew could get to them, or no way leads out from there but through flames.
 - A room is saved if the flames never reached it, even if smoke has stained it. The stair is stone, and isn't one of the 36 rooms.
 - A new order about a door, a person or the hose replaces any older one about the same thing.
-- A forecast sets the doors as the order would leave them, with any door that the jet needs held open, and runs the fire on for 20 seconds with nobody moving and no water.
+- A forecast sets the doors as the order would leave them, with any door that the jet needs or already has held open, and runs the fire on for 20 seconds with nobody moving and no water. It leaves out other orders that are still to be carried out.
 
 ## The code
 

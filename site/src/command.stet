@@ -24,7 +24,7 @@ live previewed = @highlighted else @offered.first_where(offer => offer.is_possib
 pub live is_about_doors = @previewed is some(order) and order is not (:knock(_) | :guide(_, _))
 
 pub live changes = if @previewed is some(order) {
-  forecast.changes(session.game.building, order)
+  forecast.changes(session.game, order)
 } else {
   []
 }

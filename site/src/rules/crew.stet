@@ -4,7 +4,7 @@ import ./doors { Doors }
 import ./fire { Fire }
 import ./firefighter { Firefighter, Report }
 import ./hose { Hose }
-import ./house { Place }
+import ./house { Opening, Place }
 import ./orders { Order }
 import ./roll { Roll }
 
@@ -85,6 +85,12 @@ pub spec fn Crew.has_moved_nobody(self, before: Crew, roll: Roll, earlier: Roll)
 
 pub fn Crew.new() -> Crew {
   Crew { members: List.filled_by(surnames.size, i => Firefighter(i)) }
+}
+
+// The door that's being held open for the jet, if the water's going through one.
+pub fn Crew.jet_door(self) -> Opening? {
+  member = try @members.first_where(member => member.aim is not none)
+  house.steps_from(member.place()).first_where(step => member.aim == step.to)?.through
 }
 
 // Adds an order to someone's list, and returns whose. With no number, it goes to whoever has the

@@ -17,13 +17,22 @@ const least_change = 4
 pub data Change { place: Place, points: Int }
 
 // The doors are set as the order would leave them, at once, and that includes the one that a jet
-// would need. Nobody moves, and there's no water.
-pub fn changes(building: Building, order: Order) -> List<Change> {
-  var ordered = copy building
-  set_doors(edit ordered, order)
-  if ordered.doors == building.doors { return [] }
+// would need. A jet that's on keeps its door, unless the order is for the hose. Nobody moves, and
+// there's no water.
+pub fn changes(game: Game, order: Order) -> List<Change> {
+  var as_is = copy game.building
+  if game.crew.jet_door() is some(door) { as_is.doors.hold(door, clock.seconds(seconds_ahead)) }
 
-  (with_order, without) = (run_on(ordered), run_on(building))
+  var ordered = if order is :lay_hose(_, _) | :take_up_hose {
+    copy game.building
+  } else {
+    copy as_is
+  }
+
+  set_doors(edit ordered, order)
+  if ordered.doors == as_is.doors { return [] }
+
+  (with_order, without) = (run_on(ordered), run_on(as_is))
   house.indoors
     .map(place => Change {
       place,

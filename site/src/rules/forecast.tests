@@ -7,26 +7,25 @@ fn points_at(found: [Change], place: Place) -> Int {
 }
 
 test "a hose on the stairs is forecast to smoke the landings above, and one on the fire escape isn't" {
-  (building, kitchen) = (Game(:chip_pan).building, Place.kitchen(Flat { floor: 2, side: :east }))
-  by_stairs = changes(building, :lay_hose(kitchen, :stairs))
+  (game, kitchen) = (Game(:chip_pan), Place.kitchen(Flat { floor: 2, side: :east }))
+  by_stairs = changes(game, :lay_hose(kitchen, :stairs))
   expect points_at(by_stairs, :stair(3)) > 20 and points_at(by_stairs, :stair(1)) < 10
-  expect changes(building, :lay_hose(kitchen, :escape)).all(change => change.place is not :stair(_))
+  expect changes(game, :lay_hose(kitchen, :escape)).all(change => change.place is not :stair(_))
 }
 
 test "the hatch is forecast to clear the top of a smoky stair, and to do nothing for a clear one" {
-  expect points_at(changes(Game(:wedged_door).building, :open(:hatch)), :stair(6)) < -30
-  expect changes(Game(:chip_pan).building, :open(:hatch))
-    .all(change => change.place is not :stair(_))
+  expect points_at(changes(Game(:wedged_door), :open(:hatch)), :stair(6)) < -30
+  expect changes(Game(:chip_pan), :open(:hatch)).all(change => change.place is not :stair(_))
 }
 
 test "a hose that stops outside the fire is forecast to let smoke by the door that its jet needs" {
   hall = Place.hall(Call.chip_pan.origin)
   var game = Game(:chip_pan)
-  found = changes(game.building, :lay_hose(hall, :stairs))
+  found = changes(game, :lay_hose(hall, :stairs))
   expect points_at(found, hall) > 20 and points_at(found, :stair(3)) > 20
 
   // That's what happens, and a hose that stops a room short of there does no such thing.
-  expect changes(game.building, :lay_hose(:stair(2), :stairs)).is_empty()
+  expect changes(game, :lay_hose(:stair(2), :stairs)).is_empty()
   _ = game.give(:lay_hose(hall, :stairs))
   while game.crew.members[0].aim is none and not game.is_over() { game.tick() }
   for _ in 0..clock.seconds(seconds_ahead) { game.tick() }
@@ -44,8 +43,9 @@ pub fn spraying_from_hall(call: Call) -> Game {
 
 test "while the jet holds a door, opening that changes nothing, and taking up the hose shuts it" {
   (game, home) = (spraying_from_hall(:chip_pan), Call.chip_pan.origin)
-  expect changes(game.building, :open(:flat_door(home))) == []
-  expect points_at(changes(game.building, :take_up_hose), :stair(3)) < -20
+  expect changes(game, :open(:flat_door(home))) == []
+  expect changes(game, :lay_hose(:hall(home), :stairs)) == []
+  expect points_at(changes(game, :take_up_hose), :stair(3)) < -20
 }
 
 type Door = Opening where it.is_door()
@@ -57,8 +57,8 @@ test "the forecast for any door is the same whether the jet or a wedge keeps the
   game = spraying_from_hall(call)
   jet_door = Opening.flat_door(call.origin)
   order = if game.building.doors.leaf(door) == :shut { Order.open(door) } else { Order.shut(door) }
-  expected = if door == jet_door { [] } else { changes(wedged(game, jet_door).building, order) }
-  expect changes(game.building, order) == expected
+  expected = if door == jet_door { [] } else { changes(wedged(game, jet_door), order) }
+  expect changes(game, order) == expected
 }
 
 test "a hose that ends in a burning room is forecast to leave the door beyond it shut" {
