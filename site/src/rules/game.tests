@@ -161,6 +161,22 @@ test "a jet from the hall holds the flat's door open, which lets smoke by until 
   expect not game.building.doors.is_open(:flat_door(home))
 }
 
+test "a door that the jet is holding isn't called in as shut, and shuts once the water's off" {
+  home = Call.wedged_door.origin
+  var game = Game(:wedged_door)
+  _ = game.give(:lay_hose(:hall(home), :stairs), number: 0)
+  while game.crew.members[0].aim is none and not game.is_over() { game.tick() }
+  _ = game.give(:shut(:flat_door(home)), number: 1)
+  play_for(edit game, 6)
+  expect game.building.doors.is_open(:flat_door(home))
+  expect game.radio.filter(message => message.speaker == "Novak").map(message => message.text)
+    == ["The 1W front door will shut once it's clear."]
+
+  game.cancel(:lay_hose(:hall(home), :stairs))
+  play_for(edit game, 1)
+  expect not game.building.doors.is_open(:flat_door(home))
+}
+
 test "of three who race to fetch one family, the first takes them all and the others say so" {
   game = played(:chip_pan, [
     [:guide(:pia, :stairs)],

@@ -1,5 +1,6 @@
 import ./calls { Call }
 import ./clock
+import ./forecast { spraying_from_hall }
 import ./game { doused, time_limit }
 import ./house { Flat }
 import ./people { Person }
@@ -73,6 +74,18 @@ test "a door says how it stands, and offers only what can be done to it" {
 
   for _ in 0..clock.seconds(60) { game.tick() }
   expect state_of(game, shut) == "Burnt through" and described(game, shut).is_empty()
+}
+
+test "a door that the jet or a passer-by is holding isn't said to be shut" {
+  door = Target.opening(:flat_door(Call.chip_pan.origin))
+  var game = spraying_from_hall(:chip_pan)
+  expect state_of(game, door) == "Held open by the jet"
+  expect described(game, door) == ["Keep it open: "]
+
+  game = Game(:chip_pan)
+  _ = game.give(:open(:hatch))
+  game.tick()
+  expect state_of(game, :opening(:street_door)) == "Open for a moment"
 }
 
 test "the engine, and a door that the hose is in, offer to take it up" {
