@@ -111,8 +111,7 @@ test "the order under the pointer is previewed in the picture, until the menu cl
   tab = open_tab("/")
   tab.click(role(:button, "2E kitchen"))
   tab.hover("Lay hose by the stairs")
-  expected =
-    forecast.changes(Game(:chip_pan), :lay_hose(:kitchen(Call.chip_pan.origin), :stairs))
+  expected = forecast.changes(Game(:chip_pan), :lay_hose(:kitchen(Call.chip_pan.origin), :stairs))
   expect tab.count(css(".change")) == expected.size and tab.count(css(".route")) == 1
   for change in expected.filter(change => change.points > 0) {
     expect tab.texts(css("#change-{change.place.index()}.worse")) == ["+{change.points}%"]

@@ -198,6 +198,11 @@ fn Firefighter.work_door(
   is_opening: Bool,
   edit building: Building,
 ) -> Progress {
+  // Nobody calls in that a door is shut while smoke can pass it.
+  claim if result == :done("The {names.of_opening(opening)} is shut.") {
+    not building.doors.is_open(opening)
+  }
+
   (first, second) = opening.ends()
   if @place() != first and @place() != second { return @head_for([first, second], edit building) }
   if not @work_for(if opening == :hatch { 20 } else { 5 }) { return :going }

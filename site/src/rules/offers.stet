@@ -21,6 +21,9 @@ pub fn Target.name(self) -> Text {
 
 // How it stands now, in a few words.
 pub fn state_of(game: Game, target: Target) -> Text {
+  // A door is called shut just when no smoke can pass it.
+  claim if target is :opening(door) { (result == "Shut") == not game.building.doors.is_open(door) }
+
   doors = game.building.doors
   match target {
     :opening(opening) if doors.leaf(opening) == :burnt => "Burnt through"
