@@ -17,10 +17,10 @@ It's written in Stet, whose pages are experimental. It has only been tried in Ch
 
 The page can only start a game, tick it, give an order and take one back. Those are `Game.new`, `Game.tick`, `Game.give` and `Game.cancel`, and the claims in game.stet are about them, for any orders in any sequence.
 
-The proofs are about calls that return. A resident's choice, and the search for a route, are also proved to end and never to panic. Elsewhere an index or a sum that isn't proved safe is checked at run time, as is that someone who sets off is standing at the start of their step. That those checks never fail is only tested. No proof covers the page's clock, menus, forecasts, radio or drawing, which are tested.
+The proofs are about calls that return. A resident's choice, and the search for a route, are also proved to end and never to panic. Elsewhere an index or a sum that isn't proved safe is checked at run time, as is that someone who sets off is standing at the start of their step. That those checks never fail is only tested. Apart from calling a door shut, no proof covers the page's clock, menus, forecasts, radio or drawing, which are tested.
 
 **Smoke moves only through openings.**
-- Proved: in each tick of a game, whatever anyone does in it, a room that isn't burning gains or loses just the smoke that passed through its openings, and each of those was open. A room whose openings are all shut has no smoke drift in or out. All that the fire has made is somewhere, indoors or out. Whoever is in a doorway has that door held open.
+- Proved: in each tick of a game, whatever anyone does in it, a room that isn't burning gains or loses just the smoke that passed through its openings, and each of those was open. A room whose openings are all shut has no smoke drift in or out. All that the fire has made is somewhere, indoors or out. Whoever is in a doorway has that door held open. A door's menu says "Shut" just when no smoke can pass it, and a firefighter only calls one in as shut then.
 - Only tested: that smoke does move, which way it goes and how fast, and how much a fire makes. That includes hot air rising, a propped door spoiling the stair above, and the hatch clearing it. So is that a door goes back to how it stood.
 
 **A hose has a fixed number of lengths, and holds open every door that it passes through.**

@@ -213,7 +213,11 @@ fn Firefighter.work_door(
     return :done("The {name} is open.")
   }
 
-  if building.doors.shut(opening) { return :done("The {name} is shut.") }
+  if building.doors.shut(opening) {
+    if building.doors.is_open(opening) { return :done("The {name} will shut once it's clear.") }
+    return :done("The {name} is shut.")
+  }
+
   reason = if building.doors.leaf(opening) == :burnt {
     "It's burnt through"
   } else {

@@ -26,9 +26,11 @@ pub fn state_of(game: Game, target: Target) -> Text {
 
   doors = game.building.doors
   match target {
+    :opening(opening) if not doors.is_open(opening) => "Shut"
     :opening(opening) if doors.leaf(opening) == :burnt => "Burnt through"
     :opening(opening) if doors.hose.passes(opening) => "Held open by the hose"
-    :opening(opening) => if doors.leaf(opening) == :open { "Open" } else { "Shut" }
+    :opening(opening) if game.crew.jet_door() == opening => "Held open by the jet"
+    :opening(opening) => if doors.leaf(opening) == :open { "Open" } else { "Open for a moment" }
     :place(:street) => "{doors.hose.spare} of {hose.lengths} lengths spare"
     :place(place) => match game.building.sight(place) {
       :flames => "Alight"
@@ -63,7 +65,10 @@ fn take_up() -> Offer {
 fn door_offers(game: Game, opening: Opening) -> List<Offer> {
   if game.building.doors.hose.passes(opening) { return [take_up()] }
   match game.building.doors.leaf(opening) {
-    :shut => [Offer { order: :open(opening), label: "Open it", note: "" }]
+    :shut => {
+      label = if game.building.doors.is_open(opening) { "Keep it open" } else { "Open it" }
+      [Offer { order: :open(opening), label, note: "" }]
+    }
     :open => [Offer { order: :shut(opening), label: "Shut it", note: "" }]
     :burnt => []
   }
