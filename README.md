@@ -28,10 +28,10 @@ The proofs are about calls that return. A resident's choice, and the search for 
 - Only tested: that a firefighter lays it where you said, that they do spray what's in reach, and that smoke comes by the jet's door.
 
 **Residents take the safest route they know, or shelter and signal from a window.**
-- Proved, of the choice: when a resident decides to leave, no route that they know is less risky, and the search is given every step that a person could take. One who shelters heads for their own bedroom, and knows of no way out that's as safe. Only someone who knows no way to either place stays put. Nobody chooses a route through a place that they last saw in flames. Thicker smoke always makes a step riskier.
+- Proved, of the choice: when a resident decides to leave, no route that they know is less risky, and the search is given every step that a person could take. One who shelters heads for their own bedroom by the safest route that they know, and knows of no way out that's as safe. Only someone who knows no way to either place stays put. Nobody chooses a route through a place that they last saw in flames. Thicker smoke always makes a step riskier.
 - Proved, of a whole tick: everyone who's awake, inside, not overcome, between steps and without a guide does as they choose, though one who's waiting may put that off until the next whole second. Nobody sets off in any other way without a guide. Nor do they set off alone into a room that's alight or into a neighbor's flat, and the frail take no stairs, ladder or window alone.
-- Proved, of what they know: looking about tells them the truth about where they stand, what's through each opening that's open, a fire next door or that it has gone out, and from a landing the whole stair. It tells them nothing else. One who hears a knock learns how every room stands. Everyone but the frail always knows the stairs, and any fire escape that they've set foot on. A fire escape is in flames just when the window is open and the bedroom's flame is past 0.3.
-- Only tested: that the plan lists the openings that nobody can walk through, how smoke is weighed against time and against waiting, who knows the fire escape at first, when they wake, who hears a knock, what they do to their doors and windows, and the signaling itself.
+- Proved, of what they know: looking about tells them the truth about where they stand, what's through each opening that's open, a fire next door or that it has gone out, and from a landing the whole stair. It tells them nothing else, and they remember it until they look again or are told. One who hears a knock learns how every room stands. Everyone but the frail always knows the stairs, and any fire escape that they've set foot on. A fire escape is in flames just when the window is open and the bedroom's flame is past 0.3.
+- Only tested: which places each opening joins, that the plan lists those that nobody can walk through, how smoke is weighed against time and against waiting, who knows the fire escape at first, when they wake, who hears a knock, what they do to their doors and windows, and the signaling itself.
 
 **Every resident is always accounted for.**
 - Proved: the roll always has the same sixteen people, each with unbroken tracks from their own bed to where they are. Tracks only grow, by the step that was under way. Whoever is out stays out, and comes to no more harm. Harm is never undone. The roll call's counts add up to sixteen, and someone counts as out just when their tracks end in the street.

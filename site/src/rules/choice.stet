@@ -40,6 +40,15 @@ pub fn choose(outlook: Outlook, here: Place, home: Flat) -> Choice {
     }
   }
 
+  // They go there by the safest route that they know, too.
+  claim if result is :shelter(route) {
+    every rival: Path {
+      if is_route(outlook, rival, here, :bedroom(home)) {
+        risk_along(outlook, route.steps) <= risk_along(outlook, rival.steps)
+      }
+    }
+  }
+
   // Only someone who knows no way to either place stays where they are.
   claim if result is :stay_put {
     every rival: Path {

@@ -41,6 +41,8 @@ pub type Resident {
       and (every step in @walker.tracks.steps { @outlook.knows_way_of(step) })
       and if @walker.stride is some(stride) { @outlook.knows_way_of(stride.step) }
   }
+  // Nobody forgets where they saw flames or smoke, until they look again or are told.
+  claim every method except [look_around, hear_knock] { @outlook.sights == old @outlook.sights }
 
 pub fn Resident.new(person: Person) -> Resident {
   ways: List<Way> = match person.habit {
