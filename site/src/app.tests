@@ -1,5 +1,5 @@
 import test_tabs { BrowserTab, css, open_tab, wait }
-import ./helpers { begin, time_shown }
+import ./helpers { begin, drawn_at, time_shown }
 import ./rules/clock
 import ./rules/game { Game }
 import ./rules/house { Flat, Opening, Place }
@@ -46,6 +46,17 @@ test "residents are drawn asleep, then walking, waving from a window or out in t
   expect tab.count(css(".resident")) == 16 and is_posed(tab, "yusuf", "sleeping")
 }
 
+test "residents are drawn where they are, and those who signal at their own window" {
+  set_time_limit(120s)
+  tab = begin("The chip pan")
+  wait(28100ms)
+
+  // Hana has just reached her kitchen, whose middle is at -216, and stands a little to one side.
+  expect drawn_at(tab, "resident-hana") == [-205, 512]
+  expect drawn_at(tab, "resident-okafor") == [430, 408]
+  expect drawn_at(tab, "resident-alvarez") == [-430, 616]
+}
+
 test "the clock waits for the call to be taken, and can be paused and hurried" {
   tab = open_tab("/")
   wait(5s)
@@ -73,6 +84,7 @@ test "starting over asks first, and the fire waits for the answer" {
   tab = begin("The wedged door")
   tab.click("Chen")
   wait(4100ms)
+  tab.click("Fast forward")
   tab.click("Start over")
   wait(5s)
   tab.click("Cancel")

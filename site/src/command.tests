@@ -1,5 +1,5 @@
 import test_tabs { BrowserTab, css, open_tab, role, wait }
-import ./helpers { begin, order, skip_to_end, time_shown }
+import ./helpers { begin, drawn_at, order, skip_to_end, time_shown }
 import ./rules/calls { Call }
 import ./rules/forecast
 import ./rules/game { Game }
@@ -40,6 +40,8 @@ test "the hose leaves the engine a length at a time, and its doors can't be orde
   wait(26s)
   expect tab.count(css(".coil")) == 3 and tab.count(css(".jet")) == 3
   expect tab.attribute(css("#hose"), "d") is some(line) and line.ends_with("L 216.0 616.0")
+  expect drawn_at(tab, "firefighter-0") == [202, 616]
+  expect tab.count(css("#door-{Opening.stair_door(Call.chip_pan.origin).index()}.open")) == 1
 
   tab.click(role(:button, "2E stair door"))
   expect tab.is_visible("Held open by the hose")
@@ -104,6 +106,11 @@ test "a name on the roll opens the orders for wherever they are" {
   tab.click("Otto: asleep, 1W bedroom")
   tab.click("Knock at 1W")
   expect orders_of(tab, 0) == ["Knock at 1W"]
+
+  tab.click("Resume")
+  wait(13100ms)
+  tab.click("Priya: on the move, 1E hall")
+  expect tab.texts(css(".heading strong")) == ["1E hall"]
 }
 
 test "the order under the pointer is previewed in the picture, until the menu closes" {

@@ -10,6 +10,15 @@ pub fn begin(call: Str) -> BrowserTab {
 
 pub fn time_shown(tab: BrowserTab) -> Text { tab.texts(css("[role=timer]")).join("") }
 
+// Where a figure's feet are in the picture, to the nearest unit.
+pub fn drawn_at(tab: BrowserTab, id: Str) -> List<Int> {
+  style = tab.attribute(css("#{id}"), "style") else panic("it has no style")
+  after = style.cut_text("translate:").1 else panic("it has no position")
+  after.cut(';').0.replace("px", "").words().list().map(word => {
+    word.to_float()?.round().to_int() else panic("its position isn't a number")
+  })
+}
+
 pub fn order(tab: BrowserTab, target: Str, label: Str) {
   tab.click(role(:button, target))
   tab.click(label)
@@ -21,8 +30,7 @@ pub fn skip_to_end(tab: BrowserTab) {
 }
 
 // Gives the orders that win the first call, and skips to its end.
-pub fn win_the_chip_pan() -> BrowserTab {
-  tab = begin("The chip pan")
+pub fn win_the_chip_pan(tab: BrowserTab) {
   tab.click("Pause")
   tab.click("Ruiz")
   order(tab, "2E kitchen", "Lay hose by the stairs")
@@ -36,5 +44,4 @@ pub fn win_the_chip_pan() -> BrowserTab {
   order(tab, "2W bedroom", "Guide Mrs. Alvarez by the fire escape")
   order(tab, "1W bedroom", "Guide Otto by the fire escape")
   skip_to_end(tab)
-  tab
 }

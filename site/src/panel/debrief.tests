@@ -1,12 +1,15 @@
-import test_tabs { css, wait }
+import test_tabs { css, open_tab, wait }
 import ../helpers { begin, skip_to_end, win_the_chip_pan }
+import ../rules/game { played }
 import ../rules/house { Place }
 
 with test_tabs
 
 test "a call that's won shows three stars, everyone out, and the one room that was lost" {
   set_time_limit(120s)
-  tab = win_the_chip_pan()
+  tab = begin("The chip pan")
+  tab.store(:local, "records", `{"stars":{"chip_pan":1}}`)
+  win_the_chip_pan(tab)
   expect tab.is_visible("A textbook job") and tab.count(css(".goals .earned")) == 3
   expect tab.texts(css(".goals b")) == ["16 of 16 out", "0 hurt", "35 of 36 saved"]
   expect tab.count(css(".mark.saved")) == 35 and tab.count(css(".resident.out")) == 16
@@ -32,6 +35,23 @@ test "a call that's left to burn accounts for those who are still inside" {
   expect cells.size == 16 * 3
   expect cells[..6]
     == ["Greta", "Stairs", "1:08", "Yusuf", "Still in the 6W bedroom never woke", "–"]
+}
+
+test "someone who's overcome is drawn fallen, and flames at a window bar its fire escape" {
+  tab = begin("The wedged door")
+  expect tab.count(css(".fallen")) == 0 and tab.count(css(".tongue")) == 5
+  skip_to_end(tab)
+  expect tab.count(css("#resident-otto.fallen")) == 1
+
+  // Each room that's alight has five tongues, and the others are outside.
+  building = played(:wedged_door, []).building
+  barred = house.flats.count(flat => building.sight(:balcony(flat)) is :flames)
+  expect barred > 0 and tab.count(css(".tongue")) == 5 * building.fire.rooms_alight().size + barred
+}
+
+test "no star is shown as earned before the call" {
+  tab = open_tab("/")
+  expect tab.count(css(".goals .star")) == 3 and tab.count(css(".goals .earned")) == 0
 }
 
 test "each path runs from a bed to the pavement, and a name picks its path out" {

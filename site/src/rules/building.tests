@@ -33,6 +33,16 @@ test "the roof hatch clears most of it" {
   expect smoke.amount(:sky) > 3 * roomful
 }
 
+test "a new fire fills a tenth of its room in a tick, and a room that catches starts small" {
+  var building = after(0, [:bedroom_door(flat)])
+  building.tick()
+
+  // Its flame of 0.3 gives 0.65 of a full fire's 0.8 roomfuls a second, for a fifth of a second.
+  expect (building.smoke.made - 104_000).abs() <= 1
+  while not building.fire.is_alight(:bedroom(flat)) { building.tick() }
+  expect building.fire.flame(:bedroom(flat)) == 0.12
+}
+
 test "a fire that's given air burns harder" {
   expect after(45, hose_doors).fire.flame(:kitchen(flat))
     > 1.5 * after(45, []).fire.flame(:kitchen(flat))
