@@ -13,6 +13,14 @@ There are three calls. Each has a star for getting everyone out, one for letting
 
 It's written in Stet, whose pages are experimental. It has only been tried in Chromium. It's a toy, and no guide to what to do in a real fire.
 
+## Open questions for the owner
+
+The claims allow each of these, and the brief doesn't settle them.
+
+1. **Should flames drive someone out of a window?** One who knows only the stairs goes on signaling from a bedroom that's alight, though its fire escape is just outside. Walter does, if the first call is left to burn. They could instead take to the fire escape once their room catches, which would make knocking matter less.
+2. **Should someone who's stranded away from home signal?** The frail, left by a guide on another floor or on a fire escape, wait where they are, even in flames or beside a neighbor's window. The roll call shows them, but they don't wave and the driver doesn't call them in. They could instead shelter at the nearest window.
+3. **May someone on a fire escape climb in at a neighbor's window?** They can't, so with flames below them and no way home they wait there for a guide.
+
 ## The rules, and how they're checked
 
 The page can only start a game, tick it, give an order and take one back. Those are `Game.new`, `Game.tick`, `Game.give` and `Game.cancel`, and the claims in game.stet are about them, for any orders in any sequence.
@@ -21,7 +29,7 @@ The proofs are about calls that return. A resident's choice, and the search for 
 
 **Smoke moves only through openings.**
 - Proved: in each tick of a game, whatever anyone does in it, a room that isn't burning gains or loses just the smoke that passed through its openings, and each of those was open. A room whose openings are all shut has no smoke drift in or out. All that the fire has made is somewhere, indoors or out. Whoever is in a doorway has that door held open. A door's menu says "Shut" just when no smoke can pass it, and a firefighter only calls one in as shut then.
-- Only tested: that smoke does move, which way it goes and how fast, and how much a fire makes. That includes hot air rising, a propped door spoiling the stair above, and the hatch clearing it. So is that a door goes back to how it stood.
+- Only tested: that smoke does move, which way it goes and roughly how fast, and how much a fire makes. That includes hot air rising, a propped door spoiling the stair above, and the hatch clearing it. So is that a door goes back to how it stood.
 
 **A hose has a fixed number of lengths, and holds open every door that it passes through.**
 - Proved: the hose is one unbroken line from the street, and its laid and spare lengths always come to seven. Every door on that line is open, and shutting one is refused. In a tick it changes by one length at most, at its nozzle, and a firefighter who stands there sets off along that length. A room is only put out by a firefighter at the nozzle, who's in that room, or next to it with the door between them held open.
@@ -35,7 +43,7 @@ The proofs are about calls that return. A resident's choice, and the search for 
 
 **Every resident is always accounted for.**
 - Proved: the roll always has the same sixteen people, each with unbroken tracks from their own bed to where they are. Tracks only grow, by the step that was under way. Whoever is out stays out, and comes to no more harm. Harm is never undone. The roll call's counts add up to sixteen, and someone counts as out just when their tracks end in the street.
-- Proved: whoever follows a guide is beside one of the three firefighters, step for step. Someone who's overcome finishes the step that they're on, and after that only moves when a guide carries them. A guide carries the frail too. Unless their order is taken back, they leave their party only in the street, or where every way out leads into flames.
+- Proved: whoever follows a guide is beside one of the three firefighters, step for step. Someone who's overcome finishes the step that they're on, and after that only moves when a guide carries them. A guide carries the frail too. A guide who has a party only calls that order finished, or gives it up, in the street or where every way out leads into flames.
 - Only tested: how fast smoke does harm, that a guide finds people and gets them out, and that the picture, the roll call and the final table show all this.
 
 **Orders and stars.**
@@ -50,7 +58,7 @@ The proofs are about calls that return. A resident's choice, and the search for 
 - Residents know only what they've seen or been told. A knock wakes a flat, tells it how the whole house stands, and points out the fire escape. They can't enter someone else's flat without a guide.
 - The west fire escape serves every floor, and the east one stops at the third.
 - Nobody dies. Smoke hurts people and then overcomes them, and after that they have to be carried.
-- Someone who's led onto a fire escape knows it from then on, and goes on alone if their guide is called away. The frail never do.
+- Someone who's led onto a fire escape knows it from then on, and can go on alone if their guide is called away. The frail can't.
 - A guide is sent for one household, and takes along anyone else who's met on the way. A household that's left to itself stays together.
 - A guide takes the way that was ordered wherever they can. While flames bar it, they take the safest that's left, which may go back in at a window.
 - A menu says that someone is cut off when none of the crew could get to them, or no way leads out from there but through flames.

@@ -142,7 +142,7 @@ pub fn Firefighter.tick(edit self, edit building: Building, edit roll: Roll) -> 
     @walker.has_way_open(building.doors)
   }
 
-  // A guide leaves their party only in the street, or where every way out is through flames.
+  // A guide with a party ends that order only in the street, or where all ways out are in flames.
   claim if (old self).is_guiding(old roll) and result is not none {
     @place() == :street or orders.is_cut_off(building, @place())
   }
