@@ -66,6 +66,22 @@ test "an order can be given with the keys alone" {
   expect tab.count(css(".coil")) == 6 and tab.is_focused(role(:button, "2E kitchen"))
 }
 
+fn is_focus_in_view(tab: BrowserTab) -> Bool {
+  (box, stage) = (tab.bounding_box(css(".target:focus")), tab.bounding_box(css(".stage")))
+  stage.x < box.x + box.width / 2.0 < stage.x + stage.width
+    and stage.y < box.y + box.height / 2.0 < stage.y + stage.height
+}
+
+test "zoomed in, the picture follows the arrows to the top floor" {
+  set_time_limit(120s)
+  tab = open_tab("/")
+  tab.press_in("Zoom in", "enter")
+  tab.focus(role(:button, "Floor 3 landing"))
+  for _ in 0..3 { tab.press("up") }
+  wait(1s)
+  expect tab.is_focused(role(:button, "Floor 6 landing")) and is_focus_in_view(tab)
+}
+
 fn orders_of(tab: BrowserTab, number: Int) -> List<Text> {
   tab.texts(css("#member-{number} li span"))
 }
