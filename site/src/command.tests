@@ -1,4 +1,4 @@
-import test_tabs { BrowserTab, css, open_tab, role, wait }
+import test_tabs { BrowserTab, becomes_true, css, open_tab, role, wait }
 import ./helpers { begin, drawn_at, order, skip_to_end, time_shown }
 import ./rules/calls { Call }
 import ./rules/forecast
@@ -80,6 +80,21 @@ test "zoomed in, the picture follows the arrows to the top floor" {
   for _ in 0..3 { tab.press("up") }
   wait(1s)
   expect tab.is_focused(role(:button, "Floor 6 landing")) and is_focus_in_view(tab)
+}
+
+test "zoomed right in, the focus stays in view all round the house, in any shape of window" {
+  set_time_limit(120s)
+  (width, height) = each((1280, 800), (800, 360), (900, 1400))
+  tab = open_tab("/")
+  tab.resize(width, height)
+  for _ in 0..2 { tab.press_in("Zoom in", "enter") }
+  tab.focus(role(:button, "Floor 1 landing"))
+  for (key, times) in [("left", 8), ("up", 6), ("right", 15), ("down", 7)] {
+    for _ in 0..times {
+      tab.press(key)
+      expect becomes_true(1s, () => is_focus_in_view(tab))
+    }
+  }
 }
 
 fn orders_of(tab: BrowserTab, number: Int) -> List<Text> {
