@@ -1,5 +1,6 @@
+import browser
 import icons { Icon }
-import extra/zoomable { Zoomable }
+import extra/zoomable { Zoom, Zoomable }
 import widgets/dialog
 import widgets/tooltips
 import ./command
@@ -13,6 +14,7 @@ import ./panel/order_menu { OrderMenu }
 import ./panel/radio { Radio }
 import ./panel/roll_call { RollCall }
 import ./picture/aftermath
+import ./picture/layout { Point }
 import ./picture/pins { Pins }
 import ./picture/preview { Preview }
 import ./picture/scene { Scene }
@@ -65,8 +67,19 @@ view Masthead() {
 }
 
 view Stage() {
-  <div class="stage">
-    <Zoomable label="The house" fills={true} most={3.0}>
+  var zoom = Zoom()
+
+  // Zoomed in, this keeps the keyboard's focus in view. The picture stops at its edges.
+  fn look_at(point: Point) {
+    stage = document.get_element_by_id("stage") else panic("the stage is always drawn")
+    frame = stage.get_bounding_client_rect()
+    middle = point.share_of_frame(frame.width, frame.height)
+    (low, high) = (0.5 / @zoom.scale, 1.0 - 0.5 / @zoom.scale)
+    @zoom = Zoom(scale: @zoom.scale, x: middle.x.clamp(low, high), y: middle.y.clamp(low, high))
+  }
+
+  <div id="stage" class="stage">
+    <Zoomable label="The house" zoom={edit @zoom} fills={true} most={3.0}>
       <Scene game={replay.shown}>
         view behind_people() {
           if session.phase == :over {
@@ -77,7 +90,11 @@ view Stage() {
         if session.phase != :over {
           <Preview changes={command.changes} route={command.route}/>
           <Pins game={session.game}/>
-          <Targets chosen={command.target} on.choose={command.point_at(value)}/>
+          <Targets
+            chosen={command.target}
+            on.choose={command.point_at(value)}
+            on.move={look_at(value)}
+          />
         }
       </Scene>
     </Zoomable>

@@ -72,6 +72,16 @@ fn is_focus_in_view(tab: BrowserTab) -> Bool {
     and stage.y < box.y + box.height / 2.0 < stage.y + stage.height
 }
 
+test "when all of the picture shows, the arrows don't move it" {
+  set_time_limit(120s)
+  tab = open_tab("/")
+  before = tab.bounding_box(role(:button, "2E kitchen"))
+  tab.focus(role(:button, "Floor 1 landing"))
+  for key in ["up", "up", "left"] { tab.press(key) }
+  wait(1s)
+  expect tab.bounding_box(role(:button, "2E kitchen")) == before
+}
+
 test "zoomed in, the picture follows the arrows to the top floor" {
   set_time_limit(120s)
   tab = open_tab("/")

@@ -2,7 +2,11 @@
 // house is the east side in a mirror.
 import ../rules/house { Flat, Opening, Place, Side }
 
-pub const view_box = "-570 0 1140 860"
+const view_width = 1140.0
+const view_height = 860.0
+
+pub const view_box =
+  "{(-view_width / 2.0).to_fixed(0)} 0 {view_width.to_fixed(0)} {view_height.to_fixed(0)}"
 
 pub const storey = 104.0
 pub const room_height = 96.0
@@ -36,6 +40,13 @@ pub fn Box.around(middle: Point, width: F64, height: F64) -> Box {
 pub fn Box.middle(self) -> Point { Point(@left + @width / 2.0, @top + @height / 2.0) }
 
 pub fn Box.foot(self) -> Point { Point(@left + @width / 2.0, @top + @height) }
+
+// How far across and down a frame a point is drawn, from 0 to 1. The view box is fitted into the
+// middle of the frame.
+pub fn Point.share_of_frame(self, width: F64, height: F64) -> Point {
+  scale = min(width / view_width, height / view_height)
+  Point(0.5 + @x * scale / width, 0.5 + (@y - view_height / 2.0) * scale / height)
+}
 
 pub fn floor_y(floor: Int) -> F64 { first_floor_y - storey * F64(floor - 1) }
 

@@ -51,13 +51,16 @@ fn neighbor(from: Target, direction: Point) -> Target? {
   best?.1
 }
 
-// They're one stop for the Tab key, and the arrows move among them.
-pub view Targets(chosen: Target?, on.choose: Target) {
+// They're one stop for the Tab key, and the arrows move among them. `on.move` says where to.
+pub view Targets(chosen: Target?, on.choose: Target, on.move: Point) {
   var current = Target.place(:stair(1))
 
   fn press(event: KeyEvent) {
     if direction_of(event.key) is some(direction) {
-      if neighbor(@current, direction) is some(next) { Window.focus("target-{number_of(next)}") }
+      if neighbor(@current, direction) is some(next) {
+        Window.focus("target-{number_of(next)}")
+        on.move(box_of(next).middle())
+      }
     } else if event.key is "Enter" | " " {
       on.choose(@current)
     } else {
