@@ -131,7 +131,11 @@ pub fn Game.tick(edit self) {
   }
 
   prove @roll.has_ways_open(@building.doors)
+  spec led = @roll
   @roll.act(edit @building, @ticks)
+  prove every i, resident in @roll.residents {
+    resident.activity is not :following(_) or identical(resident, led.residents[i])
+  }
 
   for text in lookout.news(before, lookout.glance(@building, @roll)) {
     @radio.push(Message { at: @ticks, speaker: "Driver", text, is_alarm: true })
