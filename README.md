@@ -13,14 +13,6 @@ There are three calls. Each has a star for getting everyone out, one for letting
 
 It's written in Stet, whose pages are experimental. It has only been tried in Chromium. It's a toy, and no guide to what to do in a real fire.
 
-## Open questions for the owner
-
-The claims allow each of these, and the brief doesn't settle them.
-
-1. **Should flames drive someone out of a window?** One who knows only the stairs goes on signaling from a bedroom that's alight, though its fire escape is just outside. Walter does, if the first call is left to burn. They could instead take to the fire escape once their room catches, which would make knocking matter less.
-2. **Should someone who's stranded away from home signal?** The frail, left by a guide on another floor or on a fire escape, wait where they are, even in flames or beside a neighbor's window. The roll call shows them, but they don't wave and the driver doesn't call them in. They could instead shelter at the nearest window.
-3. **May someone on a fire escape climb in at a neighbor's window?** They can't, so with flames below them and no way home they wait there for a guide.
-
 ## The rules, and how they're checked
 
 The page can only start a game, tick it, give an order and take one back. Those are `Game.new`, `Game.tick`, `Game.give` and `Game.cancel`, and the claims in game.stet are about them, for any orders in any sequence.
@@ -40,6 +32,15 @@ The proofs are about calls that return. A resident's choice, and the search for 
 - Proved, of a whole tick: everyone who's awake, inside, not overcome, between steps and without a guide does as they choose, though one who's waiting may put that off until the next whole second. Nobody sets off in any other way without a guide. Nor do they set off alone into a room that's alight or into a neighbor's flat, and the frail take no stairs, ladder or window alone.
 - Proved, of what they know: looking about tells them the truth about where they stand, what's through each opening that's open, a fire next door or that it has gone out, and from a landing the whole stair. It tells them nothing else, and they remember it until they look again or are told. One who hears a knock learns how every room stands. Everyone but the frail always knows the stairs, and any fire escape that they've set foot on. A fire escape is in flames just when the window is open and the bedroom's flame is past 0.3.
 - Only tested: which places each opening joins, that the plan lists those that nobody can walk through, how smoke is weighed against time and against waiting, who knows the fire escape at first, when they wake, who hears a knock, what they do to their doors and windows, and the signaling itself.
+
+**Flames drive people to the fire escape.** Anyone but the frail who is in a bedroom while it's alight knows the fire escape for the rest of the call, and then chooses as ever. They learn nothing else by it. Neither smoke nor flames in the next room teach them, so a knock still matters. Whoever has no fire escape outside, or knows of flames anywhere on the way down it, and knows no other way out, goes on signaling.
+- Must hold: nobody who can climb stays more than a second in a burning bedroom, on their feet and unguided, when they could set off down a fire escape that they don't know to be in flames.
+
+**Whoever is stranded calls for help.** That's anyone who's awake, not out, not overcome, between steps and without a guide, and who stays put because they know no way to the street or to their own bedroom. Nobody climbs in at a neighbor's window alone, so that includes someone on a fire escape with flames below and no way home.
+- They wave where they stand, until a guide takes them, they're overcome, or they learn of a way and take it. Calling opens and shuts nothing, and doesn't ease the smoke.
+- The driver calls it in as an alarm within a second, and again only if they stop and are stranded anew. Those who begin at the same moment in the same place share one message.
+- The roll call counts them as "waiting for help". If they're still calling at the end, the final table says "calling for help".
+- Must hold: everyone who's awake, not out, not overcome and unguided is, within a second, on the move, signaling from their own window, or calling for help where they stand.
 
 **Every resident is always accounted for.**
 - Proved: the roll always has the same sixteen people, each with unbroken tracks from their own bed to where they are. Tracks only grow, by the step that was under way. Whoever is out stays out, and comes to no more harm. Harm is never undone. The roll call's counts add up to sixteen, and someone counts as out just when their tracks end in the street.
