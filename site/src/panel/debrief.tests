@@ -37,11 +37,20 @@ test "a call that's left to burn accounts for those who are still inside" {
     == ["Greta", "Stairs", "1:08", "Yusuf", "Still in the 6W bedroom never woke", "–"]
 }
 
-test "someone who's overcome is drawn fallen, and flames at a window bar its fire escape" {
-  tab = begin("The wedged door")
-  expect tab.count(css(".fallen")) == 0 and tab.count(css(".tongue")) == 5
+test "someone who's overcome is drawn fallen" {
+  tab = begin("Above the ladders")
+  expect tab.count(css(".fallen")) == 0
   skip_to_end(tab)
-  expect tab.count(css("#resident-otto.fallen")) == 1
+  expect tab.count(css("#resident-okafor.fallen")) == 1
+}
+
+test "flames at a window bar its fire escape, after Otto has gone down it" {
+  tab = begin("The wedged door")
+  expect tab.count(css(".tongue")) == 5
+  skip_to_end(tab)
+  expect tab.count(css(".fallen")) == 0 and tab.count(css("#resident-otto.out")) == 1
+  expect tab.texts(css("tbody td"))[15 * 3..] == ["Otto", "West fire escape hurt", "1:01"]
+  expect tab.texts(css(".goals b"))[0] == "3 of 16 out" and tab.count(css(".goals .earned")) == 0
 
   // Each room that's alight has five tongues, and the others are outside.
   building = played(:wedged_door, []).building

@@ -1,6 +1,6 @@
 import ./house { Flat, Opening, Side }
 import ./outlook
-import ./people
+import ./people { Person }
 
 fn flat(floor: house.Floor, side: Side) -> Flat { Flat { floor, side } }
 
@@ -255,6 +255,13 @@ pub fn wedged(take game: Game, door: Opening) -> Game {
   game
 }
 
+// The same game, with someone overcome in their bed at once.
+pub fn with_overcome(take game: Game, person: Person) -> Game {
+  burning = Building(:bedroom(person.flat()))
+  while not game.roll.of(person).is_overcome() { game.roll.tick(burning, 0) }
+  game
+}
+
 test "a call goes on while anyone is inside, and nothing moves once it's over" {
   expect not doused(Game(:chip_pan)).is_over()
   ended = played(:chip_pan, [])
@@ -272,4 +279,53 @@ test "someone who knew only the stairs, and is left on a fire escape, climbs on 
   // She's on the first of five ladders. That takes 6 s at her guide's pace, and the rest 5 s each.
   play_for(edit game, 27)
   expect game.roll.of(:lena).place() == :street
+}
+
+pub fn play_until(edit game: Game, second: Int) {
+  for _ in game.ticks..clock.seconds(second) { game.tick() }
+}
+
+// What the driver has said of someone, and when.
+fn said_of(game: Game, person: Person) -> List<Text> {
+  game.radio
+    .filter(message => message.speaker == "Driver" and message.text.contains(person.title))
+    .map(message => "{clock.shown(message.at)} {message.text}")
+}
+
+fn time_of(game: Game, text: Str) -> Text? {
+  clock.shown((try game.radio.first_where(message => message.text == text)).at)
+}
+
+test "Otto signals through the smoke, and takes the fire escape once his bedroom catches" {
+  home = Person.otto.flat()
+  var game = Game(:wedged_door)
+  play_until(edit game, 51)
+  expect game.roll.of(:otto).activity == :sheltering
+  play_until(edit game, 52)
+  expect time_of(game, "The fire has reached the 1W bedroom.") == "0:51"
+  expect game.roll.of(:otto).walker.stride?.step == Opening.window(home).onward()
+
+  play_until(edit game, 180)
+  otto = game.roll.of(:otto)
+  expect otto.out_at == clock.seconds(61) and otto.is_hurt() and not otto.is_overcome()
+  expect said_of(game, :otto) == ["0:25 Otto is signaling from a window."]
+  expect game.roll.count(:out) == 3
+}
+
+test "Mrs. Alvarez is frail, and goes on signaling from a burning bedroom" {
+  game = played(:wedged_door, [])
+  expect time_of(game, "The fire has reached the 2W bedroom.") == "2:56"
+  expect game.roll.of(:alvarez).activity == :sheltering
+  expect said_of(game, :alvarez).map(line => Text(line[5..]))
+    == ["Mrs. Alvarez is signaling from a window."]
+}
+
+test "Mr. Okafor signals until he's overcome in his burning bedroom" {
+  game = played(:high_up, [])
+  expect time_of(game, "The fire has reached the 4E bedroom.") == "1:17"
+  expect game.roll.of(:okafor).walker.tracks.steps.is_empty()
+  expect said_of(game, :okafor) == [
+    "0:14 Mr. Okafor is signaling from a window.",
+    "1:27 Mr. Okafor is overcome, and must be carried.",
+  ]
 }

@@ -1,7 +1,7 @@
 import ./calls { Call }
 import ./clock
 import ./forecast { spraying_from_hall }
-import ./game { doused, time_limit }
+import ./game { doused, time_limit, with_overcome }
 import ./house { Flat }
 import ./people { Person }
 
@@ -140,8 +140,7 @@ test "of two households in one flat, the one in the room that's pointed at comes
 }
 
 test "someone who's overcome is offered a guide and no knock, and a fire escape no hose" {
-  var game = Game(:wedged_door)
-  while not game.roll.of(:otto).is_overcome() and not game.is_over() { game.tick() }
+  game = with_overcome(Game(:wedged_door), :otto)
   offered = for_target(game, :place(:balcony(Person.otto.flat()))).map(offer => offer.order)
   expect offered == [Order.guide(:otto, :stairs), Order.guide(:otto, :escape)]
 }

@@ -133,7 +133,8 @@ pub fn Resident.follow(edit self, step: Step, duration: Size) {
 
 pub fn Resident.let_go(edit self) { @activity = :waiting }
 
-// The part of a tick that isn't up to them: a step goes on, and they breathe.
+// The part of a tick that isn't up to them: a step goes on, and they breathe. A burning bedroom
+// makes them think of the fire escape, even in the middle of a step or behind a guide.
 pub fn Resident.tick(edit self, building: Building, now: Int) {
   claim @person == old @person
   claim if (old self).is_out() {
@@ -150,6 +151,7 @@ pub fn Resident.tick(edit self, building: Building, now: Int) {
   if @walker.place() == :street { @out_at = now }
   @dose += @breath(building)
   if @is_woken(building, now) { @wake() }
+  if @place() is :bedroom(_) and building.fire.is_alight(@place()) { @learn_of_escape() }
 }
 
 fn Resident.breath(self, building: Building) -> Int {

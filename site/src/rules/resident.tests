@@ -1,4 +1,5 @@
 import ./house { Flat, Opening }
+import ./routes
 
 const east_2 = Flat { floor: 2, side: :east }
 
@@ -205,4 +206,85 @@ test "a window that someone climbs out of is left open" {
   var dev = Resident(:dev), building = Building(:kitchen(east_2))
   live_through(edit dev, edit building, 20)
   expect dev.is_out() and building.doors.leaf(:window(east_2)) == :open
+}
+
+fn has_learned_escape(resident: Resident) -> Bool { resident.outlook.ways.has(:escape) }
+
+test "a burning bedroom teaches all but the frail the fire escape, and nothing else" {
+  for person in Person.all {
+    before = Resident(person)
+    after = a_tick_later(before, Building(:bedroom(person.flat())))
+    expect has_learned_escape(after) == (person.habit != :frail)
+    expect after.outlook.sights == before.outlook.sights
+    expect a_tick_later(after, Building(:kitchen(east_2))).outlook == after.outlook
+  }
+}
+
+test "thick smoke doesn't teach the fire escape, nor do flames next door or in a kitchen" {
+  home = Person.walter.flat()
+  var walter = Resident(:walter)
+  expect not has_learned_escape(a_tick_later(walter, walters_room_at(60)))
+  expect not has_learned_escape(a_tick_later(walter, Building(:kitchen(home))))
+
+  walter.follow(Opening.bedroom_door(home).onward().reversed(), 1)
+  walter.tick(Building(:kitchen(home)), 0)
+  expect walter.place() == :kitchen(home) and not has_learned_escape(walter)
+}
+
+test "a neighbor's bedroom teaches it too, even to someone who's being led out of it" {
+  (home, opposite) = (Person.greta.flat(), Person.yusuf.flat())
+  burning = Building(:bedroom(opposite))
+  across = routes.safest(Outlook { ways: [] }, :bedroom(home), :bedroom(opposite))
+    else panic("they share a landing")
+  var greta = Resident(:greta)
+  greta.join(0)
+  for step in across.steps {
+    greta.follow(step, 1)
+    greta.tick(Building(:kitchen(east_2)), 0)
+  }
+
+  greta.follow(Opening.bedroom_door(opposite).onward().reversed(), 10)
+  expect not has_learned_escape(greta) and has_learned_escape(a_tick_later(greta, burning))
+}
+
+// Their bedroom is alight, and they think that the stairs are cut off.
+fn cornered(person: Person) -> (Resident, Building) {
+  var resident = Resident(person)
+  resident.outlook.see(:hall(person.flat()), :flames)
+  (resident, Building(:bedroom(person.flat())))
+}
+
+fn after_five_seconds(take resident: Resident, take building: Building) -> Resident {
+  live_through(edit resident, edit building, 5)
+  resident
+}
+
+test "someone who's cornered by flames climbs out if there's a fire escape, or else signals" {
+  for person in Person.all {
+    (resident, building) = cornered(person)
+    later = after_five_seconds(resident, building)
+    if person is :greta | :tomas | :ines | :pia | :okafor | :alvarez {
+      expect later.activity == :sheltering and later.walker == resident.walker
+    } else {
+      expect later.activity == :leaving and later.place() == :balcony(person.flat())
+    }
+  }
+}
+
+test "someone who's cornered goes on signaling if they know of flames on the way down" {
+  (lena, building) = cornered(:lena)
+  var flaming = copy building
+  flaming.doors.open(:window(Person.lena.flat()))
+  expect after_five_seconds(lena, flaming).activity == :sheltering
+
+  var warned = copy lena
+  warned.outlook.see(:balcony(Person.yusuf.flat()), :flames)
+  expect after_five_seconds(warned, building).activity == :leaving
+  warned.outlook.see(:balcony(Person.otto.flat()), :flames)
+  expect after_five_seconds(warned, building).activity == :sheltering
+}
+
+test "someone whose bedroom is alight still takes the stairs if they seem safer" {
+  lena = lena_after_flames(1)
+  expect has_learned_escape(lena) and used(lena, :street_door)
 }

@@ -34,3 +34,7 @@ test "a fire that's put out one room too late earns no star for the house" {
   expect tally(doused(game), :house_saved) == "34 of 36 saved"
     and not is_met(doused(game), :house_saved)
 }
+
+test "someone who's driven out by flames is said to have come by the fire escape" {
+  expect story(played(:wedged_door, []), :otto) == "West fire escape: hurt"
+}
