@@ -95,7 +95,7 @@ pub fn Game.tick(edit self) {
   claim if not (old self).is_over() {
     every resident in @roll.residents {
       if resident.is_on_their_own() and resident.walker.is_standing() {
-        resident.activity is :sheltering | :waiting
+        resident.activity is :sheltering | :calling | :waiting
           and (@ticks % clock.ticks_a_second != 0 or resident.does_as_chosen())
       }
     }

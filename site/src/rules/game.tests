@@ -329,3 +329,68 @@ test "Mr. Okafor signals until he's overcome in his burning bedroom" {
     "1:27 Mr. Okafor is overcome, and must be carried.",
   ]
 }
+
+// Ruiz is given an order at one second of a call, and it's taken back at another.
+pub fn called_off(call: Call, order: Order, given: Int, canceled: Int) -> Game {
+  var game = Game(call)
+  play_until(edit game, given)
+  _ = game.give(order, number: 0)
+  play_until(edit game, canceled)
+  game.cancel(order)
+  game
+}
+
+test "Mr. Okafor calls from the landing that he's left on, until he's fetched again" {
+  var game = called_off(:chip_pan, :guide(:okafor, :stairs), 0, 28)
+  play_until(edit game, 30)
+  expect not game.roll.of(:okafor).is_calling()
+  play_until(edit game, 31)
+  expect game.roll.of(:okafor).is_calling()
+  play_until(edit game, 60)
+  expect game.roll.of(:okafor).is_calling() and game.roll.of(:okafor).place() == :stair(3)
+  expect roll.status_of(game.roll.of(:okafor)).label == "waiting for help"
+
+  _ = game.give(:guide(:okafor, :stairs), number: 0)
+  play_until(edit game, 61)
+  expect not game.roll.of(:okafor).is_calling()
+  play_until(edit game, 180)
+  expect game.roll.of(:okafor).out_at.map(clock.shown) == "1:16"
+}
+
+test "Mr. Okafor walks home from his own landing, and signals from there" {
+  var game = called_off(:chip_pan, :guide(:okafor, :stairs), 0, 24)
+  play_until(edit game, 180)
+  okafor = game.roll.of(:okafor)
+  expect okafor.activity == :sheltering and okafor.walker.tracks.places().has(:stair(4))
+  expect said_of(game, :okafor) == [
+    "0:14 Mr. Okafor is signaling from a window.",
+    "0:32 Mr. Okafor is signaling from a window.",
+  ]
+}
+
+test "Mrs. Alvarez calls from a neighbor's fire escape, and leaves the window shut" {
+  below = Person.otto.flat()
+  var game = called_off(:chip_pan, :guide(:alvarez, :escape), 0, 20)
+  for second in 27..=180 {
+    play_until(edit game, second)
+    expect game.roll.of(:alvarez).is_calling() and game.roll.of(:alvarez).place() == :balcony(below)
+    expect not game.building.doors.is_open(:window(below))
+  }
+}
+
+test "Greta calls from a fire escape with flames below, and doesn't climb in at an open window" {
+  beside = Person.alvarez.flat()
+  var game = called_off(:wedged_door, :guide(:greta, :escape), 5, 58)
+  play_until(edit game, 68)
+  expect game.roll.of(:greta).is_calling() and game.building.doors.is_open(:window(beside))
+  play_until(edit game, 180)
+  greta = game.roll.of(:greta)
+  expect greta.place() == :balcony(beside)
+    and not greta.walker.tracks.places().has(:bedroom(beside))
+}
+
+test "Lena goes on down the stairs alone, and never calls for help" {
+  var game = called_off(:chip_pan, :guide(:lena, :stairs), 0, 30)
+  play_until(edit game, 60)
+  expect game.roll.of(:lena).out_at.map(clock.shown) == "0:41" and said_of(game, :lena) == []
+}

@@ -14,7 +14,15 @@ const flame_dose = 160
 pub const hurt_dose = 3_500
 pub const overcoming_dose = 12_000
 
-pub type Activity = asleep | leaving | retreating | sheltering | waiting | following(guide: Int)
+// Whoever is waiting has just woken or been let go, and has yet to choose.
+pub type Activity =
+  | asleep
+  | leaving
+  | retreating
+  | sheltering
+  | calling
+  | waiting
+  | following(guide: Int)
 
 pub type Resident {
   pub readonly person: Person,
@@ -62,6 +70,9 @@ pub fn Resident.is_out(self) -> Bool { @place() == :street }
 pub fn Resident.is_hurt(self) -> Bool { @dose >= hurt_dose }
 
 pub fn Resident.is_overcome(self) -> Bool { @dose >= overcoming_dose }
+
+// Whoever is overcome keeps their last activity, but falls silent.
+pub fn Resident.is_calling(self) -> Bool { @activity == :calling and not @is_overcome() }
 
 pub fn Resident.is_following(self, guide: Int) -> Bool { @activity == :following(guide) }
 
@@ -171,7 +182,7 @@ fn Resident.is_woken(self, building: Building, now: Int) -> Bool {
 
 // They're awake, on their feet and still inside, and have no guide.
 pub spec fn Resident.is_on_their_own(self) -> Bool {
-  @activity is :leaving | :retreating | :sheltering | :waiting
+  @activity is :leaving | :retreating | :sheltering | :calling | :waiting
     and @dose < overcoming_dose
     and @walker.tracks.end() != :street
 }
@@ -185,7 +196,8 @@ pub fn Resident.is_free_to_act(self) -> Bool {
     and @activity is not (:asleep | :following(_))
 }
 
-// They've just set off along the route that they'd choose, or are signaling if that's home.
+// They've just set off along the route that they'd choose, or are signaling if that's home. With no
+// route, they're calling for help.
 pub spec fn Resident.does_as_chosen(self) -> Bool {
   is_allowed = if @walker.new_step() is some(step) {
     house.steps.has(step) and @outlook.allows(step)
@@ -199,7 +211,7 @@ pub spec fn Resident.does_as_chosen(self) -> Bool {
       @activity == :sheltering and @walker.is_standing() and @place() == :bedroom(@person.flat())
     }
     :shelter(route) => @activity == :retreating and @walker.has_just_begun(route)
-    :stay_put => @activity == :waiting and @walker.is_standing()
+    :stay_put => @activity == :calling and @walker.is_standing()
   }
 }
 
@@ -265,7 +277,7 @@ pub fn Resident.act(edit self, edit building: Building) {
     :leave(route) => @walk(route.steps[0], :leaving, edit building)
     :shelter(route) if route.steps.is_empty() => @shelter(edit building)
     :shelter(route) => @walk(route.steps[0], :retreating, edit building)
-    :stay_put => @activity = :waiting
+    :stay_put => @activity = :calling
   }
 }
 

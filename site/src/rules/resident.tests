@@ -232,17 +232,10 @@ test "thick smoke doesn't teach the fire escape, nor do flames next door or in a
 }
 
 test "a neighbor's bedroom teaches it too, even to someone who's being led out of it" {
-  (home, opposite) = (Person.greta.flat(), Person.yusuf.flat())
+  opposite = Person.yusuf.flat()
   burning = Building(:bedroom(opposite))
-  across = routes.safest(Outlook { ways: [] }, :bedroom(home), :bedroom(opposite))
-    else panic("they share a landing")
-  var greta = Resident(:greta)
+  var greta = left_at(:greta, :bedroom(opposite))
   greta.join(0)
-  for step in across.steps {
-    greta.follow(step, 1)
-    greta.tick(Building(:kitchen(east_2)), 0)
-  }
-
   greta.follow(Opening.bedroom_door(opposite).onward().reversed(), 10)
   expect not has_learned_escape(greta) and has_learned_escape(a_tick_later(greta, burning))
 }
@@ -287,4 +280,69 @@ test "someone who's cornered goes on signaling if they know of flames on the way
 test "someone whose bedroom is alight still takes the stairs if they seem safer" {
   lena = lena_after_flames(1)
   expect has_learned_escape(lena) and used(lena, :street_door)
+}
+
+// They've been led there from their bed, and let go.
+fn left_at(person: Person, place: Place) -> Resident {
+  var resident = Resident(person)
+  route = routes.safest(Outlook { ways: Way.all }, resident.place(), place)
+    else panic("nobody can be led there")
+  resident.join(0)
+  for step in route.steps {
+    resident.follow(step, 1)
+    resident.tick(Building(:kitchen(east_2)), 0)
+  }
+
+  resident.let_go()
+  resident
+}
+
+test "the frail call from a neighbor's floor or their own fire escape, and touch no door" {
+  home = Person.alvarez.flat()
+  place = each(Place.balcony(home), Place.stair(3), Place.bedroom(Person.hana.flat()))
+  var alvarez = left_at(:alvarez, place), building = Building(:kitchen(east_2))
+  building.doors.open(:bedroom_door(home))
+  doors = copy building.doors
+  expect not alvarez.is_calling()
+  alvarez.act(edit building)
+  expect alvarez.is_calling() and alvarez.walker == left_at(:alvarez, place).walker
+  expect building.doors == doors
+}
+
+test "calling doesn't ease the smoke, even with their own window open" {
+  var okafor = left_at(:okafor, :stair(3)), building = smoke_logged()
+  building.doors.open(:window(Person.okafor.flat()))
+  okafor.act(edit building)
+  thickness = building.smoke.thickness(:stair(3))
+  expect okafor.is_calling() and thickness > 20
+  expect a_tick_later(okafor, building).dose == thickness - 6
+}
+
+test "someone stops calling in the tick that they're overcome" {
+  hall = Place.hall(Person.walter.flat())
+  var okafor = left_at(:okafor, hall), building = Building(hall)
+  okafor.act(edit building)
+  for _ in 0..74 { okafor.tick(building, 0) }
+  expect okafor.is_calling()
+  okafor.tick(building, 0)
+  expect okafor.is_overcome() and not okafor.is_calling()
+}
+
+test "someone who's driven onto a fire escape calls if it's barred below, until it clears" {
+  (home, below) = (Person.hana.flat(), Person.alvarez.flat())
+  var hana = cornered(:hana).0, building = Building(:bedroom(below))
+  hana.tick(Building(:bedroom(home)), 0)
+  hana.look_around(Building(:bedroom(home)))
+  hana.act(edit building)
+  while not hana.walker.is_standing() { hana.tick(building, 0) }
+
+  // She sees the flames below, and remembers those behind her.
+  hana.outlook.see(:balcony(below), :flames)
+  hana.act(edit building)
+  expect hana.is_calling() and hana.place() == :balcony(home)
+
+  // The window below is shut when she looks again.
+  hana.look_around(building)
+  hana.act(edit building)
+  expect not hana.is_calling() and hana.walker.destination() == :balcony(below)
 }

@@ -69,6 +69,7 @@ pub fn remarks(resident: Resident) -> List<Text> {
   var found = List<Text>()
   if resident.activity == :asleep { found.push("never woke") }
   if resident.activity == :sheltering { found.push("at the window") }
+  if resident.is_calling() { found.push("calling for help") }
   if has_turned_back(steps) { found.push("turned back") }
   if resident.was_guided { found.push("guided") }
   if resident.is_hurt() {

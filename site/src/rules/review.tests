@@ -1,5 +1,6 @@
+import ./building { Building }
 import ./calls { Call }
-import ./game { doused, good_plan, played }
+import ./game { called_off, doused, good_plan, play_until, played }
 
 test "a good plan earns three stars, and doing nothing earns none" (call: Call) {
   expect stars(played(call, good_plan(call))) == 3 and stars(played(call, [])) == 0
@@ -37,4 +38,16 @@ test "a fire that's put out one room too late earns no star for the house" {
 
 test "someone who's driven out by flames is said to have come by the fire escape" {
   expect story(played(:wedged_door, []), :otto) == "West fire escape: hurt"
+}
+
+test "someone who's left stranded is said to be calling for help, unless they're overcome" {
+  var game = called_off(:chip_pan, :guide(:alvarez, :escape), 0, 20)
+  play_until(edit game, 180)
+  expect story(game, :alvarez) == "Still in the 1W fire escape: calling for help, guided"
+
+  var alvarez = copy game.roll.of(:alvarez), burning = Building(:bedroom(Person.otto.flat()))
+  burning.doors.open(:window(Person.otto.flat()))
+  burning.tick()
+  for _ in 0..75 { alvarez.tick(burning, 0) }
+  expect remarks(alvarez) == ["guided", "overcome"]
 }

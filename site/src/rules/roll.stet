@@ -25,7 +25,7 @@ pub fn status_of(resident: Resident) -> Status {
     _ if resident.is_overcome() => :overcome
     :asleep => :asleep
     :leaving | :retreating => :moving
-    :sheltering | :waiting => :waiting
+    :sheltering | :calling | :waiting => :waiting
   }
 }
 
