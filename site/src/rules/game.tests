@@ -1,4 +1,6 @@
+import random
 import ./house { Flat, Opening, Side }
+import ./names
 import ./outlook
 import ./people { Person }
 
@@ -340,6 +342,12 @@ pub fn called_off(call: Call, order: Order, given: Int, canceled: Int) -> Game {
   game
 }
 
+fn calls_for_help(messages: [Message]) -> List<Text> {
+  calls = messages.filter(message => message.text.contains("calling for help"))
+  expect calls.all(message => message.speaker == "Driver" and message.is_alarm)
+  calls.map(message => message.text)
+}
+
 test "Mr. Okafor calls from the landing that he's left on, until he's fetched again" {
   var game = called_off(:chip_pan, :guide(:okafor, :stairs), 0, 28)
   play_until(edit game, 30)
@@ -355,6 +363,28 @@ test "Mr. Okafor calls from the landing that he's left on, until he's fetched ag
   expect not game.roll.of(:okafor).is_calling()
   play_until(edit game, 180)
   expect game.roll.of(:okafor).out_at.map(clock.shown) == "1:16"
+  expect said_of(game, :okafor) == [
+    "0:14 Mr. Okafor is signaling from a window.",
+    "0:31 Mr. Okafor is calling for help from the floor 3 landing.",
+  ]
+}
+
+test "someone who's taken by a guide and stranded anew is called in again, even on the same spot" {
+  order = Order.guide(:okafor, :stairs)
+  var game = called_off(:chip_pan, order, 0, 28)
+  for (second, ticks) in [(40, 1), (50, 2)] {
+    play_until(edit game, second)
+    _ = game.give(order, number: 0)
+    for _ in 0..ticks { game.tick() }
+    game.cancel(order)
+  }
+
+  play_until(edit game, 70)
+  expect said_of(game, :okafor)[1..] == [
+    "0:31 Mr. Okafor is calling for help from the floor 3 landing.",
+    "0:41 Mr. Okafor is calling for help from the floor 3 landing.",
+    "0:56 Mr. Okafor is calling for help from the floor 2 landing.",
+  ]
 }
 
 test "Mr. Okafor walks home from his own landing, and signals from there" {
@@ -375,6 +405,8 @@ test "Mrs. Alvarez calls from a neighbor's fire escape, and leaves the window sh
     play_until(edit game, second)
     expect game.roll.of(:alvarez).is_calling() and game.roll.of(:alvarez).place() == :balcony(below)
     expect not game.building.doors.is_open(:window(below))
+    expect calls_for_help(game.radio)
+      == ["Mrs. Alvarez is calling for help from the 1W fire escape."]
   }
 }
 
@@ -387,10 +419,60 @@ test "Greta calls from a fire escape with flames below, and doesn't climb in at 
   greta = game.roll.of(:greta)
   expect greta.place() == :balcony(beside)
     and not greta.walker.tracks.places().has(:bedroom(beside))
+  expect said_of(game, :greta) == ["1:07 Greta is calling for help from the 2W fire escape."]
+}
+
+test "a family that's stranded together is called in together" {
+  var game = called_off(:wedged_door, :guide(:pia, :escape), 10, 58)
+  play_until(edit game, 180)
+  expect calls_for_help(game.radio)
+    == ["Tomas, Inês and Pia are calling for help from the 2W fire escape."]
 }
 
 test "Lena goes on down the stairs alone, and never calls for help" {
   var game = called_off(:chip_pan, :guide(:lena, :stairs), 0, 30)
   play_until(edit game, 60)
   expect game.roll.of(:lena).out_at.map(clock.shown) == "0:41" and said_of(game, :lena) == []
+}
+
+// Has a tick, in which the radio must name just those who begin to call, once and in their place.
+// `silences` counts the ticks for which each has stood alone without signaling or calling.
+fn tick_and_listen(edit game: Game, edit silences: List<Int>) {
+  before = copy game
+  game.tick()
+  said = calls_for_help(game.radio[before.radio.size..])
+  for i, resident in game.roll.residents {
+    mentions = said.filter(text => text.contains(resident.person.title))
+    has_begun = resident.is_calling() and not before.roll.residents[i].is_calling()
+    from_there = said.filter(text => text.ends_with("the {names.of_place(resident.place())}."))
+    if has_begun {
+      expect mentions.size == 1 and mentions == from_there
+    } else {
+      expect mentions == []
+    }
+
+    is_heard = resident.is_calling() or resident.activity == :sheltering
+    silences[i] = if resident.is_free_to_act() and not is_heard { silences[i] + 1 } else { 0 }
+    expect silences[i] < clock.ticks_a_second
+  }
+}
+
+test "while three guides keep leaving people on the way, nobody waits unheard" (
+  call: Call,
+  seed: u8,
+) {
+  set_time_limit(120s)
+  var game = Game(call), rng = random.new(seed), silences = List.filled(Person.all.size, 0)
+  fetched = [Person.okafor, :alvarez, :greta, :pia, :hana]
+  while not game.is_over() {
+    number = rng.below(3)
+    if copy game.crew.members[number].orders.first() is some(order) {
+      if not game.roll.party(number).is_empty() and rng.below(20) == 0 { game.cancel(order) }
+    } else if rng.below(10) == 0 {
+      (person, way) = (fetched[rng.below(fetched.size)], outlook.Way.all[rng.below(2)])
+      _ = game.give(:guide(person, way), number: number)
+    }
+
+    tick_and_listen(edit game, edit silences)
+  }
 }
