@@ -1,5 +1,5 @@
 import test_tabs { BrowserTab, css, open_tab, wait }
-import ./helpers { begin, drawn_at, time_shown }
+import ./helpers { begin, drawn_at, order, skip_to_end, time_shown }
 import ./rules/clock
 import ./rules/game { Game }
 import ./rules/house { Flat, Opening, Place }
@@ -55,6 +55,42 @@ test "residents are drawn where they are, and those who signal at their own wind
   expect drawn_at(tab, "resident-hana") == [-205, 512]
   expect drawn_at(tab, "resident-okafor") == [430, 408]
   expect drawn_at(tab, "resident-alvarez") == [-430, 616]
+}
+
+test "someone who's left on a landing waves there and is called in, until a guide takes them" {
+  set_time_limit(240s)
+  tab = open_tab("/")
+  order(tab, "4E bedroom", "Guide Mr. Okafor by the stairs")
+  tab.click("Fast forward")
+  wait(28s / 4 + 20ms)
+  tab.click("Cancel: Guide Mr. Okafor by the stairs")
+  wait(3s / 4)
+
+  // The floor 3 landing is at -50, and he stands a little to one side.
+  expect is_posed(tab, "okafor", "waving") and drawn_at(tab, "resident-okafor") == [-39, 512]
+  expect tab.count(css("#resident-okafor .cloth")) == 1
+  expect tab.texts(css("[role=log] .alarm time"))[0] == "0:31"
+  expect tab.texts(css("[role=log] .alarm span"))[0]
+    == "Driver: Mr. Okafor is calling for help from the floor 3 landing."
+
+  tab.click("Mr. Okafor: waiting for help, floor 3 landing")
+  tab.click("Guide Mr. Okafor by the stairs")
+  wait(1s / 4)
+  expect is_posed(tab, "okafor", "walking") and tab.count(css("#resident-okafor .cloth")) == 0
+}
+
+test "someone who's left on a fire escape is still waving there at the end, as their row says" {
+  set_time_limit(240s)
+  tab = open_tab("/")
+  order(tab, "2W bedroom", "Guide Mrs. Alvarez by the fire escape")
+  tab.click("Fast forward")
+  wait(20s / 4 + 20ms)
+  tab.click("Cancel: Guide Mrs. Alvarez by the fire escape")
+  skip_to_end(tab)
+  expect is_posed(tab, "alvarez", "waving") and drawn_at(tab, "resident-alvarez") == [-475, 720]
+  expect tab.count(css("#door-{Opening.window(Flat { floor: 1, side: :west }).index()}.shut")) == 1
+  expect tab.texts(css("tbody td"))[13 * 3..14 * 3]
+    == ["Mrs. Alvarez", "Still in the 1W fire escape calling for help, guided", "–"]
 }
 
 test "the clock waits for the call to be taken, and can be paused and hurried" {

@@ -20,7 +20,7 @@ fn pose_of(resident: Resident) -> Pose {
   if resident.is_out() { return :standing }
   if resident.is_overcome() { return :fallen }
   if resident.activity == :asleep { return :sleeping }
-  if resident.activity == :sheltering { return :waving }
+  if resident.activity == :sheltering or resident.is_calling() { return :waving }
   if resident.walker.is_standing() { :standing } else { :walking }
 }
 
@@ -34,15 +34,21 @@ fn position_of(resident: Resident) -> Point {
   match pose_of(resident) {
     _ if resident.is_out() => muster_point(resident.person)
     :sleeping => layout.on_floor(home, 350.0 + place_in_line * 17.0)
-    :waving => layout.on_floor(home, 430.0 - place_in_line * 15.0)
+    :waving if not resident.is_calling() => layout.on_floor(home, 430.0 - place_in_line * 15.0)
     else => footing.position(resident.walker).moved(11.0 - place_in_line * 12.0, 0.0)
   }
 }
 
+// Whoever is calling faces east, or the guide who left them would stand in front of their cloth.
 fn faces_west(resident: Resident) -> Bool {
-  if resident.is_out() { return false }
+  if resident.is_out() or resident.is_calling() { return false }
   is_at_home = pose_of(resident) is :sleeping | :waving
   if is_at_home { resident.person.side == :west } else { footing.faces_west(resident.walker) }
+}
+
+// A window has room for one arm, but everyone who's stranded waves.
+fn has_cloth(resident: Resident) -> Bool {
+  resident.is_calling() or (pose_of(resident) == :waving and rank(resident.person) == 0.0)
 }
 
 pub view Residents(roll: Roll) {
@@ -52,13 +58,22 @@ pub view Residents(roll: Roll) {
       at={position_of(resident)}
       pose={pose_of(resident)}
       faces_west={faces_west(resident)}
+      has_cloth={has_cloth(resident)}
       is_hurt={resident.is_hurt()}
       is_out={resident.is_out()}
     />
   }
 }
 
-view Figure(person: Person, at: Point, pose: Pose, faces_west: Bool, is_hurt: Bool, is_out: Bool) {
+view Figure(
+  person: Person,
+  at: Point,
+  pose: Pose,
+  faces_west: Bool,
+  has_cloth: Bool,
+  is_hurt: Bool,
+  is_out: Bool,
+) {
   live size = if person.habit == :child { 0.74 } else { 1.0 }
 
   <g
@@ -74,7 +89,7 @@ view Figure(person: Person, at: Point, pose: Pose, faces_west: Bool, is_hurt: Bo
         <Sleeper/>
       } else {
         <g transform="scale({@size})">
-          <Body is_signaling={pose == :waving and rank(person) == 0.0}/>
+          <Body is_signaling={has_cloth}/>
         </g>
       }
     </g>
