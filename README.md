@@ -40,7 +40,8 @@ The proofs are about calls that return. A resident's choice, and the search for 
 - They wave where they stand, until a guide takes them, they're overcome, or they learn of a way and take it. Calling opens and shuts nothing, and doesn't ease the smoke.
 - The driver calls it in as an alarm within a second, and again only if they stop and are stranded anew. Those who begin at the same moment in the same place share one message.
 - The roll call counts them as "waiting for help". If they're still calling at the end, the final table says "calling for help".
-- Must hold: everyone who's awake, not out, not overcome and unguided is, within a second, on the move, signaling from their own window, or calling for help where they stand.
+- Proved: on each whole second, everyone who's awake, not out, not overcome and unguided is on the move, or else is calling for help if they're stranded, and signaling from their own bedroom if they aren't. Whoever is calling stands still, touches no door, and counts as "waiting for help".
+- Only tested: what the driver says and when, the waving, the final table, that the overcome fall silent, and that calling doesn't ease the smoke.
 
 **Every resident is always accounted for.**
 - Proved: the roll always has the same sixteen people, each with unbroken tracks from their own bed to where they are. Tracks only grow, by the step that was under way. Whoever is out stays out, and comes to no more harm. Harm is never undone. The roll call's counts add up to sixteen, and someone counts as out just when their tracks end in the street.

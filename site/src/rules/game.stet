@@ -101,6 +101,13 @@ pub fn Game.tick(edit self) {
     }
   }
 
+  // Nobody waits unheard past a whole second.
+  claim if not (old self).is_over() and @ticks % clock.ticks_a_second == 0 {
+    every resident in @roll.residents {
+      if resident.is_on_their_own() { resident.is_moving_or_heard() }
+    }
+  }
+
   // Without a guide, people only set off if they're fit to, and on the route that they choose.
   claim if not (old self).is_over() {
     every resident in @roll.residents {

@@ -5,7 +5,9 @@ import ./clock
 import ./fire { Fire }
 import ./house { Place, Step }
 import ./outlook { Outlook, Way, seconds_through, way_of }
+import ./path { Path }
 import ./people { Person }
+import ./routes { is_route }
 import ./walker { Walker }
 
 // A dose is smoke's thickness times the ticks for which it's breathed. A haze does no harm.
@@ -39,6 +41,8 @@ pub type Resident {
   claim (@out_at is not none) == (@walker.tracks.end() == :street)
   // Nobody who's out sets off again.
   claim @walker.tracks.end() != :street or @walker.stride is none
+  // Whoever calls for help isn't out, and stays where they are.
+  claim if @activity == :calling { @walker.tracks.end() != :street and @walker.stride is none }
   // They can only let themselves into their own flat, and the frail have no way down of their own.
   claim @outlook.home == @person.flat()
   claim @person.habit != :frail or @outlook.ways.is_empty()
@@ -136,7 +140,7 @@ pub fn Resident.join(edit self, guide: Int) {
 
 // Whoever is led onto a fire escape knows it from then on.
 pub fn Resident.follow(edit self, step: Step, duration: Size) {
-  proved require step.from != :street
+  proved require step.from != :street and @activity is :following(_)
 
   if way_of(step.through) == :escape { @learn_of_escape() }
   @walker.set_off(step, duration)
@@ -215,6 +219,21 @@ pub spec fn Resident.does_as_chosen(self) -> Bool {
   }
 }
 
+// They know no way to the street, or to their own bedroom.
+spec fn Resident.knows_no_way(self) -> Bool {
+  every path: Path {
+    not is_route(@outlook, path, @place(), :street)
+      and not is_route(@outlook, path, @place(), :bedroom(@person.flat()))
+  }
+}
+
+// If they're standing still, they call for help if they're stranded, or else signal from home.
+pub spec fn Resident.is_moving_or_heard(self) -> Bool {
+  if not @walker.is_standing() { return true }
+  if @knows_no_way() { return @is_calling() }
+  @activity == :sheltering and @place() == :bedroom(@person.flat())
+}
+
 // Nobody walks into a burning room or lets themselves into a neighbor's flat, and the frail keep to
 // the floor that they're on.
 pub spec fn Resident.may_take_alone(self, step: Step, fire: Fire) -> Bool {
@@ -238,7 +257,7 @@ pub spec fn Resident.has_had_turn(self, before: Resident, building: Building, no
   @has_looked(before, building)
     and is_step_safe
     and if is_due {
-      @does_as_chosen()
+      @does_as_chosen() and @is_moving_or_heard()
     } else {
       @walker == before.walker and @activity == before.activity
     }
@@ -271,6 +290,10 @@ pub fn Resident.act(edit self, edit building: Building) {
   }
 
   claim if (old self).is_free_to_act() { @does_as_chosen() } else { identical(self, old self) }
+  claim if (old self).is_free_to_act() { @is_moving_or_heard() }
+
+  // Calling for help opens and shuts nothing.
+  claim if @activity == :calling { identical(building, old building) }
 
   if not @is_free_to_act() { return }
   match choice.choose(@outlook, @place(), @person.flat()) {
@@ -345,6 +368,7 @@ pub fn Resident.look_around(edit self, building: Building) {
 
 fn Resident.walk(edit self, step: Step, activity: Activity, edit building: Building) {
   proved require not @is_out() and @outlook.knows_way_of(step)
+  proved require activity is :leaving | :retreating
 
   duration = clock.seconds(seconds_through(step.through))
   @walker.set_off(step, duration)

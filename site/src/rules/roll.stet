@@ -18,6 +18,7 @@ pub table Status | label: Str {
 
 pub fn status_of(resident: Resident) -> Status {
   claim (result == :out) == (resident.walker.tracks.end() == :street)
+  claim if resident.is_calling() { result == :waiting }
 
   if resident.is_out() { return :out }
   match resident.activity {
