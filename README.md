@@ -34,6 +34,7 @@ The proofs are about calls that return. A resident's choice, and the search for 
 - Only tested: which places each opening joins, that the plan lists those that nobody can walk through, how smoke is weighed against time and against waiting, who knows the fire escape at first, when they wake, who hears a knock, what they do to their doors and windows, and the signaling itself.
 
 **Flames drive people to the fire escape.** Anyone but the frail who is in a bedroom while it's alight knows the fire escape for the rest of the call, and then chooses as ever. They learn nothing else by it. Neither smoke nor flames in the next room teach them, so a knock still matters. Whoever has no fire escape outside, or knows of flames anywhere on the way down it, and knows no other way out, goes on signaling.
+- Proved: a tick in a burning bedroom teaches the fire escape to anyone but the frail, and a tick anywhere else doesn't. It tells them nothing of how any place stands. The only other ways to learn it are a knock and a guide, and nobody forgets it.
 - Must hold: nobody who can climb stays more than a second in a burning bedroom, on their feet and unguided, when they could set off down a fire escape that they don't know to be in flames.
 
 **Whoever is stranded calls for help.** That's anyone who's awake, not out, not overcome, between steps and without a guide, and who stays put because they know no way to the street or to their own bedroom. Nobody climbs in at a neighbor's window alone, so that includes someone on a fire escape with flames below and no way home.

@@ -55,6 +55,11 @@ pub type Resident {
   }
   // Nobody forgets where they saw flames or smoke, until they look again or are told.
   claim every method except [look_around, hear_knock] { @outlook.sights == old @outlook.sights }
+  // Nobody forgets the fire escape, or learns of it but from flames, a knock or a guide.
+  claim every method { @knows_escape() or not (old self).knows_escape() }
+  claim every method except [tick, hear_knock, follow, learn_of_escape] {
+    @outlook.ways == old @outlook.ways
+  }
 
 pub fn Resident.new(person: Person) -> Resident {
   ways: List<Way> = match person.habit {
@@ -79,6 +84,8 @@ pub fn Resident.is_overcome(self) -> Bool { @dose >= overcoming_dose }
 pub fn Resident.is_calling(self) -> Bool { @activity == :calling and not @is_overcome() }
 
 pub fn Resident.is_following(self, guide: Int) -> Bool { @activity == :following(guide) }
+
+pub spec fn Resident.knows_escape(self) -> Bool { @outlook.ways.has(:escape) }
 
 // Nothing has happened to them yet, whatever they've been told or have set out to do.
 pub spec fn Resident.has_same_past(self, before: Resident) -> Bool {
@@ -160,6 +167,15 @@ pub fn Resident.tick(edit self, building: Building, now: Int) {
 
   claim @goes_on_from(old self)
   claim @is_at_most_woken(old self)
+
+  // Neither smoke nor flames anywhere else teach them.
+  claim if @person.habit != :frail
+      and @place() is :bedroom(_)
+      and building.sight(@place()) is :flames {
+    @knows_escape()
+  } else {
+    @knows_the_same(old self)
+  }
 
   if @is_out() { return }
   @walker.tick()
