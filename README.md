@@ -35,7 +35,7 @@ The proofs are about calls that return. A resident's choice, and the search for 
 
 **Flames drive people to the fire escape.** Anyone but the frail who is in a bedroom while it's alight knows the fire escape for the rest of the call, and then chooses as ever. They learn nothing else by it. Neither smoke nor flames in the next room teach them, so a knock still matters. Whoever has no fire escape outside, or knows of flames anywhere on the way down it, and knows no other way out, goes on signaling.
 - Proved: a tick in a burning bedroom teaches the fire escape to anyone but the frail, and a tick anywhere else doesn't. It tells them nothing of how any place stands. The only other ways to learn it are a knock and a guide, and nobody forgets it.
-- Must hold: nobody who can climb stays more than a second in a burning bedroom, on their feet and unguided, when they could set off down a fire escape that they don't know to be in flames.
+- Proved: on each whole second, nobody who can climb, and is awake, not overcome and unguided, is left standing in a burning bedroom beside a fire escape, unless they know of flames between there and the street. They've set off, by that or by a route that seems safer.
 
 **Whoever is stranded calls for help.** That's anyone who's awake, not out, not overcome, between steps and without a guide, and who stays put because they know no way to the street or to their own bedroom. Nobody climbs in at a neighbor's window alone, so that includes someone on a fire escape with flames below and no way home.
 - They wave where they stand, until a guide takes them, they're overcome, or they learn of a way and take it. Calling opens and shuts nothing, and doesn't ease the smoke.

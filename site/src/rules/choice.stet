@@ -1,4 +1,5 @@
 // What a resident decides to do, from what they know.
+import ./escape
 import ./house { Flat, Place }
 import ./outlook { Outlook }
 import ./path { Path }
@@ -15,6 +16,15 @@ pub type Choice = leave(Path) | shelter(Path) | stay_put
 // What it would take to wait at one's own window, on top of getting there.
 fn risk_of_waiting(outlook: Outlook, home: Flat) -> Int {
   nerve + waiting_seconds * outlook.thickness(:bedroom(home))
+}
+
+// They see that they're in a burning bedroom, and know of a clear fire escape outside it.
+spec fn can_flee(outlook: Outlook, here: Place) -> Bool {
+  here is :bedroom(flat)
+    and outlook.sight(here) is :flames
+    and outlook.ways.has(:escape)
+    and escape.seems_clear(outlook, flat)
+    and escape.expects_fresh_air(outlook)
 }
 
 pub fn choose(outlook: Outlook, here: Place, home: Flat) -> Choice {
@@ -60,6 +70,15 @@ pub fn choose(outlook: Outlook, here: Place, home: Flat) -> Choice {
   // Nobody sets off toward a place that they've seen in flames.
   claim if result is :leave(route) | :shelter(route) {
     every step in route.steps { outlook.sight(step.to) is not :flames }
+  }
+
+  // Nobody chooses to burn beside a fire escape.
+  claim if can_flee(outlook, here) {
+    result is :leave(route) | :shelter(route) and route.steps.size > 0
+  }
+
+  proof if here is :bedroom(flat) and can_flee(outlook, here) {
+    escape.a_clear_escape_is_a_route(outlook, flat)
   }
 
   way_out = routes.safest(outlook, here, :street)

@@ -54,11 +54,13 @@ pub spec fn Crew.accounts_for_hose(self, before: Hose, after: Hose) -> Bool {
   after == before or any member in @members { member.has_moved_hose(before, after) }
 }
 
-// The fire has only changed where one of them is spraying.
+// The fire has only changed in a burning room that one of them is spraying.
 spec fn Crew.accounts_for_water(self, before: Fire, building: Building) -> Bool {
   every room: Place {
     identical(building.fire.burn(room), before.burn(room))
-      or (@is_spraying(room, building.doors) and building.fire.has_reached(room))
+      or (@is_spraying(room, building.doors)
+        and before.is_alight(room)
+        and building.fire.has_reached(room))
   }
 }
 

@@ -126,7 +126,9 @@ pub spec fn Firefighter.accounts_for_hose_and_water(
   (after.doors.hose == before.doors.hose or @has_moved_hose(before.doors.hose, after.doors.hose))
     and every room: Place {
       identical(after.fire.burn(room), before.fire.burn(room))
-        or (@is_spraying(room, after.doors) and after.fire.has_reached(room))
+        or (@is_spraying(room, after.doors)
+          and before.fire.is_alight(room)
+          and after.fire.has_reached(room))
     }
 }
 

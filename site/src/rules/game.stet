@@ -108,6 +108,15 @@ pub fn Game.tick(edit self) {
     }
   }
 
+  // Nor does anyone who could climb out go on burning beside a fire escape.
+  claim if not (old self).is_over() and @ticks % clock.ticks_a_second == 0 {
+    every resident in @roll.residents {
+      if resident.is_on_their_own() and resident.has_cause_to_climb(@building.fire) {
+        not resident.is_beside_clear_escape()
+      }
+    }
+  }
+
   // Without a guide, people only set off if they're fit to, and on the route that they choose.
   claim if not (old self).is_over() {
     every resident in @roll.residents {
@@ -138,12 +147,17 @@ pub fn Game.tick(edit self) {
   }
 
   prove @roll.has_ways_open(@building.doors)
+  prove every resident in @roll.residents {
+    if resident.has_cause_to_climb(@building.fire) { resident.knows_escape() }
+  }
+
   spec led = @roll
   @roll.act(edit @building, @ticks)
   prove every i, resident in @roll.residents {
     resident.activity is not :following(_) or identical(resident, led.residents[i])
   }
 
+  prove @crew.is_with_parties(@roll)
   for text in lookout.news(before, lookout.glance(@building, @roll)) {
     @radio.push(Message { at: @ticks, speaker: "Driver", text, is_alarm: true })
   }

@@ -24,6 +24,13 @@ pub fn Path.extend(edit self, step: Step) {
   @steps.push(step)
 }
 
+// The same path, with one more step. A proof can only add to a list whose size has some limit.
+pub spec fn Path.then(self, step: Step) -> Path {
+  require @can_take(step) and @steps.size <= house.top_floor
+
+  Path { start: @start, steps: @steps + [step] }
+}
+
 pub fn Path.retract(edit self) -> Step? {
   claim @start == old @start and result == old @steps.last()
   claim @steps == (old @steps)[..max(old @steps.size - 1, 0)]

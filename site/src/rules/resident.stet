@@ -2,6 +2,7 @@
 import ./building { Building }
 import ./choice
 import ./clock
+import ./escape
 import ./fire { Fire }
 import ./house { Place, Step }
 import ./outlook { Outlook, Way, seconds_through, way_of }
@@ -53,6 +54,8 @@ pub type Resident {
       and (every step in @walker.tracks.steps { @outlook.knows_way_of(step) })
       and if @walker.stride is some(stride) { @outlook.knows_way_of(stride.step) }
   }
+  // They've never seen smoke outdoors, so it can't put them off a fire escape.
+  claim escape.expects_fresh_air(@outlook)
   // Nobody forgets where they saw flames or smoke, until they look again or are told.
   claim every method except [look_around, hear_knock] { @outlook.sights == old @outlook.sights }
   // Nobody forgets the fire escape, or learns of it but from flames, a knock or a guide.
@@ -85,14 +88,21 @@ pub fn Resident.is_calling(self) -> Bool { @activity == :calling and not @is_ove
 
 pub fn Resident.is_following(self, guide: Int) -> Bool { @activity == :following(guide) }
 
+// They can climb, and the bedroom that they're in is alight.
+pub spec fn Resident.has_cause_to_climb(self, fire: Fire) -> Bool {
+  @person.habit != :frail and @place() is :bedroom(_) and fire.is_alight(@place())
+}
+
 pub spec fn Resident.knows_escape(self) -> Bool { @outlook.ways.has(:escape) }
 
-// Nothing has happened to them yet, whatever they've been told or have set out to do.
+// Nothing has happened to them yet, whatever they've been told or have set out to do, and they
+// haven't forgotten the fire escape.
 pub spec fn Resident.has_same_past(self, before: Resident) -> Bool {
   @person == before.person
     and @walker.tracks == before.walker.tracks
     and @dose == before.dose
     and @out_at == before.out_at
+    and (@knows_escape() or not before.knows_escape())
 }
 
 // Their tracks only grow, by the step that they were taking, and harm is never undone. Whoever is
@@ -169,13 +179,7 @@ pub fn Resident.tick(edit self, building: Building, now: Int) {
   claim @is_at_most_woken(old self)
 
   // Neither smoke nor flames anywhere else teach them.
-  claim if @person.habit != :frail
-      and @place() is :bedroom(_)
-      and building.sight(@place()) is :flames {
-    @knows_escape()
-  } else {
-    @knows_the_same(old self)
-  }
+  claim if @has_cause_to_climb(building.fire) { @knows_escape() } else { @knows_the_same(old self) }
 
   if @is_out() { return }
   @walker.tick()
@@ -245,9 +249,16 @@ spec fn Resident.knows_no_way(self) -> Bool {
 
 // If they're standing still, they call for help if they're stranded, or else signal from home.
 pub spec fn Resident.is_moving_or_heard(self) -> Bool {
+  opaque
+
   if not @walker.is_standing() { return true }
   if @knows_no_way() { return @is_calling() }
   @activity == :sheltering and @place() == :bedroom(@person.flat())
+}
+
+// They're standing in a bedroom, with a fire escape outside that they don't know to be in flames.
+pub spec fn Resident.is_beside_clear_escape(self) -> Bool {
+  @walker.is_standing() and @place() is :bedroom(flat) and escape.seems_clear(@outlook, flat)
 }
 
 // Nobody walks into a burning room or lets themselves into a neighbor's flat, and the frail keep to
@@ -273,7 +284,11 @@ pub spec fn Resident.has_had_turn(self, before: Resident, building: Building, no
   @has_looked(before, building)
     and is_step_safe
     and if is_due {
-      @does_as_chosen() and @is_moving_or_heard()
+      @does_as_chosen()
+        and @is_moving_or_heard()
+        and not (@knows_escape()
+          and @is_beside_clear_escape()
+          and building.fire.is_alight(@place()))
     } else {
       @walker == before.walker and @activity == before.activity
     }
@@ -307,6 +322,9 @@ pub fn Resident.act(edit self, edit building: Building) {
 
   claim if (old self).is_free_to_act() { @does_as_chosen() } else { identical(self, old self) }
   claim if (old self).is_free_to_act() { @is_moving_or_heard() }
+  claim if (old self).is_free_to_act() and @knows_escape() and @outlook.sight(@place()) is :flames {
+    not @is_beside_clear_escape()
+  }
 
   // Calling for help opens and shuts nothing.
   claim if @activity == :calling { identical(building, old building) }

@@ -97,6 +97,10 @@ pub fn Roll.tick(edit self, building: Building, now: Int) {
     resident.walker.is_a_tick_after(before.walker) and resident.is_at_most_woken(before)
   }
 
+  claim every resident in @residents {
+    if resident.has_cause_to_climb(building.fire) { resident.knows_escape() }
+  }
+
   for edit resident in @residents { resident.tick(building, now) }
 }
 
