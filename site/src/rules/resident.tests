@@ -226,6 +226,7 @@ test "thick smoke doesn't teach the fire escape, nor do flames next door or in a
   expect not has_learned_escape(a_tick_later(walter, walters_room_at(60)))
   expect not has_learned_escape(a_tick_later(walter, Building(:kitchen(home))))
 
+  walter.join(0)
   walter.follow(Opening.bedroom_door(home).onward().reversed(), 1)
   walter.tick(Building(:kitchen(home)), 0)
   expect walter.place() == :kitchen(home) and not has_learned_escape(walter)
