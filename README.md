@@ -1,10 +1,10 @@
 # Doors, Stairs and Smoke
 
-A game in one web page, drawn in HTML and SVG. A kitchen is alight in a six-floor apartment house where sixteen people are asleep. You have three firefighters, one hose and three minutes, and every door or window that you open changes where the smoke goes.
+A game in one web page, drawn in HTML and SVG. A kitchen is alight in a six-floor apartment house where sixteen people are asleep. You have three firefighters, one hose, the engine's ladder and three minutes, and every door or window that you open changes where the smoke goes.
 
-Click a room, a door, a window or the roof hatch, and choose an order: knock, guide people down, lay hose, open or shut. The clock waits while you choose, and the picture shows what that order would do to the smoke. Orders go to whoever is freest, unless you pick a firefighter. It can all be played from the keyboard, and the ? button has the rest.
+Click a room, a door, a window or the roof hatch, and choose an order: knock, guide people down, lay hose, raise the ladder, open or shut. The clock waits while you choose, and the picture shows what that order would do to the smoke. Orders go to whoever is freest, unless you pick a firefighter. It can all be played from the keyboard, and the ? button has the rest.
 
-There are three calls. Each has a star for getting everyone out, one for letting nobody be hurt, and one for putting the fire out in time. A call ends when the house is empty and the fire's out, or after three minutes. You then see everyone's path and the rooms that you saved, and can replay it. Your best stars are kept in the browser.
+There are four calls. Each has a star for getting everyone out, one for letting nobody be hurt, and one for putting the fire out in time. A call ends when the house is empty and the fire's out, or after three minutes. You then see everyone's path and the rooms that you saved, and can replay it. Your best stars are kept in the browser.
 
     stet run --watch                  # serves it at http://127.0.0.1:8080
     stet prove --thorough             # proves the claims
@@ -44,6 +44,14 @@ The proofs are about calls that return. A resident's choice, and the search for 
 - Proved: on each whole second, everyone who's awake, not out, not overcome and unguided is on the move, or else is calling for help if they're stranded, and signaling from their own bedroom if they aren't. Whoever is calling stands still, touches no door, and counts as "waiting for help".
 - Only tested: what the driver says and when, the waving, the final table, that the overcome fall silent, and that calling doesn't ease the smoke.
 
+**The engine's ladder reaches the 4E, 5E and 6E windows.** It never moves while anyone is on it, and nobody gets on it unless it's serving a window. Nobody passes through one of those windows except by the ladder that's serving it, and the window is open while they do. Every rule about residents holds on it too.
+- A firefighter works it from the street, at a floor in two seconds, from wherever it is. It serves a window from when that order finishes until it next moves, so one that's stopped part way serves none. Raising it opens nothing and wakes nobody.
+- While anyone is on it, or passing through its window, the order waits, and the firefighter says so once. It doesn't wait for anyone who has gone inside.
+- Climbing it is two steps: the window, and the rungs, which take a resident two seconds a floor. The top has fresh air, and is in flames just when a fire escape there would be. No hose goes up it.
+- Residents know of it only while they're in the bedroom that it serves, or on it. The frail need carrying, and are stranded if they're left at the top.
+- The crew use it whenever it's their quickest way, and one who's left on it with no orders climbs down.
+- Anyone in those three flats, or on the ladder, can be guided by it. A guide who's sent that way, and has no party yet, waits in the street while someone else has an order to raise it to that person's flat.
+
 **Every resident is always accounted for.**
 - Proved: the roll always has the same sixteen people, each with unbroken tracks from their own bed to where they are. Tracks only grow, by the step that was under way. Whoever is out stays out, and comes to no more harm. Harm is never undone. The roll call's counts add up to sixteen, and someone counts as out just when their tracks end in the street.
 - Proved: whoever follows a guide is beside one of the three firefighters, step for step. Someone who's overcome finishes the step that they're on, and after that only moves when a guide carries them. A guide carries the frail too. A guide who has a party only calls that order finished, or gives it up, in the street or where every way out leads into flames.
@@ -66,7 +74,11 @@ The proofs are about calls that return. A resident's choice, and the search for 
 - A guide takes the way that was ordered wherever they can. While flames bar it, they take the safest that's left, which may go back in at a window.
 - A menu says that someone is cut off when none of the crew could get to them, or no way leads out from there but through flames.
 - A room is saved if the flames never reached it, even if smoke has stained it. The stair is stone, and isn't one of the 36 rooms.
-- A new order about a door, a person or the hose replaces any older one about the same thing.
+- A new order about a door, a person, the hose or the ladder replaces any older one about the same thing.
+- An order to raise the ladder to the window that it's serving needs no move, so it ends at once, whoever is on it.
+- The flat that a guide waits for the ladder to reach is the one that the person is in or just outside, or else their own. A guide who can't get to the street waits where they are.
+- "I can't move the ladder until it's clear" is called in as an alarm, since someone may need fetching.
+- As on any step, someone who's climbing down the rungs counts as being at the top until they reach the street.
 - A forecast sets the doors as the order would leave them, with any door that the jet needs or already has held open, and runs the fire on for 20 seconds with nobody moving and no water. It leaves out other orders that are still to be carried out.
 
 ## The code
