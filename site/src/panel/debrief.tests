@@ -54,7 +54,7 @@ test "flames at a window bar its fire escape, after Otto has gone down it" {
 
   // Each room that's alight has five tongues, and the others are outside.
   building = played(:wedged_door, []).building
-  barred = house.flats.count(flat => building.sight(:balcony(flat)) is :flames)
+  barred = house.flats.count(flat => building.sight(flat.outside()) is :flames)
   expect barred > 0 and tab.count(css(".tongue")) == 5 * building.fire.rooms_alight().size + barred
 }
 

@@ -33,7 +33,7 @@ pub view Flames(building: Building) {
     }
   }
   for flat in house.flats key flat.name() {
-    if building.sight(:balcony(flat)) is :flames {
+    if building.sight(flat.outside()) is :flames {
       <g transform="{layout.flat_transform(flat)} translate(452 -26) rotate(38)">
         <Tongue turn={flat.floor}/>
       </g>

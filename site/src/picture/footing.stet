@@ -18,6 +18,7 @@ pub fn spot(place: Place) -> Point {
     :kitchen(flat) => on_floor(flat, 216.0)
     :bedroom(flat) => on_floor(flat, 366.0)
     :balcony(flat) => on_floor(flat, 486.0)
+    :ladder_top(flat) => on_floor(flat, 486.0)
   }
 }
 
@@ -35,6 +36,7 @@ fn line_onward(opening: Opening) -> List<Point> {
       climb: List<Point> = [layout.ladder_foot(flat), layout.ladder_top(flat), spot(to)]
       if from == :street { climb } else { [spot(from)] + climb }
     }
+    :rungs(flat) => [Point(layout.rungs_x, street_y), on_floor(flat, layout.rungs_x), spot(to)]
     else => [spot(from), spot(to)]
   }
 }

@@ -21,6 +21,9 @@ pub const kitchen_wall = 296.0
 pub const outer_wall = 446.0
 pub const shaft_x = 256.0
 
+// The engine's ladder goes straight up here, beyond the east fire escape.
+pub const rungs_x = 546.0
+
 pub data Point { x: F64, y: F64 }
 
 pub fn Point.new(x: F64, y: F64) -> Point { Point { x, y } }
@@ -78,6 +81,7 @@ pub fn box_of(place: Place) -> Box {
     :kitchen(flat) => between_walls(flat, hall_wall, kitchen_wall)
     :bedroom(flat) => between_walls(flat, kitchen_wall, outer_wall)
     :balcony(flat) => between_walls(flat, outer_wall + 6.0, outer_wall + 76.0)
+    :ladder_top(flat) => between_walls(flat, outer_wall + 6.0, rungs_x + 12.0)
   }
 }
 
@@ -93,6 +97,7 @@ pub fn middle_of(opening: Opening) -> Point {
     :window(flat) => on_floor(flat, outer_wall).moved(0.0, -50.0)
     :shaft(flat) => on_floor(flat, shaft_x).moved(0.0, -storey + 4.0)
     :ladder(flat) => box_of(:balcony(flat)).middle().moved(0.0, storey)
+    :rungs(flat) => Point(rungs_x, (floor_y(flat.floor) + street_y) / 2.0)
   }
 }
 

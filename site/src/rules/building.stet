@@ -3,7 +3,7 @@ import ./air { Air }
 import ./clock { tick_seconds }
 import ./doors { Doors }
 import ./fire { Fire }
-import ./house { Opening, Place, place_count }
+import ./house { Flat, Opening, Place, place_count }
 import ./outlook { Sight }
 import ./smoke { Puff, Smoke, roomful }
 
@@ -79,20 +79,31 @@ fn give_off_smoke(edit smoke: Smoke, fire: Fire) {
 // What someone would see if they looked in there now.
 pub fn Building.sight(self, place: Place) -> Sight {
   // A burning room never looks like mere smoke, and smoke looks as thick as it is.
-  claim if place is not :balcony(_) { (result is :flames) == @fire.is_alight(place) }
+  claim if place is not (:balcony(_) | :ladder_top(_)) {
+    (result is :flames) == @fire.is_alight(place)
+  }
+
   claim if result is :smoke(thickness) { thickness == @smoke.thickness(place) }
 
-  // Flames that have taken hold of a bedroom bar the fire escape, just while its window is open.
-  claim if place is :balcony(flat) {
-    (result is :flames) == (@doors.is_open(:window(flat)) and @fire.flame(:bedroom(flat)) > 0.3)
+  // Flames that have taken hold of a bedroom bar the fire escape or the top of the ladder, just
+  // while its window is open.
+  claim every flat: Flat {
+    if place == :balcony(flat) or place == flat.outside() {
+      (result is :flames) == (@doors.is_open(:window(flat)) and @fire.flame(:bedroom(flat)) > 0.3)
+    }
   }
 
   is_in_flames = match place {
-    :balcony(flat) => @fire.flame(:bedroom(flat)) > 0.3 and @doors.is_open(:window(flat))
+    :balcony(flat) => @has_flames_at_window(flat)
+    :ladder_top(flat) => @has_flames_at_window(flat)
     else => @fire.is_alight(place)
   }
 
   if is_in_flames { :flames } else { :smoke(@smoke.thickness(place)) }
+}
+
+fn Building.has_flames_at_window(self, flat: Flat) -> Bool {
+  @fire.flame(:bedroom(flat)) > 0.3 and @doors.is_open(:window(flat))
 }
 
 pub fn Building.condition(self, room: Place) -> Condition {

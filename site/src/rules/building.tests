@@ -124,3 +124,14 @@ test "every kind of door burns through in the end, the window first and the stai
   stair_door = seconds_to_burn_through(:stair_door(flat), :hall(flat))
   expect 15 <= window < bedroom_door < flat_door < stair_door < 240
 }
+
+test "the top of the engine's ladder has fresh air, until flames come from its own window" {
+  high = Flat { floor: 5, side: :east }
+  var building = Building(:bedroom(high))
+  building.doors.open(:window(high))
+  expect building.sight(:ladder_top(high)) == :smoke(0)
+  for _ in 0..10 { building.tick() }
+  expect building.sight(:ladder_top(high)) == :flames
+  expect building.sight(:ladder_top(Flat { floor: 6, side: :east })) == :smoke(0)
+  expect building.doors.shut(:window(high)) and building.sight(:ladder_top(high)) == :smoke(0)
+}

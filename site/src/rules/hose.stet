@@ -8,6 +8,8 @@ pub const lengths = 7
 pub type Hose { pub readonly line: Path, pub readonly spare: Int }
   claim @line.start == :street
   claim @spare >= 0 and @line.steps.size + @spare == lengths
+  // It never goes up the engine's ladder.
+  claim every step in @line.steps { step.through.needs_ladder_at() is none }
 
 pub fn Hose.new() -> Hose { Hose { line: Path(:street), spare: lengths } }
 
@@ -17,12 +19,17 @@ pub fn Hose.passes(self, opening: Opening) -> Bool {
   @line.steps.any(step => step.through == opening)
 }
 
-// Returns false if the lengths have run out, or the step isn't one that leads on from the nozzle.
+// Returns false if the lengths have run out, or the step isn't one that leads on from the nozzle,
+// or is on the engine's ladder.
 pub fn Hose.lay(edit self, step: Step) -> Bool {
-  claim result == (old @line.steps.size < lengths and (old @line).can_take(step))
+  claim result
+    == (old @line.steps.size < lengths
+      and (old @line).can_take(step)
+      and step.through.needs_ladder_at() is none)
   claim if result { @line.steps == old @line.steps + [step] } else { identical(self, old self) }
 
   if @spare == 0 or not @line.can_take(step) { return false }
+  if step.through.needs_ladder_at() is not none { return false }
   @line.extend(step)
   @spare -= 1
   true

@@ -18,3 +18,8 @@ test "a length can't be laid away from the nozzle, or taken up from the engine" 
   expect not hose.lay(Opening.flight(1).onward())
   expect hose.take_up() is none and hose.spare == 7
 }
+
+test "a length can't be laid up the engine's ladder" {
+  var hose = Hose()
+  expect not hose.lay(Opening.rungs(Flat { floor: 4, side: :east }).onward()) and hose.spare == 7
+}

@@ -7,7 +7,8 @@
 //                    door      door    door
 //
 // The balconies and their ladders are the fire escapes. An air shaft joins each kitchen to the one
-// above it.
+// above it. A window that has no balcony opens on the top of the engine's ladder, whose rungs lead
+// to the street. The plan has those for all three windows, wherever that ladder may be.
 
 pub const top_floor = 6
 const flat_count = 12
@@ -25,6 +26,14 @@ pub data Flat { floor: Floor, side: Side }
 pub fn Flat.name(self) -> Text { "{@floor}{@side.letter}" }
 
 pub fn Flat.has_escape(self) -> Bool { @floor <= @side.escape_top }
+
+// One that's above the last fire escape. The engine's ladder reaches just these.
+pub type HighFlat = Flat where not it.has_escape()
+
+// Where someone stands once they've climbed out of its window.
+pub fn Flat.outside(self) -> Place {
+  if @has_escape() { :balcony(self) } else { :ladder_top(self) }
+}
 
 pub fn Flat.above(self) -> Flat? { Flat { floor: try Floor.of(@floor + 1), side: @side } }
 
@@ -45,8 +54,9 @@ pub type Place =
   | kitchen(Flat)
   | bedroom(Flat)
   | balcony(Flat)
+  | ladder_top(HighFlat)
 
-pub const place_count = 56
+pub const place_count = 59
 pub type PlaceIndex = Int where 0 <= it < place_count
 
 // Where this place comes in a list that has a value for every place.
@@ -59,6 +69,7 @@ pub fn Place.index(self) -> PlaceIndex {
     :kitchen(flat) => 20 + flat.index()
     :bedroom(flat) => 32 + flat.index()
     :balcony(flat) => 44 + flat.index()
+    :ladder_top(flat) => 52 + flat.floor
   }
 }
 
@@ -66,7 +77,9 @@ pub proof fn places_have_their_own_index(a: Place, b: Place) {
   claim (a.index() == b.index()) == (a == b)
 }
 
-pub fn Place.is_indoors(self) -> Bool { self is not (:street | :sky | :balcony(_)) }
+pub fn Place.is_indoors(self) -> Bool {
+  self is not (:street | :sky | :balcony(_) | :ladder_top(_))
+}
 
 // The flat that this place is inside. A hall is shared, so it's in none.
 pub fn Place.flat(self) -> Flat? {
@@ -82,7 +95,7 @@ pub const rooms: List<Place> =
 
 pub const indoors: List<Place> = List.filled_by(top_floor, i => Place.stair(i + 1)) + rooms
 
-// A flight and a shaft lead up from the floor that they name, and a ladder leads down.
+// A flight and a shaft lead up from the floor that they name, and a ladder and rungs lead down.
 pub type Opening =
   | street_door
   | hatch
@@ -93,8 +106,9 @@ pub type Opening =
   | window(Flat)
   | shaft(Flat)
   | ladder(Flat)
+  | rungs(HighFlat)
 
-pub const opening_count = 79
+pub const opening_count = 82
 pub type OpeningIndex = Int where 0 <= it < opening_count
 
 pub fn Opening.index(self) -> OpeningIndex {
@@ -108,6 +122,7 @@ pub fn Opening.index(self) -> OpeningIndex {
     :window(flat) => 43 + flat.index()
     :shaft(flat) => 55 + flat.index()
     :ladder(flat) => 67 + flat.index()
+    :rungs(flat) => 75 + flat.floor
   }
 }
 
@@ -124,23 +139,35 @@ pub fn Opening.ends(self) -> (Place, Place) {
     :stair_door(flat) => (:stair(flat.floor), :hall(flat))
     :flat_door(flat) => (:hall(flat), :kitchen(flat))
     :bedroom_door(flat) => (:kitchen(flat), :bedroom(flat))
-    :window(flat) => (:bedroom(flat), if flat.has_escape() { :balcony(flat) } else { :sky })
+    :window(flat) => (:bedroom(flat), flat.outside())
     :shaft(flat) => (:kitchen(flat), if flat.above() is some(up) { :kitchen(up) } else { :sky })
     :ladder(flat) =>
       (if flat.below() is some(down) { :balcony(down) } else { :street }, :balcony(flat))
+    :rungs(flat) => (:street, :ladder_top(flat))
   }
 }
 
 // Whether it has a leaf that can be shut.
-pub fn Opening.is_door(self) -> Bool { self is not (:flight(_) | :shaft(_) | :ladder(_)) }
+pub fn Opening.is_door(self) -> Bool {
+  self is not (:flight(_) | :shaft(_) | :ladder(_) | :rungs(_))
+}
 
 pub fn Opening.is_vertical(self) -> Bool { self is :street_door | :hatch or not @is_door() }
 
 pub fn Opening.is_walkable(self) -> Bool {
   match self {
     :hatch | :shaft(_) => false
-    :window(flat) | :ladder(flat) => flat.has_escape()
+    :ladder(flat) => flat.has_escape()
     else => true
+  }
+}
+
+// The flat that the engine's ladder has to be serving for anyone to pass, if they'd need it.
+pub fn Opening.needs_ladder_at(self) -> HighFlat? {
+  match self {
+    :rungs(flat) => flat
+    :window(flat) if not flat.has_escape() => flat
+    else => none
   }
 }
 
@@ -152,7 +179,7 @@ fn openings_of(flat: Flat) -> List<Opening> {
     :window(flat),
     :shaft(flat),
   ]
-  if flat.has_escape() { found.push(:ladder(flat)) }
+  found.push(if flat.has_escape() { :ladder(flat) } else { :rungs(flat) })
   found
 }
 
@@ -200,6 +227,7 @@ fn is_flat_listed(flat: Flat) -> Bool {
     and is_listed(:bedroom_door(flat))
     and is_listed(:window(flat))
     and is_listed(:ladder(flat))
+    and (flat.has_escape() or is_listed(:rungs(flat)))
 }
 
 // The build works this out, since a proof can't run so long a loop.

@@ -20,7 +20,13 @@ test "a kitchen opens on its hall, its bedroom, and the kitchens above and below
 }
 
 test "the east fire escape stops at the third floor" {
-  expect Opening.window(Flat { floor: 3, side: :east }).is_walkable()
-  expect not Opening.window(Flat { floor: 4, side: :east }).is_walkable()
-  expect Opening.window(Flat { floor: 6, side: :west }).is_walkable()
+  expect Opening.ladder(Flat { floor: 3, side: :east }).is_walkable()
+  expect not Opening.ladder(Flat { floor: 4, side: :east }).is_walkable()
+  expect Opening.ladder(Flat { floor: 6, side: :west }).is_walkable()
+}
+
+test "just the three windows above it need the engine's ladder" {
+  needy = flats.filter(flat => Opening.window(flat).needs_ladder_at() is not none)
+  expect needy.map(flat => flat.name()) == ["4E", "5E", "6E"]
+  expect needy.all(flat => Opening.window(flat).ends().1 == :ladder_top(flat))
 }

@@ -11,6 +11,7 @@ pub fn of_place(place: Place) -> Text {
     :kitchen(flat) => "{flat.name()} kitchen"
     :bedroom(flat) => "{flat.name()} bedroom"
     :balcony(flat) => "{flat.name()} fire escape"
+    :ladder_top(_) => "top of the ladder"
   }
 }
 
@@ -25,6 +26,7 @@ pub fn of_opening(opening: Opening) -> Text {
     :window(flat) => "{flat.name()} window"
     :shaft(flat) => "{flat.name()} air shaft"
     :ladder(flat) => "{flat.name()} ladder"
+    :rungs(_) => "engine's ladder"
   }
 }
 

@@ -1,5 +1,5 @@
 // What someone knows of the house, and so what each step would cost them.
-import ./house { Flat, Opening, Place, Step, place_count }
+import ./house { Flat, HighFlat, Opening, Place, Step, place_count }
 
 pub type Percent = Int where 0 <= it <= 100
 
@@ -12,6 +12,8 @@ pub data Outlook {
   // Until they see otherwise, people take a place to be clear.
   sights: [Sight; place_count] = [Sight.smoke(0); place_count],
   ways: List<Way>,
+  // The window at which they know the engine's ladder to be, and could climb it.
+  ladder: HighFlat? = none,
   // The one flat that they can let themselves into. The crew, who can force any door, have none.
   home: Flat? = none,
 }
@@ -24,11 +26,11 @@ pub fn Outlook.thickness(self, place: Place) -> Percent {
 
 pub fn Outlook.see(edit self, place: Place, sight: Sight) { @sights[place.index()] = sight }
 
-// The way down that an opening is a part of.
+// The way down that an opening is a part of, unless that's the engine's ladder.
 pub fn way_of(opening: Opening) -> Way? {
   match opening {
     :street_door | :flight(_) => :stairs
-    :window(_) | :ladder(_) => :escape
+    :window(flat) | :ladder(flat) if flat.has_escape() => :escape
     else => none
   }
 }
@@ -45,13 +47,15 @@ fn Outlook.is_locked_out(self, step: Step) -> Bool {
 
 pub fn Outlook.allows(self, step: Step) -> Bool {
   if way_of(step.through) is some(way) and not @ways.has(way) { return false }
+  if step.through.needs_ladder_at() is some(flat) and @ladder != flat { return false }
   step.through.is_walkable() and @sight(step.to) is not :flames and not @is_locked_out(step)
 }
 
-pub type Seconds = Int where 1 <= it <= 5
+pub type Seconds = Int where 1 <= it <= 12
 
 // How long it takes to pass through, at an ordinary pace.
 pub table seconds_through(opening: Opening) -> Seconds {
+  :rungs(flat)               => 2 * flat.floor
   :ladder(_)                 => 5
   :window(_)                 => 4
   :flight(_) or :street_door => 3
@@ -61,7 +65,7 @@ pub table seconds_through(opening: Opening) -> Seconds {
 // A step's risk is the smoke that would be breathed on it. Each second counts for a little even in
 // clear air, so that the quicker of two clear routes is the safer.
 pub fn Outlook.risk(self, step: Step) -> Int {
-  claim 1 <= result <= 505
+  claim 1 <= result <= 1212
 
   seconds_through(step.through) * (1 + @thickness(step.to))
 }

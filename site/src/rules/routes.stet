@@ -83,15 +83,17 @@ spec fn is_settled(leads: Leads, outlook: Outlook, step: Step) -> Bool {
   }
 }
 
-// No step is riskier than 505, so a lead is within that much for each place that has one.
+// No step is riskier than 1212, so a lead is within that much for each place that has one.
 spec fn are_bounded(leads: Leads) -> Bool {
   every found in leads {
-    if found is some(lead) { 0 <= lead.risk <= 505 * leads.count(it => it is not none) }
+    if found is some(lead) { 0 <= lead.risk <= 1212 * leads.count(it => it is not none) }
   }
 }
 
 // Each improvement makes this smaller, which is why the search ends.
-spec fn slack(leads: Leads) -> Int { leads.sum(lead => lead?.risk else (505 * (place_count + 1))) }
+spec fn slack(leads: Leads) -> Int {
+  leads.sum(lead => lead?.risk else (1212 * (place_count + 1)))
+}
 
 fn find_leads(outlook: Outlook, goal: Place) -> Leads {
   claim terminates

@@ -61,3 +61,21 @@ test "a route never comes back to a place, whatever has been seen" (
 test "someone who's been left in a neighbor's flat can find their own way out of it" {
   expect way_out(Outlook { ways: [:stairs], home: east_5 }, west_3) == by_stairs
 }
+
+test "the engine's ladder is a way out only from the window where it's known to be" {
+  expect way_out(Outlook { ways: [:stairs], ladder: east_5 }, east_5)
+    == [Place.bedroom(east_5), :ladder_top(east_5), :street]
+  expect way_out(Outlook { ways: [], ladder: Flat { floor: 6, side: :east } }, east_5) is none
+}
+
+test "flames at the ladder's own window bar it, and those at other windows don't" {
+  var outlook = Outlook { ways: [], ladder: east_5 }
+  outlook.see(:ladder_top(Flat { floor: 4, side: :east }), :flames)
+  outlook.see(:balcony(Flat { floor: 3, side: :east }), :flames)
+  route = safest(outlook, :bedroom(east_5), :street) else panic("the ladder is clear")
+
+  // The window takes 4 s, and five floors of rungs take 10.
+  expect outlook.total_risk(route.steps) == 14
+  outlook.see(:ladder_top(east_5), :flames)
+  expect way_out(outlook, east_5) is none
+}
