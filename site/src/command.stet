@@ -21,7 +21,8 @@ pub live offered = if @target is some(target) {
 var highlighted: Order? = none
 live previewed = @highlighted else @offered.first_where(offer => offer.is_possible)?.order
 
-pub live is_about_doors = @previewed is some(order) and order is not (:knock(_) | :guide(_, _))
+pub live is_about_doors =
+  @previewed is some(order) and order is :open(_) | :shut(_) | :lay_hose(_, _) | :take_up_hose
 
 pub live changes = if @previewed is some(order) {
   forecast.changes(session.game, order)

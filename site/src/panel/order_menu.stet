@@ -79,6 +79,8 @@ pub view OrderIcon(order: Order) {
       :guide(_, _) => icons.footprints
       :lay_hose(_, _) => icons.droplets
       :take_up_hose => icons.undo_2
+      :raise_ladder(_) => icons.arrow_up_to_line
+      :lower_ladder => icons.arrow_down_to_line
     }}
   />
 }

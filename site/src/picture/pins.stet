@@ -8,7 +8,8 @@ fn point_of(order: Order, game: Game) -> Point? {
     :open(opening) | :shut(opening) => layout.middle_of(opening).moved(0.0, -14.0)
     :knock(flat) => layout.middle_of(:flat_door(flat)).moved(0.0, 22.0)
     :lay_hose(place, _) => layout.box_of(place).middle().moved(24.0, -12.0)
-    :take_up_hose => none
+    :raise_ladder(flat) => layout.middle_of(:window(flat)).moved(34.0, 0.0)
+    :take_up_hose | :lower_ladder => none
     :guide(person, _) => {
       resident = game.roll.of(person)
       if resident.activity is :following(_) { return none }

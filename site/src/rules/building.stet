@@ -4,6 +4,7 @@ import ./clock { tick_seconds }
 import ./doors { Doors }
 import ./fire { Fire }
 import ./house { Flat, Opening, Place, place_count }
+import ./ladder { Ladder }
 import ./outlook { Sight }
 import ./smoke { Puff, Smoke, roomful }
 
@@ -19,6 +20,7 @@ pub type Condition = clean | smoke_stained | burnt
 pub type Building {
   pub doors: Doors = Doors(),
   pub fire: Fire,
+  pub ladder: Ladder = Ladder(),
   pub readonly air: Air = Air(),
   pub readonly smoke: Smoke = Smoke(),
   // The smoke that moved in the last tick.

@@ -2,7 +2,7 @@
 import ./building { Building }
 import ./doors { Doors }
 import ./fire { Fire }
-import ./firefighter { Firefighter, Report }
+import ./firefighter { Firefighter, Others, Report }
 import ./hose { Hose }
 import ./house { Opening, Place }
 import ./orders { Order }
@@ -14,7 +14,7 @@ pub type Number = Int where 0 <= it < 3
 
 pub type Crew { pub readonly members: List<Firefighter> }
   claim @members.size == 3 and every i, member in @members { member.number == i }
-  // No two orders are about the same door, the same knock, the same person or the hose.
+  // No two orders are about the same door, the same knock, the same person, the hose or the ladder.
   claim every i, first in @members {
     every j, second in @members {
       every a, one in first.orders {
@@ -110,7 +110,7 @@ pub fn Crew.give(
   claim if number is some(picked) { result == picked } else { @was_freest(result) }
 
   @make_way_for(order, edit roll)
-  chosen = number else @readiest(site_of(order, building, roll))
+  chosen = number else @readiest(site_of(order, building, roll), building)
   @members[chosen].give(order)
   chosen
 }
@@ -130,9 +130,10 @@ fn Crew.make_way_for(edit self, order: Order, edit roll: Roll) {
   }
 }
 
-fn Crew.readiest(self, site: Place) -> Number {
+fn Crew.readiest(self, site: Place, building: Building) -> Number {
   ranks = @members.map(member => {
-    (member.orders.size, orders.steps_between(member.walker.destination(), site), member.number)
+    steps = orders.steps_between(building, member.walker.destination(), site)
+    (member.orders.size, steps, member.number)
   })
 
   ranks.min()?.2 else panic("the crew is never empty")
@@ -145,6 +146,7 @@ fn site_of(order: Order, building: Building, roll: Roll) -> Place {
     :knock(flat) => :hall(flat)
     :guide(person, _) => roll.of(person).place()
     :lay_hose(_, _) | :take_up_hose => building.doors.hose.nozzle()
+    :raise_ladder(_) | :lower_ladder => :street
   }
 }
 
@@ -158,6 +160,12 @@ pub fn Crew.cancel(edit self, order: Order, edit roll: Roll) {
     invariant @is_with_parties(roll)
 
     if member.orders.find(order) is some(index) { member.drop(index, edit roll) }
+  }
+}
+
+fn Crew.others_than(self, number: Int) -> Others {
+  Others {
+    are_on_ladder: @members.any(member => member.number != number and member.walker.is_on_ladder()),
   }
 }
 
@@ -180,7 +188,7 @@ pub fn Crew.tick(edit self, edit building: Building, edit roll: Roll) -> List<Re
 
   // Only one of them can have an order for the hose. This is who, once their turn has come.
   spec var holder = -1
-  for turn, edit member in @members {
+  for turn in 0..@members.size {
     invariant every i in turn..@members.size { identical(@members[i], (old @members)[i]) }
     invariant every i in 0..turn { @members[i].walker.has_way_open(building.doors) }
     invariant @are_the_only_guides(roll)
@@ -199,8 +207,12 @@ pub fn Crew.tick(edit self, edit building: Building, edit roll: Roll) -> List<Re
         and @members[holder].accounts_for_hose_and_water(old building, building)
     }
 
-    spec holder = if member.is_on_hose_duty() { turn } else { holder }
-    if member.tick(edit building, edit roll) is some(report) { reports.push(report) }
+    // This is asked afresh for each, since the last may have just set foot on the ladder.
+    others = @others_than(turn)
+    spec holder = if @members[turn].is_on_hose_duty() { turn } else { holder }
+    if @members[turn].tick(others, edit building, edit roll) is some(report) {
+      reports.push(report)
+    }
   }
 
   reports

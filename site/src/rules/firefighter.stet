@@ -2,7 +2,7 @@
 import ./building { Building }
 import ./doors { Doors }
 import ./hose { Hose }
-import ./house { Flat, Opening, Place, Step }
+import ./house { Flat, HighFlat, Opening, Place, Step }
 import ./names
 import ./orders { Order }
 import ./outlook { Way, seconds_through }
@@ -23,10 +23,14 @@ pub table Pace | ticks: Int {
 
 const knocking_ticks = 12
 
-// How an order stands after a tick's work. One that's ended has something to say on the radio.
-type Progress = going | done(Text) | failed(Text)
+// How an order stands after a tick's work. One that's ended has something to say on the radio, and
+// so has one that has just been held up.
+type Progress = going | held_up(Text) | done(Text) | failed(Text)
 
 pub data Report { number: Int, text: Text, is_trouble: Bool }
+
+// What a firefighter needs to know of the other two.
+pub data Others { are_on_ladder: Bool = false }
 
 pub type Firefighter {
   pub readonly number: Int,
@@ -132,13 +136,23 @@ pub spec fn Firefighter.accounts_for_hose_and_water(
     }
 }
 
-// Returns a report if an order has just ended.
-pub fn Firefighter.tick(edit self, edit building: Building, edit roll: Roll) -> Report? {
+// Returns a report if an order has just ended, or been held up.
+pub fn Firefighter.tick(
+  edit self,
+  others: Others,
+  edit building: Building,
+  edit roll: Roll,
+) -> Report? {
   proved require @is_a_tick_behind_party(roll)
   claim @is_with_party(roll) and roll.was_left_or_led_by(old roll, @number)
   claim roll.has_same_past(old roll) and building.is_at_same_moment(old building)
   claim @number == old @number and @has_kept_orders(old self)
-  claim (result is none) == (@orders.size == old @orders.size)
+
+  // Every order that ends is called in. Only the ladder's is ever called in before it ends.
+  claim result is not none or @orders.size == old @orders.size
+  claim if result is not none and @orders.size == old @orders.size {
+    @orders.size > 0 and @orders[0].subject() == :ladder
+  }
 
   claim if (old @walker).will_have_way_open((old building).doors) {
     @walker.has_way_open(building.doors)
@@ -156,6 +170,10 @@ pub fn Firefighter.tick(edit self, edit building: Building, edit roll: Roll) -> 
   if not @walker.is_standing() { return none }
   roll.rouse(@place())
 
+  if @orders.is_empty() and @place() is :ladder_top(flat) {
+    _ = @walk(Opening.rungs(flat).onward().reversed(), :running, edit building)
+  }
+
   progress = match try @orders.first() {
     :open(opening) => @work_door(opening, true, edit building)
     :shut(opening) => @work_door(opening, false, edit building)
@@ -163,8 +181,11 @@ pub fn Firefighter.tick(edit self, edit building: Building, edit roll: Roll) -> 
     :guide(person, way) => @guide(person, way, edit building, edit roll)
     :lay_hose(goal, way) => @lay_hose(goal, way, edit building)
     :take_up_hose => @work_hose(Path(:street), edit building)
+    :raise_ladder(flat) => @work_ladder(flat, others, edit building, roll)
+    :lower_ladder => @work_ladder(none, others, edit building, roll)
   }
 
+  if progress is :held_up(text) { return Report { number: @number, text, is_trouble: true } }
   :done(text) | :failed(text) = progress else return none
   @drop(0, edit roll)
   Report { number: @number, text, is_trouble: progress is :failed(_) }
@@ -181,8 +202,7 @@ fn Firefighter.walk(edit self, step: Step, pace: Pace, edit building: Building) 
 
 // Takes a step toward the nearest of some places, none of which is here.
 fn Firefighter.head_for(edit self, goals: [Place], edit building: Building) -> Progress {
-  found = goals.filter_map(goal => orders.quickest_route(building, @place(), goal))
-  route = found.min_by(route => route.steps.size)
+  route = orders.route_to_nearest(building, @place(), goals)
     else return :failed("Flames are in the way. I can't reach the {names.of_place(goals[0])}.")
   _ = @walk(route.steps[0], :running, edit building)
   :going
@@ -241,6 +261,27 @@ fn Firefighter.knock(edit self, flat: Flat, edit building: Building, edit roll: 
       "{flat.name()} is awake, and knows how things stand."
     }
   )
+}
+
+// Takes the ladder to a window, or down with none.
+fn Firefighter.work_ladder(
+  edit self,
+  goal: HighFlat?,
+  others: Others,
+  edit building: Building,
+  roll: Roll,
+) -> Progress {
+  if @place() != :street { return @head_for([:street], edit building) }
+  @effort += 1
+
+  // Nobody can get on once it has moved, so if it's held up at all, that's from the first tick.
+  if building.ladder.ticks_to(goal) > 0 and (others.are_on_ladder or roll.is_anyone_on_ladder()) {
+    return if @effort == 1 { :held_up("I can't move the ladder until it's clear.") } else { :going }
+  }
+
+  if not building.ladder.work(goal) { return :going }
+  flat = goal else return :done("The ladder is down.")
+  :done("The ladder is at the {flat.name()} window.")
 }
 
 // A guide who's still going has their party with them, and one who has finished has moved nobody.

@@ -20,7 +20,7 @@ fn Drill.tick(edit self) -> Report? {
   @ticks += 1
   @building.doors.tick()
   @roll.tick(@building, 0)
-  @firefighter.tick(edit @building, edit @roll)
+  @firefighter.tick(Others {}, edit @building, edit @roll)
 }
 
 fn Drill.finish(edit self) -> Text {

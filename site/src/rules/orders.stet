@@ -1,8 +1,8 @@
 // What a firefighter can be told to do, and the routes that the crew plan.
 import ./building { Building }
-import ./house { Flat, Opening, Place }
+import ./house { Flat, HighFlat, Opening, Place }
 import ./names
-import ./outlook { Outlook, Way }
+import ./outlook { Outlook, Way, seconds_through }
 import ./path { Path }
 import ./people { Person }
 import ./routes
@@ -14,6 +14,8 @@ pub type Order =
   | guide(Person, Way)
   | lay_hose(Place, Way)
   | take_up_hose
+  | raise_ladder(HighFlat)
+  | lower_ladder
 
 pub fn Order.text(self) -> Text {
   match self {
@@ -23,11 +25,13 @@ pub fn Order.text(self) -> Text {
     :guide(person, way) => "Guide {person.title} by the {names.of_way(way)}"
     :lay_hose(place, way) => "Hose to the {names.of_place(place)} by the {names.of_way(way)}"
     :take_up_hose => "Take up the hose"
+    :raise_ladder(flat) => "Raise the ladder to {flat.name()}"
+    :lower_ladder => "Lower the ladder"
   }
 }
 
 // What an order is about. Only claims use this.
-pub type Subject = door(Opening) | flat(Flat) | person(Person) | hose
+pub type Subject = door(Opening) | flat(Flat) | person(Person) | hose | ladder
 
 pub spec fn Order.subject(self) -> Subject {
   match self {
@@ -35,6 +39,7 @@ pub spec fn Order.subject(self) -> Subject {
     :knock(flat) => :flat(flat)
     :guide(person, _) => :person(person)
     :lay_hose(_, _) | :take_up_hose => :hose
+    :raise_ladder(_) | :lower_ladder => :ladder
   }
 }
 
@@ -46,6 +51,7 @@ pub fn Order.replaces(self, older: Order) -> Bool {
     (:open(a) | :shut(a), :open(b) | :shut(b)) => a == b
     (:guide(a, _), :guide(b, _)) => a == b
     (:lay_hose(_, _) | :take_up_hose, :lay_hose(_, _) | :take_up_hose) => true
+    (:raise_ladder(_) | :lower_ladder, :raise_ladder(_) | :lower_ladder) => true
     else => self == older
   }
 }
@@ -53,7 +59,7 @@ pub fn Order.replaces(self, older: Order) -> Bool {
 // The crew have air on their backs, so only flames turn them aside, and not even those if they can
 // follow the hose.
 pub fn quickest_route(building: Building, start: Place, goal: Place) -> Path? {
-  var outlook = Outlook { ways: Way.all }
+  var outlook = Outlook { ways: Way.all, ladder: building.ladder.serving }
   for step in house.steps {
     if building.sight(step.to) is :flames { outlook.see(step.to, :flames) }
   }
@@ -61,6 +67,17 @@ pub fn quickest_route(building: Building, start: Place, goal: Place) -> Path? {
   for step in building.doors.hose.line.steps { outlook.see(step.to, :smoke(0)) }
 
   routes.safest(outlook, start, goal)
+}
+
+// The route to the nearest of some places. The engine's ladder is few steps but long ones, so where
+// that's an option the routes are compared by their time.
+pub fn route_to_nearest(building: Building, start: Place, goals: [Place]) -> Path? {
+  found = goals.filter_map(goal => quickest_route(building, start, goal))
+  if found.any(route => route.needs_ladder()) {
+    found.min_by(route => route.steps.sum(step => Int(seconds_through(step.through))))
+  } else {
+    found.min_by(route => route.steps.size)
+  }
 }
 
 // Every way from there to the street, by any stairs, ladders and windows, leads into flames.
@@ -94,6 +111,7 @@ pub fn hose_route(goal: Place, way: Way) -> Path? {
   routes.safest(Outlook { ways: [way] }, :street, goal)
 }
 
-pub fn steps_between(start: Place, goal: Place) -> Int {
-  routes.safest(Outlook { ways: Way.all }, start, goal)?.steps.size else Int.max_value()
+pub fn steps_between(building: Building, start: Place, goal: Place) -> Int {
+  outlook = Outlook { ways: Way.all, ladder: building.ladder.serving }
+  routes.safest(outlook, start, goal)?.steps.size else Int.max_value()
 }

@@ -13,6 +13,10 @@ pub fn Path.end(self) -> Place { @steps.last()?.to else @start }
 
 pub fn Path.places(self) -> List<Place> { [@start].list() + @steps.map(step => step.to) }
 
+pub fn Path.needs_ladder(self) -> Bool {
+  @steps.any(step => step.through.needs_ladder_at() is not none)
+}
+
 pub fn Path.can_take(self, step: Step) -> Bool {
   step.from == @end() and step.through.is_walkable()
 }

@@ -88,6 +88,10 @@ pub proof fn everyone_is_counted_once(roll: Roll) {
 
 pub fn Roll.is_everyone_out(self) -> Bool { @residents.all(resident => resident.is_out()) }
 
+pub fn Roll.is_anyone_on_ladder(self) -> Bool {
+  @residents.any(resident => resident.walker.is_on_ladder())
+}
+
 pub fn Roll.hurt_count(self) -> Int { @residents.count(resident => resident.is_hurt()) }
 
 pub fn Roll.tick(edit self, building: Building, now: Int) {

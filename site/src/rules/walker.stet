@@ -1,6 +1,6 @@
 // Someone on foot. They're always in just one place, and their tracks say how they got there.
 import ./doors { Doors }
-import ./house { Place, Step }
+import ./house { HighFlat, Place, Step }
 import ./path { Path }
 
 // A step that's under way, in ticks.
@@ -17,6 +17,14 @@ pub fn Walker.place(self) -> Place { @tracks.end() }
 pub fn Walker.destination(self) -> Place { @stride?.step.to else @place() }
 
 pub fn Walker.is_standing(self) -> Bool { @stride is none }
+
+// The flat at which they're on the engine's ladder: at its top, on its rungs or in its window.
+pub fn Walker.on_ladder_at(self) -> HighFlat? {
+  if @place() is :ladder_top(flat) { return flat }
+  (try @stride).step.through.needs_ladder_at()
+}
+
+pub fn Walker.is_on_ladder(self) -> Bool { @on_ladder_at() is not none }
 
 // The step that they've set off on in this very tick, if any.
 pub spec fn Walker.new_step(self) -> Step? {

@@ -1,0 +1,45 @@
+// The engine's ladder: how far it's out, and the window that it serves.
+import ./house { HighFlat, Step }
+
+pub const ticks_a_floor = 10
+
+// `height` is how many ticks it would take to lower.
+pub type Ladder { pub readonly height: Int = 0, pub readonly serving: HighFlat? = none }
+  claim 0 <= @height <= house.top_floor * ticks_a_floor
+  claim if @serving is some(flat) { @height == flat.floor * ticks_a_floor }
+
+pub fn Ladder.new() -> Ladder { Ladder {} }
+
+pub fn Ladder.is_out(self) -> Bool { @height > 0 }
+
+// How many ticks it would have to move to reach a window. With none, that's to be down.
+pub fn Ladder.ticks_to(self, goal: HighFlat?) -> Int { (height_of(goal) - @height).abs() }
+
+fn height_of(goal: HighFlat?) -> Int { (goal?.floor else 0) * ticks_a_floor }
+
+// Whether it's where it has to be for that step, if the step needs it at all.
+pub spec fn Ladder.permits(self, step: Step) -> Bool {
+  if step.through.needs_ladder_at() is some(flat) { @serving == flat }
+}
+
+// Moves it for a tick toward a window, or down with none. If it's there already, this settles it
+// instead, and returns true.
+pub fn Ladder.work(edit self, goal: HighFlat?) -> Bool {
+  claim result == ((old self).ticks_to(goal) == 0)
+  claim if result {
+    @height == old @height and @serving == goal
+  } else {
+    (@height - old @height).abs() == 1
+      and @ticks_to(goal) < (old self).ticks_to(goal)
+      and @serving is none
+  }
+
+  if @height == height_of(goal) {
+    @serving = goal
+    return true
+  }
+
+  @serving = none
+  @height += if @height < height_of(goal) { 1 } else { -1 }
+  false
+}
