@@ -4,7 +4,7 @@ import ./doors { Doors }
 import ./fire { Fire }
 import ./firefighter { Firefighter, Others, Report }
 import ./hose { Hose }
-import ./house { Opening, Place }
+import ./house { HighFlat, Opening, Place }
 import ./orders { Order }
 import ./roll { Roll }
 
@@ -95,6 +95,9 @@ pub fn Crew.jet_door(self) -> Opening? {
   house.steps_from(member.place()).first_where(step => member.aim == step.to)?.through
 }
 
+// The flat that the ladder is on order for.
+pub fn Crew.raising(self) -> HighFlat? { @members.filter_map(member => member.raising()).first() }
+
 // Adds an order to someone's list, and returns whose. With no number, it goes to whoever has the
 // least to do, and of those the nearest.
 pub fn Crew.give(
@@ -166,6 +169,7 @@ pub fn Crew.cancel(edit self, order: Order, edit roll: Roll) {
 fn Crew.others_than(self, number: Int) -> Others {
   Others {
     are_on_ladder: @members.any(member => member.number != number and member.walker.is_on_ladder()),
+    raising: if @members[number].raising() is none { @raising() } else { none },
   }
 }
 

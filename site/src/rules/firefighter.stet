@@ -30,7 +30,11 @@ type Progress = going | held_up(Text) | done(Text) | failed(Text)
 pub data Report { number: Int, text: Text, is_trouble: Bool }
 
 // What a firefighter needs to know of the other two.
-pub data Others { are_on_ladder: Bool = false }
+pub data Others {
+  are_on_ladder: Bool = false,
+  // The flat that one of them has an order to raise the ladder to.
+  raising: HighFlat? = none,
+}
 
 pub type Firefighter {
   pub readonly number: Int,
@@ -48,6 +52,11 @@ pub fn Firefighter.new(number: Int) -> Firefighter { Firefighter { number } }
 pub fn Firefighter.place(self) -> Place { @walker.place() }
 
 pub fn Firefighter.give(edit self, order: Order) { @orders.push(order) }
+
+// The flat that they have an order to raise the ladder to, now or later.
+pub fn Firefighter.raising(self) -> HighFlat? {
+  @orders.filter_map(order => if order is :raise_ladder(flat) { flat } else { none }).first()
+}
 
 // Takes back an order. Anyone who was being guided under it is left to themselves.
 pub fn Firefighter.drop(edit self, index: Int, edit roll: Roll) {
@@ -178,7 +187,7 @@ pub fn Firefighter.tick(
     :open(opening) => @work_door(opening, true, edit building)
     :shut(opening) => @work_door(opening, false, edit building)
     :knock(flat) => @knock(flat, edit building, edit roll)
-    :guide(person, way) => @guide(person, way, edit building, edit roll)
+    :guide(person, way) => @guide(person, way, others, edit building, edit roll)
     :lay_hose(goal, way) => @lay_hose(goal, way, edit building)
     :take_up_hose => @work_hose(Path(:street), edit building)
     :raise_ladder(flat) => @work_ladder(flat, others, edit building, roll)
@@ -303,6 +312,7 @@ fn Firefighter.guide(
   edit self,
   person: Person,
   way: Way,
+  others: Others,
   edit building: Building,
   edit roll: Roll,
 ) -> Progress {
@@ -319,10 +329,22 @@ fn Firefighter.guide(
   if resident.is_following(@number) { return @lead(way, edit building, edit roll) }
   if resident.is_out() { return :done("{person.title} is already out.") }
   if resident.activity is :following(_) { return :done("{person.title} already has a guide.") }
+  if way == :ladder and others.raising is some(flat) and flat == resident.flat() {
+    return @wait_for_ladder(edit building)
+  }
 
   meeting = resident.walker.destination()
   if meeting != @place() { return @head_for([meeting], edit building) }
   if resident.walker.is_standing() { roll.gather(@number, meeting) }
+  :going
+}
+
+// They wait in the street, or where they are if they'd need the ladder to get there.
+fn Firefighter.wait_for_ladder(edit self, edit building: Building) -> Progress {
+  if orders.quickest_route(building, @place(), :street)?.steps.first() is some(step) {
+    _ = @walk(step, :running, edit building)
+  }
+
   :going
 }
 

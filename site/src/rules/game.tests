@@ -288,7 +288,7 @@ pub fn play_until(edit game: Game, second: Int) {
 }
 
 // What the driver has said of someone, and when.
-fn said_of(game: Game, person: Person) -> List<Text> {
+pub fn said_of(game: Game, person: Person) -> List<Text> {
   game.radio
     .filter(message => message.speaker == "Driver" and message.text.contains(person.title))
     .map(message => "{clock.shown(message.at)} {message.text}")

@@ -1,8 +1,10 @@
 import ./clock
 import ./crew
-import ./game { Game, play_until }
+import ./game { Game, play_until, said_of }
 import ./house { Flat, Opening, Place }
 import ./orders { Order }
+import ./outlook
+import ./people { Person }
 
 const ruiz = 0
 const novak = 1
@@ -156,4 +158,134 @@ test "wherever the ladder is, heading for the nearer side of a door gets there" 
       expect sides.has(here)
     }
   }
+}
+
+// Plays on until a firefighter has reached a place, and returns the time, rounded down as the
+// page's clock is.
+fn arrival(edit game: Game, number: crew.Number, place: Place) -> Text {
+  while game.crew.members[number].place() != place {
+    expect not game.is_over()
+    game.tick()
+  }
+
+  clock.shown(game.ticks)
+}
+
+fn out_at(game: Game, person: Person) -> Text? { game.roll.of(person).out_at.map(clock.shown) }
+
+// "Above the ladders", with Ruiz to raise the ladder and Novak to fetch Mr. Okafor by it.
+pub fn fetching_okafor() -> Game {
+  var game = Game(:high_up)
+  order_at(edit game, 0, ruiz, :raise_ladder(east_4))
+  order_at(edit game, 0, novak, :guide(:okafor, :ladder))
+  game
+}
+
+test "a guide waits in the street for the ladder, and carries Mr. Okafor down it" {
+  var game = fetching_okafor()
+  play_until(edit game, 8)
+  expect game.crew.members[novak].walker == Game(:high_up).crew.members[novak].walker
+  expect arrival(edit game, novak, :ladder_top(east_4)) == "0:14"
+  expect arrival(edit game, novak, :bedroom(east_4)) == "0:17"
+  play_until(edit game, 40)
+  expect said_by(game, ruiz) == ["0:08 The ladder is at the 4E window."]
+  expect said_by(game, novak) == ["0:39 I'm out with Mr. Okafor."]
+
+  okafor = game.roll.of(:okafor)
+  expect okafor.walker.tracks.places() == [Place.bedroom(east_4), :ladder_top(east_4), :street]
+  expect not okafor.is_hurt() and game.building.fire.is_alight(:kitchen(east_4))
+}
+
+// The same call, with Novak's order taken back while they're both in the window.
+pub fn okafor_left_at_top() -> Game {
+  var game = fetching_okafor()
+  play_until(edit game, 20)
+  game.cancel(:guide(:okafor, :ladder))
+  game
+}
+
+test "Mr. Okafor is stranded at the top, and the ladder stays until he's carried down" {
+  var game = okafor_left_at_top()
+  order_at(edit game, 30, ruiz, :lower_ladder)
+  expect said_of(game, :okafor)[1..]
+    == ["0:26 Mr. Okafor is calling for help from the top of the ladder."]
+  expect arrival(edit game, novak, :street) == "0:31"
+
+  order_at(edit game, 50, chen, :guide(:okafor, :stairs))
+  play_until(edit game, 71)
+  expect game.building.ladder.serving == east_4
+  play_until(edit game, 90)
+  expect out_at(game, :okafor) == "1:11"
+  expect game.crew.members[chen].walker.tracks.places()
+    == [Place.street, :ladder_top(east_4), :street]
+  expect said_by(game, ruiz)[1..]
+    == ["0:30 I can't move the ladder until it's clear.", "1:19 The ladder is down."]
+}
+
+// "Above the ladders", with the ladder raised for Mr. Okafor and nobody sent up it.
+pub fn okafor_unfetched() -> Game {
+  var game = Game(:high_up)
+  order_at(edit game, 0, ruiz, :raise_ladder(east_4))
+  game
+}
+
+test "Mr. Okafor can't climb down alone, and nobody climbs to him once the top is in flames" {
+  var game = okafor_unfetched()
+  while game.building.sight(:ladder_top(east_4)) != :flames and not game.is_over() { game.tick() }
+  expect game.ticks == clock.seconds(88) + 3
+  expect said_of(game, :okafor) == [
+    "0:14 Mr. Okafor is signaling from a window.",
+    "1:27 Mr. Okafor is overcome, and must be carried.",
+  ]
+
+  order_at(edit game, 110, novak, :guide(:okafor, :ladder))
+  play_until(edit game, 120)
+  expect said_by(game, novak) == ["1:50 Flames are in the way. I can't reach the 4E bedroom."]
+  expect game.crew.members.all(member => member.walker.tracks.steps.is_empty())
+}
+
+test "a guide comes down to the street to wait, even for an order that's far down a list" {
+  var game = Game(:chip_pan)
+  order_at(edit game, 0, novak, :knock(east_4))
+  order_at(edit game, 0, novak, :guide(:okafor, :ladder))
+  order_at(edit game, 0, ruiz, :open(:hatch))
+  order_at(edit game, 0, ruiz, :raise_ladder(east_4))
+  play_until(edit game, 40)
+  expect game.crew.members[novak].place() == :street and game.crew.members[novak].orders.size == 1
+  play_until(edit game, 80)
+  expect game.roll.of(:okafor).is_out() and game.roll.of(:okafor).walker.tracks.needs_ladder()
+}
+
+test "a guide doesn't wait for their own order, for another flat's, or when sent another way" {
+  (raiser, flat, way) = each(
+    (novak, east_4, outlook.Way.ladder),
+    (ruiz, east_6, outlook.Way.ladder),
+    (ruiz, east_4, outlook.Way.stairs),
+  )
+  var game = Game(:chip_pan)
+  order_at(edit game, 0, novak, :guide(:okafor, way))
+  order_at(edit game, 0, raiser, :raise_ladder(flat))
+  game.tick()
+  expect game.crew.members[novak].walker.destination() == :stair(1)
+  play_until(edit game, 60)
+  expect game.roll.of(:okafor).is_out() and not game.roll.of(:okafor).walker.tracks.needs_ladder()
+}
+
+test "a guide who has a party doesn't wait for a ladder that's ordered too late" {
+  var game = Game(:chip_pan)
+  order_at(edit game, 0, novak, :guide(:okafor, :ladder))
+  order_at(edit game, 20, ruiz, :raise_ladder(east_4))
+  play_until(edit game, 60)
+  expect game.roll.of(:okafor).is_out() and not game.roll.of(:okafor).walker.tracks.needs_ladder()
+}
+
+test "a guide who was left behind the fire by the ladder waits there for it to come back" {
+  var game = fetching_okafor()
+  play_until(edit game, 16)
+  game.cancel(:guide(:okafor, :ladder))
+  order_at(edit game, 18, ruiz, :raise_ladder(east_6))
+  order_at(edit game, 25, ruiz, :raise_ladder(east_4))
+  order_at(edit game, 25, novak, :guide(:okafor, :ladder))
+  play_until(edit game, 60)
+  expect said_by(game, novak) == ["0:51 I'm out with Mr. Okafor."]
 }

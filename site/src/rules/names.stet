@@ -33,6 +33,7 @@ pub fn of_opening(opening: Opening) -> Text {
 pub table of_way(way: Way) -> Str {
   :stairs => "stairs"
   :escape => "fire escape"
+  :ladder => "ladder"
 }
 
 pub fn capitalized(name: Str) -> Text {

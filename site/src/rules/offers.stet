@@ -111,7 +111,7 @@ fn guide_offers(game: Game, place: Place) -> List<Offer> {
 fn household_offers(game: Game, household: [Resident]) -> List<Offer> {
   first = household[0]
   who = names.listed(household.map(resident => Text(resident.person.title)))
-  Way.all.map(way => Offer {
+  [Way.stairs, :escape].map(way => Offer {
     order: :guide(first.person, way),
     label: "Guide {who} by the {names.of_way(way)}",
     note: route_note(game, first.walker.destination(), way),

@@ -80,22 +80,26 @@ pub fn route_to_nearest(building: Building, start: Place, goals: [Place]) -> Pat
   }
 }
 
-// Every way from there to the street, by any stairs, ladders and windows, leads into flames.
+// Every way from there to the street, by any stairs, ladders and windows, leads into flames, or
+// needs the engine's ladder where it isn't.
 pub spec fn is_cut_off(building: Building, start: Place) -> Bool {
   every way_out: Path {
     if way_out.start == start and way_out.end() == :street {
-      any step in way_out.steps { building.sight(step.to) is :flames }
+      any step in way_out.steps {
+        building.sight(step.to) is :flames or not building.ladder.permits(step)
+      }
     }
   }
 }
 
 // A guide minds the smoke, for the sake of those who follow.
 pub fn guided_route(building: Building, start: Place, ways: [Way]) -> Path? {
-  claim if result is none and ways.has(:stairs) and ways.has(:escape) {
+  claim if result is none and ways.has(:stairs) and ways.has(:escape) and ways.has(:ladder) {
     is_cut_off(building, start)
   }
 
-  var outlook = Outlook { ways: ways.list() }
+  ladder = if ways.has(:ladder) { building.ladder.serving } else { none }
+  var outlook = Outlook { ways: ways.list(), ladder }
   for step in house.steps { outlook.see(step.to, building.sight(step.to)) }
   prove every way_out: Path {
     every step in way_out.steps { house.steps.has(step) }

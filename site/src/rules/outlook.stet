@@ -6,13 +6,14 @@ pub type Percent = Int where 0 <= it <= 100
 // How a place looked when it was last seen.
 pub type Sight = smoke(Percent) | flames
 
-pub type Way = stairs | escape
+pub type Way = stairs | escape | ladder
 
 pub data Outlook {
   // Until they see otherwise, people take a place to be clear.
   sights: [Sight; place_count] = [Sight.smoke(0); place_count],
   ways: List<Way>,
-  // The window at which they know the engine's ladder to be, and could climb it.
+  // The window at which they know the engine's ladder to be. This opens that way, and `ways`
+  // doesn't.
   ladder: HighFlat? = none,
   // The one flat that they can let themselves into. The crew, who can force any door, have none.
   home: Flat? = none,

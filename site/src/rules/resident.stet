@@ -4,7 +4,7 @@ import ./choice
 import ./clock
 import ./escape
 import ./fire { Fire }
-import ./house { Place, Step }
+import ./house { Flat, Place, Step }
 import ./outlook { Outlook, Way, seconds_through, way_of }
 import ./path { Path }
 import ./people { Person }
@@ -78,6 +78,12 @@ pub fn Resident.new(person: Person) -> Resident {
 pub fn Resident.place(self) -> Place { @walker.place() }
 
 pub fn Resident.is_out(self) -> Bool { @place() == :street }
+
+// Where a ladder would be raised for them: the flat that they're in or just outside, or else their
+// own.
+pub fn Resident.flat(self) -> Flat {
+  if @place() is :ladder_top(flat) { flat } else { @place().flat() else @person.flat() }
+}
 
 pub fn Resident.is_hurt(self) -> Bool { @dose >= hurt_dose }
 
