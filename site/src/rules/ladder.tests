@@ -289,3 +289,57 @@ test "a guide who was left behind the fire by the ladder waits there for it to c
   play_until(edit game, 60)
   expect said_by(game, novak) == ["0:51 I'm out with Mr. Okafor."]
 }
+
+const family = [Person.tomas, :ines, :pia]
+
+test "Greta goes straight out of her window, and the family below know nothing of the ladder" {
+  var game = Game(:wedged_door)
+  order_at(edit game, 0, ruiz, :raise_ladder(east_6))
+  play_until(edit game, 70)
+  expect said_by(game, ruiz) == ["0:12 The ladder is at the 6E window."]
+  expect game.roll.of(:greta).walker.tracks.places()
+    == [Place.bedroom(east_6), :ladder_top(east_6), :street]
+  expect out_at(game, :greta) == "1:00" and game.building.doors.leaf(:window(east_6)) == :open
+  expect game.roll.of(:pia).walker.tracks.places().has(:stair(5))
+  expect said_of(game, :pia) == ["0:48 Tomas, Inês and Pia are signaling from a window."]
+}
+
+test "a ladder that's stopped level with a window serves none, until it's ordered there" {
+  var game = Game(:wedged_door)
+  order_at(edit game, 0, ruiz, :raise_ladder(east_6))
+  play_until(edit game, 10)
+  game.cancel(:raise_ladder(east_6))
+  play_until(edit game, 60)
+  expect game.building.ladder.height == 5 * ticks_a_floor and game.building.ladder.serving is none
+  expect said_of(game, :pia) == ["0:48 Tomas, Inês and Pia are signaling from a window."]
+
+  order_at(edit game, 60, ruiz, :raise_ladder(east_5))
+  play_until(edit game, 80)
+  expect said_by(game, ruiz) == ["1:00 The ladder is at the 5E window."]
+  expect family.all(person => out_at(game, person) == "1:15")
+  expect said_of(game, :greta) == ["0:56 Greta is signaling from a window."]
+  expect game.roll.of(:greta).activity == :sheltering
+}
+
+test "a family whose guide is called away in the window climb on down alone" {
+  var game = Game(:chip_pan)
+  order_at(edit game, 0, ruiz, :raise_ladder(east_5))
+  order_at(edit game, 0, novak, :guide(:pia, :ladder))
+  play_until(edit game, 23)
+  game.cancel(:guide(:pia, :ladder))
+  play_until(edit game, 40)
+
+  // They're through it at 26.6 s, set off on the second, and have five floors to climb.
+  expect family.all(person => out_at(game, person) == "0:37") and said_of(game, :pia) == []
+}
+
+test "someone who has seen the ladder doesn't step out once it has gone" {
+  var game = Game(:wedged_door)
+  order_at(edit game, 50, ruiz, :raise_ladder(east_5))
+  play_until(edit game, 60)
+  game.tick()
+  expect game.building.ladder.serving == east_5
+  _ = game.give(:lower_ladder, number: ruiz)
+  play_until(edit game, 80)
+  expect game.roll.of(:pia).activity == :sheltering and not game.building.ladder.is_out()
+}

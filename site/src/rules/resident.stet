@@ -4,7 +4,8 @@ import ./choice
 import ./clock
 import ./escape
 import ./fire { Fire }
-import ./house { Flat, Place, Step }
+import ./house { Flat, HighFlat, Place, Step }
+import ./ladder { Ladder }
 import ./outlook { Outlook, Way, seconds_through, way_of }
 import ./path { Path }
 import ./people { Person }
@@ -46,9 +47,9 @@ pub type Resident {
   claim if @activity == :calling { @walker.tracks.end() != :street and @walker.stride is none }
   // They can only let themselves into their own flat, and the frail have no way down of their own.
   claim @outlook.home == @person.flat()
-  claim @person.habit != :frail or @outlook.ways.is_empty()
-  // Everyone else knows the stairs, and any way that they've gone by, alone or with a guide. So
-  // nobody who can climb is stranded for not knowing the ladder that they're on.
+  claim @person.habit != :frail or (@outlook.ways.is_empty() and @outlook.ladder is none)
+  // Everyone else knows the stairs, and any fire escape that they've gone by, alone or with a
+  // guide. So nobody who can climb is stranded for not knowing the fire escape that they're on.
   claim if @person.habit != :frail {
     @outlook.ways.has(:stairs)
       and (every step in @walker.tracks.steps { @outlook.knows_way_of(step) })
@@ -63,6 +64,8 @@ pub type Resident {
   claim every method except [tick, hear_knock, follow, learn_of_escape] {
     @outlook.ways == old @outlook.ways
   }
+  // Only their own eyes tell them of the engine's ladder, and never a knock.
+  claim every method except [look_around] { @outlook.ladder == old @outlook.ladder }
 
 pub fn Resident.new(person: Person) -> Resident {
   ways: List<Way> = match person.habit {
@@ -354,11 +357,25 @@ spec fn Resident.notices(self, building: Building, place: Place) -> Bool {
   }
 }
 
+// They know of the engine's ladder just if they can climb, and are on it or in the bedroom that it
+// serves.
+pub spec fn Resident.knows_ladder_if_beside(self, ladder: Ladder) -> Bool {
+  if ladder.serving is some(flat)
+      and @person.habit != :frail
+      and (@place() == :bedroom(flat) or @place() == :ladder_top(flat)) {
+    @outlook.ladder == flat
+  } else {
+    @outlook.ladder is none
+  }
+}
+
 // They've learned the truth about all that they could notice, and nothing about anywhere else.
 pub spec fn Resident.has_looked(self, before: Resident, building: Building) -> Bool {
-  @has_learned_only_truth(before, building) and every place: Place {
-    if before.notices(building, place) { @outlook.sight(place) == building.sight(place) }
-  }
+  @knows_ladder_if_beside(building.ladder)
+    and @has_learned_only_truth(before, building)
+    and every place: Place {
+      if before.notices(building, place) { @outlook.sight(place) == building.sight(place) }
+    }
 }
 
 spec fn Resident.has_learned_only_truth(self, before: Resident, building: Building) -> Bool {
@@ -382,6 +399,7 @@ pub fn Resident.look_around(edit self, building: Building) {
 
   if not @is_free_to_act() { return }
   here = @place()
+  @outlook.ladder = @ladder_to_hand(building.ladder)
   @outlook.see(here, building.sight(here))
   exits = house.steps_from(here)
   for done, step in exits {
@@ -404,6 +422,12 @@ pub fn Resident.look_around(edit self, building: Building) {
 
   if here is not :stair(_) { return }
   for floor in 1..=house.top_floor { @outlook.see(:stair(floor), building.sight(:stair(floor))) }
+}
+
+fn Resident.ladder_to_hand(self, ladder: Ladder) -> HighFlat? {
+  flat = try ladder.serving
+  is_beside = @place() == :bedroom(flat) or @place() == :ladder_top(flat)
+  if is_beside and @person.habit != :frail { flat } else { none }
 }
 
 fn Resident.walk(edit self, step: Step, activity: Activity, edit building: Building) {
