@@ -114,3 +114,21 @@ test "the best stars outlast a worse try and a reload" {
   tab.reload()
   expect tab.count(css("#stars-chip_pan .earned")) == 2
 }
+
+test "the fourth call comes last, and the stars that were saved before it are kept" {
+  tab = open_tab("/")
+  tab.store(:local, "records", `{"stars":{"chip_pan":3,"wedged_door":1,"high_up":2}}`)
+  tab.reload()
+  expect tab.texts(css(".call strong"))
+    == ["The chip pan", "The wedged door", "Above the ladders", "Five floors up"]
+  expect Call.all.map(call => tab.count(css("#stars-{call.name} .earned"))) == [3, 1, 2, 0]
+
+  tab.click("Five floors up")
+  expect tab.texts(css(".story")) == [
+    "A family is asleep behind a fire in 5E, and the hose won't be in time. Mind their window: air feeds the fire.",
+  ]
+  expect tab.is_visible("Put it out, and save 35 rooms")
+  tab.click("Take the call")
+  skip_to_end(tab)
+  expect tab.texts(css(".goals b"))[0] == "8 of 16 out" and not tab.is_visible("Next call")
+}

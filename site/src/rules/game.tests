@@ -24,6 +24,11 @@ pub fn good_plan(call: Call) -> List<List<Order>> {
   top: List<Order> = [:open(:hatch), :knock(flat(6, :west)), :guide(:greta, :stairs)]
   (walter, alvarez) = (Order.guide(:walter, :escape), Order.guide(:alvarez, :escape))
   (otto, okafor) = (Order.guide(:otto, :escape), Order.guide(:okafor, :stairs))
+  if call == :five_up {
+    by_ladder: List<Order> = [:raise_ladder(call.origin), :guide(:tomas, :ladder)]
+    return [[attack(call, :stairs), okafor], by_ladder + [walter, otto], top + [alvarez]]
+  }
+
   if call != :wedged_door {
     return [[attack(call, :stairs), okafor], top, [walter, alvarez, otto]]
   }
@@ -294,7 +299,7 @@ pub fn said_of(game: Game, person: Person) -> List<Text> {
     .map(message => "{clock.shown(message.at)} {message.text}")
 }
 
-fn time_of(game: Game, text: Str) -> Text? {
+pub fn time_of(game: Game, text: Str) -> Text? {
   clock.shown((try game.radio.first_where(message => message.text == text)).at)
 }
 

@@ -1,10 +1,12 @@
 import ./clock
 import ./crew
-import ./game { Game, play_until, said_of }
+import ./game { Game, play_until, played, said_of, time_of }
 import ./house { Flat, Opening, Place }
+import ./names
 import ./orders { Order }
 import ./outlook
 import ./people { Person }
+import ./review
 
 const ruiz = 0
 const novak = 1
@@ -342,4 +344,62 @@ test "someone who has seen the ladder doesn't step out once it has gone" {
   _ = game.give(:lower_ladder, number: ruiz)
   play_until(edit game, 80)
   expect game.roll.of(:pia).activity == :sheltering and not game.building.ladder.is_out()
+}
+
+fn time_caught(game: Game, room: Place) -> Text? {
+  time_of(game, "The fire has reached the {names.of_place(room)}.")
+}
+
+test "five floors up, with no orders, the family are overcome at their window" {
+  game = played(:five_up, [])
+  expect said_of(game, :pia) == [
+    "0:25 Tomas, Inês and Pia are signaling from a window.",
+    "1:12 Tomas, Inês and Pia are overcome, and must be carried.",
+  ]
+  expect time_caught(game, :bedroom(east_5)) == "1:02"
+  expect game.roll.count(:out) == 8 and review.stars(game) == 0
+}
+
+// "Five floors up", with Ruiz to lay the hose and Novak to raise the ladder to the family.
+fn attacking_5e() -> Game {
+  var game = Game(:five_up)
+  order_at(edit game, 0, ruiz, :lay_hose(:kitchen(east_5), :stairs))
+  order_at(edit game, 0, novak, :raise_ladder(east_5))
+  game
+}
+
+test "a family that climbs down alone holds the ladder up, and leaves the window to feed the fire" {
+  var game = attacking_5e()
+  play_until(edit game, 24)
+  expect said_by(game, novak) == ["0:10 The ladder is at the 5E window."]
+  expect family.all(person => game.roll.of(person).activity == :asleep)
+  expect not game.building.doors.is_open(:window(east_5))
+  play_until(edit game, 25)
+  expect game.roll.of(:pia).walker.destination() == :ladder_top(east_5)
+
+  order_at(edit game, 27, chen, :raise_ladder(east_6))
+  while not game.roll.of(:pia).is_out() and not game.is_over() {
+    expect game.building.ladder.serving == east_5
+    game.tick()
+  }
+
+  play_until(edit game, 180)
+  expect family.all(person => out_at(game, person) == "0:39" and not game.roll.of(person).is_hurt())
+  expect said_by(game, chen)
+    == ["0:27 I can't move the ladder until it's clear.", "0:41 The ladder is at the 6E window."]
+  expect game.building.doors.is_open(:window(east_5))
+  expect time_caught(game, :bedroom(east_5)) == "1:10" and game.building.rooms_saved() == 34
+}
+
+test "a family that's guided down has the window shut behind them, which saves their bedroom" {
+  var game = attacking_5e()
+  order_at(edit game, 0, novak, :guide(:tomas, :ladder))
+  expect arrival(edit game, novak, :bedroom(east_5)) == "0:21"
+  play_until(edit game, 26)
+  expect game.building.doors.is_open(:window(east_5))
+  play_until(edit game, 27)
+  expect not game.building.doors.is_open(:window(east_5))
+  play_until(edit game, 180)
+  expect family.all(person => out_at(game, person) == "0:38")
+  expect said_by(game, ruiz) == ["1:17 The fire's out."] and game.building.rooms_saved() == 35
 }
