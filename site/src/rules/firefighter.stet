@@ -329,7 +329,7 @@ fn Firefighter.guide(
   if resident.is_following(@number) { return @lead(way, edit building, edit roll) }
   if resident.is_out() { return :done("{person.title} is already out.") }
   if resident.activity is :following(_) { return :done("{person.title} already has a guide.") }
-  if way == :ladder and others.raising is some(flat) and flat == resident.flat() {
+  if way == :ladder and resident.awaits_ladder(others.raising) {
     return @wait_for_ladder(edit building)
   }
 

@@ -64,12 +64,20 @@ fn set_doors(edit building: Building, order: Order) {
   }
 }
 
-// The way that the hose, or a guide's party, would go. A guide meets someone where their step ends.
+// The way that the hose, or a guide's party, would go. A guide meets someone where their step ends,
+// and waits for a ladder that's on order for them.
 pub fn route_of(game: Game, order: Order) -> Path? {
   match order {
     :lay_hose(goal, way) => orders.hose_route(goal, way)
-    :guide(person, way) =>
-      orders.guided_route(game.building, game.roll.of(person).walker.destination(), [way])
+    :guide(person, way) => {
+      resident = game.roll.of(person)
+      var building = copy game.building
+      if resident.awaits_ladder(game.crew.raising()) {
+        while not building.ladder.work(game.crew.raising()) { continue }
+      }
+
+      orders.guided_route(building, resident.walker.destination(), [way])
+    }
     else => none
   }
 }

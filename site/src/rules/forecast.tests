@@ -71,3 +71,16 @@ test "a hose that ends in a burning room is forecast to leave the door beyond it
   expect building.doors.is_open(:flat_door(home))
     and not building.doors.is_open(:bedroom_door(home))
 }
+
+test "a guide's route goes down the ladder once that's up, or on order for the flat" {
+  (home, order) = (Call.high_up.origin, Order.guide(:okafor, :ladder))
+  down: List<Place> = [:bedroom(home), :ladder_top(home), :street]
+  var game = Game(:high_up)
+  expect route_of(game, order) is none
+  _ = game.give(:raise_ladder(home))
+  expect route_of(game, order)?.places() == down
+  expect route_of(game, :guide(:okafor, :stairs)) is none
+    and route_of(game, :guide(:pia, :ladder)) is none
+  for _ in 0..clock.seconds(9) { game.tick() }
+  expect route_of(game, order)?.places() == down
+}

@@ -1,7 +1,8 @@
 // The orders that make sense for something that the player has pointed at.
+import ./clock
 import ./game { Game }
 import ./hose
-import ./house { Opening, Place }
+import ./house { Flat, HighFlat, Opening, Place }
 import ./names
 import ./orders { Order }
 import ./outlook { Way }
@@ -42,12 +43,13 @@ pub fn state_of(game: Game, target: Target) -> Text {
 
 pub fn for_target(game: Game, target: Target) -> List<Offer> {
   match target {
-    :opening(:window(flat)) =>
-      door_offers(game, :window(flat)) + people_offers(game, :bedroom(flat))
+    :opening(:window(flat)) => door_offers(game, :window(flat))
+      + people_offers(game, :bedroom(flat))
+      + ladder_offers(game, :bedroom(flat))
     :opening(opening) => door_offers(game, opening)
-    :place(:street) => if game.building.doors.hose.spare < hose.lengths { [take_up()] } else { [] }
+    :place(:street) => engine_offers(game)
     :place(place) => {
-      for_people = people_offers(game, place)
+      for_people = people_offers(game, place) + ladder_offers(game, place)
       is_alight = game.building.fire.is_alight(place)
       if is_alight { hose_offers(place) + for_people } else { for_people + hose_offers(place) }
     }
@@ -56,6 +58,41 @@ pub fn for_target(game: Game, target: Target) -> List<Offer> {
 
 fn people_offers(game: Game, place: Place) -> List<Offer> {
   knock_offers(game, place) + guide_offers(game, place)
+}
+
+fn engine_offers(game: Game) -> List<Offer> {
+  var found = List<Offer>()
+  if game.building.doors.hose.spare < hose.lengths { found.push(take_up()) }
+  if game.building.ladder.is_out() {
+    found.push(Offer {
+      order: :lower_ladder,
+      label: "Lower the ladder",
+      note: ladder_note(game, none),
+    })
+  }
+
+  found
+}
+
+fn ladder_offers(game: Game, place: Place) -> List<Offer> {
+  :bedroom(flat) = place else return []
+  if flat.has_escape() { return [] }
+  [
+    Offer {
+      order: :raise_ladder(flat),
+      label: "Raise the ladder here",
+      note: ladder_note(game, flat),
+    },
+  ]
+}
+
+fn ladder_note(game: Game, goal: HighFlat?) -> Text {
+  seconds = game.building.ladder.ticks_to(goal).ceil_div(clock.ticks_a_second)
+  if seconds > 0 {
+    return "Takes {seconds.with_noun("second", "seconds")}, from the street"
+  }
+
+  if game.building.ladder.serving is none { "It's level with the window" } else { "It's here now" }
 }
 
 fn take_up() -> Offer {
@@ -77,7 +114,12 @@ fn door_offers(game: Game, opening: Opening) -> List<Offer> {
 // Pointing at any room of a flat, or just outside it, finds whoever is inside. Someone who's
 // between two places is found in both.
 fn residents_near(game: Game, place: Place) -> List<Resident> {
-  flat = if place is :hall(outside) | :balcony(outside) { some(outside) } else { place.flat() }
+  flat: Flat? = match place {
+    :hall(outside) | :balcony(outside) => outside
+    :ladder_top(outside) => outside
+    else => place.flat()
+  }
+
   game.roll.residents.filter(resident => {
     is_here = resident.place() == place or resident.walker.destination() == place
     is_near = is_here or (flat is not none and resident.place().flat() == flat)
@@ -111,14 +153,23 @@ fn guide_offers(game: Game, place: Place) -> List<Offer> {
 fn household_offers(game: Game, household: [Resident]) -> List<Offer> {
   first = household[0]
   who = names.listed(household.map(resident => Text(resident.person.title)))
-  [Way.stairs, :escape].map(way => Offer {
+  Way.all.filter(way => way != :ladder or is_in_ladders_reach(first)).map(way => Offer {
     order: :guide(first.person, way),
     label: "Guide {who} by the {names.of_way(way)}",
-    note: route_note(game, first.walker.destination(), way),
+    note: route_note(game, first, way),
   })
 }
 
-fn route_note(game: Game, start: Place, way: Way) -> Text {
+fn is_in_ladders_reach(resident: Resident) -> Bool {
+  resident.walker.is_on_ladder() or resident.place().flat() is some(flat) and not flat.has_escape()
+}
+
+fn route_note(game: Game, resident: Resident, way: Way) -> Text {
+  if way == :ladder and resident.awaits_ladder(game.crew.raising()) {
+    return "Once the ladder is up"
+  }
+
+  start = resident.walker.destination()
   can_get_in = game.crew.members.any(member => {
     orders.quickest_route(game.building, member.walker.destination(), start) is not none
   })

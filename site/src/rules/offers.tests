@@ -1,19 +1,21 @@
 import ./calls { Call }
 import ./clock
 import ./forecast { spraying_from_hall }
-import ./game { doused, time_limit, with_overcome }
+import ./game { doused, play_until, time_limit, with_overcome }
 import ./house { Flat }
+import ./ladder { okafor_left_at_top, okafor_unfetched }
 import ./people { Person }
 
 fn described(game: Game, target: Target) -> List<Text> {
   for_target(game, target).map(offer => "{offer.label}: {offer.note}")
 }
 
-test "a family's hall offers a knock, a guide either way, and the hose if it reaches" {
+test "a family's hall offers a knock, a guide by each way, and the hose if it reaches" {
   expect described(Game(:chip_pan), :place(:hall(Flat { floor: 5, side: :east }))) == [
     "Knock at 5E: Wakes them, and tells them the safest way",
     "Guide Tomas, Inês and Pia by the stairs: Clear all the way",
     "Guide Tomas, Inês and Pia by the fire escape: Clear all the way",
+    "Guide Tomas, Inês and Pia by the ladder: No such way from there, so they'd take another",
     "Lay hose by the stairs: Takes 6 of 7 lengths",
     "Lay hose by the fire escape: Too far: needs 10 lengths of 7",
   ]
@@ -153,8 +155,8 @@ test "a room says whether it's alight, smoky or clear" {
   expect state_of(game, :place(:stair(3))) == "Clear"
 }
 
-// A call in which a guide takes one of the frail as far as a landing or a fire escape, and is then
-// called away.
+// A call in which a guide takes one of the frail as far as a landing, a fire escape or the top of
+// the ladder, and is then called away.
 data Stranding { call: Call, person: Person, way: Way } where person.habit == :frail
 
 // Each different offer of a guide that pointing at a resident would bring up in the rest of that
@@ -163,7 +165,9 @@ fn guide_offers_after(stranding: Stranding) -> List<(Game, Offer)> {
   var game = Game(stranding.call), found = Map<(Place, Text, Bool), (Game, Offer)>()
   order = Order.guide(stranding.person, stranding.way)
   _ = game.give(order)
+  if stranding.way == :ladder { _ = game.give(:raise_ladder(Person.okafor.flat())) }
   while not game.is_over() {
+    if game.roll.of(stranding.person).walker.is_on_ladder() { game.cancel(order) }
     if game.roll.of(stranding.person).place() is :stair(1 | 2) | :balcony(_) { game.cancel(order) }
     for _ in 0..clock.seconds(2) { game.tick() }
     for resident in game.roll.residents {
@@ -218,4 +222,76 @@ test "an offer says that they're cut off just when a guide couldn't get them out
     :guide(person, way) = offer.order else panic("they're all offers of a guide")
     expect offer.note.starts_with("Cut off") == not is_rescued(game, person, way)
   }
+}
+
+const okafors_bedroom = Target.place(:bedroom(Person.okafor.flat()))
+
+fn guide_notes(game: Game, target: Target) -> List<Text> {
+  for_target(game, target).filter(offer => offer.order is :guide(_, _)).map(offer => offer.note)
+}
+
+test "just the three high windows and their bedrooms offer to raise the ladder" {
+  game = Game(:chip_pan)
+  targets = house.indoors.map(place => Target.place(place))
+    + house.openings.filter(opening => opening.is_door()).map(opening => Target.opening(opening))
+  found = targets.flat_map(target => {
+    for_target(game, target)
+      .filter(offer => offer.label == "Raise the ladder here")
+      .map(offer => "{target.name()}: {offer.order.text()}. {offer.note}")
+  })
+
+  expect found == [
+    "4E bedroom: Raise the ladder to 4E. Takes 8 seconds, from the street",
+    "5E bedroom: Raise the ladder to 5E. Takes 10 seconds, from the street",
+    "6E bedroom: Raise the ladder to 6E. Takes 12 seconds, from the street",
+    "4E window: Raise the ladder to 4E. Takes 8 seconds, from the street",
+    "5E window: Raise the ladder to 5E. Takes 10 seconds, from the street",
+    "6E window: Raise the ladder to 6E. Takes 12 seconds, from the street",
+  ]
+}
+
+test "the engine offers to lower the ladder once it's out, even part way" {
+  var game = okafor_unfetched()
+  expect described(game, :place(:street)).is_empty()
+  game.tick()
+  expect described(game, :place(:street)) == ["Lower the ladder: Takes 1 second, from the street"]
+  play_until(edit game, 8)
+  expect described(game, okafors_bedroom).has("Raise the ladder here: It's level with the window")
+  game.tick()
+  expect described(game, okafors_bedroom).has("Raise the ladder here: It's here now")
+  expect described(game, :place(:street)) == ["Lower the ladder: Takes 8 seconds, from the street"]
+}
+
+test "only those in the three high flats are offered a guide by the ladder" {
+  game = Game(:chip_pan)
+  offered = Person.all.filter(person => {
+    for_target(game, :place(:bedroom(person.flat())))
+      .any(offer => offer.order is :guide(_, :ladder))
+  })
+
+  expect offered == [Person.greta, :tomas, :ines, :pia, :okafor]
+}
+
+test "Mr. Okafor is cut off until the ladder is up, and again once his bedroom is alight" {
+  cut_off = "Cut off by flames for now"
+  no_such_way = "No such way from there, so they'd take another"
+  expect guide_notes(Game(:high_up), okafors_bedroom) == [cut_off, cut_off, cut_off]
+
+  var game = okafor_unfetched()
+  expect guide_notes(game, okafors_bedroom) == [cut_off, cut_off, "Once the ladder is up"]
+  expect guide_notes(game, :place(:bedroom(Person.pia.flat())))[2] == no_such_way
+  play_until(edit game, 9)
+  expect guide_notes(game, okafors_bedroom) == [no_such_way, no_such_way, "Clear all the way"]
+  play_until(edit game, 110)
+  expect guide_notes(game, okafors_bedroom) == [cut_off, cut_off, cut_off]
+}
+
+test "someone who's left at the top of the ladder can be sent for there" {
+  var game = okafor_left_at_top()
+  play_until(edit game, 40)
+  expect described(game, :place(game.roll.of(:okafor).place())) == [
+    "Guide Mr. Okafor by the stairs: No such way from there, so they'd take another",
+    "Guide Mr. Okafor by the fire escape: No such way from there, so they'd take another",
+    "Guide Mr. Okafor by the ladder: Clear all the way",
+  ]
 }

@@ -4,7 +4,7 @@ import ./choice
 import ./clock
 import ./escape
 import ./fire { Fire }
-import ./house { Flat, HighFlat, Place, Step }
+import ./house { HighFlat, Place, Step }
 import ./ladder { Ladder }
 import ./outlook { Outlook, Way, seconds_through, way_of }
 import ./path { Path }
@@ -82,10 +82,12 @@ pub fn Resident.place(self) -> Place { @walker.place() }
 
 pub fn Resident.is_out(self) -> Bool { @place() == :street }
 
-// Where a ladder would be raised for them: the flat that they're in or just outside, or else their
-// own.
-pub fn Resident.flat(self) -> Flat {
-  if @place() is :ladder_top(flat) { flat } else { @place().flat() else @person.flat() }
+// Whether a ladder that's on order for `raising` is for them. Their flat is the one that they're in
+// or just outside, or else their own.
+pub fn Resident.awaits_ladder(self, raising: HighFlat?) -> Bool {
+  flat = raising else return false
+  if @place() is :ladder_top(beside) { return beside == flat }
+  (@place().flat() else @person.flat()) == flat
 }
 
 pub fn Resident.is_hurt(self) -> Bool { @dose >= hurt_dose }
