@@ -90,7 +90,7 @@ test "someone who's left on a fire escape is still waving there at the end, as t
   expect is_posed(tab, "alvarez", "waving") and drawn_at(tab, "resident-alvarez") == [-475, 720]
   expect tab.count(css("#door-{Opening.window(Flat { floor: 1, side: :west }).index()}.shut")) == 1
   expect tab.texts(css("tbody td"))[13 * 3..14 * 3]
-    == ["Mrs. Alvarez", "Still in the 1W fire escape calling for help, guided", "–"]
+    == ["Mrs. Alvarez", "Still on the 1W fire escape calling for help, guided", "–"]
 }
 
 test "the clock waits for the call to be taken, and can be paused and hurried" {

@@ -54,12 +54,17 @@ pub fn tally(game: Game, goal: Goal) -> Text {
 
 // The way that someone came out, or where they were left.
 pub fn ending(resident: Resident) -> Text {
-  if not resident.is_out() { return "Still in the {names.of_place(resident.place())}" }
+  if resident.walker.is_on_ladder() { return "Still on the ladder" }
+  if not resident.is_out() {
+    preposition = if resident.place() is :stair(_) | :balcony(_) { "on" } else { "in" }
+    return "Still {preposition} the {names.of_place(resident.place())}"
+  }
+
   last = resident.walker.tracks.steps.last() else panic("nobody begins in the street")
-  if last.through is :ladder(flat) {
-    "{names.capitalized(flat.side.name)} fire escape"
-  } else {
-    "Stairs"
+  match last.through {
+    :ladder(flat) => "{names.capitalized(flat.side.name)} fire escape"
+    :rungs(_) => "Engine's ladder"
+    else => "Stairs"
   }
 }
 

@@ -1,6 +1,7 @@
 import ./building { Building }
 import ./calls { Call }
 import ./game { called_off, doused, good_plan, play_until, played }
+import ./ladder { fetching_okafor, okafor_left_at_top }
 
 test "a good plan earns three stars, and doing nothing earns none" (call: Call) {
   expect stars(played(call, good_plan(call))) == 3 and stars(played(call, [])) == 0
@@ -43,11 +44,32 @@ test "someone who's driven out by flames is said to have come by the fire escape
 test "someone who's left stranded is said to be calling for help, unless they're overcome" {
   var game = called_off(:chip_pan, :guide(:alvarez, :escape), 0, 20)
   play_until(edit game, 180)
-  expect story(game, :alvarez) == "Still in the 1W fire escape: calling for help, guided"
+  expect story(game, :alvarez) == "Still on the 1W fire escape: calling for help, guided"
 
   var alvarez = copy game.roll.of(:alvarez), burning = Building(:bedroom(Person.otto.flat()))
   burning.doors.open(:window(Person.otto.flat()))
   burning.tick()
   for _ in 0..75 { alvarez.tick(burning, 0) }
   expect remarks(alvarez) == ["guided", "overcome"]
+}
+
+test "someone who's left on a landing is said to be still on it" {
+  var game = called_off(:chip_pan, :guide(:okafor, :stairs), 0, 28)
+  play_until(edit game, 180)
+  expect story(game, :okafor) == "Still on the floor 3 landing: calling for help, guided"
+}
+
+test "the engine's ladder is a way out, and whoever is anywhere on it is still on it" {
+  var game = fetching_okafor(), endings = List<Text>()
+  for second in [17, 20, 30, 180] {
+    play_until(edit game, second)
+    endings.push(ending(game.roll.of(:okafor)))
+  }
+
+  expect endings
+    == ["Still in the 4E bedroom", "Still on the ladder", "Still on the ladder", "Engine's ladder"]
+
+  game = okafor_left_at_top()
+  play_until(edit game, 60)
+  expect story(game, :okafor) == "Still on the ladder: calling for help, guided"
 }
