@@ -21,6 +21,9 @@
 .game { display: grid; grid-template-columns: minmax(0, 1fr) 372px; height: 100dvh }
 .stage { position: relative; container-type: size; overflow: hidden; background: #16213f }
 
+/* In their usual corner they'd cover the engine. */
+.stage .zoomable-buttons { inset-block: 8px auto }
+
 .paused {
   position: absolute;
   top: 8px;

@@ -3,6 +3,10 @@
 .stripe { stroke: #ffe9b0; stroke-width: 3 }
 .rack { stroke: #c9d0de; stroke-width: 2 }
 .rungs { stroke-width: 7; stroke-dasharray: 2 10 }
+.aerial path { fill: none; stroke: #f1f4fb; stroke-width: 2.5; stroke-linejoin: round }
+.aerial .treads { stroke-width: 18; stroke-dasharray: 2.4 8 }
+.aerial .deck { stroke: #d63a32; stroke-width: 5 }
+.turntable { fill: #aab2c4 }
 .locker { fill: #561a1c }
 .coil { fill: none; stroke: #ffcf33; stroke-width: 5 }
 .wheel { fill: #aab2c4; stroke: #0d0f19; stroke-width: 10 }

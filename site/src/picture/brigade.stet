@@ -1,25 +1,61 @@
-// The engine, the hose and the firefighters.
+// The engine, its ladder, the hose and the firefighters.
 import ../rules/crew { Crew }
 import ../rules/firefighter { Firefighter }
 import ../rules/hose { Hose }
 import ../rules/house { Place }
+import ../rules/ladder { Ladder, ticks_a_floor }
 import ./footing
 import ./layout { Point }
 
-// The lengths that haven't been laid hang on its side.
-pub view Engine(spare: Int) {
-  <g transform="translate(190 {layout.street_y + 40.0})">
+// It faces west, so that its ladder rises from the back, beyond the fire escape. The lengths that
+// haven't been laid hang on its side.
+pub view Engine(spare: Int, is_ladder_out: Bool) {
+  <g transform="translate(564 {layout.street_y + 58.0}) scale(-1 1)">
     <circle class="flash" cx="214" cy="-68" r="26"/>
     <rect class="beacon" x="206" y="-71" width="16" height="8" rx="3"/>
     <path class="paint" d="M 0 -10 v -46 h 176 v -8 h 50 q 8 0 11 8 l 7 22 v 24 Z"/>
     <path class="glass" d="M 204 -58 h 20 q 5 0 7 6 l 5 16 h -32 Z M 182 -58 h 17 v 22 h -17 Z"/>
     <path class="stripe" d="M 0 -23 h 244"/>
-    <path class="rack" d="M 6 -60 h 164 M 6 -67 h 164"/>
-    <path class="rack rungs" d="M 12 -63.5 h 158"/>
+    if not is_ladder_out {
+      <path class="rack" d="M 6 -60 h 164 M 6 -67 h 164"/>
+      <path class="rack rungs" d="M 12 -63.5 h 158"/>
+    }
     <rect class="locker" x="7" y="-52" width="163" height="25" rx="3"/>
     for i in 0..spare { <circle class="coil" cx={21 + i * 22} cy="-39.5" r="6.5"/> }
     for x in [44, 196] { <circle class="wheel" cx={x} cy="-9" r="9"/> }
   </g>
+}
+
+// Its rails end a little above the floor that it's level with.
+fn tip_y(ladder: Ladder) -> F64 {
+  layout.floor_y(0) - 30.0 - layout.storey * F64(ladder.height) / F64(ticks_a_floor)
+}
+
+// A gangway reaches across to the window that it serves.
+pub view EngineLadder(ladder: Ladder) {
+  live span = "M {layout.rungs_x} {tip_y(ladder).to_fixed(1)} V {layout.street_y + 2.0}"
+
+  if ladder.is_out() {
+    <g class="aerial">
+      <path id="engine-ladder" class="treads" d={@span}/>
+      <path d={@span} transform="translate(-9 0)"/>
+      <path d={@span} transform="translate(9 0)"/>
+      <rect
+        class="turntable"
+        x={layout.rungs_x - 16.0}
+        y={layout.street_y - 8.0}
+        width="32"
+        height="11"
+        rx="3"
+      />
+      if ladder.serving is some(flat) {
+        <g id="gangway" transform={layout.flat_transform(flat)}>
+          <path class="deck" d="M 452 2 H {layout.rungs_x - 9.0}"/>
+          <path d="M 462 2 v -30 H {layout.rungs_x - 9.0} M 500 2 L {layout.rungs_x - 9.0} 26"/>
+        </g>
+      }
+    </g>
+  }
 }
 
 // A length is counted as soon as the step that lays it begins, so it's drawn up to whoever holds

@@ -5,7 +5,7 @@ import ../rules/walker { Walker }
 import ./layout { Point, on_floor, street_y }
 
 // The crew and the hose start here.
-pub const engine = Point(150.0, street_y + 14.0)
+pub const engine = Point(280.0, street_y + 14.0)
 
 const doorstep = Point(40.0, street_y)
 

@@ -22,7 +22,11 @@ pub view Scene(game: Game, behind_people: view(), children: view()) {
       <Doorways building={game.building}/>
       <haze.Streams building={game.building}/>
       <brigade.HoseLine hose={game.building.doors.hose} crew={game.crew}/>
-      <brigade.Engine spare={game.building.doors.hose.spare}/>
+      <brigade.EngineLadder ladder={game.building.ladder}/>
+      <brigade.Engine
+        spare={game.building.doors.hose.spare}
+        is_ladder_out={game.building.ladder.is_out()}
+      />
       behind_people()
       <Residents roll={game.roll}/>
       <brigade.Firefighters crew={game.crew}/>
