@@ -21,6 +21,9 @@
 .game { display: grid; grid-template-columns: minmax(0, 1fr) 372px; height: 100dvh }
 .stage { position: relative; container-type: size; overflow: hidden; background: #16213f }
 
+/* A menu that opens beside the house hangs from this. */
+.stage-edge { position: absolute; top: 45%; right: 0; width: 1px; height: 1px }
+
 /* In their usual corner they'd cover the engine. */
 .stage .zoomable-buttons { inset-block: 8px auto }
 

@@ -99,6 +99,7 @@ view Stage() {
         }
       </Scene>
     </Zoomable>
+    <div class="stage-edge"></div>
     if session.phase == :playing and session.is_paused {
       <p class="paused">"Paused. You can still give orders."</p>
     }

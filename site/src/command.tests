@@ -203,3 +203,21 @@ test "clicking at random in the middle of a call breaks nothing" {
   tab.run_random_steps(40)
   expect tab.count(css(".resident")) == 16
 }
+
+test "a route down the ladder is previewed, and the menu doesn't hide it" {
+  set_time_limit(120s)
+  tab = begin("Above the ladders")
+  tab.click("Pause")
+  order(tab, "4E window", "Raise the ladder here")
+  tab.click(role(:button, "4E bedroom"))
+  tab.hover("Guide Mr. Okafor by the ladder")
+  expect tab.is_visible("Once the ladder is up")
+  expect tab.attribute(css(".route .edge"), "d") is some(line)
+    and line.ends_with("L 486.0 408.0 L 546.0 408.0 L 546.0 792.0")
+  (dots, menu) = (tab.bounding_box(css(".route")), tab.bounding_box(css(".order-menu")))
+  expect dots.x + dots.width < menu.x
+
+  // Raising it moves no smoke, so there's no forecast.
+  tab.hover("Raise the ladder here")
+  expect tab.count(css(".change, .route")) == 0 and tab.texts(css(".outlook")).join("") == ""
+}

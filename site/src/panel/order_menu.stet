@@ -3,6 +3,7 @@ import icons { Icon }
 import widgets/floating
 import widgets/menus
 import ../command
+import ../picture/layout
 import ../picture/targets
 import ../rules/forecast
 import ../rules/offers { Target }
@@ -20,13 +21,23 @@ pub view OrderMenu(target: Target) {
   // On a phone it would cover most of the house, so there it opens below.
   var is_narrow = Window.matches_media("(max-width: 820px)")
 
+  // Hung from its target, it would hide a route down the ladder, so then it opens over the panel.
+  live would_hide_ladder = targets.box_of(target).middle().x > layout.hall_wall
+    and command.offered.any(offer => offer.order is :guide(_, :ladder))
+
+  live hanging: (Text, floating.Placement) = if @is_narrow {
+    (".stage", floating.Placement { align: :center })
+  } else if @would_hide_ladder {
+    (".stage-edge", floating.Placement { side: :right, align: :center })
+  } else {
+    ("#target-{targets.number_of(target)}", placement_for(target))
+  }
+
   <menus.ContextMenu
-    anchor={:element(if @is_narrow { ".stage" } else { "#target-{targets.number_of(target)}" })}
+    anchor={:element(@hanging.0)}
     popup_label="Orders"
     popup_class="order-menu"
-    placement={
-      if @is_narrow { floating.Placement { align: :center } } else { placement_for(target) }
-    }
+    placement={@hanging.1}
     on.close={command.close_menu()}
   >
     <p class="heading">
