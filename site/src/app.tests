@@ -178,6 +178,13 @@ test "reading the help pauses a call, but doesn't leave a new one paused" {
   expect time_shown(tab) == "0:01" and tab.is_visible("Resume")
 }
 
+test "the help explains the ladder" {
+  tab = open_tab("/")
+  tab.click("How to play")
+  expect tab.is_visible("The engine's ladder")
+  expect tab.texts(css(".help li")).any(text => text.starts_with("It reaches the 4E, 5E and 6E"))
+}
+
 fn darkness(tab: BrowserTab, place: Place) -> F64 {
   style = tab.attribute(css("#smoke-{place.index()} .layer"), "style") else panic("it has no layer")
   after = style.cut_text("opacity:").1 else panic("the layer has no opacity")

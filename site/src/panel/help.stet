@@ -60,6 +60,18 @@ pub view Help(on.close) {
           "A guide takes along anyone who's met on the way, and carries those who are overcome."
         </li>
       </ul>
+      <h3>"The engine's ladder"</h3>
+      <ul>
+        <li>
+          "It reaches the 4E, 5E and 6E windows. Click one of those, or its bedroom, to raise it, and the engine to lower it. A firefighter works it from the street, at a floor in two seconds, and can't move it while anyone is on it."
+        </li>
+        <li>
+          "Residents only know of it from the bedroom that it serves, and raising it wakes nobody. The frail have to be carried. No hose goes up it, and flames at its window bar it."
+        </li>
+        <li>
+          "Those who climb out alone leave the window open, but a guide leaves it as it stood. A guide who's sent by the ladder waits in the street while someone else raises it."
+        </li>
+      </ul>
       <h3>"Keys"</h3>
       <p>
         "Tab to the house, move about it with the arrows, and press Enter for orders. During a call:"
