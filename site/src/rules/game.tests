@@ -97,7 +97,7 @@ type Move = give(Order, Number?) | cancel_first(Number) | wait(u8)
 
 // Whoever is in a doorway has it open, whoever follows a guide is right beside them, and no
 // household is split up.
-fn expect_everyone_in_step(game: Game) {
+pub fn expect_everyone_in_step(game: Game) {
   walkers = game.roll.residents.map(it => it.walker) + game.crew.members.map(it => it.walker)
   for walker in walkers {
     if walker.stride is some(stride) { expect game.building.doors.is_open(stride.step.through) }
@@ -442,7 +442,7 @@ test "Lena goes on down the stairs alone, and never calls for help" {
 
 // Has a tick, in which the radio must name just those who begin to call, once and in their place.
 // `silences` counts the ticks for which each has stood alone without signaling or calling.
-fn tick_and_listen(edit game: Game, edit silences: List<Int>) {
+pub fn tick_and_listen(edit game: Game, edit silences: List<Int>) {
   before = copy game
   game.tick()
   said = calls_for_help(game.radio[before.radio.size..])

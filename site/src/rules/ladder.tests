@@ -1,6 +1,10 @@
+import random
+import ./calls { Call }
 import ./clock
 import ./crew
-import ./game { Game, play_until, played, said_of, time_of }
+import ./game {
+  Game, expect_everyone_in_step, play_until, played, said_of, tick_and_listen, time_of,
+}
 import ./house { Flat, Opening, Place }
 import ./names
 import ./orders { Order }
@@ -402,4 +406,53 @@ test "a family that's guided down has the window shut behind them, which saves t
   play_until(edit game, 180)
   expect family.all(person => out_at(game, person) == "0:38")
   expect said_by(game, ruiz) == ["1:17 The fire's out."] and game.building.rooms_saved() == 35
+}
+
+// The floor at which each climber is on it, worked out afresh from where they are and where they're
+// going.
+fn climbers_floors(game: Game) -> List<Int> {
+  walkers = game.roll.residents.map(it => it.walker) + game.crew.members.map(it => it.walker)
+  walkers
+    .flat_map(walker => [walker.place(), walker.destination()])
+    .filter_map(place => if place is :ladder_top(flat) { Int(flat.floor) } else { none })
+}
+
+test "while all three move the ladder and climb it, it stands at the window of whoever is on it" (
+  call: Call,
+  seed: u8,
+) {
+  set_time_limit(240s)
+  var game = Game(call), rng = random.new(seed), silences = List.filled(Person.all.size, 0)
+  while game.ticks < clock.seconds(100) and not game.is_over() {
+    (number, flat) = (rng.below(3), [east_4, east_5, east_6][rng.below(3)])
+    person = people.living_in(flat)[0]
+    choices: List<Order> = [
+      :raise_ladder(flat),
+      :raise_ladder(flat),
+      :lower_ladder,
+      :guide(person, :ladder),
+      :guide(person, :stairs),
+      :shut(:window(flat)),
+      :open(:bedroom_door(flat)),
+    ]
+    if copy game.crew.members[number].orders.first() is some(order) {
+      if rng.below(40) == 0 { game.cancel(order) }
+    } else if rng.below(15) == 0 {
+      _ = game.give(choices[rng.below(choices.size)], number: number)
+    }
+
+    height = game.building.ladder.height
+    tick_and_listen(edit game, edit silences)
+    expect_everyone_in_step(game)
+    for floor in climbers_floors(game) {
+      expect game.building.ladder.serving?.floor == floor
+      expect game.building.ladder.height == height and height == 10 * floor
+    }
+
+    for member in game.crew.members {
+      is_idle_at_top = member.orders.is_empty() and member.place() is :ladder_top(_)
+      has_just_reported = game.radio.any(message => message.at == game.ticks)
+      expect not (is_idle_at_top and member.walker.is_standing()) or has_just_reported
+    }
+  }
 }
