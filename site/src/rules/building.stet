@@ -53,6 +53,7 @@ pub spec fn Building.has_same_hose_and_fire(self, before: Building) -> Bool {
 pub fn Building.tick(edit self) {
   claim @has_smoke_drifted_from(old self)
   claim @doors.hose == old @doors.hose and @fire.has_only_spread_from(old @fire)
+  claim @ladder == old @ladder
   claim every opening: Opening {
     @doors.held_for(opening) == max((old @doors).held_for(opening) - 1, 0)
   }

@@ -5,6 +5,7 @@ import ./fire { Fire }
 import ./firefighter { Firefighter, Others, Report }
 import ./hose { Hose }
 import ./house { HighFlat, Opening, Place }
+import ./ladder { Ladder }
 import ./orders { Order }
 import ./roll { Roll }
 
@@ -52,6 +53,15 @@ pub spec fn Crew.has_kept_orders(self, before: Crew) -> Bool {
 // The hose has changed by one length at most, at its nozzle, where a firefighter is.
 pub spec fn Crew.accounts_for_hose(self, before: Hose, after: Hose) -> Bool {
   after == before or any member in @members { member.has_moved_hose(before, after) }
+}
+
+// The ladder has only changed by a tick's work, from one of them who's standing in the street.
+pub spec fn Crew.accounts_for_ladder(self, before: Ladder, after: Ladder) -> Bool {
+  after == before or any member in @members { member.has_worked_ladder(before, after) }
+}
+
+pub spec fn Crew.is_borne_by(self, ladder: Ladder) -> Bool {
+  every member in @members { member.walker.is_borne_by(ladder) }
 }
 
 // The fire has only changed in a burning room that one of them is spraying.
@@ -177,6 +187,9 @@ pub fn Crew.tick(edit self, edit building: Building, edit roll: Roll) -> List<Re
   proved require every member in @members { member.walker.will_have_way_open(building.doors) }
   proved require @are_the_only_guides(roll)
   proved require every member in @members { member.is_a_tick_behind_party(roll) }
+  proved require @is_borne_by(building.ladder) and roll.is_borne_by(building.ladder)
+  claim @is_borne_by(building.ladder) and roll.is_borne_by(building.ladder)
+  claim @accounts_for_ladder((old building).ladder, building.ladder)
   claim @is_with_parties(roll)
   claim every i, resident in roll.residents {
     resident.walker == (old roll).residents[i].walker or resident.activity is :following(_)
@@ -190,8 +203,10 @@ pub fn Crew.tick(edit self, edit building: Building, edit roll: Roll) -> List<Re
 
   var reports = List<Report>()
 
-  // Only one of them can have an order for the hose. This is who, once their turn has come.
+  // Only one of them can have an order for the hose, and one for the ladder. These are who, once
+  // their turns have come.
   spec var holder = -1
+  spec var raiser = -1
   for turn in 0..@members.size {
     invariant every i in turn..@members.size { identical(@members[i], (old @members)[i]) }
     invariant every i in 0..turn { @members[i].walker.has_way_open(building.doors) }
@@ -211,9 +226,16 @@ pub fn Crew.tick(edit self, edit building: Building, edit roll: Roll) -> List<Re
         and @members[holder].accounts_for_hose_and_water(old building, building)
     }
 
+    invariant @is_borne_by(building.ladder) and roll.is_borne_by(building.ladder)
+    invariant building.ladder == (old building).ladder
+      or (0 <= raiser < turn
+        and (old @members)[raiser].is_on_ladder_duty()
+        and @members[raiser].has_worked_ladder((old building).ladder, building.ladder))
+
     // This is asked afresh for each, since the last may have just set foot on the ladder.
     others = @others_than(turn)
     spec holder = if @members[turn].is_on_hose_duty() { turn } else { holder }
+    spec raiser = if @members[turn].is_on_ladder_duty() { turn } else { raiser }
     if @members[turn].tick(others, edit building, edit roll) is some(report) {
       reports.push(report)
     }

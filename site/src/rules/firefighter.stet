@@ -3,6 +3,7 @@ import ./building { Building }
 import ./doors { Doors }
 import ./hose { Hose }
 import ./house { Flat, HighFlat, Opening, Place, Step }
+import ./ladder { Ladder }
 import ./names
 import ./orders { Order }
 import ./outlook { Way, seconds_through }
@@ -130,6 +131,21 @@ pub spec fn Firefighter.is_on_hose_duty(self) -> Bool {
   @orders.size > 0 and @orders[0].subject() == :hose
 }
 
+pub spec fn Firefighter.is_on_ladder_duty(self) -> Bool {
+  @orders.size > 0 and @orders[0].subject() == :ladder
+}
+
+// They're standing in the street, and have done a tick's work on the ladder.
+pub spec fn Firefighter.has_worked_ladder(self, before: Ladder, after: Ladder) -> Bool {
+  @place() == :street and @walker.is_standing() and after.is_a_tick_after(before)
+}
+
+// They've left the ladder as it was, and haven't set off by it unless it's there.
+spec fn Firefighter.has_kept_to_ladder(self, before: Building, after: Building) -> Bool {
+  after.ladder == before.ladder
+    and if @walker.stride is some(stride) { after.ladder.permits(stride.step) }
+}
+
 // The hose only moves with them, and water never goes through a wall or a shut door.
 pub spec fn Firefighter.accounts_for_hose_and_water(
   self,
@@ -159,9 +175,7 @@ pub fn Firefighter.tick(
 
   // Every order that ends is called in. Only the ladder's is ever called in before it ends.
   claim result is not none or @orders.size == old @orders.size
-  claim if result is not none and @orders.size == old @orders.size {
-    @orders.size > 0 and @orders[0].subject() == :ladder
-  }
+  claim if result is not none and @orders.size == old @orders.size { @is_on_ladder_duty() }
 
   claim if (old @walker).will_have_way_open((old building).doors) {
     @walker.has_way_open(building.doors)
@@ -174,6 +188,18 @@ pub fn Firefighter.tick(
 
   claim (old self).is_on_hose_duty() or building.has_same_hose_and_fire(old building)
   claim @accounts_for_hose_and_water(old building, building)
+
+  // They only step onto a ladder that's there, and only move one that nobody is on.
+  claim if (old @walker).is_borne_by((old building).ladder) { @walker.is_borne_by(building.ladder) }
+  claim building.ladder == (old building).ladder
+    or ((old self).is_on_ladder_duty()
+      and @has_worked_ladder((old building).ladder, building.ladder))
+  claim if others.are_on_ladder or (old roll).is_anyone_on_ladder() {
+    building.ladder.height == (old building).ladder.height
+  }
+
+  // With no orders, they never stay at the top of it.
+  claim if old @orders.is_empty() and @place() is :ladder_top(_) { not @walker.is_standing() }
 
   @walker.tick()
   if not @walker.is_standing() { return none }
@@ -320,7 +346,8 @@ fn Firefighter.guide(
   proved require @orders.first() == Order.guide(person, way)
   claim @has_guided(old self, roll, old roll, result)
   claim building.is_at_same_moment(old building) and building.has_same_hose_and_fire(old building)
-  claim @walker.has_way_open(building.doors)
+  claim @walker.has_way_open(building.doors) and @has_kept_to_ladder(old building, building)
+  claim @walker.tracks == old @walker.tracks
   claim if (old self).is_guiding(old roll) and result != :going {
     @place() == :street or orders.is_cut_off(building, @place())
   }
@@ -354,7 +381,8 @@ fn Firefighter.lead(edit self, way: Way, edit building: Building, edit roll: Rol
   proved require @walker.is_standing() and @is_with_party(roll) and @is_guiding(roll)
   claim @has_guided(old self, roll, old roll, result)
   claim building.is_at_same_moment(old building) and building.has_same_hose_and_fire(old building)
-  claim @walker.has_way_open(building.doors)
+  claim @walker.has_way_open(building.doors) and @has_kept_to_ladder(old building, building)
+  claim @walker.tracks == old @walker.tracks
   claim result == :going or @place() == :street or orders.is_cut_off(building, @place())
 
   here = @place()
@@ -384,6 +412,7 @@ fn Firefighter.work_hose(edit self, route: Path, edit building: Building) -> Pro
   proved require @walker.is_standing()
   claim @number == old @number and @orders == old @orders
   claim building.is_at_same_moment(old building) and @walker.has_way_open(building.doors)
+  claim @has_kept_to_ladder(old building, building) and @walker.tracks == old @walker.tracks
   claim if result == :going {
     @accounts_for_hose_and_water(old building, building)
   } else {

@@ -7,6 +7,7 @@ import ./house { Place }
 import ./lookout
 import ./orders { Order }
 import ./roll { Roll }
+import ./walker { an_idle_ladder_bears_nobody }
 
 // The next engine arrives after this long, and takes over.
 pub const time_limit = clock.seconds(180)
@@ -26,6 +27,8 @@ pub type Game {
   // Nobody passes through a shut door.
   claim @roll.has_ways_open(@building.doors)
   claim every member in @crew.members { member.walker.has_way_open(@building.doors) }
+  // Nobody is on the ladder, or in a window that needs it, unless it's serving that window.
+  claim @roll.is_borne_by(@building.ladder) and @crew.is_borne_by(@building.ladder)
   // Whatever the page does, tracks only grow, and whoever is out stays out.
   claim every method { @roll.goes_on_from(old @roll) }
   // Giving an order or taking one back moves nobody, and changes nothing in the house.
@@ -74,6 +77,13 @@ pub fn Game.tick(edit self) {
 
   // The hose changes only at its nozzle, where a firefighter is.
   claim @crew.accounts_for_hose(old @building.doors.hose, @building.doors.hose)
+
+  // The ladder is worked from the street, and never moves while anyone is on it.
+  claim @crew.accounts_for_ladder(old @building.ladder, @building.ladder)
+  claim if @building.ladder.height != old @building.ladder.height {
+    (every resident in @roll.residents { resident.walker.keeps_off_ladder() })
+      and every member in @crew.members { member.walker.keeps_off_ladder() }
+  }
 
   // A room that the flames have reached never counts as saved again.
   claim every room: Place {
@@ -128,6 +138,17 @@ pub fn Game.tick(edit self) {
     }
   }
 
+  // Whoever has just had a choice to make knew of the ladder just if they could climb it from
+  // there.
+  claim if not (old self).is_over() {
+    every resident in @roll.residents {
+      has_had_choice = resident.walker.is_standing() or resident.walker.new_step() is not none
+      if resident.is_on_their_own() and has_had_choice {
+        resident.knows_ladder_if_beside(@building.ladder)
+      }
+    }
+  }
+
   if @is_over() { return }
 
   before = lookout.glance(@building, @roll)
@@ -158,6 +179,8 @@ pub fn Game.tick(edit self) {
   }
 
   prove @crew.is_with_parties(@roll)
+  prove @building.ladder.height == old @building.ladder.height or @building.ladder.serving is none
+  proof an_idle_ladder_bears_nobody(@building.ladder)
   for text in lookout.news(before, lookout.glance(@building, @roll)) {
     @radio.push(Message { at: @ticks, speaker: "Driver", text, is_alarm: true })
   }

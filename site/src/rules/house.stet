@@ -164,6 +164,11 @@ pub fn Opening.is_walkable(self) -> Bool {
 
 // The flat that the engine's ladder has to be serving for anyone to pass, if they'd need it.
 pub fn Opening.needs_ladder_at(self) -> HighFlat? {
+  claim every flat: Flat {
+    is_in_reach = flat.side == :east and flat.floor >= 4
+    (result == flat) == (is_in_reach and (self == :window(flat) or self == :rungs(flat)))
+  }
+
   match self {
     :rungs(flat) => flat
     :window(flat) if not flat.has_escape() => flat

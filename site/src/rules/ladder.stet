@@ -1,5 +1,6 @@
 // The engine's ladder: how far it's out, and the window that it serves.
 import ./house { HighFlat, Step }
+import ./path { Path }
 
 pub const ticks_a_floor = 10
 
@@ -22,16 +23,28 @@ pub spec fn Ladder.permits(self, step: Step) -> Bool {
   if step.through.needs_ladder_at() is some(flat) { @serving == flat }
 }
 
+pub spec fn Ladder.permits_all(self, route: Path) -> Bool {
+  every step in route.steps { @permits(step) }
+}
+
+// It has moved by a tenth of a floor and serves no window, or else stayed and left none.
+pub spec fn Ladder.is_a_tick_after(self, before: Ladder) -> Bool {
+  if @height == before.height {
+    @serving == before.serving or before.serving is none
+  } else {
+    (@height - before.height).abs() == 1 and @serving is none
+  }
+}
+
 // Moves it for a tick toward a window, or down with none. If it's there already, this settles it
 // instead, and returns true.
 pub fn Ladder.work(edit self, goal: HighFlat?) -> Bool {
   claim result == ((old self).ticks_to(goal) == 0)
+  claim @is_a_tick_after(old self)
   claim if result {
     @height == old @height and @serving == goal
   } else {
-    (@height - old @height).abs() == 1
-      and @ticks_to(goal) < (old self).ticks_to(goal)
-      and @serving is none
+    @ticks_to(goal) < (old self).ticks_to(goal)
   }
 
   if @height == height_of(goal) {

@@ -59,6 +59,8 @@ pub fn Order.replaces(self, older: Order) -> Bool {
 // The crew have air on their backs, so only flames turn them aside, and not even those if they can
 // follow the hose.
 pub fn quickest_route(building: Building, start: Place, goal: Place) -> Path? {
+  claim if result is some(route) { building.ladder.permits_all(route) }
+
   var outlook = Outlook { ways: Way.all, ladder: building.ladder.serving }
   for step in house.steps {
     if building.sight(step.to) is :flames { outlook.see(step.to, :flames) }
@@ -72,6 +74,8 @@ pub fn quickest_route(building: Building, start: Place, goal: Place) -> Path? {
 // The route to the nearest of some places. The engine's ladder is few steps but long ones, so where
 // that's an option the routes are compared by their time.
 pub fn route_to_nearest(building: Building, start: Place, goals: [Place]) -> Path? {
+  claim if result is some(route) { building.ladder.permits_all(route) }
+
   found = goals.filter_map(goal => quickest_route(building, start, goal))
   if found.any(route => route.needs_ladder()) {
     found.min_by(route => route.steps.sum(step => Int(seconds_through(step.through))))
@@ -94,6 +98,7 @@ pub spec fn is_cut_off(building: Building, start: Place) -> Bool {
 
 // A guide minds the smoke, for the sake of those who follow.
 pub fn guided_route(building: Building, start: Place, ways: [Way]) -> Path? {
+  claim if result is some(route) { building.ladder.permits_all(route) }
   claim if result is none and ways.has(:stairs) and ways.has(:escape) and ways.has(:ladder) {
     is_cut_off(building, start)
   }

@@ -287,7 +287,7 @@ pub spec fn Resident.has_had_turn(self, before: Resident, building: Building, no
   if not before.is_free_to_act() { return identical(self, before) }
   is_due = before.activity is :leaving | :retreating or now % clock.ticks_a_second == 0
   is_step_safe = if @walker.new_step() is some(step) {
-    @may_take_alone(step, building.fire)
+    @may_take_alone(step, building.fire) and building.ladder.permits(step)
   } else {
     true
   }
@@ -311,7 +311,9 @@ pub proof fn looking_first_is_safe(before: Resident, after: Resident, building: 
   require before.is_free_to_act() and after.has_same_past(before)
   require after.has_looked(before, building) and after.does_as_chosen()
 
-  claim if after.walker.new_step() is some(step) { after.may_take_alone(step, building.fire) }
+  claim if after.walker.new_step() is some(step) {
+    after.may_take_alone(step, building.fire) and building.ladder.permits(step)
+  }
 
   if after.walker.new_step() is some(step) {
     prove house.steps.has(step) and after.outlook.allows(step) and step.from == before.place()
@@ -323,6 +325,7 @@ pub fn Resident.act(edit self, edit building: Building) {
   claim @has_same_past(old self) and @knows_the_same(old self)
   claim @walker == old @walker or @walker.has_way_open(building.doors)
   claim building.is_at_same_moment(old building) and building.has_same_hose_and_fire(old building)
+  claim building.ladder == (old building).ladder
 
   // Someone who's overcome does nothing at all, and nor does anyone who's asleep, out or being led.
   claim if old @dose >= overcoming_dose

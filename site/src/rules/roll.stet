@@ -3,6 +3,7 @@ import ./building { Building }
 import ./clock
 import ./doors { Doors }
 import ./house { Flat, Place, Step }
+import ./ladder { Ladder }
 import ./people { Person }
 import ./resident { Resident, looking_first_is_safe }
 import ./walker { Stride }
@@ -61,6 +62,10 @@ pub spec fn Roll.has_ways_open(self, doors: Doors) -> Bool {
   every resident in @residents { resident.walker.has_way_open(doors) }
 }
 
+pub spec fn Roll.is_borne_by(self, ladder: Ladder) -> Bool {
+  every resident in @residents { resident.walker.is_borne_by(ladder) }
+}
+
 pub fn Roll.new() -> Roll {
   Roll { residents: Person.all.map(person => Resident(person)) }
 }
@@ -96,6 +101,7 @@ pub fn Roll.hurt_count(self) -> Int { @residents.count(resident => resident.is_h
 
 pub fn Roll.tick(edit self, building: Building, now: Int) {
   claim @goes_on_from(old self)
+  claim if (old self).is_borne_by(building.ladder) { @is_borne_by(building.ladder) }
   claim every i, resident in @residents {
     before = (old @residents)[i]
     resident.walker.is_a_tick_after(before.walker) and resident.is_at_most_woken(before)
@@ -117,6 +123,8 @@ pub fn Roll.act(edit self, edit building: Building, now: Int) {
   }
 
   claim if (old self).has_ways_open((old building).doors) { @has_ways_open(building.doors) }
+  claim building.ladder == (old building).ladder
+  claim if (old self).is_borne_by(building.ladder) { @is_borne_by(building.ladder) }
 
   for edit resident in @residents { resident.look_around(building) }
   spec looked = @residents

@@ -1,6 +1,7 @@
 // Someone on foot. They're always in just one place, and their tracks say how they got there.
 import ./doors { Doors }
 import ./house { HighFlat, Place, Step }
+import ./ladder { Ladder }
 import ./path { Path }
 
 // A step that's under way, in ticks.
@@ -45,6 +46,24 @@ pub spec fn Walker.has_way_open(self, doors: Doors) -> Bool {
 pub spec fn Walker.will_have_way_open(self, doors: Doors) -> Bool {
   stride = @stride else return true
   doors.held_for(stride.step.through) >= stride.duration - stride.elapsed - 1
+}
+
+// If they're at the top of the engine's ladder, on its rungs or in a window that has no fire
+// escape, the ladder is serving that very window.
+pub spec fn Walker.is_borne_by(self, ladder: Ladder) -> Bool {
+  (if @place() is :ladder_top(flat) { ladder.serving == flat })
+    and if @stride is some(stride) { ladder.permits(stride.step) }
+}
+
+// They aren't at its top, or on their way to or from there by the rungs or the window.
+pub spec fn Walker.keeps_off_ladder(self) -> Bool {
+  @place() is not :ladder_top(_) and @destination() is not :ladder_top(_)
+}
+
+pub proof fn an_idle_ladder_bears_nobody(ladder: Ladder) {
+  claim every walker: Walker {
+    if ladder.serving is none and walker.is_borne_by(ladder) { walker.keeps_off_ladder() }
+  }
 }
 
 pub fn Walker.set_off(edit self, step: Step, duration: Size) {
