@@ -145,6 +145,14 @@ test "the crew take the ladder only when it's quicker, however few its steps" {
   expect orders.route_to_nearest(building, :stair(1), sides)?.steps.size == 5
 }
 
+test "someone on the landing is nearer a flat than someone at the foot of its ladder" {
+  var game = raised_to_4e()
+  order_at(edit game, 10, chen, :open(:stair_door(east_4)))
+  play_until(edit game, 25)
+  expect game.crew.members[chen].place() == :stair(4)
+  expect game.give(:guide(:okafor, :stairs)) == chen
+}
+
 test "wherever the ladder is, heading for the nearer side of a door gets there" {
   set_time_limit(120s)
   var building = copy Game(:chip_pan).building

@@ -120,7 +120,9 @@ pub fn hose_route(goal: Place, way: Way) -> Path? {
   routes.safest(Outlook { ways: [way] }, :street, goal)
 }
 
+// The engine's ladder counts as a step for each floor, as a fire escape does.
 pub fn steps_between(building: Building, start: Place, goal: Place) -> Int {
   outlook = Outlook { ways: Way.all, ladder: building.ladder.serving }
-  routes.safest(outlook, start, goal)?.steps.size else Int.max_value()
+  route = routes.safest(outlook, start, goal) else return Int.max_value()
+  route.steps.sum(step => if step.through is :rungs(flat) { Int(flat.floor) } else { 1 })
 }
