@@ -30,7 +30,7 @@ The proofs are about calls that return. A resident's choice, and the search for 
 **Residents take the safest route they know, or shelter and signal from a window.**
 - Proved, of the choice: when a resident decides to leave, no route that they know is less risky, and the search is given every step that a person could take. One who shelters heads for their own bedroom by the safest route that they know, and knows of no way out that's as safe. Only someone who knows no way to either place stays put. Nobody chooses a route through a place that they last saw in flames. Thicker smoke always makes a step riskier.
 - Proved, of a whole tick: everyone who's awake, inside, not overcome, between steps and without a guide does as they choose, though one who's waiting may put that off until the next whole second. Nobody sets off in any other way without a guide. Nor do they set off alone into a room that's alight or into a neighbor's flat, and the frail take no stairs, ladder or window alone.
-- Proved, of what they know: looking about tells them the truth about where they stand, what's through each opening that's open, a fire next door or that it has gone out, and from a landing the whole stair. It tells them nothing else, and they remember it until they look again or are told. One who hears a knock learns how every room stands. Everyone but the frail always knows the stairs, and any fire escape that they've set foot on. A fire escape is in flames just when the window is open and the bedroom's flame is past 0.3.
+- Proved, of what they know: looking about tells them the truth about where they stand, what's through each opening that's open, a fire next door or that it has gone out, and from a landing the whole stair. It tells them nothing else but for the engine's ladder, and they remember it until they look again or are told. One who hears a knock learns how every room stands. Everyone but the frail always knows the stairs, and any fire escape that they've set foot on. A fire escape is in flames just when the window is open and the bedroom's flame is past 0.3.
 - Only tested: which places each opening joins, that the plan lists those that nobody can walk through, how smoke is weighed against time and against waiting, who knows the fire escape at first, when they wake, who hears a knock, what they do to their doors and windows, and the signaling itself.
 
 **Flames drive people to the fire escape.** Anyone but the frail who is in a bedroom while it's alight knows the fire escape for the rest of the call, and then chooses as ever. They learn nothing else by it. Neither smoke nor flames in the next room teach them, so a knock still matters. Whoever has no fire escape outside, or knows of flames anywhere on the way down it, and knows no other way out, goes on signaling.
@@ -50,11 +50,15 @@ The proofs are about calls that return. A resident's choice, and the search for 
 - Climbing it is two steps: the window, and the rungs, which take a resident two seconds a floor. The top has fresh air, and is in flames just when a fire escape there would be. No hose goes up it.
 - Residents know of it only while they're in the bedroom that it serves, or on it. The frail need carrying, and are stranded if they're left at the top.
 - The crew use it whenever it's their quickest way, and one who's left on it with no orders climbs down.
-- Anyone in those three flats, or on the ladder, can be guided by it. A guide who's sent that way, and has no party yet, waits in the street while someone else has an order to raise it to that person's flat.
+- Anyone in those three flats, or on the ladder, can be guided by it. A guide who's sent that way, and has no party yet, waits in the street while someone else has an order to raise it to that person's flat. Nobody counts as cut off while it gives a way.
+- Proved, for any orders: a resident or a firefighter is at its top, on its rungs or in one of those three windows only while it's serving that very window, and is level with it. A window is held open for whoever is in it. In a tick that it moves, it serves no window, and ends with nobody on it. It moves by a tenth of a floor in a tick at most, and only while a firefighter stands in the street. The hose never goes up it or through those windows.
+- Proved, of residents: whenever one has a choice to make, they know of it just if they aren't frail, and are in the bedroom that it serves or at its top. A knock doesn't tell them. The top is in flames just when its own window is open and the bedroom's flame is past 0.3. All that's proved of residents elsewhere on this page covers the ladder too.
+- Proved, of the crew: one who begins a tick with no orders doesn't end it standing at the top.
+- Only tested: that the ladder gets where it's ordered and how long that takes, the pace of climbing it, that raising it opens nothing and wakes nobody, what's said on the radio, that the crew take it when it's quickest, a guide's waiting, the menus and the picture.
 
 **Every resident is always accounted for.**
 - Proved: the roll always has the same sixteen people, each with unbroken tracks from their own bed to where they are. Tracks only grow, by the step that was under way. Whoever is out stays out, and comes to no more harm. Harm is never undone. The roll call's counts add up to sixteen, and someone counts as out just when their tracks end in the street.
-- Proved: whoever follows a guide is beside one of the three firefighters, step for step. Someone who's overcome finishes the step that they're on, and after that only moves when a guide carries them. A guide carries the frail too. A guide who has a party only calls that order finished, or gives it up, in the street or where every way out leads into flames.
+- Proved: whoever follows a guide is beside one of the three firefighters, step for step. Someone who's overcome finishes the step that they're on, and after that only moves when a guide carries them. A guide carries the frail too. A guide who has a party only calls that order finished, or gives it up, in the street, or where every way out leads into flames or needs the ladder at a window that it isn't serving.
 - Only tested: how fast smoke does harm, that a guide finds people and gets them out, and that the picture, the roll call and the final table show all this.
 
 **Orders and stars.**
@@ -78,6 +82,7 @@ The proofs are about calls that return. A resident's choice, and the search for 
 - An order to raise the ladder to the window that it's serving needs no move, so it ends at once, whoever is on it.
 - The flat that a guide waits for the ladder to reach is the one that the person is in or just outside, or else their own. A guide who can't get to the street waits where they are.
 - "I can't move the ladder until it's clear" is called in as an alarm, since someone may need fetching.
+- The engine parks at the east end, so that its ladder rises clear of the fire escape. A menu that would hide a route down the ladder opens beside the house.
 - As on any step, someone who's climbing down the rungs counts as being at the top until they reach the street.
 - A forecast sets the doors as the order would leave them, with any door that the jet needs or already has held open, and runs the fire on for 20 seconds with nobody moving and no water. It leaves out other orders that are still to be carried out.
 
