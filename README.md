@@ -51,7 +51,7 @@ The proofs are about calls that return. A resident's choice, and the search for 
 - Residents know of it only while they're in the bedroom that it serves, or on it. The frail need carrying, and are stranded if they're left at the top.
 - The crew use it whenever it's their quickest way, and one who's left on it with no orders climbs down.
 - Anyone in those three flats, or on the ladder, can be guided by it. A guide who's sent that way, and has no party yet, waits in the street while someone else has an order to raise it to that person's flat. Nobody counts as cut off while it gives a way.
-- Proved, for any orders: a resident or a firefighter is at its top, on its rungs or in one of those three windows only while it's serving that very window, and is level with it. A window is held open for whoever is in it. In a tick that it moves, it serves no window, and ends with nobody on it. It moves by a tenth of a floor in a tick at most, and only while a firefighter stands in the street. The hose never goes up it or through those windows.
+- Proved, for any orders: a resident or a firefighter is at its top, on its rungs or in one of those three windows only while it's serving that very window, and is level with it. A window is held open for whoever is in it. A tick in which it moves ends with no window served and nobody on it. It moves by a tenth of a floor in a tick at most, and only while a firefighter stands in the street. The hose never goes up it or through those windows.
 - Proved, of residents: whenever one has a choice to make, they know of it just if they aren't frail, and are in the bedroom that it serves or at its top. A knock doesn't tell them. The top is in flames just when its own window is open and the bedroom's flame is past 0.3. All that's proved of residents elsewhere on this page covers the ladder too.
 - Proved, of the crew: one who begins a tick with no orders doesn't end it standing at the top.
 - Only tested: that the ladder gets where it's ordered and how long that takes, the pace of climbing it, that raising it opens nothing and wakes nobody, what's said on the radio, that the crew take it when it's quickest, a guide's waiting, the menus and the picture.
