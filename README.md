@@ -2,7 +2,7 @@
 
 A game in one web page, drawn in HTML and SVG. A kitchen is alight in a six-floor apartment house where sixteen people are asleep. You have three firefighters, one hose, the engine's ladder and three minutes, and every door or window that you open changes where the smoke goes.
 
-Click a room, a door, a window or the roof hatch, and choose an order: knock, guide people down, lay hose, raise the ladder, open or shut. The clock waits while you choose, and the picture shows what that order would do to the smoke. Orders go to whoever is freest, unless you pick a firefighter. It can all be played from the keyboard, and the ? button has the rest.
+Click a room, a door, a window or the roof hatch, and choose an order: knock, shout up, guide people down, lay hose, raise the ladder, open or shut. The clock waits while you choose, and the picture shows what that order would do to the smoke. Orders go to whoever is freest, unless you pick a firefighter. It can all be played from the keyboard, and the ? button has the rest.
 
 There are four calls. Each has a star for getting everyone out, one for letting nobody be hurt, and one for putting the fire out in time. A call ends when the house is empty and the fire's out, or after three minutes. You then see everyone's path and the rooms that you saved, and can replay it. Your best stars are kept in the browser.
 
@@ -34,8 +34,15 @@ The proofs are about calls that return. A resident's choice, and the search for 
 - Only tested: which places each opening joins, that the plan lists those that nobody can walk through, how smoke is weighed against time and against waiting, who knows the fire escape at first, when they wake, who hears a knock, what they do to their doors and windows, and the signaling itself.
 
 **Flames drive people to the fire escape.** Anyone but the frail who is in a bedroom while it's alight knows the fire escape for the rest of the call, and then chooses as ever. They learn nothing else by it. Neither smoke nor flames in the next room teach them, so a knock still matters. Whoever has no fire escape outside, or knows of flames anywhere on the way down it, and knows no other way out, goes on signaling.
-- Proved: a tick in a burning bedroom teaches the fire escape to anyone but the frail, and a tick anywhere else doesn't. It tells them nothing of how any place stands. The only other ways to learn it are a knock and a guide, and nobody forgets it.
+- Proved: a tick in a burning bedroom teaches the fire escape to anyone but the frail, and a tick anywhere else doesn't. It tells them nothing of how any place stands. The only other ways to learn it are a knock, a shout and a guide, and nobody forgets it.
 - Proved: on each whole second, nobody who can climb, and is awake, not overcome and unguided, is left standing in a burning bedroom beside a fire escape, unless they know of flames between there and the street. They've set off, by that or by a route that seems safer.
+
+**A shout from the street sends those who are signaling down the fire escape.** It changes nothing for anyone who isn't signaling from that window.
+- A bedroom that has a fire escape offers it, and so does its window, while someone who can climb is signaling there. The frail and the overcome can't climb.
+- The firefighter goes to the street and shouts for three seconds. Canceled before that's over, it does nothing.
+- Whoever is then signaling there, and can climb, knows the fire escape from then on, and sets off down it within a second. The firefighter says who's coming, or that there's no answer.
+- It wakes nobody, says nothing of how the house stands, and doesn't count as being guided. So they may meet flames further down, and turn back.
+- They still take the safest route that they know. Someone who knows of flames on the way down goes on signaling, and someone who has just learned that the stairs are safer takes those. The firefighter says so instead, and the first is an alarm.
 
 **Whoever is stranded calls for help.** That's anyone who's awake, not out, not overcome, between steps and without a guide, and who stays put because they know no way to the street or to their own bedroom. Nobody climbs in at a neighbor's window alone, so that includes someone on a fire escape with flames below and no way home.
 - They wave where they stand, until a guide takes them, they're overcome, or they learn of a way and take it. Calling opens and shuts nothing, and doesn't ease the smoke.
@@ -48,9 +55,10 @@ The proofs are about calls that return. A resident's choice, and the search for 
 - A firefighter works it from the street, at a floor in two seconds, from wherever it is. It serves a window from when that order finishes until it next moves, so one that's stopped part way serves none. Raising it opens nothing and wakes nobody.
 - While anyone is on it, or passing through its window, the order waits, and the firefighter says so once. It doesn't wait for anyone who has gone inside.
 - Climbing it is two steps: the window, and the rungs, which take a resident two seconds a floor. The top has fresh air, and is in flames just when a fire escape there would be. No hose goes up it.
+- Whoever has started down the rungs takes no more harm, even if the top catches behind them.
 - Residents know of it only while they're in the bedroom that it serves, or on it. The frail need carrying, and are stranded if they're left at the top.
 - The crew use it whenever it's their quickest way, and one who's left on it with no orders climbs down.
-- Anyone in those three flats, or on the ladder, can be guided by it. A guide who's sent that way, and has no party yet, waits in the street while someone else has an order to raise it to that person's flat. Nobody counts as cut off while it gives a way.
+- Anyone in those three flats, or on the ladder, can be guided by it. A guide who's sent that way, and has no party yet, waits in the street while someone else has an order to raise it to that person's flat. Nobody counts as cut off while it gives a way, though while it's only on order the offers by the stairs and the fire escape may still say so.
 - Proved, for any orders: a resident or a firefighter is at its top, on its rungs or in one of those three windows only while it's serving that very window, and is level with it. A window is held open for whoever is in it. A tick in which it moves ends with no window served and nobody on it. It moves by a tenth of a floor in a tick at most, and only while a firefighter stands in the street. The hose never goes up it or through those windows.
 - Proved, of residents: whenever one has a choice to make, they know of it just if they aren't frail, and are in the bedroom that it serves or at its top. A knock doesn't tell them. The top is in flames just when its own window is open and the bedroom's flame is past 0.3. All that's proved of residents elsewhere on this page covers the ladder too.
 - Proved, of the crew: one who begins a tick with no orders doesn't end it standing at the top.
@@ -78,12 +86,12 @@ The proofs are about calls that return. A resident's choice, and the search for 
 - A guide takes the way that was ordered wherever they can. While flames bar it, they take the safest that's left, which may go back in at a window.
 - A menu says that someone is cut off when none of the crew could get to them, or no way leads out from there but through flames.
 - A room is saved if the flames never reached it, even if smoke has stained it. The stair is stone, and isn't one of the 36 rooms.
-- A new order about a door, a person, the hose or the ladder replaces any older one about the same thing.
+- A new order about a door, a person, the hose or the ladder replaces any older one about the same thing. A second shout to a flat replaces the first, and leaves a knock there alone.
 - An order to raise the ladder to the window that it's serving needs no move, so it ends at once, whoever is on it.
 - The flat that a guide waits for the ladder to reach is the one that the person is in or just outside, or else their own. A guide who can't get to the street waits where they are.
 - "I can't move the ladder until it's clear" is called in as an alarm, since someone may need fetching.
 - The engine parks at the east end, so that its ladder rises clear of the fire escape. A menu that would hide a route down the ladder opens beside the house.
-- As on any step, someone who's climbing down the rungs counts as being at the top until they reach the street.
+- As on any step, someone who's climbing down the rungs counts as being at the top until they reach the street, though nothing there harms them.
 - A forecast sets the doors as the order would leave them, with any door that the jet needs or already has held open, and runs the fire on for 20 seconds with nobody moving and no water. It leaves out other orders that are still to be carried out.
 
 ## The code
