@@ -416,6 +416,52 @@ test "a family that's guided down has the window shut behind them, which saves t
   expect said_by(game, ruiz) == ["1:17 The fire's out."] and game.building.rooms_saved() == 35
 }
 
+// Plays on until someone is down the rungs, and returns when they started. The top has to catch in
+// between, and do them no harm.
+fn descend_from_flames(edit game: Game, person: Person) -> Text {
+  while game.roll.of(person).walker.destination() != :street {
+    expect not game.is_over()
+    game.tick()
+  }
+
+  (started, dose) = (clock.shown(game.ticks), game.roll.of(person).dose)
+  var has_top_caught = false
+  while not game.roll.of(person).is_out() {
+    if game.building.sight(person.flat().outside()) is :flames { has_top_caught = true }
+    game.tick()
+  }
+
+  expect has_top_caught and game.roll.of(person).dose == dose
+  started
+}
+
+test "a family that has started down the rungs takes no more harm when the top catches" {
+  person = each(Person.tomas, Person.ines, Person.pia)
+  var game = Game(:five_up)
+  order_at(edit game, 54, ruiz, :raise_ladder(east_5))
+  expect descend_from_flames(edit game, person) == "1:09"
+  expect out_at(game, person) == "1:19"
+  expect game.roll.of(person).is_hurt() and not game.roll.of(person).is_overcome()
+  expect said_of(game, person) == ["0:25 Tomas, Inês and Pia are signaling from a window."]
+}
+
+test "nor does someone who's being carried down the rungs" {
+  var game = okafor_unfetched()
+  order_at(edit game, 64, novak, :guide(:okafor, :ladder))
+  expect descend_from_flames(edit game, :okafor) == "1:21"
+}
+
+test "someone who's left at the top, short of the rungs, is still harmed when it catches" {
+  var game = okafor_unfetched()
+  order_at(edit game, 64, novak, :guide(:okafor, :ladder))
+  play_until(edit game, 78)
+  game.cancel(:guide(:okafor, :ladder))
+  play_until(edit game, 88)
+  expect not game.roll.of(:okafor).is_overcome()
+  play_until(edit game, 110)
+  expect game.roll.of(:okafor).is_overcome() and game.roll.of(:okafor).place() is :ladder_top(_)
+}
+
 // The floor at which each climber is on it, worked out afresh from where they are and where they're
 // going.
 fn climbers_floors(game: Game) -> List<Int> {

@@ -193,9 +193,12 @@ pub fn Resident.tick(edit self, building: Building, now: Int) {
   claim if @has_cause_to_climb(building.fire) { @knows_escape() } else { @knows_the_same(old self) }
 
   if @is_out() { return }
+
+  // Whoever is on the rungs counts as being at the top, but is out of reach of any flames there.
+  is_out_of_reach = @walker.is_on_rungs()
   @walker.tick()
   if @walker.place() == :street { @out_at = now }
-  @dose += @breath(building)
+  if not is_out_of_reach { @dose += @breath(building) }
   if @is_woken(building, now) { @wake() }
   if @place() is :bedroom(_) and building.fire.is_alight(@place()) { @learn_of_escape() }
 }

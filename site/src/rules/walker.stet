@@ -27,6 +27,8 @@ pub fn Walker.on_ladder_at(self) -> HighFlat? {
 
 pub fn Walker.is_on_ladder(self) -> Bool { @on_ladder_at() is not none }
 
+pub fn Walker.is_on_rungs(self) -> Bool { @stride?.step.through is some(:rungs(_)) }
+
 // The step that they've set off on in this very tick, if any.
 pub spec fn Walker.new_step(self) -> Step? {
   if @stride is some(stride) and stride.elapsed == 0 { stride.step } else { none }
