@@ -87,6 +87,7 @@ pub view OrderIcon(order: Order) {
       :open(_) => icons.door_open
       :shut(_) => icons.door_closed
       :knock(_) => icons.bell_ring
+      :shout(_) => icons.megaphone
       :guide(_, _) => icons.footprints
       :lay_hose(_, _) => icons.droplets
       :take_up_hose => icons.undo_2

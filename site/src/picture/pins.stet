@@ -7,6 +7,7 @@ fn point_of(order: Order, game: Game) -> Point? {
   match order {
     :open(opening) | :shut(opening) => layout.middle_of(opening).moved(0.0, -14.0)
     :knock(flat) => layout.middle_of(:flat_door(flat)).moved(0.0, 22.0)
+    :shout(flat) => layout.on_floor(flat, 510.0).moved(0.0, -42.0)
     :lay_hose(place, _) => layout.box_of(place).middle().moved(24.0, -12.0)
     :raise_ladder(flat) => layout.middle_of(:window(flat)).moved(34.0, 0.0)
     :take_up_hose | :lower_ladder => none

@@ -15,7 +15,7 @@ pub type Number = Int where 0 <= it < 3
 
 pub type Crew { pub readonly members: List<Firefighter> }
   claim @members.size == 3 and every i, member in @members { member.number == i }
-  // No two orders are about the same door, the same knock, the same person, the hose or the ladder.
+  // No two orders are about the same door, knock, shout or person, the hose or the ladder.
   claim every i, first in @members {
     every j, second in @members {
       every a, one in first.orders {
@@ -159,7 +159,7 @@ fn site_of(order: Order, building: Building, roll: Roll) -> Place {
     :knock(flat) => :hall(flat)
     :guide(person, _) => roll.of(person).place()
     :lay_hose(_, _) | :take_up_hose => building.doors.hose.nozzle()
-    :raise_ladder(_) | :lower_ladder => :street
+    :shout(_) | :raise_ladder(_) | :lower_ladder => :street
   }
 }
 

@@ -9,7 +9,7 @@ import ./orders { Order }
 import ./outlook { Way, seconds_through }
 import ./path { Path }
 import ./people { Person }
-import ./resident { overcoming_dose }
+import ./resident { Reply, Resident, overcoming_dose }
 import ./roll { Roll }
 import ./walker { Walker }
 
@@ -23,6 +23,7 @@ pub table Pace | ticks: Int {
 }
 
 const knocking_ticks = 12
+const shouting_ticks = 15
 
 // How an order stands after a tick's work. One that's ended has something to say on the radio, and
 // so has one that has just been held up.
@@ -213,6 +214,7 @@ pub fn Firefighter.tick(
     :open(opening) => @work_door(opening, true, edit building)
     :shut(opening) => @work_door(opening, false, edit building)
     :knock(flat) => @knock(flat, edit building, edit roll)
+    :shout(flat) => @shout(flat, edit building, edit roll)
     :guide(person, way) => @guide(person, way, others, edit building, edit roll)
     :lay_hose(goal, way) => @lay_hose(goal, way, edit building)
     :take_up_hose => @work_hose(Path(:street), edit building)
@@ -296,6 +298,30 @@ fn Firefighter.knock(edit self, flat: Flat, edit building: Building, edit roll: 
       "{flat.name()} is awake, and knows how things stand."
     }
   )
+}
+
+fn Firefighter.shout(edit self, flat: Flat, edit building: Building, edit roll: Roll) -> Progress {
+  if @place() != :street { return @head_for([:street], edit building) }
+  if not @work_for(shouting_ticks) { return :going }
+
+  heeding = roll.shout(flat)
+  if heeding.is_empty() { return :done("No answer from the {flat.name()} window.") }
+  text = Reply.all.filter_map(reply => about_reply(reply, heeding)).join(" ")
+  is_trouble = heeding.any(resident => resident.reply_to_shout() == :staying)
+  if is_trouble { :failed(text) } else { :done(text) }
+}
+
+// What's said on the radio of those who gave that reply, if any did.
+fn about_reply(reply: Reply, heeding: [Resident]) -> Text? {
+  party = heeding.filter(resident => resident.reply_to_shout() == reply)
+  if party.is_empty() { return none }
+  who = names.listed(party.map(resident => Text(resident.person.title)))
+  verb = if party.size == 1 { "is" } else { "are" }
+  match reply {
+    :by_escape => "{who} {verb} coming down the fire escape."
+    :by_stairs => "{who} {verb} taking the stairs instead."
+    :staying => "{who} won't take the fire escape, for fear of flames."
+  }
 }
 
 // Takes the ladder to a window, or down with none.

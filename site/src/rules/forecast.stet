@@ -50,7 +50,7 @@ fn set_doors(edit building: Building, order: Order) {
   match order {
     :open(opening) => building.doors.open(opening)
     :shut(opening) => _ = building.doors.shut(opening)
-    :knock(_) | :guide(_, _) | :raise_ladder(_) | :lower_ladder => return
+    :knock(_) | :shout(_) | :guide(_, _) | :raise_ladder(_) | :lower_ladder => return
     :take_up_hose => building.doors.hose = hose.Hose()
     :lay_hose(goal, way) => {
       building.doors.hose = hose.Hose()

@@ -292,6 +292,21 @@ pub fn play_until(edit game: Game, second: Int) {
   for _ in game.ticks..clock.seconds(second) { game.tick() }
 }
 
+// Plays on to a second of the call, and then gives an order.
+pub fn order_at(edit game: Game, second: Int, number: Number, order: Order) {
+  play_until(edit game, second)
+  _ = game.give(order, number: number)
+}
+
+// What a firefighter has said, and when.
+pub fn said_by(game: Game, number: Number) -> List<Text> {
+  game.radio
+    .filter(message => message.speaker == crew.surnames[number])
+    .map(message => "{clock.shown(message.at)} {message.text}")
+}
+
+pub fn out_at(game: Game, person: Person) -> Text? { game.roll.of(person).out_at.map(clock.shown) }
+
 // What the driver has said of someone, and when.
 pub fn said_of(game: Game, person: Person) -> List<Text> {
   game.radio

@@ -30,6 +30,8 @@ pub fn Flat.has_escape(self) -> Bool { @floor <= @side.escape_top }
 // One that's above the last fire escape. The engine's ladder reaches just these.
 pub type HighFlat = Flat where not it.has_escape()
 
+pub type EscapeFlat = Flat where it.has_escape()
+
 // Where someone stands once they've climbed out of its window.
 pub fn Flat.outside(self) -> Place {
   if @has_escape() { :balcony(self) } else { :ladder_top(self) }

@@ -3,7 +3,8 @@ import ./calls { Call }
 import ./clock
 import ./crew
 import ./game {
-  Game, expect_everyone_in_step, play_until, played, said_of, tick_and_listen, time_of,
+  Game, expect_everyone_in_step, order_at, out_at, play_until, played, said_by, said_of,
+  tick_and_listen, time_of,
 }
 import ./house { Flat, Opening, Place }
 import ./names
@@ -19,19 +20,6 @@ const chen = 2
 const east_4: HighFlat = Flat { floor: 4, side: :east }
 const east_5: HighFlat = Flat { floor: 5, side: :east }
 const east_6: HighFlat = Flat { floor: 6, side: :east }
-
-// Plays on to a second of the call, and then gives an order.
-fn order_at(edit game: Game, second: Int, number: crew.Number, order: Order) {
-  play_until(edit game, second)
-  _ = game.give(order, number: number)
-}
-
-// What a firefighter has said, and when.
-fn said_by(game: Game, number: crew.Number) -> List<Text> {
-  game.radio
-    .filter(message => message.speaker == crew.surnames[number])
-    .map(message => "{clock.shown(message.at)} {message.text}")
-}
 
 // "The chip pan", ten seconds in, when Ruiz has raised the ladder to 4E.
 fn raised_to_4e() -> Game {
@@ -184,8 +172,6 @@ fn arrival(edit game: Game, number: crew.Number, place: Place) -> Text {
 
   clock.shown(game.ticks)
 }
-
-fn out_at(game: Game, person: Person) -> Text? { game.roll.of(person).out_at.map(clock.shown) }
 
 // "Above the ladders", with Ruiz to raise the ladder and Novak to fetch Mr. Okafor by it.
 pub fn fetching_okafor() -> Game {

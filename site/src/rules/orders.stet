@@ -1,6 +1,6 @@
 // What a firefighter can be told to do, and the routes that the crew plan.
 import ./building { Building }
-import ./house { Flat, HighFlat, Opening, Place }
+import ./house { EscapeFlat, Flat, HighFlat, Opening, Place }
 import ./names
 import ./outlook { Outlook, Way, seconds_through }
 import ./path { Path }
@@ -11,6 +11,7 @@ pub type Order =
   | open(Opening)
   | shut(Opening)
   | knock(Flat)
+  | shout(EscapeFlat)
   | guide(Person, Way)
   | lay_hose(Place, Way)
   | take_up_hose
@@ -22,6 +23,7 @@ pub fn Order.text(self) -> Text {
     :open(opening) => "Open the {names.of_opening(opening)}"
     :shut(opening) => "Shut the {names.of_opening(opening)}"
     :knock(flat) => "Knock at {flat.name()}"
+    :shout(flat) => "Shout up to {flat.name()}"
     :guide(person, way) => "Guide {person.title} by the {names.of_way(way)}"
     :lay_hose(place, way) => "Hose to the {names.of_place(place)} by the {names.of_way(way)}"
     :take_up_hose => "Take up the hose"
@@ -31,12 +33,13 @@ pub fn Order.text(self) -> Text {
 }
 
 // What an order is about. Only claims use this.
-pub type Subject = door(Opening) | flat(Flat) | person(Person) | hose | ladder
+pub type Subject = door(Opening) | knock(Flat) | shout(Flat) | person(Person) | hose | ladder
 
 pub spec fn Order.subject(self) -> Subject {
   match self {
     :open(opening) | :shut(opening) => :door(opening)
-    :knock(flat) => :flat(flat)
+    :knock(flat) => :knock(flat)
+    :shout(flat) => :shout(flat)
     :guide(person, _) => :person(person)
     :lay_hose(_, _) | :take_up_hose => :hose
     :raise_ladder(_) | :lower_ladder => :ladder

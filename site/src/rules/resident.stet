@@ -4,7 +4,7 @@ import ./choice
 import ./clock
 import ./escape
 import ./fire { Fire }
-import ./house { HighFlat, Place, Step }
+import ./house { Flat, HighFlat, Place, Step }
 import ./ladder { Ladder }
 import ./outlook { Outlook, Way, seconds_through, way_of }
 import ./path { Path }
@@ -27,6 +27,9 @@ pub type Activity =
   | calling
   | waiting
   | following(guide: Int)
+
+// What someone does about a shout from the street.
+pub type Reply = by_escape | by_stairs | staying
 
 pub type Resident {
   pub readonly person: Person,
@@ -59,9 +62,9 @@ pub type Resident {
   claim escape.expects_fresh_air(@outlook)
   // Nobody forgets where they saw flames or smoke, until they look again or are told.
   claim every method except [look_around, hear_knock] { @outlook.sights == old @outlook.sights }
-  // Nobody forgets the fire escape, or learns of it but from flames, a knock or a guide.
+  // Nobody forgets the fire escape, or learns of it but from flames, a knock, a shout or a guide.
   claim every method { @knows_escape() or not (old self).knows_escape() }
-  claim every method except [tick, hear_knock, follow, learn_of_escape] {
+  claim every method except [tick, hear_knock, hear_shout, follow, learn_of_escape] {
     @outlook.ways == old @outlook.ways
   }
   // Only their own eyes tell them of the engine's ladder, and never a knock.
@@ -155,6 +158,23 @@ pub fn Resident.hear_knock(edit self, building: Building) {
   @wake()
   for step in house.steps { @outlook.see(step.to, building.sight(step.to)) }
   @learn_of_escape()
+}
+
+// They're signaling from that flat's window, and can climb.
+pub fn Resident.would_heed_shout(self, flat: Flat) -> Bool {
+  @activity == :sheltering
+    and @place() == :bedroom(flat)
+    and @person.habit != :frail
+    and not @is_overcome()
+}
+
+// A shout only points out the fire escape. They choose as ever, on the next whole second.
+pub fn Resident.hear_shout(edit self) { @learn_of_escape() }
+
+// Only flames that they know of, or a stair that has just come to seem safer, keep them off it.
+pub fn Resident.reply_to_shout(self) -> Reply {
+  :leave(route) = choice.choose(@outlook, @place(), @person.flat()) else return :staying
+  if route.steps[0].through is :window(_) { :by_escape } else { :by_stairs }
 }
 
 fn Resident.learn_of_escape(edit self) {

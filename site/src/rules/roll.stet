@@ -163,6 +163,15 @@ pub fn Roll.knock(edit self, flat: Flat, building: Building) -> Int {
   heard
 }
 
+// Returns those who heeded it.
+pub fn Roll.shout(edit self, flat: Flat) -> List<Resident> {
+  for edit resident in @residents {
+    if resident.would_heed_shout(flat) { resident.hear_shout() }
+  }
+
+  @residents.filter(resident => resident.would_heed_shout(flat))
+}
+
 // Nobody sleeps on with a firefighter in the room.
 pub fn Roll.rouse(edit self, place: Place) {
   claim @is_at_most_woken(old self)
