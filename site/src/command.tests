@@ -221,3 +221,21 @@ test "a route down the ladder is previewed, and the menu doesn't hide it" {
   tab.hover("Raise the ladder here")
   expect tab.count(css(".change, .route")) == 0 and tab.texts(css(".outlook")).join("") == ""
 }
+
+test "a shout is ordered at a window, pinned there and called in, and Otto's row isn't guided" {
+  set_time_limit(240s)
+  tab = begin("The wedged door")
+  tab.click("Fast forward")
+  wait(26s / 4 + 20ms)
+  tab.click(role(:button, "1W window"))
+  expect tab.is_visible("Sends them down the fire escape")
+  tab.click("Shout up to 1W")
+  expect orders_of(tab, 0) == ["Shout up to 1W"]
+  expect tab.attribute(css(".pin"), "transform") == "translate(-510.0 678.0)"
+
+  wait(4s / 4)
+  expect tab.texts(css("[role=log] time"))[0] == "0:29" and tab.count(css(".pin")) == 0
+  expect tab.texts(css("[role=log] span"))[0] == "Ruiz: Otto is coming down the fire escape."
+  skip_to_end(tab)
+  expect tab.texts(css("tbody td"))[15 * 3..] == ["Otto", "West fire escape", "0:38"]
+}

@@ -45,11 +45,13 @@ pub fn for_target(game: Game, target: Target) -> List<Offer> {
   match target {
     :opening(:window(flat)) => door_offers(game, :window(flat))
       + people_offers(game, :bedroom(flat))
+      + shout_offers(game, :bedroom(flat))
       + ladder_offers(game, :bedroom(flat))
     :opening(opening) => door_offers(game, opening)
     :place(:street) => engine_offers(game)
     :place(place) => {
-      for_people = people_offers(game, place) + ladder_offers(game, place)
+      for_people =
+        people_offers(game, place) + shout_offers(game, place) + ladder_offers(game, place)
       is_alight = game.building.fire.is_alight(place)
       if is_alight { hose_offers(place) + for_people } else { for_people + hose_offers(place) }
     }
@@ -72,6 +74,14 @@ fn engine_offers(game: Game) -> List<Offer> {
   }
 
   found
+}
+
+fn shout_offers(game: Game, place: Place) -> List<Offer> {
+  :bedroom(flat) = place else return []
+  if not flat.has_escape() { return [] }
+  if not game.roll.residents.any(resident => resident.would_heed_shout(flat)) { return [] }
+  order = Order.shout(flat)
+  [Offer { order, label: order.text(), note: "Sends them down the fire escape" }]
 }
 
 fn ladder_offers(game: Game, place: Place) -> List<Offer> {

@@ -295,3 +295,40 @@ test "someone who's left at the top of the ladder can be sent for there" {
     "Guide Mr. Okafor by the ladder: Clear all the way",
   ]
 }
+
+// Each offer of a shout, anywhere in the house.
+fn shouts_offered(game: Game) -> List<Text> {
+  places = Set.of(house.steps.map(step => step.to)).keys().map(place => Target.place(place))
+  doors = house.openings.filter(opening => opening.is_door()).map(door => Target.opening(door))
+  (places + doors).flat_map(target => {
+    for_target(game, target)
+      .filter(offer => offer.order is :shout(_) and offer.is_possible)
+      .map(offer => "{target.name()}: {offer.label}. {offer.note}")
+  })
+}
+
+test "a shout is offered just where someone who can climb is signaling beside a fire escape" {
+  var game = Game(:wedged_door)
+  expect shouts_offered(game) == []
+  play_until(edit game, 50)
+  expect [Person.alvarez, :pia].all(person => game.roll.of(person).activity == :sheltering)
+  expect game.roll.of(:yusuf).activity == :asleep
+  expect shouts_offered(game) == [
+    "1W bedroom: Shout up to 1W. Sends them down the fire escape",
+    "3W bedroom: Shout up to 3W. Sends them down the fire escape",
+    "1W window: Shout up to 1W. Sends them down the fire escape",
+    "3W window: Shout up to 3W. Sends them down the fire escape",
+  ]
+
+  // Otto is in his window by now.
+  play_until(edit game, 53)
+  expect shouts_offered(game).all(text => text.starts_with("3W"))
+}
+
+test "no shout is offered for someone who was overcome while signaling" {
+  var game = Game(:wedged_door)
+  play_until(edit game, 26)
+  expect shouts_offered(game).size == 2
+  game = with_overcome(game, :otto)
+  expect game.roll.of(:otto).activity == :sheltering and shouts_offered(game) == []
+}
