@@ -185,6 +185,12 @@ test "the help explains the ladder" {
   expect tab.texts(css(".help li")).any(text => text.starts_with("It reaches the 4E, 5E and 6E"))
 }
 
+test "the help mentions shouting up" {
+  tab = open_tab("/")
+  tab.click("How to play")
+  expect tab.texts(css(".help li")).any(text => text.contains("to shout up from the street"))
+}
+
 fn darkness(tab: BrowserTab, place: Place) -> F64 {
   style = tab.attribute(css("#smoke-{place.index()} .layer"), "style") else panic("it has no layer")
   after = style.cut_text("opacity:").1 else panic("the layer has no opacity")

@@ -48,6 +48,9 @@ pub view Help(on.close) {
           "Someone who has turned back won't try again while their room is bearable. A knock tells them that the stair has cleared, and points out the fire escape."
         </li>
         <li>
+          "If someone who can climb is signaling beside a fire escape, click their bedroom or its window to shout up from the street, and send them down it. Unlike a knock, that wakes nobody, and doesn't warn them of flames below."
+        </li>
+        <li>
           "The hatch draws best with the street door open. Gray arrows are smoke, and blue ones are fresh air."
         </li>
         <li>
