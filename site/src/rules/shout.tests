@@ -1,6 +1,9 @@
+import random
 import ./calls { Call }
 import ./clock
-import ./game { Game, order_at, out_at, play_until, played, said_by, said_of }
+import ./game {
+  Game, expect_everyone_in_step, order_at, out_at, play_until, played, said_by, said_of,
+}
 import ./house { EscapeFlat, Flat, Opening, Place }
 import ./orders { Order }
 import ./people { Person }
@@ -130,6 +133,17 @@ test "it doesn't tell Lena of flames below, and once she has seen them she won't
   expect game.roll.of(:lena).walker.tracks == tracks and game.roll.of(:lena).activity == :sheltering
 }
 
+test "a knock that warns of flames below still stops someone who was about to come" {
+  var game = Game(:wedged_door)
+  order_at(edit game, 64, novak, :knock(west_5))
+  order_at(edit game, 77, ruiz, :shout(west_5))
+  play_until(edit game, 100)
+  expect said_by(game, ruiz) == ["1:20 Lena is coming down the fire escape."]
+  expect said_by(game, novak) == ["1:20 5W is awake, and knows how things stand."]
+  lena = game.roll.of(:lena)
+  expect lena.activity == :sheltering and not lena.walker.tracks.places().has(:balcony(west_5))
+}
+
 test "someone who's told in the same second that the stairs are clear takes those" {
   var game = Game(:wedged_door)
   for order in [Order.shut(:stair_door(west_1)), :open(:street_door), :open(:hatch)] {
@@ -147,4 +161,62 @@ test "someone who's told in the same second that the stairs are clear takes thos
   expect said_by(game, ruiz).last() == "2:33 5W is awake, and knows how things stand."
   expect said_by(game, chen) == ["2:33 Lena is taking the stairs instead."]
   expect review.ending(game.roll.of(:lena)) == "Stairs"
+}
+
+// Has a tick, beside a twin in which every shout from the street was just canceled. Only those who
+// were signaling from those windows may come out of it any different. Someone who's still on the
+// way down goes on in both, since the doors that they pass are opened as on any walk.
+fn tick_beside_silence(edit game: Game) {
+  shouted = game.crew.members
+    .filter(member => member.walker.destination() == :street)
+    .flat_map(member => member.orders)
+    .filter_map(order => if order is :shout(flat) { flat } else { none })
+  if shouted.is_empty() { return game.tick() }
+
+  before = copy game.roll
+  var silent = copy game
+  for flat in shouted { silent.cancel(:shout(flat)) }
+  silent.tick()
+  game.tick()
+  for i, resident in before.residents {
+    if resident.activity != :sheltering or not shouted.any(flat => flat == resident.person.flat()) {
+      expect game.roll.residents[i] == silent.roll.residents[i]
+    }
+  }
+}
+
+// Whoever was said to be coming in the last second is in their window, unless a guide or a knock
+// got to them first.
+fn expect_those_named_to_come(game: Game) {
+  said = game.radio.filter(it => it.at > game.ticks - clock.ticks_a_second).map(it => it.text)
+  for i, text in said {
+    if not text.ends_with("coming down the fire escape.") { continue }
+    for resident in game.roll.residents.filter(it => text.contains(it.person.title)) {
+      home = resident.person.flat()
+      expect resident.walker.stride?.step == Opening.window(home).onward()
+        or resident.activity is :following(_)
+        or said[i..].has("{home.name()} is awake, and knows how things stand.")
+    }
+  }
+}
+
+test "while all three shout, knock and guide, a shout moves just those whom the radio names" (
+  seed: u8,
+) {
+  set_time_limit(240s)
+  var game = Game(:wedged_door), rng = random.new(seed)
+  while game.ticks < clock.seconds(90) and not game.is_over() {
+    (number, person) = (rng.below(3), [Person.otto, :alvarez, :hana, :lena, :yusuf][rng.below(5)])
+    shout = Order.shout(person.flat())
+    choices: List<Order> = [shout, shout, shout, :knock(person.flat()), :guide(person, :escape)]
+    if copy game.crew.members[number].orders.first() is some(order) {
+      if rng.below(30) == 0 { game.cancel(order) }
+    } else if rng.below(5) == 0 {
+      _ = game.give(choices[rng.below(choices.size)], number: number)
+    }
+
+    tick_beside_silence(edit game)
+    expect_everyone_in_step(game)
+    if game.ticks % clock.ticks_a_second == 0 { expect_those_named_to_come(game) }
+  }
 }
