@@ -18,10 +18,9 @@ fn risk_of_waiting(outlook: Outlook, home: Flat) -> Int {
   nerve + waiting_seconds * outlook.thickness(:bedroom(home))
 }
 
-// They see that they're in a burning bedroom, and know of a clear fire escape outside it.
+// They're in a bedroom, and know of a clear fire escape outside it.
 spec fn can_flee(outlook: Outlook, here: Place) -> Bool {
   here is :bedroom(flat)
-    and outlook.sight(here) is :flames
     and outlook.ways.has(:escape)
     and escape.seems_clear(outlook, flat)
     and escape.expects_fresh_air(outlook)
@@ -72,10 +71,8 @@ pub fn choose(outlook: Outlook, here: Place, home: Flat) -> Choice {
     every step in route.steps { outlook.sight(step.to) is not :flames }
   }
 
-  // Nobody chooses to burn beside a fire escape.
-  claim if can_flee(outlook, here) {
-    result is :leave(route) | :shelter(route) and route.steps.size > 0
-  }
+  // Nobody chooses to burn, or even to wait, beside a fire escape.
+  claim if can_flee(outlook, here) { result is :leave(route) and route.steps.size > 0 }
 
   proof if here is :bedroom(flat) and can_flee(outlook, here) {
     escape.a_clear_escape_is_a_route(outlook, flat)

@@ -1,5 +1,6 @@
 // One firefighter, who works through a list of orders.
 import ./building { Building }
+import ./clock
 import ./doors { Doors }
 import ./hose { Hose }
 import ./house { Flat, HighFlat, Opening, Place, Step }
@@ -66,6 +67,10 @@ pub fn Firefighter.drop(edit self, index: Int, edit roll: Roll) {
   claim @orders == (old @orders)[..index] + (old @orders)[index + 1..]
   claim roll.has_same_past(old roll) and roll.has_same_walkers(old roll)
   claim roll.was_left_or_led_by(old roll, @number)
+  claim if not any resident in (old roll).residents { resident.is_following(@number) } {
+    identical(roll, old roll)
+  }
+
   claim if index == 0 or (old self).is_with_party(old roll) { @is_with_party(roll) }
 
   _ = @orders.remove(index)
@@ -199,6 +204,17 @@ pub fn Firefighter.tick(
     building.ladder.height == (old building).ladder.height
   }
 
+  // A shout does nothing until it's over, and then nothing to the house or to anyone who isn't
+  // signaling from that window.
+  claim if old @orders.first() is some(:shout(flat)) and @place() == :street {
+    identical(building, old building)
+      and if result is none {
+        identical(roll, old roll)
+      } else {
+        roll.is_after_shout(old roll, flat)
+      }
+  }
+
   // With no orders, they never stay at the top of it.
   claim if old @orders.is_empty() and @place() is :ladder_top(_) { not @walker.is_standing() }
 
@@ -224,6 +240,11 @@ pub fn Firefighter.tick(
 
   if progress is :held_up(text) { return Report { number: @number, text, is_trouble: true } }
   :done(text) | :failed(text) = progress else return none
+  prove if @orders[0] is :shout(flat) {
+    (if @place() == :street { roll.is_after_shout(old roll, flat) })
+      and not any resident in roll.residents { resident.is_following(@number) }
+  }
+
   @drop(0, edit roll)
   Report { number: @number, text, is_trouble: progress is :failed(_) }
 }
@@ -251,12 +272,33 @@ fn Firefighter.work_for(edit self, ticks: Int) -> Bool {
   @effort >= ticks
 }
 
+// They've at most set off on a step or worked a door, and left the hose and the ladder alone.
+spec fn Firefighter.has_run_errand(
+  self,
+  before: Firefighter,
+  building: Building,
+  earlier: Building,
+  progress: Progress,
+) -> Bool {
+  @number == before.number
+    and @orders == before.orders
+    and @walker.tracks == before.walker.tracks
+    and @walker.has_way_open(building.doors)
+    and @has_kept_to_ladder(earlier, building)
+    and building.is_at_same_moment(earlier)
+    and building.has_same_hose_and_fire(earlier)
+    and progress is not :held_up(_)
+}
+
 fn Firefighter.work_door(
   edit self,
   opening: Opening,
   is_opening: Bool,
   edit building: Building,
 ) -> Progress {
+  proved require @walker.is_standing()
+  claim @has_run_errand(old self, building, old building, result)
+
   // Nobody calls in that a door is shut while smoke can pass it.
   claim if result == :done("The {names.of_opening(opening)} is shut.") {
     not building.doors.is_open(opening)
@@ -287,6 +329,10 @@ fn Firefighter.work_door(
 }
 
 fn Firefighter.knock(edit self, flat: Flat, edit building: Building, edit roll: Roll) -> Progress {
+  proved require @walker.is_standing()
+  claim roll.is_at_most_woken(old roll) and roll.has_same_past(old roll)
+  claim @has_run_errand(old self, building, old building, result)
+
   if @place() != :hall(flat) { return @head_for([:hall(flat)], edit building) }
   if not @work_for(knocking_ticks) { return :going }
 
@@ -301,6 +347,19 @@ fn Firefighter.knock(edit self, flat: Flat, edit building: Building, edit roll: 
 }
 
 fn Firefighter.shout(edit self, flat: Flat, edit building: Building, edit roll: Roll) -> Progress {
+  proved require @walker.is_standing()
+  claim roll.is_at_most_woken(old roll) and roll.has_same_past(old roll)
+  claim @has_run_errand(old self, building, old building, result)
+
+  // It's heard just from the street, and after three seconds.
+  claim if @place() != :street {
+    identical(roll, old roll)
+  } else if @effort < 3 * clock.ticks_a_second {
+    result == :going and identical(roll, old roll) and identical(building, old building)
+  } else {
+    result != :going and roll.is_after_shout(old roll, flat) and identical(building, old building)
+  }
+
   if @place() != :street { return @head_for([:street], edit building) }
   if not @work_for(shouting_ticks) { return :going }
 

@@ -85,6 +85,9 @@ pub fn Game.tick(edit self) {
       and every member in @crew.members { member.walker.keeps_off_ladder() }
   }
 
+  // Whoever has started down its rungs takes no more harm.
+  claim @roll.has_spared_those_on_rungs(old @roll)
+
   // A room that the flames have reached never counts as saved again.
   claim every room: Place {
     @building.fire.has_reached(room) or not (old @building).fire.has_reached(room)
@@ -122,6 +125,15 @@ pub fn Game.tick(edit self) {
   claim if not (old self).is_over() and @ticks % clock.ticks_a_second == 0 {
     every resident in @roll.residents {
       if resident.is_on_their_own() and resident.has_cause_to_climb(@building.fire) {
+        not resident.is_beside_clear_escape()
+      }
+    }
+  }
+
+  // Nor does anyone who knows the fire escape, from a shout or otherwise, go on waiting beside it.
+  claim if not (old self).is_over() and @ticks % clock.ticks_a_second == 0 {
+    every resident in @roll.residents {
+      if resident.is_on_their_own() and resident.knows_escape() {
         not resident.is_beside_clear_escape()
       }
     }

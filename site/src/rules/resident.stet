@@ -46,6 +46,8 @@ pub type Resident {
   claim (@out_at is not none) == (@walker.tracks.end() == :street)
   // Nobody who's out sets off again.
   claim @walker.tracks.end() != :street or @walker.stride is none
+  // Whoever is asleep is still in bed.
+  claim if @activity == :asleep { @walker.tracks.steps.is_empty() and @walker.stride is none }
   // Whoever calls for help isn't out, and stays where they are.
   claim if @activity == :calling { @walker.tracks.end() != :street and @walker.stride is none }
   // They can only let themselves into their own flat, and the frail have no way down of their own.
@@ -160,8 +162,25 @@ pub fn Resident.hear_knock(edit self, building: Building) {
   @learn_of_escape()
 }
 
+pub spec fn Resident.is_signaling_from(self, flat: Flat) -> Bool {
+  @activity == :sheltering and @walker.tracks.end() == :bedroom(flat)
+}
+
+// Whoever heeds a shout knows the fire escape, and nothing else about them has changed. For anyone
+// else, nothing has at all.
+pub spec fn Resident.is_after_shout(self, before: Resident, flat: Flat) -> Bool {
+  opaque
+
+  if not before.would_heed_shout(flat) { return identical(self, before) }
+  @knows_escape()
+    and identical(self, Resident { ..before, outlook: @outlook })
+    and identical(@outlook, Outlook { ..before.outlook, ways: @outlook.ways })
+}
+
 // They're signaling from that flat's window, and can climb.
 pub fn Resident.would_heed_shout(self, flat: Flat) -> Bool {
+  claim result == (@is_signaling_from(flat) and @person.habit != :frail and @dose < overcoming_dose)
+
   @activity == :sheltering
     and @place() == :bedroom(flat)
     and @person.habit != :frail
@@ -173,6 +192,8 @@ pub fn Resident.hear_shout(edit self) { @learn_of_escape() }
 
 // Only flames that they know of, or a stair that has just come to seem safer, keep them off it.
 pub fn Resident.reply_to_shout(self) -> Reply {
+  claim if @knows_escape() and @is_beside_clear_escape() { result != :staying }
+
   :leave(route) = choice.choose(@outlook, @place(), @person.flat()) else return :staying
   if route.steps[0].through is :window(_) { :by_escape } else { :by_stairs }
 }
@@ -208,6 +229,11 @@ pub fn Resident.tick(edit self, building: Building, now: Int) {
 
   claim @goes_on_from(old self)
   claim @is_at_most_woken(old self)
+
+  // Whoever has started down the rungs takes no more harm, whatever is burning.
+  claim if old @walker.stride is some(stride) and stride.step.through is :rungs(_) {
+    @dose == old @dose
+  }
 
   // Neither smoke nor flames anywhere else teach them.
   claim if @has_cause_to_climb(building.fire) { @knows_escape() } else { @knows_the_same(old self) }
@@ -320,9 +346,7 @@ pub spec fn Resident.has_had_turn(self, before: Resident, building: Building, no
     and if is_due {
       @does_as_chosen()
         and @is_moving_or_heard()
-        and not (@knows_escape()
-          and @is_beside_clear_escape()
-          and building.fire.is_alight(@place()))
+        and not (@knows_escape() and @is_beside_clear_escape())
     } else {
       @walker == before.walker and @activity == before.activity
     }
@@ -359,9 +383,7 @@ pub fn Resident.act(edit self, edit building: Building) {
 
   claim if (old self).is_free_to_act() { @does_as_chosen() } else { identical(self, old self) }
   claim if (old self).is_free_to_act() { @is_moving_or_heard() }
-  claim if (old self).is_free_to_act() and @knows_escape() and @outlook.sight(@place()) is :flames {
-    not @is_beside_clear_escape()
-  }
+  claim if (old self).is_free_to_act() and @knows_escape() { not @is_beside_clear_escape() }
 
   // Calling for help opens and shuts nothing.
   claim if @activity == :calling { identical(building, old building) }

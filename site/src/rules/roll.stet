@@ -58,6 +58,18 @@ pub spec fn Roll.is_at_most_woken(self, before: Roll) -> Bool {
     and every i, resident in @residents { resident.is_at_most_woken(before.residents[i]) }
 }
 
+pub spec fn Roll.is_after_shout(self, before: Roll, flat: Flat) -> Bool {
+  every i, resident in @residents { resident.is_after_shout(before.residents[i], flat) }
+}
+
+pub spec fn Roll.has_spared_those_on_rungs(self, before: Roll) -> Bool {
+  every i, earlier in before.residents {
+    if earlier.walker.stride is some(stride) and stride.step.through is :rungs(_) {
+      @residents[i].dose == earlier.dose
+    }
+  }
+}
+
 pub spec fn Roll.has_ways_open(self, doors: Doors) -> Bool {
   every resident in @residents { resident.walker.has_way_open(doors) }
 }
@@ -107,6 +119,7 @@ pub fn Roll.tick(edit self, building: Building, now: Int) {
     resident.walker.is_a_tick_after(before.walker) and resident.is_at_most_woken(before)
   }
 
+  claim @has_spared_those_on_rungs(old self)
   claim every resident in @residents {
     if resident.has_cause_to_climb(building.fire) { resident.knows_escape() }
   }
@@ -165,6 +178,9 @@ pub fn Roll.knock(edit self, flat: Flat, building: Building) -> Int {
 
 // Returns those who heeded it.
 pub fn Roll.shout(edit self, flat: Flat) -> List<Resident> {
+  claim @is_after_shout(old self, flat) and @is_at_most_woken(old self)
+  claim result.is_empty() == not any resident in old @residents { resident.would_heed_shout(flat) }
+
   for edit resident in @residents {
     if resident.would_heed_shout(flat) { resident.hear_shout() }
   }
@@ -175,6 +191,7 @@ pub fn Roll.shout(edit self, flat: Flat) -> List<Resident> {
 // Nobody sleeps on with a firefighter in the room.
 pub fn Roll.rouse(edit self, place: Place) {
   claim @is_at_most_woken(old self)
+  claim if place == :street { identical(self, old self) }
 
   for edit resident in @residents {
     if resident.place() == place { resident.wake() }
@@ -220,6 +237,10 @@ pub fn Roll.lead(edit self, guide: Int, step: Step, duration: Size) {
 
 pub fn Roll.let_go(edit self, guide: Int) {
   claim @has_same_walkers(old self)
+  claim if not any resident in old @residents { resident.is_following(guide) } {
+    identical(self, old self)
+  }
+
   claim every i, before in old @residents {
     @residents[i].activity == if before.is_following(guide) { :waiting } else { before.activity }
   }
