@@ -2,7 +2,7 @@ import random
 import ./calls { Call }
 import ./clock
 import ./game {
-  Game, expect_everyone_in_step, order_at, out_at, play_until, played, said_by, said_of,
+  Game, expect_everyone_in_step, good_plan, order_at, out_at, play_until, played, said_by, said_of,
 }
 import ./house { EscapeFlat, Flat, Opening, Place }
 import ./orders { Order }
@@ -219,4 +219,22 @@ test "while all three shout, knock and guide, a shout moves just those whom the 
     expect_everyone_in_step(game)
     if game.ticks % clock.ticks_a_second == 0 { expect_those_named_to_come(game) }
   }
+}
+
+// The sums of everyone's harm, of the ticks at which they got out, and of those of the radio.
+fn totals(game: Game) -> (Int, Int, Int) {
+  residents = game.roll.residents
+  (residents.sum(it => it.dose), residents.sum(it => it.out_at else 0), game.radio.sum(it => it.at))
+}
+
+// These figures come from the program as it was before there were shouts.
+test "with no shouts and no ladder orders, each call plays as it did before" {
+  (call, left_alone, fought) = each(
+    (Call.chip_pan, (9131, 2720, 2345), (4716, 4593, 2380)),
+    (Call.wedged_door, (24_331, 535, 3272), (78, 4567, 2758)),
+    (Call.high_up, (86_603, 2515, 3271), (4407, 4139, 2398)),
+    (Call.five_up, (294_413, 1670, 2362), (135_060, 3487, 3590)),
+  )
+  plan = good_plan(call).map(list => list.filter(order => order is not :raise_ladder(_)))
+  expect totals(played(call, [])) == left_alone and totals(played(call, plan)) == fought
 }
