@@ -33,7 +33,7 @@ The proofs are about calls that return. A resident's choice, and the search for 
 - Proved, of what they know: looking about tells them the truth about where they stand, what's through each opening that's open, a fire next door or that it has gone out, and from a landing the whole stair. It tells them nothing else but for the engine's ladder, and they remember it until they look again or are told. One who hears a knock learns how every room stands. Everyone but the frail always knows the stairs, and any fire escape that they've set foot on. A fire escape is in flames just when the window is open and the bedroom's flame is past 0.3.
 - Only tested: which places each opening joins, that the plan lists those that nobody can walk through, how smoke is weighed against time and against waiting, who knows the fire escape at first, when they wake, who hears a knock, what they do to their doors and windows, and the signaling itself.
 
-**Flames drive people to the fire escape.** Anyone but the frail who is in a bedroom while it's alight knows the fire escape for the rest of the call, and then chooses as ever. They learn nothing else by it. Neither smoke nor flames in the next room teach them, so a knock still matters. Whoever has no fire escape outside, or knows of flames anywhere on the way down it, and knows no other way out, goes on signaling.
+**Flames drive people to the fire escape.** Anyone but the frail who is in a bedroom while it's alight knows the fire escape for the rest of the call, and then chooses as ever. They learn nothing else by it. Neither smoke nor flames in the next room teach them, so a knock or a shout still matters. Whoever has no fire escape outside, or knows of flames anywhere on the way down it, and knows no other way out, goes on signaling.
 - Proved: a tick in a burning bedroom teaches the fire escape to anyone but the frail, and a tick anywhere else doesn't. It tells them nothing of how any place stands. The only other ways to learn it are a knock, a shout and a guide, and nobody forgets it.
 - Proved: on each whole second, nobody who can climb, and is awake, not overcome and unguided, is left standing in a burning bedroom beside a fire escape, unless they know of flames between there and the street. They've set off, by that or by a route that seems safer.
 
@@ -42,7 +42,10 @@ The proofs are about calls that return. A resident's choice, and the search for 
 - The firefighter goes to the street and shouts for three seconds. Canceled before that's over, it does nothing.
 - Whoever is then signaling there, and can climb, knows the fire escape from then on, and sets off down it within a second. The firefighter says who's coming, or that there's no answer.
 - It wakes nobody, says nothing of how the house stands, and doesn't count as being guided. So they may meet flames further down, and turn back.
-- They still take the safest route that they know. Someone who knows of flames on the way down goes on signaling, and someone who has just learned that the stairs are safer takes those. The firefighter says so instead, and the first is an alarm.
+- They still take the safest route that they know. Someone who knows of flames on the way down goes on signaling, and someone who has just learned that the stairs are safer takes those. The firefighter says so instead, and the first is an alarm. A guide or a knock that reaches them before they've set off can still change that.
+- Proved: a firefighter's tick at a shout, in the street, changes nothing in the house, and nothing for any resident until three seconds' work is done. Then whoever is signaling from that bedroom, and is neither frail nor overcome, knows the fire escape. Nothing else about them changes, and nothing at all about anyone else. On the way down to the street, a firefighter opens doors and wakes sleepers as on any walk.
+- Proved: on each whole second, nobody who knows the fire escape, and is awake, not overcome and unguided, is left standing in a bedroom beside one, unless they know of flames between there and the street.
+- Only tested: that it's the fire escape that they then take, that the firefighter gets to the street, what's said on the radio, where the shout is offered, and that a call with no shouts and no ladder orders plays as it did before there were any.
 
 **Whoever is stranded calls for help.** That's anyone who's awake, not out, not overcome, between steps and without a guide, and who stays put because they know no way to the street or to their own bedroom. Nobody climbs in at a neighbor's window alone, so that includes someone on a fire escape with flames below and no way home.
 - They wave where they stand, until a guide takes them, they're overcome, or they learn of a way and take it. Calling opens and shuts nothing, and doesn't ease the smoke.
@@ -60,7 +63,7 @@ The proofs are about calls that return. A resident's choice, and the search for 
 - The crew use it whenever it's their quickest way, and one who's left on it with no orders climbs down.
 - Anyone in those three flats, or on the ladder, can be guided by it. A guide who's sent that way, and has no party yet, waits in the street while someone else has an order to raise it to that person's flat. Nobody counts as cut off while it gives a way, though while it's only on order the offers by the stairs and the fire escape may still say so.
 - Proved, for any orders: a resident or a firefighter is at its top, on its rungs or in one of those three windows only while it's serving that very window, and is level with it. A window is held open for whoever is in it. A tick in which it moves ends with no window served and nobody on it. It moves by a tenth of a floor in a tick at most, and only while a firefighter stands in the street. The hose never goes up it or through those windows.
-- Proved, of residents: whenever one has a choice to make, they know of it just if they aren't frail, and are in the bedroom that it serves or at its top. A knock doesn't tell them. The top is in flames just when its own window is open and the bedroom's flame is past 0.3. All that's proved of residents elsewhere on this page covers the ladder too.
+- Proved, of residents: whenever one has a choice to make, they know of it just if they aren't frail, and are in the bedroom that it serves or at its top. A knock doesn't tell them. The top is in flames just when its own window is open and the bedroom's flame is past 0.3. Whoever begins a tick on the rungs takes no harm in it. All that's proved of residents elsewhere on this page covers the ladder too.
 - Proved, of the crew: one who begins a tick with no orders doesn't end it standing at the top.
 - Only tested: that the ladder gets where it's ordered and how long that takes, the pace of climbing it, that raising it opens nothing and wakes nobody, what's said on the radio, that the crew take it when it's quickest, a guide's waiting, the menus and the picture.
 
