@@ -137,6 +137,8 @@ fn Crew.make_way_for(edit self, order: Order, edit roll: Roll) {
   }
 
   for edit member in @members {
+    invariant @is_with_parties(roll)
+
     if member.orders.find_where(older => order.replaces(older)) is some(index) {
       member.drop(index, edit roll)
     }
