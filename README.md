@@ -15,23 +15,29 @@ It's written in Stet, whose pages are experimental. It has only been tried in Ch
 
 ## The rules, and how they're checked
 
-The page can only start a game, tick it, give an order and take one back. Those are `Game.new`, `Game.tick`, `Game.give` and `Game.cancel`, and the claims in game.stet are about them, for any orders in any sequence.
+The page can only start a game, move it on by a tick (a fifth of a second), give an order and take one back. Those are `Game.new`, `Game.tick`, `Game.give` and `Game.cancel`, and the claims in game.stet are about them, for any orders in any sequence.
 
-The proofs are about calls that return. A resident's choice, and the search for a route, are also proved to end and never to panic. Elsewhere an index or a sum that isn't proved safe is checked at run time, as is that someone who sets off is standing at the start of their step. That those checks never fail is only tested. Apart from calling a door shut, no proof covers the page's clock, menus, forecasts, radio or drawing, which are tested.
+These are only tested, whichever rule they touch:
+- **That the game never hangs or stops with an error.** That's proved just of a resident's choice and of the search for a route.
+- **That the crew carry an order out, and how long it takes.** The proofs only say what the crew can't do, and what follows when they finish.
+- **Which routes are open to someone, and how risky each seems.** The proofs take both from the game's own code. So it's proved that people take the best route on offer, but only tested that the stairs are on offer.
+- **The page's clock, menus, forecasts, radio and drawing,** apart from calling a door shut.
+
+Someone "knows of flames" in a place if it was in flames when they last saw it or were told of it, even if it has been put out since.
 
 **Smoke moves only through openings.**
 - Proved: in each tick of a game, whatever anyone does in it, a room that isn't burning gains or loses just the smoke that passed through its openings, and each of those was open. A room whose openings are all shut has no smoke drift in or out. All that the fire has made is somewhere, indoors or out. Whoever is in a doorway has that door held open. A door's menu says "Shut" just when no smoke can pass it, and a firefighter only calls one in as shut then.
-- Only tested: that smoke does move, which way it goes and roughly how fast, and how much a fire makes. That includes hot air rising, a propped door spoiling the stair above, and the hatch clearing it. So is that a door goes back to how it stood.
+- Only tested: that smoke does move, which way it goes and roughly how fast, how much a fire makes, and that a door goes back to how it stood. So tests alone show hot air rising, a propped door spoiling the stair above, and the hatch clearing it.
 
 **A hose has a fixed number of lengths, and holds open every door that it passes through.**
-- Proved: the hose is one unbroken line from the street, and its laid and spare lengths always come to seven. Every door on that line is open, and shutting one is refused. In a tick it changes by one length at most, at its nozzle, and a firefighter who stands there sets off along that length. A room is only put out by a firefighter at the nozzle, who's in that room, or next to it with the door between them held open.
-- Only tested: that a firefighter lays it where you said, that they do spray what's in reach, and that smoke comes by the jet's door.
+- Proved: the hose is one unbroken line from the street, and its laid and spare lengths always come to seven. Every door on that line is open, and shutting one is refused. It's only laid or taken up a length at a time, by a firefighter who's at the nozzle and walks that length. A room is only put out by a firefighter at the nozzle, who's in that room, or next to it with the door between them held open.
+- Only tested: that it's laid where you said, that what's in reach is sprayed, and that smoke comes through a door that's held open for the jet.
 
 **Residents take the safest route they know, or shelter and signal from a window.**
-- Proved, of the choice: when a resident decides to leave, no route that they know is less risky, and the search is given every step that a person could take. One who shelters heads for their own bedroom by the safest route that they know, and knows of no way out that's as safe. Only someone who knows no way to either place stays put. Nobody chooses a route through a place that they last saw in flames. Thicker smoke always makes a step riskier.
-- Proved, of a whole tick: everyone who's awake, inside, not overcome, between steps and without a guide does as they choose, though one who's waiting may put that off until the next whole second. Nobody sets off in any other way without a guide. Nor do they set off alone into a room that's alight or into a neighbor's flat, and the frail take no stairs, ladder or window alone.
-- Proved, of what they know: looking about tells them the truth about where they stand, what's through each opening that's open, a fire next door or that it has gone out, and from a landing the whole stair. It tells them nothing else but for the engine's ladder, and they remember it until they look again or are told. One who hears a knock learns how every room stands. Everyone but the frail always knows the stairs, and any fire escape that they've set foot on. A fire escape is in flames just when the window is open and the bedroom's flame is past 0.3.
-- Only tested: which places each opening joins, that the plan lists those that nobody can walk through, how smoke is weighed against time and against waiting, who knows the fire escape at first, when they wake, who hears a knock, what they do to their doors and windows, and the signaling itself.
+- Proved, of the choice: when a resident decides to leave, no route that they know is less risky. One who shelters heads for their own bedroom by the safest route that they know, and knows of no way out that seems as safe as waiting there. Only someone who knows no way to either place stays put. Nobody chooses a route through flames that they know of. Thicker smoke always makes a step riskier.
+- Proved, of a whole tick: everyone who's awake, inside, not overcome, between steps and without a guide does as they choose, though one who's waiting may put that off until the next whole second. Without a guide, nobody sets off on any other route, or into a room that's alight or into a neighbor's flat. The frail never set off alone by stairs, a ladder or a window, though they finish a step that a guide began.
+- Proved, of what they know: between steps, they see the truth about where they stand, what's through each open door or opening, whether there's a fire next door, and from a landing the whole stair. They see nothing else but the engine's ladder, and nothing while they're being guided. They remember it until they look again or are told. One who hears a knock learns how every room stands. Everyone but the frail knows any fire escape that they've set foot on. A fire escape is in flames just when its window is open and flames fill more than three tenths of the bedroom.
+- Only tested: that thick smoke makes anyone turn back and shelter, that the plan of the house is right, who knows the fire escape at first, when they wake, who hears a knock, what they do to their doors and windows, and the signaling itself.
 
 **Flames drive people to the fire escape.** Anyone but the frail who is in a bedroom while it's alight knows the fire escape for the rest of the call, and then chooses as ever. They learn nothing else by it. Neither smoke nor flames in the next room teach them, so a knock or a shout still matters. Whoever has no fire escape outside, or knows of flames anywhere on the way down it, and knows no other way out, goes on signaling.
 - Proved: a tick in a burning bedroom teaches the fire escape to anyone but the frail, and a tick anywhere else doesn't. It tells them nothing of how any place stands. The only other ways to learn it are a knock, a shout and a guide, and nobody forgets it.
@@ -43,16 +49,16 @@ The proofs are about calls that return. A resident's choice, and the search for 
 - Whoever is then signaling there, and can climb, knows the fire escape from then on, and sets off down it within a second. The firefighter says who's coming, or that there's no answer.
 - It wakes nobody, says nothing of how the house stands, and doesn't count as being guided. So they may meet flames further down, and turn back.
 - They still take the safest route that they know. Someone who knows of flames on the way down goes on signaling, and someone who has just learned that the stairs are safer takes those. The firefighter says so instead, and the first is an alarm. A guide or a knock that reaches them before they've set off can still change that.
-- Proved: a firefighter's tick at a shout, in the street, changes nothing in the house, and nothing for any resident until three seconds' work is done. Then whoever is signaling from that bedroom, and is neither frail nor overcome, knows the fire escape. Nothing else about them changes, and nothing at all about anyone else. On the way down to the street, a firefighter opens doors and wakes sleepers as on any walk.
+- Proved: shouting changes nothing in the house, and nothing for any resident until the shout is over. Then whoever is signaling from that bedroom, and is neither frail nor overcome, knows the fire escape. Nothing else about them changes, and nothing at all about anyone else. On the way down to the street, a firefighter opens doors and wakes sleepers as on any walk.
 - Proved: on each whole second, nobody who knows the fire escape, and is awake, not overcome and unguided, is left standing in a bedroom beside one, unless they know of flames between there and the street.
-- Only tested: that it's the fire escape that they then take, that the firefighter gets to the street, what's said on the radio, where the shout is offered, and that a call with no shouts and no ladder orders plays as it did before there were any.
+- Only tested: that the shout lasts three seconds, that it's the fire escape that they then take, and that a call with no shouts and no ladder orders plays as it did before there were any.
 
 **Whoever is stranded calls for help.** That's anyone who's awake, not out, not overcome, between steps and without a guide, and who stays put because they know no way to the street or to their own bedroom. Nobody climbs in at a neighbor's window alone, so that includes someone on a fire escape with flames below and no way home.
 - They wave where they stand, until a guide takes them, they're overcome, or they learn of a way and take it. Calling opens and shuts nothing, and doesn't ease the smoke.
 - The driver calls it in as an alarm within a second, and again only if they stop and are stranded anew. Those who begin at the same moment in the same place share one message.
 - The roll call counts them as "waiting for help". If they're still calling at the end, the final table says "calling for help".
 - Proved: on each whole second, everyone who's awake, not out, not overcome and unguided is on the move, or else is calling for help if they're stranded, and signaling from their own bedroom if they aren't. Whoever is calling stands still, touches no door, and counts as "waiting for help".
-- Only tested: what the driver says and when, the waving, the final table, that the overcome fall silent, and that calling doesn't ease the smoke.
+- Only tested: that the overcome fall silent, and that calling doesn't ease the smoke.
 
 **The engine's ladder reaches the 4E, 5E and 6E windows.** It never moves while anyone is on it, and nobody gets on it unless it's serving a window. Nobody passes through one of those windows except by the ladder that's serving it, and the window is open while they do. Every rule about residents holds on it too.
 - A firefighter works it from the street, at a floor in two seconds, from wherever it is. It serves a window from when that order finishes until it next moves, so one that's stopped part way serves none. Raising it opens nothing and wakes nobody.
@@ -62,20 +68,20 @@ The proofs are about calls that return. A resident's choice, and the search for 
 - Residents know of it only while they're in the bedroom that it serves, or on it. The frail need carrying, and are stranded if they're left at the top.
 - The crew use it whenever it's their quickest way, and one who's left on it with no orders climbs down.
 - Anyone in those three flats, or on the ladder, can be guided by it. A guide who's sent that way, and has no party yet, waits in the street while someone else has an order to raise it to that person's flat. Nobody counts as cut off while it gives a way, though while it's only on order the offers by the stairs and the fire escape may still say so.
-- Proved, for any orders: a resident or a firefighter is at its top, on its rungs or in one of those three windows only while it's serving that very window, and is level with it. A window is held open for whoever is in it. A tick in which it moves ends with no window served and nobody on it. It moves by a tenth of a floor in a tick at most, and only while a firefighter stands in the street. The hose never goes up it or through those windows.
-- Proved, of residents: whenever one has a choice to make, they know of it just if they aren't frail, and are in the bedroom that it serves or at its top. A knock doesn't tell them. The top is in flames just when its own window is open and the bedroom's flame is past 0.3. Whoever begins a tick on the rungs takes no harm in it. All that's proved of residents elsewhere on this page covers the ladder too.
-- Proved, of the crew: one who begins a tick with no orders doesn't end it standing at the top.
-- Only tested: that the ladder gets where it's ordered and how long that takes, the pace of climbing it, that raising it opens nothing and wakes nobody, what's said on the radio, that the crew take it when it's quickest, a guide's waiting, the menus and the picture.
+- Proved, for any orders: a resident or a firefighter is at its top, on its rungs or in one of those three windows only while the ladder is at that very window, and serving it. A window is held open for whoever is in it. While it moves, it serves no window and nobody is on it. It moves no faster than a floor in two seconds, and only while a firefighter stands in the street. The hose never goes up it or through those windows.
+- Proved, of residents: whenever one has a choice to make, they know of it just if they aren't frail, and are in the bedroom that it serves or at its top. A knock doesn't tell them. The top is in flames just when a fire escape there would be. Nobody on the rungs is harmed. What's proved of how residents choose a route covers the ladder too.
+- Proved, of the crew: one who has no orders doesn't stay at the top.
+- Only tested: that raising it opens nothing and wakes nobody, that the crew take it when it's quickest, and a guide's waiting.
 
 **Every resident is always accounted for.**
 - Proved: the roll always has the same sixteen people, each with unbroken tracks from their own bed to where they are. Tracks only grow, by the step that was under way. Whoever is out stays out, and comes to no more harm. Harm is never undone. The roll call's counts add up to sixteen, and someone counts as out just when their tracks end in the street.
 - Proved: whoever follows a guide is beside one of the three firefighters, step for step. Someone who's overcome finishes the step that they're on, and after that only moves when a guide carries them. A guide carries the frail too. A guide who has a party only calls that order finished, or gives it up, in the street, or where every way out leads into flames or needs the ladder at a window that it isn't serving.
-- Only tested: how fast smoke does harm, that a guide finds people and gets them out, and that the picture, the roll call and the final table show all this.
+- Only tested: that smoke and flames do harm, and how fast, and that a guide finds people and gets them out.
 
 **Orders and stars.**
-- Proved: an order goes at the end of the list that you picked, or else of one that's shortest. It replaces any older order about the same thing, and no other. Taking one back removes just that one. Neither moves anyone or changes the house.
-- Proved: a call is over just when three minutes are up, or everyone's out and no room is alight, and then a tick changes nothing. Each star's goal is met just when it should be: everyone's tracks end in the street; nobody's dose has reached what hurts; or no room is alight, and the flames have left as many rooms as the call asks. A room that they've reached never counts as saved again.
-- Only tested: that orders are carried out and how long they take, that the nearer of two free firefighters is sent, how the fire spreads, and counting and saving the stars. Tests also win each call with three stars, and check that doing nothing wins none.
+- Proved: an order goes at the end of the list that you picked, or else of one that's shortest. It replaces any older order about the same thing, and no other. Taking one back removes just that one. Neither moves anyone or changes the house. Nothing proves or tests that the firefighter who's chosen for you can get there.
+- Proved: a call is over just when three minutes are up, or everyone's out and no room is alight, and then a tick changes nothing. Each star's goal is met just when it should be: everyone is in the street; nobody has taken enough harm to count as hurt; or no room is alight, and the flames have left as many rooms as the call asks. A room that they've reached never counts as saved again.
+- Only tested: that the nearer of two free firefighters is sent, how the fire spreads, and counting and saving the stars. Tests also win each call with three stars, and check that doing nothing wins none.
 
 ## Where the brief was silent
 
