@@ -1,6 +1,10 @@
+import random
 import ./calls { Call }
+import ./firefighter { is_turned_back, standing_at }
 import ./game { Game, order_at, out_at, play_until, said_by, time_of }
 import ./house { Flat }
+import ./outlook { Way }
+import ./people
 
 const ruiz = 0
 const novak = 1
@@ -35,4 +39,60 @@ test "someone who's picked gets the order though they're cut off, and nobody els
   play_until(edit game, 180)
   expect said_by(game, ruiz)[1..] == ["1:10 Flames are in the way. I can't reach the 4E bedroom."]
   expect said_by(game, novak) == [] and said_by(game, chen) == [] and out_at(game, :okafor) is none
+}
+
+// One of each kind of order about a flat.
+fn orders_about(flat: Flat) -> List<Order> {
+  doors: List<Opening> = [:stair_door(flat), :flat_door(flat), :bedroom_door(flat), :window(flat)]
+  others: List<Order> = [
+    :knock(flat),
+    :open(:hatch),
+    :lay_hose(:kitchen(flat), :stairs),
+    :take_up_hose,
+    :lower_ladder,
+    if flat.has_escape() { :shout(flat) } else { :raise_ladder(flat) },
+  ]
+  guides = Way.all.map(way => Order.guide(people.living_in(flat)[0], way))
+  others + guides + doors.flat_map(door => [Order.open(door), Order.shut(door)])
+}
+
+// This goes by what they'd say if they were picked, and not by how the crew share out orders.
+fn could_start(crew: Crew, member: Firefighter, order: Order, game: Game) -> Bool {
+  is_stopped = is_turned_back(member.place(), order, game.building, game.roll)
+  if order is :guide(person, :ladder) and game.roll.of(person).awaits_ladder(crew.raising()) {
+    return not is_stopped
+      or not is_turned_back(member.place(), :lower_ladder, game.building, game.roll)
+  }
+
+  not is_stopped
+}
+
+test "wherever the crew are, an order goes to the freest of those who wouldn't be turned back" (
+  call: Call,
+  second: u8,
+  seed: u8,
+) {
+  set_time_limit(120s)
+  var game = Game(call), rng = random.new(seed)
+  play_until(edit game, second)
+  near = [call.origin, call.origin.above() else panic("no call is on the top floor")]
+  places = near.flat_map(flat => [Place.street, :hall(flat), :kitchen(flat), :bedroom(flat)])
+  choices = near.flat_map(orders_about)
+    .filter(order => not (order is :guide(person, _) and game.roll.of(person).is_out()))
+
+  for _ in 0..20 {
+    var crew = Crew { members: List.filled_by(3, i => standing_at(i, places[rng.below(8)])) }
+    var roll = copy game.roll
+    for _ in 0..6 {
+      order = choices[rng.below(choices.size)]
+      crew.make_way_for(order, edit roll)
+      able = crew.members.filter(member => could_start(crew, member, order, game))
+      site = site_of(order, game.building, roll)
+      best = (if able.is_empty() { copy crew.members } else { able }).min_by(
+        it => (it.orders.size, orders.steps_between(game.building, it.place(), site))
+      )
+      expect (order, crew.give(order, none, game.building, edit roll))
+        == (order, best?.number else 3)
+    }
+  }
 }
