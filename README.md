@@ -2,7 +2,7 @@
 
 A game in one web page, drawn in HTML and SVG. A kitchen is alight in a six-floor apartment house where sixteen people are asleep. You have three firefighters, one hose, the engine's ladder and three minutes, and every door or window that you open changes where the smoke goes.
 
-Click a room, a door, a window or the roof hatch, and choose an order: knock, shout up, guide people down, lay hose, raise the ladder, open or shut. The clock waits while you choose, and the picture shows what that order would do to the smoke. Orders go to whoever is freest, unless you pick a firefighter. It can all be played from the keyboard, and the ? button has the rest.
+Click a room, a door, a window or the roof hatch, and choose an order: knock, shout up, guide people down, lay hose, raise the ladder, open or shut. The clock waits while you choose, and the picture shows what that order would do to the smoke. Orders go to whoever is freest of those who can get there, unless you pick a firefighter. It can all be played from the keyboard, and the ? button has the rest.
 
 There are four calls. Each has a star for getting everyone out, one for letting nobody be hurt, and one for putting the fire out in time. A call ends when the house is empty and the fire's out, or after three minutes. You then see everyone's path and the rooms that you saved, and can replay it. Your best stars are kept in the browser.
 
@@ -78,10 +78,15 @@ Someone "knows of flames" in a place if it was in flames when they last saw it o
 - Proved: whoever follows a guide is beside one of the three firefighters, step for step. Someone who's overcome finishes the step that they're on, and after that only moves when a guide carries them. A guide carries the frail too. A guide who has a party only calls that order finished, or gives it up, in the street, or where every way out leads into flames or needs the ladder at a window that it isn't serving.
 - Only tested: that smoke and flames do harm, and how fast, and that a guide finds people and gets them out.
 
+**An order that's left to the crew never goes to someone who can't get there while another can.** It goes to the freest of those who can get to the work just then, and of those the nearest. If nobody can, it goes to the freest of all. Whoever you pick gets it regardless.
+- A door can be worked from either side. A guide has to reach where the person's step ends, but one who's to wait for the ladder need only reach the street. That includes the firefighter who's to raise it first.
+- Proved: an order goes at the end of the list that you picked. Otherwise it goes to someone who has a way to the work, if anyone has, and none of those had a shorter list. If nobody has, it goes on a list that's shortest. A way meets flames only where the hose lies, and needs the ladder only where it is.
+- Only tested: where each order's work is, and that the nearer of two is sent.
+
 **Orders and stars.**
-- Proved: an order goes at the end of the list that you picked, or else of one that's shortest. It replaces any older order about the same thing, and no other. Taking one back removes just that one. Neither moves anyone or changes the house. Nothing proves or tests that the firefighter who's chosen for you can get there.
+- Proved: an order replaces any older order about the same thing, and no other. Taking one back removes just that one. Neither moves anyone or changes the house.
 - Proved: a call is over just when three minutes are up, or everyone's out and no room is alight, and then a tick changes nothing. Each star's goal is met just when it should be: everyone is in the street; nobody has taken enough harm to count as hurt; or no room is alight, and the flames have left as many rooms as the call asks. A room that they've reached never counts as saved again.
-- Only tested: that the nearer of two free firefighters is sent, how the fire spreads, and counting and saving the stars. Tests also win each call with three stars, and check that doing nothing wins none.
+- Only tested: how the fire spreads, and counting and saving the stars. Tests also win each call with three stars, and check that doing nothing wins none.
 
 ## Where the brief was silent
 

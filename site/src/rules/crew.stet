@@ -32,10 +32,17 @@ pub spec fn Crew.was_given(self, before: Crew, order: Order, chosen: Int) -> Boo
   }
 }
 
-// Nobody else had fewer orders than this one did before their latest.
-pub spec fn Crew.was_freest(self, chosen: Int) -> Bool {
-  0 <= chosen < @members.size
-    and every member in @members { member.orders.size >= @members[chosen].orders.size - 1 }
+// This one can get to one of those places if anyone can. Of those who can, or else of them all,
+// nobody had fewer orders than this one did before their latest.
+pub spec fn Crew.was_freest(self, chosen: Int, goals: [Place], building: Building) -> Bool {
+  0 <= chosen < @members.size and every member in @members {
+    is_no_freer = member.orders.size >= @members[chosen].orders.size - 1
+    if @members[chosen].can_get_to(goals, building) {
+      is_no_freer or not member.can_get_to(goals, building)
+    } else {
+      is_no_freer and not member.can_get_to(goals, building)
+    }
+  }
 }
 
 // That order is off every list, and the rest are as they were.
@@ -109,7 +116,7 @@ pub fn Crew.jet_door(self) -> Opening? {
 pub fn Crew.raising(self) -> HighFlat? { @members.filter_map(member => member.raising()).first() }
 
 // Adds an order to someone's list, and returns whose. With no number, it goes to whoever has the
-// least to do, and of those the nearest.
+// least to do of those who can get to the work, and of those the nearest.
 pub fn Crew.give(
   edit self,
   order: Order,
@@ -120,10 +127,15 @@ pub fn Crew.give(
   proved require @is_with_parties(roll)
   claim @is_with_parties(roll) and @has_moved_nobody(old self, roll, old roll)
   claim @was_given(old self, order, result)
-  claim if number is some(picked) { result == picked } else { @was_freest(result) }
+  claim if number is some(picked) {
+    result == picked
+  } else {
+    @was_freest(result, (old self).goals_of(order, building, old roll), building)
+  }
 
+  goals = @goals_of(order, building, roll)
   @make_way_for(order, edit roll)
-  chosen = number else @readiest(site_of(order, building, roll), building)
+  chosen = number else @readiest(goals, site_of(order, building, roll), building)
   @members[chosen].give(order)
   chosen
 }
@@ -145,16 +157,31 @@ fn Crew.make_way_for(edit self, order: Order, edit roll: Roll) {
   }
 }
 
-fn Crew.readiest(self, site: Place, building: Building) -> Number {
+fn Crew.readiest(self, goals: [Place], site: Place, building: Building) -> Number {
   ranks = @members.map(member => {
+    is_barred = not member.can_get_to(goals, building)
     steps = orders.steps_between(building, member.walker.destination(), site)
-    (member.orders.size, steps, member.number)
+    (is_barred, member.orders.size, steps, member.number)
   })
 
-  ranks.min()?.2 else panic("the crew is never empty")
+  ranks.min()?.3 else panic("the crew is never empty")
 }
 
-// Where the work on an order begins.
+// Whoever can get to any of these places can get to the work. A door is worked from either side,
+// and a guide meets someone where their step ends, or waits in the street for their ladder.
+pub fn Crew.goals_of(self, order: Order, building: Building, roll: Roll) -> List<Place> {
+  match order {
+    :open(opening) | :shut(opening) => [opening.ends().0, opening.ends().1]
+    :guide(person, way) => {
+      meeting = roll.of(person).walker.destination()
+      is_to_wait = way == :ladder and roll.of(person).awaits_ladder(@raising())
+      if is_to_wait { [meeting, :street] } else { [meeting] }
+    }
+    else => [site_of(order, building, roll)]
+  }
+}
+
+// Where the work on an order begins, for telling who's nearest.
 fn site_of(order: Order, building: Building, roll: Roll) -> Place {
   match order {
     :open(opening) | :shut(opening) => opening.ends().0

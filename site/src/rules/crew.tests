@@ -96,3 +96,30 @@ test "wherever the crew are, an order goes to the freest of those who wouldn't b
     }
   }
 }
+
+const east_4 = Flat { floor: 4, side: :east }
+
+// Who gets the last of some orders that are left to a crew who stand there, with 4E's kitchen
+// alight.
+fn last_given(places: [Place], given: [Order]) -> Number? {
+  var crew = Crew { members: List.filled_by(3, i => standing_at(i, places[i])) }, roll = Roll()
+  given.map(order => crew.give(order, none, Building(:kitchen(east_4)), edit roll)).last()
+}
+
+test "if nobody can get there, it goes to the freest, and of those the nearest" {
+  places: List<Place> = [:street, :stair(2), :stair(4)]
+  expect last_given(places, [:guide(:okafor, :stairs)]) == chen
+  expect last_given(places, [:knock(east_4), :guide(:okafor, :stairs)]) == novak
+}
+
+test "someone who's cut off gets the work that only they can reach, however busy" {
+  places: List<Place> = [:street, :street, :bedroom(east_4)]
+  expect last_given(places, [:open(:window(east_4)), :shut(:bedroom_door(east_4))]) == chen
+}
+
+test "a guide who's to wait for the ladder need only reach the street, or be there already" {
+  by_ladder: List<Order> = [:raise_ladder(east_4), :guide(:okafor, :ladder)]
+  expect last_given([:street, :street, :bedroom(east_4)], by_ladder) == chen
+  busy = [Order.open(:window(east_4))].list() + by_ladder
+  expect last_given([:street, :street, :bedroom(east_4)], busy) == novak
+}

@@ -54,6 +54,13 @@ pub fn Firefighter.new(number: Int) -> Firefighter { Firefighter { number } }
 
 pub fn Firefighter.place(self) -> Place { @walker.place() }
 
+// Whether they could walk to any of those places just now, from where their step ends.
+pub fn Firefighter.can_get_to(self, goals: [Place], building: Building) -> Bool {
+  claim result == any goal in goals { orders.can_crew_walk(building, @walker.destination(), goal) }
+
+  goals.any(goal => orders.quickest_route(building, @walker.destination(), goal) is not none)
+}
+
 pub fn Firefighter.give(edit self, order: Order) { @orders.push(order) }
 
 // The flat that they have an order to raise the ladder to, now or later.

@@ -58,7 +58,11 @@ pub fn Game.is_over(self) -> Bool {
 // Returns who got the order.
 pub fn Game.give(edit self, order: Order, number: Number? = none) -> Number {
   claim @crew.was_given(old @crew, order, result)
-  claim if number is some(picked) { result == picked } else { @crew.was_freest(result) }
+  claim if number is some(picked) {
+    result == picked
+  } else {
+    @crew.was_freest(result, (old @crew).goals_of(order, @building, old @roll), @building)
+  }
 
   @crew.give(order, number, @building, edit @roll)
 }

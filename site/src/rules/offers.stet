@@ -180,10 +180,7 @@ fn route_note(game: Game, resident: Resident, way: Way) -> Text {
   }
 
   start = resident.walker.destination()
-  can_get_in = game.crew.members.any(member => {
-    orders.quickest_route(game.building, member.walker.destination(), start) is not none
-  })
-
+  can_get_in = game.crew.members.any(member => member.can_get_to([start], game.building))
   can_get_out = orders.guided_route(game.building, start, Way.all) is not none
   if not (can_get_in and can_get_out) { return "Cut off by flames for now" }
 

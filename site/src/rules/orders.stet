@@ -59,17 +59,62 @@ pub fn Order.replaces(self, older: Order) -> Bool {
   }
 }
 
+// It's in flames, and there's no hose to follow into it.
+spec fn bars_crew(building: Building, place: Place) -> Bool {
+  building.sight(place) is :flames
+    and every laid in building.doors.hose.line.steps { laid.to != place }
+}
+
+// Nothing bars some way between the two, which needs the engine's ladder only where it is.
+pub spec fn can_crew_walk(building: Building, start: Place, goal: Place) -> Bool {
+  opaque
+
+  any way: Path {
+    way.start == start and way.end() == goal and every step in way.steps {
+      building.ladder.permits(step) and not bars_crew(building, step.to)
+    }
+  }
+}
+
 // The crew have air on their backs, so only flames turn them aside, and not even those if they can
 // follow the hose.
 pub fn quickest_route(building: Building, start: Place, goal: Place) -> Path? {
   claim if result is some(route) { building.ladder.permits_all(route) }
+  claim (result is not none) == can_crew_walk(building, start, goal)
 
   var outlook = Outlook { ways: Way.all, ladder: building.ladder.serving }
-  for step in house.steps {
+  for done, step in house.steps {
+    invariant every place: Place {
+      outlook.sight(place) is not :flames or building.sight(place) is :flames
+    }
+
+    invariant every seen in house.steps[..done] {
+      outlook.sight(seen.to) is :flames or building.sight(seen.to) is not :flames
+    }
+
     if building.sight(step.to) is :flames { outlook.see(step.to, :flames) }
   }
 
-  for step in building.doors.hose.line.steps { outlook.see(step.to, :smoke(0)) }
+  spec unhosed = outlook
+  for done, step in building.doors.hose.line.steps {
+    invariant every place: Place {
+      (outlook.sight(place) is :flames)
+        == (unhosed.sight(place) is :flames
+          and every laid in building.doors.hose.line.steps[..done] { laid.to != place })
+    }
+
+    outlook.see(step.to, :smoke(0))
+  }
+
+  prove every step in house.steps {
+    (outlook.sight(step.to) is :flames) == bars_crew(building, step.to)
+  }
+
+  prove every way: Path {
+    every step in way.steps { house.steps.has(step) }
+  } by {
+    house.every_walkable_step_is_listed(step)
+  }
 
   routes.safest(outlook, start, goal)
 }
