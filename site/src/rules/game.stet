@@ -89,8 +89,8 @@ pub fn Game.tick(edit self) {
       and every member in @crew.members { member.walker.keeps_off_ladder() }
   }
 
-  // Whoever has started down its rungs takes no more harm.
-  claim @roll.has_spared_those_on_rungs(old @roll)
+  // Whoever has started down its rungs, or a fire escape's ladder, takes no harm until the foot.
+  claim @roll.has_spared_those_climbing_down(old @roll)
 
   // A room that the flames have reached never counts as saved again.
   claim every room: Place {

@@ -230,9 +230,12 @@ pub fn Resident.tick(edit self, building: Building, now: Int) {
   claim @goes_on_from(old self)
   claim @is_at_most_woken(old self)
 
-  // Whoever has started down the rungs takes no more harm, whatever is burning.
-  claim if old @walker.stride is some(stride) and stride.step.through is :rungs(_) {
-    @dose == old @dose
+  // Whoever has started down a ladder takes no harm until its foot, whatever is burning. Anyone
+  // else who's on a platform is harmed just when it's in flames.
+  claim if (old @walker).has_left_platform_above() { @dose == old @dose }
+  claim if not (old @walker).has_left_platform_above()
+      and @place() is :balcony(_) | :ladder_top(_) {
+    (@dose > old @dose) == (building.sight(@place()) is :flames)
   }
 
   // Neither smoke nor flames anywhere else teach them.

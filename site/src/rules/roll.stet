@@ -62,11 +62,9 @@ pub spec fn Roll.is_after_shout(self, before: Roll, flat: Flat) -> Bool {
   every i, resident in @residents { resident.is_after_shout(before.residents[i], flat) }
 }
 
-pub spec fn Roll.has_spared_those_on_rungs(self, before: Roll) -> Bool {
+pub spec fn Roll.has_spared_those_climbing_down(self, before: Roll) -> Bool {
   every i, earlier in before.residents {
-    if earlier.walker.stride is some(stride) and stride.step.through is :rungs(_) {
-      @residents[i].dose == earlier.dose
-    }
+    if earlier.walker.has_left_platform_above() { @residents[i].dose == earlier.dose }
   }
 }
 
@@ -119,7 +117,7 @@ pub fn Roll.tick(edit self, building: Building, now: Int) {
     resident.walker.is_a_tick_after(before.walker) and resident.is_at_most_woken(before)
   }
 
-  claim @has_spared_those_on_rungs(old self)
+  claim @has_spared_those_climbing_down(old self)
   claim every resident in @residents {
     if resident.has_cause_to_climb(building.fire) { resident.knows_escape() }
   }

@@ -29,6 +29,20 @@ pub fn Walker.is_on_ladder(self) -> Bool { @on_ladder_at() is not none }
 
 pub fn Walker.is_on_rungs(self) -> Bool { @stride?.step.through is some(:rungs(_)) }
 
+// They're going down the engine's rungs or a fire escape's ladder, and this tick won't land them on
+// a platform.
+pub spec fn Walker.has_left_platform_above(self) -> Bool {
+  stride = @stride else return false
+  match stride.step.through {
+    :rungs(_) => true
+    :ladder(flat) => {
+      stride.step.from == :balcony(flat)
+        and (stride.elapsed + 1 < stride.duration or stride.step.to == :street)
+    }
+    else => false
+  }
+}
+
 // The step that they've set off on in this very tick, if any.
 pub spec fn Walker.new_step(self) -> Step? {
   if @stride is some(stride) and stride.elapsed == 0 { stride.step } else { none }
