@@ -53,6 +53,9 @@ Someone "knows of flames" in a place if it was in flames when they last saw it o
 - Proved: on each whole second, nobody who knows the fire escape, and is awake, not overcome and unguided, is left standing in a bedroom beside one, unless they know of flames between there and the street.
 - Only tested: that the shout lasts three seconds, that it's the fire escape that they then take, and that a call with no shouts and no ladder orders plays as it did before there were any.
 
+**Flames don't burn those who have climbed below them.** Whoever has started down one of a fire escape's ladders, alone or guided, takes no harm until they reach its foot. Flames on a platform still bar the way, and harm anyone who arrives there, stays there or leaves it any other way.
+- Proved: nobody is harmed on the way down a fire escape's ladder or the engine's rungs. Anyone else who's on a platform, even in the tick that they reach it, is harmed just when it's in flames.
+
 **Whoever is stranded calls for help.** That's anyone who's awake, not out, not overcome, between steps and without a guide, and who stays put because they know no way to the street or to their own bedroom. Nobody climbs in at a neighbor's window alone, so that includes someone on a fire escape with flames below and no way home.
 - They wave where they stand, until a guide takes them, they're overcome, or they learn of a way and take it. Calling opens and shuts nothing, and doesn't ease the smoke.
 - The driver calls it in as an alarm within a second, and again only if they stop and are stranded anew. Those who begin at the same moment in the same place share one message.
@@ -105,7 +108,7 @@ Someone "knows of flames" in a place if it was in flames when they last saw it o
 - The flat that a guide waits for the ladder to reach is the one that the person is in or just outside, or else their own. A guide who can't get to the street waits where they are.
 - "I can't move the ladder until it's clear" is called in as an alarm, since someone may need fetching.
 - The engine parks at the east end, so that its ladder rises clear of the fire escape. A menu that would hide a route down the ladder opens beside the house.
-- As on any step, someone who's climbing down the rungs counts as being at the top until they reach the street, though nothing there harms them.
+- As on any step, someone who's climbing down the rungs or a fire escape's ladder counts as being at its top until they reach its foot, though nothing at the top harms them.
 - A forecast sets the doors as the order would leave them, with any door that the jet needs or already has held open, and runs the fire on for 20 seconds with nobody moving and no water. It leaves out other orders that are still to be carried out.
 
 ## The code

@@ -243,11 +243,11 @@ pub fn Resident.tick(edit self, building: Building, now: Int) {
 
   if @is_out() { return }
 
-  // Whoever is on the rungs counts as being at the top, but is out of reach of any flames there.
-  is_out_of_reach = @walker.is_on_rungs()
   @walker.tick()
   if @walker.place() == :street { @out_at = now }
-  if not is_out_of_reach { @dose += @breath(building) }
+
+  // Whoever is climbing down counts as being at the top, but is out of reach of any flames there.
+  if not @is_out() and not @walker.is_climbing_down() { @dose += @breath(building) }
   if @is_woken(building, now) { @wake() }
   if @place() is :bedroom(_) and building.fire.is_alight(@place()) { @learn_of_escape() }
 }

@@ -392,3 +392,26 @@ test "someone who's cornered takes the engine's ladder, unless its top is in fla
   building.doors.open(:window(home))
   expect after_five_seconds(greta, building).activity == :sheltering
 }
+
+// The harm in each tick of a three-tick step, while flames are on the 4W fire escape.
+fn harm_along(step: Step) -> List<Int> {
+  var building = Building(:bedroom(Person.bea.flat())), resident = left_at(:lena, step.from)
+  building.tick()
+  building.doors.open(:window(Person.bea.flat()))
+  resident.join(0)
+  resident.follow(step, 3)
+  List.filled_by(3, _ => {
+    before = resident.dose
+    resident.tick(building, 0)
+    resident.dose - before
+  })
+}
+
+test "a burning platform spares those who go down from it, but not who arrive or leave another way" {
+  (below, above) = (Opening.ladder(Person.bea.flat()), Opening.ladder(Person.lena.flat()))
+  expect harm_along(below.onward().reversed()) == [0, 0, 0]
+  expect harm_along(above.onward().reversed()) == [0, 0, 160]
+  expect harm_along(below.onward()) == [0, 0, 160]
+  expect harm_along(above.onward()) == [160, 160, 0]
+  expect harm_along(Opening.window(Person.bea.flat()).onward().reversed()) == [160, 160, 160]
+}

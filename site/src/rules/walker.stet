@@ -27,7 +27,11 @@ pub fn Walker.on_ladder_at(self) -> HighFlat? {
 
 pub fn Walker.is_on_ladder(self) -> Bool { @on_ladder_at() is not none }
 
-pub fn Walker.is_on_rungs(self) -> Bool { @stride?.step.through is some(:rungs(_)) }
+// On the engine's rungs, or on one of a fire escape's ladders.
+pub fn Walker.is_climbing_down(self) -> Bool {
+  step = @stride?.step else return false
+  step.through is :rungs(_) | :ladder(_) and not step.is_onward()
+}
 
 // They're going down the engine's rungs or a fire escape's ladder, and this tick won't land them on
 // a platform.
