@@ -332,3 +332,24 @@ test "no shout is offered for someone who was overcome while signaling" {
   game = with_overcome(game, :otto)
   expect game.roll.of(:otto).activity == :sheltering and shouts_offered(game) == []
 }
+
+// The notes on the offers to guide someone by the stairs and by the fire escape, at a second of
+// "The wedged door".
+fn notes_for(person: Person, second: Int) -> List<Text> {
+  var game = Game(:wedged_door)
+  play_until(edit game, second)
+  for_target(game, :place(game.roll.of(person).place()))
+    .filter(
+      offer => offer.order == :guide(person, :stairs) or offer.order == :guide(person, :escape)
+    )
+    .map(offer => offer.note)
+}
+
+test "a guide's note counts the landing that someone is stepping onto" {
+  expect notes_for(:greta, 49) == ["Up to 100% smoke on the way", "Up to 100% smoke on the way"]
+  expect notes_for(:tomas, 41) == ["Up to 81% smoke on the way", "Up to 81% smoke on the way"]
+}
+
+test "a guide's note leaves out the smoky room that someone is starting from" {
+  expect notes_for(:otto, 25)[1] == "Clear all the way"
+}
