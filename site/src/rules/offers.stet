@@ -5,7 +5,7 @@ import ./hose
 import ./house { Flat, HighFlat, Opening, Place }
 import ./names
 import ./orders { Order }
-import ./outlook { Way }
+import ./outlook { Percent, Way }
 import ./resident { Resident }
 
 pub type Target = place(Place) | opening(Opening)
@@ -174,7 +174,23 @@ fn is_in_ladders_reach(resident: Resident) -> Bool {
   resident.walker.is_on_ladder() or resident.place().flat() is some(flat) and not flat.has_escape()
 }
 
+// They're stepping into it, or a guide who's sent that way would lead them into it from there.
+spec fn is_ahead(game: Game, resident: Resident, way: Way, place: Place) -> Bool {
+  route = orders.guided_route(game.building, resident.walker.destination(), [way]) else return false
+  resident.walker.stride?.step.to == place or any step in route.steps { step.to == place }
+}
+
 fn route_note(game: Game, resident: Resident, way: Way) -> Text {
+  // It never gives less smoke than there is anywhere on the way ahead.
+  claim every place: Place {
+    if is_ahead(game, resident, way, place) {
+      smoke = game.building.smoke.thickness(place)
+      (result != "Clear all the way" or smoke == 0) and every given: Percent {
+        result != "Up to {given}% smoke on the way" or smoke <= given
+      }
+    }
+  }
+
   if way == :ladder and resident.awaits_ladder(game.crew.raising()) {
     return "Once the ladder is up"
   }

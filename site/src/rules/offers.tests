@@ -1,6 +1,6 @@
 import ./calls { Call }
 import ./clock
-import ./forecast { spraying_from_hall }
+import ./forecast { route_of, spraying_from_hall }
 import ./game { doused, play_until, time_limit, with_overcome }
 import ./house { Flat }
 import ./ladder { okafor_left_at_top, okafor_unfetched }
@@ -352,4 +352,28 @@ test "a guide's note counts the landing that someone is stepping onto" {
 
 test "a guide's note leaves out the smoky room that someone is starting from" {
   expect notes_for(:otto, 25)[1] == "Clear all the way"
+}
+
+test "at every second, a guide's note gives the worst smoke on the step under way and the dotted line" (
+  call: Call,
+) {
+  set_time_limit(120s)
+  var game = Game(call)
+  for second in 0..90 {
+    play_until(edit game, second)
+    for resident in game.roll.residents.filter(it => not it.is_out()) {
+      for offer in household_offers(game, [resident]) {
+        route = route_of(game, offer.order) else continue
+        if offer.note.starts_with("Cut off") { continue }
+        places = route.places()[if resident.walker.is_standing() { 1 } else { 0 }..].list()
+        worst = places.map(place => game.building.smoke.thickness(place)).max()
+        expect offer.note
+          == if worst is some(smoke) and smoke > 0 {
+            "Up to {smoke}% smoke on the way"
+          } else {
+            "Clear all the way"
+          }
+      }
+    }
+  }
 }
