@@ -21,7 +21,7 @@ These are only tested, whichever rule they touch:
 - **That the game never hangs or stops with an error.** That's proved just of a resident's choice and of the search for a route.
 - **That the crew carry an order out, and how long it takes.** The proofs only say what the crew can't do, and what follows when they finish.
 - **Which routes are open to someone, and how risky each seems.** The proofs take both from the game's own code. So it's proved that people take the best route on offer, but only tested that the stairs are on offer.
-- **The page's clock, menus, forecasts, radio and drawing,** apart from calling a door shut.
+- **The page's clock, menus, forecasts, radio and drawing,** apart from calling a door shut and the smoke in a guide's note.
 
 Someone "knows of flames" in a place if it was in flames when they last saw it or were told of it, even if it has been put out since.
 
@@ -75,6 +75,10 @@ Someone "knows of flames" in a place if it was in flames when they last saw it o
 - Proved, of residents: whenever one has a choice to make, they know of it just if they aren't frail, and are in the bedroom that it serves or at its top. A knock doesn't tell them. The top is in flames just when a fire escape there would be. Nobody on the rungs is harmed. What's proved of how residents choose a route covers the ladder too.
 - Proved, of the crew: one who has no orders doesn't stay at the top.
 - Only tested: that raising it opens nothing and wakes nobody, that the crew take it when it's quickest, and a guide's waiting.
+
+**A guide's note never gives less smoke than there then is anywhere on the way ahead.** It counts every place that's still ahead of them, including one that they're stepping into, and leaves out the one that they're starting from.
+- Proved: a note that says "Clear all the way", or gives a figure, gives no less smoke than there is in the place that they're stepping into, or anywhere on the route that a guide who's sent that way would then choose from there.
+- Only tested: that it gives no more than the worst of those, and that the dotted line shows the same route.
 
 **Every resident is always accounted for.**
 - Proved: the roll always has the same sixteen people, each with unbroken tracks from their own bed to where they are. Tracks only grow, by the step that was under way. Whoever is out stays out, and comes to no more harm. Harm is never undone. The roll call's counts add up to sixteen, and someone counts as out just when their tracks end in the street.

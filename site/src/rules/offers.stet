@@ -202,7 +202,13 @@ fn route_note(game: Game, resident: Resident, way: Way) -> Text {
 
   route = orders.guided_route(game.building, start, [way])
     else return "No such way from there, so they'd take another"
-  worst = route.steps.map(step => game.building.smoke.thickness(step.to)).max() else 0
+  ahead = if resident.walker.stride is some(stride) {
+    [stride.step].list() + route.steps
+  } else {
+    route.steps
+  }
+
+  worst = ahead.map(step => game.building.smoke.thickness(step.to)).max() else 0
   if worst == 0 { "Clear all the way" } else { "Up to {worst}% smoke on the way" }
 }
 
