@@ -1,6 +1,9 @@
-import ./people
+import random
+import ./calls { Call }
 import ./game { Game, order_at, play_until, time_of }
-import ./house { Flat }
+import ./house { Flat, HighFlat, Opening, Place }
+import ./orders { Order }
+import ./people { Person }
 
 const ruiz = 0
 const novak = 1
@@ -24,5 +27,59 @@ test "a family that's led round the smoke comes to no place twice, and gets out"
   play_until(edit game, 150)
   since = game.roll.of(:tomas).walker.tracks.steps[taken..].map(step => step.to)
   expect Set.of(since).size == since.size
-  expect [people.Person.tomas, :ines, :pia].all(person => game.roll.of(person).is_out())
+  expect [Person.tomas, :ines, :pia].all(person => game.roll.of(person).is_out())
+}
+
+// Where each guide's party has been since the flames or the ladder last changed, going by what
+// anyone could see of the game.
+data Watch { flames: List<Place> = [], served: HighFlat? = none, been: [List<Place>; 3] = [[]; 3] }
+
+// Has a tick, in which no party may set off for one of those places.
+fn Watch.tick(edit self, edit game: Game) {
+  for number in 0..3 {
+    if game.roll.party(number).is_empty() { @been[number] = [] }
+  }
+
+  game.tick()
+  flames = house.steps.map(step => step.to).filter(place => game.building.sight(place) is :flames)
+  if flames != @flames or game.building.ladder.serving != @served {
+    self = Watch { flames, served: game.building.ladder.serving }
+  }
+
+  for number in 0..3 {
+    stride = game.roll.party(number).first()?.walker.stride else continue
+    if stride.elapsed > 0 { continue }
+    @been[number].push(stride.step.from)
+    expect not @been[number].has(stride.step.to)
+  }
+}
+
+test "while three guides work in shifting smoke, no party comes back to a place" (
+  call: Call,
+  seed: u8,
+) {
+  set_time_limit(240s)
+  var game = Game(call), rng = random.new(seed), watch = Watch {}
+  _ = game.give(:open(:hatch))
+  for door in [Opening.flat_door(call.origin), :stair_door(call.origin)] {
+    _ = game.give(:open(door))
+  }
+
+  while not game.is_over() {
+    (number, person) = (rng.below(3), Person.all[rng.below(Person.all.size)])
+    flat = person.flat()
+    choices: List<Order> = [
+      :guide(person, :stairs),
+      :guide(person, :escape),
+      :guide(person, :ladder),
+      :guide(person, :ladder),
+      :open(:stair_door(flat)),
+      if flat.has_escape() { :knock(flat) } else { :raise_ladder(flat) },
+    ]
+    if game.crew.members[number].orders.is_empty() and rng.below(10) == 0 {
+      _ = game.give(choices[rng.below(choices.size)], number: number)
+    }
+
+    watch.tick(edit game)
+  }
 }
