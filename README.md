@@ -80,6 +80,12 @@ Someone "knows of flames" in a place if it was in flames when they last saw it o
 - Proved: a note that says "Clear all the way", or gives a figure, gives no less smoke than there is in the place that they're stepping into, or anywhere on the route that a guide who's sent that way would then choose from there.
 - Only tested: that it gives no more than the worst of those, and that the dotted line shows the same route.
 
+**While the flames and the engine's ladder stay as they are, a guide never brings a party to the same place twice.** That's for as long as the same places are in flames, and the ladder serves the same window or still none. Short of that, a guide plans afresh at every step, by the smoke as it then is.
+- A guide looks at the flames and the ladder between steps. If either has changed, the party may go back anywhere, even along the step that it has just taken.
+- A party begins where its guide meets it, and lasts as long as the order. So a new order may take people back the way they came.
+- Proved: no step that a guide takes with a party leads to a place that it has set off from since the guide last found the flames or the ladder changed. That never leaves them without a way out, if there is one.
+- Only tested: that a guide whose safest route doesn't lead back takes it.
+
 **Every resident is always accounted for.**
 - Proved: the roll always has the same sixteen people, each with unbroken tracks from their own bed to where they are. Tracks only grow, by the step that was under way. Whoever is out stays out, and comes to no more harm. Harm is never undone. The roll call's counts add up to sixteen, and someone counts as out just when their tracks end in the street.
 - Proved: whoever follows a guide is beside one of the three firefighters, step for step. Someone who's overcome finishes the step that they're on, and after that only moves when a guide carries them. A guide carries the frail too. A guide who has a party only calls that order finished, or gives it up, in the street, or where every way out leads into flames or needs the ladder at a window that it isn't serving.

@@ -12,6 +12,7 @@ import ./path { Path }
 import ./people { Person }
 import ./resident { Reply, Resident, overcoming_dose }
 import ./roll { Roll }
+import ./trail { Trail }
 import ./walker { Walker }
 
 // `ticks` is how long this pace takes over what a resident would walk in a second.
@@ -48,6 +49,8 @@ pub type Firefighter {
   pub readonly effort: Int = 0,
   // The room that they're putting water on.
   pub readonly aim: Place? = none,
+  // Where they've led the party of their first order.
+  trail: Trail = Trail(),
 }
 
 pub fn Firefighter.new(number: Int) -> Firefighter { Firefighter { number } }
@@ -84,6 +87,7 @@ pub fn Firefighter.drop(edit self, index: Int, edit roll: Roll) {
   if index > 0 { return }
   @effort = 0
   @aim = none
+  @trail = Trail()
   roll.let_go(@number)
 }
 
@@ -138,6 +142,13 @@ pub spec fn Firefighter.is_a_tick_behind_party(self, roll: Roll) -> Bool {
       @is_guiding(roll) and resident.walker.is_a_tick_ahead_of(@walker)
     }
   }
+}
+
+// Any step that they've just set off on is the next on their party's trail, which is otherwise as
+// it was.
+spec fn Firefighter.has_kept_trail(self, before: Firefighter, building: Building) -> Bool {
+  step = @walker.new_step() else return identical(@trail, before.trail)
+  @trail.has_gone_on_from(before.trail, step, building)
 }
 
 pub spec fn Firefighter.is_on_hose_duty(self) -> Bool {
@@ -197,6 +208,12 @@ pub fn Firefighter.tick(
   // A guide with a party ends that order only in the street, or where all ways out are in flames.
   claim if (old self).is_guiding(old roll) and result is not none {
     @place() == :street or orders.is_cut_off(building, @place())
+  }
+
+  // Until then, they never lead it back to where it has been, while flames and ladder stay the
+  // same.
+  claim if (old self).is_guiding(old roll) and result is none {
+    @has_kept_trail(old self, old building)
   }
 
   claim (old self).is_on_hose_duty() or building.has_same_hose_and_fire(old building)
@@ -444,6 +461,10 @@ fn Firefighter.guide(
     @place() == :street or orders.is_cut_off(building, @place())
   }
 
+  claim if (old self).is_guiding(old roll) and result == :going {
+    @has_kept_trail(old self, old building)
+  }
+
   resident = copy roll.of(person)
   if resident.is_following(@number) { return @lead(way, edit building, edit roll) }
   if resident.is_out() { return :done("{person.title} is already out.") }
@@ -467,8 +488,7 @@ fn Firefighter.wait_for_ladder(edit self, edit building: Building) -> Progress {
   :going
 }
 
-// Takes the party a step nearer the street, with anyone else who's met on the way. If the way that
-// was ordered is barred, any other will do.
+// Takes the party a step nearer the street, with anyone else who's met on the way.
 fn Firefighter.lead(edit self, way: Way, edit building: Building, edit roll: Roll) -> Progress {
   proved require @walker.is_standing() and @is_with_party(roll) and @is_guiding(roll)
   claim @has_guided(old self, roll, old roll, result)
@@ -476,6 +496,7 @@ fn Firefighter.lead(edit self, way: Way, edit building: Building, edit roll: Rol
   claim @walker.has_way_open(building.doors) and @has_kept_to_ladder(old building, building)
   claim @walker.tracks == old @walker.tracks
   claim result == :going or @place() == :street or orders.is_cut_off(building, @place())
+  claim if result == :going { @has_kept_trail(old self, old building) }
 
   here = @place()
   if here != :street { roll.gather(@number, here) }
@@ -483,12 +504,11 @@ fn Firefighter.lead(edit self, way: Way, edit building: Building, edit roll: Rol
   who = names.listed(party.map(resident => Text(resident.person.title)))
   if here == :street { return :done("I'm out with {who}.") }
 
-  route = (orders.guided_route(building, here, [way])
-      else orders.guided_route(building, here, Way.all))
+  step = @trail.lead_on(building, here, way)
     else return :failed("I'm cut off in the {names.of_place(here)} with {who}.")
   is_carrying = party.any(resident => resident.is_overcome() or resident.person.habit == :frail)
-  duration = @walk(route.steps[0], if is_carrying { :carrying } else { :guiding }, edit building)
-  roll.lead(@number, route.steps[0], duration)
+  duration = @walk(step, if is_carrying { :carrying } else { :guiding }, edit building)
+  roll.lead(@number, step, duration)
   :going
 }
 

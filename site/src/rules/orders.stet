@@ -110,12 +110,7 @@ pub fn quickest_route(building: Building, start: Place, goal: Place) -> Path? {
     (outlook.sight(step.to) is :flames) == bars_crew(building, step.to)
   }
 
-  prove every way: Path {
-    every step in way.steps { house.steps.has(step) }
-  } by {
-    house.every_walkable_step_is_listed(step)
-  }
-
+  proof path.every_path_is_listed()
   routes.safest(outlook, start, goal)
 }
 
@@ -144,22 +139,33 @@ pub spec fn is_cut_off(building: Building, start: Place) -> Bool {
   }
 }
 
+// It runs from there to the street, meets no flames and none of those places, and needs the
+// engine's ladder only where it is.
+pub spec fn is_way_out(building: Building, way: Path, start: Place, avoided: [Place]) -> Bool {
+  way.start == start and way.end() == :street and every step in way.steps {
+    building.sight(step.to) is not :flames
+      and building.ladder.permits(step)
+      and not avoided.has(step.to)
+  }
+}
+
 // A guide minds the smoke, for the sake of those who follow.
-pub fn guided_route(building: Building, start: Place, ways: [Way]) -> Path? {
-  claim if result is some(route) { building.ladder.permits_all(route) }
+pub fn guided_route(building: Building, start: Place, ways: [Way], avoided: [Place] = []) -> Path? {
+  claim if result is some(route) {
+    is_way_out(building, route, start, avoided) and not route.comes_back()
+  }
+
   claim if result is none and ways.has(:stairs) and ways.has(:escape) and ways.has(:ladder) {
-    is_cut_off(building, start)
+    every way: Path { not is_way_out(building, way, start, avoided) }
   }
 
   ladder = if ways.has(:ladder) { building.ladder.serving } else { none }
   var outlook = Outlook { ways: ways.list(), ladder }
-  for step in house.steps { outlook.see(step.to, building.sight(step.to)) }
-  prove every way_out: Path {
-    every step in way_out.steps { house.steps.has(step) }
-  } by {
-    house.every_walkable_step_is_listed(step)
+  for step in house.steps {
+    outlook.see(step.to, if avoided.has(step.to) { :flames } else { building.sight(step.to) })
   }
 
+  proof path.every_path_is_listed()
   routes.safest(outlook, start, :street)
 }
 

@@ -7,6 +7,18 @@ pub type Path { pub readonly start: Place, pub readonly steps: List<Step> }
     step.through.is_walkable() and step.from == if i == 0 { @start } else { @steps[i - 1].to }
   }
 
+pub proof fn every_path_is_listed() {
+  claim every path: Path {
+    every step in path.steps { house.steps.has(step) }
+  }
+
+  prove every path: Path {
+    every step in path.steps { house.steps.has(step) }
+  } by {
+    house.every_walkable_step_is_listed(step)
+  }
+}
+
 pub fn Path.new(start: Place) -> Path { Path { start, steps: [] } }
 
 pub fn Path.end(self) -> Place { @steps.last()?.to else @start }
@@ -15,6 +27,10 @@ pub fn Path.places(self) -> List<Place> { [@start].list() + @steps.map(step => s
 
 pub fn Path.needs_ladder(self) -> Bool {
   @steps.any(step => step.through.needs_ladder_at() is not none)
+}
+
+pub spec fn Path.comes_back(self) -> Bool {
+  any step in @steps { step.to == @start }
 }
 
 pub fn Path.can_take(self, step: Step) -> Bool {
@@ -33,6 +49,13 @@ pub spec fn Path.then(self, step: Step) -> Path {
   require @can_take(step) and @steps.size <= house.top_floor
 
   Path { start: @start, steps: @steps + [step] }
+}
+
+// The same path, from where its first step ends.
+pub spec fn Path.rest(self) -> Path {
+  require @steps.size > 0
+
+  Path { start: @steps[0].to, steps: @steps[1..] }
 }
 
 pub fn Path.retract(edit self) -> Step? {

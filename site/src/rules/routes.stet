@@ -23,7 +23,10 @@ pub spec fn risk_along(outlook: Outlook, steps: [Step]) -> Int {
 pub fn safest(outlook: Outlook, start: Place, goal: Place) -> Path? {
   claim terminates
   claim never panics
-  claim if result is some(route) { is_route(outlook, route, start, goal) }
+  claim if result is some(route) {
+    is_route(outlook, route, start, goal) and not route.comes_back()
+  }
+
   claim every rival: Path {
     if is_route(outlook, rival, start, goal) {
       result is some(route) and risk_along(outlook, route.steps) <= risk_along(outlook, rival.steps)

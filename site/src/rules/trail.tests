@@ -1,5 +1,6 @@
 import random
 import ./calls { Call }
+import ./clock
 import ./game { Game, order_at, play_until, time_of }
 import ./house { Flat, HighFlat, Opening, Place }
 import ./orders { Order }
@@ -43,7 +44,9 @@ fn Watch.tick(edit self, edit game: Game) {
   game.tick()
   flames = house.steps.map(step => step.to).filter(place => game.building.sight(place) is :flames)
   if flames != @flames or game.building.ladder.serving != @served {
+    // A party that set off in this very tick may have done so before the change.
     self = Watch { flames, served: game.building.ladder.serving }
+    return
   }
 
   for number in 0..3 {
@@ -82,4 +85,55 @@ test "while three guides work in shifting smoke, no party comes back to a place"
 
     watch.tick(edit game)
   }
+}
+
+test "a guide goes as if they had no memory, unless that route would lead back" (
+  call: Call,
+  way: Way,
+  person: Person,
+  seed: u8,
+) {
+  set_time_limit(120s)
+  var building = Game(call).building, rng = random.new(seed), trail = Trail()
+  var here = Place.bedroom(person.flat()), been = List<Place>()
+  doors = house.openings.filter(opening => opening.is_door())
+  while here != :street {
+    plain =
+      orders.guided_route(building, here, [way]) else orders.guided_route(building, here, Way.all)
+    step = trail.lead_on(building, here, way)
+    expect (step is none) == (plain is none)
+    route = plain else return
+    if not route.steps.any(it => been.has(it.to)) { expect step == route.steps[0] }
+    been.push(here)
+    here = step?.to else panic("there's a route")
+
+    flames = bars_in(building).flames
+    for _ in 0..8 { building.doors.open(doors[rng.below(doors.size)]) }
+    for _ in 0..clock.seconds(3) { building.tick() }
+    if bars_in(building).flames != flames { been = [] }
+  }
+}
+
+test "a guide turns back once the ladder is up behind them" {
+  var building = Building(:kitchen(east_3)), trail = Trail()
+  expect trail.lead_on(building, :bedroom(east_6), :ladder)?.to == Place.kitchen(east_6)
+  while not building.ladder.work(east_6) { continue }
+  expect trail.lead_on(building, :kitchen(east_6), :ladder)?.to == Place.bedroom(east_6)
+}
+
+test "a guide turns back from flames that have come ahead" {
+  var trail = Trail()
+  step = trail.lead_on(Building(:kitchen(east_6)), :bedroom(east_3), :stairs)
+  expect step?.to == Place.kitchen(east_3)
+  expect trail.lead_on(Building(:hall(east_3)), :kitchen(east_3), :stairs) == step?.reversed()
+}
+
+test "a guide who's sent again for the same people may take them back the way they came" {
+  var game = Game(:chip_pan)
+  order_at(edit game, 0, ruiz, :guide(:alvarez, :stairs))
+  while game.roll.of(:alvarez).place() is not :hall(_) and not game.is_over() { game.tick() }
+  _ = game.give(:guide(:alvarez, :escape), number: ruiz)
+  play_until(edit game, 80)
+  alvarez = game.roll.of(:alvarez)
+  expect alvarez.is_out() and alvarez.walker.tracks.places().has(:balcony(Person.alvarez.flat()))
 }
