@@ -1,4 +1,5 @@
 import test_tabs { BoundingBox, BrowserTab, css, open_blank_tab }
+import ../helpers
 
 with test_tabs
 
@@ -58,4 +59,57 @@ test "on a phone or a tablet, the clock and the buttons are whole, paused or not
   expect_whole_and_uncovered(tab, true)
   tab.tap("Resume")
   expect_whole_and_uncovered(tab, false)
+}
+
+// Upright and on their side, and on both sides of each width at which the layout changes.
+const screens: List<(Int, Int)> = [
+  (320, 480),
+  (320, 640),
+  (359, 640),
+  (360, 740),
+  (390, 844),
+  (430, 932),
+  (480, 800),
+  (481, 800),
+  (568, 320),
+  (820, 1180),
+  (821, 390),
+  (853, 1280),
+  (1024, 768),
+  (1920, 1080),
+]
+
+fn expect_room_for_a_finger(tab: BrowserTab) {
+  for box in tab.bounding_boxes(css(".controls button, .zoomable-buttons button")) {
+    expect box.width >= 44.0 and box.height >= 44.0
+  }
+}
+
+test "on any screen, nothing scrolls sideways, and the buttons are whole from the start of a call" {
+  set_time_limit(240s)
+  has_touch = each(true, false)
+  tab = open_device(320, 480, has_touch)
+  on_each_screen(tab, () => expect_no_sideways_scroll(tab))
+
+  // The briefing has to be scrolled to take the call.
+  tab.resize(320, 480)
+  tab.click("Take the call")
+  expect_whole_and_uncovered(tab, false)
+  for is_paused in [false, true] {
+    if is_paused { tab.click("Pause") }
+    on_each_screen(tab, () => {
+      expect_whole_and_uncovered(tab, is_paused)
+      if has_touch { expect_room_for_a_finger(tab) }
+    })
+  }
+
+  helpers.skip_to_end(tab)
+  on_each_screen(tab, () => expect_no_sideways_scroll(tab))
+}
+
+fn on_each_screen(tab: BrowserTab, check: fn()) {
+  for (width, height) in screens {
+    tab.resize(width, height)
+    check()
+  }
 }
