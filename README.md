@@ -101,6 +101,10 @@ Someone "knows of flames" in a place if it was in flames when they last saw it o
 - Proved: a call is over just when three minutes are up, or everyone's out and no room is alight, and then a tick changes nothing. Each star's goal is met just when it should be: everyone is in the street; nobody has taken enough harm to count as hurt; or no room is alight, and the flames have left as many rooms as the call asks. A room that they've reached never counts as saved again.
 - Only tested: how the fire spreads, and counting and saving the stars. Tests also win each call with three stars, and check that doing nothing wins none.
 
+**The buttons fit any screen from 320 pixels wide up.** With touch or without, paused or not, the clock, its buttons and the zoom buttons are whole and uncovered, and the panel doesn't scroll sideways. On a touch screen those buttons are at least 44 pixels each way.
+- The panel goes back to its top when a call begins, ends or is started over. Where the picture is narrow, the "Paused" notice is at its foot.
+- Only tested, in Chromium, at fourteen sizes.
+
 ## Where the brief was silent
 
 - A shut door stops all smoke, until it burns through. The air shafts between the kitchens can't be shut, and fire climbs them too.

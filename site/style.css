@@ -27,6 +27,10 @@
 /* In their usual corner they'd cover the engine. */
 .stage .zoomable-buttons { inset-block: 8px auto }
 
+@media (pointer: coarse) {
+  .stage .zoomable-buttons button { min-width: 44px; min-height: 44px }
+}
+
 .paused {
   position: absolute;
   top: 8px;
@@ -37,6 +41,11 @@
   background: var(--primary);
   color: var(--primary-foreground);
   pointer-events: none;
+}
+
+/* At the top it would cover the zoom buttons. */
+@container (max-width: 480px) {
+  .paused { top: auto; bottom: 0; padding-block: 2px }
 }
 
 .game > aside {

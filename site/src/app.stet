@@ -25,7 +25,8 @@ import ./session
 view Page() {
   <main on.keydown={keys.press(event)} class="dark game" style.--tick="{session.tick_time.ms()}ms">
     <Stage/>
-    <aside>
+    // Each phase starts at the top, or a briefing that was scrolled would leave the clock hidden.
+    <aside key={session.phase}>
       <Masthead/>
       match session.phase {
         :briefing => <Briefing/>

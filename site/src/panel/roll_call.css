@@ -1,7 +1,7 @@
 section { display: grid; gap: 6px }
-.floors { display: grid; grid-template-columns: auto auto auto; justify-content: center; gap: 3px 8px; align-items: center }
+.floors { display: grid; grid-template-columns: max-content auto auto; justify-content: center; gap: 3px 8px; align-items: center }
 .floor { color: var(--muted-foreground); font-family: var(--font-heading); font-weight: 700 }
-.household { display: flex; gap: 3px }
+.household { display: flex; flex-wrap: wrap; gap: 3px }
 .side-west { justify-content: end }
 
 .person, .tally li { display: flex; align-items: center; gap: 4px; color: var(--tone); font-size: 12.5px; white-space: nowrap }
