@@ -239,3 +239,25 @@ test "a shout is ordered at a window, pinned there and called in, and Otto's row
   skip_to_end(tab)
   expect tab.texts(css("tbody td"))[15 * 3..] == ["Otto", "West fire escape", "0:38"]
 }
+
+test "the menu warns of the smoke on the landing that Greta is stepping onto" {
+  set_time_limit(240s)
+  tab = begin("The wedged door")
+  tab.click("Fast forward")
+  wait(49s / 4 + 20ms)
+  tab.click("Greta: on the move, 6E hall")
+  expect tab.texts(css(".order-menu small"))[..2]
+    == ["Up to 100% smoke on the way", "Up to 100% smoke on the way"]
+}
+
+test "the crew's board shows an order passing over Ruiz, who's idle but cut off" {
+  set_time_limit(240s)
+  tab = begin("The chip pan")
+  tab.click("Fast forward")
+  wait(54s / 4 + 20ms)
+  order(tab, "3E bedroom", "Guide Walter by the fire escape")
+  wait(16s / 4 + 20ms)
+  order(tab, "4E bedroom", "Guide Mr. Okafor by the stairs")
+  expect orders_of(tab, 0) == ["Standing by: 3E bedroom"]
+  expect orders_of(tab, 1) == ["Guide Mr. Okafor by the stairs"]
+}
