@@ -51,7 +51,7 @@ Someone "knows of flames" in a place if it was in flames when they last saw it o
 - They still take the safest route that they know. Someone who knows of flames on the way down goes on signaling, and someone who has just learned that the stairs are safer takes those. The firefighter says so instead, and the first is an alarm. A guide or a knock that reaches them before they've set off can still change that.
 - Proved: shouting changes nothing in the house, and nothing for any resident until the shout is over. Then whoever is signaling from that bedroom, and is neither frail nor overcome, knows the fire escape. Nothing else about them changes, and nothing at all about anyone else. On the way down to the street, a firefighter opens doors and wakes sleepers as on any walk.
 - Proved: on each whole second, nobody who knows the fire escape, and is awake, not overcome and unguided, is left standing in a bedroom beside one, unless they know of flames between there and the street.
-- Only tested: that the shout lasts three seconds, that it's the fire escape that they then take, and that a call with no shouts and no ladder orders plays as it did before there were any.
+- Only tested: that the shout lasts three seconds, that it's the fire escape that they then take, and that each call, left alone or fought by one plan with no shouts and no ladder orders, plays as it did before there were any.
 
 **Flames don't burn those who have climbed below them.** Whoever has started down one of a fire escape's ladders, alone or guided, takes no harm until they reach its foot. Flames on a platform still bar the way, and harm anyone who arrives there, stays there or leaves it any other way.
 - Proved: nobody is harmed on the way down a fire escape's ladder or the engine's rungs. Anyone else who's on a platform, even in the tick that they reach it, is harmed just when it's in flames.
@@ -77,14 +77,14 @@ Someone "knows of flames" in a place if it was in flames when they last saw it o
 - Only tested: that raising it opens nothing and wakes nobody, that the crew take it when it's quickest, and a guide's waiting.
 
 **A guide's note never gives less smoke than there then is anywhere on the way ahead.** It counts every place that's still ahead of them, including one that they're stepping into, and leaves out the one that they're starting from.
-- Proved: a note that says "Clear all the way", or gives a figure, gives no less smoke than there is in the place that they're stepping into, or anywhere on the route that a guide who's sent that way would then choose from there.
-- Only tested: that it gives no more than the worst of those, and that the dotted line shows the same route.
+- Proved: a note that says "Clear all the way", or gives a figure, gives no less smoke than there is in the place that they're stepping into, or anywhere on the route that's found from there by that way.
+- Only tested: that it gives no more than the worst of those, and that the dotted line and the guide go by that same route.
 
 **While the flames and the engine's ladder stay as they are, a guide never brings a party to the same place twice.** That's for as long as the same places are in flames, and the ladder serves the same window or still none. Short of that, a guide plans afresh at every step, by the smoke as it then is.
 - A guide looks at the flames and the ladder between steps. If either has changed, the party may go back anywhere, even along the step that it has just taken.
 - A party begins where its guide meets it, and lasts as long as the order. So a new order may take people back the way they came.
 - Proved: no step that a guide takes with a party leads to a place that it has set off from since the guide last found the flames or the ladder changed. That never leaves them without a way out, if there is one.
-- Only tested: that a guide whose safest route doesn't lead back takes it.
+- Only tested: that a guide whose safest route doesn't lead back takes it, and that a change or a new order lets them turn back.
 
 **Every resident is always accounted for.**
 - Proved: the roll always has the same sixteen people, each with unbroken tracks from their own bed to where they are. Tracks only grow, by the step that was under way. Whoever is out stays out, and comes to no more harm. Harm is never undone. The roll call's counts add up to sixteen, and someone counts as out just when their tracks end in the street.

@@ -64,7 +64,12 @@ pub fn Firefighter.can_get_to(self, goals: [Place], building: Building) -> Bool 
   goals.any(goal => orders.quickest_route(building, @walker.destination(), goal) is not none)
 }
 
-pub fn Firefighter.give(edit self, order: Order) { @orders.push(order) }
+pub fn Firefighter.give(edit self, order: Order) {
+  claim identical(self, Firefighter { ..old self, orders: @orders })
+  claim @orders == old @orders + [order]
+
+  @orders.push(order)
+}
 
 // The flat that they have an order to raise the ladder to, now or later.
 pub fn Firefighter.raising(self) -> HighFlat? {
@@ -82,6 +87,7 @@ pub fn Firefighter.drop(edit self, index: Int, edit roll: Roll) {
   }
 
   claim if index == 0 or (old self).is_with_party(old roll) { @is_with_party(roll) }
+  claim index == 0 or identical(@trail, old @trail)
 
   _ = @orders.remove(index)
   if index > 0 { return }
