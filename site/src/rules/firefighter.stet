@@ -268,6 +268,9 @@ pub fn Firefighter.tick(
     :lower_ladder => @work_ladder(none, others, edit building, roll)
   }
 
+  // Saying this before the order ends keeps the search short.
+  prove if (old @walker).is_borne_by((old building).ladder) { @walker.is_borne_by(building.ladder) }
+
   if progress is :held_up(text) { return Report { number: @number, text, is_trouble: true } }
   :done(text) | :failed(text) = progress else return none
   prove if @orders[0] is :shout(flat) {
