@@ -149,7 +149,8 @@ pub spec fn is_way_out(building: Building, way: Path, start: Place, avoided: [Pl
   }
 }
 
-// A guide minds the smoke, for the sake of those who follow.
+// A guide minds the smoke, for the sake of those who follow, and goes round a place that's avoided
+// as if it were in flames.
 pub fn guided_route(building: Building, start: Place, ways: [Way], avoided: [Place] = []) -> Path? {
   claim if result is some(route) {
     is_way_out(building, route, start, avoided) and not route.comes_back()
