@@ -1,5 +1,7 @@
 import test_tabs { BrowserTab, css, open_tab, wait }
-import ./helpers { begin, drawn_at, order, skip_to_end, time_shown }
+import ./helpers {
+  begin, drawn_at, let_pass, let_pass_fast, order, row_of, skip_to_end, time_shown,
+}
 import ./rules/clock
 import ./rules/game { Game }
 import ./rules/house { Flat, Opening, Place }
@@ -19,7 +21,7 @@ fn drawn_thickness(tab: BrowserTab, place: Place) -> Int {
 
 test "the smoke, the flames and the open doors are drawn where the rules have them" {
   tab = begin("The wedged door")
-  wait(10100ms)
+  let_pass(10s)
   var game = Game(:wedged_door)
   for _ in 0..clock.seconds(10) { game.tick() }
   for place in house.indoors {
@@ -49,7 +51,7 @@ test "residents are drawn asleep, then walking, waving from a window or out in t
 test "residents are drawn where they are, and those who signal at their own window" {
   set_time_limit(120s)
   tab = begin("The chip pan")
-  wait(28100ms)
+  let_pass(28s)
 
   // Hana has just reached her kitchen, whose middle is at -216, and stands a little to one side.
   expect drawn_at(tab, "resident-hana") == [-205, 512]
@@ -62,9 +64,9 @@ test "someone who's left on a landing waves there and is called in, until a guid
   tab = open_tab("/")
   order(tab, "4E bedroom", "Guide Mr. Okafor by the stairs")
   tab.click("Fast forward")
-  wait(28s / 4 + 20ms)
+  let_pass_fast(28s)
   tab.click("Cancel: Guide Mr. Okafor by the stairs")
-  wait(3s / 4)
+  let_pass_fast(3s)
 
   // The floor 3 landing is at -50, and he stands a little to one side.
   expect is_posed(tab, "okafor", "waving") and drawn_at(tab, "resident-okafor") == [-39, 512]
@@ -75,7 +77,7 @@ test "someone who's left on a landing waves there and is called in, until a guid
 
   tab.click("Mr. Okafor: waiting for help, floor 3 landing")
   tab.click("Guide Mr. Okafor by the stairs")
-  wait(1s / 4)
+  let_pass_fast(1s)
   expect is_posed(tab, "okafor", "walking") and tab.count(css("#resident-okafor .cloth")) == 0
 }
 
@@ -84,27 +86,27 @@ test "someone who's left on a fire escape is still waving there at the end, as t
   tab = open_tab("/")
   order(tab, "2W bedroom", "Guide Mrs. Alvarez by the fire escape")
   tab.click("Fast forward")
-  wait(20s / 4 + 20ms)
+  let_pass_fast(20s)
   tab.click("Cancel: Guide Mrs. Alvarez by the fire escape")
   skip_to_end(tab)
   expect is_posed(tab, "alvarez", "waving") and drawn_at(tab, "resident-alvarez") == [-475, 720]
   expect tab.count(css("#door-{Opening.window(Flat { floor: 1, side: :west }).index()}.shut")) == 1
-  expect tab.texts(css("tbody td"))[13 * 3..14 * 3]
-    == ["Mrs. Alvarez", "Still on the 1W fire escape calling for help, guided", "–"]
+  expect row_of(tab, "Mrs. Alvarez")
+    == ["Still on the 1W fire escape calling for help, guided", "–"]
 }
 
 test "the clock waits for the call to be taken, and can be paused and hurried" {
   tab = open_tab("/")
   wait(5s)
   tab.click("Take the call")
-  wait(3100ms)
+  let_pass(3s)
   expect time_shown(tab) == "0:03"
   tab.click("Pause")
   wait(5s)
   expect time_shown(tab) == "0:03"
   tab.click("Fast forward")
   tab.click("Resume")
-  wait(2020ms)
+  let_pass_fast(8s)
   expect time_shown(tab) == "0:11"
 }
 
@@ -119,7 +121,7 @@ test "going to another tab pauses the call" {
 test "starting over asks first, and the fire waits for the answer" {
   tab = begin("The wedged door")
   tab.click("Chen")
-  wait(4100ms)
+  let_pass(4s)
   tab.click("Fast forward")
   tab.click("Start over")
   wait(5s)
@@ -129,7 +131,7 @@ test "starting over asks first, and the fire waits for the answer" {
   tab.click("Give up")
   expect tab.attribute("The wedged door", "aria-pressed") == "true"
   tab.click("Take the call")
-  wait(1100ms)
+  let_pass(1s)
   expect time_shown(tab) == "0:01" and tab.is_visible("Orders go to whoever is freest")
 }
 
@@ -139,7 +141,7 @@ test "the roll call and the radio say how everyone stands" {
 
   // Dev and Priya are out by 17 s, the two who can't walk have woken, and Hana and Kenji set off at
   // 26 s.
-  wait(30100ms)
+  let_pass(30s)
   expect tab.texts(css(".tally li"))
     == ["10 asleep", "2 on the move", "2 waiting for help", "2 out"]
   expect tab.texts(css("#headcount")) == ["2 of 16 out, 0 hurt"]
@@ -156,7 +158,7 @@ test "the keys pause, hurry and pick a firefighter, but only during a call" {
   tab.press("p")
   tab.click("Take the call")
   tab.press("f")
-  wait(1020ms)
+  let_pass_fast(4s)
   tab.press("p")
   wait(1s)
   expect time_shown(tab) == "0:04" and tab.is_visible("Paused. You can still give orders.")
@@ -171,7 +173,7 @@ test "reading the help pauses a call, but doesn't leave a new one paused" {
   tab.click("How to play")
   tab.click("Close")
   tab.click("Take the call")
-  wait(1100ms)
+  let_pass(1s)
   tab.click("How to play")
   wait(5s)
   tab.click("Close")

@@ -1,5 +1,7 @@
 import test_tabs { BrowserTab, becomes_true, css, open_tab, role, wait }
-import ./helpers { begin, drawn_at, order, skip_to_end, time_shown }
+import ./helpers {
+  begin, drawn_at, let_pass, let_pass_fast, order, row_of, skip_to_end, time_shown,
+}
 import ./rules/calls { Call }
 import ./rules/forecast
 import ./rules/game { Game }
@@ -28,7 +30,7 @@ test "the clock waits while the menu is open, and Escape gives no order" {
   wait(5s)
   expect time_shown(tab) == "0:00"
   tab.press("escape")
-  wait(2100ms)
+  let_pass(2s)
   expect time_shown(tab) == "0:02" and tab.count(css(".firefighter.walking")) == 0
 }
 
@@ -149,7 +151,7 @@ test "a name on the roll opens the orders for wherever they are" {
   expect orders_of(tab, 0) == ["Knock at 1W"]
 
   tab.click("Resume")
-  wait(13100ms)
+  let_pass(13s)
   tab.click("Priya: on the move, 1E hall")
   expect tab.texts(css(".heading strong")) == ["1E hall"]
 }
@@ -226,25 +228,25 @@ test "a shout is ordered at a window, pinned there and called in, and Otto's row
   set_time_limit(240s)
   tab = begin("The wedged door")
   tab.click("Fast forward")
-  wait(26s / 4 + 20ms)
+  let_pass_fast(26s)
   tab.click(role(:button, "1W window"))
   expect tab.is_visible("Sends them down the fire escape")
   tab.click("Shout up to 1W")
   expect orders_of(tab, 0) == ["Shout up to 1W"]
   expect tab.attribute(css(".pin"), "transform") == "translate(-510.0 678.0)"
 
-  wait(4s / 4)
+  let_pass_fast(4s)
   expect tab.texts(css("[role=log] time"))[0] == "0:29" and tab.count(css(".pin")) == 0
   expect tab.texts(css("[role=log] span"))[0] == "Ruiz: Otto is coming down the fire escape."
   skip_to_end(tab)
-  expect tab.texts(css("tbody td"))[15 * 3..] == ["Otto", "West fire escape", "0:38"]
+  expect row_of(tab, "Otto") == ["West fire escape", "0:38"]
 }
 
 test "the menu warns of the smoke on the landing that Greta is stepping onto" {
   set_time_limit(240s)
   tab = begin("The wedged door")
   tab.click("Fast forward")
-  wait(49s / 4 + 20ms)
+  let_pass_fast(49s)
   tab.click("Greta: on the move, 6E hall")
   expect tab.texts(css(".order-menu small"))[..2]
     == ["Up to 100% smoke on the way", "Up to 100% smoke on the way"]
@@ -254,9 +256,9 @@ test "the crew's board shows an order passing over Ruiz, who's idle but cut off"
   set_time_limit(240s)
   tab = begin("The chip pan")
   tab.click("Fast forward")
-  wait(54s / 4 + 20ms)
+  let_pass_fast(54s)
   order(tab, "3E bedroom", "Guide Walter by the fire escape")
-  wait(16s / 4 + 20ms)
+  let_pass_fast(16s)
   order(tab, "4E bedroom", "Guide Mr. Okafor by the stairs")
   expect orders_of(tab, 0) == ["Standing by: 3E bedroom"]
   expect orders_of(tab, 1) == ["Guide Mr. Okafor by the stairs"]

@@ -1,5 +1,5 @@
 // Steps that the page's tests share.
-import test_tabs { BrowserTab, css, open_tab, role }
+import test_tabs { BrowserTab, css, open_tab, role, wait }
 
 pub fn begin(call: Str) -> BrowserTab {
   tab = open_tab("/")
@@ -7,6 +7,16 @@ pub fn begin(call: Str) -> BrowserTab {
   tab.click("Take the call")
   tab
 }
+
+// A wait that ended just as a tick fell due might miss it. This is under a tick at any speed, even
+// when it's added a few times over.
+const leeway = 5ms
+
+// Lets that much time pass, with the tick that ends it.
+pub fn let_pass(time: Duration) { wait(time + leeway) }
+
+// Lets that much of the call pass on fast forward, which runs it four times as fast.
+pub fn let_pass_fast(time: Duration) { let_pass(time / 4) }
 
 pub fn time_shown(tab: BrowserTab) -> Text { tab.texts(css("[role=timer]")).join("") }
 
@@ -17,6 +27,19 @@ pub fn drawn_at(tab: BrowserTab, id: Str) -> List<Int> {
   after.cut(';').0.replace("px", "").words().list().map(word => {
     word.to_float()?.round().to_int() else panic("its position isn't a number")
   })
+}
+
+// The final table's rows, each of which has a name, a way out and a time.
+pub fn final_rows(tab: BrowserTab) -> List<List<Text>> {
+  cells = tab.texts(css("tbody td"))
+  expect cells.size % 3 == 0
+  cells.chunks(3).map(row => row.list())
+}
+
+// A resident's way out and time, as the final table has them.
+pub fn row_of(tab: BrowserTab, name: Str) -> List<Text> {
+  row = final_rows(tab).first_where(row => row[0] == name) else panic("they have no row")
+  row[1..].list()
 }
 
 pub fn order(tab: BrowserTab, target: Str, label: Str) {

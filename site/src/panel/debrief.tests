@@ -1,5 +1,5 @@
 import test_tabs { css, open_tab, wait }
-import ../helpers { begin, skip_to_end, win_the_chip_pan }
+import ../helpers { begin, final_rows, let_pass, row_of, skip_to_end, win_the_chip_pan }
 import ../rules/game { played }
 import ../rules/house { Place }
 
@@ -31,10 +31,14 @@ test "a call that's left to burn accounts for those who are still inside" {
   expect tab.count(css(".mark.lost")) == 5 and tab.count(css(".ending.inside")) == 5
 
   // Greta wakes at 44 s, and takes 6 s to reach the stair, 15 s on it and 3 s at the street door.
-  cells = tab.texts(css("tbody td"))
-  expect cells.size == 16 * 3
-  expect cells[..6]
-    == ["Greta", "Stairs", "1:08", "Yusuf", "Still in the 6W bedroom never woke", "–"]
+  expect row_of(tab, "Greta") == ["Stairs", "1:08"]
+  expect row_of(tab, "Yusuf") == ["Still in the 6W bedroom never woke", "–"]
+
+  // The table has all sixteen, from the top floor down.
+  expect final_rows(tab).map(row => row[0]) == [
+    "Greta", "Yusuf", "Tomas", "Inês", "Pia", "Lena", "Mr. Okafor", "Bea", "Sam", "Walter", "Hana",
+    "Kenji", "Dev", "Mrs. Alvarez", "Priya", "Otto",
+  ]
 }
 
 test "someone who's overcome is drawn fallen" {
@@ -49,7 +53,7 @@ test "flames at a window bar its fire escape, after Otto has gone down it" {
   expect tab.count(css(".tongue")) == 5
   skip_to_end(tab)
   expect tab.count(css(".fallen")) == 0 and tab.count(css("#resident-otto.out")) == 1
-  expect tab.texts(css("tbody td"))[15 * 3..] == ["Otto", "West fire escape hurt", "1:01"]
+  expect row_of(tab, "Otto") == ["West fire escape hurt", "1:01"]
   expect tab.texts(css(".goals b"))[0] == "3 of 16 out" and tab.count(css(".goals .earned")) == 0
 
   // Each room that's alight has five tongues, and the others are outside.
@@ -90,7 +94,7 @@ test "the replay shows earlier moments without changing the result" {
   wait(2s)
   expect tab.texts(css(".scrubber time")) == ["3:00"]
   tab.click("Replay")
-  wait(1100ms)
+  let_pass(1s)
   expect tab.texts(css(".scrubber time")) == ["0:05"]
 }
 

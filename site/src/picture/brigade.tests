@@ -1,5 +1,5 @@
-import test_tabs { BrowserTab, css, open_tab, role, wait }
-import ../helpers { begin, drawn_at, order, skip_to_end }
+import test_tabs { BrowserTab, css, open_tab, role }
+import ../helpers { begin, drawn_at, let_pass_fast, order, row_of, skip_to_end }
 
 with test_tabs
 
@@ -30,15 +30,15 @@ test "the ladder extends from the engine, has a gangway once it serves a window,
   expect tab.texts(css(".pin")) == ["1"]
 
   // The second floor is at 616 and the fourth at 408, and the rails end 30 above.
-  wait(4s / 4 + 20ms)
+  let_pass_fast(4s)
   expect drawn_tip(tab) == "586.0" and tab.count(css(".rack, #gangway")) == 0
-  wait(5s / 4)
+  let_pass_fast(5s)
   expect drawn_tip(tab) == "378.0"
   expect tab.attribute(css("#gangway"), "transform") is some(it)
     and it.starts_with("translate(0 408")
 
   order(tab, "Engine", "Lower the ladder")
-  wait(9s / 4)
+  let_pass_fast(9s)
   expect drawn_tip(tab) is none and tab.count(css(".rack")) == 2
   expect tab.texts(css("[role=log] span")).has("Ruiz: The ladder is down.")
 }
@@ -47,8 +47,7 @@ test "Mr. Okafor's row and path take the ladder, and the replay shows him on it"
   set_time_limit(240s)
   tab = send_for_okafor()
   skip_to_end(tab)
-  expect tab.texts(css("tbody td"))[6 * 3..7 * 3]
-    == ["Mr. Okafor", "Engine's ladder guided", "0:39"]
+  expect row_of(tab, "Mr. Okafor") == ["Engine's ladder guided", "0:39"]
 
   // His path runs 32 above his feet.
   line = tab.attribute(css("#path-okafor .line"), "d") else panic("he has no path")
@@ -67,9 +66,9 @@ test "someone who's left at the top waves there, and their name opens its menu" 
   set_time_limit(240s)
   tab = send_for_okafor()
   expect tab.count(role(:button, "Top of the ladder")) == 0
-  wait(20s / 4 + 20ms)
+  let_pass_fast(20s)
   tab.click("Cancel: Guide Mr. Okafor by the ladder")
-  wait(7s / 4)
+  let_pass_fast(7s)
   expect tab.count(css("#resident-okafor.waving")) == 1
   expect drawn_at(tab, "resident-okafor") == [497, 408]
 
@@ -85,10 +84,10 @@ test "the Tab key still stops in the house once the ladder has taken its last st
   tab = begin("The chip pan")
   tab.click("Fast forward")
   order(tab, "4E window", "Raise the ladder here")
-  wait(9s / 4)
+  let_pass_fast(9s)
   order(tab, "5E window", "Raise the ladder here")
   tab.focus(role(:button, "Top of the ladder"))
-  wait(1s / 4)
+  let_pass_fast(1s)
   expect tab.attribute(css(`.target[tabindex="0"]`), "aria-label") == "Engine"
 }
 
