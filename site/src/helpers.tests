@@ -51,20 +51,3 @@ pub fn skip_to_end(tab: BrowserTab) {
   tab.click("Skip to the end")
   tab.click("Skip")
 }
-
-// Gives the orders that win the first call, and skips to its end.
-pub fn win_the_chip_pan(tab: BrowserTab) {
-  tab.click("Pause")
-  tab.click("Ruiz")
-  order(tab, "2E kitchen", "Lay hose by the stairs")
-  order(tab, "4E bedroom", "Guide Mr. Okafor by the stairs")
-  tab.click("Novak")
-  order(tab, "Roof hatch", "Open it")
-  order(tab, "6W hall", "Knock at 6W")
-  order(tab, "6E bedroom", "Guide Greta by the stairs")
-  tab.click("Chen")
-  order(tab, "3E bedroom", "Guide Walter by the fire escape")
-  order(tab, "2W bedroom", "Guide Mrs. Alvarez by the fire escape")
-  order(tab, "1W bedroom", "Guide Otto by the fire escape")
-  skip_to_end(tab)
-}

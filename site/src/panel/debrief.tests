@@ -1,15 +1,34 @@
-import test_tabs { css, open_tab, wait }
-import ../helpers { begin, final_rows, let_pass, row_of, skip_to_end, win_the_chip_pan }
+import test_tabs { BrowserTab, css, open_tab, wait }
+import ../helpers { begin, final_rows, let_pass, order, row_of, skip_to_end }
 import ../rules/game { played }
 import ../rules/house { Place }
 
 with test_tabs
 
-test "a call that's won shows three stars, everyone out, and the one room that was lost" {
+// The orders of README.md's example, but for its last.
+fn send_for_all_but_otto(tab: BrowserTab) {
+  tab.click("Pause")
+  tab.click("Ruiz")
+  order(tab, "2E kitchen", "Lay hose by the stairs")
+  order(tab, "4E bedroom", "Guide Mr. Okafor by the stairs")
+  tab.click("Novak")
+  order(tab, "Roof hatch", "Open it")
+  order(tab, "6W hall", "Knock at 6W")
+  order(tab, "6E bedroom", "Guide Greta by the stairs")
+  tab.click("Chen")
+  order(tab, "3E bedroom", "Guide Walter by the fire escape")
+  order(tab, "2W bedroom", "Guide Mrs. Alvarez by the fire escape")
+}
+
+test "README.md's example wins three stars, with everyone out and one room lost" {
   set_time_limit(120s)
   tab = begin("The chip pan")
   tab.store(:local, "records", `{"stars":{"chip_pan":1}}`)
-  win_the_chip_pan(tab)
+  send_for_all_but_otto(tab)
+  order(tab, "1W bedroom", "Guide Otto by the fire escape")
+  skip_to_end(tab)
+  expect tab.is_visible("The chip pan, 1:37")
+  expect row_of(tab, "Otto") == ["West fire escape guided", "1:28"]
   expect tab.is_visible("A textbook job") and tab.count(css(".goals .earned")) == 3
   expect tab.texts(css(".goals b")) == ["16 of 16 out", "0 hurt", "35 of 36 saved"]
   expect tab.count(css(".mark.saved")) == 35 and tab.count(css(".resident.out")) == 16
@@ -19,6 +38,37 @@ test "a call that's won shows three stars, everyone out, and the one room that w
   expect tab.count(css("#stars-chip_pan .earned")) == 3 and tab.count(css(".calls .earned")) == 3
   expect tab.attribute("The wedged door", "aria-pressed") == "true"
     and tab.count(css(".trail")) == 0
+}
+
+test "a call that leaves Otto asleep runs to the end, and its two stars are remembered" {
+  set_time_limit(120s)
+  tab = begin("The chip pan")
+  send_for_all_but_otto(tab)
+  skip_to_end(tab)
+  expect tab.is_visible("The chip pan, 3:00") and tab.is_visible("A good night's work")
+  expect tab.texts(css(".goals b")) == ["15 of 16 out", "0 hurt", "35 of 36 saved"]
+  expect row_of(tab, "Otto") == ["Still in the 1W bedroom never woke", "–"]
+
+  tab.click("Try again")
+  expect tab.attribute("The chip pan", "aria-description") == "Best so far: 2 of 3 stars"
+}
+
+test "a hose alone makes a hard night, whose replay stops and goes on from where it was" {
+  set_time_limit(120s)
+  tab = begin("The chip pan")
+  order(tab, "2E kitchen", "Lay hose by the stairs")
+  skip_to_end(tab)
+  expect tab.is_visible("A hard night")
+  expect tab.texts(css(".goals b")) == ["6 of 16 out", "1 hurt", "35 of 36 saved"]
+
+  tab.click("Replay")
+  let_pass(2s)
+  tab.click("Stop")
+  wait(3s)
+  expect tab.texts(css(".scrubber time")) == ["0:10"]
+  tab.click("Replay")
+  let_pass(1s)
+  expect tab.texts(css(".scrubber time")) == ["0:15"]
 }
 
 test "a call that's left to burn accounts for those who are still inside" {

@@ -123,3 +123,16 @@ test "a guide who's to wait for the ladder need only reach the street, or be the
   busy = [Order.open(:window(east_4))].list() + by_ladder
   expect last_given([:street, :street, :bedroom(east_4)], busy) == novak
 }
+
+test "a window is worked from the side that's fewer steps away, even if that's the slower" {
+  west_4 = Flat { floor: 4, side: :west }
+  (flat, side, said) = each(
+    (west_4, Place.balcony(west_4), "0:17 The 4W window is open."),
+    (west_6, Place.bedroom(west_6), "0:20 The 6W window is open."),
+  )
+  var game = Game(:chip_pan)
+  expect game.give(:open(:window(flat))) == ruiz
+  play_until(edit game, 30)
+  expect said_by(game, ruiz) == [said] and game.crew.members[ruiz].place() == side
+  expect game.crew.members[ruiz].walker.tracks.places().has(:stair(1)) == (flat == west_6)
+}
