@@ -5,6 +5,7 @@ import ./helpers {
 import ./rules/clock
 import ./rules/game { Game }
 import ./rules/house { Flat, Opening, Place }
+import ./rules/testing/cast { west_1 }
 
 with test_tabs
 
@@ -29,7 +30,6 @@ test "the smoke, the flames and the open doors are drawn where the rules have th
     expect (tab.count(css("#blaze-{place.index()}")) == 1) == game.building.fire.is_alight(place)
   }
 
-  west_1 = Flat { floor: 1, side: :west }
   expect tab.count(css("#door-{Opening.stair_door(west_1).index()}.open")) == 1
   expect tab.count(css("#door-{Opening.bedroom_door(west_1).index()}.shut")) == 1
 }
@@ -90,7 +90,7 @@ test "someone who's left on a fire escape is still waving there at the end, as t
   tab.click("Cancel: Guide Mrs. Alvarez by the fire escape")
   skip_to_end(tab)
   expect is_posed(tab, "alvarez", "waving") and drawn_at(tab, "resident-alvarez") == [-475, 720]
-  expect tab.count(css("#door-{Opening.window(Flat { floor: 1, side: :west }).index()}.shut")) == 1
+  expect tab.count(css("#door-{Opening.window(west_1).index()}.shut")) == 1
   expect row_of(tab, "Mrs. Alvarez")
     == ["Still on the 1W fire escape calling for help, guided", "–"]
 }
@@ -202,7 +202,7 @@ fn darkness(tab: BrowserTab, place: Place) -> F64 {
 test "thicker smoke is darker, and the arrows point the way that it's going" {
   tab = open_tab("/")
   tab.click("The wedged door")
-  expect darkness(tab, :kitchen(Flat { floor: 1, side: :west })) > darkness(tab, :stair(2))
+  expect darkness(tab, :kitchen(west_1)) > darkness(tab, :stair(2))
   expect darkness(tab, :stair(2)) > darkness(tab, :stair(4))
 
   // It goes east through the 1W stair door, and then up the first flight.

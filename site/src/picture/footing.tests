@@ -1,6 +1,5 @@
 import ../rules/house { Flat }
-
-const east_1 = Flat { floor: 1, side: :east }
+import ../rules/testing/cast { east_1 }
 
 test "halfway through a door is halfway between the two rooms" {
   var walker = Walker(:kitchen(east_1))

@@ -1,6 +1,5 @@
 import ../rules/game { called_off, play_until, played }
-
-const family = [Person.tomas, :ines, :pia]
+import ../rules/testing/cast { family }
 
 test "a stranded family all wave side by side where they are" {
   var game = called_off(:wedged_door, :guide(:pia, :escape), 10, 58)

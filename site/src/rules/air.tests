@@ -1,4 +1,5 @@
 import ./house { Flat }
+import ./testing/cast { west_1, west_6 }
 
 fn settled(open: [Opening]) -> Air {
   var air = Air(), doors = Doors()
@@ -20,8 +21,8 @@ test "the stair draws only when it's open at both the top and the bottom" {
 
 test "with the stair drawing, air comes in at a low window and goes out at a high one" {
   chimney: List<Opening> = [:hatch, :street_door]
-  expect settled(chimney + open_to_stair(1)).wind(:window(Flat { floor: 1, side: :west })) < 0.0
-  expect settled(chimney + open_to_stair(6)).wind(:window(Flat { floor: 6, side: :west })) > 0.0
+  expect settled(chimney + open_to_stair(1)).wind(:window(west_1)) < 0.0
+  expect settled(chimney + open_to_stair(6)).wind(:window(west_6)) > 0.0
 }
 
 test "heat climbs the stair more than it sinks" {

@@ -5,12 +5,7 @@ import ./game { Game, order_at, out_at, play_until, said_by, time_of }
 import ./house { Flat }
 import ./outlook { Way }
 import ./people
-
-const ruiz = 0
-const novak = 1
-const chen = 2
-
-const west_6 = Flat { floor: 6, side: :west }
+import ./testing/cast { chen, east_4, novak, ruiz, west_4, west_6 }
 
 // "The chip pan" at 1:10, when Ruiz has no orders and can't get past the flames in 3E.
 fn ruiz_cut_off() -> Game {
@@ -97,8 +92,6 @@ test "wherever the crew are, an order goes to the freest of those who wouldn't b
   }
 }
 
-const east_4 = Flat { floor: 4, side: :east }
-
 // Who gets the last of some orders that are left to a crew who stand there, with 4E's kitchen
 // alight.
 fn last_given(places: [Place], given: [Order]) -> Number? {
@@ -125,7 +118,6 @@ test "a guide who's to wait for the ladder need only reach the street, or be the
 }
 
 test "a window is worked from the side that's fewer steps away, even if that's the slower" {
-  west_4 = Flat { floor: 4, side: :west }
   (flat, side, said) = each(
     (west_4, Place.balcony(west_4), "0:17 The 4W window is open."),
     (west_6, Place.bedroom(west_6), "0:20 The 6W window is open."),

@@ -1,7 +1,6 @@
 import ./game { Game, out_at, play_until }
 import ./people { Person }
-
-const west_1 = Flat { floor: 1, side: :west }
+import ./testing/cast { west_1 }
 
 // Plays on until they're out. The 1W fire escape has to be in flames while they're below it.
 fn climb_below_flames(edit game: Game, person: Person) {

@@ -1,7 +1,5 @@
 import ./clock
-
-const east_2 = Flat { floor: 2, side: :east }
-const east_4 = Flat { floor: 4, side: :east }
+import ./testing/cast { east_2, east_4, east_6, west_4, west_5 }
 
 // One firefighter at a fire that stands still, among residents who do only as they're led.
 data Drill {
@@ -58,7 +56,7 @@ test "a knock is answered only if someone's at home" {
 test "a guide leads a family across the landing to the other side's fire escape" {
   var drill = Drill {}
   expect drill.carry_out(:guide(:pia, :escape)) == "I'm out with Tomas, Inês, Pia and Lena."
-  expect drill.roll.of(:tomas).walker.tracks.places().has(:balcony(Flat { floor: 5, side: :west }))
+  expect drill.roll.of(:tomas).walker.tracks.places().has(:balcony(west_5))
   expect drill.roll.count(:out) == 4
 }
 
@@ -69,7 +67,7 @@ test "a guide takes the other way if the one that was ordered is in flames" {
 }
 
 test "a guide who finds the fire escape barred below goes back in, and round it by the stairs" {
-  below = Flat { floor: 4, side: :west }
+  below = west_4
   var drill = Drill { building: Building(:bedroom(below)) }
   drill.building.tick()
   drill.firefighter.give(:guide(:yusuf, :escape))
@@ -116,7 +114,6 @@ test "a hose that's sent another way is first taken back, and then leaves the st
 }
 
 test "the jet reaches one room past the last length, and no further" {
-  east_6 = Flat { floor: 6, side: :east }
   var drill = Drill { building: Building(:kitchen(east_6)) }
   expect drill.carry_out(:lay_hose(:kitchen(east_6), :stairs)) == "The fire's out."
   expect drill.building.doors.hose.nozzle() == :hall(east_6)

@@ -1,13 +1,14 @@
 import ./calls { Call }
 import ./game { wedged }
 import ./house { Flat, Opening }
+import ./testing/cast { east_2, ruiz }
 
 fn points_at(found: [Change], place: Place) -> Int {
   found.first_where(change => change.place == place)?.points else 0
 }
 
 test "a hose on the stairs is forecast to smoke the landings above, and one on the fire escape isn't" {
-  (game, kitchen) = (Game(:chip_pan), Place.kitchen(Flat { floor: 2, side: :east }))
+  (game, kitchen) = (Game(:chip_pan), Place.kitchen(east_2))
   by_stairs = changes(game, :lay_hose(kitchen, :stairs))
   expect points_at(by_stairs, :stair(3)) > 20 and points_at(by_stairs, :stair(1)) < 10
   expect changes(game, :lay_hose(kitchen, :escape)).all(change => change.place is not :stair(_))
@@ -27,7 +28,7 @@ test "a hose that stops outside the fire is forecast to let smoke by the door th
   // That's what happens, and a hose that stops a room short of there does no such thing.
   expect changes(game, :lay_hose(:stair(2), :stairs)).is_empty()
   _ = game.give(:lay_hose(hall, :stairs))
-  while game.crew.members[0].aim is none and not game.is_over() { game.tick() }
+  while game.crew.members[ruiz].aim is none and not game.is_over() { game.tick() }
   for _ in 0..clock.seconds(seconds_ahead) { game.tick() }
   expect game.building.smoke.thickness(:stair(3)) > 20
 }
@@ -36,8 +37,8 @@ test "a hose that stops outside the fire is forecast to let smoke by the door th
 pub fn spraying_from_hall(call: Call) -> Game {
   var game = Game(call)
   _ = game.give(:lay_hose(:hall(call.origin), :stairs))
-  while game.crew.members[0].aim is none and not game.is_over() { game.tick() }
-  expect game.crew.members[0].aim == Place.kitchen(call.origin)
+  while game.crew.members[ruiz].aim is none and not game.is_over() { game.tick() }
+  expect game.crew.members[ruiz].aim == Place.kitchen(call.origin)
   game
 }
 

@@ -3,8 +3,7 @@ import ./house { Flat, Opening, Side }
 import ./names
 import ./outlook
 import ./people { Person }
-
-fn flat(floor: house.Floor, side: Side) -> Flat { Flat { floor, side } }
+import ./testing/cast { chen, novak, ruiz, west_1, west_6 }
 
 // Gives each firefighter a list of orders at the start, and plays to the end.
 pub fn played(call: Call, lists: [List<Order>]) -> Game {
@@ -21,7 +20,7 @@ fn attack(call: Call, way: outlook.Way) -> Order { :lay_hose(:kitchen(call.origi
 
 // One way to win each call.
 pub fn good_plan(call: Call) -> List<List<Order>> {
-  top: List<Order> = [:open(:hatch), :knock(flat(6, :west)), :guide(:greta, :stairs)]
+  top: List<Order> = [:open(:hatch), :knock(west_6), :guide(:greta, :stairs)]
   (walter, alvarez) = (Order.guide(:walter, :escape), Order.guide(:alvarez, :escape))
   (otto, okafor) = (Order.guide(:otto, :escape), Order.guide(:okafor, :stairs))
   if call == :five_up {
@@ -66,18 +65,18 @@ fn order_counts(game: Game) -> List<Int> { game.crew.members.map(member => membe
 
 test "orders go to whoever has least to do, and a second order for the hose replaces the first" {
   var game = Game(:chip_pan)
-  expect game.give(attack(:chip_pan, :stairs)) == 0 and game.give(:open(:hatch)) == 1
-  expect game.give(attack(:chip_pan, :escape), number: 1) == 1
+  expect game.give(attack(:chip_pan, :stairs)) == ruiz and game.give(:open(:hatch)) == novak
+  expect game.give(attack(:chip_pan, :escape), number: novak) == novak
   expect order_counts(game) == [0, 2, 0]
   game.cancel(:open(:hatch))
-  expect game.crew.members[1].orders == [attack(:chip_pan, :escape)]
+  expect game.crew.members[novak].orders == [attack(:chip_pan, :escape)]
 }
 
 test "of two who are free, the nearer gets the order" {
   var game = Game(:chip_pan)
-  _ = game.give(:open(:hatch), number: 2)
+  _ = game.give(:open(:hatch), number: chen)
   for _ in 0..clock.seconds(20) { game.tick() }
-  expect game.give(:knock(flat(6, :west))) == 2 and game.give(:knock(flat(1, :west))) == 0
+  expect game.give(:knock(west_6)) == chen and game.give(:knock(west_1)) == ruiz
 }
 
 test "someone whose guide is called away waits where they were left, and can be fetched again" {
@@ -151,29 +150,29 @@ test "a jet from the hall holds the flat's door open, which lets smoke by until 
   home = Call.chip_pan.origin
   var game = Game(:chip_pan)
   _ = game.give(:lay_hose(:hall(home), :stairs))
-  while game.crew.members[0].aim is none {
+  while game.crew.members[ruiz].aim is none {
     expect not game.building.doors.is_open(:flat_door(home))
     expect game.building.smoke.amount(:hall(home)) == 0 and not game.is_over()
     game.tick()
   }
 
   while not game.building.fire.is_out() {
-    expect game.crew.members[0].aim == Place.kitchen(home) and not game.is_over()
+    expect game.crew.members[ruiz].aim == Place.kitchen(home) and not game.is_over()
     game.tick()
     expect game.building.puffs.any(puff => puff.step == Opening.flat_door(home).onward().reversed())
   }
 
   for _ in 0..2 { game.tick() }
-  expect game.building.doors.hose.nozzle() == :hall(home) and game.crew.members[0].aim is none
+  expect game.building.doors.hose.nozzle() == :hall(home) and game.crew.members[ruiz].aim is none
   expect not game.building.doors.is_open(:flat_door(home))
 }
 
 test "a door that the jet is holding isn't called in as shut, and shuts once the water's off" {
   home = Call.wedged_door.origin
   var game = Game(:wedged_door)
-  _ = game.give(:lay_hose(:hall(home), :stairs), number: 0)
-  while game.crew.members[0].aim is none and not game.is_over() { game.tick() }
-  _ = game.give(:shut(:flat_door(home)), number: 1)
+  _ = game.give(:lay_hose(:hall(home), :stairs), number: ruiz)
+  while game.crew.members[ruiz].aim is none and not game.is_over() { game.tick() }
+  _ = game.give(:shut(:flat_door(home)), number: novak)
   play_for(edit game, 6)
   expect game.building.doors.is_open(:flat_door(home))
   expect game.radio.filter(message => message.speaker == "Novak").map(message => message.text)
@@ -204,20 +203,20 @@ fn play_for(edit game: Game, seconds: Int) {
 
 test "taking back a guide's next order leaves their party with them" {
   var game = Game(:chip_pan)
-  _ = game.give(:guide(:otto, :stairs), number: 0)
-  _ = game.give(:open(:hatch), number: 0)
+  _ = game.give(:guide(:otto, :stairs), number: ruiz)
+  _ = game.give(:open(:hatch), number: ruiz)
   play_for(edit game, 10)
   game.cancel(:open(:hatch))
-  expect game.roll.of(:otto).is_following(0)
+  expect game.roll.of(:otto).is_following(ruiz)
 }
 
 test "the water stops when its order is taken back, and the hose stays where it lies" {
   var game = Game(:chip_pan)
   _ = game.give(attack(:chip_pan, :stairs))
   play_for(edit game, 26)
-  expect game.crew.members[0].aim is not none
+  expect game.crew.members[ruiz].aim is not none
   game.cancel(attack(:chip_pan, :stairs))
-  expect game.crew.members[0].aim is none
+  expect game.crew.members[ruiz].aim is none
   play_for(edit game, 30)
   expect not game.building.fire.is_out() and game.building.doors.hose.spare == 3
 }
@@ -228,10 +227,10 @@ test "a hose puts out a burning hall on its way, and the water's off while it mo
   play_for(edit game, 30)
   _ = game.give(attack(:wedged_door, :stairs))
   play_for(edit game, 1)
-  while not game.crew.members[0].orders.is_empty() and not game.is_over() {
+  while not game.crew.members[ruiz].orders.is_empty() and not game.is_over() {
     game.tick()
-    room = game.crew.members[0].aim else continue
-    expect game.crew.members[0].walker.is_standing()
+    room = game.crew.members[ruiz].aim else continue
+    expect game.crew.members[ruiz].walker.is_standing()
     if not aims.has(room) { aims.push(room) }
   }
 
@@ -356,7 +355,7 @@ test "Mr. Okafor signals until he's overcome in his burning bedroom" {
 pub fn called_off(call: Call, order: Order, given: Int, canceled: Int) -> Game {
   var game = Game(call)
   play_until(edit game, given)
-  _ = game.give(order, number: 0)
+  _ = game.give(order, number: ruiz)
   play_until(edit game, canceled)
   game.cancel(order)
   game
@@ -378,7 +377,7 @@ test "Mr. Okafor calls from the landing that he's left on, until he's fetched ag
   expect game.roll.of(:okafor).is_calling() and game.roll.of(:okafor).place() == :stair(3)
   expect roll.status_of(game.roll.of(:okafor)).label == "waiting for help"
 
-  _ = game.give(:guide(:okafor, :stairs), number: 0)
+  _ = game.give(:guide(:okafor, :stairs), number: ruiz)
   play_until(edit game, 61)
   expect not game.roll.of(:okafor).is_calling()
   play_until(edit game, 180)
@@ -394,7 +393,7 @@ test "someone who's taken by a guide and stranded anew is called in again, even 
   var game = called_off(:chip_pan, order, 0, 28)
   for (second, ticks) in [(40, 1), (50, 2)] {
     play_until(edit game, second)
-    _ = game.give(order, number: 0)
+    _ = game.give(order, number: ruiz)
     for _ in 0..ticks { game.tick() }
     game.cancel(order)
   }

@@ -1,16 +1,17 @@
 import ./house { Flat }
+import ./testing/cast { east_4, east_5 }
 
 test "seven lengths reach a fifth-floor kitchen, and no further" {
-  flat = Flat { floor: 5, side: :east }
   var hose = Hose()
   expect hose.lay(Opening.street_door.onward())
   for floor in 1..5 { expect hose.lay(Opening.flight(floor).onward()) }
-  expect hose.lay(Opening.stair_door(flat).onward()) and hose.lay(Opening.flat_door(flat).onward())
-  expect not hose.lay(Opening.bedroom_door(flat).onward())
-  expect hose.nozzle() == :kitchen(flat) and hose.spare == 0
+  expect hose.lay(Opening.stair_door(east_5).onward())
+    and hose.lay(Opening.flat_door(east_5).onward())
+  expect not hose.lay(Opening.bedroom_door(east_5).onward())
+  expect hose.nozzle() == :kitchen(east_5) and hose.spare == 0
 
-  expect hose.take_up()?.through == Opening.flat_door(flat)
-  expect hose.nozzle() == :hall(flat) and hose.spare == 1
+  expect hose.take_up()?.through == Opening.flat_door(east_5)
+  expect hose.nozzle() == :hall(east_5) and hose.spare == 1
 }
 
 test "a length can't be laid away from the nozzle, or taken up from the engine" {
@@ -21,5 +22,5 @@ test "a length can't be laid away from the nozzle, or taken up from the engine" 
 
 test "a length can't be laid up the engine's ladder" {
   var hose = Hose()
-  expect not hose.lay(Opening.rungs(Flat { floor: 4, side: :east }).onward()) and hose.spare == 7
+  expect not hose.lay(Opening.rungs(east_4).onward()) and hose.spare == 7
 }

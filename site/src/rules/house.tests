@@ -1,3 +1,5 @@
+import ./testing/cast { east_1, east_2, east_3, east_4, west_6 }
+
 test "the house has six floors of two flats, with three rooms to each" {
   expect flats.map(flat => flat.name()).join(" ") == "1W 1E 2W 2E 3W 3E 4W 4E 5W 5E 6W 6E"
   expect rooms.size == 36 and Set.of(indoors).size == 42
@@ -10,19 +12,14 @@ test "every opening is listed once, but for the ladders that were never built" (
 }
 
 test "a kitchen opens on its hall, its bedroom, and the kitchens above and below" {
-  flat = Flat { floor: 2, side: :east }
-  expect steps_from(:kitchen(flat)).map(step => step.to) == [
-    Place.kitchen(Flat { floor: 1, side: :east }),
-    Place.hall(flat),
-    Place.bedroom(flat),
-    Place.kitchen(Flat { floor: 3, side: :east }),
-  ]
+  expect steps_from(:kitchen(east_2)).map(step => step.to)
+    == [Place.kitchen(east_1), Place.hall(east_2), Place.bedroom(east_2), Place.kitchen(east_3)]
 }
 
 test "the east fire escape stops at the third floor" {
-  expect Opening.ladder(Flat { floor: 3, side: :east }).is_walkable()
-  expect not Opening.ladder(Flat { floor: 4, side: :east }).is_walkable()
-  expect Opening.ladder(Flat { floor: 6, side: :west }).is_walkable()
+  expect Opening.ladder(east_3).is_walkable()
+  expect not Opening.ladder(east_4).is_walkable()
+  expect Opening.ladder(west_6).is_walkable()
 }
 
 test "just the three windows above it need the engine's ladder" {

@@ -12,14 +12,7 @@ import ./orders { Order }
 import ./outlook
 import ./people { Person }
 import ./review
-
-const ruiz = 0
-const novak = 1
-const chen = 2
-
-const east_4: HighFlat = Flat { floor: 4, side: :east }
-const east_5: HighFlat = Flat { floor: 5, side: :east }
-const east_6: HighFlat = Flat { floor: 6, side: :east }
+import ./testing/cast { chen, east_4, east_5, east_6, family, novak, ruiz }
 
 // "The chip pan", ten seconds in, when Ruiz has raised the ladder to 4E.
 fn raised_to_4e() -> Game {
@@ -289,8 +282,6 @@ test "a guide who was left behind the fire by the ladder waits there for it to c
   play_until(edit game, 60)
   expect said_by(game, novak) == ["0:51 I'm out with Mr. Okafor."]
 }
-
-const family = [Person.tomas, :ines, :pia]
 
 test "Greta goes straight out of her window, and the family below know nothing of the ladder" {
   var game = Game(:wedged_door)

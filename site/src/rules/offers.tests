@@ -5,13 +5,14 @@ import ./game { doused, play_until, time_limit, with_overcome }
 import ./house { Flat }
 import ./ladder { okafor_left_at_top, okafor_unfetched }
 import ./people { Person }
+import ./testing/cast { east_3, east_4, east_5, east_6, novak, west_1, west_2 }
 
 fn described(game: Game, target: Target) -> List<Text> {
   for_target(game, target).map(offer => "{offer.label}: {offer.note}")
 }
 
 test "a family's hall offers a knock, a guide by each way, and the hose if it reaches" {
-  expect described(Game(:chip_pan), :place(:hall(Flat { floor: 5, side: :east }))) == [
+  expect described(Game(:chip_pan), :place(:hall(east_5))) == [
     "Knock at 5E: Wakes them, and tells them the safest way",
     "Guide Tomas, Inês and Pia by the stairs: Clear all the way",
     "Guide Tomas, Inês and Pia by the fire escape: Clear all the way",
@@ -22,7 +23,7 @@ test "a family's hall offers a knock, a guide by each way, and the hose if it re
 }
 
 test "there's no knocking for someone who couldn't leave alone" {
-  offers = described(Game(:high_up), :place(:bedroom(Flat { floor: 4, side: :east })))
+  offers = described(Game(:high_up), :place(:bedroom(east_4)))
   expect offers[0] == "Guide Mr. Okafor by the stairs: Cut off by flames for now"
 }
 
@@ -54,21 +55,20 @@ test "a hose is offered for just the rooms that it can put out" {
       .any(offer => offer.order is :lay_hose(_, _) and offer.is_possible)
   })
 
-  expect out_of_reach == [Place.bedroom(Flat { floor: 6, side: :east })]
+  expect out_of_reach == [Place.bedroom(east_6)]
 }
 
 test "someone who signals can be reached by pointing at their window, or at the cloth outside it" {
   var game = Game(:chip_pan)
   for _ in 0..clock.seconds(25) { game.tick() }
-  flat = Flat { floor: 2, side: :west }
   guide = "Guide Mrs. Alvarez by the fire escape: Clear all the way"
-  expect described(game, :opening(:window(flat))).has(guide)
-    and described(game, :place(:balcony(flat))).has(guide)
-  expect described(game, :opening(:window(flat)))[0] == "Shut it: "
+  expect described(game, :opening(:window(west_2))).has(guide)
+    and described(game, :place(:balcony(west_2))).has(guide)
+  expect described(game, :opening(:window(west_2)))[0] == "Shut it: "
 }
 
 test "a door says how it stands, and offers only what can be done to it" {
-  home = Flat { floor: 1, side: :west }
+  home = west_1
   (wedged, shut) = (Target.opening(:flat_door(home)), Target.opening(:bedroom_door(home)))
   var game = Game(:wedged_door)
   expect state_of(game, wedged) == "Open" and described(game, wedged) == ["Shut it: "]
@@ -121,7 +121,7 @@ test "someone who's been left on a landing can be sent for while others are pass
 
   offer = for_target(game, :place(:stair(2))).first_where(offer => offer.label.contains("Okafor"))
     else panic("he's on that landing")
-  _ = game.give(offer.order, number: 1)
+  _ = game.give(offer.order, number: novak)
   for _ in 0..clock.seconds(30) { game.tick() }
   expect game.roll.of(:okafor).place() == :street
 }
@@ -149,7 +149,7 @@ test "someone who's overcome is offered a guide and no knock, and a fire escape 
 
 test "a room says whether it's alight, smoky or clear" {
   game = Game(:chip_pan)
-  above = Place.kitchen(Flat { floor: 3, side: :east })
+  above = Place.kitchen(east_3)
   expect state_of(game, :place(:kitchen(game.call.origin))) == "Alight"
   expect state_of(game, :place(above)) == "{game.building.smoke.thickness(above)}% smoke"
   expect state_of(game, :place(:stair(3))) == "Clear"

@@ -1,7 +1,6 @@
 import ./house { Flat, Opening }
 import ./routes
-
-const east_2 = Flat { floor: 2, side: :east }
+import ./testing/cast { east_2, west_2 }
 
 fn live_through(edit resident: Resident, edit building: Building, seconds: Int) {
   for now in 0..clock.seconds(seconds) {
@@ -97,7 +96,7 @@ test "someone who's hurt can still walk out, but someone who's overcome can't" {
 
 // Whether Bea, who thinks that her hall is alight, takes the fire escape past a burning bedroom.
 fn climbs_past_fire(is_window_open: Bool) -> Bool {
-  below = Flat { floor: 2, side: :west }
+  below = west_2
   var bea = Resident(:bea), building = Building(:bedroom(below))
   if is_window_open { building.doors.open(:window(below)) }
   building.tick()

@@ -1,5 +1,6 @@
-const east_5 = Flat { floor: 5, side: :east }
-const calm = Building(:kitchen(Flat { floor: 1, side: :west }))
+import ./testing/cast { east_5, west_1 }
+
+const calm = Building(:kitchen(west_1))
 
 test "everyone begins asleep" {
   expect Roll().count(:asleep) == 16 and not Roll().is_everyone_out()

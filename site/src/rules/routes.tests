@@ -1,7 +1,5 @@
 import ./house { Flat }
-
-const west_3 = Flat { floor: 3, side: :west }
-const east_5 = Flat { floor: 5, side: :east }
+import ./testing/cast { east_3, east_4, east_5, east_6, west_3, west_5 }
 
 fn way_out(outlook: Outlook, flat: Flat) -> List<Place>? {
   (try safest(outlook, :bedroom(flat), :street)).places()
@@ -39,7 +37,7 @@ test "there's no route through flames" {
 test "only the crew can cross a neighbor's flat to reach a fire escape" {
   expect way_out(Outlook { ways: [:escape], home: east_5 }, east_5) is none
   places = way_out(Outlook { ways: [:escape] }, east_5) else panic("the crew found no route")
-  expect places.has(:bedroom(Flat { floor: 5, side: :west }))
+  expect places.has(:bedroom(west_5))
 }
 
 // The proof is about the listed steps, so this checks that none was left off the list.
@@ -65,13 +63,13 @@ test "someone who's been left in a neighbor's flat can find their own way out of
 test "the engine's ladder is a way out only from the window where it's known to be" {
   expect way_out(Outlook { ways: [:stairs], ladder: east_5 }, east_5)
     == [Place.bedroom(east_5), :ladder_top(east_5), :street]
-  expect way_out(Outlook { ways: [], ladder: Flat { floor: 6, side: :east } }, east_5) is none
+  expect way_out(Outlook { ways: [], ladder: east_6 }, east_5) is none
 }
 
 test "flames at the ladder's own window bar it, and those at other windows don't" {
   var outlook = Outlook { ways: [], ladder: east_5 }
-  outlook.see(:ladder_top(Flat { floor: 4, side: :east }), :flames)
-  outlook.see(:balcony(Flat { floor: 3, side: :east }), :flames)
+  outlook.see(:ladder_top(east_4), :flames)
+  outlook.see(:balcony(east_3), :flames)
   route = safest(outlook, :bedroom(east_5), :street) else panic("the ladder is clear")
 
   // The window takes 4 s, and five floors of rungs take 10.

@@ -8,14 +8,7 @@ import ./house { EscapeFlat, Flat, Opening, Place }
 import ./orders { Order }
 import ./people { Person }
 import ./review
-
-const ruiz = 0
-const novak = 1
-const chen = 2
-
-const west_1: EscapeFlat = Flat { floor: 1, side: :west }
-const west_3: EscapeFlat = Flat { floor: 3, side: :west }
-const west_5: EscapeFlat = Flat { floor: 5, side: :west }
+import ./testing/cast { chen, novak, ruiz, west_1, west_3, west_5 }
 
 // "The wedged door", at the second when Ruiz is told to shout up to a flat.
 fn shouting(second: Int, flat: EscapeFlat) -> Game {

@@ -5,13 +5,7 @@ import ./game { Game, order_at, play_until, time_of }
 import ./house { Flat, HighFlat, Opening, Place }
 import ./orders { Order }
 import ./people { Person }
-
-const ruiz = 0
-const novak = 1
-const chen = 2
-
-const east_3 = Flat { floor: 3, side: :east }
-const east_6 = Flat { floor: 6, side: :east }
+import ./testing/cast { chen, east_3, east_6, family, novak, ruiz }
 
 test "a family that's led round the smoke comes to no place twice, and gets out" {
   var game = Game(:wedged_door)
@@ -28,7 +22,7 @@ test "a family that's led round the smoke comes to no place twice, and gets out"
   play_until(edit game, 150)
   since = game.roll.of(:tomas).walker.tracks.steps[taken..].map(step => step.to)
   expect Set.of(since).size == since.size
-  expect [Person.tomas, :ines, :pia].all(person => game.roll.of(person).is_out())
+  expect family.all(person => game.roll.of(person).is_out())
 }
 
 // Where each guide's party has been since the flames or the ladder last changed, going by what
