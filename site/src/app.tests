@@ -2,10 +2,10 @@ import test_tabs { BrowserTab, css, open_tab, wait }
 import ./helpers {
   begin, drawn_at, let_pass, let_pass_fast, order, row_of, skip_to_end, time_shown,
 }
-import ./rules/clock
 import ./rules/game { Game }
 import ./rules/house { Flat, Opening, Place }
 import ./rules/testing/cast { west_1 }
+import ./rules/testing/play { play_until }
 
 with test_tabs
 
@@ -24,7 +24,7 @@ test "the smoke, the flames and the open doors are drawn where the rules have th
   tab = begin("The wedged door")
   let_pass(10s)
   var game = Game(:wedged_door)
-  for _ in 0..clock.seconds(10) { game.tick() }
+  play_until(edit game, 10)
   for place in house.indoors {
     expect drawn_thickness(tab, place) == game.building.smoke.thickness(place)
     expect (tab.count(css("#blaze-{place.index()}")) == 1) == game.building.fire.is_alight(place)

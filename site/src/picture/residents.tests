@@ -1,5 +1,5 @@
-import ../rules/game { called_off, play_until, played }
 import ../rules/testing/cast { family }
+import ../rules/testing/play { called_off, play_until, played }
 
 test "a stranded family all wave side by side where they are" {
   var game = called_off(:wedged_door, :guide(:pia, :escape), 10, 58)

@@ -1,6 +1,7 @@
 import ./clock
 import ./house { Flat }
 import ./testing/cast { east_1, east_2, east_3, east_5, east_6 }
+import ./testing/play { burn_for }
 
 // The doors that a hose would hold open on its way up the stairs to the fire.
 const hose_doors: List<Opening> = [:street_door, :stair_door(east_2), :flat_door(east_2)]
@@ -8,7 +9,7 @@ const hose_doors: List<Opening> = [:street_door, :stair_door(east_2), :flat_door
 fn after(seconds: Int, open: [Opening]) -> Building {
   var building = Building(:kitchen(east_2))
   for opening in open { building.doors.open(opening) }
-  for _ in 0..clock.seconds(seconds) { building.tick() }
+  burn_for(edit building, seconds)
   building
 }
 
@@ -99,7 +100,7 @@ test "a room that's been half full of smoke stays stained, but is saved" {
 
   while not building.fire.is_out() { building.fire.douse(:kitchen(east_2)) }
   for opening in hose_doors + [Opening.hatch] { building.doors.open(opening) }
-  for _ in 0..clock.seconds(60) { building.tick() }
+  burn_for(edit building, 60)
   expect building.smoke.thickness(:hall(east_2)) < 10
   expect building.condition(:hall(east_2)) == :smoke_stained and building.rooms_saved() == 35
 }

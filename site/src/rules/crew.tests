@@ -1,11 +1,12 @@
 import random
 import ./calls { Call }
 import ./firefighter { is_turned_back, standing_at }
-import ./game { Game, order_at, out_at, play_until, said_by, time_of }
+import ./game { Game }
 import ./house { Flat }
 import ./outlook { Way }
 import ./people
 import ./testing/cast { chen, east_4, novak, ruiz, west_4, west_6 }
+import ./testing/play { order_at, out_at, play_until, said_by, time_of }
 
 // "The chip pan" at 1:10, when Ruiz has no orders and can't get past the flames in 3E.
 fn ruiz_cut_off() -> Game {

@@ -1,6 +1,7 @@
-import ./game { Game, out_at, play_until }
+import ./game { Game }
 import ./people { Person }
 import ./testing/cast { west_1 }
+import ./testing/play { out_at, play_until }
 
 // Plays on until they're out. The 1W fire escape has to be in flames while they're below it.
 fn climb_below_flames(edit game: Game, person: Person) {

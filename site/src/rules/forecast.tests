@@ -2,6 +2,7 @@ import ./calls { Call }
 import ./game { wedged }
 import ./house { Flat, Opening }
 import ./testing/cast { east_2, ruiz }
+import ./testing/play { play_until, play_while }
 
 fn points_at(found: [Change], place: Place) -> Int {
   found.first_where(change => change.place == place)?.points else 0
@@ -28,8 +29,8 @@ test "a hose that stops outside the fire is forecast to let smoke by the door th
   // That's what happens, and a hose that stops a room short of there does no such thing.
   expect changes(game, :lay_hose(:stair(2), :stairs)).is_empty()
   _ = game.give(:lay_hose(hall, :stairs))
-  while game.crew.members[ruiz].aim is none and not game.is_over() { game.tick() }
-  for _ in 0..clock.seconds(seconds_ahead) { game.tick() }
+  play_while(edit game, it => it.crew.members[ruiz].aim is none)
+  play_until(edit game, game.ticks / clock.ticks_a_second + seconds_ahead)
   expect game.building.smoke.thickness(:stair(3)) > 20
 }
 
@@ -37,7 +38,7 @@ test "a hose that stops outside the fire is forecast to let smoke by the door th
 pub fn spraying_from_hall(call: Call) -> Game {
   var game = Game(call)
   _ = game.give(:lay_hose(:hall(call.origin), :stairs))
-  while game.crew.members[ruiz].aim is none and not game.is_over() { game.tick() }
+  play_while(edit game, it => it.crew.members[ruiz].aim is none)
   expect game.crew.members[ruiz].aim == Place.kitchen(call.origin)
   game
 }
@@ -82,6 +83,6 @@ test "a guide's route goes down the ladder once that's up, or on order for the f
   expect route_of(game, order)?.places() == down
   expect route_of(game, :guide(:okafor, :stairs)) is none
     and route_of(game, :guide(:pia, :ladder)) is none
-  for _ in 0..clock.seconds(9) { game.tick() }
+  play_until(edit game, 9)
   expect route_of(game, order)?.places() == down
 }

@@ -4,17 +4,7 @@ import ./names
 import ./outlook
 import ./people { Person }
 import ./testing/cast { chen, novak, ruiz, west_1, west_6 }
-
-// Gives each firefighter a list of orders at the start, and plays to the end.
-pub fn played(call: Call, lists: [List<Order>]) -> Game {
-  var game = Game(call)
-  for number, list in lists {
-    for order in list { _ = game.give(order, number: number) }
-  }
-
-  while not game.is_over() { game.tick() }
-  game
-}
+import ./testing/play { called_off, order_at, out_at, play_until, play_while, played, said_of, time_of }
 
 fn attack(call: Call, way: outlook.Way) -> Order { :lay_hose(:kitchen(call.origin), way) }
 
@@ -75,20 +65,20 @@ test "orders go to whoever has least to do, and a second order for the hose repl
 test "of two who are free, the nearer gets the order" {
   var game = Game(:chip_pan)
   _ = game.give(:open(:hatch), number: chen)
-  for _ in 0..clock.seconds(20) { game.tick() }
+  play_until(edit game, 20)
   expect game.give(:knock(west_6)) == chen and game.give(:knock(west_1)) == ruiz
 }
 
 test "someone whose guide is called away waits where they were left, and can be fetched again" {
   var game = Game(:chip_pan)
   _ = game.give(:guide(:okafor, :stairs))
-  while game.roll.of(:okafor).place() != :stair(3) { game.tick() }
+  play_while(edit game, it => it.roll.of(:okafor).place() != :stair(3))
   game.cancel(:guide(:okafor, :stairs))
-  for _ in 0..clock.seconds(20) { game.tick() }
+  play_until(edit game, 51)
   expect game.roll.of(:okafor).place() == :stair(2) and game.roll.count(:guided) == 0
 
   _ = game.give(:guide(:okafor, :stairs))
-  for _ in 0..clock.seconds(20) { game.tick() }
+  play_until(edit game, 71)
   expect game.roll.of(:okafor).is_out()
 }
 
@@ -171,15 +161,15 @@ test "a door that the jet is holding isn't called in as shut, and shuts once the
   home = Call.wedged_door.origin
   var game = Game(:wedged_door)
   _ = game.give(:lay_hose(:hall(home), :stairs), number: ruiz)
-  while game.crew.members[ruiz].aim is none and not game.is_over() { game.tick() }
+  play_while(edit game, it => it.crew.members[ruiz].aim is none)
   _ = game.give(:shut(:flat_door(home)), number: novak)
-  play_for(edit game, 6)
+  play_until(edit game, 18)
   expect game.building.doors.is_open(:flat_door(home))
   expect game.radio.filter(message => message.speaker == "Novak").map(message => message.text)
     == ["The 1W front door will shut once it's clear."]
 
   game.cancel(:lay_hose(:hall(home), :stairs))
-  play_for(edit game, 1)
+  play_until(edit game, 19)
   expect not game.building.doors.is_open(:flat_door(home))
 }
 
@@ -197,15 +187,11 @@ test "of three who race to fetch one family, the first takes them all and the ot
   ]
 }
 
-fn play_for(edit game: Game, seconds: Int) {
-  for _ in 0..clock.seconds(seconds) { game.tick() }
-}
-
 test "taking back a guide's next order leaves their party with them" {
   var game = Game(:chip_pan)
   _ = game.give(:guide(:otto, :stairs), number: ruiz)
   _ = game.give(:open(:hatch), number: ruiz)
-  play_for(edit game, 10)
+  play_until(edit game, 10)
   game.cancel(:open(:hatch))
   expect game.roll.of(:otto).is_following(ruiz)
 }
@@ -213,20 +199,20 @@ test "taking back a guide's next order leaves their party with them" {
 test "the water stops when its order is taken back, and the hose stays where it lies" {
   var game = Game(:chip_pan)
   _ = game.give(attack(:chip_pan, :stairs))
-  play_for(edit game, 26)
+  play_until(edit game, 26)
   expect game.crew.members[ruiz].aim is not none
   game.cancel(attack(:chip_pan, :stairs))
   expect game.crew.members[ruiz].aim is none
-  play_for(edit game, 30)
+  play_until(edit game, 56)
   expect not game.building.fire.is_out() and game.building.doors.hose.spare == 3
 }
 
 test "a hose puts out a burning hall on its way, and the water's off while it moves on" {
   home = Call.wedged_door.origin
   var game = Game(:wedged_door), aims = List<Place>()
-  play_for(edit game, 30)
+  play_until(edit game, 30)
   _ = game.give(attack(:wedged_door, :stairs))
-  play_for(edit game, 1)
+  play_until(edit game, 31)
   while not game.crew.members[ruiz].orders.is_empty() and not game.is_over() {
     game.tick()
     room = game.crew.members[ruiz].aim else continue
@@ -239,7 +225,7 @@ test "a hose puts out a burning hall on its way, and the water's off while it mo
 
 test "the driver says who has begun to signal, and nothing while nothing is new" {
   var game = Game(:chip_pan)
-  play_for(edit game, 25)
+  play_until(edit game, 25)
   expect game.radio.map(message => "{clock.shown(message.at)} {message.text}") == [
     "0:14 Mr. Okafor is signaling from a window.",
     "0:20 Mrs. Alvarez is signaling from a window.",
@@ -279,42 +265,13 @@ test "a call goes on while anyone is inside, and nothing moves once it's over" {
 test "someone who knew only the stairs, and is left on a fire escape, climbs on down it" {
   var game = Game(:chip_pan)
   _ = game.give(:guide(:lena, :escape))
-  while game.roll.of(:lena).place() is not :balcony(_) and not game.is_over() { game.tick() }
+  play_while(edit game, it => it.roll.of(:lena).place() is not :balcony(_))
   game.cancel(:guide(:lena, :escape))
 
-  // She's on the first of five ladders. That takes 6 s at her guide's pace, and the rest 5 s each.
-  play_for(edit game, 27)
+  // At 0:22 she's on the first of five ladders. That takes 6 s at her guide's pace, and the rest 5
+  // s each.
+  play_until(edit game, 49)
   expect game.roll.of(:lena).place() == :street
-}
-
-pub fn play_until(edit game: Game, second: Int) {
-  for _ in game.ticks..clock.seconds(second) { game.tick() }
-}
-
-// Plays on to a second of the call, and then gives an order.
-pub fn order_at(edit game: Game, second: Int, number: Number, order: Order) {
-  play_until(edit game, second)
-  _ = game.give(order, number: number)
-}
-
-// What a firefighter has said, and when.
-pub fn said_by(game: Game, number: Number) -> List<Text> {
-  game.radio
-    .filter(message => message.speaker == crew.surnames[number])
-    .map(message => "{clock.shown(message.at)} {message.text}")
-}
-
-pub fn out_at(game: Game, person: Person) -> Text? { game.roll.of(person).out_at.map(clock.shown) }
-
-// What the driver has said of someone, and when.
-pub fn said_of(game: Game, person: Person) -> List<Text> {
-  game.radio
-    .filter(message => message.speaker == "Driver" and message.text.contains(person.title))
-    .map(message => "{clock.shown(message.at)} {message.text}")
-}
-
-pub fn time_of(game: Game, text: Str) -> Text? {
-  clock.shown((try game.radio.first_where(message => message.text == text)).at)
 }
 
 test "Otto signals through the smoke, and takes the fire escape once his bedroom catches" {
@@ -351,16 +308,6 @@ test "Mr. Okafor signals until he's overcome in his burning bedroom" {
   ]
 }
 
-// Ruiz is given an order at one second of a call, and it's taken back at another.
-pub fn called_off(call: Call, order: Order, given: Int, canceled: Int) -> Game {
-  var game = Game(call)
-  play_until(edit game, given)
-  _ = game.give(order, number: ruiz)
-  play_until(edit game, canceled)
-  game.cancel(order)
-  game
-}
-
 fn calls_for_help(messages: [Message]) -> List<Text> {
   calls = messages.filter(message => message.text.contains("calling for help"))
   expect calls.all(message => message.speaker == "Driver" and message.is_alarm)
@@ -381,7 +328,7 @@ test "Mr. Okafor calls from the landing that he's left on, until he's fetched ag
   play_until(edit game, 61)
   expect not game.roll.of(:okafor).is_calling()
   play_until(edit game, 180)
-  expect game.roll.of(:okafor).out_at.map(clock.shown) == "1:16"
+  expect out_at(game, :okafor) == "1:16"
   expect said_of(game, :okafor) == [
     "0:14 Mr. Okafor is signaling from a window.",
     "0:31 Mr. Okafor is calling for help from the floor 3 landing.",
@@ -392,8 +339,7 @@ test "someone who's taken by a guide and stranded anew is called in again, even 
   order = Order.guide(:okafor, :stairs)
   var game = called_off(:chip_pan, order, 0, 28)
   for (second, ticks) in [(40, 1), (50, 2)] {
-    play_until(edit game, second)
-    _ = game.give(order, number: ruiz)
+    order_at(edit game, second, ruiz, order)
     for _ in 0..ticks { game.tick() }
     game.cancel(order)
   }
@@ -451,7 +397,7 @@ test "a family that's stranded together is called in together" {
 test "Lena goes on down the stairs alone, and never calls for help" {
   var game = called_off(:chip_pan, :guide(:lena, :stairs), 0, 30)
   play_until(edit game, 60)
-  expect game.roll.of(:lena).out_at.map(clock.shown) == "0:41" and said_of(game, :lena) == []
+  expect out_at(game, :lena) == "0:41" and said_of(game, :lena) == []
 }
 
 // Has a tick, in which the radio must name just those who begin to call, once and in their place.

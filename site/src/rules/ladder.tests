@@ -2,10 +2,7 @@ import random
 import ./calls { Call }
 import ./clock
 import ./crew
-import ./game {
-  Game, expect_everyone_in_step, order_at, out_at, play_until, played, said_by, said_of,
-  tick_and_listen, time_of,
-}
+import ./game { Game, expect_everyone_in_step, tick_and_listen }
 import ./house { Flat, Opening, Place }
 import ./names
 import ./orders { Order }
@@ -13,6 +10,7 @@ import ./outlook
 import ./people { Person }
 import ./review
 import ./testing/cast { chen, east_4, east_5, east_6, family, novak, ruiz }
+import ./testing/play { order_at, out_at, play_until, play_while, played, said_by, said_of, time_of }
 
 // "The chip pan", ten seconds in, when Ruiz has raised the ladder to 4E.
 fn raised_to_4e() -> Game {
@@ -158,11 +156,7 @@ test "wherever the ladder is, heading for the nearer side of a door gets there" 
 // Plays on until a firefighter has reached a place, and returns the time, rounded down as the
 // page's clock is.
 fn arrival(edit game: Game, number: crew.Number, place: Place) -> Text {
-  while game.crew.members[number].place() != place {
-    expect not game.is_over()
-    game.tick()
-  }
-
+  play_while(edit game, it => it.crew.members[number].place() != place)
   clock.shown(game.ticks)
 }
 
@@ -224,7 +218,7 @@ pub fn okafor_unfetched() -> Game {
 
 test "Mr. Okafor can't climb down alone, and nobody climbs to him once the top is in flames" {
   var game = okafor_unfetched()
-  while game.building.sight(:ladder_top(east_4)) != :flames and not game.is_over() { game.tick() }
+  play_while(edit game, it => it.building.sight(:ladder_top(east_4)) != :flames)
   expect game.ticks == clock.seconds(88) + 3
   expect said_of(game, :okafor) == [
     "0:14 Mr. Okafor is signaling from a window.",
@@ -396,11 +390,7 @@ test "a family that's guided down has the window shut behind them, which saves t
 // Plays on until someone is down the rungs, and returns when they started. The top has to catch in
 // between, and do them no harm.
 fn descend_from_flames(edit game: Game, person: Person) -> Text {
-  while game.roll.of(person).walker.destination() != :street {
-    expect not game.is_over()
-    game.tick()
-  }
-
+  play_while(edit game, it => it.roll.of(person).walker.destination() != :street)
   (started, dose) = (clock.shown(game.ticks), game.roll.of(person).dose)
   var has_top_caught = false
   while not game.roll.of(person).is_out() {

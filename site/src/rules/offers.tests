@@ -1,11 +1,11 @@
 import ./calls { Call }
-import ./clock
 import ./forecast { route_of, spraying_from_hall }
-import ./game { doused, play_until, time_limit, with_overcome }
+import ./game { doused, time_limit, with_overcome }
 import ./house { Flat }
 import ./ladder { okafor_left_at_top, okafor_unfetched }
 import ./people { Person }
 import ./testing/cast { east_3, east_4, east_5, east_6, novak, west_1, west_2 }
+import ./testing/play { play_until, play_while }
 
 fn described(game: Game, target: Target) -> List<Text> {
   for_target(game, target).map(offer => "{offer.label}: {offer.note}")
@@ -30,7 +30,7 @@ test "there's no knocking for someone who couldn't leave alone" {
 test "someone in a burning room is said to be cut off, however clear the way from there" {
   bedroom = Place.bedroom(Person.otto.flat())
   var game = Game(:wedged_door)
-  while not game.building.fire.is_alight(bedroom) and not game.is_over() { game.tick() }
+  play_while(edit game, it => not it.building.fire.is_alight(bedroom))
   expect described(game, :place(bedroom)).filter(text => text.starts_with("Guide")) == [
     "Guide Otto by the stairs: Cut off by flames for now",
     "Guide Otto by the fire escape: Cut off by flames for now",
@@ -40,7 +40,7 @@ test "someone in a burning room is said to be cut off, however clear the way fro
 test "someone on a fire escape isn't said to be cut off by flames that aren't there" {
   var game = Game(:chip_pan)
   _ = game.give(:guide(:alvarez, :escape))
-  while game.roll.of(:alvarez).place() is not :balcony(_) and not game.is_over() { game.tick() }
+  play_while(edit game, it => it.roll.of(:alvarez).place() is not :balcony(_))
   game.cancel(:guide(:alvarez, :escape))
   expect described(doused(game), :place(game.roll.of(:alvarez).place())) == [
     "Guide Mrs. Alvarez by the stairs: No such way from there, so they'd take another",
@@ -60,7 +60,7 @@ test "a hose is offered for just the rooms that it can put out" {
 
 test "someone who signals can be reached by pointing at their window, or at the cloth outside it" {
   var game = Game(:chip_pan)
-  for _ in 0..clock.seconds(25) { game.tick() }
+  play_until(edit game, 25)
   guide = "Guide Mrs. Alvarez by the fire escape: Clear all the way"
   expect described(game, :opening(:window(west_2))).has(guide)
     and described(game, :place(:balcony(west_2))).has(guide)
@@ -74,7 +74,7 @@ test "a door says how it stands, and offers only what can be done to it" {
   expect state_of(game, wedged) == "Open" and described(game, wedged) == ["Shut it: "]
   expect state_of(game, shut) == "Shut" and described(game, shut) == ["Open it: "]
 
-  for _ in 0..clock.seconds(60) { game.tick() }
+  play_until(edit game, 60)
   expect state_of(game, shut) == "Burnt through" and described(game, shut).is_empty()
 }
 
@@ -107,7 +107,7 @@ fn is_guide_offered(game: Game, place: Place, person: Person) -> Bool {
 
 test "someone who's between two landings is found on both" {
   var game = Game(:chip_pan)
-  while game.roll.of(:hana).place() != :stair(3) and not game.is_over() { game.tick() }
+  play_while(edit game, it => it.roll.of(:hana).place() != :stair(3))
   expect is_guide_offered(game, :stair(3), :hana) and is_guide_offered(game, :stair(2), :hana)
   expect not is_guide_offered(game, :stair(1), :hana)
 }
@@ -115,14 +115,14 @@ test "someone who's between two landings is found on both" {
 test "someone who's been left on a landing can be sent for while others are passing it" {
   var game = Game(:chip_pan)
   _ = game.give(:guide(:okafor, :stairs))
-  while game.roll.of(:okafor).place() != :stair(3) { game.tick() }
+  play_while(edit game, it => it.roll.of(:okafor).place() != :stair(3))
   game.cancel(:guide(:okafor, :stairs))
-  while game.roll.of(:pia).place() != :stair(2) and not game.is_over() { game.tick() }
+  play_while(edit game, it => it.roll.of(:pia).place() != :stair(2))
 
   offer = for_target(game, :place(:stair(2))).first_where(offer => offer.label.contains("Okafor"))
     else panic("he's on that landing")
   _ = game.give(offer.order, number: novak)
-  for _ in 0..clock.seconds(30) { game.tick() }
+  play_until(edit game, 81)
   expect game.roll.of(:okafor).place() == :street
 }
 
@@ -135,7 +135,7 @@ test "of two households in one flat, the one in the room that's pointed at comes
   home = Person.bea.flat()
   var game = Game(:chip_pan)
   _ = game.give(:guide(:okafor, :escape))
-  while game.roll.of(:okafor).place() != :kitchen(home) and not game.is_over() { game.tick() }
+  play_while(edit game, it => it.roll.of(:okafor).place() != :kitchen(home))
   game.cancel(:guide(:okafor, :escape))
   expect sent_for(game, :kitchen(home)) == [Person.okafor, :okafor, :bea, :bea]
   expect sent_for(game, :bedroom(home)) == [Person.bea, :bea, :okafor, :okafor]
@@ -166,10 +166,10 @@ fn guide_offers_after(stranding: Stranding) -> List<(Game, Offer)> {
   order = Order.guide(stranding.person, stranding.way)
   _ = game.give(order)
   if stranding.way == :ladder { _ = game.give(:raise_ladder(Person.okafor.flat())) }
-  while not game.is_over() {
+  for second in 2..=180 by 2 {
     if game.roll.of(stranding.person).walker.is_on_ladder() { game.cancel(order) }
     if game.roll.of(stranding.person).place() is :stair(1 | 2) | :balcony(_) { game.cancel(order) }
-    for _ in 0..clock.seconds(2) { game.tick() }
+    play_until(edit game, second)
     for resident in game.roll.residents {
       place = resident.place()
       if resident.is_out() or resident.activity is :following(_) { continue }

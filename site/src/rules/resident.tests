@@ -1,6 +1,7 @@
 import ./house { Flat, Opening }
 import ./routes
 import ./testing/cast { east_2, west_2 }
+import ./testing/play { burn_for }
 
 fn live_through(edit resident: Resident, edit building: Building, seconds: Int) {
   for now in 0..clock.seconds(seconds) {
@@ -16,7 +17,7 @@ fn smoke_logged() -> Building {
   var building = Building(:kitchen(east_2))
   building.doors.open(:flat_door(east_2))
   building.doors.open(:stair_door(east_2))
-  for _ in 0..clock.seconds(50) { building.tick() }
+  burn_for(edit building, 50)
   building
 }
 

@@ -1,7 +1,8 @@
 import ./building { Building }
 import ./calls { Call }
-import ./game { called_off, doused, good_plan, play_until, played }
+import ./game { doused, good_plan }
 import ./ladder { fetching_okafor, okafor_left_at_top }
+import ./testing/play { called_off, play_until, play_while, played }
 
 test "a good plan earns three stars, and doing nothing earns none" (call: Call) {
   expect stars(played(call, good_plan(call))) == 3 and stars(played(call, [])) == 0
@@ -32,7 +33,7 @@ test "each story tells what happened" {
 test "a fire that's put out one room too late earns no star for the house" {
   var game = Game(:chip_pan)
   expect is_met(doused(game), :house_saved)
-  while game.building.rooms_saved() == 35 and not game.is_over() { game.tick() }
+  play_while(edit game, it => it.building.rooms_saved() == 35)
   expect tally(doused(game), :house_saved) == "34 of 36 saved"
     and not is_met(doused(game), :house_saved)
 }

@@ -1,14 +1,13 @@
 import random
 import ./calls { Call }
 import ./clock
-import ./game {
-  Game, expect_everyone_in_step, good_plan, order_at, out_at, play_until, played, said_by, said_of,
-}
+import ./game { Game, expect_everyone_in_step, good_plan }
 import ./house { EscapeFlat, Flat, Opening, Place }
 import ./orders { Order }
 import ./people { Person }
 import ./review
 import ./testing/cast { chen, novak, ruiz, west_1, west_3, west_5 }
+import ./testing/play { order_at, out_at, play_until, played, said_by, said_of }
 
 // "The wedged door", at the second when Ruiz is told to shout up to a flat.
 fn shouting(second: Int, flat: EscapeFlat) -> Game {

@@ -1,11 +1,12 @@
 import random
 import ./calls { Call }
 import ./clock
-import ./game { Game, order_at, play_until, time_of }
+import ./game { Game }
 import ./house { Flat, HighFlat, Opening, Place }
 import ./orders { Order }
 import ./people { Person }
 import ./testing/cast { chen, east_3, east_6, family, novak, ruiz }
+import ./testing/play { burn_for, order_at, play_until, play_while, time_of }
 
 test "a family that's led round the smoke comes to no place twice, and gets out" {
   var game = Game(:wedged_door)
@@ -103,7 +104,7 @@ test "a guide goes as if they had no memory, unless that route would lead back" 
 
     flames = bars_in(building).flames
     for _ in 0..8 { building.doors.open(doors[rng.below(doors.size)]) }
-    for _ in 0..clock.seconds(3) { building.tick() }
+    burn_for(edit building, 3)
     if bars_in(building).flames != flames { been = [] }
   }
 }
@@ -125,7 +126,7 @@ test "a guide turns back from flames that have come ahead" {
 test "a guide who's sent again for the same people may take them back the way they came" {
   var game = Game(:chip_pan)
   order_at(edit game, 0, ruiz, :guide(:alvarez, :stairs))
-  while game.roll.of(:alvarez).place() is not :hall(_) and not game.is_over() { game.tick() }
+  play_while(edit game, it => it.roll.of(:alvarez).place() is not :hall(_))
   _ = game.give(:guide(:alvarez, :escape), number: ruiz)
   play_until(edit game, 80)
   alvarez = game.roll.of(:alvarez)
