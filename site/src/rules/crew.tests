@@ -1,6 +1,6 @@
 import random
 import ./calls { Call }
-import ./firefighter { is_turned_back, standing_at }
+import ./firefighter { standing_at }
 import ./game { Game }
 import ./house { Flat }
 import ./outlook { Way }
@@ -50,6 +50,14 @@ fn orders_about(flat: Flat) -> List<Order> {
   ]
   guides = Way.all.map(way => Order.guide(people.living_in(flat)[0], way))
   others + guides + doors.flat_map(door => [Order.open(door), Order.shut(door)])
+}
+
+// Whether someone who's given just that order, there and then, says that they can't get to it.
+fn is_turned_back(place: Place, order: Order, take building: Building, take roll: Roll) -> Bool {
+  var member = standing_at(0, place)
+  member.give(order)
+  report = member.tick(Others {}, edit building, edit roll) else return false
+  report.text.starts_with("Flames are in the way.")
 }
 
 // This goes by what they'd say if they were picked, and not by how the crew share out orders.

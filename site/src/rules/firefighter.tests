@@ -180,15 +180,3 @@ test "a door that has burnt through won't shut" {
   expect drill.carry_out(:shut(:stair_door(east_2)))
     == "The 2E stair door won't shut. It's burnt through."
 }
-
-pub fn standing_at(number: Int, place: Place) -> Firefighter {
-  Firefighter { number, walker: Walker(place) }
-}
-
-// Whether someone who's given just that order, there and then, says that they can't get to it.
-pub fn is_turned_back(place: Place, order: Order, building: Building, roll: Roll) -> Bool {
-  var drill = Drill { firefighter: standing_at(0, place), building, roll }
-  drill.firefighter.give(order)
-  report = drill.firefighter.tick(Others {}, edit drill.building, edit drill.roll) else return false
-  report.text.starts_with("Flames are in the way.")
-}

@@ -3,6 +3,7 @@ import ./game { wedged }
 import ./house { Flat, Opening }
 import ./testing/cast { east_2, ruiz }
 import ./testing/play { play_until, play_while }
+import ./testing/scenes { spraying_from_hall }
 
 fn points_at(found: [Change], place: Place) -> Int {
   found.first_where(change => change.place == place)?.points else 0
@@ -32,15 +33,6 @@ test "a hose that stops outside the fire is forecast to let smoke by the door th
   play_while(edit game, it => it.crew.members[ruiz].aim is none)
   play_until(edit game, game.ticks / clock.ticks_a_second + seconds_ahead)
   expect game.building.smoke.thickness(:stair(3)) > 20
-}
-
-// A call at the moment when the hose has stopped in the hall, and its jet holds the flat's door.
-pub fn spraying_from_hall(call: Call) -> Game {
-  var game = Game(call)
-  _ = game.give(:lay_hose(:hall(call.origin), :stairs))
-  play_while(edit game, it => it.crew.members[ruiz].aim is none)
-  expect game.crew.members[ruiz].aim == Place.kitchen(call.origin)
-  game
 }
 
 test "while the jet holds a door, opening that changes nothing, and taking up the hose shuts it" {

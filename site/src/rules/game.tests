@@ -4,27 +4,10 @@ import ./names
 import ./outlook
 import ./people { Person }
 import ./testing/cast { chen, novak, ruiz, west_1, west_6 }
-import ./testing/play { called_off, order_at, out_at, play_until, play_while, played, said_of, time_of }
-
-fn attack(call: Call, way: outlook.Way) -> Order { :lay_hose(:kitchen(call.origin), way) }
-
-// One way to win each call.
-pub fn good_plan(call: Call) -> List<List<Order>> {
-  top: List<Order> = [:open(:hatch), :knock(west_6), :guide(:greta, :stairs)]
-  (walter, alvarez) = (Order.guide(:walter, :escape), Order.guide(:alvarez, :escape))
-  (otto, okafor) = (Order.guide(:otto, :escape), Order.guide(:okafor, :stairs))
-  if call == :five_up {
-    by_ladder: List<Order> = [:raise_ladder(call.origin), :guide(:tomas, :ladder)]
-    return [[attack(call, :stairs), okafor], by_ladder + [walter, otto], top + [alvarez]]
-  }
-
-  if call != :wedged_door {
-    return [[attack(call, :stairs), okafor], top, [walter, alvarez, otto]]
-  }
-
-  close_off: List<Order> = [:shut(:stair_door(call.origin)), :open(:street_door)]
-  [[attack(call, :escape), okafor], close_off + top, [otto, alvarez, walter]]
+import ./testing/play {
+  called_off, order_at, out_at, play_until, play_while, played, said_of, time_of,
 }
+import ./testing/scenes { attack, good_plan }
 
 test "every call can be won, with everyone out unhurt" (call: Call) {
   game = played(call, good_plan(call))
@@ -230,28 +213,6 @@ test "the driver says who has begun to signal, and nothing while nothing is new"
     "0:14 Mr. Okafor is signaling from a window.",
     "0:20 Mrs. Alvarez is signaling from a window.",
   ]
-}
-
-// The same game, with every room put out at once.
-pub fn doused(take game: Game) -> Game {
-  for room in house.rooms {
-    while game.building.fire.is_alight(room) { game.building.fire.douse(room) }
-  }
-
-  game
-}
-
-// The same game, with a door wedged open at once.
-pub fn wedged(take game: Game, door: Opening) -> Game {
-  game.building.doors.open(door)
-  game
-}
-
-// The same game, with someone overcome in their bed at once.
-pub fn with_overcome(take game: Game, person: Person) -> Game {
-  burning = Building(:bedroom(person.flat()))
-  while not game.roll.of(person).is_overcome() { game.roll.tick(burning, 0) }
-  game
 }
 
 test "a call goes on while anyone is inside, and nothing moves once it's over" {

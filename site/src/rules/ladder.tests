@@ -10,7 +10,10 @@ import ./outlook
 import ./people { Person }
 import ./review
 import ./testing/cast { chen, east_4, east_5, east_6, family, novak, ruiz }
-import ./testing/play { order_at, out_at, play_until, play_while, played, said_by, said_of, time_of }
+import ./testing/play {
+  order_at, out_at, play_until, play_while, played, said_by, said_of, time_of,
+}
+import ./testing/scenes { fetching_okafor, okafor_left_at_top, okafor_unfetched }
 
 // "The chip pan", ten seconds in, when Ruiz has raised the ladder to 4E.
 fn raised_to_4e() -> Game {
@@ -160,14 +163,6 @@ fn arrival(edit game: Game, number: crew.Number, place: Place) -> Text {
   clock.shown(game.ticks)
 }
 
-// "Above the ladders", with Ruiz to raise the ladder and Novak to fetch Mr. Okafor by it.
-pub fn fetching_okafor() -> Game {
-  var game = Game(:high_up)
-  order_at(edit game, 0, ruiz, :raise_ladder(east_4))
-  order_at(edit game, 0, novak, :guide(:okafor, :ladder))
-  game
-}
-
 test "a guide waits in the street for the ladder, and carries Mr. Okafor down it" {
   var game = fetching_okafor()
   play_until(edit game, 8)
@@ -181,14 +176,6 @@ test "a guide waits in the street for the ladder, and carries Mr. Okafor down it
   okafor = game.roll.of(:okafor)
   expect okafor.walker.tracks.places() == [Place.bedroom(east_4), :ladder_top(east_4), :street]
   expect not okafor.is_hurt() and game.building.fire.is_alight(:kitchen(east_4))
-}
-
-// The same call, with Novak's order taken back while they're both in the window.
-pub fn okafor_left_at_top() -> Game {
-  var game = fetching_okafor()
-  play_until(edit game, 20)
-  game.cancel(:guide(:okafor, :ladder))
-  game
 }
 
 test "Mr. Okafor is stranded at the top, and the ladder stays until he's carried down" {
@@ -207,13 +194,6 @@ test "Mr. Okafor is stranded at the top, and the ladder stays until he's carried
     == [Place.street, :ladder_top(east_4), :street]
   expect said_by(game, ruiz)[1..]
     == ["0:30 I can't move the ladder until it's clear.", "1:19 The ladder is down."]
-}
-
-// "Above the ladders", with the ladder raised for Mr. Okafor and nobody sent up it.
-pub fn okafor_unfetched() -> Game {
-  var game = Game(:high_up)
-  order_at(edit game, 0, ruiz, :raise_ladder(east_4))
-  game
 }
 
 test "Mr. Okafor can't climb down alone, and nobody climbs to him once the top is in flames" {

@@ -1,11 +1,11 @@
 import ./calls { Call }
-import ./forecast { route_of, spraying_from_hall }
+import ./forecast { route_of }
 import ./game { doused, time_limit, with_overcome }
 import ./house { Flat }
-import ./ladder { okafor_left_at_top, okafor_unfetched }
 import ./people { Person }
 import ./testing/cast { east_3, east_4, east_5, east_6, novak, west_1, west_2 }
 import ./testing/play { play_until, play_while }
+import ./testing/scenes { okafor_left_at_top, okafor_unfetched, spraying_from_hall }
 
 fn described(game: Game, target: Target) -> List<Text> {
   for_target(game, target).map(offer => "{offer.label}: {offer.note}")

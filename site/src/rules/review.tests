@@ -1,8 +1,8 @@
 import ./building { Building }
 import ./calls { Call }
-import ./game { doused, good_plan }
-import ./ladder { fetching_okafor, okafor_left_at_top }
+import ./game { doused }
 import ./testing/play { called_off, play_until, play_while, played }
+import ./testing/scenes { fetching_okafor, good_plan, okafor_left_at_top }
 
 test "a good plan earns three stars, and doing nothing earns none" (call: Call) {
   expect stars(played(call, good_plan(call))) == 3 and stars(played(call, [])) == 0

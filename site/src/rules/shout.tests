@@ -1,13 +1,14 @@
 import random
 import ./calls { Call }
 import ./clock
-import ./game { Game, expect_everyone_in_step, good_plan }
+import ./game { Game, expect_everyone_in_step }
 import ./house { EscapeFlat, Flat, Opening, Place }
 import ./orders { Order }
 import ./people { Person }
 import ./review
 import ./testing/cast { chen, novak, ruiz, west_1, west_3, west_5 }
 import ./testing/play { order_at, out_at, play_until, played, said_by, said_of }
+import ./testing/scenes { good_plan }
 
 // "The wedged door", at the second when Ruiz is told to shout up to a flat.
 fn shouting(second: Int, flat: EscapeFlat) -> Game {

@@ -1,6 +1,5 @@
 import random
 import ./calls { Call }
-import ./clock
 import ./game { Game }
 import ./house { Flat, HighFlat, Opening, Place }
 import ./orders { Order }
