@@ -1,9 +1,8 @@
 import random
 import ./house { Flat, Opening, Side }
-import ./names
-import ./outlook
 import ./people { Person }
 import ./testing/cast { chen, novak, ruiz, west_1, west_6 }
+import ./testing/meddling { Meddler, calls_for_help, expect_everyone_in_step, tick_and_listen }
 import ./testing/play {
   called_off, order_at, out_at, play_until, play_while, played, said_of, time_of,
 }
@@ -66,22 +65,6 @@ test "someone whose guide is called away waits where they were left, and can be 
 }
 
 type Move = give(Order, Number?) | cancel_first(Number) | wait(u8)
-
-// Whoever is in a doorway has it open, whoever follows a guide is right beside them, and no
-// household is split up.
-pub fn expect_everyone_in_step(game: Game) {
-  walkers = game.roll.residents.map(it => it.walker) + game.crew.members.map(it => it.walker)
-  for walker in walkers {
-    if walker.stride is some(stride) { expect game.building.doors.is_open(stride.step.through) }
-  }
-
-  for resident in game.roll.residents {
-    expect resident.walker == game.roll.of(people.living_in(resident.person.flat())[0]).walker
-    :following(guide) = resident.activity else continue
-    walker = game.crew.members[guide].walker
-    expect resident.place() == walker.place() and resident.walker.stride == walker.stride
-  }
-}
 
 test "any orders at all, from three firefighters at once, leave everyone in step" (
   call: Call,
@@ -269,12 +252,6 @@ test "Mr. Okafor signals until he's overcome in his burning bedroom" {
   ]
 }
 
-fn calls_for_help(messages: [Message]) -> List<Text> {
-  calls = messages.filter(message => message.text.contains("calling for help"))
-  expect calls.all(message => message.speaker == "Driver" and message.is_alarm)
-  calls.map(message => message.text)
-}
-
 test "Mr. Okafor calls from the landing that he's left on, until he's fetched again" {
   var game = called_off(:chip_pan, :guide(:okafor, :stairs), 0, 28)
   play_until(edit game, 30)
@@ -361,44 +338,19 @@ test "Lena goes on down the stairs alone, and never calls for help" {
   expect out_at(game, :lena) == "0:41" and said_of(game, :lena) == []
 }
 
-// Has a tick, in which the radio must name just those who begin to call, once and in their place.
-// `silences` counts the ticks for which each has stood alone without signaling or calling.
-pub fn tick_and_listen(edit game: Game, edit silences: List<Int>) {
-  before = copy game
-  game.tick()
-  said = calls_for_help(game.radio[before.radio.size..])
-  for i, resident in game.roll.residents {
-    mentions = said.filter(text => text.contains(resident.person.title))
-    has_begun = resident.is_calling() and not before.roll.residents[i].is_calling()
-    from_there = said.filter(text => text.ends_with("the {names.of_place(resident.place())}."))
-    if has_begun {
-      expect mentions.size == 1 and mentions == from_there
-    } else {
-      expect mentions == []
-    }
-
-    is_heard = resident.is_calling() or resident.activity == :sheltering
-    silences[i] = if resident.is_free_to_act() and not is_heard { silences[i] + 1 } else { 0 }
-    expect silences[i] < clock.ticks_a_second
-  }
-}
-
 test "while three guides keep leaving people on the way, nobody waits unheard" (
   call: Call,
   seed: u8,
 ) {
   set_time_limit(120s)
   var game = Game(call), rng = random.new(seed), silences = List.filled(Person.all.size, 0)
-  fetched = [Person.okafor, :alvarez, :greta, :pia, :hana]
+  choices = [Person.okafor, :alvarez, :greta, :pia, :hana].flat_map(person => [
+    Order.guide(person, :stairs),
+    Order.guide(person, :escape),
+  ])
+  meddler = Meddler { choices, give_odds: 10, cancel_odds: 20, only_strands: true }
   while not game.is_over() {
-    number = rng.below(3)
-    if copy game.crew.members[number].orders.first() is some(order) {
-      if not game.roll.party(number).is_empty() and rng.below(20) == 0 { game.cancel(order) }
-    } else if rng.below(10) == 0 {
-      (person, way) = (fetched[rng.below(fetched.size)], outlook.Way.all[rng.below(2)])
-      _ = game.give(:guide(person, way), number: number)
-    }
-
+    meddler.meddle(edit game, edit rng)
     tick_and_listen(edit game, edit silences)
   }
 }

@@ -2,7 +2,7 @@ import random
 import ./calls { Call }
 import ./clock
 import ./crew
-import ./game { Game, expect_everyone_in_step, tick_and_listen }
+import ./game { Game }
 import ./house { Flat, Opening, Place }
 import ./names
 import ./orders { Order }
@@ -10,6 +10,7 @@ import ./outlook
 import ./people { Person }
 import ./review
 import ./testing/cast { chen, east_4, east_5, east_6, family, novak, ruiz }
+import ./testing/meddling { Meddler, expect_everyone_in_step, tick_and_listen }
 import ./testing/play {
   order_at, out_at, play_until, play_while, played, said_by, said_of, time_of,
 }
@@ -424,11 +425,10 @@ test "while all three move the ladder and climb it, it stands at the window of w
 ) {
   set_time_limit(240s)
   var game = Game(call), rng = random.new(seed), silences = List.filled(Person.all.size, 0)
-  while game.ticks < clock.seconds(100) and not game.is_over() {
-    (number, flat) = (rng.below(3), [east_4, east_5, east_6][rng.below(3)])
+  choices = [east_4, east_5, east_6].flat_map(flat => {
     person = people.living_in(flat)[0]
-    choices: List<Order> = [
-      :raise_ladder(flat),
+    [
+      Order.raise_ladder(flat),
       :raise_ladder(flat),
       :lower_ladder,
       :guide(person, :ladder),
@@ -436,12 +436,11 @@ test "while all three move the ladder and climb it, it stands at the window of w
       :shut(:window(flat)),
       :open(:bedroom_door(flat)),
     ]
-    if copy game.crew.members[number].orders.first() is some(order) {
-      if rng.below(40) == 0 { game.cancel(order) }
-    } else if rng.below(15) == 0 {
-      _ = game.give(choices[rng.below(choices.size)], number: number)
-    }
+  })
 
+  meddler = Meddler { choices, give_odds: 15, cancel_odds: 40 }
+  while game.ticks < clock.seconds(100) and not game.is_over() {
+    meddler.meddle(edit game, edit rng)
     height = game.building.ladder.height
     tick_and_listen(edit game, edit silences)
     expect_everyone_in_step(game)

@@ -1,12 +1,13 @@
 import random
 import ./calls { Call }
 import ./clock
-import ./game { Game, expect_everyone_in_step }
+import ./game { Game }
 import ./house { EscapeFlat, Flat, Opening, Place }
 import ./orders { Order }
 import ./people { Person }
 import ./review
 import ./testing/cast { chen, novak, ruiz, west_1, west_3, west_5 }
+import ./testing/meddling { Meddler, expect_everyone_in_step }
 import ./testing/play { order_at, out_at, play_until, played, said_by, said_of }
 import ./testing/scenes { good_plan }
 
@@ -198,16 +199,14 @@ test "while all three shout, knock and guide, a shout moves just those whom the 
 ) {
   set_time_limit(240s)
   var game = Game(:wedged_door), rng = random.new(seed)
-  while game.ticks < clock.seconds(90) and not game.is_over() {
-    (number, person) = (rng.below(3), [Person.otto, :alvarez, :hana, :lena, :yusuf][rng.below(5)])
+  choices = [Person.otto, :alvarez, :hana, :lena, :yusuf].flat_map(person => {
     shout = Order.shout(person.flat())
-    choices: List<Order> = [shout, shout, shout, :knock(person.flat()), :guide(person, :escape)]
-    if copy game.crew.members[number].orders.first() is some(order) {
-      if rng.below(30) == 0 { game.cancel(order) }
-    } else if rng.below(5) == 0 {
-      _ = game.give(choices[rng.below(choices.size)], number: number)
-    }
+    [shout, shout, shout, :knock(person.flat()), :guide(person, :escape)]
+  })
 
+  meddler = Meddler { choices, give_odds: 5, cancel_odds: 30 }
+  while game.ticks < clock.seconds(90) and not game.is_over() {
+    meddler.meddle(edit game, edit rng)
     tick_beside_silence(edit game)
     expect_everyone_in_step(game)
     if game.ticks % clock.ticks_a_second == 0 { expect_those_named_to_come(game) }

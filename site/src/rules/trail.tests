@@ -5,6 +5,7 @@ import ./house { Flat, HighFlat, Opening, Place }
 import ./orders { Order }
 import ./people { Person }
 import ./testing/cast { chen, east_3, east_6, family, novak, ruiz }
+import ./testing/meddling { Meddler }
 import ./testing/play { burn_for, order_at, play_until, play_while, time_of }
 
 test "a family that's led round the smoke comes to no place twice, and gets out" {
@@ -62,21 +63,21 @@ test "while three guides work in shifting smoke, no party comes back to a place"
     _ = game.give(:open(door))
   }
 
-  while not game.is_over() {
-    (number, person) = (rng.below(3), Person.all[rng.below(Person.all.size)])
+  choices = Person.all.flat_map(person => {
     flat = person.flat()
-    choices: List<Order> = [
-      :guide(person, :stairs),
+    [
+      Order.guide(person, :stairs),
       :guide(person, :escape),
       :guide(person, :ladder),
       :guide(person, :ladder),
       :open(:stair_door(flat)),
       if flat.has_escape() { :knock(flat) } else { :raise_ladder(flat) },
     ]
-    if game.crew.members[number].orders.is_empty() and rng.below(10) == 0 {
-      _ = game.give(choices[rng.below(choices.size)], number: number)
-    }
+  })
 
+  meddler = Meddler { choices, give_odds: 10 }
+  while not game.is_over() {
+    meddler.meddle(edit game, edit rng)
     watch.tick(edit game)
   }
 }
