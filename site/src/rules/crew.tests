@@ -108,7 +108,7 @@ fn last_given(places: [Place], given: [Order]) -> Number? {
   given.map(order => crew.give(order, none, Building(:kitchen(east_4)), edit roll)).last()
 }
 
-test "if nobody can get there, it goes to the freest, and of those the nearest" {
+test "if nobody can get there, an order goes to the freest, and of those the nearest" {
   places: List<Place> = [:street, :stair(2), :stair(4)]
   expect last_given(places, [:guide(:okafor, :stairs)]) == chen
   expect last_given(places, [:knock(east_4), :guide(:okafor, :stairs)]) == novak

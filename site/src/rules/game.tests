@@ -354,3 +354,22 @@ test "while three guides keep leaving people on the way, nobody waits unheard" (
     tick_and_listen(edit game, edit silences)
   }
 }
+
+// The sums of everyone's harm, of the ticks at which they got out, and of those of the radio.
+fn totals(game: Game) -> (Int, Int, Int) {
+  residents = game.roll.residents
+  (residents.sum(it => it.dose), residents.sum(it => it.out_at else 0), game.radio.sum(it => it.at))
+}
+
+// These figures were recorded from the game, and not worked out. They're here to catch a change to
+// how a call plays that nobody meant.
+test "each call has its recorded harm and times, left alone or fought without raising the ladder" {
+  (call, left_alone, fought) = each(
+    (Call.chip_pan, (9131, 2720, 2345), (4716, 4593, 2380)),
+    (Call.wedged_door, (24_331, 535, 3272), (78, 4567, 2758)),
+    (Call.high_up, (86_603, 2515, 3271), (4407, 4139, 2398)),
+    (Call.five_up, (294_413, 1670, 2362), (135_060, 3487, 3590)),
+  )
+  plan = good_plan(call).map(list => list.filter(order => order is not :raise_ladder(_)))
+  expect totals(played(call, [])) == left_alone and totals(played(call, plan)) == fought
+}

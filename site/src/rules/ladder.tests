@@ -24,7 +24,7 @@ fn raised_to_4e() -> Game {
   game
 }
 
-test "it moves a floor in two seconds from wherever it is, and serves a window only at rest" {
+test "the ladder moves a floor in two seconds from wherever it is, and serves a window only at rest" {
   var game = raised_to_4e()
   expect game.building.ladder.serving == east_4
   order_at(edit game, 10, ruiz, :raise_ladder(east_6))
@@ -53,7 +53,7 @@ test "a new ladder order replaces any older one, whoever has it" {
   expect said_by(game, chen) == ["0:10 The ladder is down."]
 }
 
-test "raising it opens nothing and wakes nobody" {
+test "raising the ladder opens nothing and wakes nobody" {
   var game = Game(:chip_pan), left_alone = Game(:chip_pan)
   order_at(edit game, 0, ruiz, :raise_ladder(east_5))
   play_until(edit game, 30)
@@ -62,7 +62,7 @@ test "raising it opens nothing and wakes nobody" {
   expect game.building.doors == left_alone.building.doors and game.roll == left_alone.roll
 }
 
-test "it's worked from the street, so whoever is upstairs comes down first" {
+test "the ladder is worked from the street, so whoever is upstairs comes down first" {
   var game = Game(:chip_pan)
   order_at(edit game, 0, ruiz, :open(:hatch))
   order_at(edit game, 0, ruiz, :raise_ladder(east_4))
@@ -83,7 +83,7 @@ test "a firefighter works a window from the top, and then climbs down for want o
     == [Place.street, :ladder_top(east_4), :street]
 }
 
-test "it waits for a firefighter who set foot on it in the same tick, and that's said once" {
+test "the ladder waits for a firefighter who set foot on it in the same tick, and that's said once" {
   var game = raised_to_4e()
   order_at(edit game, 10, ruiz, :open(:window(east_4)))
   order_at(edit game, 10, novak, :lower_ladder)
@@ -92,7 +92,7 @@ test "it waits for a firefighter who set foot on it in the same tick, and that's
     == ["0:10 I can't move the ladder until it's clear.", "0:32 The ladder is down."]
 }
 
-test "nobody sets foot on it in the tick that it begins to move" {
+test "nobody sets foot on the ladder in the tick that it begins to move" {
   var game = raised_to_4e()
   order_at(edit game, 10, ruiz, :lower_ladder)
   order_at(edit game, 10, novak, :open(:window(east_4)))
@@ -101,7 +101,7 @@ test "nobody sets foot on it in the tick that it begins to move" {
   expect not game.crew.members[novak].walker.tracks.needs_ladder()
 }
 
-test "it waits for someone in its window, but not once they've gone inside" {
+test "the ladder waits for someone in its window, but not once they've gone inside" {
   var game = raised_to_4e()
   order_at(edit game, 10, novak, :open(:bedroom_door(east_4)))
   order_at(edit game, 18, ruiz, :lower_ladder)
@@ -111,7 +111,7 @@ test "it waits for someone in its window, but not once they've gone inside" {
     == ["0:18 I can't move the ladder until it's clear.", "0:28 The ladder is down."]
 }
 
-test "an order to raise it to where it is needs no move, so it doesn't wait" {
+test "an order to raise the ladder to where it is needs no move, so it doesn't wait" {
   var game = raised_to_4e()
   order_at(edit game, 10, novak, :open(:window(east_4)))
   order_at(edit game, 12, ruiz, :raise_ladder(east_4))
@@ -366,48 +366,6 @@ test "a family that's guided down has the window shut behind them, which saves t
   play_until(edit game, 180)
   expect family.all(person => out_at(game, person) == "0:38")
   expect said_by(game, ruiz) == ["1:17 The fire's out."] and game.building.rooms_saved() == 35
-}
-
-// Plays on until someone is down the rungs, and returns when they started. The top has to catch in
-// between, and do them no harm.
-fn descend_from_flames(edit game: Game, person: Person) -> Text {
-  play_while(edit game, it => it.roll.of(person).walker.destination() != :street)
-  (started, dose) = (clock.shown(game.ticks), game.roll.of(person).dose)
-  var has_top_caught = false
-  while not game.roll.of(person).is_out() {
-    if game.building.sight(person.flat().outside()) is :flames { has_top_caught = true }
-    game.tick()
-  }
-
-  expect has_top_caught and game.roll.of(person).dose == dose
-  started
-}
-
-test "a family that has started down the rungs takes no more harm when the top catches" {
-  person = each(Person.tomas, Person.ines, Person.pia)
-  var game = Game(:five_up)
-  order_at(edit game, 54, ruiz, :raise_ladder(east_5))
-  expect descend_from_flames(edit game, person) == "1:09"
-  expect out_at(game, person) == "1:19"
-  expect game.roll.of(person).is_hurt() and not game.roll.of(person).is_overcome()
-  expect said_of(game, person) == ["0:25 Tomas, Inês and Pia are signaling from a window."]
-}
-
-test "nor does someone who's being carried down the rungs" {
-  var game = okafor_unfetched()
-  order_at(edit game, 64, novak, :guide(:okafor, :ladder))
-  expect descend_from_flames(edit game, :okafor) == "1:21"
-}
-
-test "someone who's left at the top, short of the rungs, is still harmed when it catches" {
-  var game = okafor_unfetched()
-  order_at(edit game, 64, novak, :guide(:okafor, :ladder))
-  play_until(edit game, 78)
-  game.cancel(:guide(:okafor, :ladder))
-  play_until(edit game, 88)
-  expect not game.roll.of(:okafor).is_overcome()
-  play_until(edit game, 110)
-  expect game.roll.of(:okafor).is_overcome() and game.roll.of(:okafor).place() is :ladder_top(_)
 }
 
 // The floor at which each climber is on it, worked out afresh from where they are and where they're

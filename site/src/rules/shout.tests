@@ -1,3 +1,4 @@
+// A shout from the street, from the order to the way down.
 import random
 import ./calls { Call }
 import ./clock
@@ -9,7 +10,6 @@ import ./review
 import ./testing/cast { chen, novak, ruiz, west_1, west_3, west_5 }
 import ./testing/meddling { Meddler, expect_everyone_in_step }
 import ./testing/play { order_at, out_at, play_until, played, said_by, said_of }
-import ./testing/scenes { good_plan }
 
 // "The wedged door", at the second when Ruiz is told to shout up to a flat.
 fn shouting(second: Int, flat: EscapeFlat) -> Game {
@@ -83,7 +83,7 @@ test "someone who begins to signal during the shout hears it" {
   expect said_by(game, ruiz) == ["0:26 Otto is coming down the fire escape."]
 }
 
-test "it changes nothing for a sleeper, the frail, or someone who's trying the stairs" {
+test "a shout changes nothing for a sleeper, the frail, or someone who's trying the stairs" {
   (second, person) = each((0, Person.otto), (50, Person.alvarez), (52, Person.lena))
   var game = shouting(second, person.flat())
   play_until(edit game, 180)
@@ -111,7 +111,7 @@ test "of two who are free, the one in the street is sent to shout" {
   expect game.give(:shout(west_3)) == novak
 }
 
-test "it doesn't tell Lena of flames below, and once she has seen them she won't go again" {
+test "a shout doesn't tell Lena of flames below, and once she has seen them she won't go again" {
   var game = shouting(65, west_5)
   expect game.building.sight(:balcony(west_1)) == :flames
   order_at(edit game, 115, ruiz, :shout(west_5))
@@ -211,22 +211,4 @@ test "while all three shout, knock and guide, a shout moves just those whom the 
     expect_everyone_in_step(game)
     if game.ticks % clock.ticks_a_second == 0 { expect_those_named_to_come(game) }
   }
-}
-
-// The sums of everyone's harm, of the ticks at which they got out, and of those of the radio.
-fn totals(game: Game) -> (Int, Int, Int) {
-  residents = game.roll.residents
-  (residents.sum(it => it.dose), residents.sum(it => it.out_at else 0), game.radio.sum(it => it.at))
-}
-
-// These figures come from the program as it was before there were shouts.
-test "with no shouts and no ladder orders, each call plays as it did before" {
-  (call, left_alone, fought) = each(
-    (Call.chip_pan, (9131, 2720, 2345), (4716, 4593, 2380)),
-    (Call.wedged_door, (24_331, 535, 3272), (78, 4567, 2758)),
-    (Call.high_up, (86_603, 2515, 3271), (4407, 4139, 2398)),
-    (Call.five_up, (294_413, 1670, 2362), (135_060, 3487, 3590)),
-  )
-  plan = good_plan(call).map(list => list.filter(order => order is not :raise_ladder(_)))
-  expect totals(played(call, [])) == left_alone and totals(played(call, plan)) == fought
 }
