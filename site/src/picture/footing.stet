@@ -32,8 +32,12 @@ fn line_onward(opening: Opening) -> List<Point> {
       sill = on_floor(flat, layout.outer_wall).moved(0.0, -22.0)
       [spot(from), on_floor(flat, 426.0), sill, on_floor(flat, 466.0), spot(to)]
     }
-    :ladder(flat) => {
-      climb: List<Point> = [layout.ladder_foot(flat), layout.ladder_top(flat), spot(to)]
+    :escape_ladder(flat) => {
+      climb: List<Point> = [
+        layout.escape_ladder_foot(flat),
+        layout.escape_ladder_top(flat),
+        spot(to),
+      ]
       if from == :street { climb } else { [spot(from)] + climb }
     }
     :rungs(flat) => [Point(layout.rungs_x, street_y), on_floor(flat, layout.rungs_x), spot(to)]

@@ -96,7 +96,7 @@ pub fn middle_of(opening: Opening) -> Point {
     :bedroom_door(flat) => on_floor(flat, kitchen_wall).moved(0.0, -36.0)
     :window(flat) => on_floor(flat, outer_wall).moved(0.0, -50.0)
     :shaft(flat) => on_floor(flat, shaft_x).moved(0.0, -storey + 4.0)
-    :ladder(flat) => box_of(:balcony(flat)).middle().moved(0.0, storey)
+    :escape_ladder(flat) => box_of(:balcony(flat)).middle().moved(0.0, storey)
     :rungs(flat) => Point(rungs_x, (floor_y(flat.floor) + street_y) / 2.0)
   }
 }
@@ -106,9 +106,9 @@ pub fn landing(floor: Int) -> Point {
   Point(if floor % 2 == 1 { -50.0 } else { 50.0 }, floor_y(floor))
 }
 
-pub fn ladder_top(flat: Flat) -> Point { on_floor(flat, outer_wall + 64.0) }
+pub fn escape_ladder_top(flat: Flat) -> Point { on_floor(flat, outer_wall + 64.0) }
 
-pub fn ladder_foot(flat: Flat) -> Point {
+pub fn escape_ladder_foot(flat: Flat) -> Point {
   below = flat.below() else return Point(sign(flat.side) * (outer_wall + 34.0), street_y)
   on_floor(below, outer_wall + 22.0)
 }

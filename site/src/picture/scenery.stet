@@ -105,7 +105,8 @@ pub view Structure() {
 }
 
 view FireEscape(flat: Flat) {
-  live ladder = layout.line_through([layout.ladder_foot(flat), layout.ladder_top(flat)])
+  live ladder =
+    layout.line_through([layout.escape_ladder_foot(flat), layout.escape_ladder_top(flat)])
 
   <path class="iron ladder" d={@ladder}/>
   <path class="iron" d={@ladder} transform="translate(-6 0)"/>

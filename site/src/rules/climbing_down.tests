@@ -13,8 +13,9 @@ fn climb_below_flames(edit game: Game, person: Person) {
   var were_flames_above = false
   while not game.roll.of(person).is_out() {
     expect not game.is_over()
-    is_on_last_ladder = game.roll.of(person).walker.stride?.step.through == Opening.ladder(west_1)
-    if is_on_last_ladder and game.building.sight(:balcony(west_1)) is :flames {
+    is_on_last_escape_ladder =
+      game.roll.of(person).walker.stride?.step.through == Opening.escape_ladder(west_1)
+    if is_on_last_escape_ladder and game.building.sight(:balcony(west_1)) is :flames {
       were_flames_above = true
     }
 

@@ -31,10 +31,10 @@ pub proof fn a_clear_escape_is_a_route(outlook: Outlook, flat: Flat) {
 
   step = Opening.window(flat).onward()
   house.every_walkable_step_is_listed(step)
-  the_ladders_lead_down(outlook, Path(:bedroom(flat)).then(step), flat)
+  the_escape_ladders_lead_down(outlook, Path(:bedroom(flat)).then(step), flat)
 }
 
-proof fn the_ladders_lead_down(outlook: Outlook, so_far: Path, flat: Flat) {
+proof fn the_escape_ladders_lead_down(outlook: Outlook, so_far: Path, flat: Flat) {
   require outlook.ways.has(:escape) and seems_clear(outlook, flat) and expects_fresh_air(outlook)
   require is_route(outlook, so_far, so_far.start, :balcony(flat))
   require so_far.steps.size + flat.floor <= house.top_floor + 1
@@ -45,10 +45,10 @@ proof fn the_ladders_lead_down(outlook: Outlook, so_far: Path, flat: Flat) {
       and risk_along(outlook, route.steps) == risk_along(outlook, so_far.steps) + 5 * flat.floor
   }
 
-  step = Opening.ladder(flat).onward().reversed()
+  step = Opening.escape_ladder(flat).onward().reversed()
   house.every_walkable_step_is_listed(step)
   longer = so_far.then(step)
   prove is_route(outlook, longer, so_far.start, step.to)
   prove risk_along(outlook, longer.steps) == risk_along(outlook, so_far.steps) + 5
-  if flat.below() is some(lower) { the_ladders_lead_down(outlook, longer, lower) }
+  if flat.below() is some(lower) { the_escape_ladders_lead_down(outlook, longer, lower) }
 }

@@ -97,7 +97,8 @@ pub const rooms: List<Place> =
 
 pub const indoors: List<Place> = List.filled_by(top_floor, i => Place.stair(i + 1)) + rooms
 
-// A flight and a shaft lead up from the floor that they name, and a ladder and rungs lead down.
+// A flight and a shaft lead up from the floor that they name. A fire escape's ladder and the
+// engine's rungs lead down.
 pub type Opening =
   | street_door
   | hatch
@@ -107,7 +108,7 @@ pub type Opening =
   | bedroom_door(Flat)
   | window(Flat)
   | shaft(Flat)
-  | ladder(Flat)
+  | escape_ladder(Flat)
   | rungs(HighFlat)
 
 pub const opening_count = 82
@@ -123,7 +124,7 @@ pub fn Opening.index(self) -> OpeningIndex {
     :bedroom_door(flat) => 31 + flat.index()
     :window(flat) => 43 + flat.index()
     :shaft(flat) => 55 + flat.index()
-    :ladder(flat) => 67 + flat.index()
+    :escape_ladder(flat) => 67 + flat.index()
     :rungs(flat) => 75 + flat.floor
   }
 }
@@ -143,7 +144,7 @@ pub fn Opening.ends(self) -> (Place, Place) {
     :bedroom_door(flat) => (:kitchen(flat), :bedroom(flat))
     :window(flat) => (:bedroom(flat), flat.outside())
     :shaft(flat) => (:kitchen(flat), if flat.above() is some(up) { :kitchen(up) } else { :sky })
-    :ladder(flat) =>
+    :escape_ladder(flat) =>
       (if flat.below() is some(down) { :balcony(down) } else { :street }, :balcony(flat))
     :rungs(flat) => (:street, :ladder_top(flat))
   }
@@ -151,7 +152,7 @@ pub fn Opening.ends(self) -> (Place, Place) {
 
 // Whether it has a leaf that can be shut.
 pub fn Opening.is_door(self) -> Bool {
-  self is not (:flight(_) | :shaft(_) | :ladder(_) | :rungs(_))
+  self is not (:flight(_) | :shaft(_) | :escape_ladder(_) | :rungs(_))
 }
 
 pub fn Opening.is_vertical(self) -> Bool { self is :street_door | :hatch or not @is_door() }
@@ -159,7 +160,7 @@ pub fn Opening.is_vertical(self) -> Bool { self is :street_door | :hatch or not 
 pub fn Opening.is_walkable(self) -> Bool {
   match self {
     :hatch | :shaft(_) => false
-    :ladder(flat) => flat.has_escape()
+    :escape_ladder(flat) => flat.has_escape()
     else => true
   }
 }
@@ -186,7 +187,7 @@ fn openings_of(flat: Flat) -> List<Opening> {
     :window(flat),
     :shaft(flat),
   ]
-  found.push(if flat.has_escape() { :ladder(flat) } else { :rungs(flat) })
+  found.push(if flat.has_escape() { :escape_ladder(flat) } else { :rungs(flat) })
   found
 }
 
@@ -233,7 +234,7 @@ fn is_flat_listed(flat: Flat) -> Bool {
     and is_listed(:flat_door(flat))
     and is_listed(:bedroom_door(flat))
     and is_listed(:window(flat))
-    and is_listed(:ladder(flat))
+    and is_listed(:escape_ladder(flat))
     and (flat.has_escape() or is_listed(:rungs(flat)))
 }
 

@@ -7,7 +7,7 @@ test "the house has six floors of two flats, with three rooms to each" {
 }
 
 test "every opening is listed once, but for the ladders that were never built" (opening: Opening) {
-  is_missing = opening is :ladder(Flat { floor: 4..=6, side: :east })
+  is_missing = opening is :escape_ladder(Flat { floor: 4..=6, side: :east })
   expect openings.count(listed => listed == opening) == if is_missing { 0 } else { 1 }
 }
 
@@ -17,9 +17,9 @@ test "a kitchen opens on its hall, its bedroom, and the kitchens above and below
 }
 
 test "the east fire escape stops at the third floor" {
-  expect Opening.ladder(east_3).is_walkable()
-  expect not Opening.ladder(east_4).is_walkable()
-  expect Opening.ladder(west_6).is_walkable()
+  expect Opening.escape_ladder(east_3).is_walkable()
+  expect not Opening.escape_ladder(east_4).is_walkable()
+  expect Opening.escape_ladder(west_6).is_walkable()
 }
 
 test "just the three windows above it need the engine's ladder" {

@@ -25,7 +25,7 @@ pub fn of_opening(opening: Opening) -> Text {
     :bedroom_door(flat) => "{flat.name()} bedroom door"
     :window(flat) => "{flat.name()} window"
     :shaft(flat) => "{flat.name()} air shaft"
-    :ladder(flat) => "{flat.name()} ladder"
+    :escape_ladder(flat) => "{flat.name()} ladder"
     :rungs(_) => "engine's ladder"
   }
 }

@@ -31,7 +31,7 @@ pub fn Outlook.see(edit self, place: Place, sight: Sight) { @sights[place.index(
 pub fn way_of(opening: Opening) -> Way? {
   match opening {
     :street_door | :flight(_) => :stairs
-    :window(flat) | :ladder(flat) if flat.has_escape() => :escape
+    :window(flat) | :escape_ladder(flat) if flat.has_escape() => :escape
     else => none
   }
 }
@@ -57,7 +57,7 @@ pub type Seconds = Int where 1 <= it <= 12
 // How long it takes to pass through, at an ordinary pace.
 pub table seconds_through(opening: Opening) -> Seconds {
   :rungs(flat)               => 2 * flat.floor
-  :ladder(_)                 => 5
+  :escape_ladder(_)          => 5
   :window(_)                 => 4
   :flight(_) or :street_door => 3
   else                       => 2

@@ -408,7 +408,8 @@ fn harm_along(step: Step) -> List<Int> {
 }
 
 test "a burning platform spares those who go down from it, but not who arrive or leave another way" {
-  (below, above) = (Opening.ladder(Person.bea.flat()), Opening.ladder(Person.lena.flat()))
+  (below, above) =
+    (Opening.escape_ladder(Person.bea.flat()), Opening.escape_ladder(Person.lena.flat()))
   expect harm_along(below.onward().reversed()) == [0, 0, 0]
   expect harm_along(above.onward().reversed()) == [0, 0, 160]
   expect harm_along(below.onward()) == [0, 0, 160]

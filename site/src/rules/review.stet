@@ -62,7 +62,7 @@ pub fn ending(resident: Resident) -> Text {
 
   last = resident.walker.tracks.steps.last() else panic("nobody begins in the street")
   match last.through {
-    :ladder(flat) => "{names.capitalized(flat.side.name)} fire escape"
+    :escape_ladder(flat) => "{names.capitalized(flat.side.name)} fire escape"
     :rungs(_) => "Engine's ladder"
     else => "Stairs"
   }

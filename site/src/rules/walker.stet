@@ -30,7 +30,7 @@ pub fn Walker.is_on_ladder(self) -> Bool { @on_ladder_at() is not none }
 // On the engine's rungs, or on one of a fire escape's ladders.
 pub fn Walker.is_climbing_down(self) -> Bool {
   step = @stride?.step else return false
-  step.through is :rungs(_) | :ladder(_) and not step.is_onward()
+  step.through is :rungs(_) | :escape_ladder(_) and not step.is_onward()
 }
 
 // They're going down the engine's rungs or a fire escape's ladder, and this tick won't land them on
@@ -39,7 +39,7 @@ pub spec fn Walker.has_left_platform_above(self) -> Bool {
   stride = @stride else return false
   match stride.step.through {
     :rungs(_) => true
-    :ladder(flat) => {
+    :escape_ladder(flat) => {
       stride.step.from == :balcony(flat)
         and (stride.elapsed + 1 < stride.duration or stride.step.to == :street)
     }
