@@ -92,7 +92,7 @@ view Stage() {
           <Preview changes={command.changes} route={command.route}/>
           <Pins game={session.game}/>
           <Targets
-            served={session.game.building.ladder.serving}
+            served={session.game.building.engine_ladder.serving}
             chosen={command.target}
             on.choose={command.point_at(value)}
             on.move={look_at(value)}

@@ -22,12 +22,12 @@ pub view OrderMenu(target: Target) {
   var is_narrow = Window.matches_media("(max-width: 820px)")
 
   // Hung from its target, it would hide a route down the ladder, so then it opens over the panel.
-  live would_hide_ladder = targets.box_of(target).middle().x > layout.hall_wall
-    and command.offered.any(offer => offer.order is :guide(_, :ladder))
+  live would_hide_engine_ladder = targets.box_of(target).middle().x > layout.hall_wall
+    and command.offered.any(offer => offer.order is :guide(_, :engine_ladder))
 
   live hanging: (Text, floating.Placement) = if @is_narrow {
     (".stage", floating.Placement { align: :center })
-  } else if @would_hide_ladder {
+  } else if @would_hide_engine_ladder {
     (".stage-edge", floating.Placement { side: :right, align: :center })
   } else {
     ("#target-{targets.number_of(target)}", placement_for(target))
@@ -91,8 +91,8 @@ pub view OrderIcon(order: Order) {
       :guide(_, _) => icons.footprints
       :lay_hose(_, _) => icons.droplets
       :take_up_hose => icons.undo_2
-      :raise_ladder(_) => icons.arrow_up_to_line
-      :lower_ladder => icons.arrow_down_to_line
+      :raise_engine_ladder(_) => icons.arrow_up_to_line
+      :lower_engine_ladder => icons.arrow_down_to_line
     }}
   />
 }

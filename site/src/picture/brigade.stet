@@ -3,7 +3,7 @@ import ../rules/crew { Crew }
 import ../rules/firefighter { Firefighter }
 import ../rules/hose { Hose }
 import ../rules/house { Place }
-import ../rules/ladder { Ladder, ticks_a_floor }
+import ../rules/engine_ladder { EngineLadder, ticks_a_floor }
 import ./footing
 import ./layout { Point }
 
@@ -27,13 +27,13 @@ pub view Engine(spare: Int, is_ladder_out: Bool) {
 }
 
 // Its rails end a little above the floor that it's level with.
-fn tip_y(ladder: Ladder) -> F64 {
+fn tip_y(ladder: EngineLadder) -> F64 {
   layout.floor_y(0) - 30.0 - layout.storey * F64(ladder.height) / F64(ticks_a_floor)
 }
 
 // A gangway reaches across to the window that it serves.
-pub view EngineLadder(ladder: Ladder) {
-  live span = "M {layout.rungs_x} {tip_y(ladder).to_fixed(1)} V {layout.street_y + 2.0}"
+pub view RaisedEngineLadder(ladder: EngineLadder) {
+  live span = "M {layout.engine_rungs_x} {tip_y(ladder).to_fixed(1)} V {layout.street_y + 2.0}"
 
   if ladder.is_out() {
     <g class="aerial">
@@ -42,7 +42,7 @@ pub view EngineLadder(ladder: Ladder) {
       <path d={@span} transform="translate(9 0)"/>
       <rect
         class="turntable"
-        x={layout.rungs_x - 16.0}
+        x={layout.engine_rungs_x - 16.0}
         y={layout.street_y - 8.0}
         width="32"
         height="11"
@@ -50,8 +50,8 @@ pub view EngineLadder(ladder: Ladder) {
       />
       if ladder.serving is some(flat) {
         <g id="gangway" transform={layout.flat_transform(flat)}>
-          <path class="deck" d="M 452 2 H {layout.rungs_x - 9.0}"/>
-          <path d="M 462 2 v -30 H {layout.rungs_x - 9.0} M 500 2 L {layout.rungs_x - 9.0} 26"/>
+          <path class="deck" d="M 452 2 H {layout.engine_rungs_x - 9.0}"/>
+          <path d="M 462 2 v -30 H {layout.engine_rungs_x - 9.0} M 500 2 L {layout.engine_rungs_x - 9.0} 26"/>
         </g>
       }
     </g>

@@ -18,7 +18,7 @@ pub fn spot(place: Place) -> Point {
     :kitchen(flat) => on_floor(flat, 216.0)
     :bedroom(flat) => on_floor(flat, 366.0)
     :balcony(flat) => on_floor(flat, 486.0)
-    :ladder_top(flat) => on_floor(flat, 486.0)
+    :engine_ladder_top(flat) => on_floor(flat, 486.0)
   }
 }
 
@@ -40,7 +40,11 @@ fn line_onward(opening: Opening) -> List<Point> {
       ]
       if from == :street { climb } else { [spot(from)] + climb }
     }
-    :rungs(flat) => [Point(layout.rungs_x, street_y), on_floor(flat, layout.rungs_x), spot(to)]
+    :engine_rungs(flat) => [
+      Point(layout.engine_rungs_x, street_y),
+      on_floor(flat, layout.engine_rungs_x),
+      spot(to),
+    ]
     else => [spot(from), spot(to)]
   }
 }

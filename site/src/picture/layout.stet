@@ -22,7 +22,7 @@ pub const outer_wall = 446.0
 pub const shaft_x = 256.0
 
 // The engine's ladder goes straight up here, beyond the east fire escape.
-pub const rungs_x = 546.0
+pub const engine_rungs_x = 546.0
 
 pub data Point { x: F64, y: F64 }
 
@@ -81,7 +81,7 @@ pub fn box_of(place: Place) -> Box {
     :kitchen(flat) => between_walls(flat, hall_wall, kitchen_wall)
     :bedroom(flat) => between_walls(flat, kitchen_wall, outer_wall)
     :balcony(flat) => between_walls(flat, outer_wall + 6.0, outer_wall + 76.0)
-    :ladder_top(flat) => between_walls(flat, outer_wall + 6.0, rungs_x + 12.0)
+    :engine_ladder_top(flat) => between_walls(flat, outer_wall + 6.0, engine_rungs_x + 12.0)
   }
 }
 
@@ -97,7 +97,7 @@ pub fn middle_of(opening: Opening) -> Point {
     :window(flat) => on_floor(flat, outer_wall).moved(0.0, -50.0)
     :shaft(flat) => on_floor(flat, shaft_x).moved(0.0, -storey + 4.0)
     :escape_ladder(flat) => box_of(:balcony(flat)).middle().moved(0.0, storey)
-    :rungs(flat) => Point(rungs_x, (floor_y(flat.floor) + street_y) / 2.0)
+    :engine_rungs(flat) => Point(engine_rungs_x, (floor_y(flat.floor) + street_y) / 2.0)
   }
 }
 

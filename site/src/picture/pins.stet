@@ -9,8 +9,8 @@ fn point_of(order: Order, game: Game) -> Point? {
     :knock(flat) => layout.middle_of(:flat_door(flat)).moved(0.0, 22.0)
     :shout(flat) => layout.on_floor(flat, 510.0).moved(0.0, -42.0)
     :lay_hose(place, _) => layout.box_of(place).middle().moved(24.0, -12.0)
-    :raise_ladder(flat) => layout.middle_of(:window(flat)).moved(34.0, 0.0)
-    :take_up_hose | :lower_ladder => none
+    :raise_engine_ladder(flat) => layout.middle_of(:window(flat)).moved(34.0, 0.0)
+    :take_up_hose | :lower_engine_ladder => none
     :guide(person, _) => {
       resident = game.roll.of(person)
       if resident.activity is :following(_) { return none }

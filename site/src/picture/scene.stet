@@ -22,10 +22,10 @@ pub view Scene(game: Game, behind_people: view(), children: view()) {
       <Doorways building={game.building}/>
       <haze.Streams building={game.building}/>
       <brigade.HoseLine hose={game.building.doors.hose} crew={game.crew}/>
-      <brigade.EngineLadder ladder={game.building.ladder}/>
+      <brigade.RaisedEngineLadder ladder={game.building.engine_ladder}/>
       <brigade.Engine
         spare={game.building.doors.hose.spare}
-        is_ladder_out={game.building.ladder.is_out()}
+        is_ladder_out={game.building.engine_ladder.is_out()}
       />
       behind_people()
       <Residents roll={game.roll}/>

@@ -105,12 +105,11 @@ pub view Structure() {
 }
 
 view FireEscape(flat: Flat) {
-  live ladder =
-    layout.line_through([layout.escape_ladder_foot(flat), layout.escape_ladder_top(flat)])
+  live line = layout.line_through([layout.escape_ladder_foot(flat), layout.escape_ladder_top(flat)])
 
-  <path class="iron ladder" d={@ladder}/>
-  <path class="iron" d={@ladder} transform="translate(-6 0)"/>
-  <path class="iron" d={@ladder} transform="translate(6 0)"/>
+  <path class="iron ladder" d={@line}/>
+  <path class="iron" d={@line} transform="translate(-6 0)"/>
+  <path class="iron" d={@line} transform="translate(6 0)"/>
   <g transform={layout.flat_transform(flat)}>
     <path class="iron deck" d="M 452 2 h 72"/>
     <path class="iron" d="M 452 -26 h 72 v 28 M 452 22 l 20 -20"/>

@@ -14,7 +14,7 @@ const doors: List<Target> =
 // they lie on top.
 fn all(served: HighFlat?) -> List<Target> {
   flat = served else return places + doors
-  places + [Target.place(:ladder_top(flat))] + doors
+  places + [Target.place(:engine_ladder_top(flat))] + doors
 }
 
 pub fn box_of(target: Target) -> Box {

@@ -70,13 +70,13 @@ pub fn Air.circulate(edit self, doors: Doors) -> List<Draft> {
 
 // How freely air passes when it's open.
 table width_of(opening: Opening) -> F64 {
-  :flight(_)                     => 4.0
-  :hatch                         => 2.0
-  :street_door                   => 1.5
-  :window(_)                     => 0.8
-  :shaft(_)                      => 0.022
-  :escape_ladder(_) or :rungs(_) => 0.0
-  else                           => 1.0
+  :flight(_)                            => 4.0
+  :hatch                                => 2.0
+  :street_door                          => 1.5
+  :window(_)                            => 0.8
+  :shaft(_)                             => 0.022
+  :escape_ladder(_) or :engine_rungs(_) => 0.0
+  else                                  => 1.0
 }
 
 fn Air.lift(self, opening: Opening) -> F64 {

@@ -4,7 +4,7 @@ import ./clock { tick_seconds }
 import ./doors { Doors }
 import ./fire { Fire }
 import ./house { Flat, Opening, Place, place_count }
-import ./ladder { Ladder }
+import ./engine_ladder { EngineLadder }
 import ./outlook { Sight }
 import ./smoke { Puff, Smoke, roomful }
 
@@ -20,7 +20,7 @@ pub type Condition = clean | smoke_stained | burnt
 pub type Building {
   pub doors: Doors = Doors(),
   pub fire: Fire,
-  pub ladder: Ladder = Ladder(),
+  pub engine_ladder: EngineLadder = EngineLadder(),
   pub readonly air: Air = Air(),
   pub readonly smoke: Smoke = Smoke(),
   // The smoke that moved in the last tick.
@@ -53,7 +53,7 @@ pub spec fn Building.has_same_hose_and_fire(self, before: Building) -> Bool {
 pub fn Building.tick(edit self) {
   claim @has_smoke_drifted_from(old self)
   claim @doors.hose == old @doors.hose and @fire.has_only_spread_from(old @fire)
-  claim @ladder == old @ladder
+  claim @engine_ladder == old @engine_ladder
   claim every opening: Opening {
     @doors.held_for(opening) == max((old @doors).held_for(opening) - 1, 0)
   }
@@ -82,7 +82,7 @@ fn give_off_smoke(edit smoke: Smoke, fire: Fire) {
 // What someone would see if they looked in there now.
 pub fn Building.sight(self, place: Place) -> Sight {
   // A burning room never looks like mere smoke, and smoke looks as thick as it is.
-  claim if place is not (:balcony(_) | :ladder_top(_)) {
+  claim if place is not (:balcony(_) | :engine_ladder_top(_)) {
     (result is :flames) == @fire.is_alight(place)
   }
 
@@ -98,7 +98,7 @@ pub fn Building.sight(self, place: Place) -> Sight {
 
   is_in_flames = match place {
     :balcony(flat) => @has_flames_at_window(flat)
-    :ladder_top(flat) => @has_flames_at_window(flat)
+    :engine_ladder_top(flat) => @has_flames_at_window(flat)
     else => @fire.is_alight(place)
   }
 

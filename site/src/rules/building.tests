@@ -127,9 +127,10 @@ test "every kind of door burns through in the end, the window first and the stai
 test "the top of the engine's ladder has fresh air, until flames come from its own window" {
   var building = Building(:bedroom(east_5))
   building.doors.open(:window(east_5))
-  expect building.sight(:ladder_top(east_5)) == :smoke(0)
+  expect building.sight(:engine_ladder_top(east_5)) == :smoke(0)
   for _ in 0..10 { building.tick() }
-  expect building.sight(:ladder_top(east_5)) == :flames
-  expect building.sight(:ladder_top(east_6)) == :smoke(0)
-  expect building.doors.shut(:window(east_5)) and building.sight(:ladder_top(east_5)) == :smoke(0)
+  expect building.sight(:engine_ladder_top(east_5)) == :flames
+  expect building.sight(:engine_ladder_top(east_6)) == :smoke(0)
+  expect building.doors.shut(:window(east_5))
+    and building.sight(:engine_ladder_top(east_5)) == :smoke(0)
 }

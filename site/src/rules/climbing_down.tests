@@ -60,7 +60,7 @@ fn descend_from_flames(edit game: Game, person: Person) -> Text {
 test "a family that has started down the rungs takes no more harm when the top catches" {
   person = each(Person.tomas, Person.ines, Person.pia)
   var game = Game(:five_up)
-  order_at(edit game, 54, ruiz, :raise_ladder(east_5))
+  order_at(edit game, 54, ruiz, :raise_engine_ladder(east_5))
   expect descend_from_flames(edit game, person) == "1:09"
   expect out_at(game, person) == "1:19"
   expect game.roll.of(person).is_hurt() and not game.roll.of(person).is_overcome()
@@ -69,17 +69,18 @@ test "a family that has started down the rungs takes no more harm when the top c
 
 test "someone who's being carried down the rungs takes no more harm when the top catches" {
   var game = okafor_unfetched()
-  order_at(edit game, 64, novak, :guide(:okafor, :ladder))
+  order_at(edit game, 64, novak, :guide(:okafor, :engine_ladder))
   expect descend_from_flames(edit game, :okafor) == "1:21"
 }
 
 test "someone who's left at the top, short of the rungs, is still harmed when it catches" {
   var game = okafor_unfetched()
-  order_at(edit game, 64, novak, :guide(:okafor, :ladder))
+  order_at(edit game, 64, novak, :guide(:okafor, :engine_ladder))
   play_until(edit game, 78)
-  game.cancel(:guide(:okafor, :ladder))
+  game.cancel(:guide(:okafor, :engine_ladder))
   play_until(edit game, 88)
   expect not game.roll.of(:okafor).is_overcome()
   play_until(edit game, 110)
-  expect game.roll.of(:okafor).is_overcome() and game.roll.of(:okafor).place() is :ladder_top(_)
+  expect game.roll.of(:okafor).is_overcome()
+    and game.roll.of(:okafor).place() is :engine_ladder_top(_)
 }

@@ -5,7 +5,7 @@ import ./fire { Fire }
 import ./firefighter { Firefighter, Others, Report }
 import ./hose { Hose }
 import ./house { HighFlat, Opening, Place }
-import ./ladder { Ladder }
+import ./engine_ladder { EngineLadder }
 import ./orders { Order }
 import ./roll { Roll }
 
@@ -63,11 +63,15 @@ pub spec fn Crew.accounts_for_hose(self, before: Hose, after: Hose) -> Bool {
 }
 
 // The ladder has only changed by a tick's work, from one of them who's standing in the street.
-pub spec fn Crew.accounts_for_ladder(self, before: Ladder, after: Ladder) -> Bool {
-  after == before or any member in @members { member.has_worked_ladder(before, after) }
+pub spec fn Crew.accounts_for_engine_ladder(
+  self,
+  before: EngineLadder,
+  after: EngineLadder,
+) -> Bool {
+  after == before or any member in @members { member.has_worked_engine_ladder(before, after) }
 }
 
-pub spec fn Crew.is_borne_by(self, ladder: Ladder) -> Bool {
+pub spec fn Crew.is_borne_by(self, ladder: EngineLadder) -> Bool {
   every member in @members { member.walker.is_borne_by(ladder) }
 }
 
@@ -174,7 +178,7 @@ pub fn Crew.goals_of(self, order: Order, building: Building, roll: Roll) -> List
     :open(opening) | :shut(opening) => [opening.ends().0, opening.ends().1]
     :guide(person, way) => {
       meeting = roll.of(person).walker.destination()
-      is_to_wait = way == :ladder and roll.of(person).awaits_ladder(@raising())
+      is_to_wait = way == :engine_ladder and roll.of(person).awaits_engine_ladder(@raising())
       if is_to_wait { [meeting, :street] } else { [meeting] }
     }
     else => [site_of(order, building, roll)]
@@ -188,7 +192,7 @@ fn site_of(order: Order, building: Building, roll: Roll) -> Place {
     :knock(flat) => :hall(flat)
     :guide(person, _) => roll.of(person).place()
     :lay_hose(_, _) | :take_up_hose => building.doors.hose.nozzle()
-    :shout(_) | :raise_ladder(_) | :lower_ladder => :street
+    :shout(_) | :raise_engine_ladder(_) | :lower_engine_ladder => :street
   }
 }
 
@@ -207,7 +211,9 @@ pub fn Crew.cancel(edit self, order: Order, edit roll: Roll) {
 
 fn Crew.others_than(self, number: Int) -> Others {
   Others {
-    are_on_ladder: @members.any(member => member.number != number and member.walker.is_on_ladder()),
+    are_on_engine_ladder: @members.any(
+      member => member.number != number and member.walker.is_on_engine_ladder()
+    ),
     raising: if @members[number].raising() is none { @raising() } else { none },
   }
 }
@@ -216,9 +222,9 @@ pub fn Crew.tick(edit self, edit building: Building, edit roll: Roll) -> List<Re
   proved require every member in @members { member.walker.will_have_way_open(building.doors) }
   proved require @are_the_only_guides(roll)
   proved require every member in @members { member.is_a_tick_behind_party(roll) }
-  proved require @is_borne_by(building.ladder) and roll.is_borne_by(building.ladder)
-  claim @is_borne_by(building.ladder) and roll.is_borne_by(building.ladder)
-  claim @accounts_for_ladder((old building).ladder, building.ladder)
+  proved require @is_borne_by(building.engine_ladder) and roll.is_borne_by(building.engine_ladder)
+  claim @is_borne_by(building.engine_ladder) and roll.is_borne_by(building.engine_ladder)
+  claim @accounts_for_engine_ladder((old building).engine_ladder, building.engine_ladder)
   claim @is_with_parties(roll)
   claim every i, resident in roll.residents {
     resident.walker == (old roll).residents[i].walker or resident.activity is :following(_)
@@ -255,16 +261,19 @@ pub fn Crew.tick(edit self, edit building: Building, edit roll: Roll) -> List<Re
         and @members[holder].accounts_for_hose_and_water(old building, building)
     }
 
-    invariant @is_borne_by(building.ladder) and roll.is_borne_by(building.ladder)
-    invariant building.ladder == (old building).ladder
+    invariant @is_borne_by(building.engine_ladder) and roll.is_borne_by(building.engine_ladder)
+    invariant building.engine_ladder == (old building).engine_ladder
       or (0 <= raiser < turn
-        and (old @members)[raiser].is_on_ladder_duty()
-        and @members[raiser].has_worked_ladder((old building).ladder, building.ladder))
+        and (old @members)[raiser].is_on_engine_ladder_duty()
+        and @members[raiser].has_worked_engine_ladder(
+          (old building).engine_ladder,
+          building.engine_ladder,
+        ))
 
     // This is asked afresh for each, since the last may have just set foot on the ladder.
     others = @others_than(turn)
     spec holder = if @members[turn].is_on_hose_duty() { turn } else { holder }
-    spec raiser = if @members[turn].is_on_ladder_duty() { turn } else { raiser }
+    spec raiser = if @members[turn].is_on_engine_ladder_duty() { turn } else { raiser }
     if @members[turn].tick(others, edit building, edit roll) is some(report) {
       reports.push(report)
     }

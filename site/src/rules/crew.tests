@@ -45,8 +45,8 @@ fn orders_about(flat: Flat) -> List<Order> {
     :open(:hatch),
     :lay_hose(:kitchen(flat), :stairs),
     :take_up_hose,
-    :lower_ladder,
-    if flat.has_escape() { :shout(flat) } else { :raise_ladder(flat) },
+    :lower_engine_ladder,
+    if flat.has_escape() { :shout(flat) } else { :raise_engine_ladder(flat) },
   ]
   guides = Way.all.map(way => Order.guide(people.living_in(flat)[0], way))
   others + guides + doors.flat_map(door => [Order.open(door), Order.shut(door)])
@@ -63,9 +63,10 @@ fn is_turned_back(place: Place, order: Order, take building: Building, take roll
 // This goes by what they'd say if they were picked, and not by how the crew share out orders.
 fn could_start(crew: Crew, member: Firefighter, order: Order, game: Game) -> Bool {
   is_stopped = is_turned_back(member.place(), order, game.building, game.roll)
-  if order is :guide(person, :ladder) and game.roll.of(person).awaits_ladder(crew.raising()) {
+  if order is :guide(person, :engine_ladder)
+      and game.roll.of(person).awaits_engine_ladder(crew.raising()) {
     return not is_stopped
-      or not is_turned_back(member.place(), :lower_ladder, game.building, game.roll)
+      or not is_turned_back(member.place(), :lower_engine_ladder, game.building, game.roll)
   }
 
   not is_stopped
@@ -120,7 +121,7 @@ test "someone who's cut off gets the work that only they can reach, however busy
 }
 
 test "a guide who's to wait for the ladder need only reach the street, or be there already" {
-  by_ladder: List<Order> = [:raise_ladder(east_4), :guide(:okafor, :ladder)]
+  by_ladder: List<Order> = [:raise_engine_ladder(east_4), :guide(:okafor, :engine_ladder)]
   expect last_given([:street, :street, :bedroom(east_4)], by_ladder) == chen
   busy = [Order.open(:window(east_4))].list() + by_ladder
   expect last_given([:street, :street, :bedroom(east_4)], busy) == novak

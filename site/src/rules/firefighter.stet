@@ -4,7 +4,7 @@ import ./clock
 import ./doors { Doors }
 import ./hose { Hose }
 import ./house { Flat, HighFlat, Opening, Place, Step }
-import ./ladder { Ladder }
+import ./engine_ladder { EngineLadder }
 import ./names
 import ./orders { Order }
 import ./outlook { Way, seconds_through }
@@ -35,7 +35,7 @@ pub data Report { number: Int, text: Text, is_trouble: Bool }
 
 // What a firefighter needs to know of the other two.
 pub data Others {
-  are_on_ladder: Bool = false,
+  are_on_engine_ladder: Bool = false,
   // The flat that one of them has an order to raise the ladder to.
   raising: HighFlat? = none,
 }
@@ -73,7 +73,7 @@ pub fn Firefighter.give(edit self, order: Order) {
 
 // The flat that they have an order to raise the ladder to, now or later.
 pub fn Firefighter.raising(self) -> HighFlat? {
-  @orders.filter_map(order => if order is :raise_ladder(flat) { flat } else { none }).first()
+  @orders.filter_map(order => if order is :raise_engine_ladder(flat) { flat } else { none }).first()
 }
 
 // Takes back an order. Anyone who was being guided under it is left to themselves.
@@ -161,19 +161,23 @@ pub spec fn Firefighter.is_on_hose_duty(self) -> Bool {
   @orders.size > 0 and @orders[0].subject() == :hose
 }
 
-pub spec fn Firefighter.is_on_ladder_duty(self) -> Bool {
-  @orders.size > 0 and @orders[0].subject() == :ladder
+pub spec fn Firefighter.is_on_engine_ladder_duty(self) -> Bool {
+  @orders.size > 0 and @orders[0].subject() == :engine_ladder
 }
 
 // They're standing in the street, and have done a tick's work on the ladder.
-pub spec fn Firefighter.has_worked_ladder(self, before: Ladder, after: Ladder) -> Bool {
+pub spec fn Firefighter.has_worked_engine_ladder(
+  self,
+  before: EngineLadder,
+  after: EngineLadder,
+) -> Bool {
   @place() == :street and @walker.is_standing() and after.is_a_tick_after(before)
 }
 
 // They've left the ladder as it was, and haven't set off by it unless it's there.
-spec fn Firefighter.has_kept_to_ladder(self, before: Building, after: Building) -> Bool {
-  after.ladder == before.ladder
-    and if @walker.stride is some(stride) { after.ladder.permits(stride.step) }
+spec fn Firefighter.has_kept_to_engine_ladder(self, before: Building, after: Building) -> Bool {
+  after.engine_ladder == before.engine_ladder
+    and if @walker.stride is some(stride) { after.engine_ladder.permits(stride.step) }
 }
 
 // The hose only moves with them, and water never goes through a wall or a shut door.
@@ -205,7 +209,7 @@ pub fn Firefighter.tick(
 
   // Every order that ends is called in. Only the ladder's is ever called in before it ends.
   claim result is not none or @orders.size == old @orders.size
-  claim if result is not none and @orders.size == old @orders.size { @is_on_ladder_duty() }
+  claim if result is not none and @orders.size == old @orders.size { @is_on_engine_ladder_duty() }
 
   claim if (old @walker).will_have_way_open((old building).doors) {
     @walker.has_way_open(building.doors)
@@ -226,12 +230,15 @@ pub fn Firefighter.tick(
   claim @accounts_for_hose_and_water(old building, building)
 
   // They only step onto a ladder that's there, and only move one that nobody is on.
-  claim if (old @walker).is_borne_by((old building).ladder) { @walker.is_borne_by(building.ladder) }
-  claim building.ladder == (old building).ladder
-    or ((old self).is_on_ladder_duty()
-      and @has_worked_ladder((old building).ladder, building.ladder))
-  claim if others.are_on_ladder or (old roll).is_anyone_on_ladder() {
-    building.ladder.height == (old building).ladder.height
+  claim if (old @walker).is_borne_by((old building).engine_ladder) {
+    @walker.is_borne_by(building.engine_ladder)
+  }
+
+  claim building.engine_ladder == (old building).engine_ladder
+    or ((old self).is_on_engine_ladder_duty()
+      and @has_worked_engine_ladder((old building).engine_ladder, building.engine_ladder))
+  claim if others.are_on_engine_ladder or (old roll).is_anyone_on_engine_ladder() {
+    building.engine_ladder.height == (old building).engine_ladder.height
   }
 
   // A shout does nothing until it's over, and then nothing to the house or to anyone who isn't
@@ -246,14 +253,16 @@ pub fn Firefighter.tick(
   }
 
   // With no orders, they never stay at the top of it.
-  claim if old @orders.is_empty() and @place() is :ladder_top(_) { not @walker.is_standing() }
+  claim if old @orders.is_empty() and @place() is :engine_ladder_top(_) {
+    not @walker.is_standing()
+  }
 
   @walker.tick()
   if not @walker.is_standing() { return none }
   roll.rouse(@place())
 
-  if @orders.is_empty() and @place() is :ladder_top(flat) {
-    _ = @walk(Opening.rungs(flat).onward().reversed(), :running, edit building)
+  if @orders.is_empty() and @place() is :engine_ladder_top(flat) {
+    _ = @walk(Opening.engine_rungs(flat).onward().reversed(), :running, edit building)
   }
 
   progress = match try @orders.first() {
@@ -264,12 +273,14 @@ pub fn Firefighter.tick(
     :guide(person, way) => @guide(person, way, others, edit building, edit roll)
     :lay_hose(goal, way) => @lay_hose(goal, way, edit building)
     :take_up_hose => @work_hose(Path(:street), edit building)
-    :raise_ladder(flat) => @work_ladder(flat, others, edit building, roll)
-    :lower_ladder => @work_ladder(none, others, edit building, roll)
+    :raise_engine_ladder(flat) => @work_engine_ladder(flat, others, edit building, roll)
+    :lower_engine_ladder => @work_engine_ladder(none, others, edit building, roll)
   }
 
   // Saying this before the order ends keeps the search short.
-  prove if (old @walker).is_borne_by((old building).ladder) { @walker.is_borne_by(building.ladder) }
+  prove if (old @walker).is_borne_by((old building).engine_ladder) {
+    @walker.is_borne_by(building.engine_ladder)
+  }
 
   if progress is :held_up(text) { return Report { number: @number, text, is_trouble: true } }
   :done(text) | :failed(text) = progress else return none
@@ -317,7 +328,7 @@ spec fn Firefighter.has_run_errand(
     and @orders == before.orders
     and @walker.tracks == before.walker.tracks
     and @walker.has_way_open(building.doors)
-    and @has_kept_to_ladder(earlier, building)
+    and @has_kept_to_engine_ladder(earlier, building)
     and building.is_at_same_moment(earlier)
     and building.has_same_hose_and_fire(earlier)
     and progress is not :held_up(_)
@@ -417,7 +428,7 @@ fn about_reply(reply: Reply, heeding: [Resident]) -> Text? {
 }
 
 // Takes the ladder to a window, or down with none.
-fn Firefighter.work_ladder(
+fn Firefighter.work_engine_ladder(
   edit self,
   goal: HighFlat?,
   others: Others,
@@ -428,11 +439,12 @@ fn Firefighter.work_ladder(
   @effort += 1
 
   // Nobody can get on once it has moved, so if it's held up at all, that's from the first tick.
-  if building.ladder.ticks_to(goal) > 0 and (others.are_on_ladder or roll.is_anyone_on_ladder()) {
+  if building.engine_ladder.ticks_to(goal) > 0
+      and (others.are_on_engine_ladder or roll.is_anyone_on_engine_ladder()) {
     return if @effort == 1 { :held_up("I can't move the ladder until it's clear.") } else { :going }
   }
 
-  if not building.ladder.work(goal) { return :going }
+  if not building.engine_ladder.work(goal) { return :going }
   flat = goal else return :done("The ladder is down.")
   :done("The ladder is at the {flat.name()} window.")
 }
@@ -464,7 +476,7 @@ fn Firefighter.guide(
   proved require @orders.first() == Order.guide(person, way)
   claim @has_guided(old self, roll, old roll, result)
   claim building.is_at_same_moment(old building) and building.has_same_hose_and_fire(old building)
-  claim @walker.has_way_open(building.doors) and @has_kept_to_ladder(old building, building)
+  claim @walker.has_way_open(building.doors) and @has_kept_to_engine_ladder(old building, building)
   claim @walker.tracks == old @walker.tracks
   claim if (old self).is_guiding(old roll) and result != :going {
     @place() == :street or orders.is_cut_off(building, @place())
@@ -478,8 +490,8 @@ fn Firefighter.guide(
   if resident.is_following(@number) { return @lead(way, edit building, edit roll) }
   if resident.is_out() { return :done("{person.title} is already out.") }
   if resident.activity is :following(_) { return :done("{person.title} already has a guide.") }
-  if way == :ladder and resident.awaits_ladder(others.raising) {
-    return @wait_for_ladder(edit building)
+  if way == :engine_ladder and resident.awaits_engine_ladder(others.raising) {
+    return @wait_for_engine_ladder(edit building)
   }
 
   meeting = resident.walker.destination()
@@ -489,7 +501,7 @@ fn Firefighter.guide(
 }
 
 // They wait in the street, or where they are if they'd need the ladder to get there.
-fn Firefighter.wait_for_ladder(edit self, edit building: Building) -> Progress {
+fn Firefighter.wait_for_engine_ladder(edit self, edit building: Building) -> Progress {
   if orders.quickest_route(building, @place(), :street)?.steps.first() is some(step) {
     _ = @walk(step, :running, edit building)
   }
@@ -502,7 +514,7 @@ fn Firefighter.lead(edit self, way: Way, edit building: Building, edit roll: Rol
   proved require @walker.is_standing() and @is_with_party(roll) and @is_guiding(roll)
   claim @has_guided(old self, roll, old roll, result)
   claim building.is_at_same_moment(old building) and building.has_same_hose_and_fire(old building)
-  claim @walker.has_way_open(building.doors) and @has_kept_to_ladder(old building, building)
+  claim @walker.has_way_open(building.doors) and @has_kept_to_engine_ladder(old building, building)
   claim @walker.tracks == old @walker.tracks
   claim result == :going or @place() == :street or orders.is_cut_off(building, @place())
   claim if result == :going { @has_kept_trail(old self, old building) }
@@ -533,7 +545,7 @@ fn Firefighter.work_hose(edit self, route: Path, edit building: Building) -> Pro
   proved require @walker.is_standing()
   claim @number == old @number and @orders == old @orders
   claim building.is_at_same_moment(old building) and @walker.has_way_open(building.doors)
-  claim @has_kept_to_ladder(old building, building) and @walker.tracks == old @walker.tracks
+  claim @has_kept_to_engine_ladder(old building, building) and @walker.tracks == old @walker.tracks
   claim if result == :going {
     @accounts_for_hose_and_water(old building, building)
   } else {

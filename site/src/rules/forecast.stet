@@ -50,7 +50,7 @@ fn set_doors(edit building: Building, order: Order) {
   match order {
     :open(opening) => building.doors.open(opening)
     :shut(opening) => _ = building.doors.shut(opening)
-    :knock(_) | :shout(_) | :guide(_, _) | :raise_ladder(_) | :lower_ladder => return
+    :knock(_) | :shout(_) | :guide(_, _) | :raise_engine_ladder(_) | :lower_engine_ladder => return
     :take_up_hose => building.doors.hose = hose.Hose()
     :lay_hose(goal, way) => {
       building.doors.hose = hose.Hose()
@@ -72,8 +72,8 @@ pub fn route_of(game: Game, order: Order) -> Path? {
     :guide(person, way) => {
       resident = game.roll.of(person)
       var building = copy game.building
-      if resident.awaits_ladder(game.crew.raising()) {
-        while not building.ladder.work(game.crew.raising()) { continue }
+      if resident.awaits_engine_ladder(game.crew.raising()) {
+        while not building.engine_ladder.work(game.crew.raising()) { continue }
       }
 
       orders.guided_route(building, resident.walker.destination(), [way])

@@ -67,14 +67,14 @@ test "a hose that ends in a burning room is forecast to leave the door beyond it
 }
 
 test "a guide's route goes down the ladder once that's up, or on order for the flat" {
-  (home, order) = (Call.high_up.origin, Order.guide(:okafor, :ladder))
-  down: List<Place> = [:bedroom(home), :ladder_top(home), :street]
+  (home, order) = (Call.high_up.origin, Order.guide(:okafor, :engine_ladder))
+  down: List<Place> = [:bedroom(home), :engine_ladder_top(home), :street]
   var game = Game(:high_up)
   expect route_of(game, order) is none
-  _ = game.give(:raise_ladder(home))
+  _ = game.give(:raise_engine_ladder(home))
   expect route_of(game, order)?.places() == down
   expect route_of(game, :guide(:okafor, :stairs)) is none
-    and route_of(game, :guide(:pia, :ladder)) is none
+    and route_of(game, :guide(:pia, :engine_ladder)) is none
   play_until(edit game, 9)
   expect route_of(game, order)?.places() == down
 }

@@ -7,7 +7,7 @@ import ./house { Place }
 import ./lookout
 import ./orders { Order }
 import ./roll { Roll }
-import ./walker { an_idle_ladder_bears_nobody }
+import ./walker { an_idle_engine_ladder_bears_nobody }
 
 // The next engine arrives after this long, and takes over.
 pub const time_limit = clock.seconds(180)
@@ -28,7 +28,7 @@ pub type Game {
   claim @roll.has_ways_open(@building.doors)
   claim every member in @crew.members { member.walker.has_way_open(@building.doors) }
   // Nobody is on the ladder, or in a window that needs it, unless it's serving that window.
-  claim @roll.is_borne_by(@building.ladder) and @crew.is_borne_by(@building.ladder)
+  claim @roll.is_borne_by(@building.engine_ladder) and @crew.is_borne_by(@building.engine_ladder)
   // Whatever the page does, tracks only grow, and whoever is out stays out.
   claim every method { @roll.goes_on_from(old @roll) }
   // Giving an order or taking one back moves nobody, and changes nothing in the house.
@@ -83,10 +83,10 @@ pub fn Game.tick(edit self) {
   claim @crew.accounts_for_hose(old @building.doors.hose, @building.doors.hose)
 
   // The ladder is worked from the street, and never moves while anyone is on it.
-  claim @crew.accounts_for_ladder(old @building.ladder, @building.ladder)
-  claim if @building.ladder.height != old @building.ladder.height {
-    (every resident in @roll.residents { resident.walker.keeps_off_ladder() })
-      and every member in @crew.members { member.walker.keeps_off_ladder() }
+  claim @crew.accounts_for_engine_ladder(old @building.engine_ladder, @building.engine_ladder)
+  claim if @building.engine_ladder.height != old @building.engine_ladder.height {
+    (every resident in @roll.residents { resident.walker.keeps_off_engine_ladder() })
+      and every member in @crew.members { member.walker.keeps_off_engine_ladder() }
   }
 
   // Whoever has started down its rungs, or a fire escape's ladder, takes no harm until the foot.
@@ -160,7 +160,7 @@ pub fn Game.tick(edit self) {
     every resident in @roll.residents {
       has_had_choice = resident.walker.is_standing() or resident.walker.new_step() is not none
       if resident.is_on_their_own() and has_had_choice {
-        resident.knows_ladder_if_beside(@building.ladder)
+        resident.knows_engine_ladder_if_beside(@building.engine_ladder)
       }
     }
   }
@@ -195,8 +195,9 @@ pub fn Game.tick(edit self) {
   }
 
   prove @crew.is_with_parties(@roll)
-  prove @building.ladder.height == old @building.ladder.height or @building.ladder.serving is none
-  proof an_idle_ladder_bears_nobody(@building.ladder)
+  prove @building.engine_ladder.height == old @building.engine_ladder.height
+    or @building.engine_ladder.serving is none
+  proof an_idle_engine_ladder_bears_nobody(@building.engine_ladder)
   for text in lookout.news(before, lookout.glance(@building, @roll)) {
     @radio.push(Message { at: @ticks, speaker: "Driver", text, is_alarm: true })
   }

@@ -370,6 +370,6 @@ test "each call has its recorded harm and times, left alone or fought without ra
     (Call.high_up, (86_603, 2515, 3271), (4407, 4139, 2398)),
     (Call.five_up, (294_413, 1670, 2362), (135_060, 3487, 3590)),
   )
-  plan = good_plan(call).map(list => list.filter(order => order is not :raise_ladder(_)))
+  plan = good_plan(call).map(list => list.filter(order => order is not :raise_engine_ladder(_)))
   expect totals(played(call, [])) == left_alone and totals(played(call, plan)) == fought
 }

@@ -9,7 +9,7 @@ pub type Hose { pub readonly line: Path, pub readonly spare: Int }
   claim @line.start == :street
   claim @spare >= 0 and @line.steps.size + @spare == lengths
   // It never goes up the engine's ladder.
-  claim every step in @line.steps { step.through.needs_ladder_at() is none }
+  claim every step in @line.steps { step.through.needs_engine_ladder_at() is none }
 
 pub fn Hose.new() -> Hose { Hose { line: Path(:street), spare: lengths } }
 
@@ -25,11 +25,11 @@ pub fn Hose.lay(edit self, step: Step) -> Bool {
   claim result
     == (old @line.steps.size < lengths
       and (old @line).can_take(step)
-      and step.through.needs_ladder_at() is none)
+      and step.through.needs_engine_ladder_at() is none)
   claim if result { @line.steps == old @line.steps + [step] } else { identical(self, old self) }
 
   if @spare == 0 or not @line.can_take(step) { return false }
-  if step.through.needs_ladder_at() is not none { return false }
+  if step.through.needs_engine_ladder_at() is not none { return false }
   @line.extend(step)
   @spare -= 1
   true

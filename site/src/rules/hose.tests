@@ -22,5 +22,5 @@ test "a length can't be laid away from the nozzle, or taken up from the engine" 
 
 test "a length can't be laid up the engine's ladder" {
   var hose = Hose()
-  expect not hose.lay(Opening.rungs(east_4).onward()) and hose.spare == 7
+  expect not hose.lay(Opening.engine_rungs(east_4).onward()) and hose.spare == 7
 }

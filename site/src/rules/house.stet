@@ -34,7 +34,7 @@ pub type EscapeFlat = Flat where it.has_escape()
 
 // Where someone stands once they've climbed out of its window.
 pub fn Flat.outside(self) -> Place {
-  if @has_escape() { :balcony(self) } else { :ladder_top(self) }
+  if @has_escape() { :balcony(self) } else { :engine_ladder_top(self) }
 }
 
 pub fn Flat.above(self) -> Flat? { Flat { floor: try Floor.of(@floor + 1), side: @side } }
@@ -56,7 +56,7 @@ pub type Place =
   | kitchen(Flat)
   | bedroom(Flat)
   | balcony(Flat)
-  | ladder_top(HighFlat)
+  | engine_ladder_top(HighFlat)
 
 pub const place_count = 59
 pub type PlaceIndex = Int where 0 <= it < place_count
@@ -71,7 +71,7 @@ pub fn Place.index(self) -> PlaceIndex {
     :kitchen(flat) => 20 + flat.index()
     :bedroom(flat) => 32 + flat.index()
     :balcony(flat) => 44 + flat.index()
-    :ladder_top(flat) => 52 + flat.floor
+    :engine_ladder_top(flat) => 52 + flat.floor
   }
 }
 
@@ -80,7 +80,7 @@ pub proof fn places_have_their_own_index(a: Place, b: Place) {
 }
 
 pub fn Place.is_indoors(self) -> Bool {
-  self is not (:street | :sky | :balcony(_) | :ladder_top(_))
+  self is not (:street | :sky | :balcony(_) | :engine_ladder_top(_))
 }
 
 // The flat that this place is inside. A hall is shared, so it's in none.
@@ -109,7 +109,7 @@ pub type Opening =
   | window(Flat)
   | shaft(Flat)
   | escape_ladder(Flat)
-  | rungs(HighFlat)
+  | engine_rungs(HighFlat)
 
 pub const opening_count = 82
 pub type OpeningIndex = Int where 0 <= it < opening_count
@@ -125,7 +125,7 @@ pub fn Opening.index(self) -> OpeningIndex {
     :window(flat) => 43 + flat.index()
     :shaft(flat) => 55 + flat.index()
     :escape_ladder(flat) => 67 + flat.index()
-    :rungs(flat) => 75 + flat.floor
+    :engine_rungs(flat) => 75 + flat.floor
   }
 }
 
@@ -146,13 +146,13 @@ pub fn Opening.ends(self) -> (Place, Place) {
     :shaft(flat) => (:kitchen(flat), if flat.above() is some(up) { :kitchen(up) } else { :sky })
     :escape_ladder(flat) =>
       (if flat.below() is some(down) { :balcony(down) } else { :street }, :balcony(flat))
-    :rungs(flat) => (:street, :ladder_top(flat))
+    :engine_rungs(flat) => (:street, :engine_ladder_top(flat))
   }
 }
 
 // Whether it has a leaf that can be shut.
 pub fn Opening.is_door(self) -> Bool {
-  self is not (:flight(_) | :shaft(_) | :escape_ladder(_) | :rungs(_))
+  self is not (:flight(_) | :shaft(_) | :escape_ladder(_) | :engine_rungs(_))
 }
 
 pub fn Opening.is_vertical(self) -> Bool { self is :street_door | :hatch or not @is_door() }
@@ -166,14 +166,14 @@ pub fn Opening.is_walkable(self) -> Bool {
 }
 
 // The flat that the engine's ladder has to be serving for anyone to pass, if they'd need it.
-pub fn Opening.needs_ladder_at(self) -> HighFlat? {
+pub fn Opening.needs_engine_ladder_at(self) -> HighFlat? {
   claim every flat: Flat {
     is_in_reach = flat.side == :east and flat.floor >= 4
-    (result == flat) == (is_in_reach and (self == :window(flat) or self == :rungs(flat)))
+    (result == flat) == (is_in_reach and (self == :window(flat) or self == :engine_rungs(flat)))
   }
 
   match self {
-    :rungs(flat) => flat
+    :engine_rungs(flat) => flat
     :window(flat) if not flat.has_escape() => flat
     else => none
   }
@@ -187,7 +187,7 @@ fn openings_of(flat: Flat) -> List<Opening> {
     :window(flat),
     :shaft(flat),
   ]
-  found.push(if flat.has_escape() { :escape_ladder(flat) } else { :rungs(flat) })
+  found.push(if flat.has_escape() { :escape_ladder(flat) } else { :engine_rungs(flat) })
   found
 }
 
@@ -235,7 +235,7 @@ fn is_flat_listed(flat: Flat) -> Bool {
     and is_listed(:bedroom_door(flat))
     and is_listed(:window(flat))
     and is_listed(:escape_ladder(flat))
-    and (flat.has_escape() or is_listed(:rungs(flat)))
+    and (flat.has_escape() or is_listed(:engine_rungs(flat)))
 }
 
 // The build works this out, since a proof can't run so long a loop.

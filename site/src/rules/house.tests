@@ -23,7 +23,7 @@ test "the east fire escape stops at the third floor" {
 }
 
 test "just the three windows above it need the engine's ladder" {
-  needy = flats.filter(flat => Opening.window(flat).needs_ladder_at() is not none)
+  needy = flats.filter(flat => Opening.window(flat).needs_engine_ladder_at() is not none)
   expect needy.map(flat => flat.name()) == ["4E", "5E", "6E"]
-  expect needy.all(flat => Opening.window(flat).ends().1 == :ladder_top(flat))
+  expect needy.all(flat => Opening.window(flat).ends().1 == :engine_ladder_top(flat))
 }

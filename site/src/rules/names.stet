@@ -11,7 +11,7 @@ pub fn of_place(place: Place) -> Text {
     :kitchen(flat) => "{flat.name()} kitchen"
     :bedroom(flat) => "{flat.name()} bedroom"
     :balcony(flat) => "{flat.name()} fire escape"
-    :ladder_top(_) => "top of the ladder"
+    :engine_ladder_top(_) => "top of the ladder"
   }
 }
 
@@ -26,14 +26,14 @@ pub fn of_opening(opening: Opening) -> Text {
     :window(flat) => "{flat.name()} window"
     :shaft(flat) => "{flat.name()} air shaft"
     :escape_ladder(flat) => "{flat.name()} ladder"
-    :rungs(_) => "engine's ladder"
+    :engine_rungs(_) => "engine's ladder"
   }
 }
 
 pub table of_way(way: Way) -> Str {
-  :stairs => "stairs"
-  :escape => "fire escape"
-  :ladder => "ladder"
+  :stairs        => "stairs"
+  :escape        => "fire escape"
+  :engine_ladder => "ladder"
 }
 
 pub fn capitalized(name: Str) -> Text {

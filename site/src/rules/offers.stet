@@ -46,12 +46,12 @@ pub fn for_target(game: Game, target: Target) -> List<Offer> {
     :opening(:window(flat)) => door_offers(game, :window(flat))
       + people_offers(game, :bedroom(flat))
       + shout_offers(game, :bedroom(flat))
-      + ladder_offers(game, :bedroom(flat))
+      + engine_ladder_offers(game, :bedroom(flat))
     :opening(opening) => door_offers(game, opening)
     :place(:street) => engine_offers(game)
     :place(place) => {
       for_people =
-        people_offers(game, place) + shout_offers(game, place) + ladder_offers(game, place)
+        people_offers(game, place) + shout_offers(game, place) + engine_ladder_offers(game, place)
       is_alight = game.building.fire.is_alight(place)
       if is_alight { hose_offers(place) + for_people } else { for_people + hose_offers(place) }
     }
@@ -65,11 +65,11 @@ fn people_offers(game: Game, place: Place) -> List<Offer> {
 fn engine_offers(game: Game) -> List<Offer> {
   var found = List<Offer>()
   if game.building.doors.hose.spare < hose.lengths { found.push(take_up()) }
-  if game.building.ladder.is_out() {
+  if game.building.engine_ladder.is_out() {
     found.push(Offer {
-      order: :lower_ladder,
+      order: :lower_engine_ladder,
       label: "Lower the ladder",
-      note: ladder_note(game, none),
+      note: engine_ladder_note(game, none),
     })
   }
 
@@ -84,25 +84,29 @@ fn shout_offers(game: Game, place: Place) -> List<Offer> {
   [Offer { order, label: order.text(), note: "Sends them down the fire escape" }]
 }
 
-fn ladder_offers(game: Game, place: Place) -> List<Offer> {
+fn engine_ladder_offers(game: Game, place: Place) -> List<Offer> {
   :bedroom(flat) = place else return []
   if flat.has_escape() { return [] }
   [
     Offer {
-      order: :raise_ladder(flat),
+      order: :raise_engine_ladder(flat),
       label: "Raise the ladder here",
-      note: ladder_note(game, flat),
+      note: engine_ladder_note(game, flat),
     },
   ]
 }
 
-fn ladder_note(game: Game, goal: HighFlat?) -> Text {
-  seconds = game.building.ladder.ticks_to(goal).ceil_div(clock.ticks_a_second)
+fn engine_ladder_note(game: Game, goal: HighFlat?) -> Text {
+  seconds = game.building.engine_ladder.ticks_to(goal).ceil_div(clock.ticks_a_second)
   if seconds > 0 {
     return "Takes {seconds.with_noun("second", "seconds")}, from the street"
   }
 
-  if game.building.ladder.serving is none { "It's level with the window" } else { "It's here now" }
+  if game.building.engine_ladder.serving is none {
+    "It's level with the window"
+  } else {
+    "It's here now"
+  }
 }
 
 fn take_up() -> Offer {
@@ -126,7 +130,7 @@ fn door_offers(game: Game, opening: Opening) -> List<Offer> {
 fn residents_near(game: Game, place: Place) -> List<Resident> {
   flat: Flat? = match place {
     :hall(outside) | :balcony(outside) => outside
-    :ladder_top(outside) => outside
+    :engine_ladder_top(outside) => outside
     else => place.flat()
   }
 
@@ -163,15 +167,18 @@ fn guide_offers(game: Game, place: Place) -> List<Offer> {
 fn household_offers(game: Game, household: [Resident]) -> List<Offer> {
   first = household[0]
   who = names.listed(household.map(resident => Text(resident.person.title)))
-  Way.all.filter(way => way != :ladder or is_in_ladders_reach(first)).map(way => Offer {
-    order: :guide(first.person, way),
-    label: "Guide {who} by the {names.of_way(way)}",
-    note: route_note(game, first, way),
-  })
+  Way.all
+    .filter(way => way != :engine_ladder or is_in_engine_ladders_reach(first))
+    .map(way => Offer {
+      order: :guide(first.person, way),
+      label: "Guide {who} by the {names.of_way(way)}",
+      note: route_note(game, first, way),
+    })
 }
 
-fn is_in_ladders_reach(resident: Resident) -> Bool {
-  resident.walker.is_on_ladder() or resident.place().flat() is some(flat) and not flat.has_escape()
+fn is_in_engine_ladders_reach(resident: Resident) -> Bool {
+  resident.walker.is_on_engine_ladder()
+    or resident.place().flat() is some(flat) and not flat.has_escape()
 }
 
 // They're stepping into it, or a guide who's sent that way would lead them into it from there.
@@ -191,7 +198,7 @@ fn route_note(game: Game, resident: Resident, way: Way) -> Text {
     }
   }
 
-  if way == :ladder and resident.awaits_ladder(game.crew.raising()) {
+  if way == :engine_ladder and resident.awaits_engine_ladder(game.crew.raising()) {
     return "Once the ladder is up"
   }
 

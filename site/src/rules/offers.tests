@@ -165,9 +165,9 @@ fn guide_offers_after(stranding: Stranding) -> List<(Game, Offer)> {
   var game = Game(stranding.call), found = Map<(Place, Text, Bool), (Game, Offer)>()
   order = Order.guide(stranding.person, stranding.way)
   _ = game.give(order)
-  if stranding.way == :ladder { _ = game.give(:raise_ladder(Person.okafor.flat())) }
+  if stranding.way == :engine_ladder { _ = game.give(:raise_engine_ladder(Person.okafor.flat())) }
   for second in 2..=180 by 2 {
-    if game.roll.of(stranding.person).walker.is_on_ladder() { game.cancel(order) }
+    if game.roll.of(stranding.person).walker.is_on_engine_ladder() { game.cancel(order) }
     if game.roll.of(stranding.person).place() is :stair(1 | 2) | :balcony(_) { game.cancel(order) }
     play_until(edit game, second)
     for resident in game.roll.residents {
@@ -266,7 +266,7 @@ test "only those in the three high flats are offered a guide by the ladder" {
   game = Game(:chip_pan)
   offered = Person.all.filter(person => {
     for_target(game, :place(:bedroom(person.flat())))
-      .any(offer => offer.order is :guide(_, :ladder))
+      .any(offer => offer.order is :guide(_, :engine_ladder))
   })
 
   expect offered == [Person.greta, :tomas, :ines, :pia, :okafor]

@@ -15,8 +15,8 @@ pub type Order =
   | guide(Person, Way)
   | lay_hose(Place, Way)
   | take_up_hose
-  | raise_ladder(HighFlat)
-  | lower_ladder
+  | raise_engine_ladder(HighFlat)
+  | lower_engine_ladder
 
 pub fn Order.text(self) -> Text {
   match self {
@@ -27,13 +27,13 @@ pub fn Order.text(self) -> Text {
     :guide(person, way) => "Guide {person.title} by the {names.of_way(way)}"
     :lay_hose(place, way) => "Hose to the {names.of_place(place)} by the {names.of_way(way)}"
     :take_up_hose => "Take up the hose"
-    :raise_ladder(flat) => "Raise the ladder to {flat.name()}"
-    :lower_ladder => "Lower the ladder"
+    :raise_engine_ladder(flat) => "Raise the ladder to {flat.name()}"
+    :lower_engine_ladder => "Lower the ladder"
   }
 }
 
 // What an order is about. Only claims use this.
-pub type Subject = door(Opening) | knock(Flat) | shout(Flat) | person(Person) | hose | ladder
+pub type Subject = door(Opening) | knock(Flat) | shout(Flat) | person(Person) | hose | engine_ladder
 
 pub spec fn Order.subject(self) -> Subject {
   match self {
@@ -42,7 +42,7 @@ pub spec fn Order.subject(self) -> Subject {
     :shout(flat) => :shout(flat)
     :guide(person, _) => :person(person)
     :lay_hose(_, _) | :take_up_hose => :hose
-    :raise_ladder(_) | :lower_ladder => :ladder
+    :raise_engine_ladder(_) | :lower_engine_ladder => :engine_ladder
   }
 }
 
@@ -54,7 +54,10 @@ pub fn Order.replaces(self, older: Order) -> Bool {
     (:open(a) | :shut(a), :open(b) | :shut(b)) => a == b
     (:guide(a, _), :guide(b, _)) => a == b
     (:lay_hose(_, _) | :take_up_hose, :lay_hose(_, _) | :take_up_hose) => true
-    (:raise_ladder(_) | :lower_ladder, :raise_ladder(_) | :lower_ladder) => true
+    (
+      :raise_engine_ladder(_) | :lower_engine_ladder,
+      :raise_engine_ladder(_) | :lower_engine_ladder,
+    ) => true
     else => self == older
   }
 }
@@ -71,7 +74,7 @@ pub spec fn can_crew_walk(building: Building, start: Place, goal: Place) -> Bool
 
   any way: Path {
     way.start == start and way.end() == goal and every step in way.steps {
-      building.ladder.permits(step) and not bars_crew(building, step.to)
+      building.engine_ladder.permits(step) and not bars_crew(building, step.to)
     }
   }
 }
@@ -79,10 +82,10 @@ pub spec fn can_crew_walk(building: Building, start: Place, goal: Place) -> Bool
 // The crew have air on their backs, so only flames turn them aside, and not even those if they can
 // follow the hose.
 pub fn quickest_route(building: Building, start: Place, goal: Place) -> Path? {
-  claim if result is some(route) { building.ladder.permits_all(route) }
+  claim if result is some(route) { building.engine_ladder.permits_all(route) }
   claim (result is not none) == can_crew_walk(building, start, goal)
 
-  var outlook = Outlook { ways: Way.all, ladder: building.ladder.serving }
+  var outlook = Outlook { ways: Way.all, engine_ladder: building.engine_ladder.serving }
   for done, step in house.steps {
     invariant every place: Place {
       outlook.sight(place) is not :flames or building.sight(place) is :flames
@@ -117,10 +120,10 @@ pub fn quickest_route(building: Building, start: Place, goal: Place) -> Path? {
 // The route to the nearest of some places. The engine's ladder is few steps but long ones, so where
 // that's an option the routes are compared by their time.
 pub fn route_to_nearest(building: Building, start: Place, goals: [Place]) -> Path? {
-  claim if result is some(route) { building.ladder.permits_all(route) }
+  claim if result is some(route) { building.engine_ladder.permits_all(route) }
 
   found = goals.filter_map(goal => quickest_route(building, start, goal))
-  if found.any(route => route.needs_ladder()) {
+  if found.any(route => route.needs_engine_ladder()) {
     found.min_by(route => route.steps.sum(step => Int(seconds_through(step.through))))
   } else {
     found.min_by(route => route.steps.size)
@@ -133,7 +136,7 @@ pub spec fn is_cut_off(building: Building, start: Place) -> Bool {
   every way_out: Path {
     if way_out.start == start and way_out.end() == :street {
       any step in way_out.steps {
-        building.sight(step.to) is :flames or not building.ladder.permits(step)
+        building.sight(step.to) is :flames or not building.engine_ladder.permits(step)
       }
     }
   }
@@ -144,7 +147,7 @@ pub spec fn is_cut_off(building: Building, start: Place) -> Bool {
 pub spec fn is_way_out(building: Building, way: Path, start: Place, avoided: [Place]) -> Bool {
   way.start == start and way.end() == :street and every step in way.steps {
     building.sight(step.to) is not :flames
-      and building.ladder.permits(step)
+      and building.engine_ladder.permits(step)
       and not avoided.has(step.to)
   }
 }
@@ -156,12 +159,12 @@ pub fn guided_route(building: Building, start: Place, ways: [Way], avoided: [Pla
     is_way_out(building, route, start, avoided) and not route.comes_back()
   }
 
-  claim if result is none and ways.has(:stairs) and ways.has(:escape) and ways.has(:ladder) {
+  claim if result is none and ways.has(:stairs) and ways.has(:escape) and ways.has(:engine_ladder) {
     every way: Path { not is_way_out(building, way, start, avoided) }
   }
 
-  ladder = if ways.has(:ladder) { building.ladder.serving } else { none }
-  var outlook = Outlook { ways: ways.list(), ladder }
+  ladder = if ways.has(:engine_ladder) { building.engine_ladder.serving } else { none }
+  var outlook = Outlook { ways: ways.list(), engine_ladder: ladder }
   for step in house.steps {
     outlook.see(step.to, if avoided.has(step.to) { :flames } else { building.sight(step.to) })
   }
@@ -177,7 +180,7 @@ pub fn hose_route(goal: Place, way: Way) -> Path? {
 
 // The engine's ladder counts as a step for each floor, as a fire escape does.
 pub fn steps_between(building: Building, start: Place, goal: Place) -> Int {
-  outlook = Outlook { ways: Way.all, ladder: building.ladder.serving }
+  outlook = Outlook { ways: Way.all, engine_ladder: building.engine_ladder.serving }
   route = routes.safest(outlook, start, goal) else return Int.max_value()
-  route.steps.sum(step => if step.through is :rungs(flat) { Int(flat.floor) } else { 1 })
+  route.steps.sum(step => if step.through is :engine_rungs(flat) { Int(flat.floor) } else { 1 })
 }

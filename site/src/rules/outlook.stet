@@ -6,7 +6,7 @@ pub type Percent = Int where 0 <= it <= 100
 // How a place looked when it was last seen.
 pub type Sight = smoke(Percent) | flames
 
-pub type Way = stairs | escape | ladder
+pub type Way = stairs | escape | engine_ladder
 
 pub data Outlook {
   // Until they see otherwise, people take a place to be clear.
@@ -14,7 +14,7 @@ pub data Outlook {
   ways: List<Way>,
   // The window at which they know the engine's ladder to be. This opens that way, and `ways`
   // doesn't.
-  ladder: HighFlat? = none,
+  engine_ladder: HighFlat? = none,
   // The one flat that they can let themselves into. The crew, who can force any door, have none.
   home: Flat? = none,
 }
@@ -48,7 +48,7 @@ fn Outlook.is_locked_out(self, step: Step) -> Bool {
 
 pub fn Outlook.allows(self, step: Step) -> Bool {
   if way_of(step.through) is some(way) and not @ways.has(way) { return false }
-  if step.through.needs_ladder_at() is some(flat) and @ladder != flat { return false }
+  if step.through.needs_engine_ladder_at() is some(flat) and @engine_ladder != flat { return false }
   step.through.is_walkable() and @sight(step.to) is not :flames and not @is_locked_out(step)
 }
 
@@ -56,7 +56,7 @@ pub type Seconds = Int where 1 <= it <= 12
 
 // How long it takes to pass through, at an ordinary pace.
 pub table seconds_through(opening: Opening) -> Seconds {
-  :rungs(flat)               => 2 * flat.floor
+  :engine_rungs(flat)        => 2 * flat.floor
   :escape_ladder(_)          => 5
   :window(_)                 => 4
   :flight(_) or :street_door => 3

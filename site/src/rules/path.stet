@@ -25,8 +25,8 @@ pub fn Path.end(self) -> Place { @steps.last()?.to else @start }
 
 pub fn Path.places(self) -> List<Place> { [@start].list() + @steps.map(step => step.to) }
 
-pub fn Path.needs_ladder(self) -> Bool {
-  @steps.any(step => step.through.needs_ladder_at() is not none)
+pub fn Path.needs_engine_ladder(self) -> Bool {
+  @steps.any(step => step.through.needs_engine_ladder_at() is not none)
 }
 
 pub spec fn Path.comes_back(self) -> Bool {

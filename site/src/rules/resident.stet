@@ -5,7 +5,7 @@ import ./clock
 import ./escape
 import ./fire { Fire }
 import ./house { Flat, HighFlat, Place, Step }
-import ./ladder { Ladder }
+import ./engine_ladder { EngineLadder }
 import ./outlook { Outlook, Way, seconds_through, way_of }
 import ./path { Path }
 import ./people { Person }
@@ -52,7 +52,7 @@ pub type Resident {
   claim if @activity == :calling { @walker.tracks.end() != :street and @walker.stride is none }
   // They can only let themselves into their own flat, and the frail have no way down of their own.
   claim @outlook.home == @person.flat()
-  claim @person.habit != :frail or (@outlook.ways.is_empty() and @outlook.ladder is none)
+  claim @person.habit != :frail or (@outlook.ways.is_empty() and @outlook.engine_ladder is none)
   // Everyone else knows the stairs, and any fire escape that they've gone by, alone or with a
   // guide. So nobody who can climb is stranded for not knowing the fire escape that they're on.
   claim if @person.habit != :frail {
@@ -70,7 +70,7 @@ pub type Resident {
     @outlook.ways == old @outlook.ways
   }
   // Only their own eyes tell them of the engine's ladder, and never a knock.
-  claim every method except [look_around] { @outlook.ladder == old @outlook.ladder }
+  claim every method except [look_around] { @outlook.engine_ladder == old @outlook.engine_ladder }
 
 pub fn Resident.new(person: Person) -> Resident {
   ways: List<Way> = match person.habit {
@@ -89,9 +89,9 @@ pub fn Resident.is_out(self) -> Bool { @place() == :street }
 
 // Whether a ladder that's on order for `raising` is for them. Their flat is the one that they're in
 // or just outside, or else their own.
-pub fn Resident.awaits_ladder(self, raising: HighFlat?) -> Bool {
+pub fn Resident.awaits_engine_ladder(self, raising: HighFlat?) -> Bool {
   flat = raising else return false
-  if @place() is :ladder_top(beside) { return beside == flat }
+  if @place() is :engine_ladder_top(beside) { return beside == flat }
   (@place().flat() else @person.flat()) == flat
 }
 
@@ -234,7 +234,7 @@ pub fn Resident.tick(edit self, building: Building, now: Int) {
   // else who's on a platform is harmed just when it's in flames.
   claim if (old @walker).has_left_platform_above() { @dose == old @dose }
   claim if not (old @walker).has_left_platform_above()
-      and @place() is :balcony(_) | :ladder_top(_) {
+      and @place() is :balcony(_) | :engine_ladder_top(_) {
     (@dose > old @dose) == (building.sight(@place()) is :flames)
   }
 
@@ -339,7 +339,7 @@ pub spec fn Resident.has_had_turn(self, before: Resident, building: Building, no
   if not before.is_free_to_act() { return identical(self, before) }
   is_due = before.activity is :leaving | :retreating or now % clock.ticks_a_second == 0
   is_step_safe = if @walker.new_step() is some(step) {
-    @may_take_alone(step, building.fire) and building.ladder.permits(step)
+    @may_take_alone(step, building.fire) and building.engine_ladder.permits(step)
   } else {
     true
   }
@@ -362,7 +362,7 @@ pub proof fn looking_first_is_safe(before: Resident, after: Resident, building: 
   require after.has_looked(before, building) and after.does_as_chosen()
 
   claim if after.walker.new_step() is some(step) {
-    after.may_take_alone(step, building.fire) and building.ladder.permits(step)
+    after.may_take_alone(step, building.fire) and building.engine_ladder.permits(step)
   }
 
   if after.walker.new_step() is some(step) {
@@ -375,7 +375,7 @@ pub fn Resident.act(edit self, edit building: Building) {
   claim @has_same_past(old self) and @knows_the_same(old self)
   claim @walker == old @walker or @walker.has_way_open(building.doors)
   claim building.is_at_same_moment(old building) and building.has_same_hose_and_fire(old building)
-  claim building.ladder == (old building).ladder
+  claim building.engine_ladder == (old building).engine_ladder
 
   // Someone who's overcome does nothing at all, and nor does anyone who's asleep, out or being led.
   claim if old @dose >= overcoming_dose
@@ -412,19 +412,19 @@ spec fn Resident.notices(self, building: Building, place: Place) -> Bool {
 
 // They know of the engine's ladder just if they can climb, and are on it or in the bedroom that it
 // serves.
-pub spec fn Resident.knows_ladder_if_beside(self, ladder: Ladder) -> Bool {
+pub spec fn Resident.knows_engine_ladder_if_beside(self, ladder: EngineLadder) -> Bool {
   if ladder.serving is some(flat)
       and @person.habit != :frail
-      and (@place() == :bedroom(flat) or @place() == :ladder_top(flat)) {
-    @outlook.ladder == flat
+      and (@place() == :bedroom(flat) or @place() == :engine_ladder_top(flat)) {
+    @outlook.engine_ladder == flat
   } else {
-    @outlook.ladder is none
+    @outlook.engine_ladder is none
   }
 }
 
 // They've learned the truth about all that they could notice, and nothing about anywhere else.
 pub spec fn Resident.has_looked(self, before: Resident, building: Building) -> Bool {
-  @knows_ladder_if_beside(building.ladder)
+  @knows_engine_ladder_if_beside(building.engine_ladder)
     and @has_learned_only_truth(before, building)
     and every place: Place {
       if before.notices(building, place) { @outlook.sight(place) == building.sight(place) }
@@ -452,7 +452,7 @@ pub fn Resident.look_around(edit self, building: Building) {
 
   if not @is_free_to_act() { return }
   here = @place()
-  @outlook.ladder = @ladder_to_hand(building.ladder)
+  @outlook.engine_ladder = @engine_ladder_to_hand(building.engine_ladder)
   @outlook.see(here, building.sight(here))
   exits = house.steps_from(here)
   for done, step in exits {
@@ -477,9 +477,9 @@ pub fn Resident.look_around(edit self, building: Building) {
   for floor in 1..=house.top_floor { @outlook.see(:stair(floor), building.sight(:stair(floor))) }
 }
 
-fn Resident.ladder_to_hand(self, ladder: Ladder) -> HighFlat? {
+fn Resident.engine_ladder_to_hand(self, ladder: EngineLadder) -> HighFlat? {
   flat = try ladder.serving
-  is_beside = @place() == :bedroom(flat) or @place() == :ladder_top(flat)
+  is_beside = @place() == :bedroom(flat) or @place() == :engine_ladder_top(flat)
   if is_beside and @person.habit != :frail { flat } else { none }
 }
 

@@ -349,24 +349,24 @@ test "someone who's driven onto a fire escape calls if it's barred below, until 
 }
 
 // A house with the engine's ladder at a window, and a fire in a room.
-fn with_ladder_at(flat: HighFlat, origin: Place) -> Building {
+fn with_engine_ladder_at(flat: HighFlat, origin: Place) -> Building {
   var building = Building(origin)
-  while not building.ladder.work(flat) { continue }
+  while not building.engine_ladder.work(flat) { continue }
   building
 }
 
-fn sees_ladder(take resident: Resident, building: Building) -> Bool {
+fn sees_engine_ladder(take resident: Resident, building: Building) -> Bool {
   resident.look_around(building)
-  resident.outlook.ladder is not none
+  resident.outlook.engine_ladder is not none
 }
 
 test "the engine's ladder is known from the bedroom that it serves, and a knock doesn't tell of it" {
   home = Person.pia.flat()
-  var building = with_ladder_at(home, :kitchen(east_2))
-  expect sees_ladder(left_at(:pia, :bedroom(home)), building)
-  expect sees_ladder(left_at(:lena, :bedroom(home)), building)
-  expect not sees_ladder(left_at(:okafor, :bedroom(home)), building)
-  expect not sees_ladder(left_at(:greta, :bedroom(Person.greta.flat())), building)
+  var building = with_engine_ladder_at(home, :kitchen(east_2))
+  expect sees_engine_ladder(left_at(:pia, :bedroom(home)), building)
+  expect sees_engine_ladder(left_at(:lena, :bedroom(home)), building)
+  expect not sees_engine_ladder(left_at(:okafor, :bedroom(home)), building)
+  expect not sees_engine_ladder(left_at(:greta, :bedroom(Person.greta.flat())), building)
 
   var pia = left_at(:pia, :kitchen(home))
   pia.hear_knock(building)
@@ -376,7 +376,7 @@ test "the engine's ladder is known from the bedroom that it serves, and a knock 
 
 test "the engine's ladder teaches nobody the fire escape" {
   home = Person.greta.flat()
-  var greta = Resident(:greta), building = with_ladder_at(home, :kitchen(east_2))
+  var greta = Resident(:greta), building = with_engine_ladder_at(home, :kitchen(east_2))
   greta.join(0)
   greta.follow(Opening.window(home).onward(), 1)
   greta.let_go()
@@ -387,8 +387,8 @@ test "the engine's ladder teaches nobody the fire escape" {
 test "someone who's cornered takes the engine's ladder, unless its top is in flames" {
   home = Person.greta.flat()
   greta = cornered(:greta).0
-  var building = with_ladder_at(home, :bedroom(home))
-  expect after_five_seconds(greta, building).place() == :ladder_top(home)
+  var building = with_engine_ladder_at(home, :bedroom(home))
+  expect after_five_seconds(greta, building).place() == :engine_ladder_top(home)
   building.doors.open(:window(home))
   expect after_five_seconds(greta, building).activity == :sheltering
 }

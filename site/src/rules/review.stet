@@ -54,7 +54,7 @@ pub fn tally(game: Game, goal: Goal) -> Text {
 
 // The way that someone came out, or where they were left.
 pub fn ending(resident: Resident) -> Text {
-  if resident.walker.is_on_ladder() { return "Still on the ladder" }
+  if resident.walker.is_on_engine_ladder() { return "Still on the ladder" }
   if not resident.is_out() {
     preposition = if resident.place() is :stair(_) | :balcony(_) { "on" } else { "in" }
     return "Still {preposition} the {names.of_place(resident.place())}"
@@ -63,7 +63,7 @@ pub fn ending(resident: Resident) -> Text {
   last = resident.walker.tracks.steps.last() else panic("nobody begins in the street")
   match last.through {
     :escape_ladder(flat) => "{names.capitalized(flat.side.name)} fire escape"
-    :rungs(_) => "Engine's ladder"
+    :engine_rungs(_) => "Engine's ladder"
     else => "Stairs"
   }
 }

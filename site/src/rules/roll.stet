@@ -3,7 +3,7 @@ import ./building { Building }
 import ./clock
 import ./doors { Doors }
 import ./house { Flat, Place, Step }
-import ./ladder { Ladder }
+import ./engine_ladder { EngineLadder }
 import ./people { Person }
 import ./resident { Resident, looking_first_is_safe }
 import ./walker { Stride }
@@ -72,7 +72,7 @@ pub spec fn Roll.has_ways_open(self, doors: Doors) -> Bool {
   every resident in @residents { resident.walker.has_way_open(doors) }
 }
 
-pub spec fn Roll.is_borne_by(self, ladder: Ladder) -> Bool {
+pub spec fn Roll.is_borne_by(self, ladder: EngineLadder) -> Bool {
   every resident in @residents { resident.walker.is_borne_by(ladder) }
 }
 
@@ -103,15 +103,15 @@ pub proof fn everyone_is_counted_once(roll: Roll) {
 
 pub fn Roll.is_everyone_out(self) -> Bool { @residents.all(resident => resident.is_out()) }
 
-pub fn Roll.is_anyone_on_ladder(self) -> Bool {
-  @residents.any(resident => resident.walker.is_on_ladder())
+pub fn Roll.is_anyone_on_engine_ladder(self) -> Bool {
+  @residents.any(resident => resident.walker.is_on_engine_ladder())
 }
 
 pub fn Roll.hurt_count(self) -> Int { @residents.count(resident => resident.is_hurt()) }
 
 pub fn Roll.tick(edit self, building: Building, now: Int) {
   claim @goes_on_from(old self)
-  claim if (old self).is_borne_by(building.ladder) { @is_borne_by(building.ladder) }
+  claim if (old self).is_borne_by(building.engine_ladder) { @is_borne_by(building.engine_ladder) }
   claim every i, resident in @residents {
     before = (old @residents)[i]
     resident.walker.is_a_tick_after(before.walker) and resident.is_at_most_woken(before)
@@ -134,8 +134,8 @@ pub fn Roll.act(edit self, edit building: Building, now: Int) {
   }
 
   claim if (old self).has_ways_open((old building).doors) { @has_ways_open(building.doors) }
-  claim building.ladder == (old building).ladder
-  claim if (old self).is_borne_by(building.ladder) { @is_borne_by(building.ladder) }
+  claim building.engine_ladder == (old building).engine_ladder
+  claim if (old self).is_borne_by(building.engine_ladder) { @is_borne_by(building.engine_ladder) }
 
   for edit resident in @residents { resident.look_around(building) }
   spec looked = @residents

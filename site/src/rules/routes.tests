@@ -61,19 +61,19 @@ test "someone who's been left in a neighbor's flat can find their own way out of
 }
 
 test "the engine's ladder is a way out only from the window where it's known to be" {
-  expect way_out(Outlook { ways: [:stairs], ladder: east_5 }, east_5)
-    == [Place.bedroom(east_5), :ladder_top(east_5), :street]
-  expect way_out(Outlook { ways: [], ladder: east_6 }, east_5) is none
+  expect way_out(Outlook { ways: [:stairs], engine_ladder: east_5 }, east_5)
+    == [Place.bedroom(east_5), :engine_ladder_top(east_5), :street]
+  expect way_out(Outlook { ways: [], engine_ladder: east_6 }, east_5) is none
 }
 
 test "flames at the ladder's own window bar it, and those at other windows don't" {
-  var outlook = Outlook { ways: [], ladder: east_5 }
-  outlook.see(:ladder_top(east_4), :flames)
+  var outlook = Outlook { ways: [], engine_ladder: east_5 }
+  outlook.see(:engine_ladder_top(east_4), :flames)
   outlook.see(:balcony(east_3), :flames)
   route = safest(outlook, :bedroom(east_5), :street) else panic("the ladder is clear")
 
   // The window takes 4 s, and five floors of rungs take 10.
   expect outlook.total_risk(route.steps) == 14
-  outlook.see(:ladder_top(east_5), :flames)
+  outlook.see(:engine_ladder_top(east_5), :flames)
   expect way_out(outlook, east_5) is none
 }

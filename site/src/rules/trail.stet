@@ -11,17 +11,18 @@ import ./path { Path }
 data Bars { flames: List<Place> = [], served: HighFlat? = none }
 
 fn bars_in(building: Building) -> Bars {
-  claim result.served == building.ladder.serving
+  claim result.served == building.engine_ladder.serving
   claim every step in house.steps {
     result.flames.has(step.to) == (building.sight(step.to) is :flames)
   }
 
   flames = house.steps.map(step => step.to).filter(place => building.sight(place) is :flames)
-  Bars { flames, served: building.ladder.serving }
+  Bars { flames, served: building.engine_ladder.serving }
 }
 
 spec fn Bars.permits(self, step: Step) -> Bool {
-  not @flames.has(step.to) and if step.through.needs_ladder_at() is some(flat) { @served == flat }
+  not @flames.has(step.to)
+    and if step.through.needs_engine_ladder_at() is some(flat) { @served == flat }
 }
 
 // `behind` has the places that they've set off from, and `end` is where their last step leads.
@@ -41,12 +42,12 @@ pub fn Trail.new() -> Trail { Trail {} }
 spec fn Trail.holds_in(self, building: Building) -> Bool { @bars == bars_in(building) }
 
 // Nothing else makes a guide forget where they've been, and least of all smoke.
-pub proof fn it_holds_while_flames_and_ladder_stay(
+pub proof fn it_holds_while_flames_and_engine_ladder_stay(
   trail: Trail,
   before: Building,
   after: Building,
 ) {
-  require trail.holds_in(before) and before.ladder.serving == after.ladder.serving
+  require trail.holds_in(before) and before.engine_ladder.serving == after.engine_ladder.serving
   require every place: Place {
     (before.sight(place) is :flames) == (after.sight(place) is :flames)
   }
@@ -78,7 +79,7 @@ pub fn Trail.lead_on(edit self, building: Building, here: Place, way: Way) -> St
   claim if result is some(step) {
     step.from == here
       and step.through.is_walkable()
-      and building.ladder.permits(step)
+      and building.engine_ladder.permits(step)
       and @has_gone_on_from(old self, step, building)
   }
 

@@ -13,8 +13,8 @@ test "a family that's led round the smoke comes to no place twice, and gets out"
   order_at(edit game, 0, chen, :open(:hatch))
   order_at(edit game, 3, ruiz, :knock(east_3))
   order_at(edit game, 4, novak, :knock(east_6))
-  order_at(edit game, 49, chen, :guide(:tomas, :ladder))
-  order_at(edit game, 66, ruiz, :raise_ladder(east_6))
+  order_at(edit game, 49, chen, :guide(:tomas, :engine_ladder))
+  order_at(edit game, 66, ruiz, :raise_engine_ladder(east_6))
   order_at(edit game, 66, ruiz, :guide(:yusuf, :stairs))
   play_until(edit game, 88)
   expect time_of(game, "The ladder is at the 6E window.") == "1:27"
@@ -38,9 +38,9 @@ fn Watch.tick(edit self, edit game: Game) {
 
   game.tick()
   flames = house.steps.map(step => step.to).filter(place => game.building.sight(place) is :flames)
-  if flames != @flames or game.building.ladder.serving != @served {
+  if flames != @flames or game.building.engine_ladder.serving != @served {
     // A party that set off in this very tick may have done so before the change.
-    self = Watch { flames, served: game.building.ladder.serving }
+    self = Watch { flames, served: game.building.engine_ladder.serving }
     return
   }
 
@@ -68,10 +68,10 @@ test "while three guides work in shifting smoke, no party comes back to a place"
     [
       Order.guide(person, :stairs),
       :guide(person, :escape),
-      :guide(person, :ladder),
-      :guide(person, :ladder),
+      :guide(person, :engine_ladder),
+      :guide(person, :engine_ladder),
       :open(:stair_door(flat)),
-      if flat.has_escape() { :knock(flat) } else { :raise_ladder(flat) },
+      if flat.has_escape() { :knock(flat) } else { :raise_engine_ladder(flat) },
     ]
   })
 
@@ -111,9 +111,9 @@ test "a guide goes as if they had no memory, unless that route would lead back" 
 
 test "a guide turns back once the ladder is up behind them" {
   var building = Building(:kitchen(east_3)), trail = Trail()
-  expect trail.lead_on(building, :bedroom(east_6), :ladder)?.to == Place.kitchen(east_6)
-  while not building.ladder.work(east_6) { continue }
-  expect trail.lead_on(building, :kitchen(east_6), :ladder)?.to == Place.bedroom(east_6)
+  expect trail.lead_on(building, :bedroom(east_6), :engine_ladder)?.to == Place.kitchen(east_6)
+  while not building.engine_ladder.work(east_6) { continue }
+  expect trail.lead_on(building, :kitchen(east_6), :engine_ladder)?.to == Place.bedroom(east_6)
 }
 
 test "a guide turns back from flames that have come ahead" {

@@ -1,7 +1,7 @@
 // Someone on foot. They're always in just one place, and their tracks say how they got there.
 import ./doors { Doors }
 import ./house { HighFlat, Place, Step }
-import ./ladder { Ladder }
+import ./engine_ladder { EngineLadder }
 import ./path { Path }
 
 // A step that's under way, in ticks.
@@ -20,17 +20,17 @@ pub fn Walker.destination(self) -> Place { @stride?.step.to else @place() }
 pub fn Walker.is_standing(self) -> Bool { @stride is none }
 
 // The flat at which they're on the engine's ladder: at its top, on its rungs or in its window.
-pub fn Walker.on_ladder_at(self) -> HighFlat? {
-  if @place() is :ladder_top(flat) { return flat }
-  (try @stride).step.through.needs_ladder_at()
+pub fn Walker.on_engine_ladder_at(self) -> HighFlat? {
+  if @place() is :engine_ladder_top(flat) { return flat }
+  (try @stride).step.through.needs_engine_ladder_at()
 }
 
-pub fn Walker.is_on_ladder(self) -> Bool { @on_ladder_at() is not none }
+pub fn Walker.is_on_engine_ladder(self) -> Bool { @on_engine_ladder_at() is not none }
 
 // On the engine's rungs, or on one of a fire escape's ladders.
 pub fn Walker.is_climbing_down(self) -> Bool {
   step = @stride?.step else return false
-  step.through is :rungs(_) | :escape_ladder(_) and not step.is_onward()
+  step.through is :engine_rungs(_) | :escape_ladder(_) and not step.is_onward()
 }
 
 // They're going down the engine's rungs or a fire escape's ladder, and this tick won't land them on
@@ -38,7 +38,7 @@ pub fn Walker.is_climbing_down(self) -> Bool {
 pub spec fn Walker.has_left_platform_above(self) -> Bool {
   stride = @stride else return false
   match stride.step.through {
-    :rungs(_) => true
+    :engine_rungs(_) => true
     :escape_ladder(flat) => {
       stride.step.from == :balcony(flat)
         and (stride.elapsed + 1 < stride.duration or stride.step.to == :street)
@@ -70,19 +70,19 @@ pub spec fn Walker.will_have_way_open(self, doors: Doors) -> Bool {
 
 // If they're at the top of the engine's ladder, on its rungs or in a window that has no fire
 // escape, the ladder is serving that very window.
-pub spec fn Walker.is_borne_by(self, ladder: Ladder) -> Bool {
-  (if @place() is :ladder_top(flat) { ladder.serving == flat })
+pub spec fn Walker.is_borne_by(self, ladder: EngineLadder) -> Bool {
+  (if @place() is :engine_ladder_top(flat) { ladder.serving == flat })
     and if @stride is some(stride) { ladder.permits(stride.step) }
 }
 
 // They aren't at its top, or on their way to or from there by the rungs or the window.
-pub spec fn Walker.keeps_off_ladder(self) -> Bool {
-  @place() is not :ladder_top(_) and @destination() is not :ladder_top(_)
+pub spec fn Walker.keeps_off_engine_ladder(self) -> Bool {
+  @place() is not :engine_ladder_top(_) and @destination() is not :engine_ladder_top(_)
 }
 
-pub proof fn an_idle_ladder_bears_nobody(ladder: Ladder) {
+pub proof fn an_idle_engine_ladder_bears_nobody(ladder: EngineLadder) {
   claim every walker: Walker {
-    if ladder.serving is none and walker.is_borne_by(ladder) { walker.keeps_off_ladder() }
+    if ladder.serving is none and walker.is_borne_by(ladder) { walker.keeps_off_engine_ladder() }
   }
 }
 

@@ -15,7 +15,7 @@ pub fn good_plan(call: Call) -> List<List<Order>> {
   (walter, alvarez) = (Order.guide(:walter, :escape), Order.guide(:alvarez, :escape))
   (otto, okafor) = (Order.guide(:otto, :escape), Order.guide(:okafor, :stairs))
   if call == :five_up {
-    by_ladder: List<Order> = [:raise_ladder(call.origin), :guide(:tomas, :ladder)]
+    by_ladder: List<Order> = [:raise_engine_ladder(call.origin), :guide(:tomas, :engine_ladder)]
     return [[attack(call, :stairs), okafor], by_ladder + [walter, otto], top + [alvarez]]
   }
 
@@ -39,8 +39,8 @@ pub fn spraying_from_hall(call: Call) -> Game {
 // "Above the ladders", with Ruiz to raise the ladder and Novak to fetch Mr. Okafor by it.
 pub fn fetching_okafor() -> Game {
   var game = Game(:high_up)
-  order_at(edit game, 0, ruiz, :raise_ladder(east_4))
-  order_at(edit game, 0, novak, :guide(:okafor, :ladder))
+  order_at(edit game, 0, ruiz, :raise_engine_ladder(east_4))
+  order_at(edit game, 0, novak, :guide(:okafor, :engine_ladder))
   game
 }
 
@@ -48,13 +48,13 @@ pub fn fetching_okafor() -> Game {
 pub fn okafor_left_at_top() -> Game {
   var game = fetching_okafor()
   play_until(edit game, 20)
-  game.cancel(:guide(:okafor, :ladder))
+  game.cancel(:guide(:okafor, :engine_ladder))
   game
 }
 
 // "Above the ladders", with the ladder raised for Mr. Okafor and nobody sent up it.
 pub fn okafor_unfetched() -> Game {
   var game = Game(:high_up)
-  order_at(edit game, 0, ruiz, :raise_ladder(east_4))
+  order_at(edit game, 0, ruiz, :raise_engine_ladder(east_4))
   game
 }

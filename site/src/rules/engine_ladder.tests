@@ -19,22 +19,22 @@ import ./testing/scenes { fetching_okafor, okafor_left_at_top, okafor_unfetched 
 // "The chip pan", ten seconds in, when Ruiz has raised the ladder to 4E.
 fn raised_to_4e() -> Game {
   var game = Game(:chip_pan)
-  order_at(edit game, 0, ruiz, :raise_ladder(east_4))
+  order_at(edit game, 0, ruiz, :raise_engine_ladder(east_4))
   play_until(edit game, 10)
   game
 }
 
 test "the ladder moves a floor in two seconds from wherever it is, and serves a window only at rest" {
   var game = raised_to_4e()
-  expect game.building.ladder.serving == east_4
-  order_at(edit game, 10, ruiz, :raise_ladder(east_6))
-  expect game.building.ladder.serving == east_4
+  expect game.building.engine_ladder.serving == east_4
+  order_at(edit game, 10, ruiz, :raise_engine_ladder(east_6))
+  expect game.building.engine_ladder.serving == east_4
   game.tick()
-  expect game.building.ladder.serving is none
-  order_at(edit game, 20, ruiz, :raise_ladder(east_5))
-  order_at(edit game, 30, ruiz, :lower_ladder)
+  expect game.building.engine_ladder.serving is none
+  order_at(edit game, 20, ruiz, :raise_engine_ladder(east_5))
+  order_at(edit game, 30, ruiz, :lower_engine_ladder)
   play_until(edit game, 41)
-  expect game.building.ladder == Ladder()
+  expect game.building.engine_ladder == EngineLadder()
     and said_by(game, ruiz) == [
       "0:08 The ladder is at the 4E window.",
       "0:14 The ladder is at the 6E window.",
@@ -45,31 +45,31 @@ test "the ladder moves a floor in two seconds from wherever it is, and serves a 
 
 test "a new ladder order replaces any older one, whoever has it" {
   var game = Game(:chip_pan)
-  order_at(edit game, 0, ruiz, :raise_ladder(east_6))
-  order_at(edit game, 3, novak, :raise_ladder(east_4))
-  order_at(edit game, 5, chen, :lower_ladder)
-  expect game.crew.members.map(member => member.orders) == [[], [], [Order.lower_ladder]]
+  order_at(edit game, 0, ruiz, :raise_engine_ladder(east_6))
+  order_at(edit game, 3, novak, :raise_engine_ladder(east_4))
+  order_at(edit game, 5, chen, :lower_engine_ladder)
+  expect game.crew.members.map(member => member.orders) == [[], [], [Order.lower_engine_ladder]]
   play_until(edit game, 11)
   expect said_by(game, chen) == ["0:10 The ladder is down."]
 }
 
 test "raising the ladder opens nothing and wakes nobody" {
   var game = Game(:chip_pan), left_alone = Game(:chip_pan)
-  order_at(edit game, 0, ruiz, :raise_ladder(east_5))
+  order_at(edit game, 0, ruiz, :raise_engine_ladder(east_5))
   play_until(edit game, 30)
   play_until(edit left_alone, 30)
-  expect game.building.ladder.serving == east_5
+  expect game.building.engine_ladder.serving == east_5
   expect game.building.doors == left_alone.building.doors and game.roll == left_alone.roll
 }
 
 test "the ladder is worked from the street, so whoever is upstairs comes down first" {
   var game = Game(:chip_pan)
   order_at(edit game, 0, ruiz, :open(:hatch))
-  order_at(edit game, 0, ruiz, :raise_ladder(east_4))
+  order_at(edit game, 0, ruiz, :raise_engine_ladder(east_4))
 
   // The stair takes 14.4 s each way, and the hatch 4 s.
   play_until(edit game, 32)
-  expect not game.building.ladder.is_out()
+  expect not game.building.engine_ladder.is_out()
   play_until(edit game, 42)
   expect said_by(game, ruiz)[1] == "0:41 The ladder is at the 4E window."
 }
@@ -80,13 +80,13 @@ test "a firefighter works a window from the top, and then climbs down for want o
   play_until(edit game, 30)
   expect said_by(game, novak) == ["0:17 The 4E window is open."]
   expect game.crew.members[novak].walker.tracks.places()
-    == [Place.street, :ladder_top(east_4), :street]
+    == [Place.street, :engine_ladder_top(east_4), :street]
 }
 
 test "the ladder waits for a firefighter who set foot on it in the same tick, and that's said once" {
   var game = raised_to_4e()
   order_at(edit game, 10, ruiz, :open(:window(east_4)))
-  order_at(edit game, 10, novak, :lower_ladder)
+  order_at(edit game, 10, novak, :lower_engine_ladder)
   play_until(edit game, 40)
   expect said_by(game, novak)
     == ["0:10 I can't move the ladder until it's clear.", "0:32 The ladder is down."]
@@ -94,17 +94,17 @@ test "the ladder waits for a firefighter who set foot on it in the same tick, an
 
 test "nobody sets foot on the ladder in the tick that it begins to move" {
   var game = raised_to_4e()
-  order_at(edit game, 10, ruiz, :lower_ladder)
+  order_at(edit game, 10, ruiz, :lower_engine_ladder)
   order_at(edit game, 10, novak, :open(:window(east_4)))
   play_until(edit game, 40)
   expect said_by(game, ruiz)[1..] == ["0:18 The ladder is down."]
-  expect not game.crew.members[novak].walker.tracks.needs_ladder()
+  expect not game.crew.members[novak].walker.tracks.needs_engine_ladder()
 }
 
 test "the ladder waits for someone in its window, but not once they've gone inside" {
   var game = raised_to_4e()
   order_at(edit game, 10, novak, :open(:bedroom_door(east_4)))
-  order_at(edit game, 18, ruiz, :lower_ladder)
+  order_at(edit game, 18, ruiz, :lower_engine_ladder)
   play_until(edit game, 40)
   expect game.crew.members[novak].place() == :bedroom(east_4)
   expect said_by(game, ruiz)[1..]
@@ -114,7 +114,7 @@ test "the ladder waits for someone in its window, but not once they've gone insi
 test "an order to raise the ladder to where it is needs no move, so it doesn't wait" {
   var game = raised_to_4e()
   order_at(edit game, 10, novak, :open(:window(east_4)))
-  order_at(edit game, 12, ruiz, :raise_ladder(east_4))
+  order_at(edit game, 12, ruiz, :raise_engine_ladder(east_4))
   game.tick()
   expect said_by(game, ruiz)[1..] == ["0:12 The ladder is at the 4E window."]
 }
@@ -140,7 +140,7 @@ test "wherever the ladder is, heading for the nearer side of a door gets there" 
   set_time_limit(120s)
   var building = copy Game(:chip_pan).building
   flat = each(east_4, east_5, east_6)
-  while not building.ladder.work(flat) { continue }
+  while not building.engine_ladder.work(flat) { continue }
   for door in house.openings.filter(opening => opening.is_door()) {
     sides = [door.ends().0, door.ends().1]
     var firsts = Map<Place, Place>()
@@ -168,45 +168,46 @@ test "a guide waits in the street for the ladder, and carries Mr. Okafor down it
   var game = fetching_okafor()
   play_until(edit game, 8)
   expect game.crew.members[novak].walker == Game(:high_up).crew.members[novak].walker
-  expect arrival(edit game, novak, :ladder_top(east_4)) == "0:14"
+  expect arrival(edit game, novak, :engine_ladder_top(east_4)) == "0:14"
   expect arrival(edit game, novak, :bedroom(east_4)) == "0:17"
   play_until(edit game, 40)
   expect said_by(game, ruiz) == ["0:08 The ladder is at the 4E window."]
   expect said_by(game, novak) == ["0:39 I'm out with Mr. Okafor."]
 
   okafor = game.roll.of(:okafor)
-  expect okafor.walker.tracks.places() == [Place.bedroom(east_4), :ladder_top(east_4), :street]
+  expect okafor.walker.tracks.places()
+    == [Place.bedroom(east_4), :engine_ladder_top(east_4), :street]
   expect not okafor.is_hurt() and game.building.fire.is_alight(:kitchen(east_4))
 }
 
 test "Mr. Okafor is stranded at the top, and the ladder stays until he's carried down" {
   var game = okafor_left_at_top()
-  order_at(edit game, 30, ruiz, :lower_ladder)
+  order_at(edit game, 30, ruiz, :lower_engine_ladder)
   expect said_of(game, :okafor)[1..]
     == ["0:26 Mr. Okafor is calling for help from the top of the ladder."]
   expect arrival(edit game, novak, :street) == "0:31"
 
   order_at(edit game, 50, chen, :guide(:okafor, :stairs))
   play_until(edit game, 71)
-  expect game.building.ladder.serving == east_4
+  expect game.building.engine_ladder.serving == east_4
   play_until(edit game, 90)
   expect out_at(game, :okafor) == "1:11"
   expect game.crew.members[chen].walker.tracks.places()
-    == [Place.street, :ladder_top(east_4), :street]
+    == [Place.street, :engine_ladder_top(east_4), :street]
   expect said_by(game, ruiz)[1..]
     == ["0:30 I can't move the ladder until it's clear.", "1:19 The ladder is down."]
 }
 
 test "Mr. Okafor can't climb down alone, and nobody climbs to him once the top is in flames" {
   var game = okafor_unfetched()
-  play_while(edit game, it => it.building.sight(:ladder_top(east_4)) != :flames)
+  play_while(edit game, it => it.building.sight(:engine_ladder_top(east_4)) != :flames)
   expect game.ticks == clock.seconds(88) + 3
   expect said_of(game, :okafor) == [
     "0:14 Mr. Okafor is signaling from a window.",
     "1:27 Mr. Okafor is overcome, and must be carried.",
   ]
 
-  order_at(edit game, 110, novak, :guide(:okafor, :ladder))
+  order_at(edit game, 110, novak, :guide(:okafor, :engine_ladder))
   play_until(edit game, 120)
   expect said_by(game, novak) == ["1:50 Flames are in the way. I can't reach the 4E bedroom."]
   expect game.crew.members.all(member => member.walker.tracks.steps.is_empty())
@@ -215,56 +216,59 @@ test "Mr. Okafor can't climb down alone, and nobody climbs to him once the top i
 test "a guide comes down to the street to wait, even for an order that's far down a list" {
   var game = Game(:chip_pan)
   order_at(edit game, 0, novak, :knock(east_4))
-  order_at(edit game, 0, novak, :guide(:okafor, :ladder))
+  order_at(edit game, 0, novak, :guide(:okafor, :engine_ladder))
   order_at(edit game, 0, ruiz, :open(:hatch))
-  order_at(edit game, 0, ruiz, :raise_ladder(east_4))
+  order_at(edit game, 0, ruiz, :raise_engine_ladder(east_4))
   play_until(edit game, 40)
   expect game.crew.members[novak].place() == :street and game.crew.members[novak].orders.size == 1
   play_until(edit game, 80)
-  expect game.roll.of(:okafor).is_out() and game.roll.of(:okafor).walker.tracks.needs_ladder()
+  expect game.roll.of(:okafor).is_out()
+    and game.roll.of(:okafor).walker.tracks.needs_engine_ladder()
 }
 
 test "a guide doesn't wait for their own order, for another flat's, or when sent another way" {
   (raiser, flat, way) = each(
-    (novak, east_4, outlook.Way.ladder),
-    (ruiz, east_6, outlook.Way.ladder),
+    (novak, east_4, outlook.Way.engine_ladder),
+    (ruiz, east_6, outlook.Way.engine_ladder),
     (ruiz, east_4, outlook.Way.stairs),
   )
   var game = Game(:chip_pan)
   order_at(edit game, 0, novak, :guide(:okafor, way))
-  order_at(edit game, 0, raiser, :raise_ladder(flat))
+  order_at(edit game, 0, raiser, :raise_engine_ladder(flat))
   game.tick()
   expect game.crew.members[novak].walker.destination() == :stair(1)
   play_until(edit game, 60)
-  expect game.roll.of(:okafor).is_out() and not game.roll.of(:okafor).walker.tracks.needs_ladder()
+  expect game.roll.of(:okafor).is_out()
+    and not game.roll.of(:okafor).walker.tracks.needs_engine_ladder()
 }
 
 test "a guide who has a party doesn't wait for a ladder that's ordered too late" {
   var game = Game(:chip_pan)
-  order_at(edit game, 0, novak, :guide(:okafor, :ladder))
-  order_at(edit game, 20, ruiz, :raise_ladder(east_4))
+  order_at(edit game, 0, novak, :guide(:okafor, :engine_ladder))
+  order_at(edit game, 20, ruiz, :raise_engine_ladder(east_4))
   play_until(edit game, 60)
-  expect game.roll.of(:okafor).is_out() and not game.roll.of(:okafor).walker.tracks.needs_ladder()
+  expect game.roll.of(:okafor).is_out()
+    and not game.roll.of(:okafor).walker.tracks.needs_engine_ladder()
 }
 
 test "a guide who was left behind the fire by the ladder waits there for it to come back" {
   var game = fetching_okafor()
   play_until(edit game, 16)
-  game.cancel(:guide(:okafor, :ladder))
-  order_at(edit game, 18, ruiz, :raise_ladder(east_6))
-  order_at(edit game, 25, ruiz, :raise_ladder(east_4))
-  order_at(edit game, 25, novak, :guide(:okafor, :ladder))
+  game.cancel(:guide(:okafor, :engine_ladder))
+  order_at(edit game, 18, ruiz, :raise_engine_ladder(east_6))
+  order_at(edit game, 25, ruiz, :raise_engine_ladder(east_4))
+  order_at(edit game, 25, novak, :guide(:okafor, :engine_ladder))
   play_until(edit game, 60)
   expect said_by(game, novak) == ["0:51 I'm out with Mr. Okafor."]
 }
 
 test "Greta goes straight out of her window, and the family below know nothing of the ladder" {
   var game = Game(:wedged_door)
-  order_at(edit game, 0, ruiz, :raise_ladder(east_6))
+  order_at(edit game, 0, ruiz, :raise_engine_ladder(east_6))
   play_until(edit game, 70)
   expect said_by(game, ruiz) == ["0:12 The ladder is at the 6E window."]
   expect game.roll.of(:greta).walker.tracks.places()
-    == [Place.bedroom(east_6), :ladder_top(east_6), :street]
+    == [Place.bedroom(east_6), :engine_ladder_top(east_6), :street]
   expect out_at(game, :greta) == "1:00" and game.building.doors.leaf(:window(east_6)) == :open
   expect game.roll.of(:pia).walker.tracks.places().has(:stair(5))
   expect said_of(game, :pia) == ["0:48 Tomas, Inês and Pia are signaling from a window."]
@@ -272,14 +276,15 @@ test "Greta goes straight out of her window, and the family below know nothing o
 
 test "a ladder that's stopped level with a window serves none, until it's ordered there" {
   var game = Game(:wedged_door)
-  order_at(edit game, 0, ruiz, :raise_ladder(east_6))
+  order_at(edit game, 0, ruiz, :raise_engine_ladder(east_6))
   play_until(edit game, 10)
-  game.cancel(:raise_ladder(east_6))
+  game.cancel(:raise_engine_ladder(east_6))
   play_until(edit game, 60)
-  expect game.building.ladder.height == 5 * ticks_a_floor and game.building.ladder.serving is none
+  expect game.building.engine_ladder.height == 5 * ticks_a_floor
+    and game.building.engine_ladder.serving is none
   expect said_of(game, :pia) == ["0:48 Tomas, Inês and Pia are signaling from a window."]
 
-  order_at(edit game, 60, ruiz, :raise_ladder(east_5))
+  order_at(edit game, 60, ruiz, :raise_engine_ladder(east_5))
   play_until(edit game, 80)
   expect said_by(game, ruiz) == ["1:00 The ladder is at the 5E window."]
   expect family.all(person => out_at(game, person) == "1:15")
@@ -289,10 +294,10 @@ test "a ladder that's stopped level with a window serves none, until it's ordere
 
 test "a family whose guide is called away in the window climb on down alone" {
   var game = Game(:chip_pan)
-  order_at(edit game, 0, ruiz, :raise_ladder(east_5))
-  order_at(edit game, 0, novak, :guide(:pia, :ladder))
+  order_at(edit game, 0, ruiz, :raise_engine_ladder(east_5))
+  order_at(edit game, 0, novak, :guide(:pia, :engine_ladder))
   play_until(edit game, 23)
-  game.cancel(:guide(:pia, :ladder))
+  game.cancel(:guide(:pia, :engine_ladder))
   play_until(edit game, 40)
 
   // They're through it at 26.6 s, set off on the second, and have five floors to climb.
@@ -301,13 +306,13 @@ test "a family whose guide is called away in the window climb on down alone" {
 
 test "someone who has seen the ladder doesn't step out once it has gone" {
   var game = Game(:wedged_door)
-  order_at(edit game, 50, ruiz, :raise_ladder(east_5))
+  order_at(edit game, 50, ruiz, :raise_engine_ladder(east_5))
   play_until(edit game, 60)
   game.tick()
-  expect game.building.ladder.serving == east_5
-  _ = game.give(:lower_ladder, number: ruiz)
+  expect game.building.engine_ladder.serving == east_5
+  _ = game.give(:lower_engine_ladder, number: ruiz)
   play_until(edit game, 80)
-  expect game.roll.of(:pia).activity == :sheltering and not game.building.ladder.is_out()
+  expect game.roll.of(:pia).activity == :sheltering and not game.building.engine_ladder.is_out()
 }
 
 fn time_caught(game: Game, room: Place) -> Text? {
@@ -328,7 +333,7 @@ test "five floors up, with no orders, the family are overcome at their window" {
 fn attacking_5e() -> Game {
   var game = Game(:five_up)
   order_at(edit game, 0, ruiz, :lay_hose(:kitchen(east_5), :stairs))
-  order_at(edit game, 0, novak, :raise_ladder(east_5))
+  order_at(edit game, 0, novak, :raise_engine_ladder(east_5))
   game
 }
 
@@ -339,11 +344,11 @@ test "a family that climbs down alone holds the ladder up, and leaves the window
   expect family.all(person => game.roll.of(person).activity == :asleep)
   expect not game.building.doors.is_open(:window(east_5))
   play_until(edit game, 25)
-  expect game.roll.of(:pia).walker.destination() == :ladder_top(east_5)
+  expect game.roll.of(:pia).walker.destination() == :engine_ladder_top(east_5)
 
-  order_at(edit game, 27, chen, :raise_ladder(east_6))
+  order_at(edit game, 27, chen, :raise_engine_ladder(east_6))
   while not game.roll.of(:pia).is_out() and not game.is_over() {
-    expect game.building.ladder.serving == east_5
+    expect game.building.engine_ladder.serving == east_5
     game.tick()
   }
 
@@ -357,7 +362,7 @@ test "a family that climbs down alone holds the ladder up, and leaves the window
 
 test "a family that's guided down has the window shut behind them, which saves their bedroom" {
   var game = attacking_5e()
-  order_at(edit game, 0, novak, :guide(:tomas, :ladder))
+  order_at(edit game, 0, novak, :guide(:tomas, :engine_ladder))
   expect arrival(edit game, novak, :bedroom(east_5)) == "0:21"
   play_until(edit game, 26)
   expect game.building.doors.is_open(:window(east_5))
@@ -374,7 +379,7 @@ fn climbers_floors(game: Game) -> List<Int> {
   walkers = game.roll.residents.map(it => it.walker) + game.crew.members.map(it => it.walker)
   walkers
     .flat_map(walker => [walker.place(), walker.destination()])
-    .filter_map(place => if place is :ladder_top(flat) { Int(flat.floor) } else { none })
+    .filter_map(place => if place is :engine_ladder_top(flat) { Int(flat.floor) } else { none })
 }
 
 test "while all three move the ladder and climb it, it stands at the window of whoever is on it" (
@@ -386,10 +391,10 @@ test "while all three move the ladder and climb it, it stands at the window of w
   choices = [east_4, east_5, east_6].flat_map(flat => {
     person = people.living_in(flat)[0]
     [
-      Order.raise_ladder(flat),
-      :raise_ladder(flat),
-      :lower_ladder,
-      :guide(person, :ladder),
+      Order.raise_engine_ladder(flat),
+      :raise_engine_ladder(flat),
+      :lower_engine_ladder,
+      :guide(person, :engine_ladder),
       :guide(person, :stairs),
       :shut(:window(flat)),
       :open(:bedroom_door(flat)),
@@ -399,16 +404,16 @@ test "while all three move the ladder and climb it, it stands at the window of w
   meddler = Meddler { choices, give_odds: 15, cancel_odds: 40 }
   while game.ticks < clock.seconds(100) and not game.is_over() {
     meddler.meddle(edit game, edit rng)
-    height = game.building.ladder.height
+    height = game.building.engine_ladder.height
     tick_and_listen(edit game, edit silences)
     expect_everyone_in_step(game)
     for floor in climbers_floors(game) {
-      expect game.building.ladder.serving?.floor == floor
-      expect game.building.ladder.height == height and height == 10 * floor
+      expect game.building.engine_ladder.serving?.floor == floor
+      expect game.building.engine_ladder.height == height and height == 10 * floor
     }
 
     for member in game.crew.members {
-      is_idle_at_top = member.orders.is_empty() and member.place() is :ladder_top(_)
+      is_idle_at_top = member.orders.is_empty() and member.place() is :engine_ladder_top(_)
       has_just_reported = game.radio.any(message => message.at == game.ticks)
       expect not (is_idle_at_top and member.walker.is_standing()) or has_just_reported
     }

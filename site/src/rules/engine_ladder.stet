@@ -5,30 +5,30 @@ import ./path { Path }
 pub const ticks_a_floor = 10
 
 // `height` is how many ticks it would take to lower.
-pub type Ladder { pub readonly height: Int = 0, pub readonly serving: HighFlat? = none }
+pub type EngineLadder { pub readonly height: Int = 0, pub readonly serving: HighFlat? = none }
   claim 0 <= @height <= house.top_floor * ticks_a_floor
   claim if @serving is some(flat) { @height == flat.floor * ticks_a_floor }
 
-pub fn Ladder.new() -> Ladder { Ladder {} }
+pub fn EngineLadder.new() -> EngineLadder { EngineLadder {} }
 
-pub fn Ladder.is_out(self) -> Bool { @height > 0 }
+pub fn EngineLadder.is_out(self) -> Bool { @height > 0 }
 
 // How many ticks it would have to move to reach a window. With none, that's to be down.
-pub fn Ladder.ticks_to(self, goal: HighFlat?) -> Int { (height_of(goal) - @height).abs() }
+pub fn EngineLadder.ticks_to(self, goal: HighFlat?) -> Int { (height_of(goal) - @height).abs() }
 
 fn height_of(goal: HighFlat?) -> Int { (goal?.floor else 0) * ticks_a_floor }
 
 // Whether it's where it has to be for that step, if the step needs it at all.
-pub spec fn Ladder.permits(self, step: Step) -> Bool {
-  if step.through.needs_ladder_at() is some(flat) { @serving == flat }
+pub spec fn EngineLadder.permits(self, step: Step) -> Bool {
+  if step.through.needs_engine_ladder_at() is some(flat) { @serving == flat }
 }
 
-pub spec fn Ladder.permits_all(self, route: Path) -> Bool {
+pub spec fn EngineLadder.permits_all(self, route: Path) -> Bool {
   every step in route.steps { @permits(step) }
 }
 
 // It has moved by a tenth of a floor and serves no window, or else stayed and left none.
-pub spec fn Ladder.is_a_tick_after(self, before: Ladder) -> Bool {
+pub spec fn EngineLadder.is_a_tick_after(self, before: EngineLadder) -> Bool {
   if @height == before.height {
     @serving == before.serving or before.serving is none
   } else {
@@ -38,7 +38,7 @@ pub spec fn Ladder.is_a_tick_after(self, before: Ladder) -> Bool {
 
 // Moves it for a tick toward a window, or down with none. If it's there already, this settles it
 // instead, and returns true.
-pub fn Ladder.work(edit self, goal: HighFlat?) -> Bool {
+pub fn EngineLadder.work(edit self, goal: HighFlat?) -> Bool {
   claim result == ((old self).ticks_to(goal) == 0)
   claim @is_a_tick_after(old self)
   claim if result {
