@@ -21,7 +21,7 @@ fn risk_of_waiting(outlook: Outlook, home: Flat) -> Int {
 // They're in a bedroom, and know of a clear fire escape outside it.
 spec fn can_flee(outlook: Outlook, here: Place) -> Bool {
   here is :bedroom(flat)
-    and outlook.ways.has(:escape)
+    and outlook.fixed_ways.has(:escape)
     and escape.seems_clear(outlook, flat)
     and escape.expects_fresh_air(outlook)
 }

@@ -1,7 +1,7 @@
 import ./testing/cast { west_5 }
 
 fn with_stair_at(percent: outlook.Percent) -> Outlook {
-  var seen = Outlook { ways: [:stairs], home: west_5 }
+  var seen = Outlook { fixed_ways: [:stairs], home: west_5 }
   for floor in 1..=5 { seen.see(:stair(floor), :smoke(percent)) }
   seen
 }

@@ -85,7 +85,7 @@ pub fn quickest_route(building: Building, start: Place, goal: Place) -> Path? {
   claim if result is some(route) { building.engine_ladder.permits_all(route) }
   claim (result is not none) == can_crew_walk(building, start, goal)
 
-  var outlook = Outlook { ways: Way.all, engine_ladder: building.engine_ladder.serving }
+  var outlook = Outlook.of_crew(Way.all, building.engine_ladder.serving)
   for done, step in house.steps {
     invariant every place: Place {
       outlook.sight(place) is not :flames or building.sight(place) is :flames
@@ -163,8 +163,7 @@ pub fn guided_route(building: Building, start: Place, ways: [Way], avoided: [Pla
     every way: Path { not is_way_out(building, way, start, avoided) }
   }
 
-  ladder = if ways.has(:engine_ladder) { building.engine_ladder.serving } else { none }
-  var outlook = Outlook { ways: ways.list(), engine_ladder: ladder }
+  var outlook = Outlook.of_crew(ways, building.engine_ladder.serving)
   for step in house.steps {
     outlook.see(step.to, if avoided.has(step.to) { :flames } else { building.sight(step.to) })
   }
@@ -175,12 +174,12 @@ pub fn guided_route(building: Building, start: Place, ways: [Way], avoided: [Pla
 
 // The line that a hose would take from the street, however many lengths that needs.
 pub fn hose_route(goal: Place, way: Way) -> Path? {
-  routes.safest(Outlook { ways: [way] }, :street, goal)
+  routes.safest(Outlook.of_crew([way], none), :street, goal)
 }
 
 // The engine's ladder counts as a step for each floor, as a fire escape does.
 pub fn steps_between(building: Building, start: Place, goal: Place) -> Int {
-  outlook = Outlook { ways: Way.all, engine_ladder: building.engine_ladder.serving }
+  outlook = Outlook.of_crew(Way.all, building.engine_ladder.serving)
   route = routes.safest(outlook, start, goal) else return Int.max_value()
   route.steps.sum(step => if step.through is :engine_rungs(flat) { Int(flat.floor) } else { 1 })
 }

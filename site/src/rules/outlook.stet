@@ -6,17 +6,31 @@ pub type Percent = Int where 0 <= it <= 100
 // How a place looked when it was last seen.
 pub type Sight = smoke(Percent) | flames
 
+// How a guide or a hose can be sent.
 pub type Way = stairs | escape | engine_ladder
+
+// One that's a part of the house, so that whoever knows of it knows where it is.
+pub type FixedWay = Way where it != :engine_ladder
+
+const every_fixed_way: List<FixedWay> = [:stairs, :escape]
 
 pub data Outlook {
   // Until they see otherwise, people take a place to be clear.
   sights: [Sight; place_count] = [Sight.smoke(0); place_count],
-  ways: List<Way>,
-  // The window at which they know the engine's ladder to be. This opens that way, and `ways`
-  // doesn't.
+  fixed_ways: List<FixedWay>,
+  // The engine's ladder moves, so to know the way by it is to know the window that it's at.
   engine_ladder: HighFlat? = none,
   // The one flat that they can let themselves into. The crew, who can force any door, have none.
   home: Flat? = none,
+}
+
+// The outlook of one of the crew who's to keep to those ways, and has seen nothing yet. `served` is
+// the window that the engine's ladder is at.
+pub fn Outlook.of_crew(ways: [Way], served: HighFlat?) -> Outlook {
+  Outlook {
+    fixed_ways: every_fixed_way.filter(way => ways.has(way)),
+    engine_ladder: if ways.has(:engine_ladder) { served } else { none },
+  }
 }
 
 pub fn Outlook.sight(self, place: Place) -> Sight { @sights[place.index()] }
@@ -27,8 +41,8 @@ pub fn Outlook.thickness(self, place: Place) -> Percent {
 
 pub fn Outlook.see(edit self, place: Place, sight: Sight) { @sights[place.index()] = sight }
 
-// The way down that an opening is a part of, unless that's the engine's ladder.
-pub fn way_of(opening: Opening) -> Way? {
+// The stairs or the fire escape, if an opening is a part of either.
+pub fn way_of(opening: Opening) -> FixedWay? {
   match opening {
     :street_door | :flight(_) => :stairs
     :window(flat) | :escape_ladder(flat) if flat.has_escape() => :escape
@@ -37,7 +51,7 @@ pub fn way_of(opening: Opening) -> Way? {
 }
 
 pub spec fn Outlook.knows_way_of(self, step: Step) -> Bool {
-  if way_of(step.through) is some(way) { @ways.has(way) }
+  if way_of(step.through) is some(way) { @fixed_ways.has(way) }
 }
 
 fn Outlook.is_locked_out(self, step: Step) -> Bool {
@@ -47,7 +61,7 @@ fn Outlook.is_locked_out(self, step: Step) -> Bool {
 }
 
 pub fn Outlook.allows(self, step: Step) -> Bool {
-  if way_of(step.through) is some(way) and not @ways.has(way) { return false }
+  if way_of(step.through) is some(way) and not @fixed_ways.has(way) { return false }
   if step.through.needs_engine_ladder_at() is some(flat) and @engine_ladder != flat { return false }
   step.through.is_walkable() and @sight(step.to) is not :flames and not @is_locked_out(step)
 }

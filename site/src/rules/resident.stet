@@ -6,7 +6,7 @@ import ./escape
 import ./fire { Fire }
 import ./house { Flat, HighFlat, Place, Step }
 import ./engine_ladder { EngineLadder }
-import ./outlook { Outlook, Way, seconds_through, way_of }
+import ./outlook { FixedWay, Outlook, seconds_through, way_of }
 import ./path { Path }
 import ./people { Person }
 import ./routes { is_route }
@@ -52,11 +52,12 @@ pub type Resident {
   claim if @activity == :calling { @walker.tracks.end() != :street and @walker.stride is none }
   // They can only let themselves into their own flat, and the frail have no way down of their own.
   claim @outlook.home == @person.flat()
-  claim @person.habit != :frail or (@outlook.ways.is_empty() and @outlook.engine_ladder is none)
+  claim @person.habit != :frail
+    or (@outlook.fixed_ways.is_empty() and @outlook.engine_ladder is none)
   // Everyone else knows the stairs, and any fire escape that they've gone by, alone or with a
   // guide. So nobody who can climb is stranded for not knowing the fire escape that they're on.
   claim if @person.habit != :frail {
-    @outlook.ways.has(:stairs)
+    @outlook.fixed_ways.has(:stairs)
       and (every step in @walker.tracks.steps { @outlook.knows_way_of(step) })
       and if @walker.stride is some(stride) { @outlook.knows_way_of(stride.step) }
   }
@@ -67,20 +68,20 @@ pub type Resident {
   // Nobody forgets the fire escape, or learns of it but from flames, a knock, a shout or a guide.
   claim every method { @knows_escape() or not (old self).knows_escape() }
   claim every method except [tick, hear_knock, hear_shout, follow, learn_of_escape] {
-    @outlook.ways == old @outlook.ways
+    @outlook.fixed_ways == old @outlook.fixed_ways
   }
   // Only their own eyes tell them of the engine's ladder, and never a knock.
   claim every method except [look_around] { @outlook.engine_ladder == old @outlook.engine_ladder }
 
 pub fn Resident.new(person: Person) -> Resident {
-  ways: List<Way> = match person.habit {
+  fixed_ways: List<FixedWay> = match person.habit {
     :frail => []
     :prepared => [:stairs, :escape]
     else => [:stairs]
   }
 
   home = person.flat()
-  Resident { person, walker: Walker(:bedroom(home)), outlook: Outlook { ways, home } }
+  Resident { person, walker: Walker(:bedroom(home)), outlook: Outlook { fixed_ways, home } }
 }
 
 pub fn Resident.place(self) -> Place { @walker.place() }
@@ -109,7 +110,7 @@ pub spec fn Resident.has_cause_to_climb(self, fire: Fire) -> Bool {
   @person.habit != :frail and @place() is :bedroom(_) and fire.is_alight(@place())
 }
 
-pub spec fn Resident.knows_escape(self) -> Bool { @outlook.ways.has(:escape) }
+pub spec fn Resident.knows_escape(self) -> Bool { @outlook.fixed_ways.has(:escape) }
 
 // Nothing has happened to them yet, whatever they've been told or have set out to do, and they
 // haven't forgotten the fire escape.
@@ -155,7 +156,9 @@ pub fn Resident.hear_knock(edit self, building: Building) {
   claim @has_same_past(old self) and @walker == old @walker
   claim @activity == if old @activity == :asleep { :waiting } else { old @activity }
   claim every step in house.steps { @outlook.sight(step.to) == building.sight(step.to) }
-  claim if @person.habit != :frail { @outlook.ways.has(:stairs) and @outlook.ways.has(:escape) }
+  claim if @person.habit != :frail {
+    @outlook.fixed_ways.has(:stairs) and @outlook.fixed_ways.has(:escape)
+  }
 
   @wake()
   for step in house.steps { @outlook.see(step.to, building.sight(step.to)) }
@@ -174,7 +177,7 @@ pub spec fn Resident.is_after_shout(self, before: Resident, flat: Flat) -> Bool 
   if not before.would_heed_shout(flat) { return identical(self, before) }
   @knows_escape()
     and identical(self, Resident { ..before, outlook: @outlook })
-    and identical(@outlook, Outlook { ..before.outlook, ways: @outlook.ways })
+    and identical(@outlook, Outlook { ..before.outlook, fixed_ways: @outlook.fixed_ways })
 }
 
 // They're signaling from that flat's window, and can climb.
@@ -199,7 +202,7 @@ pub fn Resident.reply_to_shout(self) -> Reply {
 }
 
 fn Resident.learn_of_escape(edit self) {
-  if @person.habit != :frail { @outlook.ways = [:stairs, :escape] }
+  if @person.habit != :frail { @outlook.fixed_ways = [:stairs, :escape] }
 }
 
 pub fn Resident.join(edit self, guide: Int) {
@@ -441,7 +444,7 @@ spec fn Resident.has_learned_only_truth(self, before: Resident, building: Buildi
 pub spec fn Resident.has_only_looked(self, before: Resident, building: Building) -> Bool {
   if not before.is_free_to_act() { return identical(self, before) }
   identical(self, Resident { ..before, outlook: @outlook })
-    and (@outlook.ways, @outlook.home) == (before.outlook.ways, before.outlook.home)
+    and (@outlook.fixed_ways, @outlook.home) == (before.outlook.fixed_ways, before.outlook.home)
     and @has_looked(before, building)
 }
 

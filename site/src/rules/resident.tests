@@ -208,7 +208,7 @@ test "a window that someone climbs out of is left open" {
   expect dev.is_out() and building.doors.leaf(:window(east_2)) == :open
 }
 
-fn has_learned_escape(resident: Resident) -> Bool { resident.outlook.ways.has(:escape) }
+fn has_learned_escape(resident: Resident) -> Bool { resident.outlook.fixed_ways.has(:escape) }
 
 test "a burning bedroom teaches all but the frail the fire escape, and nothing else" {
   for person in Person.all {
@@ -286,7 +286,7 @@ test "someone whose bedroom is alight still takes the stairs if they seem safer"
 // They've been led there from their bed, and let go.
 fn left_at(person: Person, place: Place) -> Resident {
   var resident = Resident(person)
-  route = routes.safest(Outlook { ways: Way.all }, resident.place(), place)
+  route = routes.safest(Outlook { fixed_ways: [:stairs, :escape] }, resident.place(), place)
     else panic("nobody can be led there")
   resident.join(0)
   for step in route.steps {

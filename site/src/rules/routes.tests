@@ -16,27 +16,27 @@ const by_stairs: List<Place> = [
 ]
 
 test "in clear air the stairs are the safest way, since they're the quickest" {
-  expect way_out(Outlook { ways: [:stairs, :escape] }, west_3) == by_stairs
+  expect way_out(Outlook { fixed_ways: [:stairs, :escape] }, west_3) == by_stairs
 }
 
 test "smoke on the stairs sends someone to the fire escape, but only if they know of it" {
-  var outlook = Outlook { ways: [:stairs] }
+  var outlook = Outlook { fixed_ways: [:stairs] }
   outlook.see(:stair(2), :smoke(30))
   expect way_out(outlook, west_3) == by_stairs
 
-  outlook.ways.push(:escape)
+  outlook.fixed_ways.push(:escape)
   expect way_out(outlook, west_3) is some([_, :balcony(_), :balcony(_), :balcony(_), :street])
 }
 
 test "there's no route through flames" {
-  var outlook = Outlook { ways: [:stairs] }
+  var outlook = Outlook { fixed_ways: [:stairs] }
   outlook.see(:kitchen(west_3), :flames)
   expect way_out(outlook, west_3) is none
 }
 
 test "only the crew can cross a neighbor's flat to reach a fire escape" {
-  expect way_out(Outlook { ways: [:escape], home: east_5 }, east_5) is none
-  places = way_out(Outlook { ways: [:escape] }, east_5) else panic("the crew found no route")
+  expect way_out(Outlook { fixed_ways: [:escape], home: east_5 }, east_5) is none
+  places = way_out(Outlook { fixed_ways: [:escape] }, east_5) else panic("the crew found no route")
   expect places.has(:bedroom(west_5))
 }
 
@@ -57,17 +57,17 @@ test "a route never comes back to a place, whatever has been seen" (
 }
 
 test "someone who's been left in a neighbor's flat can find their own way out of it" {
-  expect way_out(Outlook { ways: [:stairs], home: east_5 }, west_3) == by_stairs
+  expect way_out(Outlook { fixed_ways: [:stairs], home: east_5 }, west_3) == by_stairs
 }
 
 test "the engine's ladder is a way out only from the window where it's known to be" {
-  expect way_out(Outlook { ways: [:stairs], engine_ladder: east_5 }, east_5)
+  expect way_out(Outlook { fixed_ways: [:stairs], engine_ladder: east_5 }, east_5)
     == [Place.bedroom(east_5), :engine_ladder_top(east_5), :street]
-  expect way_out(Outlook { ways: [], engine_ladder: east_6 }, east_5) is none
+  expect way_out(Outlook { fixed_ways: [], engine_ladder: east_6 }, east_5) is none
 }
 
 test "flames at the ladder's own window bar it, and those at other windows don't" {
-  var outlook = Outlook { ways: [], engine_ladder: east_5 }
+  var outlook = Outlook { fixed_ways: [], engine_ladder: east_5 }
   outlook.see(:engine_ladder_top(east_4), :flames)
   outlook.see(:balcony(east_3), :flames)
   route = safest(outlook, :bedroom(east_5), :street) else panic("the ladder is clear")
