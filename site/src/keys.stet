@@ -3,6 +3,7 @@ import widgets/shortcuts { Command }
 import ./command
 import ./rules/crew { Number }
 import ./session
+import ./rules/firefighter
 
 pub type Action = pause | hurry | pick(Number)
 
@@ -10,8 +11,12 @@ pub const during_a_call: List<Command<Action>> = [
   Command { id: :pause, label: "Pause or resume", keys: "p" },
   Command { id: :hurry, label: "Fast forward", keys: "f" },
 ]
-  + List.filled_by(crew.surnames.size, number => {
-    Command { id: Action.pick(number), label: "Pick {crew.surnames[number]}", keys: "{number + 1}" }
+  + List.filled_by(firefighter.surnames.size, number => {
+    Command {
+      id: Action.pick(number),
+      label: "Pick {firefighter.surnames[number]}",
+      keys: "{number + 1}",
+    }
   })
 
 var listener = shortcuts.Listener()

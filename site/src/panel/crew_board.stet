@@ -13,7 +13,7 @@ pub view CrewBoard() {
       <h2>"Crew"</h2>
       <p id="next-order">
         if command.picked is some(number) {
-          "Orders go to {crew.surnames[number]}"
+          "Orders go to {firefighter.surnames[number]}"
         } else {
           "Orders go to whoever is freest"
         }
@@ -24,7 +24,7 @@ pub view CrewBoard() {
 }
 
 view Card(member: Firefighter) {
-  live surname = crew.surnames[member.number]
+  live surname = firefighter.surnames[member.number]
 
   <div class="member" id="member-{member.number}" class.picked={command.picked == member.number}>
     <button

@@ -2,14 +2,13 @@
 import ./building { Building }
 import ./doors { Doors }
 import ./fire { Fire }
-import ./firefighter { Firefighter, Others, Report }
+import ./firefighter { Firefighter, Others }
 import ./hose { Hose }
 import ./house { HighFlat, Opening, Place }
 import ./engine_ladder { EngineLadder }
 import ./orders { Order }
+import ./radio { Message }
 import ./roll { Roll }
-
-pub const surnames: List<Text> = ["Ruiz", "Novak", "Chen"]
 
 pub type Number = Int where 0 <= it < 3
 
@@ -107,7 +106,7 @@ pub spec fn Crew.has_moved_nobody(self, before: Crew, roll: Roll, earlier: Roll)
 }
 
 pub fn Crew.new() -> Crew {
-  Crew { members: List.filled_by(surnames.size, i => Firefighter(i)) }
+  Crew { members: List.filled_by(firefighter.surnames.size, i => Firefighter(i)) }
 }
 
 // The door that's being held open for the jet, if the water's going through one.
@@ -218,7 +217,7 @@ fn Crew.others_than(self, number: Int) -> Others {
   }
 }
 
-pub fn Crew.tick(edit self, edit building: Building, edit roll: Roll) -> List<Report> {
+pub fn Crew.tick(edit self, edit building: Building, edit roll: Roll, now: Int) -> List<Message> {
   proved require every member in @members { member.walker.will_have_way_open(building.doors) }
   proved require @are_the_only_guides(roll)
   proved require every member in @members { member.is_a_tick_behind_party(roll) }
@@ -236,7 +235,7 @@ pub fn Crew.tick(edit self, edit building: Building, edit roll: Roll) -> List<Re
   claim @accounts_for_hose((old building).doors.hose, building.doors.hose)
   claim @accounts_for_water((old building).fire, building)
 
-  var reports = List<Report>()
+  var said = List<Message>()
 
   // Only one of them can have an order for the hose, and one for the ladder. These are who, once
   // their turns have come.
@@ -274,10 +273,10 @@ pub fn Crew.tick(edit self, edit building: Building, edit roll: Roll) -> List<Re
     others = @others_than(turn)
     spec holder = if @members[turn].is_on_hose_duty() { turn } else { holder }
     spec raiser = if @members[turn].is_on_engine_ladder_duty() { turn } else { raiser }
-    if @members[turn].tick(others, edit building, edit roll) is some(report) {
-      reports.push(report)
+    if @members[turn].tick(others, edit building, edit roll, now) is some(message) {
+      said.push(message)
     }
   }
 
-  reports
+  said
 }

@@ -56,8 +56,8 @@ fn orders_about(flat: Flat) -> List<Order> {
 fn is_turned_back(place: Place, order: Order, take building: Building, take roll: Roll) -> Bool {
   var member = standing_at(0, place)
   member.give(order)
-  report = member.tick(Others {}, edit building, edit roll) else return false
-  report.text.starts_with("Flames are in the way.")
+  message = member.tick(Others {}, edit building, edit roll, 0) else return false
+  message.text.starts_with("Flames are in the way.")
 }
 
 // This goes by what they'd say if they were picked, and not by how the crew share out orders.

@@ -23,7 +23,9 @@ pub spec fn expects_fresh_air(outlook: Outlook) -> Bool {
 
 // In fresh air a step's risk is its seconds: 4 for the window, and 5 for each of up to six ladders.
 pub proof fn a_clear_escape_is_a_route(outlook: Outlook, flat: Flat) {
-  require outlook.fixed_ways.has(:escape) and seems_clear(outlook, flat) and expects_fresh_air(outlook)
+  require outlook.fixed_ways.has(:escape)
+    and seems_clear(outlook, flat)
+    and expects_fresh_air(outlook)
 
   claim any route: Path {
     is_route(outlook, route, :bedroom(flat), :street) and risk_along(outlook, route.steps) <= 34
@@ -35,7 +37,9 @@ pub proof fn a_clear_escape_is_a_route(outlook: Outlook, flat: Flat) {
 }
 
 proof fn the_escape_ladders_lead_down(outlook: Outlook, so_far: Path, flat: Flat) {
-  require outlook.fixed_ways.has(:escape) and seems_clear(outlook, flat) and expects_fresh_air(outlook)
+  require outlook.fixed_ways.has(:escape)
+    and seems_clear(outlook, flat)
+    and expects_fresh_air(outlook)
   require is_route(outlook, so_far, so_far.start, :balcony(flat))
   require so_far.steps.size + flat.floor <= house.top_floor + 1
   decreases flat.floor

@@ -10,6 +10,7 @@ import ./orders { Order }
 import ./outlook { Way, seconds_through }
 import ./path { Path }
 import ./people { Person }
+import ./radio { Message }
 import ./resident { Reply, Resident, overcoming_dose }
 import ./roll { Roll }
 import ./trail { Trail }
@@ -27,11 +28,22 @@ pub table Pace | ticks: Int {
 const knocking_ticks = 12
 const shouting_ticks = 15
 
-// How an order stands after a tick's work. One that's ended has something to say on the radio, and
-// so has one that has just been held up.
-type Progress = going | held_up(Text) | done(Text) | failed(Text)
+// How an order stands after a tick's work. All but the first have something to say on the radio,
+// and all but the first two end the order.
+type Progress = going | held_up(Text) | done(Text) | done_with_bad_news(Text) | failed(Text)
 
-pub data Report { number: Int, text: Text, is_trouble: Bool }
+fn Progress.message(self, speaker: Str, now: Int) -> Message? {
+  match self {
+    :going => none
+    :done(text) => Message { at: now, speaker, text, is_alarm: false }
+    :held_up(text) | :done_with_bad_news(text) | :failed(text) => Message {
+      at: now,
+      speaker,
+      text,
+      is_alarm: true,
+    }
+  }
+}
 
 // What a firefighter needs to know of the other two.
 pub data Others {
@@ -195,13 +207,14 @@ pub spec fn Firefighter.accounts_for_hose_and_water(
     }
 }
 
-// Returns a report if an order has just ended, or been held up.
+// Returns what they call in, if an order has just ended or been held up.
 pub fn Firefighter.tick(
   edit self,
   others: Others,
   edit building: Building,
   edit roll: Roll,
-) -> Report? {
+  now: Int,
+) -> Message? {
   proved require @is_a_tick_behind_party(roll)
   claim @is_with_party(roll) and roll.was_left_or_led_by(old roll, @number)
   claim roll.has_same_past(old roll) and building.is_at_same_moment(old building)
@@ -282,15 +295,15 @@ pub fn Firefighter.tick(
     @walker.is_borne_by(building.engine_ladder)
   }
 
-  if progress is :held_up(text) { return Report { number: @number, text, is_trouble: true } }
-  :done(text) | :failed(text) = progress else return none
+  message = try progress.message(surnames[@number], now)
+  if progress is :held_up(_) { return message }
   prove if @orders[0] is :shout(flat) {
     (if @place() == :street { roll.is_after_shout(old roll, flat) })
       and not any resident in roll.residents { resident.is_following(@number) }
   }
 
   @drop(0, edit roll)
-  Report { number: @number, text, is_trouble: progress is :failed(_) }
+  message
 }
 
 // Returns how many ticks the step will take.
@@ -410,8 +423,8 @@ fn Firefighter.shout(edit self, flat: Flat, edit building: Building, edit roll: 
   heeding = roll.shout(flat)
   if heeding.is_empty() { return :done("No answer from the {flat.name()} window.") }
   text = Reply.all.filter_map(reply => about_reply(reply, heeding)).join(" ")
-  is_trouble = heeding.any(resident => resident.reply_to_shout() == :staying)
-  if is_trouble { :failed(text) } else { :done(text) }
+  is_anyone_staying = heeding.any(resident => resident.reply_to_shout() == :staying)
+  if is_anyone_staying { :done_with_bad_news(text) } else { :done(text) }
 }
 
 // What's said on the radio of those who gave that reply, if any did.
@@ -596,3 +609,5 @@ fn hose_outcome(building: Building, route: Path) -> Progress {
 
   :failed("Nothing's alight within reach of the {names.of_place(nozzle)}, but the fire isn't out.")
 }
+
+pub const surnames: List<Text> = ["Ruiz", "Novak", "Chen"]

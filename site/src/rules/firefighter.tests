@@ -14,16 +14,16 @@ fn Drill.carry_out(edit self, order: Order) -> Text {
   @finish()
 }
 
-fn Drill.tick(edit self) -> Report? {
+fn Drill.tick(edit self) -> Message? {
   @ticks += 1
   @building.doors.tick()
   @roll.tick(@building, 0)
-  @firefighter.tick(Others {}, edit @building, edit @roll)
+  @firefighter.tick(Others {}, edit @building, edit @roll, @ticks)
 }
 
 fn Drill.finish(edit self) -> Text {
   for _ in 0..clock.seconds(200) {
-    if @tick() is some(report) { return report.text }
+    if @tick() is some(message) { return message.text }
   }
 
   panic("the order never ended")

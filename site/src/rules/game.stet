@@ -6,13 +6,13 @@ import ./crew { Crew, Number }
 import ./house { Place }
 import ./lookout
 import ./orders { Order }
+import ./radio { Message }
 import ./roll { Roll }
 import ./walker { an_idle_engine_ladder_bears_nobody }
+import ./firefighter
 
 // The next engine arrives after this long, and takes over.
 pub const time_limit = clock.seconds(180)
-
-pub data Message { at: Int, speaker: Text, text: Text, is_alarm: Bool = false }
 
 pub type Game {
   pub readonly call: Call,
@@ -172,11 +172,7 @@ pub fn Game.tick(edit self) {
   @building.tick()
   @roll.tick(@building, @ticks)
   prove @roll.has_ways_open(@building.doors)
-  for report in @crew.tick(edit @building, edit @roll) {
-    speaker = crew.surnames[report.number]
-    @radio.push(Message { at: @ticks, speaker, text: report.text, is_alarm: report.is_trouble })
-  }
-
+  @radio += @crew.tick(edit @building, edit @roll, @ticks)
   prove every resident in @roll.residents {
     if resident.activity is :following(guide) {
       resident.walker.is_beside(@crew.members[guide].walker)
@@ -198,7 +194,5 @@ pub fn Game.tick(edit self) {
   prove @building.engine_ladder.height == old @building.engine_ladder.height
     or @building.engine_ladder.serving is none
   proof an_idle_engine_ladder_bears_nobody(@building.engine_ladder)
-  for text in lookout.news(before, lookout.glance(@building, @roll)) {
-    @radio.push(Message { at: @ticks, speaker: "Driver", text, is_alarm: true })
-  }
+  @radio += lookout.news(before, lookout.glance(@building, @roll), @ticks)
 }

@@ -3,6 +3,7 @@ import ./building { Building }
 import ./house { Place }
 import ./names
 import ./people { Person }
+import ./radio { Message }
 import ./roll { Roll }
 
 pub data Glance {
@@ -32,22 +33,23 @@ fn callers_by_place(roll: Roll) -> Map<Place, List<Person>> {
   found
 }
 
-// What's new between two glances.
-pub fn news(before: Glance, after: Glance) -> List<Text> {
+// What's new between two glances, all of which is an alarm.
+pub fn news(before: Glance, after: Glance, now: Int) -> List<Message> {
   spread = after.alight.filter(room => not before.alight.has(room))
   calls = after.calling.map((place, callers) => {
     state = "calling for help from the {names.of_place(place)}"
     about(callers, before.calling.get(place) else [], state)
   })
 
-  spread.map(room => "The fire has reached the {names.of_place(room)}.")
+  texts = spread.map(room => "The fire has reached the {names.of_place(room)}.")
     + about(after.signaling, before.signaling, "signaling from a window")
     + calls.flatten()
     + about(after.overcome, before.overcome, "overcome, and must be carried")
+  texts.map(text => Message { at: now, speaker: "Driver", text, is_alarm: true })
 }
 
-fn about(now: [Person], before: [Person], state: Str) -> List<Text> {
-  fresh = now.filter(person => not before.has(person)).map(person => Text(person.title))
+fn about(after: [Person], before: [Person], state: Str) -> List<Text> {
+  fresh = after.filter(person => not before.has(person)).map(person => Text(person.title))
   if fresh.is_empty() { return [] }
   ["{names.listed(fresh)} {if fresh.size == 1 { "is" } else { "are" }} {state}."]
 }

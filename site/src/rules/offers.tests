@@ -208,7 +208,7 @@ fn is_rescued(game: Game, person: Person, way: Way) -> Bool {
   while crew.members.any(member => not member.orders.is_empty()) {
     building.doors.tick()
     roll.tick(building, 0)
-    _ = crew.tick(edit building, edit roll)
+    _ = crew.tick(edit building, edit roll, 0)
   }
 
   roll.of(person).is_out()

@@ -1,10 +1,11 @@
 // Giving orders at random, and checks that have to hold on every tick whatever the orders are.
 import random
 import ../clock
-import ../game { Game, Message }
+import ../game { Game }
 import ../names
 import ../orders { Order }
 import ../people
+import ../radio { Message }
 
 // A player who gives orders at random, and takes them back. Each of the odds is one in so many.
 pub data Meddler {

@@ -7,6 +7,7 @@ import ../game { Game }
 import ../orders { Order }
 import ../people { Person }
 import ./cast { ruiz }
+import ../firefighter
 
 // Plays on to a second of the call's clock, or to its end if that's sooner.
 pub fn play_until(edit game: Game, second: Int) {
@@ -55,7 +56,7 @@ pub fn called_off(call: Call, order: Order, given: Int, canceled: Int) -> Game {
 // What a firefighter has said, and when.
 pub fn said_by(game: Game, number: Number) -> List<Text> {
   game.radio
-    .filter(message => message.speaker == crew.surnames[number])
+    .filter(message => message.speaker == firefighter.surnames[number])
     .map(message => "{clock.shown(message.at)} {message.text}")
 }
 
