@@ -429,14 +429,12 @@ fn Firefighter.shout(edit self, flat: Flat, edit building: Building, edit roll: 
 
 // What's said on the radio of those who gave that reply, if any did.
 fn about_reply(reply: Reply, heeding: [Resident]) -> Text? {
-  party = heeding.filter(resident => resident.reply_to_shout() == reply)
-  if party.is_empty() { return none }
-  who = names.listed(party.map(resident => Text(resident.person.title)))
-  verb = if party.size == 1 { "is" } else { "are" }
+  who = heeding.filter(it => it.reply_to_shout() == reply).map(resident => resident.person)
+  if who.is_empty() { return none }
   match reply {
-    :by_escape => "{who} {verb} coming down the fire escape."
-    :by_stairs => "{who} {verb} taking the stairs instead."
-    :staying => "{who} won't take the fire escape, for fear of flames."
+    :by_escape => "{names.people_are(who)} coming down the fire escape."
+    :by_stairs => "{names.people_are(who)} taking the stairs instead."
+    :staying => "{names.of_people(who)} won't take the fire escape, for fear of flames."
   }
 }
 
@@ -535,7 +533,7 @@ fn Firefighter.lead(edit self, way: Way, edit building: Building, edit roll: Rol
   here = @place()
   if here != :street { roll.gather(@number, here) }
   party = roll.party(@number)
-  who = names.listed(party.map(resident => Text(resident.person.title)))
+  who = names.of_people(party.map(resident => resident.person))
   if here == :street { return :done("I'm out with {who}.") }
 
   step = @trail.lead_on(building, here, way)

@@ -49,7 +49,7 @@ pub fn news(before: Glance, after: Glance, now: Int) -> List<Message> {
 }
 
 fn about(after: [Person], before: [Person], state: Str) -> List<Text> {
-  fresh = after.filter(person => not before.has(person)).map(person => Text(person.title))
+  fresh = after.filter(person => not before.has(person))
   if fresh.is_empty() { return [] }
-  ["{names.listed(fresh)} {if fresh.size == 1 { "is" } else { "are" }} {state}."]
+  ["{names.people_are(fresh)} {state}."]
 }

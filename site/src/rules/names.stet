@@ -1,6 +1,7 @@
 // What things are called on the radio and on the page.
 import ./house { Opening, Place }
 import ./outlook { Way }
+import ./people { Person }
 
 pub fn of_place(place: Place) -> Text {
   match place {
@@ -41,10 +42,17 @@ pub fn capitalized(name: Str) -> Text {
 }
 
 // As in "Tomas, Inês and Pia".
-pub fn listed(names: [Text]) -> Text {
-  if names.size < 2 { return names.join("") }
-  "{names[..names.size - 1].join(", ")} and {names[names.size - 1]}"
+pub fn of_people(people: [Person]) -> Text {
+  titles = people.map(person => Text(person.title))
+  if titles.size < 2 { return titles.join("") }
+  "{titles[..titles.size - 1].join(", ")} and {titles[titles.size - 1]}"
+}
+
+// As in "Bea is" or "Bea and Sam are".
+pub fn people_are(people: [Person]) -> Text {
+  "{of_people(people)} {if people.size == 1 { "is" } else { "are" }}"
 }
 
 expect capitalized("roof hatch") == "Roof hatch" and capitalized("2E hall") == "2E hall"
-expect listed(["Bea"]) == "Bea" and listed(["Tomas", "Inês", "Pia"]) == "Tomas, Inês and Pia"
+expect of_people([:bea]) == "Bea" and of_people([:tomas, :ines, :pia]) == "Tomas, Inês and Pia"
+expect people_are([:bea]) == "Bea is" and people_are([:bea, :sam]) == "Bea and Sam are"

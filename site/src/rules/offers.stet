@@ -166,7 +166,7 @@ fn guide_offers(game: Game, place: Place) -> List<Offer> {
 
 fn household_offers(game: Game, household: [Resident]) -> List<Offer> {
   first = household[0]
-  who = names.listed(household.map(resident => Text(resident.person.title)))
+  who = names.of_people(household.map(resident => resident.person))
   Way.all
     .filter(way => way != :engine_ladder or is_in_engine_ladders_reach(first))
     .map(way => Offer {
