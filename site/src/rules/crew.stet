@@ -9,6 +9,7 @@ import ./engine_ladder { EngineLadder }
 import ./orders { Order }
 import ./radio { Message }
 import ./roll { Roll }
+import ./crew_routes
 
 pub type Number = Int where 0 <= it < 3
 
@@ -163,7 +164,7 @@ fn Crew.make_way_for(edit self, order: Order, edit roll: Roll) {
 fn Crew.readiest(self, goals: [Place], site: Place, building: Building) -> Number {
   ranks = @members.map(member => {
     is_barred = not member.can_get_to(goals, building)
-    steps = orders.steps_between(building, member.walker.destination(), site)
+    steps = crew_routes.distance(building, member.walker.destination(), site)
     (is_barred, member.orders.size, steps, member.number)
   })
 

@@ -5,7 +5,8 @@ import ./game { Game }
 import ./house { Flat }
 import ./outlook { Way }
 import ./people
-import ./testing/cast { chen, east_4, novak, ruiz, west_4, west_6 }
+import ./crew_routes
+import ./testing/cast { chen, east_4, novak, ruiz, west_6 }
 import ./testing/play { order_at, out_at, play_until, said_by, time_of }
 
 // "The chip pan" at 1:10, when Ruiz has no orders and can't get past the flames in 3E.
@@ -94,7 +95,7 @@ test "wherever the crew are, an order goes to the freest of those who wouldn't b
       able = crew.members.filter(member => could_start(crew, member, order, game))
       site = site_of(order, game.building, roll)
       best = (if able.is_empty() { copy crew.members } else { able }).min_by(
-        it => (it.orders.size, orders.steps_between(game.building, it.place(), site))
+        it => (it.orders.size, crew_routes.distance(game.building, it.place(), site))
       )
       expect (order, crew.give(order, none, game.building, edit roll))
         == (order, best?.number else 3)
@@ -125,16 +126,4 @@ test "a guide who's to wait for the ladder need only reach the street, or be the
   expect last_given([:street, :street, :bedroom(east_4)], by_ladder) == chen
   busy = [Order.open(:window(east_4))].list() + by_ladder
   expect last_given([:street, :street, :bedroom(east_4)], busy) == novak
-}
-
-test "a window is worked from the side that's fewer steps away, even if that's the slower" {
-  (flat, side, said) = each(
-    (west_4, Place.balcony(west_4), "0:17 The 4W window is open."),
-    (west_6, Place.bedroom(west_6), "0:20 The 6W window is open."),
-  )
-  var game = Game(:chip_pan)
-  expect game.give(:open(:window(flat))) == ruiz
-  play_until(edit game, 30)
-  expect said_by(game, ruiz) == [said] and game.crew.members[ruiz].place() == side
-  expect game.crew.members[ruiz].walker.tracks.places().has(:stair(1)) == (flat == west_6)
 }

@@ -11,18 +11,11 @@ import ./people { Person }
 import ./review
 import ./testing/cast { chen, east_4, east_5, east_6, family, novak, ruiz }
 import ./testing/meddling { Meddler, expect_everyone_in_step, tick_and_listen }
+import ./crew_routes
 import ./testing/play {
   order_at, out_at, play_until, play_while, played, said_by, said_of, time_of,
 }
-import ./testing/scenes { fetching_okafor, okafor_left_at_top, okafor_unfetched }
-
-// "The chip pan", ten seconds in, when Ruiz has raised the ladder to 4E.
-fn raised_to_4e() -> Game {
-  var game = Game(:chip_pan)
-  order_at(edit game, 0, ruiz, :raise_engine_ladder(east_4))
-  play_until(edit game, 10)
-  game
-}
+import ./testing/scenes { fetching_okafor, okafor_left_at_top, okafor_unfetched, raised_to_4e }
 
 test "the ladder moves a floor in two seconds from wherever it is, and serves a window only at rest" {
   var game = raised_to_4e()
@@ -117,44 +110,6 @@ test "an order to raise the ladder to where it is needs no move, so it doesn't w
   order_at(edit game, 12, ruiz, :raise_engine_ladder(east_4))
   game.tick()
   expect said_by(game, ruiz)[1..] == ["0:12 The ladder is at the 4E window."]
-}
-
-test "the crew take the ladder only when it's quicker, however few its steps" {
-  building = raised_to_4e().building
-  sides = [Place.kitchen(east_4), :bedroom(east_4)]
-
-  // From the street it's 12 s by the ladder and 16 by the stairs, and from floor 1 it's 15 and 13.
-  expect orders.route_to_nearest(building, :street, sides)?.steps.size == 2
-  expect orders.route_to_nearest(building, :stair(1), sides)?.steps.size == 5
-}
-
-test "someone on the landing is nearer a flat than someone at the foot of its ladder" {
-  var game = raised_to_4e()
-  order_at(edit game, 10, chen, :open(:stair_door(east_4)))
-  play_until(edit game, 25)
-  expect game.crew.members[chen].place() == :stair(4)
-  expect game.give(:guide(:okafor, :stairs)) == chen
-}
-
-test "wherever the ladder is, heading for the nearer side of a door gets there" {
-  set_time_limit(120s)
-  var building = copy Game(:chip_pan).building
-  flat = each(east_4, east_5, east_6)
-  while not building.engine_ladder.work(flat) { continue }
-  for door in house.openings.filter(opening => opening.is_door()) {
-    sides = [door.ends().0, door.ends().1]
-    var firsts = Map<Place, Place>()
-    for start in Set.of(house.steps.map(step => step.from)) {
-      step = orders.route_to_nearest(building, start, sides)?.steps.first() else continue
-      firsts[start] = step.to
-    }
-
-    for start, _ in firsts {
-      var here = start
-      for _ in 0..house.place_count { here = firsts.get(here) else here }
-      expect sides.has(here)
-    }
-  }
 }
 
 // Plays on until a firefighter has reached a place, and returns the time, rounded down as the

@@ -15,6 +15,7 @@ import ./resident { Reply, Resident, overcoming_dose }
 import ./roll { Roll }
 import ./trail { Trail }
 import ./walker { Walker }
+import ./crew_routes
 
 // `ticks` is how long this pace takes over what a resident would walk in a second.
 pub table Pace | ticks: Int {
@@ -71,9 +72,11 @@ pub fn Firefighter.place(self) -> Place { @walker.place() }
 
 // Whether they could walk to any of those places just now, from where their step ends.
 pub fn Firefighter.can_get_to(self, goals: [Place], building: Building) -> Bool {
-  claim result == any goal in goals { orders.can_crew_walk(building, @walker.destination(), goal) }
+  claim result == any goal in goals {
+    crew_routes.can_crew_walk(building, @walker.destination(), goal)
+  }
 
-  goals.any(goal => orders.quickest_route(building, @walker.destination(), goal) is not none)
+  goals.any(goal => crew_routes.quickest_route(building, @walker.destination(), goal) is not none)
 }
 
 pub fn Firefighter.give(edit self, order: Order) {
@@ -230,7 +233,7 @@ pub fn Firefighter.tick(
 
   // A guide with a party ends that order only in the street, or where all ways out are in flames.
   claim if (old self).is_guiding(old roll) and result is not none {
-    @place() == :street or orders.is_cut_off(building, @place())
+    @place() == :street or crew_routes.is_cut_off(building, @place())
   }
 
   // Until then, they never lead it back to where it has been, while flames and ladder stay the
@@ -317,7 +320,7 @@ fn Firefighter.walk(edit self, step: Step, pace: Pace, edit building: Building) 
 
 // Takes a step toward the nearest of some places, none of which is here.
 fn Firefighter.head_for(edit self, goals: [Place], edit building: Building) -> Progress {
-  route = orders.route_to_nearest(building, @place(), goals)
+  route = crew_routes.route_to_nearest(building, @place(), goals)
     else return :failed("Flames are in the way. I can't reach the {names.of_place(goals[0])}.")
   _ = @walk(route.steps[0], :running, edit building)
   :going
@@ -490,7 +493,7 @@ fn Firefighter.guide(
   claim @walker.has_way_open(building.doors) and @has_kept_to_engine_ladder(old building, building)
   claim @walker.tracks == old @walker.tracks
   claim if (old self).is_guiding(old roll) and result != :going {
-    @place() == :street or orders.is_cut_off(building, @place())
+    @place() == :street or crew_routes.is_cut_off(building, @place())
   }
 
   claim if (old self).is_guiding(old roll) and result == :going {
@@ -513,7 +516,7 @@ fn Firefighter.guide(
 
 // They wait in the street, or where they are if they'd need the ladder to get there.
 fn Firefighter.wait_for_engine_ladder(edit self, edit building: Building) -> Progress {
-  if orders.quickest_route(building, @place(), :street)?.steps.first() is some(step) {
+  if crew_routes.quickest_route(building, @place(), :street)?.steps.first() is some(step) {
     _ = @walk(step, :running, edit building)
   }
 
@@ -527,7 +530,7 @@ fn Firefighter.lead(edit self, way: Way, edit building: Building, edit roll: Rol
   claim building.is_at_same_moment(old building) and building.has_same_hose_and_fire(old building)
   claim @walker.has_way_open(building.doors) and @has_kept_to_engine_ladder(old building, building)
   claim @walker.tracks == old @walker.tracks
-  claim result == :going or @place() == :street or orders.is_cut_off(building, @place())
+  claim result == :going or @place() == :street or crew_routes.is_cut_off(building, @place())
   claim if result == :going { @has_kept_trail(old self, old building) }
 
   here = @place()
@@ -547,7 +550,7 @@ fn Firefighter.lead(edit self, way: Way, edit building: Building, edit roll: Rol
 fn Firefighter.lay_hose(edit self, goal: Place, way: Way, edit building: Building) -> Progress {
   proved require @walker.is_standing()
 
-  route = orders.hose_route(goal, way) else return :failed("No hose can go that way.")
+  route = crew_routes.hose_route(goal, way) else return :failed("No hose can go that way.")
   @work_hose(route, edit building)
 }
 

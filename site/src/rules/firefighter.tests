@@ -1,4 +1,5 @@
 import ./clock
+import ./crew_routes
 import ./testing/cast { east_2, east_4, east_6, west_4, west_5 }
 
 // One firefighter at a fire that stands still, among residents who do only as they're led.
@@ -169,7 +170,7 @@ test "the hose is walked back to the engine as it's taken up" {
 
 test "a firefighter follows the hose into flames, to take over the nozzle" {
   var drill = Drill { building: Building(:kitchen(east_4)) }
-  route = orders.hose_route(:kitchen(east_4), :stairs) else panic("the stairs go there")
+  route = crew_routes.hose_route(:kitchen(east_4), :stairs) else panic("the stairs go there")
   for step in route.steps { expect drill.building.doors.hose.lay(step) }
   expect drill.carry_out(:lay_hose(:kitchen(east_4), :stairs)) == "The fire's out."
 }

@@ -7,6 +7,7 @@ import ./hose
 import ./house { Place }
 import ./orders { Order }
 import ./path { Path }
+import ./crew_routes
 
 pub const seconds_ahead = 20
 
@@ -54,7 +55,7 @@ fn set_doors(edit building: Building, order: Order) {
     :take_up_hose => building.doors.hose = hose.Hose()
     :lay_hose(goal, way) => {
       building.doors.hose = hose.Hose()
-      route = orders.hose_route(goal, way) else return
+      route = crew_routes.hose_route(goal, way) else return
       for step in route.steps { _ = building.doors.hose.lay(step) }
       nozzle = building.doors.hose.nozzle()
       if building.fire.is_alight(nozzle) { return }
@@ -68,7 +69,7 @@ fn set_doors(edit building: Building, order: Order) {
 // and waits for a ladder that's on order for them.
 pub fn route_of(game: Game, order: Order) -> Path? {
   match order {
-    :lay_hose(goal, way) => orders.hose_route(goal, way)
+    :lay_hose(goal, way) => crew_routes.hose_route(goal, way)
     :guide(person, way) => {
       resident = game.roll.of(person)
       var building = copy game.building
@@ -76,7 +77,7 @@ pub fn route_of(game: Game, order: Order) -> Path? {
         while not building.engine_ladder.work(game.crew.raising()) { continue }
       }
 
-      orders.guided_route(building, resident.walker.destination(), [way])
+      crew_routes.guided_route(building, resident.walker.destination(), [way])
     }
     else => none
   }

@@ -7,6 +7,7 @@ import ./names
 import ./orders { Order }
 import ./outlook { Percent, Way }
 import ./resident { Resident }
+import ./crew_routes
 
 pub type Target = place(Place) | opening(Opening)
 
@@ -183,7 +184,8 @@ fn is_in_engine_ladders_reach(resident: Resident) -> Bool {
 
 // They're stepping into it, or a guide who's sent that way would lead them into it from there.
 spec fn is_ahead(game: Game, resident: Resident, way: Way, place: Place) -> Bool {
-  route = orders.guided_route(game.building, resident.walker.destination(), [way]) else return false
+  route =
+    crew_routes.guided_route(game.building, resident.walker.destination(), [way]) else return false
   resident.walker.stride?.step.to == place or any step in route.steps { step.to == place }
 }
 
@@ -204,10 +206,10 @@ fn route_note(game: Game, resident: Resident, way: Way) -> Text {
 
   start = resident.walker.destination()
   can_get_in = game.crew.members.any(member => member.can_get_to([start], game.building))
-  can_get_out = orders.guided_route(game.building, start, Way.all) is not none
+  can_get_out = crew_routes.guided_route(game.building, start, Way.all) is not none
   if not (can_get_in and can_get_out) { return "Cut off by flames for now" }
 
-  route = orders.guided_route(game.building, start, [way])
+  route = crew_routes.guided_route(game.building, start, [way])
     else return "No such way from there, so they'd take another"
   ahead = if resident.walker.stride is some(stride) {
     [stride.step].list() + route.steps
@@ -222,7 +224,7 @@ fn route_note(game: Game, resident: Resident, way: Way) -> Text {
 fn hose_offers(place: Place) -> List<Offer> {
   if not place.is_indoors() { return [] }
   Way.all.filter_map(way => {
-    needed = (try orders.hose_route(place, way)).steps.size
+    needed = (try crew_routes.hose_route(place, way)).steps.size
     is_in_jet_range = needed == hose.lengths + 1 and place is not :stair(_)
     Offer {
       order: :lay_hose(place, way),

@@ -5,6 +5,7 @@ import ./house { HighFlat, Place, Step }
 import ./orders
 import ./outlook { Way }
 import ./path { Path }
+import ./crew_routes
 
 // What a guide has to go round. The trail starts afresh when this changes, since the only way out
 // may then be back.
@@ -75,7 +76,7 @@ pub spec fn Trail.has_gone_on_from(self, before: Trail, step: Step, building: Bu
 pub fn Trail.lead_on(edit self, building: Building, here: Place, way: Way) -> Step? {
   require @behind.is_empty() or here == @end
   proved require here != :street
-  claim (result is none) == orders.is_cut_off(building, here)
+  claim (result is none) == crew_routes.is_cut_off(building, here)
   claim if result is some(step) {
     step.from == here
       and step.through.is_walkable()
@@ -87,11 +88,11 @@ pub fn Trail.lead_on(edit self, building: Building, here: Place, way: Way) -> St
   avoided: List<Place> = if bars == @bars { @behind } else { [] }
   proof path.every_path_is_listed()
   prove every out: Path {
-    leads_out(out, here, avoided, bars) == orders.is_way_out(building, out, here, avoided)
+    leads_out(out, here, avoided, bars) == crew_routes.is_way_out(building, out, here, avoided)
   }
 
-  route = try (orders.guided_route(building, here, [way], avoided: avoided)
-    else orders.guided_route(building, here, Way.all, avoided: avoided))
+  route = try (crew_routes.guided_route(building, here, [way], avoided: avoided)
+    else crew_routes.guided_route(building, here, Way.all, avoided: avoided))
   step = route.steps[0]
   prove leads_out(route.rest(), step.to, avoided + [here], bars)
   self = Trail { behind: avoided + [here], end: step.to, bars }

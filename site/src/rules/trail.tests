@@ -6,6 +6,7 @@ import ./orders { Order }
 import ./people { Person }
 import ./testing/cast { chen, east_3, east_6, family, novak, ruiz }
 import ./testing/meddling { Meddler }
+import ./crew_routes
 import ./testing/play { burn_for, order_at, play_until, play_while, time_of }
 
 test "a family that's led round the smoke comes to no place twice, and gets out" {
@@ -93,8 +94,8 @@ test "a guide goes as if they had no memory, unless that route would lead back" 
   var here = Place.bedroom(person.flat()), been = List<Place>()
   doors = house.openings.filter(opening => opening.is_door())
   while here != :street {
-    plain =
-      orders.guided_route(building, here, [way]) else orders.guided_route(building, here, Way.all)
+    plain = crew_routes.guided_route(building, here, [way])
+      else crew_routes.guided_route(building, here, Way.all)
     step = trail.lead_on(building, here, way)
     expect (step is none) == (plain is none)
     route = plain else return

@@ -6,8 +6,8 @@ import ../crew { Number }
 import ../game { Game }
 import ../orders { Order }
 import ../people { Person }
-import ./cast { ruiz }
 import ../firefighter
+import ./cast { ruiz }
 
 // Plays on to a second of the call's clock, or to its end if that's sooner.
 pub fn play_until(edit game: Game, second: Int) {

@@ -58,3 +58,11 @@ pub fn okafor_unfetched() -> Game {
   order_at(edit game, 0, ruiz, :raise_engine_ladder(east_4))
   game
 }
+
+// "The chip pan", ten seconds in, when Ruiz has raised the ladder to 4E.
+pub fn raised_to_4e() -> Game {
+  var game = Game(:chip_pan)
+  order_at(edit game, 0, ruiz, :raise_engine_ladder(east_4))
+  play_until(edit game, 10)
+  game
+}
