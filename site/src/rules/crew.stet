@@ -7,7 +7,9 @@ import ./hose { Hose }
 import ./house { HighFlat, Opening, Place }
 import ./engine_ladder { EngineLadder }
 import ./orders { Order }
+import ./outlook { Way }
 import ./radio { Message }
+import ./resident { Resident }
 import ./roll { Roll }
 import ./crew_routes
 
@@ -116,8 +118,13 @@ pub fn Crew.jet_door(self) -> Opening? {
   house.steps_from(member.place()).first_where(step => member.aim == step.to)?.through
 }
 
-// The flat that the ladder is on order for.
-pub fn Crew.raising(self) -> HighFlat? { @members.filter_map(member => member.raising()).first() }
+// The flat that the engine's ladder is on order for.
+fn Crew.raising(self) -> HighFlat? { @members.filter_map(member => member.raising()).first() }
+
+// The window that a guide who was sent for them now would wait to see that ladder at.
+pub fn Crew.window_awaited(self, resident: Resident, way: Way) -> HighFlat? {
+  firefighter.window_awaited(resident, way, @raising())
+}
 
 // Adds an order to someone's list, and returns whose. With no number, it goes to whoever has the
 // least to do of those who can get to the work, and of those the nearest.
@@ -178,7 +185,7 @@ pub fn Crew.goals_of(self, order: Order, building: Building, roll: Roll) -> List
     :open(opening) | :shut(opening) => [opening.ends().0, opening.ends().1]
     :guide(person, way) => {
       meeting = roll.of(person).walker.destination()
-      is_to_wait = way == :engine_ladder and roll.of(person).awaits_engine_ladder(@raising())
+      is_to_wait = @window_awaited(roll.of(person), way) is not none
       if is_to_wait { [meeting, :street] } else { [meeting] }
     }
     else => [site_of(order, building, roll)]
@@ -209,6 +216,7 @@ pub fn Crew.cancel(edit self, order: Order, edit roll: Roll) {
   }
 }
 
+// Nobody waits for a ladder that they're to raise themselves, so their own order is left out.
 fn Crew.others_than(self, number: Int) -> Others {
   Others {
     are_on_engine_ladder: @members.any(

@@ -3,7 +3,6 @@ import ./calls { Call }
 import ./firefighter { standing_at }
 import ./game { Game }
 import ./house { Flat }
-import ./outlook { Way }
 import ./people
 import ./crew_routes
 import ./testing/cast { chen, east_4, novak, ruiz, west_6 }
@@ -65,7 +64,7 @@ fn is_turned_back(place: Place, order: Order, take building: Building, take roll
 fn could_start(crew: Crew, member: Firefighter, order: Order, game: Game) -> Bool {
   is_stopped = is_turned_back(member.place(), order, game.building, game.roll)
   if order is :guide(person, :engine_ladder)
-      and game.roll.of(person).awaits_engine_ladder(crew.raising()) {
+      and crew.window_awaited(game.roll.of(person), :engine_ladder) is not none {
     return not is_stopped
       or not is_turned_back(member.place(), :lower_engine_ladder, game.building, game.roll)
   }

@@ -504,7 +504,7 @@ fn Firefighter.guide(
   if resident.is_following(@number) { return @lead(way, edit building, edit roll) }
   if resident.is_out() { return :done("{person.title} is already out.") }
   if resident.activity is :following(_) { return :done("{person.title} already has a guide.") }
-  if way == :engine_ladder and resident.awaits_engine_ladder(others.raising) {
+  if window_awaited(resident, way, others.raising) is not none {
     return @wait_for_engine_ladder(edit building)
   }
 
@@ -512,6 +512,20 @@ fn Firefighter.guide(
   if meeting != @place() { return @head_for([meeting], edit building) }
   if resident.walker.is_standing() { roll.gather(@number, meeting) }
   :going
+}
+
+// The window that a guide waits to see the engine's ladder at, before going for someone. They wait
+// only if they're sent by it, and it's on order for the flat that the person is in or just outside,
+// or else for their own.
+pub fn window_awaited(resident: Resident, way: Way, raising: HighFlat?) -> HighFlat? {
+  if way != :engine_ladder { return none }
+  ordered = try raising
+  flat: Flat = match resident.place() {
+    :engine_ladder_top(beside) => beside
+    else => resident.place().flat() else resident.person.flat()
+  }
+
+  if flat == ordered { ordered } else { none }
 }
 
 // They wait in the street, or where they are if they'd need the ladder to get there.

@@ -73,8 +73,8 @@ pub fn route_of(game: Game, order: Order) -> Path? {
     :guide(person, way) => {
       resident = game.roll.of(person)
       var building = copy game.building
-      if resident.awaits_engine_ladder(game.crew.raising()) {
-        while not building.engine_ladder.work(game.crew.raising()) { continue }
+      if game.crew.window_awaited(resident, way) is some(flat) {
+        while not building.engine_ladder.work(flat) { continue }
       }
 
       crew_routes.guided_route(building, resident.walker.destination(), [way])

@@ -200,9 +200,7 @@ fn route_note(game: Game, resident: Resident, way: Way) -> Text {
     }
   }
 
-  if way == :engine_ladder and resident.awaits_engine_ladder(game.crew.raising()) {
-    return "Once the ladder is up"
-  }
+  if game.crew.window_awaited(resident, way) is not none { return "Once the ladder is up" }
 
   start = resident.walker.destination()
   can_get_in = game.crew.members.any(member => member.can_get_to([start], game.building))

@@ -88,14 +88,6 @@ pub fn Resident.place(self) -> Place { @walker.place() }
 
 pub fn Resident.is_out(self) -> Bool { @place() == :street }
 
-// Whether a ladder that's on order for `raising` is for them. Their flat is the one that they're in
-// or just outside, or else their own.
-pub fn Resident.awaits_engine_ladder(self, raising: HighFlat?) -> Bool {
-  flat = raising else return false
-  if @place() is :engine_ladder_top(beside) { return beside == flat }
-  (@place().flat() else @person.flat()) == flat
-}
-
 pub fn Resident.is_hurt(self) -> Bool { @dose >= hurt_dose }
 
 pub fn Resident.is_overcome(self) -> Bool { @dose >= overcoming_dose }
