@@ -126,8 +126,7 @@ pub fn Crew.window_awaited(self, resident: Resident, way: Way) -> HighFlat? {
   firefighter.window_awaited(resident, way, @raising())
 }
 
-// Adds an order to someone's list, and returns whose. With no number, it goes to whoever has the
-// least to do of those who can get to the work, and of those the nearest.
+// Adds an order to someone's list, and returns whose. With no number, it goes to the freest.
 pub fn Crew.give(
   edit self,
   order: Order,
@@ -141,12 +140,12 @@ pub fn Crew.give(
   claim if number is some(picked) {
     result == picked
   } else {
-    @was_freest(result, (old self).goals_of(order, building, old roll), building)
+    @was_freest(result, (old self).site_of(order, building, old roll).goals, building)
   }
 
-  goals = @goals_of(order, building, roll)
+  site = @site_of(order, building, roll)
   @make_way_for(order, edit roll)
-  chosen = number else @readiest(goals, site_of(order, building, roll), building)
+  chosen = number else @freest(site, building)
   @members[chosen].give(order)
   chosen
 }
@@ -168,38 +167,46 @@ fn Crew.make_way_for(edit self, order: Order, edit roll: Roll) {
   }
 }
 
-fn Crew.readiest(self, goals: [Place], site: Place, building: Building) -> Number {
+// Whoever has the fewest orders of those who can get there, or else of all, and of those the
+// nearest.
+fn Crew.freest(self, site: Site, building: Building) -> Number {
   ranks = @members.map(member => {
-    is_barred = not member.can_get_to(goals, building)
-    steps = crew_routes.distance(building, member.walker.destination(), site)
+    is_barred = not member.can_get_to(site.goals, building)
+    steps = crew_routes.distance(building, member.walker.destination(), site.mark)
     (is_barred, member.orders.size, steps, member.number)
   })
 
   ranks.min()?.3 else panic("the crew is never empty")
 }
 
-// Whoever can get to any of these places can get to the work. A door is worked from either side,
-// and a guide meets someone where their step ends, or waits in the street for their ladder.
-pub fn Crew.goals_of(self, order: Order, building: Building, roll: Roll) -> List<Place> {
-  match order {
-    :open(opening) | :shut(opening) => [opening.ends().0, opening.ends().1]
-    :guide(person, way) => {
-      meeting = roll.of(person).walker.destination()
-      is_to_wait = @window_awaited(roll.of(person), way) is not none
-      if is_to_wait { [meeting, :street] } else { [meeting] }
-    }
-    else => [site_of(order, building, roll)]
-  }
-}
+// Where an order's work is. Whoever can get to any of `goals` can do it, and the nearest of them is
+// whoever is nearest to `mark`.
+pub data Site { goals: List<Place>, mark: Place }
 
-// Where the work on an order begins, for telling who's nearest.
-fn site_of(order: Order, building: Building, roll: Roll) -> Place {
+fn Site.at(place: Place) -> Site { Site { goals: [place], mark: place } }
+
+pub fn Crew.site_of(self, order: Order, building: Building, roll: Roll) -> Site {
   match order {
-    :open(opening) | :shut(opening) => opening.ends().0
-    :knock(flat) => :hall(flat)
-    :guide(person, _) => roll.of(person).place()
-    :lay_hose(_, _) | :take_up_hose => building.doors.hose.nozzle()
-    :shout(_) | :raise_engine_ladder(_) | :lower_engine_ladder => :street
+    // A door is worked from either side, and marked by the lower, or the one nearer the stair.
+    :open(opening) | :shut(opening) => {
+      (first, second) = opening.ends()
+      Site { goals: [first, second], mark: first }
+    }
+
+    // A guide meets someone where their step ends, or waits in the street for the engine's ladder.
+    // The mark is where they count as being, which is where that step began.
+    :guide(person, way) => {
+      resident = roll.of(person)
+      meeting = resident.walker.destination()
+      is_to_wait = @window_awaited(resident, way) is not none
+      Site {
+        goals: if is_to_wait { [meeting, :street] } else { [meeting] },
+        mark: resident.place(),
+      }
+    }
+    :knock(flat) => Site.at(:hall(flat))
+    :lay_hose(_, _) | :take_up_hose => Site.at(building.doors.hose.nozzle())
+    :shout(_) | :raise_engine_ladder(_) | :lower_engine_ladder => Site.at(:street)
   }
 }
 

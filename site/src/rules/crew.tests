@@ -92,9 +92,9 @@ test "wherever the crew are, an order goes to the freest of those who wouldn't b
       order = choices[rng.below(choices.size)]
       crew.make_way_for(order, edit roll)
       able = crew.members.filter(member => could_start(crew, member, order, game))
-      site = site_of(order, game.building, roll)
+      mark = crew.site_of(order, game.building, roll).mark
       best = (if able.is_empty() { copy crew.members } else { able }).min_by(
-        it => (it.orders.size, crew_routes.distance(game.building, it.place(), site))
+        it => (it.orders.size, crew_routes.distance(game.building, it.place(), mark))
       )
       expect (order, crew.give(order, none, game.building, edit roll))
         == (order, best?.number else 3)

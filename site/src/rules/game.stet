@@ -61,7 +61,7 @@ pub fn Game.give(edit self, order: Order, number: Number? = none) -> Number {
   claim if number is some(picked) {
     result == picked
   } else {
-    @crew.was_freest(result, (old @crew).goals_of(order, @building, old @roll), @building)
+    @crew.was_freest(result, (old @crew).site_of(order, @building, old @roll).goals, @building)
   }
 
   @crew.give(order, number, @building, edit @roll)

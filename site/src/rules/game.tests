@@ -3,7 +3,9 @@ import ./house { Flat, Opening, Side }
 import ./people { Person }
 import ./testing/cast { chen, novak, ruiz, west_1, west_6 }
 import ./testing/meddling { Meddler, calls_for_help, expect_everyone_in_step, tick_and_listen }
-import ./testing/play { called_off, order_at, out_at, play_until, play_while, played, said_of, time_of }
+import ./testing/play {
+  called_off, order_at, out_at, play_until, play_while, played, said_of, time_of,
+}
 import ./testing/scenes { attack, good_plan }
 
 test "every call can be won, with everyone out unhurt" (call: Call) {
