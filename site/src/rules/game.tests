@@ -1,4 +1,5 @@
 import random
+import ./firefighter
 import ./house { Flat, Opening, Side }
 import ./people { Person }
 import ./testing/cast { chen, novak, ruiz, west_1, west_6 }
@@ -124,14 +125,18 @@ test "a jet from the hall holds the flat's door open, which lets smoke by until 
 }
 
 test "a door that the jet is holding isn't called in as shut, and shuts once the water's off" {
+  // Ruiz has each tick's turn before Novak.
+  (sprayer, shutter) = each((ruiz, novak), (novak, ruiz))
   home = Call.wedged_door.origin
   var game = Game(:wedged_door)
-  _ = game.give(:lay_hose(:hall(home), :stairs), number: ruiz)
-  play_while(edit game, it => it.crew.members[ruiz].aim is none)
-  _ = game.give(:shut(:flat_door(home)), number: novak)
+  _ = game.give(:lay_hose(:hall(home), :stairs), number: sprayer)
+  play_while(edit game, it => it.crew.members[sprayer].aim is none)
+  _ = game.give(:shut(:flat_door(home)), number: shutter)
   play_until(edit game, 18)
   expect game.building.doors.is_open(:flat_door(home))
-  expect game.radio.filter(message => message.speaker == "Novak").map(message => message.text)
+  expect game.radio
+      .filter(message => message.speaker == firefighter.surnames[shutter])
+      .map(message => message.text)
     == ["The 1W front door will shut once it's clear."]
 
   game.cancel(:lay_hose(:hall(home), :stairs))

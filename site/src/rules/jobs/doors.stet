@@ -1,6 +1,10 @@
 // Opening and shutting a door, a window or the roof hatch.
 part of firefighter
 
+// How long it takes to open or shut one, once they're there.
+const door_ticks = 5
+const hatch_ticks = 20
+
 fn Firefighter.work_door(
   edit self,
   opening: Opening,
@@ -17,7 +21,7 @@ fn Firefighter.work_door(
 
   (first, second) = opening.ends()
   if @place() != first and @place() != second { return @head_for([first, second], edit building) }
-  if not @work_for(if opening == :hatch { 20 } else { 5 }) { return :going }
+  if not @work_for(if opening == :hatch { hatch_ticks } else { door_ticks }) { return :going }
 
   name = names.of_opening(opening)
   if is_opening {

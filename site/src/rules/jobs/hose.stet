@@ -1,6 +1,11 @@
 // Laying the hose, putting water on the fire and taking the hose up.
 part of firefighter
 
+// The jet's door is held afresh on every tick, but holds are counted down before the crew act. With
+// a hold of one tick, it would seem shut to anyone whose turn came before that of whoever has the
+// jet.
+const jet_hold_ticks = 2
+
 fn Firefighter.lay_hose(edit self, goal: Place, way: Way, edit building: Building) -> Progress {
   proved require @walker.is_standing()
 
@@ -38,7 +43,7 @@ fn Firefighter.work_hose(edit self, route: Path, edit building: Building) -> Pro
   }
 
   doorway = doorway_to_fire(building, nozzle) else return hose_outcome(building, route)
-  building.doors.hold(doorway.through, 2)
+  building.doors.hold(doorway.through, jet_hold_ticks)
   @spray(doorway.to, edit building)
 }
 
