@@ -35,16 +35,8 @@ pub table Pace | ticks: Int {
 type Progress = going | held_up(Text) | done(Text) | done_with_bad_news(Text) | failed(Text)
 
 fn Progress.message(self, speaker: Str, now: Int) -> Message? {
-  match self {
-    :going => none
-    :done(text) => Message { at: now, speaker, text, is_alarm: false }
-    :held_up(text) | :done_with_bad_news(text) | :failed(text) => Message {
-      at: now,
-      speaker,
-      text,
-      is_alarm: true,
-    }
-  }
+  :held_up(text) | :done(text) | :done_with_bad_news(text) | :failed(text) = self else return none
+  Message { at: now, speaker, text, is_alarm: self is not :done(_) }
 }
 
 // What a firefighter needs to know of the other two.
@@ -133,17 +125,7 @@ pub fn Firefighter.tick(
     @walker.has_way_open(building.doors)
   }
 
-  // A guide with a party ends that order only in the street, or where all ways out are in flames.
-  claim if (old self).is_guiding(old roll) and result is not none {
-    @place() == :street or crew_routes.is_cut_off(building, @place())
-  }
-
-  // Until then, they never lead it back to where it has been, while flames and ladder stay the
-  // same.
-  claim if (old self).is_guiding(old roll) and result is none {
-    @has_kept_trail(old self, old building)
-  }
-
+  claim @has_stood_by_party(old self, building, old building, old roll, result is none)
   claim (old self).is_on_hose_duty() or building.has_same_hose_and_fire(old building)
   claim @accounts_for_hose_and_water(old building, building)
 
@@ -234,13 +216,13 @@ fn Firefighter.work_for(edit self, ticks: Int) -> Bool {
   @effort >= ticks
 }
 
-// They've at most set off on a step or worked a door, and left the hose and the ladder alone.
-spec fn Firefighter.has_run_errand(
+// What's true after a tick's work at any job but the engine's ladder. They've at most set off on a
+// step, with its door held open and that ladder there if it's needed.
+spec fn Firefighter.has_kept_footing(
   self,
   before: Firefighter,
   building: Building,
   earlier: Building,
-  progress: Progress,
 ) -> Bool {
   @number == before.number
     and @orders == before.orders
@@ -248,6 +230,17 @@ spec fn Firefighter.has_run_errand(
     and @walker.has_way_open(building.doors)
     and @has_kept_to_engine_ladder(earlier, building)
     and building.is_at_same_moment(earlier)
+}
+
+// A door, a knock or a shout also leaves the hose and the fire alone, and is never held up.
+spec fn Firefighter.has_run_errand(
+  self,
+  before: Firefighter,
+  building: Building,
+  earlier: Building,
+  progress: Progress,
+) -> Bool {
+  @has_kept_footing(before, building, earlier)
     and building.has_same_hose_and_fire(earlier)
     and progress is not :held_up(_)
 }

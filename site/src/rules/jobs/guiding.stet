@@ -11,17 +11,7 @@ fn Firefighter.guide(
 ) -> Progress {
   proved require @walker.is_standing() and @is_with_party(roll)
   proved require @orders.first() == Order.guide(person, way)
-  claim @has_guided(old self, roll, old roll, result)
-  claim building.is_at_same_moment(old building) and building.has_same_hose_and_fire(old building)
-  claim @walker.has_way_open(building.doors) and @has_kept_to_engine_ladder(old building, building)
-  claim @walker.tracks == old @walker.tracks
-  claim if (old self).is_guiding(old roll) and result != :going {
-    @place() == :street or crew_routes.is_cut_off(building, @place())
-  }
-
-  claim if (old self).is_guiding(old roll) and result == :going {
-    @has_kept_trail(old self, old building)
-  }
+  claim @has_guided(old self, building, old building, roll, old roll, result)
 
   resident = copy roll.of(person)
   if resident.is_following(@number) { return @lead(way, edit building, edit roll) }
@@ -63,12 +53,7 @@ fn Firefighter.wait_for_engine_ladder(edit self, edit building: Building) -> Pro
 // Takes the party a step nearer the street, with anyone else who's met on the way.
 fn Firefighter.lead(edit self, way: Way, edit building: Building, edit roll: Roll) -> Progress {
   proved require @walker.is_standing() and @is_with_party(roll) and @is_guiding(roll)
-  claim @has_guided(old self, roll, old roll, result)
-  claim building.is_at_same_moment(old building) and building.has_same_hose_and_fire(old building)
-  claim @walker.has_way_open(building.doors) and @has_kept_to_engine_ladder(old building, building)
-  claim @walker.tracks == old @walker.tracks
-  claim result == :going or @place() == :street or crew_routes.is_cut_off(building, @place())
-  claim if result == :going { @has_kept_trail(old self, old building) }
+  claim @has_guided(old self, building, old building, roll, old roll, result)
 
   here = @place()
   if here != :street { roll.gather(@number, here) }
@@ -117,17 +102,35 @@ spec fn Firefighter.has_kept_trail(self, before: Firefighter, building: Building
   @trail.has_gone_on_from(before.trail, step, building)
 }
 
+// A guide with a party ends that order only in the street, or where all ways out are barred. Until
+// then, they never lead it back to where it has been, while flames and ladder stay the same.
+spec fn Firefighter.has_stood_by_party(
+  self,
+  before: Firefighter,
+  building: Building,
+  earlier: Building,
+  earlier_roll: Roll,
+  is_going_on: Bool,
+) -> Bool {
+  if not before.is_guiding(earlier_roll) { return true }
+  if is_going_on { return @has_kept_trail(before, earlier) }
+  @place() == :street or crew_routes.is_cut_off(building, @place())
+}
+
 // A guide who's still going has their party with them, and one who has finished has moved nobody.
 spec fn Firefighter.has_guided(
   self,
   before: Firefighter,
+  building: Building,
+  earlier: Building,
   roll: Roll,
-  earlier: Roll,
+  earlier_roll: Roll,
   progress: Progress,
 ) -> Bool {
-  @number == before.number
-    and @orders == before.orders
-    and roll.has_same_past(earlier)
-    and roll.was_left_or_led_by(earlier, @number)
-    and if progress == :going { @is_with_party(roll) } else { roll.has_same_walkers(earlier) }
+  @has_kept_footing(before, building, earlier)
+    and building.has_same_hose_and_fire(earlier)
+    and roll.has_same_past(earlier_roll)
+    and roll.was_left_or_led_by(earlier_roll, @number)
+    and @has_stood_by_party(before, building, earlier, earlier_roll, progress == :going)
+    and if progress == :going { @is_with_party(roll) } else { roll.has_same_walkers(earlier_roll) }
 }

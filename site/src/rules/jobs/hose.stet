@@ -16,9 +16,7 @@ fn Firefighter.lay_hose(edit self, goal: Place, way: Way, edit building: Buildin
 // Takes the hose back to where it leaves `route`, and then along that, putting out what it meets.
 fn Firefighter.work_hose(edit self, route: Path, edit building: Building) -> Progress {
   proved require @walker.is_standing()
-  claim @number == old @number and @orders == old @orders
-  claim building.is_at_same_moment(old building) and @walker.has_way_open(building.doors)
-  claim @has_kept_to_engine_ladder(old building, building) and @walker.tracks == old @walker.tracks
+  claim @has_kept_footing(old self, building, old building)
   claim if result == :going {
     @accounts_for_hose_and_water(old building, building)
   } else {
