@@ -100,10 +100,6 @@ pub fn Firefighter.drop(edit self, index: Int, edit roll: Roll) {
   roll.let_go(@number)
 }
 
-pub spec fn Firefighter.has_kept_orders(self, before: Firefighter) -> Bool {
-  @orders == before.orders or (before.orders.size > 0 and @orders == before.orders[1..])
-}
-
 // Returns what they call in, if an order has just ended or been held up.
 pub fn Firefighter.tick(
   edit self,
@@ -113,49 +109,17 @@ pub fn Firefighter.tick(
   now: Int,
 ) -> Message? {
   proved require @is_a_tick_behind_party(roll)
-  claim @is_with_party(roll) and roll.was_left_or_led_by(old roll, @number)
+  claim @number == old @number and @has_kept_orders(old self) and @has_called_in(old self, result)
   claim roll.has_same_past(old roll) and building.is_at_same_moment(old building)
-  claim @number == old @number and @has_kept_orders(old self)
+  claim @has_kept_way_open(old self, building.doors, (old building).doors)
 
-  // Every order that ends is called in. Only the ladder's is ever called in before it ends.
-  claim result is not none or @orders.size == old @orders.size
-  claim if result is not none and @orders.size == old @orders.size { @is_on_engine_ladder_duty() }
-
-  claim if (old @walker).will_have_way_open((old building).doors) {
-    @walker.has_way_open(building.doors)
-  }
-
+  // Each of these is worded beside its job, and holds whichever job they're at.
+  claim @is_with_party(roll) and roll.was_left_or_led_by(old roll, @number)
   claim @has_stood_by_party(old self, building, old building, old roll, result is none)
-  claim (old self).is_on_hose_duty() or building.has_same_hose_and_fire(old building)
-  claim @accounts_for_hose_and_water(old building, building)
-
-  // They only step onto a ladder that's there, and only move one that nobody is on.
-  claim if (old @walker).is_borne_by((old building).engine_ladder) {
-    @walker.is_borne_by(building.engine_ladder)
-  }
-
-  claim building.engine_ladder == (old building).engine_ladder
-    or ((old self).is_on_engine_ladder_duty()
-      and @has_worked_engine_ladder((old building).engine_ladder, building.engine_ladder))
-  claim if others.are_on_engine_ladder or (old roll).is_anyone_on_engine_ladder() {
-    building.engine_ladder.height == (old building).engine_ladder.height
-  }
-
-  // A shout does nothing until it's over, and then nothing to the house or to anyone who isn't
-  // signaling from that window.
-  claim if old @orders.first() is some(:shout(flat)) and @place() == :street {
-    identical(building, old building)
-      and if result is none {
-        identical(roll, old roll)
-      } else {
-        roll.is_after_shout(old roll, flat)
-      }
-  }
-
-  // With no orders, they never stay at the top of it.
-  claim if old @orders.is_empty() and @place() is :engine_ladder_top(_) {
-    not @walker.is_standing()
-  }
+  claim @has_minded_hose(old self, building, old building)
+  claim @has_climbed_safely(old self, building.engine_ladder, (old building).engine_ladder)
+  claim @has_minded_engine_ladder(old self, building, old building, others, old roll)
+  claim @has_only_shouted(old self, building, old building, roll, old roll, result is none)
 
   @walker.tick()
   if not @walker.is_standing() { return none }
@@ -214,6 +178,30 @@ fn Firefighter.head_for(edit self, goals: [Place], edit building: Building) -> P
 fn Firefighter.work_for(edit self, ticks: Int) -> Bool {
   @effort += 1
   @effort >= ticks
+}
+
+pub spec fn Firefighter.has_kept_orders(self, before: Firefighter) -> Bool {
+  @orders == before.orders or (before.orders.size > 0 and @orders == before.orders[1..])
+}
+
+// Every order that ends is called in. Only one for the engine's ladder is ever called in before it
+// ends.
+spec fn Firefighter.has_called_in(self, before: Firefighter, said: Message?) -> Bool {
+  if @orders.size == before.orders.size {
+    said is none or @is_on_engine_ladder_duty()
+  } else {
+    said is not none
+  }
+}
+
+// The door that they're in stays held for them, and so is any that they've set off through.
+spec fn Firefighter.has_kept_way_open(
+  self,
+  before: Firefighter,
+  doors: Doors,
+  earlier: Doors,
+) -> Bool {
+  if before.walker.will_have_way_open(earlier) { @walker.has_way_open(doors) }
 }
 
 // What's true after a tick's work at any job but the engine's ladder. They've at most set off on a

@@ -46,3 +46,30 @@ spec fn Firefighter.has_kept_to_engine_ladder(self, before: Building, after: Bui
   after.engine_ladder == before.engine_ladder
     and if @walker.stride is some(stride) { after.engine_ladder.permits(stride.step) }
 }
+
+// They only step onto it where it is, and with no orders they never stay at its top.
+spec fn Firefighter.has_climbed_safely(
+  self,
+  before: Firefighter,
+  ladder: EngineLadder,
+  earlier: EngineLadder,
+) -> Bool {
+  is_idle_at_top = before.orders.is_empty() and @place() is :engine_ladder_top(_)
+  (if before.walker.is_borne_by(earlier) { @walker.is_borne_by(ladder) })
+    and not (is_idle_at_top and @walker.is_standing())
+}
+
+// They only work it on an order, and from the street, and never move it while anyone is on it.
+spec fn Firefighter.has_minded_engine_ladder(
+  self,
+  before: Firefighter,
+  building: Building,
+  earlier: Building,
+  others: Others,
+  earlier_roll: Roll,
+) -> Bool {
+  (ladder, was) = (building.engine_ladder, earlier.engine_ladder)
+  is_anyone_on_it = others.are_on_engine_ladder or earlier_roll.is_anyone_on_engine_ladder()
+  (ladder == was or (before.is_on_engine_ladder_duty() and @has_worked_engine_ladder(was, ladder)))
+    and if is_anyone_on_it { ladder.height == was.height }
+}

@@ -109,3 +109,15 @@ pub spec fn Firefighter.accounts_for_hose_and_water(
           and after.fire.has_reached(room))
     }
 }
+
+// Nobody touches the hose or the fire without an order for the hose, and whoever does accounts for
+// it.
+spec fn Firefighter.has_minded_hose(
+  self,
+  before: Firefighter,
+  building: Building,
+  earlier: Building,
+) -> Bool {
+  (before.is_on_hose_duty() or building.has_same_hose_and_fire(earlier))
+    and @accounts_for_hose_and_water(earlier, building)
+}

@@ -37,3 +37,24 @@ fn about_reply(reply: Reply, heeding: [Resident]) -> Text? {
     :staying => "{names.of_people(who)} won't take the fire escape, for fear of flames."
   }
 }
+
+// A shout does nothing until it's over, and then nothing to the house or to anyone who isn't
+// signaling from that window.
+spec fn Firefighter.has_only_shouted(
+  self,
+  before: Firefighter,
+  building: Building,
+  earlier: Building,
+  roll: Roll,
+  earlier_roll: Roll,
+  is_going_on: Bool,
+) -> Bool {
+  if before.orders.first() is some(:shout(flat)) and @place() == :street {
+    identical(building, earlier)
+      and if is_going_on {
+        identical(roll, earlier_roll)
+      } else {
+        roll.is_after_shout(earlier_roll, flat)
+      }
+  }
+}
