@@ -56,6 +56,14 @@ pub fn quickest_route(building: Building, start: Place, goal: Place) -> Path? {
     (outlook.sight(step.to) is :flames) == bars_crew(building, step.to)
   }
 
+  // Saying just which steps the search may take keeps the proof short.
+  prove every step in house.steps {
+    outlook.allows(step)
+      == (step.through.is_walkable()
+        and building.engine_ladder.permits(step)
+        and not bars_crew(building, step.to))
+  }
+
   proof path.every_path_is_listed()
   routes.safest(outlook, start, goal)
 }
