@@ -3,7 +3,7 @@ import ./helpers {
   begin, drawn_at, let_pass, let_pass_fast, order, row_of, skip_to_end, time_shown,
 }
 import ./rules/game { Game }
-import ./rules/house { Flat, Opening, Place }
+import ./rules/house { Opening, Place }
 import ./rules/testing/cast { west_1 }
 import ./rules/testing/play { play_until }
 

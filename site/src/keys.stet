@@ -2,8 +2,8 @@
 import widgets/shortcuts { Command }
 import ./command
 import ./rules/crew { Number }
-import ./session
 import ./rules/firefighter
+import ./session
 
 pub type Action = pause | hurry | pick(Number)
 

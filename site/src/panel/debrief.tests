@@ -1,7 +1,6 @@
 import test_tabs { BrowserTab, css, open_tab, wait }
 import ../helpers { begin, final_rows, let_pass, order, row_of, skip_to_end }
 import ../rules/house { Place }
-import ../rules/testing/cast { family }
 import ../rules/testing/play { played }
 
 with test_tabs

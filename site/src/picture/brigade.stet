@@ -1,9 +1,9 @@
 // The engine, its ladder, the hose and the firefighters.
 import ../rules/crew { Crew }
+import ../rules/engine_ladder { EngineLadder, ticks_a_floor }
 import ../rules/firefighter { Firefighter }
 import ../rules/hose { Hose }
 import ../rules/house { Place }
-import ../rules/engine_ladder { EngineLadder, ticks_a_floor }
 import ./footing
 import ./layout { Point }
 

@@ -1,4 +1,4 @@
-import ../rules/house { Flat }
+import ../rules/house
 import ../rules/testing/cast { east_1 }
 
 test "halfway through a door is halfway between the two rooms" {

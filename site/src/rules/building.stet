@@ -2,9 +2,9 @@
 import ./air { Air }
 import ./clock { tick_seconds }
 import ./doors { Doors }
+import ./engine_ladder { EngineLadder }
 import ./fire { Fire }
 import ./house { Flat, Opening, Place, place_count }
-import ./engine_ladder { EngineLadder }
 import ./outlook { Sight }
 import ./smoke { Puff, Smoke, roomful }
 

@@ -1,5 +1,5 @@
 import ./clock
-import ./house { Flat }
+import ./house
 import ./testing/cast { east_1, east_2, east_3, east_5, east_6 }
 import ./testing/play { burn_for }
 

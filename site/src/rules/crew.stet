@@ -1,17 +1,17 @@
 // The crew, and how orders are shared among them.
 import ./building { Building }
+import ./crew_routes
 import ./doors { Doors }
+import ./engine_ladder { EngineLadder }
 import ./fire { Fire }
 import ./firefighter { Firefighter, Others }
 import ./hose { Hose }
 import ./house { HighFlat, Opening, Place }
-import ./engine_ladder { EngineLadder }
 import ./orders { Order }
 import ./outlook { Way }
 import ./radio { Message }
 import ./resident { Resident }
 import ./roll { Roll }
-import ./crew_routes
 
 pub type Number = Int where 0 <= it < 3
 

@@ -1,10 +1,10 @@
 import random
 import ./calls { Call }
+import ./crew_routes
 import ./firefighter { standing_at }
 import ./game { Game }
 import ./house { Flat }
 import ./people
-import ./crew_routes
 import ./testing/cast { chen, east_4, novak, ruiz, west_6 }
 import ./testing/play { order_at, out_at, play_until, said_by, time_of }
 

@@ -3,7 +3,7 @@ import ./calls { Call }
 import ./clock
 import ./crew
 import ./game { Game }
-import ./house { Flat, Opening, Place }
+import ./house { Place }
 import ./names
 import ./orders { Order }
 import ./outlook
@@ -11,7 +11,6 @@ import ./people { Person }
 import ./review
 import ./testing/cast { chen, east_4, east_5, east_6, family, novak, ruiz }
 import ./testing/meddling { Meddler, expect_everyone_in_step, tick_and_listen }
-import ./crew_routes
 import ./testing/play {
   order_at, out_at, play_until, play_while, played, said_by, said_of, time_of,
 }

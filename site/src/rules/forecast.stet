@@ -1,13 +1,13 @@
 // What an order would do to the smoke, found by running the fire on with and without it.
 import ./building { Building }
 import ./clock
+import ./crew_routes
 import ./firefighter
 import ./game { Game }
 import ./hose
 import ./house { Place }
 import ./orders { Order }
 import ./path { Path }
-import ./crew_routes
 
 pub const seconds_ahead = 20
 

@@ -1,6 +1,6 @@
 import ./calls { Call }
 import ./game { wedged }
-import ./house { Flat, Opening }
+import ./house { Opening }
 import ./testing/cast { east_2, ruiz }
 import ./testing/play { play_until, play_while }
 import ./testing/scenes { spraying_from_hall }

@@ -3,13 +3,13 @@ import ./building { Building }
 import ./calls { Call }
 import ./clock
 import ./crew { Crew, Number }
+import ./firefighter
 import ./house { Place }
 import ./lookout
 import ./orders { Order }
 import ./radio { Message }
 import ./roll { Roll }
 import ./walker { an_idle_engine_ladder_bears_nobody }
-import ./firefighter
 
 // The next engine arrives after this long, and takes over.
 pub const time_limit = clock.seconds(180)

@@ -1,6 +1,6 @@
 import random
 import ./firefighter
-import ./house { Flat, Opening, Side }
+import ./house { Opening }
 import ./people { Person }
 import ./testing/cast { chen, novak, ruiz, west_1, west_6 }
 import ./testing/meddling { Meddler, calls_for_help, expect_everyone_in_step, tick_and_listen }

@@ -1,4 +1,4 @@
-import ./house { Flat }
+import ./house
 import ./testing/cast { east_4, east_5 }
 
 test "seven lengths reach a fifth-floor kitchen, and no further" {

@@ -1,5 +1,6 @@
 // The orders that make sense for something that the player has pointed at.
 import ./clock
+import ./crew_routes
 import ./game { Game }
 import ./hose
 import ./house { Flat, HighFlat, Opening, Place }
@@ -7,7 +8,6 @@ import ./names
 import ./orders { Order }
 import ./outlook { Percent, Way }
 import ./resident { Resident }
-import ./crew_routes
 
 pub type Target = place(Place) | opening(Opening)
 

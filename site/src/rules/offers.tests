@@ -1,7 +1,7 @@
 import ./calls { Call }
 import ./forecast { route_of }
 import ./game { doused, time_limit, with_overcome }
-import ./house { Flat }
+import ./house
 import ./people { Person }
 import ./testing/cast { east_3, east_4, east_5, east_6, novak, west_1, west_2 }
 import ./testing/play { play_until, play_while }

@@ -2,10 +2,10 @@
 import ./building { Building }
 import ./choice
 import ./clock
+import ./engine_ladder { EngineLadder }
 import ./escape
 import ./fire { Fire }
 import ./house { Flat, HighFlat, Place, Step }
-import ./engine_ladder { EngineLadder }
 import ./outlook { FixedWay, Outlook, seconds_through, way_of }
 import ./path { Path }
 import ./people { Person }

@@ -1,4 +1,4 @@
-import ./house { Flat, Opening }
+import ./house { Opening }
 import ./routes
 import ./testing/cast { east_2, west_2 }
 import ./testing/play { burn_for }

@@ -2,8 +2,8 @@
 import ./building { Building }
 import ./clock
 import ./doors { Doors }
-import ./house { Flat, Place, Step }
 import ./engine_ladder { EngineLadder }
+import ./house { Flat, Place, Step }
 import ./people { Person }
 import ./resident { Resident, looking_first_is_safe }
 import ./walker { Stride }

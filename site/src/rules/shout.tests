@@ -1,9 +1,9 @@
 // A shout from the street, from the order to the way down.
 import random
-import ./calls { Call }
+import ./calls
 import ./clock
 import ./game { Game }
-import ./house { EscapeFlat, Flat, Opening, Place }
+import ./house { EscapeFlat, Opening }
 import ./orders { Order }
 import ./people { Person }
 import ./review

@@ -1,4 +1,4 @@
-import ./house { Flat, Opening }
+import ./house { Opening }
 import ./testing/cast { west_2 }
 
 fn half_through(opening: Opening) -> List<Draft> {

@@ -1,11 +1,11 @@
 // Where a guide has led their party. Smoke shifts as they open doors, so without this two ways
 // could each look the better from the other.
 import ./building { Building }
+import ./crew_routes
 import ./house { HighFlat, Place, Step }
 import ./orders
 import ./outlook { Way }
 import ./path { Path }
-import ./crew_routes
 
 // What a guide has to go round. The trail starts afresh when this changes, since the only way out
 // may then be back.

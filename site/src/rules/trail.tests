@@ -1,12 +1,12 @@
 import random
 import ./calls { Call }
+import ./crew_routes
 import ./game { Game }
-import ./house { Flat, HighFlat, Opening, Place }
+import ./house { HighFlat, Opening, Place }
 import ./orders { Order }
 import ./people { Person }
 import ./testing/cast { chen, east_3, east_6, family, novak, ruiz }
 import ./testing/meddling { Meddler }
-import ./crew_routes
 import ./testing/play { burn_for, order_at, play_until, play_while, time_of }
 
 test "a family that's led round the smoke comes to no place twice, and gets out" {

@@ -1,7 +1,7 @@
 // Someone on foot. They're always in just one place, and their tracks say how they got there.
 import ./doors { Doors }
-import ./house { HighFlat, Place, Step }
 import ./engine_ladder { EngineLadder }
+import ./house { HighFlat, Place, Step }
 import ./path { Path }
 
 // A step that's under way, in ticks.

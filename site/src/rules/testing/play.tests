@@ -3,10 +3,10 @@ import ../building { Building }
 import ../calls { Call }
 import ../clock
 import ../crew { Number }
+import ../firefighter
 import ../game { Game }
 import ../orders { Order }
 import ../people { Person }
-import ../firefighter
 import ./cast { ruiz }
 
 // Plays on to a second of the call's clock, or to its end if that's sooner.
