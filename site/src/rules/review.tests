@@ -8,6 +8,17 @@ test "a good plan earns three stars, and doing nothing earns none" (call: Call) 
   expect stars(played(call, good_plan(call))) == 3 and stars(played(call, [])) == 0
 }
 
+test "README.md's example still earns three stars if the clock has run for up to two seconds" {
+  var game = Game(:chip_pan)
+  for _ in 0..each(1..=10) { game.tick() }
+  for number, list in good_plan(:chip_pan) {
+    for order in list { _ = game.give(order, number: number) }
+  }
+
+  play_until(edit game, 180)
+  expect stars(game) == 3
+}
+
 test "rooms don't count as a goal met while the fire still burns" {
   game = Game(:chip_pan)
   expect tally(game, :house_saved) == "35 of 36 saved, still alight"
