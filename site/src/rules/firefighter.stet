@@ -148,10 +148,6 @@ pub fn Firefighter.tick(
 
   message = try progress.message(surnames[@number], now)
   if progress is :held_up(_) { return message }
-  prove if @orders[0] is :shout(flat) {
-    (if @place() == :street { roll.is_after_shout(old roll, flat) })
-      and not any resident in roll.residents { resident.is_following(@number) }
-  }
 
   @drop(0, edit roll)
   message
